@@ -1,0 +1,76 @@
+// One puzzle: the land, the nests, and what the player may build there. Lengths are in centimeters.
+import ./edge { Edge }
+import ./flight { Body, at_cm }
+import ./rig { Rig }
+import ./vector { Vector }
+
+pub const width = 2400
+pub const height = 1350
+pub const nest_reach = 150
+pub const nest_height = 60
+
+// Sheer walls close in both sides, and go higher than any egg can.
+pub const wall_width = 30
+const wall_height = 30_000
+
+// The speed at which an egg rolls off the chute, in millimeters a second.
+const chute_speed = 2000
+
+// An egg that reaches a nest is delivered. Once a nest has all that it wants, its lid shuts.
+pub data Nest { x: Int, y: Int, wants: Int }
+
+// Where the middle of a bed may be.
+pub data Zone { left: Int, right: Int, bottom: Int, top: Int } where left <= right and bottom <= top
+
+pub fn Zone.has(self, x: Int, y: Int) -> Bool { @left <= x <= @right and @bottom <= y <= @top }
+
+// `limit` is the greatest deceleration that a shell survives, in g.
+pub data Canyon {
+  limit: Int,
+  chute: (Int, Int),
+  ground: List<(Int, Int)>,
+  nests: List<Nest>,
+  zone: Zone,
+  max_beds: Int,
+  max_ropes: Int,
+}
+
+pub fn Canyon.allows(self, rig: Rig) -> Bool {
+  rig.beds.size <= @max_beds
+    and rig.rope_count() <= @max_ropes
+    and rig.beds.all(bed => @zone.has(bed.x, bed.y))
+}
+
+pub fn Canyon.start(self) -> Body {
+  Body { place: at_cm(@chute.0, @chute.1), velocity: Vector { x: chute_speed } }
+}
+
+pub type Target = bed(index: Int) | nest(index: Int) | rock
+pub data Surface { edge: Edge, target: Target }
+
+// All that an egg could land on.
+pub fn Canyon.surfaces(self, rig: Rig) -> List<Surface> {
+  var found = List<Surface>()
+  for index, bed in rig.beds {
+    found.push(Surface { edge: bed.edge(), target: :bed(index) })
+  }
+
+  for index, nest in @nests { found.append(joined(nest.outline(), :nest(index))) }
+  for x in [wall_width, width - wall_width] {
+    found.append(joined([(x, 0), (x, wall_height)], :rock))
+  }
+
+  found + joined(@ground, :rock)
+}
+
+fn Nest.outline(self) -> List<(Int, Int)> {
+  (left, right, top) = (@x - nest_reach, @x + nest_reach, @y + nest_height)
+  [(left, @y), (left, top), (right, top), (right, @y)]
+}
+
+fn joined(corners: [(Int, Int)], target: Target) -> List<Surface> {
+  places = corners.map(((x, y)) => at_cm(x, y))
+  List.filled_by(places.size - 1, index => {
+    Surface { edge: Edge { from: places[index], to: places[index + 1] }, target }
+  })
+}

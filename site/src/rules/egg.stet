@@ -1,0 +1,89 @@
+// One egg's journey. Only this file can break an egg, or change how it moves.
+import ./bounce { Bounce, hop_speed }
+import ./canyon { Surface, Target }
+import ./cushion { Cushion }
+import ./flight { Body }
+import ./tension { Energy }
+import ./vector { Vector }
+
+// A stranded egg has stopped short unbroken, and waits for the farmer to fetch it.
+pub type State = queued | flying | stranded | delivered(nest: Int) | broken
+
+// `impact` is the speed into the surface, and `leaving` is the velocity of the bounce.
+pub data Landing {
+  tick: Int,
+  target: Target,
+  cushion: Cushion,
+  impact: Int,
+  arrival: Body,
+  leaving: Vector,
+}
+
+pub fn Landing.jolt(self) -> Int { @cushion.jolt(@impact) }
+
+// An egg stays in a bed for a moment, and for longer if it came in fast.
+pub fn Landing.leaves_at(self) -> Int { @tick + @impact / 350 }
+
+// The deceleration is v²/d, and one g is 9,800 millimeters a second squared.
+pub spec fn is_too_hard(landing: Landing, limit: Int) -> Bool {
+  landing.impact * landing.impact > limit * 9800 * landing.cushion.give
+}
+
+pub type Egg {
+  pub readonly limit: Int,
+  pub readonly body: Body,
+  pub readonly state: State = :queued,
+  pub readonly landings: List<Landing> = [],
+}
+  // An egg is broken if, and only if, one of its landings was over the limit.
+  claim (@state == :broken) == (any landing in @landings { is_too_hard(landing, @limit) })
+
+pub fn Egg.new(body: Body, limit: Int) -> Egg { Egg { body, limit } }
+
+pub fn Egg.energy(self) -> Int { @body.energy() }
+
+pub fn Egg.release(edit self) {
+  if @state == :queued { @state = :flying }
+}
+
+// Whether it's in the air, and not sunk in a bed.
+pub fn Egg.is_airborne(self, tick: Int) -> Bool {
+  @state == :flying and tick >= (@landings.last()?.leaves_at() else 0)
+}
+
+pub fn Egg.fly(edit self) {
+  claim @energy() == old @energy()
+
+  @body = @body.after(1)
+}
+
+pub fn Egg.strand(edit self) {
+  claim @energy() <= old @energy()
+
+  if @state != :flying { return }
+  @state = :stranded
+  @body.velocity = Vector {}
+}
+
+// Returns the energy that a rope can carry away from the landing.
+pub fn Egg.land(edit self, tick: Int, surface: Surface, cushion: Cushion, boost: Energy) -> Energy {
+  require @state == :flying
+  claim @energy() + result <= old @energy() + boost
+  claim @limit == old @limit
+
+  Bounce { impact, velocity, pull } = Bounce(@body.velocity, surface.edge.slope(), cushion, boost)
+  target = surface.target
+  landing = Landing { tick, target, cushion, impact, arrival: @body, leaving: velocity }
+  @state = outcome(landing, @limit)
+  @body.velocity = if @state == :flying { velocity } else { Vector {} }
+  @landings.push(landing)
+  pull
+}
+
+fn outcome(landing: Landing, limit: Int) -> State {
+  claim (result == :broken) == is_too_hard(landing, limit)
+
+  if landing.jolt() > limit { return :broken }
+  if landing.cushion == :straw and landing.target is :nest(index) { return :delivered(index) }
+  if landing.leaving.length_squared() < hop_speed * hop_speed { :stranded } else { :flying }
+}
