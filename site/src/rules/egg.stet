@@ -2,7 +2,7 @@
 import ./bounce { Bounce, hop_speed }
 import ./canyon { Surface, Target }
 import ./cushion { Cushion }
-import ./flight { Body }
+import ./flight { Body, energy_of }
 import ./tension { Energy }
 import ./vector { Vector }
 
@@ -40,8 +40,6 @@ pub type Egg {
 
 pub fn Egg.new(body: Body, limit: Int) -> Egg { Egg { body, limit } }
 
-pub fn Egg.energy(self) -> Int { @body.energy() }
-
 pub fn Egg.release(edit self) {
   if @state == :queued { @state = :flying }
 }
@@ -52,13 +50,13 @@ pub fn Egg.is_airborne(self, tick: Int) -> Bool {
 }
 
 pub fn Egg.fly(edit self) {
-  claim @energy() == old @energy()
+  claim energy_of(@body) == energy_of(old @body)
 
   @body = @body.after(1)
 }
 
 pub fn Egg.strand(edit self) {
-  claim @energy() <= old @energy()
+  claim energy_of(@body) <= energy_of(old @body)
 
   if @state != :flying { return }
   @state = :stranded
@@ -68,7 +66,7 @@ pub fn Egg.strand(edit self) {
 // Returns the energy that a rope can carry away from the landing.
 pub fn Egg.land(edit self, tick: Int, surface: Surface, cushion: Cushion, boost: Energy) -> Energy {
   require @state == :flying
-  claim @energy() + result <= old @energy() + boost
+  claim energy_of(@body) + result <= energy_of(old @body) + boost
   claim @limit == old @limit
 
   Bounce { impact, velocity, pull } = Bounce(@body.velocity, surface.edge.slope(), cushion, boost)

@@ -16,10 +16,18 @@ pub fn at_cm(x: Int, y: Int) -> Vector { Vector { x: x * units_per_cm, y: y * un
 pub data Body { place: Vector, velocity: Vector = Vector {} }
 
 // The energy of its motion and its height together.
-pub fn Body.energy(self) -> Int { @velocity.length_squared() + gravity * @place.y }
+pub spec fn energy_of(body: Body) -> Int {
+  body.velocity.x * body.velocity.x + body.velocity.y * body.velocity.y + 49 * body.place.y
+}
+
+pub fn Body.energy(self) -> Int {
+  claim result == energy_of(self)
+
+  @velocity.length_squared() + gravity * @place.y
+}
 
 pub fn Body.after(self, ticks: Int) -> Body {
-  claim result.energy() == @energy()
+  claim energy_of(result) == energy_of(self)
 
   velocity = Vector { x: @velocity.x, y: @velocity.y - gravity * ticks }
   Body { place: @place.plus(@velocity.plus(velocity).times(ticks)), velocity }

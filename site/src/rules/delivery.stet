@@ -1,0 +1,146 @@
+// A dozen eggs on their way across, one tick at a time.
+import ./canyon { Canyon, Surface }
+import ./cushion { Cushion }
+import ./egg { Egg, is_too_hard }
+import ./flight { energy_of, ticks_per_second }
+import ./rig { Rig }
+import ./tension { Tension }
+
+pub const dozen = 12
+
+// A pull with less energy than this doesn't turn the pulleys. It's a landing of about 1 m/s.
+const least_pull = 300_000
+
+// An egg that's still rattling about after this long is stranded, so that every delivery ends.
+const last_tick = 90 * ticks_per_second
+
+// The eggs and the beds have the same order here as in the chute and the rig.
+pub type Delivery {
+  pub readonly canyon: Canyon,
+  pub readonly rig: Rig,
+  pub readonly eggs: List<Egg>,
+  pub readonly tensions: List<Tension>,
+  pub readonly tick: Int = 0,
+  surfaces: List<Surface>,
+}
+  claim @eggs.size == 12
+  claim every egg in @eggs { egg.limit == @canyon.limit }
+
+pub fn Delivery.new(canyon: Canyon, rig: Rig) -> Delivery {
+  claim every tension in result.tensions { tension.stored() == 0 }
+
+  Delivery {
+    canyon,
+    rig,
+    eggs: List.filled(dozen, Egg(canyon.start(), canyon.limit)),
+    tensions: List.filled(rig.beds.size, Tension.resting),
+    surfaces: canyon.surfaces(rig),
+  }
+}
+
+// An egg is broken if, and only if, it has had a landing over the canyon's limit.
+pub proof fn cracks_only_over_the_limit(delivery: Delivery) {
+  claim every egg in delivery.eggs {
+    (egg.state == :broken)
+      == (any landing in egg.landings { is_too_hard(landing, delivery.canyon.limit) })
+  }
+}
+
+pub data Tally { waiting: Int, flying: Int, delivered: Int, broken: Int }
+
+pub fn Delivery.tally(self) -> Tally {
+  claim result.waiting + result.flying + result.delivered + result.broken == 12
+
+  Tally {
+    waiting: @eggs.count(egg => egg.state is :queued | :stranded),
+    flying: @eggs.count(egg => egg.state is :flying),
+    delivered: @eggs.count(egg => egg.state is :delivered(_)),
+    broken: @eggs.count(egg => egg.state is :broken),
+  }
+}
+
+pub fn Delivery.is_over(self) -> Bool { not @eggs.any(egg => egg.state is :queued | :flying) }
+
+spec fn total_energy(delivery: Delivery) -> Int {
+  delivery.eggs.sum(egg => energy_of(egg.body)) + delivery.tensions.sum(tension => tension.stored())
+}
+
+pub fn Delivery.egg_energy(self) -> Int { @eggs.sum(egg => egg.body.energy()) }
+pub fn Delivery.stored_energy(self) -> Int { @tensions.sum(tension => tension.stored()) }
+
+pub fn Delivery.count_in(self, nest: Int) -> Int {
+  @eggs.count(egg => egg.state == :delivered(nest))
+}
+
+pub fn Delivery.is_full(self, nest: Int) -> Bool { @count_in(nest) >= @canyon.nests[nest].wants }
+
+pub fn Delivery.release_tick(self, egg: Int) -> Int { egg * @rig.interval * ticks_per_second / 100 }
+
+// It stops early if every egg has come to rest.
+pub fn Delivery.run_until(edit self, tick: Int) {
+  claim total_energy(self) <= total_energy(old self)
+
+  while @tick < tick and not @is_over() {
+    invariant total_energy(self) <= total_energy(old self)
+
+    @step()
+  }
+}
+
+pub fn Delivery.finish(edit self) { @run_until(last_tick) }
+
+pub fn Delivery.step(edit self) {
+  // The eggs and the trampolines together never have more energy than they had a tick ago.
+  claim total_energy(self) <= total_energy(old self)
+
+  for egg in 0..dozen {
+    invariant total_energy(self) <= total_energy(old self)
+
+    @advance(egg)
+  }
+
+  for bed in 0..@tensions.size {
+    invariant total_energy(self) <= total_energy(old self)
+
+    @tensions[bed] = @tensions[bed].after_tick()
+  }
+
+  @tick += 1
+}
+
+fn Delivery.advance(edit self, egg: Int) {
+  claim total_energy(self) <= total_energy(old self)
+
+  if @tick == @release_tick(egg) { @eggs[egg].release() }
+  if @tick == last_tick - 1 { @eggs[egg].strand() }
+  if not @eggs[egg].is_airborne(@tick) { return }
+  if @surface_ahead(egg) is some(surface) { @land(egg, surface) } else { @eggs[egg].fly() }
+}
+
+fn Delivery.surface_ahead(self, egg: Int) -> Surface? {
+  body = @eggs[egg].body
+  next = body.after(1)
+  @surfaces.first_where(surface => surface.edge.blocks(body.place, next.place))
+}
+
+// The egg bounces from where it is, just short of the surface, so it can't end up inside anything.
+fn Delivery.land(edit self, egg: Int, surface: Surface) {
+  claim total_energy(self) <= total_energy(old self)
+
+  match surface.target {
+    :bed(bed) => @land_on_bed(egg, surface, bed)
+    :nest(nest) if not @is_full(nest) => _ = @eggs[egg].land(@tick, surface, :straw, 0)
+    :nest(_) | :rock => _ = @eggs[egg].land(@tick, surface, :hard, 0)
+  }
+}
+
+fn Delivery.land_on_bed(edit self, egg: Int, surface: Surface, bed: Int) {
+  claim total_energy(self) <= total_energy(old self)
+
+  tension = @tensions[bed]
+  pull = @eggs[egg].land(@tick, surface, tension.cushion(), tension.stored())
+  @tensions[bed] = tension.after_landing()
+  if pull >= least_pull and @rig.beds[bed].partner is some(partner) {
+    @tensions[partner] = @tensions[partner].after_pull(pull)
+  }
+}
