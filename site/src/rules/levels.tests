@@ -1,0 +1,29 @@
+import ./delivery { Delivery }
+
+fn delivered(level: Level, rig: Rig) -> Int {
+  var delivery = Delivery(level.canyon, rig)
+  delivery.finish()
+  delivery.tally().delivered
+}
+
+test "every level can be won with the parts that it gives, and isn't won from the start" {
+  level = levels[each(0..levels.size)]
+  expect level.canyon.allows(level.solution) and level.canyon.allows(level.start)
+  expect level.canyon.nests.sum(nest => nest.wants) == 12
+  expect delivered(level, level.solution) == 12
+  expect delivered(level, level.start) == 0
+}
+
+test "wherever there are ropes, the farmer's rig fails without its own" {
+  level = levels[each(2..levels.size)]
+  var untied = copy level.solution
+  for bed in 0..untied.beds.size { untied.untie(bed) }
+  expect delivered(level, untied) < 12
+}
+
+test "a canyon refuses a rig with too many parts, or a bed out of reach" {
+  canyon = first_crossing.canyon
+  expect not canyon.allows(rig_of([(500, 500, 0); 4]))
+  expect not canyon.allows(rig_of([(500, 500, 0); 2], ropes: [(0, 1)]))
+  expect not canyon.allows(rig_of([(1450, 500, 0)]))
+}
