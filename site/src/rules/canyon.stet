@@ -10,7 +10,7 @@ pub const nest_reach = 150
 pub const nest_height = 60
 
 // Sheer walls close in both sides, and go higher than any egg can.
-pub const wall_width = 30
+pub const wall_width = 16
 const wall_height = 30_000
 
 // The speed at which an egg rolls off the chute, in millimeters a second.
