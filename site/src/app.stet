@@ -1,5 +1,6 @@
 // Egg Across the Canyon: a puzzle about trampolines that share their ropes.
 import widgets/tabs
+import ./controls { Controls }
 import ./rules/levels { levels }
 import ./stage { Stage }
 import ./workshop
@@ -12,7 +13,7 @@ view Page() {
     <LevelTabs/>
     <tabs.Panel id="levels" class="level">
       <section class="board" aria-label="The canyon"><Stage/></section>
-      <aside><p class="order">{workshop.level.order}</p></aside>
+      <Controls/>
     </tabs.Panel>
   </main>
 }
@@ -25,6 +26,6 @@ view LevelTabs() {
     selected={workshop.level_index}
     on.select={workshop.open_level(value)}
   >
-    view label(index) { {levels[index].name} }
+    view label(index) { <span class="title">{levels[index].name}</span> }
   </tabs.Tabs>
 }

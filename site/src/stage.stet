@@ -1,8 +1,11 @@
 // The canvas, in two layers, so that the scenery is painted only when the level changes.
 import browser
 import ./picture/point
+import ./picture/scene { Plan }
 import ./picture/scenery
 import ./picture/shapes { Pen }
+import ./rules/delivery { Delivery }
+import ./rules/rig { Rig, bed_name }
 import ./workshop
 
 const pixels_across = 1920
@@ -19,7 +22,28 @@ fn paint_scenery(canvas: HTMLCanvasElement) {
   if pen_for(canvas) is some(pen) { scenery.draw(pen, workshop.level.canyon) }
 }
 
+fn describe(built: Rig) -> Text {
+  var words = "The canyon."
+  for index, bed in built.beds {
+    words.add(" {bed_name(index)} is {bed.x} cm across and {bed.y} cm up.")
+  }
+
+  words
+}
+
 pub view Stage() {
+  var pen: Pen? = none
+  live plan = Plan {
+    delivery: Delivery(workshop.level.canyon, workshop.built),
+    selected: workshop.selected,
+  }
+
+  task paint {
+    restart on @plan, @pen is none
+
+    if @pen is some(pen) { scene.draw_plan(pen, @plan) }
+  }
+
   <div class="stage">
     <canvas
       key={workshop.level_index}
@@ -27,6 +51,13 @@ pub view Stage() {
       height={pixels_down}
       aria-hidden="true"
       on.mount={paint_scenery(element)}
+    ></canvas>
+    <canvas
+      width={pixels_across}
+      height={pixels_down}
+      role="img"
+      aria-label={describe(workshop.built)}
+      on.mount={@pen = pen_for(element)}
     ></canvas>
     <p class="limit">"Shells crack above " <strong>"{workshop.level.canyon.limit} g"</strong></p>
   </div>

@@ -1,7 +1,70 @@
 // The level that's open, and what the player has built there.
 import ./rules/levels { levels }
+import ./rules/rig { Rig, max_interval, max_tilt, min_interval }
 
 pub var level_index = 0
-pub live level = levels[@level_index]
+pub var built: Rig = levels[0].start
+pub var selected: Int? = none
 
-pub fn open_level(index: Int) { @level_index = index }
+pub live level = levels[@level_index]
+pub live spare_beds = @level.canyon.max_beds - @built.beds.size
+pub live spare_ropes = @level.canyon.max_ropes - @built.rope_count()
+
+pub fn open_level(index: Int) {
+  if index == @level_index { return }
+  @level_index = index
+  @built = @level.start
+  @selected = none
+}
+
+pub fn select(bed: Int?) { @selected = bed }
+
+// Every change comes through here, and is dropped if the canyon doesn't allow it.
+fn adjust(change: fn(edit Rig)) {
+  var next = @built
+  change(edit next)
+  if @level.canyon.allows(next) { @built = next }
+}
+
+pub fn mount(x: Int, y: Int) {
+  if @spare_beds == 0 { return }
+  adjust(it => it.mount(x, y, 0))
+  @selected = @built.beds.size - 1
+}
+
+// Mounts a bed in the first clear place, counting from the chute.
+pub fn mount_anywhere() {
+  zone = @level.canyon.zone
+  y = (zone.bottom + zone.top) / 2
+  places = List.filled_by((zone.right - zone.left - 130) / 250 + 1, n => zone.left + 130 + n * 250)
+  beds = @built.beds
+  clear = places.first_where(x => beds.all(bed => (bed.x - x).abs() > 120))
+  mount(clear else zone.right, y)
+}
+
+pub fn move(bed: Int, x: Int, y: Int) {
+  zone = @level.canyon.zone
+  adjust(it => it.move(bed, x.clamp(zone.left, zone.right), y.clamp(zone.bottom, zone.top)))
+}
+
+pub fn tilt(bed: Int, degrees: Int) {
+  adjust(it => it.tilt(bed, degrees.clamp(-max_tilt, max_tilt)))
+}
+
+// A rope can be moved from one of the two beds, if there's none to spare.
+pub fn can_tie(bed: Int, other: Int) -> Bool {
+  @spare_ropes > 0 or [bed, other].any(index => @built.beds[index].partner is not none)
+}
+
+pub fn tie(bed: Int, partner: Int?) {
+  adjust(it => if partner is some(other) { it.tie(bed, other) } else { it.untie(bed) })
+}
+
+pub fn remove(bed: Int) {
+  @selected = none
+  adjust(it => it.remove(bed))
+}
+
+pub fn set_interval(hundredths: Int) {
+  adjust(it => it.interval = hundredths.clamp(min_interval, max_interval))
+}

@@ -1,0 +1,91 @@
+// The panel beside the canyon, where the rig can be set exactly.
+import icons { Icon }
+import ./rules/rig { Bed, bed_name, max_interval, max_tilt, min_interval }
+import ./workshop
+
+pub view Controls() {
+  <aside aria-label="Your rig">
+    <p class="order">"“{workshop.level.order}”"</p>
+    <div class="beds" tabindex="-1">
+      <header>
+        <h2>"Trampolines"</h2>
+        <button
+          class="small"
+          aria-label="Add a trampoline"
+          disabled={workshop.spare_beds == 0}
+          on.click={workshop.mount_anywhere()}
+        >
+          <Icon name={icons.plus}/>"Add"
+        </button>
+      </header>
+      for index, bed in workshop.built.beds key index { <BedRow index={index} bed={bed}/> }
+      <p class="spares muted">
+        "In the shed: {workshop.spare_beds.with_noun("trampoline")}"
+        if workshop.level.canyon.max_ropes > 0 { " and {workshop.spare_ropes.with_noun("rope")}" }
+      </p>
+    </div>
+    <IntervalSlider/>
+  </aside>
+}
+
+view BedRow(index: Int, bed: Bed) {
+  live name = bed_name(index)
+
+  <div class="bed">
+    <button
+      class="plain name"
+      aria-label="Select {@name}"
+      aria-pressed={workshop.selected == index}
+      on.click={workshop.select(index)}
+    >
+      {@name}
+    </button>
+    <input
+      type="range"
+      aria-label="Tilt of {@name}"
+      min={-max_tilt}
+      max={max_tilt}
+      value={Int(bed.tilt)}
+      on.input={workshop.tilt(index, value)}
+    />
+    <span class="tilt number">"{bed.tilt}°"</span>
+    if workshop.level.canyon.max_ropes > 0 { <RopeChoice index={index} partner={bed.partner}/> }
+    <button class="ghost icon small" aria-label="Remove {@name}" on.click={workshop.remove(index)}>
+      <Icon name={icons.x}/>
+    </button>
+  </div>
+}
+
+view RopeChoice(index: Int, partner: Int?) {
+  <select
+    aria-label="Rope of {bed_name(index)}"
+    value={partner.map(other => "{other}") else "none"}
+    on.change={workshop.tie(index, value.to_int())}
+  >
+    <option value="none">"No rope"</option>
+    for other in 0..workshop.built.beds.size {
+      if other == index { continue }
+      <option value="{other}" disabled={not workshop.can_tie(index, other)}>
+        "To {bed_name(other)}"
+      </option>
+    }
+  </select>
+}
+
+view IntervalSlider() {
+  <div>
+    <header>
+      <h2>"Time between eggs"</h2>
+      <span class="interval number">"{(F64(workshop.built.interval) / 100.0).to_fixed(2)} s"</span>
+    </header>
+    <input
+      type="range"
+      aria-label="Time between eggs"
+      min={min_interval}
+      max={max_interval}
+      step="5"
+      value={Int(workshop.built.interval)}
+      on.input={workshop.set_interval(value)}
+    />
+  </div>
+}

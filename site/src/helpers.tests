@@ -1,0 +1,30 @@
+// Steps that the page's tests share. Places are in the canyon's centimeters.
+import test_tabs { BrowserTab, css, open_tab }
+
+pub fn canvas() -> Text { css("canvas[role=img]") }
+
+pub fn open_level(name: Str) -> BrowserTab {
+  tab = open_tab("/")
+  choose_level(tab, name)
+  tab
+}
+
+pub fn choose_level(tab: BrowserTab, name: Str) { tab.click(css("[role=tab] .title", text: name)) }
+
+pub fn pixel_of(tab: BrowserTab, x: Int, y: Int) -> (F64, F64) {
+  scale = tab.bounding_box(canvas()).width / 2400.0
+  (F64(x) * scale, F64(1350 - y) * scale)
+}
+
+// The color that's painted over the scenery, or "clear" if the scenery shows through.
+pub fn paint_at(tab: BrowserTab, x: Int, y: Int) -> Text {
+  (across, down) = pixel_of(tab, x, y)
+  color = tab.color_at(canvas(), across, down)
+  if color.a < 128 { "clear" } else { "#{color.r.hex(2)}{color.g.hex(2)}{color.b.hex(2)}" }
+}
+
+// Where the canvas says that the beds are, as in "A 530 680 B 900 500".
+pub fn bed_places(tab: BrowserTab) -> Text {
+  label = tab.name_of(canvas())
+  label.words().list().filter(word => word.size == 1 or word.to_int() is not none).join(" ")
+}

@@ -1,0 +1,18 @@
+// All that moves, in the order that it's painted.
+import browser
+import ../rules/delivery { Delivery }
+import ./point
+import ./rigging
+import ./shapes { Pen }
+
+// The rig as it's being built. `delivery` hasn't begun.
+pub data Plan { delivery: Delivery, selected: Int? }
+
+pub fn draw_plan(pen: Pen, plan: Plan) {
+  pen.clear_rect(0, 0, point.width, point.height)
+  rigging.draw_zone(pen, plan.delivery.canyon.zone)
+  rigging.draw(pen, plan.delivery)
+  for index, bed in plan.delivery.rig.beds {
+    rigging.draw_handles(pen, bed, plan.selected == index)
+  }
+}
