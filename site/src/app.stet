@@ -1,21 +1,40 @@
 // Egg Across the Canyon: a puzzle about trampolines that share their ropes.
+import icons { Icon }
 import widgets/tabs
+import widgets/toasts
+import widgets/tooltips
 import ./controls { Controls }
+import ./icon_button { IconButton }
 import ./rules/levels { levels }
 import ./stage { Stage }
 import ./workshop
 
 view Page() {
   <main class="light">
-    <header>
-      <h1>"Egg Across the Canyon"</h1>
-    </header>
+    <Masthead/>
     <LevelTabs/>
     <tabs.Panel id="levels" class="level">
       <section class="board" aria-label="The canyon"><Stage/></section>
       <Controls/>
     </tabs.Panel>
+    <toasts.ToastList/>
+    <tooltips.Tooltips/>
   </main>
+}
+
+view Masthead() {
+  <header>
+    <h1>"Egg Across the Canyon"</h1>
+    <IconButton label="Undo" disabled={not workshop.history.can_undo()} on.click={workshop.undo()}>
+      <Icon name={icons.undo_2}/>
+    </IconButton>
+    <IconButton label="Redo" disabled={not workshop.history.can_redo()} on.click={workshop.redo()}>
+      <Icon name={icons.redo_2}/>
+    </IconButton>
+    <IconButton label="Start over" on.click={workshop.replace_with(workshop.level.start)}>
+      <Icon name={icons.eraser}/>
+    </IconButton>
+  </header>
 }
 
 view LevelTabs() {

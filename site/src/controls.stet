@@ -47,6 +47,7 @@ view BedRow(index: Int, bed: Bed) {
       max={max_tilt}
       value={Int(bed.tilt)}
       on.input={workshop.tilt(index, value)}
+      on.change={workshop.settle()}
     />
     <span class="tilt number">"{bed.tilt}°"</span>
     if workshop.level.canyon.max_ropes > 0 { <RopeChoice index={index} partner={bed.partner}/> }
@@ -86,6 +87,7 @@ view IntervalSlider() {
       step="5"
       value={Int(workshop.built.interval)}
       on.input={workshop.set_interval(value)}
+      on.change={workshop.settle()}
     />
   </div>
 }

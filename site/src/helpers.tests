@@ -16,6 +16,24 @@ pub fn pixel_of(tab: BrowserTab, x: Int, y: Int) -> (F64, F64) {
   (F64(x) * scale, F64(1350 - y) * scale)
 }
 
+pub fn point_at(tab: BrowserTab, x: Int, y: Int) {
+  (across, down) = pixel_of(tab, x, y)
+  tab.point_at(canvas(), across, down)
+}
+
+// Presses and moves, and doesn't let go.
+pub fn hold(tab: BrowserTab, from: (Int, Int), to: (Int, Int)) {
+  point_at(tab, from.0, from.1)
+  tab.pointer_down()
+  point_at(tab, (from.0 + to.0) / 2, (from.1 + to.1) / 2)
+  point_at(tab, to.0, to.1)
+}
+
+pub fn drag(tab: BrowserTab, from: (Int, Int), to: (Int, Int)) {
+  hold(tab, from, to)
+  tab.pointer_up()
+}
+
 // The color that's painted over the scenery, or "clear" if the scenery shows through.
 pub fn paint_at(tab: BrowserTab, x: Int, y: Int) -> Text {
   (across, down) = pixel_of(tab, x, y)

@@ -1,5 +1,7 @@
 .stage { position: relative; aspect-ratio: 16 / 9; user-select: none }
-canvas { position: absolute; inset: 0; width: 100%; height: 100% }
+canvas { position: absolute; inset: 0; width: 100%; height: 100%; touch-action: pinch-zoom }
+.can-carry { cursor: move }
+.can-pull { cursor: grab }
 
 .limit {
   position: absolute;

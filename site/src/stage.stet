@@ -1,5 +1,6 @@
 // The canvas, in two layers, so that the scenery is painted only when the level changes.
 import browser
+import ./gestures
 import ./picture/point
 import ./picture/scene { Plan }
 import ./picture/scenery
@@ -36,6 +37,7 @@ pub view Stage() {
   live plan = Plan {
     delivery: Delivery(workshop.level.canyon, workshop.built),
     selected: workshop.selected,
+    rope_end: gestures.rope_end,
   }
 
   task paint {
@@ -57,7 +59,13 @@ pub view Stage() {
       height={pixels_down}
       role="img"
       aria-label={describe(workshop.built)}
+      class.can-carry={gestures.hovered is some(:carrying(_))}
+      class.can-pull={gestures.hovered is some(:tilting | :tying)}
       on.mount={@pen = pen_for(element)}
+      on.pointerdown={gestures.press(event)}
+      on.pointermove={gestures.move(event)}
+      on.pointerup={gestures.release(event)}
+      on.pointercancel={gestures.cancel()}
     ></canvas>
     <p class="limit">"Shells crack above " <strong>"{workshop.level.canyon.limit} g"</strong></p>
   </div>

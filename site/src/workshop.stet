@@ -1,10 +1,16 @@
 // The level that's open, and what the player has built there.
+import extra/undo { History }
+import widgets/toasts
 import ./rules/levels { levels }
 import ./rules/rig { Rig, max_interval, max_tilt, min_interval }
 
 pub var level_index = 0
 pub var built: Rig = levels[0].start
 pub var selected: Int? = none
+
+// A drag or a slider changes `built` many times, and then settles it as one step.
+var settled: Rig = levels[0].start
+pub var history = History<Rig>.new()
 
 pub live level = levels[@level_index]
 pub live spare_beds = @level.canyon.max_beds - @built.beds.size
@@ -13,8 +19,28 @@ pub live spare_ropes = @level.canyon.max_ropes - @built.rope_count()
 pub fn open_level(index: Int) {
   if index == @level_index { return }
   @level_index = index
-  @built = @level.start
+  @settled = @level.start
+  @history.clear()
+  revert()
+}
+
+pub fn settle() {
+  if @built == @settled { return }
+  @history.record(@settled)
+  @settled = @built
+}
+
+pub fn revert() {
+  @built = @settled
   @selected = none
+}
+
+pub fn undo() {
+  if @history.undo(edit @settled) { revert() }
+}
+
+pub fn redo() {
+  if @history.redo(edit @settled) { revert() }
 }
 
 pub fn select(bed: Int?) { @selected = bed }
@@ -26,10 +52,12 @@ fn adjust(change: fn(edit Rig)) {
   if @level.canyon.allows(next) { @built = next }
 }
 
-pub fn mount(x: Int, y: Int) {
-  if @spare_beds == 0 { return }
+// Returns the new bed, if one could go there.
+pub fn mount(x: Int, y: Int) -> Int? {
+  if @spare_beds == 0 or not @level.canyon.zone.has(x, y) { return none }
   adjust(it => it.mount(x, y, 0))
   @selected = @built.beds.size - 1
+  @selected
 }
 
 // Mounts a bed in the first clear place, counting from the chute.
@@ -39,7 +67,8 @@ pub fn mount_anywhere() {
   places = List.filled_by((zone.right - zone.left - 130) / 250 + 1, n => zone.left + 130 + n * 250)
   beds = @built.beds
   clear = places.first_where(x => beds.all(bed => (bed.x - x).abs() > 120))
-  mount(clear else zone.right, y)
+  _ = mount(clear else zone.right, y)
+  settle()
 }
 
 pub fn move(bed: Int, x: Int, y: Int) {
@@ -57,12 +86,24 @@ pub fn can_tie(bed: Int, other: Int) -> Bool {
 }
 
 pub fn tie(bed: Int, partner: Int?) {
+  if partner is some(other) and not can_tie(bed, other) {
+    toasts.show("There's no rope left. Untie another pair first.")
+  }
+
   adjust(it => if partner is some(other) { it.tie(bed, other) } else { it.untie(bed) })
+  settle()
 }
 
 pub fn remove(bed: Int) {
   @selected = none
   adjust(it => it.remove(bed))
+  settle()
+}
+
+pub fn replace_with(other: Rig) {
+  @selected = none
+  adjust(it => it = other)
+  settle()
 }
 
 pub fn set_interval(hundredths: Int) {
