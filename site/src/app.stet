@@ -7,6 +7,7 @@ import ./controls { Controls }
 import ./icon_button { IconButton }
 import ./rules/levels { levels }
 import ./stage { Stage }
+import ./transport { Transport }
 import ./workshop
 
 view Page() {
@@ -14,7 +15,10 @@ view Page() {
     <Masthead/>
     <LevelTabs/>
     <tabs.Panel id="levels" class="level">
-      <section class="board" aria-label="The canyon"><Stage/></section>
+      <section class="board" aria-label="The canyon">
+        <Stage/>
+        <Transport/>
+      </section>
       <Controls/>
     </tabs.Panel>
     <toasts.ToastList/>

@@ -1,11 +1,13 @@
 // The panel beside the canyon, where the rig can be set exactly.
 import icons { Icon }
+import ./playback
 import ./rules/rig { Bed, bed_name, max_interval, max_tilt, min_interval }
 import ./workshop
 
 pub view Controls() {
   <aside aria-label="Your rig">
     <p class="order">"“{workshop.level.order}”"</p>
+    <SendButton/>
     <div class="beds" tabindex="-1">
       <header>
         <h2>"Trampolines"</h2>
@@ -26,6 +28,19 @@ pub view Controls() {
     </div>
     <IntervalSlider/>
   </aside>
+}
+
+view SendButton() {
+  live is_building = playback.shown is none
+
+  <button
+    class="send"
+    class.primary={@is_building}
+    on.click={if @is_building { playback.send() } else { playback.close() }}
+  >
+    <Icon name={if @is_building { icons.egg } else { icons.wrench }}/>
+    if @is_building { "Send the dozen" } else { "Back to building" }
+  </button>
 }
 
 view BedRow(index: Int, bed: Bed) {

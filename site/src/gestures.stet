@@ -1,6 +1,7 @@
 // Building with a mouse or a finger, on the canvas itself.
 import ./picture/point { Point }
 import ./picture/rigging { ends_of, middle_of, pulley_of }
+import ./playback
 import ./rules/rig { Bed }
 import ./workshop
 
@@ -56,7 +57,9 @@ fn part_under(event: PointerEvent) -> (Int, Grip)? {
 
 pub fn press(event: PointerEvent) {
   if event.button != 0 or @drag is not none { return }
-  (bed, grip) = part_under(event) else mount_under(event) else {
+  found = part_under(event) else mount_under(event)
+  playback.close()
+  (bed, grip) = found else {
     workshop.select(none)
     return
   }
@@ -66,6 +69,8 @@ pub fn press(event: PointerEvent) {
 }
 
 fn mount_under(event: PointerEvent) -> (Int, Grip)? {
+  // A click on a replay only goes back to building.
+  if playback.shown is not none { return none }
   (x, y) = on_grid(point_of(event))
   (try workshop.mount(x, y), :carrying(Point(0.0, 0.0)))
 }

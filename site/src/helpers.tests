@@ -34,6 +34,8 @@ pub fn drag(tab: BrowserTab, from: (Int, Int), to: (Int, Int)) {
   tab.pointer_up()
 }
 
+pub fn tally(tab: BrowserTab) -> Text { tab.texts(css(".tally li")).join(", ") }
+
 // The color that's painted over the scenery, or "clear" if the scenery shows through.
 pub fn paint_at(tab: BrowserTab, x: Int, y: Int) -> Text {
   (across, down) = pixel_of(tab, x, y)

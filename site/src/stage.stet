@@ -5,7 +5,7 @@ import ./picture/point
 import ./picture/scene { Plan }
 import ./picture/scenery
 import ./picture/shapes { Pen }
-import ./rules/delivery { Delivery }
+import ./playback
 import ./rules/rig { Rig, bed_name }
 import ./workshop
 
@@ -35,15 +35,20 @@ fn describe(built: Rig) -> Text {
 pub view Stage() {
   var pen: Pen? = none
   live plan = Plan {
-    delivery: Delivery(workshop.level.canyon, workshop.built),
+    delivery: playback.now,
     selected: workshop.selected,
     rope_end: gestures.rope_end,
   }
 
   task paint {
-    restart on @plan, @pen is none
+    restart on @plan, playback.shown is none, @pen is none
 
-    if @pen is some(pen) { scene.draw_plan(pen, @plan) }
+    ready = @pen else return
+    if playback.shown is none {
+      scene.draw_plan(ready, @plan)
+    } else {
+      scene.draw_replay(ready, playback.now)
+    }
   }
 
   <div class="stage">

@@ -1,6 +1,8 @@
 // The level that's open, and what the player has built there.
 import extra/undo { History }
 import widgets/toasts
+import ./playback
+import ./rules/delivery { Delivery }
 import ./rules/levels { levels }
 import ./rules/rig { Rig, max_interval, max_tilt, min_interval }
 
@@ -15,6 +17,9 @@ pub var history = History<Rig>.new()
 pub live level = levels[@level_index]
 pub live spare_beds = @level.canyon.max_beds - @built.beds.size
 pub live spare_ropes = @level.canyon.max_ropes - @built.rope_count()
+
+// How the delivery will end, with the rig as it stands.
+pub live outcome = Delivery(@level.canyon, @built).finished()
 
 pub fn open_level(index: Int) {
   if index == @level_index { return }
@@ -31,6 +36,7 @@ pub fn settle() {
 }
 
 pub fn revert() {
+  playback.close()
   @built = @settled
   @selected = none
 }
@@ -49,7 +55,9 @@ pub fn select(bed: Int?) { @selected = bed }
 fn adjust(change: fn(edit Rig)) {
   var next = @built
   change(edit next)
-  if @level.canyon.allows(next) { @built = next }
+  if next == @built or not @level.canyon.allows(next) { return }
+  playback.close()
+  @built = next
 }
 
 // Returns the new bed, if one could go there.

@@ -6,6 +6,7 @@ import ../rules/delivery { Delivery }
 import ../rules/rig { Bed, bed_name }
 import ./point { Point }
 import ./shapes { Pen, cream, disc, fill, ink, line, ring, stroke, wood, write }
+import ./sinking { sunk_place }
 
 const handle_color = "#1f6f78"
 
@@ -75,12 +76,22 @@ fn draw_bed(pen: Pen, delivery: Delivery, index: Int) {
   [left, right] = ends_of(bed)
   pulley = pulley_of(bed)
   line(pen, [left, pulley, right], wood, 7.0)
-  line(pen, [left, right], color, 15.0)
+  line(pen, [left, dent_in(delivery, index) else middle_of(bed), right], color, 15.0)
   for end in [left, right] { disc(pen, end, 13.0, ink) }
 
   disc(pen, pulley, 27.0, "#f3c65f")
   ring(pen, pulley, 27.0, color, 6.0)
   write(pen, bed_name(index), pulley, 32.0, ink)
+}
+
+fn dent_in(delivery: Delivery, bed: Int) -> Point? {
+  for egg in delivery.eggs {
+    if egg.landings.last() is some(landing) and landing.target == :bed(bed) {
+      if sunk_place(landing, delivery.tick, beyond: 26.0) is some(dent) { return dent }
+    }
+  }
+
+  none
 }
 
 pub fn draw_handles(pen: Pen, bed: Bed, is_selected: Bool) {

@@ -76,18 +76,21 @@ pub fn Delivery.is_full(self, nest: Int) -> Bool { @count_in(nest) >= @canyon.ne
 
 pub fn Delivery.release_tick(self, egg: Int) -> Int { egg * @rig.interval * ticks_per_second / 100 }
 
-// It stops early if every egg has come to rest.
 pub fn Delivery.run_until(edit self, tick: Int) {
   claim total_energy(self) <= total_energy(old self)
 
-  while @tick < tick and not @is_over() {
+  while @tick < tick {
     invariant total_energy(self) <= total_energy(old self)
 
     @step()
   }
 }
 
-pub fn Delivery.finish(edit self) { @run_until(last_tick) }
+// The same delivery, once every egg has come to rest.
+pub fn Delivery.finished(take self) -> Delivery {
+  while not @is_over() { @step() }
+  self
+}
 
 pub fn Delivery.step(edit self) {
   // The eggs and the trampolines together never have more energy than they had a tick ago.

@@ -15,11 +15,7 @@ fn plain(nests: List<Nest>, limit: Int = 30) -> Canyon {
   }
 }
 
-fn finished(canyon: Canyon, rig: Rig) -> Delivery {
-  var delivery = Delivery(canyon, rig)
-  delivery.finish()
-  delivery
-}
+fn finished(canyon: Canyon, rig: Rig) -> Delivery { Delivery(canyon, rig).finished() }
 
 test "with no beds, the eggs leave one at a time and break on the ground" {
   var delivery = Delivery(plain([]), rig_of([], interval: 50))
@@ -28,8 +24,7 @@ test "with no beds, the eggs leave one at a time and break on the ground" {
   // The fall takes 1.43 s. By 2.1 s, five eggs have left and two have landed.
   delivery.run_until(420)
   expect delivery.tally() == Tally { waiting: 7, flying: 3, delivered: 0, broken: 2 }
-  delivery.finish()
-  expect delivery.tally() == Tally { waiting: 0, flying: 0, delivered: 0, broken: 12 }
+  expect delivery.finished().tally() == Tally { waiting: 0, flying: 0, delivered: 0, broken: 12 }
 }
 
 test "a nest takes the eggs that it wants, and the rest break on its lid" {

@@ -1,9 +1,7 @@
 import ./delivery { Delivery }
 
 fn delivered(level: Level, rig: Rig) -> Int {
-  var delivery = Delivery(level.canyon, rig)
-  delivery.finish()
-  delivery.tally().delivered
+  Delivery(level.canyon, rig).finished().tally().delivered
 }
 
 test "every level can be won with the parts that it gives, and isn't won from the start" {

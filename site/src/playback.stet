@@ -1,0 +1,70 @@
+// The delivery that's being watched. Going back in time runs it again from the start, which always
+// gives the same result.
+import ./rules/delivery { Delivery }
+import ./rules/flight { ticks_per_second }
+import ./rules/tension { slack_ticks, tight_ticks }
+import ./workshop
+
+pub table Speed | label: Str | factor: F64 {
+  slow          | "¼×"       | 0.25
+  normal        | "1×"       | 1.0
+  fast          | "3×"       | 3.0
+}
+
+// This is none while the player is building.
+pub var shown: Delivery? = none
+pub var is_playing = false
+pub var speed = Speed.normal
+
+pub live now = @shown else Delivery(workshop.level.canyon, workshop.built)
+
+// It goes on after the last egg, until the ropes have come to rest.
+pub live end_tick = workshop.outcome.tick + tight_ticks + slack_ticks
+pub live is_at_end = @now.tick == @end_tick
+
+pub fn send() {
+  close()
+  show(0)
+  @is_playing = true
+}
+
+pub fn close() {
+  @shown = none
+  @is_playing = false
+}
+
+pub fn play_or_pause() {
+  if @shown is none or @is_at_end { send() } else { @is_playing = not @is_playing }
+}
+
+pub fn seek(tick: Int) {
+  @is_playing = false
+  show(tick)
+}
+
+pub fn set_speed(chosen: Speed) { @speed = chosen }
+
+fn show(tick: Int) {
+  if tick < @now.tick { @shown = none }
+  var delivery = @now
+  delivery.run_until(min(tick, @end_tick))
+  @shown = delivery
+}
+
+task play {
+  run while @is_playing
+
+  var last_frame = await Window.next_frame(), ticks_owed = 0.0
+  while not @is_at_end {
+    frame = await Window.next_frame()
+
+    // A hidden tab gets no frames, so a long gap counts as a short one.
+    seconds = min(frame - last_frame, 250.0) / 1000.0
+    last_frame = frame
+    ticks_owed += seconds * @speed.factor * F64(ticks_per_second)
+    show(@now.tick + ticks_owed.floor().to_int_clamped())
+    ticks_owed -= ticks_owed.floor()
+  }
+
+  @is_playing = false
+}
