@@ -16,6 +16,9 @@ pub var shown: Delivery? = none
 pub var is_playing = false
 pub var speed = Speed.normal
 
+// The egg whose arc stands out from the others.
+pub var followed: Int? = none
+
 pub live now = @shown else Delivery(workshop.level.canyon, workshop.built)
 
 // It goes on after the last egg, until the ropes have come to rest.

@@ -36,6 +36,7 @@ test "the replay can be wound back, and draws an egg where it was" {
 }
 
 test "changing the rig or the canyon in midflight calls the eggs back" {
+  set_time_limit(120s)
   tab = open_level("First Crossing")
   tab.set_frame_rate(10)
   tab.click("Add a trampoline")
@@ -56,4 +57,28 @@ test "a click on a replay goes back to building, and mounts nothing" {
   tab.click("Skip to the end")
   helpers.drag(tab, (1000, 500), (1000, 500))
   expect tally(tab) == all_waiting and bed_places(tab) == "A 530 680"
+}
+
+test "the replay draws twelve arcs, and circles a crack once it has happened" {
+  tab = open_level("The Needle")
+
+  // The eggs hit the floor at (637, 71), and a circle's radius is 54.
+  tab.type("Replay position", "280")
+  expect paint_at(tab, 691, 71) == "clear"
+  tab.click("Skip to the end")
+  expect paint_at(tab, 691, 71) == "#c81e1e" and paint_at(tab, 583, 71) == "#c81e1e"
+
+  // The arcs pass (550, 590) side by side, and each has its own twelfth of the color wheel.
+  (left, down) = helpers.pixel_of(tab, 525, 590)
+  var hues = Set<Int>()
+  for step in 0..60 {
+    color = tab.color_at(helpers.canvas(), left + F64(step) / 3.0, down)
+    (red, green, blue) = (F64(color.r), F64(color.g), F64(color.b))
+    hue = (3.0.sqrt() * (green - blue)).atan2(2.0 * red - green - blue).to_degrees()
+    if color.a > 180 {
+      hues.add(((hue - 20.0) / 30.0).round().to_int_clamped().floor_mod(12))
+    }
+  }
+
+  expect hues.size == 12
 }

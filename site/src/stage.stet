@@ -36,18 +36,19 @@ pub view Stage() {
   var pen: Pen? = none
   live plan = Plan {
     delivery: playback.now,
+    outcome: workshop.outcome,
     selected: workshop.selected,
     rope_end: gestures.rope_end,
   }
 
   task paint {
-    restart on @plan, playback.shown is none, @pen is none
+    restart on @plan, playback.followed, playback.shown is none, @pen is none
 
     ready = @pen else return
     if playback.shown is none {
-      scene.draw_plan(ready, @plan)
+      scene.draw_plan(ready, @plan, playback.followed)
     } else {
-      scene.draw_replay(ready, playback.now)
+      scene.draw_replay(ready, playback.now, playback.followed)
     }
   }
 

@@ -7,7 +7,7 @@ import ./point { Point }
 import ./shapes { Pen, cream, disc, ink, line, placed, shape, tag, wood, write }
 import ./sinking { sunk_place }
 
-pub fn color_of(egg: Int) -> Text { "hsl({(egg * 30 + 20) % 360} 72% 42%)" }
+pub fn color_of(egg: Int) -> Text { "hsl({(egg * 30 + 20) % 360} 75% 38%)" }
 
 pub fn draw(pen: Pen, delivery: Delivery) {
   for nest in 0..delivery.canyon.nests.size { draw_nest(pen, delivery, nest) }
@@ -63,9 +63,9 @@ fn draw_nest(pen: Pen, delivery: Delivery, index: Int) {
     pen.fill_rect(-reach, rim, reach * 2.0, -rim)
     if not delivery.is_full(index) { draw_straw(pen, rim) }
     draw_clutch(pen, delivery, index)
-    frame = [Point(-reach, rim), Point(-reach, -2.0), Point(reach, -2.0), Point(reach, rim)]
-    line(pen, frame, wood, 12.0)
-    if delivery.is_full(index) { line(pen, [frame[0], frame[3]], "#5f3b22", 16.0) }
+    lid = [Point(-reach, -2.0), Point(-reach, rim), Point(reach, rim), Point(reach, -2.0)]
+    line(pen, [lid[0], lid[3]], wood, 12.0)
+    if delivery.is_full(index) { line(pen, lid, "#5f3b22", 14.0) }
   })
 
   color = if delivery.is_full(index) { "#2b7a3d" } else { ink }

@@ -40,6 +40,14 @@ pub type Egg {
 
 pub fn Egg.new(body: Body, limit: Int) -> Egg { Egg { body, limit } }
 
+// The landing that cracked it.
+pub fn Egg.crack(self) -> Landing? {
+  claim (result is none) == (@state != :broken)
+  claim if result is some(landing) { is_too_hard(landing, @limit) }
+
+  @landings.last_where(landing => landing.jolt() > @limit)
+}
+
 pub fn Egg.release(edit self) {
   if @state == :queued { @state = :flying }
 }

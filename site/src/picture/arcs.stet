@@ -1,0 +1,114 @@
+// The lines that the eggs trace, and the marks on their landings.
+import browser
+import ../rules/delivery { Delivery }
+import ../rules/egg { Landing }
+import ../rules/flight { Body }
+import ../rules/route
+import ./eggs { color_of }
+import ./point { Point }
+import ./shapes { Pen, cream, ink, line, ring, tag }
+
+const crack_color = "#c81e1e"
+const crack_radius = 54.0
+const max_guides = 3
+
+// Eggs often take the very same path, so their arcs are set side by side, like a rainbow's bands.
+const band_width = 3.2
+
+pub fn draw_trails(pen: Pen, delivery: Delivery, followed: Int?) {
+  pen.global_alpha = if followed is none { 0.85 } else { 0.15 }
+  for egg in 0..delivery.eggs.size {
+    line(pen, arc_of(delivery, egg, (F64(egg) - 5.5) * band_width), color_of(egg), band_width + 0.6)
+  }
+
+  pen.global_alpha = 1
+  if followed is some(egg) { line(pen, arc_of(delivery, egg, 0.0), color_of(egg), 9.0) }
+}
+
+fn arc_of(delivery: Delivery, egg: Int, offset: F64) -> List<Point> {
+  var points = List<Point>()
+  for hop in route.hops(delivery.eggs[egg], delivery.canyon.start()) {
+    for tick in 0..hop.ticks by 8 { points.push(beside(hop.from.after(tick), offset)) }
+    points.push(beside(hop.from.after(hop.ticks), offset))
+  }
+
+  points
+}
+
+fn beside(body: Body, offset: F64) -> Point {
+  sideways = Point(F64(body.velocity.y), F64(body.velocity.x))
+  Point.from_place(body.place) + sideways * (offset / max(sideways.x.hypot(sideways.y), 1.0))
+}
+
+fn place_of(landing: Landing) -> Point { Point.from_place(landing.arrival.place) }
+
+// While building, dotted lines show the first few different courses that the eggs will take.
+pub fn draw_guides(pen: Pen, outcome: Delivery, followed: Int?) {
+  var shown = route.pioneers(outcome.eggs)
+  shown.truncate(max_guides)
+  if followed is some(egg) and not shown.has(egg) { shown.push(egg) }
+
+  for egg in shown {
+    arc = arc_of(outcome, egg, 0.0)
+    pen.set_line_dash([0.1, 20.0])
+    line(pen, arc, color_of(egg), 9.0)
+    pen.set_line_dash(List<F64>())
+    if shown.size > 1 {
+      tag(pen, "{egg + 1}", arc[max(arc.size - 10, 0)], color_of(egg), size: 26.0)
+    }
+  }
+}
+
+// Says how hard one egg's landings will be, apart from those on rock.
+pub fn draw_jolts(pen: Pen, outcome: Delivery, egg: Int) {
+  var labeled = List<Point>()
+  for landing in reverse outcome.eggs[egg].landings {
+    at = place_of(landing)
+    if landing.cushion == :hard or labeled.any(other => other.distance_to(at) < 100.0) { continue }
+    labeled.push(at)
+    color = if landing.jolt() > outcome.canyon.limit { crack_color } else { ink }
+    tag(pen, "{landing.jolt()} g", at + Point(20.0, -72.0), color, size: 27.0)
+  }
+}
+
+// Cracks that are close together share a label, which gives the worst of their jolts.
+data Cracks { at: Point, eggs: List<Int>, worst: Int }
+
+fn gather_cracks(delivery: Delivery) -> List<Cracks> {
+  var groups = List<Cracks>()
+  for index, egg in delivery.eggs {
+    landing = egg.crack() else continue
+    at = place_of(landing)
+    if groups.find_where(group => group.at.distance_to(at) < 300.0) is some(near) {
+      groups[near].eggs.push(index)
+      groups[near].worst = max(groups[near].worst, landing.jolt())
+    } else {
+      groups.push(Cracks { at, eggs: [index], worst: landing.jolt() })
+    }
+  }
+
+  groups
+}
+
+fn Cracks.label(self) -> Text {
+  numbers = @eggs.map(egg => "{egg + 1}").join(", ")
+  which = match @eggs.size {
+    1 => "Egg {numbers}"
+    2..=3 => "Eggs {numbers}"
+    else => "{@eggs.size} eggs"
+  }
+
+  "{which} · {@worst.with_commas()} g"
+}
+
+pub fn draw_cracks(pen: Pen, delivery: Delivery) {
+  for egg in delivery.eggs {
+    landing = egg.crack() else continue
+    ring(pen, place_of(landing), crack_radius, cream, 16.0)
+    ring(pen, place_of(landing), crack_radius, crack_color, 9.0)
+  }
+
+  for group in gather_cracks(delivery) {
+    tag(pen, group.label(), group.at - Point(0.0, crack_radius + 42.0), crack_color)
+  }
+}

@@ -1,0 +1,12 @@
+import ../rules/levels { levels }
+
+test "cracks in one place share a label, which names the eggs while they're few" {
+  var delivery = Delivery(levels[1].canyon, levels[1].start)
+  expect gather_cracks(delivery).is_empty()
+
+  // They hit rock at 14.06 m/s, and stop in 5 mm.
+  for (tick, which) in [(300, "Egg 1"), (620, "Eggs 1, 2, 3"), (3000, "12 eggs")] {
+    delivery.run_until(tick)
+    expect gather_cracks(delivery).map(group => group.label()) == ["{which} · 4,035 g"]
+  }
+}
