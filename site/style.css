@@ -39,7 +39,7 @@ h2 { margin: 0; font-size: 1.15rem }
 }
 
 .level > * { margin: 0; border: 1px solid var(--edge); border-radius: 12px; background: var(--paper) }
-.board { overflow: hidden }
+.board { position: relative; overflow: hidden }
 
 @media (max-width: 60rem) {
   main { padding-inline: 0.5rem }

@@ -5,9 +5,13 @@ import widgets/toasts
 import widgets/tooltips
 import ./controls { Controls }
 import ./icon_button { IconButton }
+import ./playback
+import ./rules/delivery { dozen }
 import ./rules/levels { levels }
+import ./saves
 import ./stage { Stage }
 import ./transport { Transport }
+import ./verdict { Verdict }
 import ./workshop
 
 view Page() {
@@ -17,6 +21,9 @@ view Page() {
     <tabs.Panel id="levels" class="level">
       <section class="board" aria-label="The canyon">
         <Stage/>
+        <div role="status">
+          if playback.is_at_end { <Verdict/> }
+        </div>
         <Transport/>
       </section>
       <Controls/>
@@ -49,6 +56,12 @@ view LevelTabs() {
     selected={workshop.level_index}
     on.select={workshop.open_level(value)}
   >
-    view label(index) { <span class="title">{levels[index].name}</span> }
+    view label(index) {
+      best = saves.best(levels[index])
+      <span class="title">{levels[index].name}</span>
+      if best > 0 {
+        <span class="badge" class.success={best == dozen}>"{best}/{dozen}"</span>
+      }
+    }
   </tabs.Tabs>
 }

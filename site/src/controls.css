@@ -5,6 +5,7 @@ input { width: 100%; min-width: 0; margin: 0 }
 
 .order { font: italic 1.2rem / 1.3 var(--font-heading) }
 .send { min-height: 2.75rem; font-size: 1.05rem }
+details button { margin-top: 0.5rem }
 .beds { display: grid; gap: 0.35rem; outline: none }
 .bed { display: flex; align-items: center; gap: 0.35rem }
 .bed select { flex: none; width: 5.9rem; min-height: 0; height: 1.9rem; padding-block: 0; padding-left: 0.45rem }

@@ -27,6 +27,13 @@ pub view Controls() {
       </p>
     </div>
     <IntervalSlider/>
+    <details key={workshop.level_index}>
+      <summary>"Ask the farmer"</summary>
+      <p>{workshop.level.hint}</p>
+      <button class="small" on.click={workshop.replace_with(workshop.level.solution)}>
+        "Show me a rig that works"
+      </button>
+    </details>
   </aside>
 }
 

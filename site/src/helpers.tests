@@ -48,3 +48,8 @@ pub fn bed_places(tab: BrowserTab) -> Text {
   label = tab.name_of(canvas())
   label.words().list().filter(word => word.size == 1 or word.to_int() is not none).join(" ")
 }
+
+pub fn borrow_farmers_rig(tab: BrowserTab) {
+  tab.click("Ask the farmer")
+  tab.click("Show me a rig that works")
+}

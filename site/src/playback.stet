@@ -3,6 +3,7 @@
 import ./rules/delivery { Delivery }
 import ./rules/flight { ticks_per_second }
 import ./rules/tension { slack_ticks, tight_ticks }
+import ./saves
 import ./workshop
 
 pub table Speed | label: Str | factor: F64 {
@@ -48,10 +49,14 @@ pub fn seek(tick: Int) {
 pub fn set_speed(chosen: Speed) { @speed = chosen }
 
 fn show(tick: Int) {
+  was_over = @now.is_over()
   if tick < @now.tick { @shown = none }
   var delivery = @now
   delivery.run_until(min(tick, @end_tick))
   @shown = delivery
+  if @now.is_over() and not was_over and not workshop.is_farmers_rig {
+    saves.keep_score(workshop.level, @now.tally().delivered)
+  }
 }
 
 task play {

@@ -3,7 +3,7 @@ canvas { position: absolute; inset: 0; width: 100%; height: 100%; touch-action: 
 .can-carry { cursor: move }
 .can-pull { cursor: grab }
 
-.limit {
+.limit, .advice {
   position: absolute;
   inset: 0.7rem 1.5rem auto auto;
   margin: 0;
@@ -14,3 +14,10 @@ canvas { position: absolute; inset: 0; width: 100%; height: 100%; touch-action: 
 }
 
 .limit strong { color: var(--crack) }
+.advice { inset: 0.7rem auto auto 18% }
+
+@media (max-width: 48rem) {
+  .limit, .advice { font-size: 0.7rem }
+  .limit { inset: 0.3rem 0.5rem auto auto }
+  .advice { inset: auto auto 0.1rem 0.3rem }
+}

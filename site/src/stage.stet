@@ -32,6 +32,16 @@ fn describe(built: Rig) -> Text {
   words
 }
 
+// The next thing that's worth knowing how to do.
+fn advice() -> Str {
+  if workshop.built.beds.size < 2 { return "Click in the pale box to mount a trampoline." }
+  if workshop.spare_ropes > 0 and workshop.built.rope_count() == 0 {
+    return "Drag from one lettered pulley to another to tie a rope."
+  }
+
+  "Drag a trampoline to move it, or an end to tilt it."
+}
+
 pub view Stage() {
   var pen: Pen? = none
   live plan = Plan {
@@ -73,6 +83,7 @@ pub view Stage() {
       on.pointerup={gestures.release(event)}
       on.pointercancel={gestures.cancel()}
     ></canvas>
+    if playback.shown is none { <p class="advice">{advice()}</p> }
     <p class="limit">"Shells crack above " <strong>"{workshop.level.canyon.limit} g"</strong></p>
   </div>
 }

@@ -5,18 +5,20 @@ import ./playback
 import ./rules/delivery { Delivery }
 import ./rules/levels { levels }
 import ./rules/rig { Rig, max_interval, max_tilt, min_interval }
+import ./saves
 
-pub var level_index = 0
-pub var built: Rig = levels[0].start
+pub var level_index = saves.last_level()
+pub var built = saves.rig_for(levels[@level_index])
 pub var selected: Int? = none
 
 // A drag or a slider changes `built` many times, and then settles it as one step.
-var settled: Rig = levels[0].start
+var settled = @built
 pub var history = History<Rig>.new()
 
 pub live level = levels[@level_index]
 pub live spare_beds = @level.canyon.max_beds - @built.beds.size
 pub live spare_ropes = @level.canyon.max_ropes - @built.rope_count()
+pub live is_farmers_rig = @built == @level.solution
 
 // How the delivery will end, with the rig as it stands.
 pub live outcome = Delivery(@level.canyon, @built).finished()
@@ -24,7 +26,8 @@ pub live outcome = Delivery(@level.canyon, @built).finished()
 pub fn open_level(index: Int) {
   if index == @level_index { return }
   @level_index = index
-  @settled = @level.start
+  saves.keep_open_level(@level)
+  @settled = saves.rig_for(@level)
   @history.clear()
   revert()
 }
@@ -33,6 +36,7 @@ pub fn settle() {
   if @built == @settled { return }
   @history.record(@settled)
   @settled = @built
+  saves.keep_rig(@level, @settled)
 }
 
 pub fn revert() {
@@ -42,11 +46,16 @@ pub fn revert() {
 }
 
 pub fn undo() {
-  if @history.undo(edit @settled) { revert() }
+  if @history.undo(edit @settled) { restore() }
 }
 
 pub fn redo() {
-  if @history.redo(edit @settled) { revert() }
+  if @history.redo(edit @settled) { restore() }
+}
+
+fn restore() {
+  saves.keep_rig(@level, @settled)
+  revert()
 }
 
 pub fn select(bed: Int?) { @selected = bed }

@@ -1,0 +1,33 @@
+// What the browser remembers between visits.
+import json { Json }
+import storage
+import ./rules/levels { Level, levels }
+import ./rules/rig { Rig }
+
+// The maps go by a level's id. `best` is the most eggs that the player has delivered there.
+data Progress { open: Text = "", rigs: Map<Text, Rig> = Map(), best: Map<Text, Int> = Map() }
+Progress is Json
+
+live progress = storage.slot("progress", Progress {})
+
+pub fn last_level() -> Int {
+  levels.find_where(level => level.id == @progress.value.open) else 0
+}
+
+pub fn best(level: Level) -> Int { @progress.value.best.get(level.id) else 0 }
+
+// A save may have been written by hand, so it has to be one that the canyon allows.
+pub fn rig_for(level: Level) -> Rig {
+  if @progress.value.rigs.get(level.id) is some(saved) and level.canyon.allows(saved) {
+    return saved
+  }
+
+  level.start
+}
+
+pub fn keep_open_level(level: Level) { @progress.change(it => it.open = level.id) }
+pub fn keep_rig(level: Level, built: Rig) { @progress.change(it => it.rigs[level.id] = built) }
+
+pub fn keep_score(level: Level, delivered: Int) {
+  @progress.change(it => it.best[level.id] = max(it.best.get(level.id) else 0, delivered))
+}

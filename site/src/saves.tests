@@ -1,0 +1,53 @@
+import test_tabs { BrowserTab, css, open_tab }
+import ./helpers { bed_places, choose_level, open_level, tally }
+
+with test_tabs
+
+fn scores(tab: BrowserTab) -> List<Text> { tab.texts(css("[role=tab] .badge")) }
+
+test "a win is kept through a worse try and a reload, and so is each canyon's rig" {
+  tab = open_tab("/")
+  helpers.drag(tab, (530, 680), (570, 580))
+  tab.type("Tilt of A", "36")
+  helpers.drag(tab, (990, 500), (990, 500))
+  expect scores(tab).is_empty()
+  tab.click("Skip to the end")
+  expect tab.texts(css(".verdict :is(h2, p)")) == ["A perfect dozen!", "12 delivered."]
+
+  tab.click("Next canyon")
+  tab.click("Add a trampoline")
+  tab.reload()
+  expect tab.is_visible("18 g") and bed_places(tab) == "A 560 600"
+
+  choose_level(tab, "First Crossing")
+  expect bed_places(tab) == "A 570 580 B 990 500"
+  tab.click("Remove B")
+  tab.click("Skip to the end")
+  expect tab.texts(css(".verdict p")) == ["0 delivered, 12 broken."]
+  expect scores(tab) == ["12/12"]
+
+  tab.click("Undo")
+  tab.reload()
+  expect bed_places(tab) == "A 570 580 B 990 500"
+}
+
+test "the farmer's rig works, earns no score, and can be undone" {
+  tab = open_level("Three Farms")
+  tab.click("Add a trampoline")
+  helpers.borrow_farmers_rig(tab)
+  tab.click("Skip to the end")
+  expect tally(tab) == "0 waiting, 0 flying, 12 delivered, 0 broken"
+  expect scores(tab).is_empty() and not tab.is_visible("Next canyon")
+  tab.click("Undo")
+  expect bed_places(tab) == "A 560 700"
+}
+
+test "a saved rig that the canyon doesn't allow is ignored" {
+  tab = open_tab("/")
+  for (x, shown) in [(900, "A 900 500"), (99_999, "A 530 680")] {
+    saved = `{"rigs":{"first-crossing":{"interval":80,"beds":[{"y":500,"x":` + "{x}" + `}]}}}`
+    tab.store(:local, "progress", saved)
+    tab.reload()
+    expect bed_places(tab) == shown
+  }
+}

@@ -1,0 +1,37 @@
+// What the farmer says once the last egg has landed.
+import ./playback
+import ./rules/delivery { Tally, dozen }
+import ./rules/levels { levels }
+import ./workshop
+
+table remark(delivered: Int) -> Str {
+  12     => "A perfect dozen!"
+  9..=11 => "So close."
+  1..=8  => "It's a start."
+  else   => "No breakfast today."
+}
+
+fn summary(tally: Tally) -> Text {
+  var words = "{tally.delivered} delivered"
+  if tally.broken > 0 { words.add(", {tally.broken} broken") }
+  if tally.waiting > 0 { words.add(", {tally.waiting} waiting to be fetched") }
+  if workshop.is_farmers_rig { words.add(" by the farmer's rig. Now find your own") }
+  words + "."
+}
+
+pub view Verdict() {
+  live tally = playback.now.tally()
+  live next = workshop.level_index + 1
+
+  <div class="verdict" class.won={@tally.delivered == dozen}>
+    <div>
+      <h2>{remark(@tally.delivered)}</h2>
+      <p>{summary(@tally)}</p>
+    </div>
+    if @tally.delivered < dozen {
+      <button on.click={playback.close()}>"Adjust the rig"</button>
+    } else if @next < levels.size {
+      <button class="primary" on.click={workshop.open_level(@next)}>"Next canyon"</button>
+    }
+  </div>
+}
