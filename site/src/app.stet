@@ -10,6 +10,7 @@ import ./rules/delivery { dozen }
 import ./rules/levels { levels }
 import ./saves
 import ./stage { Stage }
+import ./timing { Timing }
 import ./transport { Transport }
 import ./verdict { Verdict }
 import ./workshop
@@ -25,6 +26,7 @@ view Page() {
           if playback.is_at_end { <Verdict/> }
         </div>
         <Transport/>
+        <Timing/>
       </section>
       <Controls/>
     </tabs.Panel>

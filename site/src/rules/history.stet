@@ -1,0 +1,57 @@
+// What happens to each bed in the course of a delivery, and where the energy goes.
+import ./cushion { Cushion }
+import ./delivery { Delivery, dozen }
+
+// A time for which a bed is tight, or slack.
+pub data Spell { cushion: Cushion, from: Int, to: Int }
+pub data Visit { egg: Int, tick: Int }
+pub data Lane { spells: List<Spell> = [], visits: List<Visit> = [] }
+
+// The hops of a rolling egg are slower than this, and are left out.
+const least_impact = 500
+
+pub fn lanes(outcome: Delivery, end_tick: Int) -> List<Lane> {
+  var found = List.filled_by(outcome.rig.beds.size, bed => Lane { visits: visits(outcome, bed) })
+  var again = Delivery(outcome.canyon, outcome.rig)
+  while again.tick < end_tick {
+    again.step()
+    for bed, tension in again.tensions { found[bed].note(tension.cushion(), again.tick) }
+  }
+
+  found
+}
+
+fn visits(outcome: Delivery, bed: Int) -> List<Visit> {
+  var found = List<Visit>()
+  for index, egg in outcome.eggs {
+    for landing in egg.landings {
+      if landing.target == :bed(bed) and landing.impact >= least_impact {
+        found.push(Visit { egg: index, tick: landing.tick })
+      }
+    }
+  }
+
+  found
+}
+
+fn Lane.note(edit self, cushion: Cushion, tick: Int) {
+  if cushion == :resting_bed { return }
+  if @spells.last() is some(last) and last.cushion == cushion and last.to == tick - 1 {
+    @spells[@spells.size - 1].to = tick
+  } else {
+    @spells.push(Spell { cushion, from: tick - 1, to: tick })
+  }
+}
+
+// In tenths of a joule. Heat is whatever has gone since the start.
+pub data Ledger { in_eggs: Int, stored: Int, heat: Int }
+
+pub fn ledger(delivery: Delivery) -> Ledger {
+  at_start = tenths_of_joule(dozen * delivery.canyon.start().energy())
+  left = tenths_of_joule(delivery.egg_energy() + delivery.stored_energy())
+  stored = tenths_of_joule(delivery.stored_energy())
+  Ledger { in_eggs: left - stored, stored, heat: at_start - left }
+}
+
+// An egg weighs 60 grams, so ½mv² is 0.03 J at 1,000 millimeters a second.
+fn tenths_of_joule(energy: Int) -> Int { energy * 3 / 10_000_000 }

@@ -1,0 +1,37 @@
+import test_tabs { BrowserTab, css }
+import ./helpers { borrow_farmers_rig, open_level }
+
+with test_tabs
+
+fn in_lane(name: Str, part: Str) -> Text { css(".lane[aria-label$={name}] {part}") }
+fn energy(tab: BrowserTab) -> Text { tab.texts(css(".energy")).join("") }
+
+test "the chart shows B tighten as the first egg lands on A, and then go slack" {
+  tab = open_level("Half and Half")
+  expect tab.count(css(".lane")) == 0
+  borrow_farmers_rig(tab)
+  expect tab.count(in_lane("A", ".visit")) == 12
+  expect tab.texts(in_lane("B", ".visit")) == ["1", "2", "5", "6", "9", "10"]
+
+  landing = tab.bounding_boxes(in_lane("A", ".visit"))[0]
+  tight = tab.bounding_boxes(in_lane("B", ".tight"))[0]
+  slack = tab.bounding_boxes(in_lane("B", ".slack"))[0]
+  expect tight.x.is_near(landing.x + landing.width / 2.0, 1.0)
+  expect slack.x.is_near(tight.x + tight.width, 1.0)
+
+  // The egg falls 2.7 m to A, which takes 0.74 s. B is tight for 0.6 s more, until tick 268.
+  tab.type("Replay position", "268")
+  expect tab.bounding_box(in_lane("B", ".playhead")).x.is_near(slack.x, 1.0)
+}
+
+test "the energy starts in the eggs, and a landing stores a little of it" {
+  tab = open_level("Half and Half")
+  borrow_farmers_rig(tab)
+
+  // Twelve eggs of 60 g, 10.8 m up and rolling at 2 m/s, have 77.6 J.
+  expect energy(tab) == "Energy: 77.6 J in eggs + 0.0 J in trampolines + 0.0 J lost as heat"
+
+  // The first meets A at 6.55 m/s, with 1.29 J. The rope takes 0.39 J, and 0.13 J is lost.
+  tab.type("Replay position", "150")
+  expect energy(tab) == "Energy: 77.2 J in eggs + 0.3 J in trampolines + 0.1 J lost as heat"
+}
