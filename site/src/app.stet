@@ -4,6 +4,7 @@ import widgets/tabs
 import widgets/toasts
 import widgets/tooltips
 import ./controls { Controls }
+import ./carton { EggLog }
 import ./icon_button { IconButton }
 import ./playback
 import ./rules/delivery { dozen }
@@ -29,6 +30,7 @@ view Page() {
         <Timing/>
       </section>
       <Controls/>
+      if playback.shown is not none { <EggLog/> }
     </tabs.Panel>
     <toasts.ToastList/>
     <tooltips.Tooltips/>

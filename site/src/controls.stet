@@ -1,5 +1,6 @@
 // The panel beside the canyon, where the rig can be set exactly.
 import icons { Icon }
+import ./carton { Carton }
 import ./playback
 import ./rules/rig { Bed, bed_name, max_interval, max_tilt, min_interval }
 import ./workshop
@@ -7,6 +8,7 @@ import ./workshop
 pub view Controls() {
   <aside aria-label="Your rig">
     <p class="order">"“{workshop.level.order}”"</p>
+    <Carton/>
     <SendButton/>
     <div class="beds" tabindex="-1">
       <header>

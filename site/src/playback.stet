@@ -46,6 +46,7 @@ pub fn seek(tick: Int) {
   show(tick)
 }
 
+pub fn follow(egg: Int?) { @followed = egg }
 pub fn set_speed(chosen: Speed) { @speed = chosen }
 
 fn show(tick: Int) {

@@ -29,6 +29,7 @@ pub fn open_level(index: Int) {
   saves.keep_open_level(@level)
   @settled = saves.rig_for(@level)
   @history.clear()
+  playback.follow(none)
   revert()
 }
 

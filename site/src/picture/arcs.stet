@@ -43,11 +43,14 @@ fn beside(body: Body, offset: F64) -> Point {
 fn place_of(landing: Landing) -> Point { Point.from_place(landing.arrival.place) }
 
 // While building, dotted lines show the first few different courses that the eggs will take.
-pub fn draw_guides(pen: Pen, outcome: Delivery, followed: Int?) {
+pub fn guided_eggs(outcome: Delivery, followed: Int?) -> List<Int> {
   var shown = route.pioneers(outcome.eggs)
   shown.truncate(max_guides)
   if followed is some(egg) and not shown.has(egg) { shown.push(egg) }
+  shown
+}
 
+pub fn draw_guides(pen: Pen, outcome: Delivery, shown: [Int]) {
   for egg in shown {
     arc = arc_of(outcome, egg, 0.0)
     pen.set_line_dash([0.1, 20.0])
@@ -59,10 +62,11 @@ pub fn draw_guides(pen: Pen, outcome: Delivery, followed: Int?) {
   }
 }
 
-// Says how hard one egg's landings will be, apart from those on rock.
-pub fn draw_jolts(pen: Pen, outcome: Delivery, egg: Int) {
+// Labels these eggs' landings on beds and straw. Where several are close, it gives the hardest.
+pub fn draw_jolts(pen: Pen, outcome: Delivery, shown: [Int]) {
+  landings = shown.flat_map(egg => outcome.eggs[egg].landings)
   var labeled = List<Point>()
-  for landing in reverse outcome.eggs[egg].landings {
+  for landing in landings.sorted_by(it => -it.jolt()) {
     at = place_of(landing)
     if landing.cushion == :hard or labeled.any(other => other.distance_to(at) < 100.0) { continue }
     labeled.push(at)

@@ -15,20 +15,22 @@ pub fn draw_replay(pen: Pen, delivery: Delivery, followed: Int?) {
   arcs.draw_trails(pen, delivery, followed)
   rigging.draw(pen, delivery)
   eggs.draw(pen, delivery)
+  if followed is some(egg) { arcs.draw_jolts(pen, delivery, [egg]) }
   arcs.draw_cracks(pen, delivery)
 }
 
 pub fn draw_plan(pen: Pen, plan: Plan, followed: Int?) {
   pen.clear_rect(0, 0, point.width, point.height)
   rigging.draw_zone(pen, plan.delivery.canyon.zone)
-  arcs.draw_guides(pen, plan.outcome, followed)
+  guided = arcs.guided_eggs(plan.outcome, followed)
+  arcs.draw_guides(pen, plan.outcome, guided)
   if plan.selected is some(index) and plan.rope_end is some(end) {
     rigging.draw_rope(pen, rigging.pulley_of(plan.delivery.rig.beds[index]), end, :resting_bed)
   }
 
   rigging.draw(pen, plan.delivery)
   eggs.draw(pen, plan.delivery)
-  arcs.draw_jolts(pen, plan.outcome, followed else 0)
+  arcs.draw_jolts(pen, plan.outcome, guided)
   for index, bed in plan.delivery.rig.beds {
     rigging.draw_handles(pen, bed, plan.selected == index)
   }

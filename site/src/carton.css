@@ -1,0 +1,34 @@
+.carton {
+  display: grid;
+  grid-template-columns: repeat(6, 1fr);
+  justify-items: center;
+  gap: 0.3rem;
+  padding: 0.45rem;
+  border-radius: 10px;
+  background: #dcc7a4;
+  box-shadow: inset 0 -3px 0 #c5ad85;
+}
+
+.carton button {
+  width: 1.95rem;
+  height: 2.4rem;
+  border-radius: 50% / 60% 60% 40% 40%;
+  font-weight: 700;
+  text-align: center;
+}
+
+.carton [aria-pressed="true"] { box-shadow: 0 0 0 3px var(--ink) }
+.waiting { background: radial-gradient(circle at 35% 30%, white, #f5e6cd) }
+.flying { background: #c5ad85 }
+.delivered { background: var(--safe); color: white }
+
+/* A broken egg is its lower half, with a jagged rim. */
+.broken {
+  background:
+    conic-gradient(from 150deg at top, var(--crack) 60deg, transparent 0) 0 12% / 25% 20% repeat-x,
+    linear-gradient(transparent 29%, var(--crack) 0);
+  color: white;
+}
+
+.log { grid-column: 1 / -1 }
+.over { color: var(--crack); font-weight: 700 }

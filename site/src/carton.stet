@@ -1,0 +1,50 @@
+// The twelve eggs one by one, in their carton and in the log under the replay.
+import extra/data_table
+import ./playback
+import ./rules/egg { State }
+import ./rules/report
+
+table look_of(state: State) -> Literal {
+  :queued or :stranded => "waiting"
+  :flying              => "flying"
+  :delivered(_)        => "delivered"
+  :broken              => "broken"
+}
+
+pub view Carton() {
+  <div class="carton" role="group" aria-label="Follow an egg">
+    for index, egg in playback.now.eggs key index {
+      <button
+        class="plain {look_of(egg.state)}"
+        aria-label="Egg {index + 1}, {look_of(egg.state)}"
+        aria-pressed={playback.followed == index}
+        data-tip="Follow this egg"
+        on.click={playback.follow(if playback.followed == index { none } else { index })}
+      >
+        {index + 1}
+      </button>
+    }
+  </div>
+}
+
+pub view EggLog() {
+  live columns = [
+    data_table.column("number", "Egg", width: 90),
+    data_table.column("fate", "What happened"),
+    data_table.column("beds", "Trampolines it met", cell_class: "wrap"),
+    data_table.column("hardest", "Hardest landing"),
+  ]
+  live table = data_table.table(report.stories(playback.now), story => "{story.number}", @columns)
+
+  <data_table.Table table={@table} label="What happened to each egg" class="log" cards={false}>
+    view cell(story, field) {
+      if field == "hardest" {
+        <span class.over={story.hardest > playback.now.canyon.limit}>
+          "{story.hardest.with_commas()} g"
+        </span>
+      } else {
+        "{@table.cell_text(story, field)}"
+      }
+    }
+  </data_table.Table>
+}
