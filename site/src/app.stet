@@ -5,7 +5,9 @@ import widgets/toasts
 import widgets/tooltips
 import ./controls { Controls }
 import ./carton { EggLog }
+import ./help { Help }
 import ./icon_button { IconButton }
+import ./keys
 import ./playback
 import ./rules/delivery { dozen }
 import ./rules/levels { levels }
@@ -17,7 +19,7 @@ import ./verdict { Verdict }
 import ./workshop
 
 view Page() {
-  <main class="light">
+  <main class="light" on.keydown={keys.press_on_page(event)}>
     <Masthead/>
     <LevelTabs/>
     <tabs.Panel id="levels" class="level">
@@ -38,6 +40,8 @@ view Page() {
 }
 
 view Masthead() {
+  var shows_help = false
+
   <header>
     <h1>"Egg Across the Canyon"</h1>
     <IconButton label="Undo" disabled={not workshop.history.can_undo()} on.click={workshop.undo()}>
@@ -49,6 +53,10 @@ view Masthead() {
     <IconButton label="Start over" on.click={workshop.replace_with(workshop.level.start)}>
       <Icon name={icons.eraser}/>
     </IconButton>
+    <IconButton label="How to play" on.click={@shows_help = true}>
+      <Icon name={icons.circle_question_mark}/>
+    </IconButton>
+    if @shows_help { <Help on.close={@shows_help = false}/> }
   </header>
 }
 

@@ -1,4 +1,5 @@
 import test_tabs { css, open_tab }
+import ./helpers
 
 with test_tabs
 
@@ -13,4 +14,26 @@ test "each canyon shows its own limit and its own rock" {
   tab.click("The Needle")
   expect tab.texts(css(".limit")) == ["Shells crack above 18 g"]
   expect tab.color_at(scenery, x, y).b < 90
+}
+
+test "the help opens and closes" {
+  tab = open_tab("/")
+  tab.click("How to play")
+  tab.click("Got it")
+  expect not tab.is_visible("Got it")
+}
+
+test "the page fits a phone, with a replay showing" {
+  tab = helpers.open_level("Three Farms")
+  helpers.borrow_farmers_rig(tab)
+  tab.click("Skip to the end")
+  tab.resize(360, 740)
+  expect not tab.overflows_horizontally(css("html"))
+}
+
+test "random clicking breaks nothing" {
+  set_time_limit(180s)
+  tab = helpers.open_level("Three Farms")
+  tab.set_frame_rate(2)
+  tab.run_random_steps(40)
 }

@@ -1,6 +1,7 @@
 // The panel beside the canyon, where the rig can be set exactly.
 import icons { Icon }
 import ./carton { Carton }
+import ./keys
 import ./playback
 import ./rules/rig { Bed, bed_name, max_interval, max_tilt, min_interval }
 import ./workshop
@@ -61,6 +62,7 @@ view BedRow(index: Int, bed: Bed) {
       aria-label="Select {@name}"
       aria-pressed={workshop.selected == index}
       on.click={workshop.select(index)}
+      on.keydown={keys.press_on_bed(event, index)}
     >
       {@name}
     </button>

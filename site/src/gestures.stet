@@ -109,9 +109,10 @@ pub fn release(event: PointerEvent) {
   workshop.settle()
 }
 
-// Puts back whatever a drag has changed so far.
-pub fn cancel() {
-  if @drag is none { return }
+// Puts back whatever a drag has changed so far. Returns false if there's no drag.
+pub fn cancel() -> ignorable Bool {
+  if @drag is none { return false }
   @drag = none
   workshop.revert()
+  true
 }

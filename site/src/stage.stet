@@ -1,6 +1,7 @@
 // The canvas, in two layers, so that the scenery is painted only when the level changes.
 import browser
 import ./gestures
+import ./keys
 import ./picture/point
 import ./picture/scene { Plan }
 import ./picture/scenery
@@ -73,11 +74,13 @@ pub view Stage() {
     <canvas
       width={pixels_across}
       height={pixels_down}
+      tabindex="0"
       role="img"
       aria-label={describe(workshop.built)}
       class.can-carry={gestures.hovered is some(:carrying(_))}
       class.can-pull={gestures.hovered is some(:tilting | :tying)}
       on.mount={@pen = pen_for(element)}
+      on.keydown={if workshop.selected is some(bed) { keys.press_on_bed(event, bed) }}
       on.pointerdown={gestures.press(event)}
       on.pointermove={gestures.move(event)}
       on.pointerup={gestures.release(event)}

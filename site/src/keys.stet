@@ -1,0 +1,56 @@
+// The keyboard's shortcuts.
+import widgets/shortcuts { Command, Listener }
+import ./gestures
+import ./playback
+import ./workshop
+
+pub type PageAction = play | skip | back | undo | redo
+pub type BedAction = move(right: Int, up: Int) | tilt(degrees: Int) | remove
+
+pub const page_commands: List<Command<PageAction>> = [
+  Command { id: :play, label: "Send the dozen, or pause", keys: "p" },
+  Command { id: :skip, label: "Skip to the end", keys: "e" },
+  Command { id: :back, label: "Back to building, or cancel a drag", keys: "escape" },
+  Command { id: :undo, label: "Undo", keys: "mod+z" },
+  Command { id: :redo, label: "Redo", keys: "mod+shift+z" },
+]
+
+pub const bed_commands: List<Command<BedAction>> = [
+  Command { id: :move(-10, 0), label: "Move left", keys: "left" },
+  Command { id: :move(10, 0), label: "Move right", keys: "right" },
+  Command { id: :move(0, 10), label: "Move up", keys: "up" },
+  Command { id: :move(0, -10), label: "Move down", keys: "down" },
+  Command { id: :tilt(-1), label: "Tilt left", keys: "shift+left" },
+  Command { id: :tilt(1), label: "Tilt right", keys: "shift+right" },
+  Command { id: :remove, label: "Remove", keys: "delete" },
+]
+
+var listener = Listener()
+
+pub fn press_on_page(event: KeyEvent) {
+  chosen = @listener.press(event, page_commands) else return
+
+  // During a drag, a shortcut only cancels the drag.
+  if gestures.cancel() { return }
+  match chosen {
+    :play => playback.play_or_pause()
+    :skip => playback.seek(playback.end_tick)
+    :back => playback.close()
+    :undo => workshop.undo()
+    :redo => workshop.redo()
+  }
+}
+
+// Only the canvas and a bed's letter listen for these, so sliders and tabs keep their arrow keys.
+pub fn press_on_bed(event: KeyEvent, index: Int) {
+  chosen = @listener.press(event, bed_commands) else return
+  bed = workshop.built.beds[index]
+  workshop.select(index)
+  match chosen {
+    :move(right, up) => workshop.move(index, bed.x + right, bed.y + up)
+    :tilt(degrees) => workshop.tilt(index, bed.tilt + degrees)
+    :remove => workshop.remove(index)
+  }
+
+  workshop.settle()
+}
