@@ -30,5 +30,5 @@
   color: white;
 }
 
-.log { grid-column: 1 / -1 }
+.log { grid-column: 1 / -1; padding: 0.5rem 1rem; border: 1px solid var(--edge); --background: var(--paper) }
 .over { color: var(--crack); font-weight: 700 }

@@ -30,13 +30,13 @@ pub view Carton() {
 pub view EggLog() {
   live columns = [
     data_table.column("number", "Egg", width: 90),
-    data_table.column("fate", "What happened"),
+    data_table.column("fate", "What happened", cell_class: "card-top"),
     data_table.column("beds", "Trampolines it met", cell_class: "wrap"),
     data_table.column("hardest", "Hardest landing"),
   ]
   live table = data_table.table(report.stories(playback.now), story => "{story.number}", @columns)
 
-  <data_table.Table table={@table} label="What happened to each egg" class="log" cards={false}>
+  <data_table.Table table={@table} label="What happened to each egg" class="log">
     view cell(story, field) {
       if field == "hardest" {
         <span class.over={story.hardest > playback.now.canyon.limit}>

@@ -41,6 +41,8 @@ test "a rope is dragged from a pulley to another bed, while there's one to spare
   helpers.drag(tab, (1200, 705), (1500, 705))
   expect tab.value("Rope of C") == "none"
   expect tab.is_visible("There's no rope left. Untie another pair first.")
+  helpers.drag(tab, (700, 450), (700, 450))
+  expect tab.is_visible("There's no trampoline left. Move one that you've mounted.")
 }
 
 test "a second finger is ignored, and a touch that's canceled puts the bed back" {

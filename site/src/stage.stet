@@ -87,6 +87,8 @@ pub view Stage() {
       on.pointercancel={gestures.cancel()}
     ></canvas>
     if playback.shown is none { <p class="advice">{advice()}</p> }
-    <p class="limit">"Shells crack above " <strong>"{workshop.level.canyon.limit} g"</strong></p>
+    <p class="limit">
+      "Shells crack if slowed by over " <strong>"{workshop.level.canyon.limit} g"</strong>
+    </p>
   </div>
 }

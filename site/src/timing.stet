@@ -1,4 +1,4 @@
-// A chart of when each bed is tight or slack, and which eggs land on it then.
+// A chart of when each tied bed is tight or slack, and which eggs land on it then.
 import ./playback
 import ./rules/history { Lane }
 import ./rules/rig { bed_name }
@@ -15,7 +15,11 @@ pub view Timing() {
 
   <div class="timing">
     if @has_ropes {
-      for bed, lane in @lanes key bed { <LaneRow name={bed_name(bed)} lane={lane}/> }
+      for bed, lane in @lanes key bed {
+        if workshop.built.beds[bed].partner is not none {
+          <LaneRow name={bed_name(bed)} lane={lane}/>
+        }
+      }
     }
     <footer>
       if @has_ropes {

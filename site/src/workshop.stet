@@ -72,7 +72,12 @@ fn adjust(change: fn(edit Rig)) {
 
 // Returns the new bed, if one could go there.
 pub fn mount(x: Int, y: Int) -> Int? {
-  if @spare_beds == 0 or not @level.canyon.zone.has(x, y) { return none }
+  if not @level.canyon.zone.has(x, y) { return none }
+  if @spare_beds == 0 {
+    toasts.show("There's no trampoline left. Move one that you've mounted.")
+    return none
+  }
+
   adjust(it => it.mount(x, y, 0))
   @selected = @built.beds.size - 1
   @selected

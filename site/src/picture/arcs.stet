@@ -57,7 +57,7 @@ pub fn draw_guides(pen: Pen, outcome: Delivery, shown: [Int]) {
     line(pen, arc, color_of(egg), 9.0)
     pen.set_line_dash(List<F64>())
     if shown.size > 1 {
-      tag(pen, "{egg + 1}", arc[max(arc.size - 10, 0)], color_of(egg), size: 26.0)
+      tag(pen, "{egg + 1}", arc[max(arc.size - 10, 0)], color_of(egg), usual_size: 26.0)
     }
   }
 }
@@ -71,23 +71,23 @@ pub fn draw_jolts(pen: Pen, outcome: Delivery, shown: [Int]) {
     if landing.cushion == :hard or labeled.any(other => other.distance_to(at) < 100.0) { continue }
     labeled.push(at)
     color = if landing.jolt() > outcome.canyon.limit { crack_color } else { ink }
-    tag(pen, "{landing.jolt()} g", at + Point(20.0, -72.0), color, size: 27.0)
+    tag(pen, "{landing.jolt()} g", at + Point(20.0, -72.0), color, usual_size: 27.0)
   }
 }
 
 // Cracks that are close together share a label, which gives the worst of their jolts.
-data Cracks { at: Point, eggs: List<Int>, worst: Int }
+data Cracks { at: Point, eggs: List<Int>, jolts: List<Int> }
 
 fn gather_cracks(delivery: Delivery) -> List<Cracks> {
   var groups = List<Cracks>()
   for index, egg in delivery.eggs {
     landing = egg.crack() else continue
     at = place_of(landing)
-    if groups.find_where(group => group.at.distance_to(at) < 300.0) is some(near) {
+    if groups.find_where(group => group.at.distance_to(at) < 420.0) is some(near) {
       groups[near].eggs.push(index)
-      groups[near].worst = max(groups[near].worst, landing.jolt())
+      groups[near].jolts.push(landing.jolt())
     } else {
-      groups.push(Cracks { at, eggs: [index], worst: landing.jolt() })
+      groups.push(Cracks { at, eggs: [index], jolts: [landing.jolt()] })
     }
   }
 
@@ -102,7 +102,9 @@ fn Cracks.label(self) -> Text {
     else => "{@eggs.size} eggs"
   }
 
-  "{which} · {@worst.with_commas()} g"
+  worst = @jolts.max() else panic("a group has at least one crack")
+  hedge = if @jolts.all(jolt => jolt == worst) { "" } else { "up to " }
+  "{which} cracked at {hedge}{worst.with_commas()} g"
 }
 
 pub fn draw_cracks(pen: Pen, delivery: Delivery) {

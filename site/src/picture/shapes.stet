@@ -65,8 +65,9 @@ pub fn write(pen: Pen, text: Str, center: Point, size: F64, color: Str) {
   pen.fill_text(text, center.x, center.y + size * 0.36)
 }
 
-// Words on a rounded label, which is kept inside the picture.
-pub fn tag(pen: Pen, text: Str, near: Point, color: Str, size: F64 = 30.0) {
+// Words on a rounded label, which is kept inside the picture. It's enlarged for a phone.
+pub fn tag(pen: Pen, text: Str, near: Point, color: Str, usual_size: F64 = 30.0) {
+  size = if Window.size().0 < 640 { usual_size * 1.8 } else { usual_size }
   set_font(pen, size)
   reach = pen.measure_text(text).width / 2.0 + size * 0.55
   center = Point(near.x.clamp(reach, point.width - reach), near.y.clamp(size, point.height - size))

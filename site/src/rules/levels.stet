@@ -144,7 +144,7 @@ const three_farms = Level {
   id: "three-farms",
   name: "Three Farms",
   order: "Word has got around. Four eggs each, and take everything in the shed.",
-  hint: "Split the eggs into two streams first, and then split one again. A short interval sends several the same way before the first pull arrives.",
+  hint: "A bed can be tight, slack or at rest, so even one rope can make three streams. Then give a stream a trampoline of its own, to steer it home.",
   canyon: Canyon {
     limit: 35,
     chute: (350, 1080),
@@ -162,7 +162,7 @@ const three_farms = Level {
     max_ropes: 3,
   },
   solution: rig_of(
-    [(460, 1000, 14), (790, 720, 4), (1190, 400, 27), (1620, 650, -8)],
+    [(460, 1000, 14), (790, 720, 4), (1620, 650, -8)],
     ropes: [(0, 1)],
     interval: 145,
   ),
