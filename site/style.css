@@ -43,6 +43,7 @@ h2 { margin: 0; font-size: 1.15rem }
 
 @media (max-width: 60rem) {
   main { padding-inline: 0.5rem }
-  h1 { font-size: 1.25rem }
+  main > header { gap: 0 }
+  h1 { font-size: 1.1rem }
   .level { grid-template-columns: minmax(0, 1fr) }
 }

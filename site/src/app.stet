@@ -53,6 +53,12 @@ view Masthead() {
     <IconButton label="Start over" on.click={workshop.replace_with(workshop.level.start)}>
       <Icon name={icons.eraser}/>
     </IconButton>
+    <IconButton
+      label={if saves.is_muted { "Turn the sound on" } else { "Turn the sound off" }}
+      on.click={saves.toggle_sound()}
+    >
+      <Icon name={if saves.is_muted { icons.volume_x } else { icons.volume_2 }}/>
+    </IconButton>
     <IconButton label="How to play" on.click={@shows_help = true}>
       <Icon name={icons.circle_question_mark}/>
     </IconButton>

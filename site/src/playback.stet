@@ -4,6 +4,7 @@ import ./rules/delivery { Delivery }
 import ./rules/flight { ticks_per_second }
 import ./rules/tension { slack_ticks, tight_ticks }
 import ./saves
+import ./sounds
 import ./workshop
 
 pub table Speed | label: Str | factor: F64 {
@@ -71,8 +72,10 @@ task play {
     seconds = min(frame - last_frame, 250.0) / 1000.0
     last_frame = frame
     ticks_owed += seconds * @speed.factor * F64(ticks_per_second)
-    show(@now.tick + ticks_owed.floor().to_int_clamped())
+    before = @now.tick
+    show(before + ticks_owed.floor().to_int_clamped())
     ticks_owed -= ticks_owed.floor()
+    if not saves.is_muted { sounds.play_landings(@now, before) }
   }
 
   @is_playing = false

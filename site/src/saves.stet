@@ -9,6 +9,11 @@ data Progress { open: Text = "", rigs: Map<Text, Rig> = Map(), best: Map<Text, I
 Progress is Json
 
 live progress = storage.slot("progress", Progress {})
+live muted = storage.slot("muted", false)
+
+pub live is_muted = @muted.value
+
+pub fn toggle_sound() { @muted.set(not @is_muted) }
 
 pub fn last_level() -> Int {
   levels.find_where(level => level.id == @progress.value.open) else 0

@@ -1,0 +1,18 @@
+import test_tabs { open_tab }
+import ./rules/levels { levels }
+
+test "each landing has one note, for what the egg met" {
+  level = levels[2]
+  var delivery = Delivery(level.canyon, level.solution)
+  delivery.run_until(200)
+  expect notes_since(delivery, 0) == [:resting] and notes_since(delivery, 160).is_empty()
+  expect notes_since(delivery.finished(), 0)[..3] == [:resting, :tight, :safe]
+  expect notes_since(Delivery(level.canyon, level.start).finished(), 0) == [Note.crack; 12]
+}
+
+test "the sound stays off after a reload" with test_tabs {
+  tab = open_tab("/")
+  tab.click("Turn the sound off")
+  tab.reload()
+  expect tab.is_visible("Turn the sound on")
+}
