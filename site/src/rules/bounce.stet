@@ -15,6 +15,7 @@ pub fn Bounce.new(velocity: Vector, slope: Angle, cushion: Cushion, boost: Int) 
   // No more energy comes out than went in.
   claim result.velocity.length_squared() + result.pull <= velocity.length_squared() + boost
   claim result.pull >= 0
+  claim result.impact * result.impact <= velocity.x * velocity.x + velocity.y * velocity.y
 
   // From here on, x is along the surface and y is across it.
   arriving = velocity.turned(slope.reversed())

@@ -37,6 +37,11 @@ pub type Egg {
 }
   // An egg is broken if, and only if, one of its landings was over the limit.
   claim (@state == :broken) == (any landing in @landings { is_too_hard(landing, @limit) })
+  // No landing is held to be faster than the egg was really going.
+  claim every landing in @landings {
+    speed = landing.arrival.velocity
+    landing.impact * landing.impact <= speed.x * speed.x + speed.y * speed.y
+  }
 
 pub fn Egg.new(body: Body, limit: Int) -> Egg { Egg { body, limit } }
 
