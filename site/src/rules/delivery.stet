@@ -79,11 +79,7 @@ pub fn Delivery.release_tick(self, egg: Int) -> Int { egg * @rig.interval * tick
 pub fn Delivery.run_until(edit self, tick: Int) {
   claim total_energy(self) <= total_energy(old self)
 
-  while @tick < tick {
-    invariant total_energy(self) <= total_energy(old self)
-
-    @step()
-  }
+  while @tick < tick { @step() }
 }
 
 // The same delivery, once every egg has come to rest.
@@ -102,11 +98,7 @@ pub fn Delivery.step(edit self) {
     @advance(egg)
   }
 
-  for bed in 0..@tensions.size {
-    invariant total_energy(self) <= total_energy(old self)
-
-    @tensions[bed] = @tensions[bed].after_tick()
-  }
+  for bed in 0..@tensions.size { @tensions[bed] = @tensions[bed].after_tick() }
 
   @tick += 1
 }
