@@ -45,6 +45,7 @@ fn advice() -> Str {
 
 pub view Stage() {
   var pen: Pen? = none
+  var window_size = Window.size()
   live plan = Plan {
     delivery: playback.now,
     outcome: workshop.outcome,
@@ -52,8 +53,16 @@ pub view Stage() {
     rope_end: gestures.rope_end,
   }
 
+  // The size of the picture's labels depends on the window's, as when a phone is turned.
+  task follow_window {
+    loop {
+      await Window.wait_for(["resize"])
+      @window_size = Window.size()
+    }
+  }
+
   task paint {
-    restart on @plan, playback.followed, playback.shown is none, @pen is none
+    restart on @plan, playback.followed, playback.shown is none, @pen is none, @window_size
 
     ready = @pen else return
     if playback.shown is none {

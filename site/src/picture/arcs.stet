@@ -104,7 +104,7 @@ fn Cracks.label(self) -> Text {
 
   worst = @jolts.max() else panic("a group has at least one crack")
   hedge = if @jolts.all(jolt => jolt == worst) { "" } else { "up to " }
-  "{which} cracked at {hedge}{worst.with_commas()} g"
+  "{which}: {hedge}{worst.with_commas()} g"
 }
 
 pub fn draw_cracks(pen: Pen, delivery: Delivery) {
@@ -115,6 +115,12 @@ pub fn draw_cracks(pen: Pen, delivery: Delivery) {
   }
 
   for group in gather_cracks(delivery) {
-    tag(pen, group.label(), group.at - Point(0.0, crack_radius + 42.0), crack_color)
+    tag(
+      pen,
+      group.label(),
+      group.at - Point(0.0, crack_radius + 42.0),
+      crack_color,
+      usual_size: 27.0,
+    )
   }
 }

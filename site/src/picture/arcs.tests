@@ -7,11 +7,11 @@ test "cracks in one place share a label, which names the eggs while they're few"
   // They hit rock at 14.06 m/s, and stop in 5 mm.
   for (tick, which) in [(300, "Egg 1"), (620, "Eggs 1, 2, 3"), (3000, "12 eggs")] {
     delivery.run_until(tick)
-    expect gather_cracks(delivery).map(group => group.label()) == ["{which} cracked at 4,035 g"]
+    expect gather_cracks(delivery).map(group => group.label()) == ["{which}: 4,035 g"]
   }
 }
 
 test "a shared label gives the worst of its jolts" {
   cracks = Cracks { at: Point(0.0, 0.0), eggs: [1, 4], jolts: [41, 36] }
-  expect cracks.label() == "Eggs 2, 5 cracked at up to 41 g"
+  expect cracks.label() == "Eggs 2, 5: up to 41 g"
 }

@@ -67,9 +67,14 @@ fn draw_nest(pen: Pen, delivery: Delivery, index: Int) {
     line(pen, [lid[0], lid[3]], wood, 12.0)
     if delivery.is_full(index) { line(pen, lid, "#5f3b22", 14.0) }
   })
+}
 
-  color = if delivery.is_full(index) { "#2b7a3d" } else { ink }
-  tag(pen, "{delivery.count_in(index)} of {nest.wants}", Point.from_cm(nest.x, nest.y - 50), color)
+pub fn draw_counts(pen: Pen, delivery: Delivery) {
+  for index, nest in delivery.canyon.nests {
+    color = if delivery.is_full(index) { "#2b7a3d" } else { ink }
+    below = Point.from_cm(nest.x, nest.y - 50)
+    tag(pen, "{delivery.count_in(index)} of {nest.wants}", below, color)
+  }
 }
 
 fn draw_straw(pen: Pen, rim: F64) {

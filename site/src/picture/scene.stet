@@ -17,6 +17,7 @@ pub fn draw_replay(pen: Pen, delivery: Delivery, followed: Int?) {
   eggs.draw(pen, delivery)
   if followed is some(egg) { arcs.draw_jolts(pen, delivery, [egg]) }
   arcs.draw_cracks(pen, delivery)
+  eggs.draw_counts(pen, delivery)
 }
 
 pub fn draw_plan(pen: Pen, plan: Plan, followed: Int?) {
@@ -30,6 +31,7 @@ pub fn draw_plan(pen: Pen, plan: Plan, followed: Int?) {
 
   rigging.draw(pen, plan.delivery)
   eggs.draw(pen, plan.delivery)
+  eggs.draw_counts(pen, plan.delivery)
   arcs.draw_jolts(pen, plan.outcome, guided)
   for index, bed in plan.delivery.rig.beds {
     rigging.draw_handles(pen, bed, plan.selected == index)

@@ -33,7 +33,7 @@ const first_crossing = Level {
   id: "first-crossing",
   name: "First Crossing",
   order: "A dozen eggs to the nest on the far side, please, and still in their shells.",
-  hint: "Put a second trampoline where the dotted line comes down, and tilt it toward the nest.",
+  hint: "Put a second trampoline where the dotted line comes down, and tilt it until the line ends in the nest.",
   canyon: Canyon {
     limit: 30,
     chute: (350, 1080),
