@@ -23,6 +23,8 @@ test "the sliders set a tilt and the interval" {
   tab.type(css("input[step='5']"), "125")
   expect tab.texts(css(".tilt, .interval")) == ["-45°", "1.25 s"]
   expect paint_at(tab, 590, 740) == "#3a2418"
+  tab.click("Undo")
+  expect tab.texts(css(".tilt, .interval")) == ["-45°", "0.80 s"]
 }
 
 test "a rope shows at both of its ends, can be moved, and goes back to the shed with its bed" {

@@ -35,4 +35,32 @@ test "eggs that are trapped between two beds are reported as waiting" {
 
   tab.click("Skip to the end")
   expect tab.texts(css(".verdict p")) == ["0 delivered, 12 waiting to be fetched."]
+  expect tab.count(css("[role=tab] .badge")) == 0
+}
+
+test "a rope hangs between its pulleys" {
+  tab = open_level("Half and Half")
+  for x in [1000, 1400] { helpers.drag(tab, (x, 800), (x, 800)) }
+  expect paint_at(tab, 1200, 675) == "clear"
+  tab.type("Rope of A", "To B")
+  expect paint_at(tab, 1200, 675) != "clear"
+}
+
+test "a nest gets its lid once it's full" {
+  tab = open_level("First Crossing")
+  borrow_farmers_rig(tab)
+  expect paint_at(tab, 1800, 390) != "#5f3b22"
+  tab.click("Skip to the end")
+  expect paint_at(tab, 1800, 390) == "#5f3b22"
+}
+
+test "the label over a planned landing is red if that would crack the shell" {
+  tab = open_level("Thin Shells")
+
+  // This landing is 25 g, and the two limits are 9 g and 35 g.
+  for (name, color) in [("Thin Shells", "#c81e1e"), ("The Toll", "#3a2418")] {
+    helpers.choose_level(tab, name)
+    helpers.drag(tab, (550, 590), (550, 590))
+    expect paint_at(tab, 568, 683) == color
+  }
 }
