@@ -112,10 +112,12 @@ fn Delivery.advance(edit self, egg: Int) {
   if @surface_ahead(egg) is some(surface) { @land(egg, surface) } else { @eggs[egg].fly() }
 }
 
+// Where beds cross, one tick's move can pass through both, and the egg lands on the nearer.
 fn Delivery.surface_ahead(self, egg: Int) -> Surface? {
   body = @eggs[egg].body
   next = body.after(1)
-  @surfaces.first_where(surface => surface.edge.blocks(body.place, next.place))
+  in_the_way = @surfaces.filter(surface => surface.edge.blocks(body.place, next.place))
+  in_the_way.min_by(surface => surface.edge.met_at(body.place, next.place))
 }
 
 // The egg bounces from where it is, just short of the surface, so it can't end up inside anything.

@@ -19,6 +19,13 @@ pub fn Edge.blocks(self, start: Vector, end: Vector) -> Bool {
   @divides(start, end) and Edge { from: start, to: end }.divides(@from, @to)
 }
 
+// How far through a move that it blocks this edge is met, in billionths of the move.
+pub fn Edge.met_at(self, start: Vector, end: Vector) -> Int {
+  run = @to.minus(@from)
+  (before, beyond) = (run.cross(start.minus(@from)).abs(), run.cross(end.minus(@from)).abs())
+  if before == 0 { 0 } else { Int(i128(before) * 1_000_000_000 / (before + beyond)) }
+}
+
 // Whether the line through this edge passes between two points, or through one of them.
 fn Edge.divides(self, first: Vector, second: Vector) -> Bool {
   run = @to.minus(@from)

@@ -17,3 +17,11 @@ test "nothing slips through the bottom of a valley" (lean: i8) {
   (start, end) = (at(lean, 200), at(-Int(lean), -200))
   expect left.blocks(start, end) and ramp.blocks(start, end)
 }
+
+test "an edge is met at the start of a move, partway through it, or at its end" {
+  expect ramp.met_at(at(50, 25), at(50, 5)) == 0
+  expect ramp.met_at(at(50, 30), at(50, 10)) == 250_000_000
+  expect ramp.met_at(at(50, 10), at(50, 30)) == 750_000_000
+  expect ramp.met_at(at(50, 45), at(50, 25)) == 1_000_000_000
+  expect ramp.met_at(at(20, 10), at(40, 20)) == 0
+}

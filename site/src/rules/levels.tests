@@ -25,3 +25,9 @@ test "a canyon refuses a rig with too many parts, or a bed out of reach" {
   expect not canyon.allows(rig_of([(500, 500, 0); 2], ropes: [(0, 1)]))
   expect not canyon.allows(rig_of([(1450, 500, 0)]))
 }
+
+// A crosses the farmer's second bed, and is a few centimeters behind it where the eggs come down.
+test "a bed that's just behind the one that an egg lands on makes no difference" {
+  shielded = rig_of([(950, 640, -25), (500, 850, 22), (890, 650, -5), (1410, 780, -1)])
+  expect delivered(needle, shielded) == 12
+}

@@ -1,0 +1,143 @@
+// Rigs are drawn in the seven real canyons, and a referee watches every tick. It has its own
+// geometry and its own figures, so that a slip in the rules isn't also a slip here.
+import random
+import ./canyon { Canyon, Surface, Target }
+import ./delivery { Delivery }
+import ./edge { Edge }
+import ./egg { Egg, Landing }
+import ./flight { at_cm }
+import ./levels { Level, levels }
+import ./rig { Rig, rig_of }
+import ./vector { Vector }
+
+fn all_surfaces(land: Canyon, built: Rig) -> List<Surface> {
+  var outlines: List<(Target, List<(Int, Int)>)> = [
+    (:rock, land.ground),
+    (:rock, [(16, 0), (16, 30_000)]),
+    (:rock, [(2384, 0), (2384, 30_000)]),
+  ]
+  for index, nest in land.nests {
+    (left, right, top) = (nest.x - 150, nest.x + 150, nest.y + 60)
+    outlines.push((:nest(index), [(left, nest.y), (left, top), (right, top), (right, nest.y)]))
+  }
+
+  var found = List<Surface>()
+  for (target, corners) in outlines {
+    places = corners.map(((x, y)) => at_cm(x, y))
+    for end in 1..places.size {
+      found.push(Surface { edge: Edge { from: places[end - 1], to: places[end] }, target })
+    }
+  }
+
+  for index, bed in built.beds {
+    found.push(Surface { edge: bed.edge(), target: :bed(index) })
+  }
+
+  found
+}
+
+// How far through a move it meets an edge, from 0 to 1, by solving for where the two lines cross.
+fn crossing(edge: Edge, start: Vector, end: Vector) -> F64? {
+  (move_x, move_y) = (end.x - start.x, end.y - start.y)
+  (run_x, run_y) = (edge.to.x - edge.from.x, edge.to.y - edge.from.y)
+  (gap_x, gap_y) = (edge.from.x - start.x, edge.from.y - start.y)
+  determinant = F64(move_x * run_y - move_y * run_x)
+  through_move = F64(gap_x * run_y - gap_y * run_x) / determinant
+  along_edge = F64(gap_x * move_y - gap_y * move_x) / determinant
+  if 0.0 <= through_move <= 1.0 and 0.0 <= along_edge <= 1.0 { through_move } else { none }
+}
+
+fn speed_into(edge: Edge, velocity: Vector) -> F64 {
+  angle = F64(edge.to.y - edge.from.y).atan2(F64(edge.to.x - edge.from.x))
+  (F64(velocity.y) * angle.cos() - F64(velocity.x) * angle.sin()).abs()
+}
+
+// Going straight up from the open air crosses the ground twice under an overhang, or not at all.
+fn is_in_open_air(land: Canyon, place: Vector) -> Bool {
+  (x, y) = (F64(place.x) / 4000.0, F64(place.y) / 4000.0)
+  corners = land.ground.map(corner => (F64(corner.0), F64(corner.1)))
+  var crossings = 0
+  for end in 1..corners.size {
+    ((x0, y0), (x1, y1)) = (corners[end - 1], corners[end])
+    if (x0 <= x) != (x1 <= x) and y0 + (y1 - y0) * (x - x0) / (x1 - x0) >= y { crossings += 1 }
+  }
+
+  16.0 < x < 2384.0 and crossings % 2 == 0
+}
+
+fn judge_tick(land: Canyon, surfaces: [Surface], before: Egg, after: Egg) {
+  start = before.body.place
+  if after.landings.size == before.landings.size {
+    if after.body.place == start { return }
+    expect surfaces.all(surface => crossing(surface.edge, start, after.body.place) is none)
+    return
+  }
+
+  landing = after.landings[before.landings.size]
+  expect landing.arrival == before.body and is_in_open_air(land, after.body.place)
+
+  // It landed on the first thing in its way, at its speed into that, give or take the rounding.
+  (velocity, end) = (before.body.velocity, before.body.after(1).place)
+  soonest = surfaces.filter_map(surface => crossing(surface.edge, start, end)).min()
+  rounding = 1.0 + F64(velocity.x.abs() + velocity.y.abs()) / 10_000.0
+  expect soonest is not none
+  expect surfaces.any(surface => {
+    crossing(surface.edge, start, end) == soonest
+      and surface.target == landing.target
+      and F64(landing.impact).is_near(speed_into(surface.edge, velocity), rounding)
+  })
+
+  in_g = F64(landing.impact * landing.impact) / (9800.0 * give_of(landing))
+  expect (after.state == :broken) == (in_g > F64(land.limit))
+}
+
+fn give_of(landing: Landing) -> F64 {
+  match (landing.target, landing.cushion) {
+    (:bed(_), :tight_bed) => 250.0
+    (:bed(_), :resting_bed) => 400.0
+    (:bed(_), :slack_bed) => 750.0
+    (:nest(_), :straw) => 900.0
+    (:nest(_) | :rock, :hard) => 5.0
+    else => panic("there's no such surface")
+  }
+}
+
+fn refereed(land: Canyon, built: Rig) -> Delivery {
+  expect land.allows(built)
+  surfaces = all_surfaces(land, built)
+  var delivery = Delivery(land, built)
+  while not delivery.is_over() {
+    (eggs, energy) = (delivery.eggs, delivery.egg_energy() + delivery.stored_energy())
+    delivery.step()
+    expect delivery.egg_energy() + delivery.stored_energy() <= energy
+    for index, egg in delivery.eggs { judge_tick(land, surfaces, eggs[index], egg) }
+  }
+
+  for index, nest in land.nests { expect delivery.count_in(index) <= nest.wants }
+  delivery
+}
+
+// Beds that were strewn at random would seldom be hit. So this builds as a player does, from
+// nothing or from the farmer's rig, and puts each bed where some egg's last hop passes.
+fn drawn_rig(level: Level, seed: u32) -> Rig {
+  var chance = random.new(seed)
+  var built = if chance.below(2) == 0 { level.solution } else { Rig() }
+  built.interval = 30 + 5 * chance.below(55)
+  zone = level.canyon.zone
+  for _ in built.beds.size..level.canyon.max_beds - chance.below(2) {
+    egg = Delivery(level.canyon, built).finished().eggs[chance.below(12)]
+    place = egg.landings[egg.landings.size - 1].arrival.after(-chance.below(200)).place
+    (x, y) = (place.x / 40_000 * 10, place.y / 40_000 * 10)
+    tilt = if chance.below(3) == 0 { chance.below(171) - 85 } else { chance.below(61) - 25 }
+    built.mount(x.clamp(zone.left, zone.right), y.clamp(zone.bottom, zone.top), tilt)
+    (newest, other) = (built.beds.size - 1, chance.below(built.beds.size))
+    if other != newest and built.rope_count() < level.canyon.max_ropes { built.tie(newest, other) }
+  }
+
+  built
+}
+
+test "any rig, in any of the seven canyons, satisfies the referee" (seed: u32) {
+  set_time_limit(300s)
+  for level in levels { _ = refereed(level.canyon, drawn_rig(level, seed)) }
+}
