@@ -7,7 +7,7 @@ import ./edge { Edge }
 import ./egg { Egg, Landing }
 import ./flight { at_cm }
 import ./levels { Level, levels }
-import ./rig { Rig, rig_of }
+import ./rig { Rig, bed_name, rig_of }
 import ./vector { Vector }
 
 fn all_surfaces(land: Canyon, built: Rig) -> List<Surface> {
@@ -140,4 +140,56 @@ fn drawn_rig(level: Level, seed: u32) -> Rig {
 test "any rig, in any of the seven canyons, satisfies the referee" (seed: u32) {
   set_time_limit(300s)
   for level in levels { _ = refereed(level.canyon, drawn_rig(level, seed)) }
+}
+
+fn kind_of(landing: Landing, land: Canyon) -> Text {
+  place = landing.arrival.place
+  match landing.target {
+    :bed(bed) => "{bed_name(bed)} {landing.cushion.label}"
+    :nest(nest) if place.y < at_cm(0, land.nests[nest].y + 60).y => "a nest's side"
+    :nest(nest) => "nest {nest} {landing.cushion.label}"
+    :rock if is_in_open_air(land, place.plus(at_cm(0, 100))) => "rock"
+    :rock => "an overhang"
+  }
+}
+
+// If the drawing of rigs went stale, the referee would go on passing with nothing to judge.
+test "drawn rigs meet all six beds in each state, every nest, a lid and an overhang" {
+  set_time_limit(300s)
+  var met = Set<Text>()
+  for seed in 0..30 {
+    for level in levels {
+      for egg in refereed(level.canyon, drawn_rig(level, u32(seed))).eggs {
+        for landing in egg.landings { met.add(kind_of(landing, level.canyon)) }
+      }
+    }
+  }
+
+  var wanted: List<Text> = ["rock", "an overhang", "a nest's side"]
+  for nest in 0..3 { wanted.extend(["nest {nest} straw", "nest {nest} hard"]) }
+  for bed in ["A", "B", "C", "D", "E", "F"] {
+    wanted.extend(["{bed} tight", "{bed} slack", "{bed} at rest"])
+  }
+
+  expect wanted.filter(kind => not met.has(kind)) == []
+}
+
+test "the farmer's rigs satisfy the referee, even with every bed mounted twice" {
+  level = levels[each(0..levels.size)]
+  expect refereed(level.canyon, level.solution).tally().delivered == 12
+
+  var doubled = copy level.solution
+  for bed in level.solution.beds { doubled.mount(bed.x, bed.y, bed.tilt) }
+  expect refereed(Canyon { ..level.canyon, max_beds: 6 }, doubled).tally().delivered == 12
+}
+
+test "a bed right across the mouth of the chute strands every egg" {
+  expect refereed(levels[0].canyon, rig_of([(430, 1000, 45)])).tally().waiting == 12
+}
+
+// Real shells crack at their first touch of rock, so only these can roll into its corners.
+test "eggs that can't crack still stay out of the rock" (seed: u32) {
+  set_time_limit(300s)
+  level = levels[seed % 7]
+  _ = refereed(Canyon { ..level.canyon, limit: 100_000 }, drawn_rig(level, seed))
 }

@@ -10,6 +10,16 @@ test "a bed tilted by 30 degrees has its right end 60 cm below its middle" {
   expect edge.to.x / units_per_cm == 603
 }
 
+test "at every tilt, a bed is 2.4 m long, centered where it's mounted, and at that angle" {
+  for tilt in -85..=85 {
+    edge = Bed { x: 500, y: 400, tilt }.edge()
+    (across, down) = (F64(edge.to.x - edge.from.x), F64(edge.from.y - edge.to.y))
+    expect edge.from.plus(edge.to) == at_cm(1000, 800)
+    expect (across.hypot(down) / 4000.0).is_near(240.0, 0.001)
+    expect down.atan2(across).to_degrees().is_near(F64(tilt), 0.001)
+  }
+}
+
 test "tying two beds frees their old partners" {
   var rig = two_pairs
   expect partners(rig) == "CDAB" and rig.rope_count() == 2
