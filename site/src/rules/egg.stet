@@ -2,17 +2,20 @@
 import ./bounce { Bounce, hop_speed }
 import ./canyon { Surface, Target }
 import ./cushion { Cushion }
+import ./edge { Edge }
 import ./flight { Body, energy_of }
 import ./tension { Energy }
-import ./vector { Vector }
+import ./vector { Vector, is_speed_across }
 
 // A stranded egg has stopped short unbroken, and waits for the farmer to fetch it.
 pub type State = queued | flying | stranded | delivered(nest: Int) | broken
 
-// `impact` is the speed into the surface, and `leaving` is the velocity of the bounce.
+// `edge` is the part of the target that was hit, `impact` is the speed into it, and `leaving` is
+// the velocity of the bounce.
 pub data Landing {
   tick: Int,
   target: Target,
+  edge: Edge,
   cushion: Cushion,
   impact: Int,
   arrival: Body,
@@ -41,6 +44,14 @@ pub type Egg {
   claim every landing in @landings {
     speed = landing.arrival.velocity
     landing.impact * landing.impact <= speed.x * speed.x + speed.y * speed.y
+  }
+  // A landing is judged by the speed into what was hit, so a glancing one isn't taken for head-on.
+  claim every landing in @landings {
+    is_speed_across(
+      landing.impact,
+      landing.arrival.velocity,
+      landing.edge.to.minus(landing.edge.from),
+    )
   }
 
 pub fn Egg.new(body: Body, limit: Int) -> Egg { Egg { body, limit } }
@@ -83,8 +94,9 @@ pub fn Egg.land(edit self, tick: Int, surface: Surface, cushion: Cushion, boost:
   claim @limit == old @limit
 
   Bounce { impact, velocity, pull } = Bounce(@body.velocity, surface.edge.slope(), cushion, boost)
-  target = surface.target
-  landing = Landing { tick, target, cushion, impact, arrival: @body, leaving: velocity }
+  Surface { edge, target } = surface
+  proof vector.turning_finds_speed_across(@body.velocity, edge.to.minus(edge.from))
+  landing = Landing { tick, target, edge, cushion, impact, arrival: @body, leaving: velocity }
   @state = outcome(landing, @limit)
   @body.velocity = if @state == :flying { velocity } else { Vector {} }
   @landings.push(landing)

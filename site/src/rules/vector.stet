@@ -39,6 +39,44 @@ pub fn Vector.turned(self, angle: Angle) -> Vector {
   Vector { x: x / one, y: y / one }
 }
 
+// Whether `speed` is the part of a velocity that's square to a line along `run`, which is their
+// cross product over the run's length. Rounding may put it out by 1 mm/s, plus a ten-thousandth of
+// each of the velocity's two parts.
+pub spec fn is_speed_across(speed: Int, velocity: Vector, run: Vector) -> Bool {
+  length = run.length_squared().isqrt() + 1
+  cross = run.x * velocity.y - run.y * velocity.x
+  rounding = 10_000 + velocity.x.abs() + velocity.y.abs()
+  speed >= 0 and (speed * length - cross.abs()).abs() * 10_000 <= rounding * length
+}
+
+pub proof fn turning_finds_speed_across(velocity: Vector, run: Vector) {
+  require Angle.toward(run) returns _ and velocity.turned(Angle.toward(run).reversed()) returns _
+  claim is_speed_across(velocity.turned(Angle.toward(run).reversed()).y.abs(), velocity, run)
+
+  angle = Angle.toward(run)
+  length = run.length_squared().isqrt() + 1
+  error_scales(angle.cos * length - run.x * one, length, velocity.y)
+  error_scales(angle.sin * length - run.y * one, length, velocity.x)
+  last_rounding(
+    velocity.y * angle.cos - velocity.x * angle.sin,
+    run.x * velocity.y - run.y * velocity.x,
+    length,
+    velocity.x.abs() + velocity.y.abs(),
+  )
+}
+
+proof fn error_scales(error: Int, bound: Int, factor: Int) {
+  require -bound <= error <= bound
+  claim -bound * factor.abs() <= error * factor <= bound * factor.abs()
+}
+
+proof fn last_rounding(scaled: Int, cross: Int, length: Int, error: Int) {
+  require length > 0 and -error * length <= scaled * length - cross * one <= error * length
+  claim ((scaled / one).abs() * length - cross.abs()).abs() * one <= (one + error) * length
+
+  error_scales(scaled - scaled / one * one, one, length)
+}
+
 proof fn product_grows(factor: Int, small: Int, large: Int) {
   require factor >= 0 and small <= large
   claim factor * small <= factor * large
