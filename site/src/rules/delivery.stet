@@ -1,7 +1,7 @@
 // A dozen eggs on their way across, one tick at a time.
 import ./canyon { Canyon, Surface }
 import ./cushion { Cushion }
-import ./egg { Egg, is_too_hard }
+import ./egg { Egg, follows, is_too_hard }
 import ./flight { energy_of, ticks_per_second }
 import ./rig { Rig }
 import ./tension { Tension }
@@ -25,9 +25,23 @@ pub type Delivery {
 }
   claim @eggs.size == 12
   claim every egg in @eggs { egg.limit == @canyon.limit }
+  // A nest never has more than it wants.
+  claim every index, nest in @canyon.nests { count_delivered(@eggs, index) <= max(nest.wants, 0) }
+  claim every method {
+    @canyon == old @canyon and @rig == old @rig and @surfaces == old @surfaces
+  }
+  claim every method {
+    every index in 0..12 { follows(old @eggs[index], @eggs[index]) }
+  }
+
+spec fn count_delivered(eggs: [Egg], nest: Int) -> Int {
+  eggs.count(egg => egg.state is :delivered(index) and index == nest)
+}
 
 pub fn Delivery.new(canyon: Canyon, rig: Rig) -> Delivery {
   claim every tension in result.tensions { tension.stored() == 0 }
+  claim result.canyon == canyon and result.rig == rig
+  claim every egg in result.eggs { egg.state == :queued and egg.landings.is_empty() }
 
   Delivery {
     canyon,
@@ -50,6 +64,11 @@ pub data Tally { waiting: Int, flying: Int, delivered: Int, broken: Int }
 
 pub fn Delivery.tally(self) -> Tally {
   claim result.waiting + result.flying + result.delivered + result.broken == 12
+  claim result.flying == @eggs.count(egg => egg.state == :flying)
+  claim result.delivered == @eggs.count(egg => egg.state is :delivered(_))
+  claim result.broken == @eggs.count(egg => {
+    any landing in egg.landings { is_too_hard(landing, @canyon.limit) }
+  })
 
   Tally {
     waiting: @eggs.count(egg => egg.state is :queued | :stranded),
@@ -69,6 +88,8 @@ pub fn Delivery.egg_energy(self) -> Int { @eggs.sum(egg => egg.body.energy()) }
 pub fn Delivery.stored_energy(self) -> Int { @tensions.sum(tension => tension.stored()) }
 
 pub fn Delivery.count_in(self, nest: Int) -> Int {
+  claim result == count_delivered(@eggs, nest)
+
   @eggs.count(egg => egg.state == :delivered(nest))
 }
 

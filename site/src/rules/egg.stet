@@ -53,6 +53,20 @@ pub type Egg {
       landing.edge.to.minus(landing.edge.from),
     )
   }
+  // An egg is delivered only by a landing in that nest's straw.
+  claim if @state is :delivered(nest) {
+    @landings.last() is some(last) and last.target == :nest(nest) and last.cushion == :straw
+  }
+  claim every method { follows(old self, self) }
+
+// Nothing is undone. An egg that's delivered, broken or stranded stays just as it is, none goes
+// back up the chute, and no landing is forgotten or rewritten.
+pub spec fn follows(before: Egg, after: Egg) -> Bool {
+  if before.state is :delivered(_) | :broken | :stranded { return after == before }
+  (after.state != :queued or after == before)
+    and after.landings.size >= before.landings.size
+    and every index, landing in before.landings { after.landings[index] == landing }
+}
 
 pub fn Egg.new(body: Body, limit: Int) -> Egg { Egg { body, limit } }
 
@@ -74,6 +88,7 @@ pub fn Egg.is_airborne(self, tick: Int) -> Bool {
 }
 
 pub fn Egg.fly(edit self) {
+  require @state == :flying
   claim energy_of(@body) == energy_of(old @body)
 
   @body = @body.after(1)
