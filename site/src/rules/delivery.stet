@@ -27,12 +27,22 @@ pub type Delivery {
   claim every egg in @eggs { egg.limit == @canyon.limit }
   // A nest never has more than it wants.
   claim every index, nest in @canyon.nests { count_delivered(@eggs, index) <= max(nest.wants, 0) }
+  // An egg is in the chute until its turn comes, and no longer.
+  claim every index, egg in @eggs {
+    if egg.state == :queued { @tick <= turn_of(index, @rig) } else { @tick >= turn_of(index, @rig) }
+  }
+  claim if @tick >= last_tick {
+    every egg in @eggs { egg.state != :flying }
+  }
   claim every method {
     @canyon == old @canyon and @rig == old @rig and @surfaces == old @surfaces
   }
   claim every method {
     every index in 0..12 { follows(old @eggs[index], @eggs[index]) }
   }
+
+// The interval is in hundredths of a second, and each of those is two ticks.
+spec fn turn_of(egg: Int, rig: Rig) -> Int { 2 * egg * rig.interval }
 
 spec fn count_delivered(eggs: [Egg], nest: Int) -> Int {
   eggs.count(egg => egg.state is :delivered(index) and index == nest)
@@ -105,16 +115,29 @@ pub fn Delivery.run_until(edit self, tick: Int) {
 
 // The same delivery, once every egg has come to rest.
 pub fn Delivery.finished(take self) -> Delivery {
-  while not @is_over() { @step() }
+  // The page runs this after each change to the rig, and would hang if it went on for ever.
+  claim terminates
+  claim result.tick <= max(old @tick, 90 * ticks_per_second)
+  claim every egg in result.eggs { egg.state is :delivered(_) | :broken | :stranded }
+
+  while not @is_over() {
+    decreases last_tick - @tick
+
+    @step()
+  }
+
   self
 }
 
 pub fn Delivery.step(edit self) {
   // The eggs and the trampolines together never have more energy than they had a tick ago.
   claim total_energy(self) <= total_energy(old self)
+  claim @tick == old @tick + 1
 
   for egg in 0..dozen {
     invariant total_energy(self) <= total_energy(old self)
+    invariant @tick == old @tick
+    invariant every done in 0..egg { is_on_time(@eggs[done], @tick, turn_of(done, @rig)) }
 
     @advance(egg)
   }
@@ -124,7 +147,18 @@ pub fn Delivery.step(edit self) {
   @tick += 1
 }
 
+spec fn is_on_time(egg: Egg, tick: Int, turn: Int) -> Bool {
+  match egg.state {
+    :queued => tick != turn
+    :flying => tick != last_tick - 1
+    else => true
+  }
+}
+
 fn Delivery.advance(edit self, egg: Int) {
+  require 0 <= egg < dozen
+  claim @tick == old @tick and is_on_time(@eggs[egg], @tick, turn_of(egg, @rig))
+  claim every other in 0..12 { other == egg or @eggs[other] == old @eggs[other] }
   claim total_energy(self) <= total_energy(old self)
 
   if @tick == @release_tick(egg) { @eggs[egg].release() }
