@@ -1,8 +1,10 @@
 // A dozen eggs on their way across, one tick at a time.
 import ./canyon { Canyon, Surface }
 import ./cushion { Cushion }
+import ./edge { meets }
 import ./egg { Egg, follows, is_too_hard }
 import ./flight { energy_of, ticks_per_second }
+import ./laws { has_clear_way, is_first_in_the_way, moves_truly }
 import ./rig { Rig }
 import ./tension { Tension }
 
@@ -50,8 +52,10 @@ spec fn count_delivered(eggs: [Egg], nest: Int) -> Int {
 
 pub fn Delivery.new(canyon: Canyon, rig: Rig) -> Delivery {
   claim every tension in result.tensions { tension.stored() == 0 }
-  claim result.canyon == canyon and result.rig == rig
-  claim every egg in result.eggs { egg.state == :queued and egg.landings.is_empty() }
+  claim result.canyon == canyon and result.rig == rig and result.surfaces == canyon.surfaces(rig)
+  claim every egg in result.eggs {
+    egg.state == :queued and egg.body == canyon.start() and egg.landings.is_empty()
+  }
 
   Delivery {
     canyon,
@@ -133,10 +137,15 @@ pub fn Delivery.step(edit self) {
   // The eggs and the trampolines together never have more energy than they had a tick ago.
   claim total_energy(self) <= total_energy(old self)
   claim @tick == old @tick + 1
+  claim every egg in 0..12 {
+    moves_truly(old @eggs[egg], @eggs[egg], @surfaces, old @tick)
+  }
 
   for egg in 0..dozen {
     invariant total_energy(self) <= total_energy(old self)
     invariant @tick == old @tick
+    invariant every later in egg..12 { @eggs[later] == old @eggs[later] }
+    invariant every done in 0..egg { moves_truly(old @eggs[done], @eggs[done], @surfaces, @tick) }
     invariant every done in 0..egg { is_on_time(@eggs[done], @tick, turn_of(done, @rig)) }
 
     @advance(egg)
@@ -158,6 +167,7 @@ spec fn is_on_time(egg: Egg, tick: Int, turn: Int) -> Bool {
 fn Delivery.advance(edit self, egg: Int) {
   require 0 <= egg < dozen
   claim @tick == old @tick and is_on_time(@eggs[egg], @tick, turn_of(egg, @rig))
+  claim moves_truly(old @eggs[egg], @eggs[egg], @surfaces, @tick)
   claim every other in 0..12 { other == egg or @eggs[other] == old @eggs[other] }
   claim total_energy(self) <= total_energy(old self)
 
@@ -169,9 +179,22 @@ fn Delivery.advance(edit self, egg: Int) {
 
 // Where beds cross, one tick's move can pass through both, and the egg lands on the nearer.
 fn Delivery.surface_ahead(self, egg: Int) -> Surface? {
+  require 0 <= egg < dozen
+  claim if result is some(surface) {
+    is_first_in_the_way(surface, @eggs[egg].body, @surfaces)
+  } else {
+    has_clear_way(@eggs[egg].body, @surfaces)
+  }
+
   body = @eggs[egg].body
   next = body.after(1)
   in_the_way = @surfaces.filter(surface => surface.edge.blocks(body.place, next.place))
+  prove in_the_way == @surfaces.filter(surface => meets(surface.edge, body.place, next.place))
+  prove every surface in in_the_way { meets(surface.edge, body.place, next.place) }
+  prove every surface in @surfaces {
+    if meets(surface.edge, body.place, next.place) { in_the_way.has(surface) }
+  }
+
   in_the_way.min_by(surface => surface.edge.met_at(body.place, next.place))
 }
 

@@ -8,6 +8,9 @@ pub fn Edge.slope(self) -> Angle { Angle.toward(@to.minus(@from)) }
 // Whether a move would pass through this edge, or end on it. The edge's own ends count, so nothing
 // slips between two edges that meet.
 pub fn Edge.blocks(self, start: Vector, end: Vector) -> Bool {
+  claim result == meets(self, start, end)
+
+  proof boxes_overlap_at_a_meeting(self, start, end)
   if max(start.x, end.x) < min(@from.x, @to.x) or min(start.x, end.x) > max(@from.x, @to.x) {
     return false
   }
@@ -21,6 +24,8 @@ pub fn Edge.blocks(self, start: Vector, end: Vector) -> Bool {
 
 // How far through a move that it blocks this edge is met, in billionths of the move.
 pub fn Edge.met_at(self, start: Vector, end: Vector) -> Int {
+  claim result == share_before(self, start, end)
+
   run = @to.minus(@from)
   (before, beyond) = (run.cross(start.minus(@from)).abs(), run.cross(end.minus(@from)).abs())
   if before == 0 { 0 } else { Int(i128(before) * 1_000_000_000 / (before + beyond)) }
@@ -30,4 +35,71 @@ pub fn Edge.met_at(self, start: Vector, end: Vector) -> Int {
 fn Edge.divides(self, first: Vector, second: Vector) -> Bool {
   run = @to.minus(@from)
   run.cross(first.minus(@from)).sign() * run.cross(second.minus(@from)).sign() <= 0
+}
+
+// The cross product of the step from a to b with the step from c to d.
+spec fn cross_of(a: Vector, b: Vector, c: Vector, d: Vector) -> Int {
+  (b.x - a.x) * (d.y - c.y) - (b.y - a.y) * (d.x - c.x)
+}
+
+spec fn is_part_of(part: Int, whole: Int) -> Bool { 0 <= part <= whole or whole <= part <= 0 }
+
+spec fn spans_overlap(a: Int, b: Int, c: Int, d: Int) -> Bool {
+  max(a, b) >= min(c, d) and min(a, b) <= max(c, d)
+}
+
+spec fn boxes_overlap(edge: Edge, start: Vector, end: Vector) -> Bool {
+  spans_overlap(start.x, end.x, edge.from.x, edge.to.x)
+    and spans_overlap(start.y, end.y, edge.from.y, edge.to.y)
+}
+
+// Whether a move and an edge have a point in common. By Cramer's rule, their lines cross at
+// `of_move / whole` of the one and `of_edge / whole` of the other, unless they're parallel.
+pub spec fn meets(edge: Edge, start: Vector, end: Vector) -> Bool {
+  opaque
+
+  whole = cross_of(start, end, edge.from, edge.to)
+  of_move = cross_of(start, edge.from, edge.from, edge.to)
+  of_edge = cross_of(start, edge.from, start, end)
+  is_part_of(of_move, whole)
+    and is_part_of(of_edge, whole)
+    and (whole != 0 or boxes_overlap(edge, start, end))
+}
+
+// How much of a move comes before the edge that it meets, in billionths.
+pub spec fn share_before(edge: Edge, start: Vector, end: Vector) -> Int {
+  opaque
+
+  before = cross_of(edge.from, edge.to, edge.from, start).abs()
+  beyond = cross_of(edge.from, edge.to, edge.from, end).abs()
+  before * 1_000_000_000 / max(before + beyond, 1)
+}
+
+// So the quick tests in `blocks` never miss a landing.
+proof fn boxes_overlap_at_a_meeting(edge: Edge, start: Vector, end: Vector) {
+  claim if meets(edge, start, end) { boxes_overlap(edge, start, end) }
+
+  whole = cross_of(start, end, edge.from, edge.to)
+  of_move = cross_of(start, edge.from, edge.from, edge.to)
+  of_edge = cross_of(start, edge.from, start, end)
+  if whole != 0 and meets(edge, start, end) {
+    spans_share_a_point(start.x, end.x, edge.from.x, edge.to.x, of_move, of_edge, whole)
+    spans_share_a_point(start.y, end.y, edge.from.y, edge.to.y, of_move, of_edge, whole)
+  }
+}
+
+proof fn spans_share_a_point(a: Int, b: Int, c: Int, d: Int, first: Int, second: Int, whole: Int) {
+  require whole != 0 and is_part_of(first, whole) and is_part_of(second, whole)
+  require a * whole + (b - a) * first == c * whole + (d - c) * second
+  claim spans_overlap(a, b, c, d)
+
+  lies_between(a, b, first.abs(), whole.abs())
+  lies_between(c, d, second.abs(), whole.abs())
+}
+
+proof fn lies_between(a: Int, b: Int, part: Int, whole: Int) {
+  require 0 <= part <= whole
+  claim min(a, b) * whole <= a * whole + (b - a) * part <= max(a, b) * whole
+
+  mul_monotonic(part, whole, (b - a).abs())
 }
