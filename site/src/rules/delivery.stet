@@ -2,9 +2,9 @@
 import ./canyon { Canyon, Surface }
 import ./cushion { Cushion }
 import ./edge { meets }
-import ./egg { Egg, follows, is_too_hard }
+import ./egg { Egg, follows, is_too_hard, lands_on }
 import ./flight { energy_of, ticks_per_second }
-import ./laws { has_clear_way, is_first_in_the_way, moves_truly }
+import ./laws { count_delivered, cushion_awaiting, is_truly_cushioned, moves_truly, takes_its_turn }
 import ./rig { Rig }
 import ./tension { Tension }
 
@@ -26,6 +26,7 @@ pub type Delivery {
   surfaces: List<Surface>,
 }
   claim @eggs.size == 12
+  claim @tensions.size == @rig.beds.size
   claim every egg in @eggs { egg.limit == @canyon.limit }
   // A nest never has more than it wants.
   claim every index, nest in @canyon.nests { count_delivered(@eggs, index) <= max(nest.wants, 0) }
@@ -45,10 +46,6 @@ pub type Delivery {
 
 // The interval is in hundredths of a second, and each of those is two ticks.
 spec fn turn_of(egg: Int, rig: Rig) -> Int { 2 * egg * rig.interval }
-
-spec fn count_delivered(eggs: [Egg], nest: Int) -> Int {
-  eggs.count(egg => egg.state is :delivered(index) and index == nest)
-}
 
 pub fn Delivery.new(canyon: Canyon, rig: Rig) -> Delivery {
   claim every tension in result.tensions { tension.stored() == 0 }
@@ -141,14 +138,27 @@ pub fn Delivery.step(edit self) {
     moves_truly(old @eggs[egg], @eggs[egg], @surfaces, old @tick)
   }
 
+  // Each landing is judged by how its bed, nest or rock really was, even if another egg changed
+  // that in the same tick.
+  claim every egg in 0..12 { is_truly_cushioned(old self, @eggs[..egg], @eggs[egg]) }
+
   for egg in 0..dozen {
     invariant total_energy(self) <= total_energy(old self)
     invariant @tick == old @tick
     invariant every later in egg..12 { @eggs[later] == old @eggs[later] }
     invariant every done in 0..egg { moves_truly(old @eggs[done], @eggs[done], @surfaces, @tick) }
     invariant every done in 0..egg { is_on_time(@eggs[done], @tick, turn_of(done, @rig)) }
+    invariant every done in 0..egg { is_truly_cushioned(old self, @eggs[..done], @eggs[done]) }
+    invariant every bed in 0..@tensions.size {
+      laws.cushion_of(@tensions[bed]) == cushion_awaiting(old self, @eggs[..egg], :bed(bed))
+    }
 
+    spec before = @eggs
+    prove before == before[..egg] + (old @eggs)[egg..]
     @advance(egg)
+    prove every done in 0..=egg { @eggs[..done] == before[..done] }
+    prove @eggs[..egg + 1][..egg] == before[..egg]
+    prove is_truly_cushioned(old self, before[..egg], @eggs[egg])
   }
 
   for bed in 0..@tensions.size { @tensions[bed] = @tensions[bed].after_tick() }
@@ -168,7 +178,7 @@ fn Delivery.advance(edit self, egg: Int) {
   require 0 <= egg < dozen
   claim @tick == old @tick and is_on_time(@eggs[egg], @tick, turn_of(egg, @rig))
   claim moves_truly(old @eggs[egg], @eggs[egg], @surfaces, @tick)
-  claim every other in 0..12 { other == egg or @eggs[other] == old @eggs[other] }
+  claim takes_its_turn(old self, self, egg)
   claim total_energy(self) <= total_energy(old self)
 
   if @tick == @release_tick(egg) { @eggs[egg].release() }
@@ -181,9 +191,9 @@ fn Delivery.advance(edit self, egg: Int) {
 fn Delivery.surface_ahead(self, egg: Int) -> Surface? {
   require 0 <= egg < dozen
   claim if result is some(surface) {
-    is_first_in_the_way(surface, @eggs[egg].body, @surfaces)
+    laws.is_first_in_the_way(surface, @eggs[egg].body, @surfaces)
   } else {
-    has_clear_way(@eggs[egg].body, @surfaces)
+    laws.has_clear_way(@eggs[egg].body, @surfaces)
   }
 
   body = @eggs[egg].body
@@ -200,6 +210,9 @@ fn Delivery.surface_ahead(self, egg: Int) -> Surface? {
 
 // The egg bounces from where it is, just short of the surface, so it can't end up inside anything.
 fn Delivery.land(edit self, egg: Int, surface: Surface) {
+  require 0 <= egg < dozen
+  claim takes_its_turn(old self, self, egg)
+  claim lands_on(old @eggs[egg], @eggs[egg], surface, @tick) and @tick == old @tick
   claim total_energy(self) <= total_energy(old self)
 
   match surface.target {
@@ -210,12 +223,23 @@ fn Delivery.land(edit self, egg: Int, surface: Surface) {
 }
 
 fn Delivery.land_on_bed(edit self, egg: Int, surface: Surface, bed: Int) {
+  require 0 <= egg < dozen and surface.target == :bed(bed)
+  claim takes_its_turn(old self, self, egg)
+  claim lands_on(old @eggs[egg], @eggs[egg], surface, @tick) and @tick == old @tick
   claim total_energy(self) <= total_energy(old self)
 
   tension = @tensions[bed]
   pull = @eggs[egg].land(@tick, surface, tension.cushion(), tension.stored())
+  spec impact = @eggs[egg].landings[@eggs[egg].landings.size - 1].impact
+  prove impact >= 0 and pull == impact * impact * 30 / 100
+  proof least_pull_is_one_meter_a_second(impact)
   @tensions[bed] = tension.after_landing()
   if pull >= least_pull and @rig.beds[bed].partner is some(partner) {
     @tensions[partner] = @tensions[partner].after_pull(pull)
   }
+}
+
+proof fn least_pull_is_one_meter_a_second(impact: Int) {
+  require impact >= 0
+  claim (impact * impact * 30 / 100 >= least_pull) == (impact >= 1000)
 }

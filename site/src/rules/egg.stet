@@ -102,11 +102,27 @@ pub fn Egg.strand(edit self) {
   @body.velocity = Vector {}
 }
 
+// The egg has had one more landing, which records how it was really moving, before and after.
+pub spec fn lands_on(before: Egg, after: Egg, surface: Surface, tick: Int) -> Bool {
+  landing = after.landings.get(before.landings.size) else return false
+  after.landings.size == before.landings.size + 1
+    and landing.tick == tick
+    and landing.edge == surface.edge
+    and landing.target == surface.target
+    and landing.arrival == before.body
+    and after.body.place == before.body.place
+    and (after.state != :flying or after.body.velocity == landing.leaving)
+}
+
 // Returns the energy that a rope can carry away from the landing.
 pub fn Egg.land(edit self, tick: Int, surface: Surface, cushion: Cushion, boost: Energy) -> Energy {
   require @state == :flying
   claim energy_of(@body) + result <= energy_of(old @body) + boost
   claim @limit == old @limit
+  claim lands_on(old self, self, surface, tick)
+  claim @landings.last() is some(last)
+    and last.cushion == cushion
+    and result == last.impact * last.impact * cushion.pull / 100
 
   Bounce { impact, velocity, pull } = Bounce(@body.velocity, surface.edge.slope(), cushion, boost)
   Surface { edge, target } = surface
