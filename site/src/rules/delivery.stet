@@ -4,7 +4,10 @@ import ./cushion { Cushion }
 import ./edge { meets }
 import ./egg { Egg, follows, is_too_hard, lands_on }
 import ./flight { energy_of, ticks_per_second }
-import ./laws { count_delivered, cushion_awaiting, is_truly_cushioned, moves_truly, takes_its_turn }
+import ./laws {
+  count_delivered, cushion_awaiting, gains_only_by_rope, is_truly_cushioned, moves_truly,
+  takes_its_turn,
+}
 import ./rig { Rig }
 import ./tension { Tension }
 
@@ -43,6 +46,12 @@ pub type Delivery {
   claim every method {
     every index in 0..12 { follows(old @eggs[index], @eggs[index]) }
   }
+  // The eggs and the trampolines together never gain energy.
+  claim every method { total_energy(self) <= total_energy(old self) }
+  // A bed gains no more than the landings on its own partner have sent it meanwhile.
+  claim every method { gains_only_by_rope(old self, self) }
+  // A bed with no rope is always at rest, and so stores nothing.
+  claim every index, bed in @rig.beds { bed.partner is not none or @tensions[index] == :resting }
 
 // The interval is in hundredths of a second, and each of those is two ticks.
 spec fn turn_of(egg: Int, rig: Rig) -> Int { 2 * egg * rig.interval }
@@ -109,8 +118,6 @@ pub fn Delivery.is_full(self, nest: Int) -> Bool { @count_in(nest) >= @canyon.ne
 pub fn Delivery.release_tick(self, egg: Int) -> Int { egg * @rig.interval * ticks_per_second / 100 }
 
 pub fn Delivery.run_until(edit self, tick: Int) {
-  claim total_energy(self) <= total_energy(old self)
-
   while @tick < tick { @step() }
 }
 
@@ -131,8 +138,6 @@ pub fn Delivery.finished(take self) -> Delivery {
 }
 
 pub fn Delivery.step(edit self) {
-  // The eggs and the trampolines together never have more energy than they had a tick ago.
-  claim total_energy(self) <= total_energy(old self)
   claim @tick == old @tick + 1
   claim every egg in 0..12 {
     moves_truly(old @eggs[egg], @eggs[egg], @surfaces, old @tick)
@@ -142,8 +147,16 @@ pub fn Delivery.step(edit self) {
   // that in the same tick.
   claim every egg in 0..12 { is_truly_cushioned(old self, @eggs[..egg], @eggs[egg]) }
 
+  // Only a tight bed ever adds to an egg's energy.
+  claim every egg in 0..12 { laws.gains_only_from_a_tight_bed(old @eggs[egg], @eggs[egg]) }
+
   for egg in 0..dozen {
     invariant total_energy(self) <= total_energy(old self)
+    invariant gains_only_by_rope(old self, self)
+    invariant every done in 0..egg {
+      laws.gains_only_from_a_tight_bed(old @eggs[done], @eggs[done])
+    }
+
     invariant @tick == old @tick
     invariant every later in egg..12 { @eggs[later] == old @eggs[later] }
     invariant every done in 0..egg { moves_truly(old @eggs[done], @eggs[done], @surfaces, @tick) }
@@ -179,7 +192,6 @@ fn Delivery.advance(edit self, egg: Int) {
   claim @tick == old @tick and is_on_time(@eggs[egg], @tick, turn_of(egg, @rig))
   claim moves_truly(old @eggs[egg], @eggs[egg], @surfaces, @tick)
   claim takes_its_turn(old self, self, egg)
-  claim total_energy(self) <= total_energy(old self)
 
   if @tick == @release_tick(egg) { @eggs[egg].release() }
   if @tick == last_tick - 1 { @eggs[egg].strand() }
@@ -213,7 +225,6 @@ fn Delivery.land(edit self, egg: Int, surface: Surface) {
   require 0 <= egg < dozen
   claim takes_its_turn(old self, self, egg)
   claim lands_on(old @eggs[egg], @eggs[egg], surface, @tick) and @tick == old @tick
-  claim total_energy(self) <= total_energy(old self)
 
   match surface.target {
     :bed(bed) => @land_on_bed(egg, surface, bed)
@@ -226,7 +237,6 @@ fn Delivery.land_on_bed(edit self, egg: Int, surface: Surface, bed: Int) {
   require 0 <= egg < dozen and surface.target == :bed(bed)
   claim takes_its_turn(old self, self, egg)
   claim lands_on(old @eggs[egg], @eggs[egg], surface, @tick) and @tick == old @tick
-  claim total_energy(self) <= total_energy(old self)
 
   tension = @tensions[bed]
   pull = @eggs[egg].land(@tick, surface, tension.cushion(), tension.stored())

@@ -5,7 +5,7 @@ import ./cushion { Cushion }
 import ./delivery { Delivery }
 import ./edge { meets, share_before }
 import ./egg { Egg, Landing, lands_on }
-import ./flight { Body }
+import ./flight { Body, energy_of }
 import ./tension { Tension }
 
 // The landing that an egg has had in the course of one tick.
@@ -54,6 +54,15 @@ spec fn cushion_after(was: Cushion, bed: Int, partner: Int?, landed: Landing?) -
   :bed(hit) = landing.target else return was
   if partner == hit and landing.impact >= 1000 { return :tight_bed }
   if hit == bed and was == :tight_bed { :slack_bed } else { was }
+}
+
+// That landing on its partner also sends it 30% of the energy, and one on the bed itself empties
+// it.
+spec fn stored_after(was: Int, bed: Int, partner: Int?, landed: Landing?) -> Int {
+  landing = landed else return was
+  :bed(hit) = landing.target else return was
+  if partner == hit and landing.impact >= 1000 { return was + sent_by(landing, hit) }
+  if hit == bed { 0 } else { was }
 }
 
 // Within a tick the eggs move in order. This is how a bed is once the `moved` ones have done so.
@@ -110,10 +119,12 @@ pub spec fn takes_its_turn(before: Delivery, after: Delivery, egg: Int) -> Bool 
   landed = new_landing(before.eggs[egg], after.eggs[egg])
   (every other in 0..12 { other == egg or after.eggs[other] == before.eggs[other] })
     and (if landed is some(landing) { landing.cushion == cushion_now(before, landing.target) })
+    and gains_only_from_a_tight_bed(before.eggs[egg], after.eggs[egg])
     and after.tensions.size == before.tensions.size
     and every bed, was in before.tensions {
-      cushion_of(after.tensions[bed])
-        == cushion_after(cushion_of(was), bed, before.rig.beds[bed].partner, landed)
+      (now, partner) = (after.tensions[bed], before.rig.beds[bed].partner)
+      cushion_of(now) == cushion_after(cushion_of(was), bed, partner, landed)
+        and now.stored() == stored_after(was.stored(), bed, partner, landed)
     }
 }
 
@@ -123,4 +134,33 @@ spec fn cushion_now(delivery: Delivery, target: Target) -> Cushion? {
     :nest(nest) => nest_cushion(delivery.eggs, delivery.canyon.nests, nest)
     :rock => :hard
   }
+}
+
+// What all the landings on a bed have offered to its rope, which is 30% of each one's energy.
+spec fn sent_from(bed: Int, eggs: [Egg]) -> Int {
+  eggs.sum(egg => egg.landings.sum(landing => sent_by(landing, bed)))
+}
+
+spec fn sent_by(landing: Landing, bed: Int) -> Int {
+  if landing.target is :bed(hit) and hit == bed {
+    landing.impact * landing.impact * 30 / 100
+  } else {
+    0
+  }
+}
+
+pub spec fn gains_only_by_rope(before: Delivery, after: Delivery) -> Bool {
+  after.tensions.size == before.tensions.size and every index, bed in before.rig.beds {
+    gain = after.tensions[index].stored() - before.tensions[index].stored()
+    if bed.partner is some(partner) {
+      gain <= sent_from(partner, after.eggs) - sent_from(partner, before.eggs)
+    } else {
+      gain <= 0
+    }
+  }
+}
+
+pub spec fn gains_only_from_a_tight_bed(before: Egg, after: Egg) -> Bool {
+  energy_of(after.body) <= energy_of(before.body)
+    or new_landing(before, after)?.cushion == :tight_bed
 }
