@@ -48,6 +48,7 @@ pub type Delivery {
   }
   // The eggs and the trampolines together never gain energy.
   claim every method { total_energy(self) <= total_energy(old self) }
+  claim total_energy(self) <= 12 * energy_of(@canyon.start())
   // A bed gains no more than the landings on its own partner have sent it meanwhile.
   claim every method { gains_only_by_rope(old self, self) }
   // A bed with no rope is always at rest, and so stores nothing.
@@ -63,13 +64,12 @@ pub fn Delivery.new(canyon: Canyon, rig: Rig) -> Delivery {
     egg.state == :queued and egg.body == canyon.start() and egg.landings.is_empty()
   }
 
-  Delivery {
-    canyon,
-    rig,
-    eggs: List.filled(dozen, Egg(canyon.start(), canyon.limit)),
-    tensions: List.filled(rig.beds.size, Tension.resting),
-    surfaces: canyon.surfaces(rig),
-  }
+  eggs = List.filled(dozen, Egg(canyon.start(), canyon.limit))
+  tensions = List.filled(rig.beds.size, Tension.resting)
+  spec in_each = energy_of(canyon.start())
+  proof sum_bounds(eggs, egg => energy_of(egg.body), in_each, in_each)
+  prove tensions.sum(tension => tension.stored()) == 0
+  Delivery { canyon, rig, eggs, tensions, surfaces: canyon.surfaces(rig) }
 }
 
 // An egg is broken if, and only if, it has had a landing over the canyon's limit.
@@ -100,7 +100,7 @@ pub fn Delivery.tally(self) -> Tally {
 
 pub fn Delivery.is_over(self) -> Bool { not @eggs.any(egg => egg.state is :queued | :flying) }
 
-spec fn total_energy(delivery: Delivery) -> Int {
+pub spec fn total_energy(delivery: Delivery) -> Int {
   delivery.eggs.sum(egg => energy_of(egg.body)) + delivery.tensions.sum(tension => tension.stored())
 }
 

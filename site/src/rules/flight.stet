@@ -28,6 +28,8 @@ pub fn Body.energy(self) -> Int {
 
 pub fn Body.after(self, ticks: Int) -> Body {
   claim energy_of(result) == energy_of(self)
+  claim result.velocity.x == @velocity.x and result.velocity.y == @velocity.y - 49 * ticks
+  claim result.place.x == @place.x + 2 * @velocity.x * ticks
 
   velocity = Vector { x: @velocity.x, y: @velocity.y - gravity * ticks }
   Body { place: @place.plus(@velocity.plus(velocity).times(ticks)), velocity }

@@ -1,6 +1,7 @@
 // What happens to each bed in the course of a delivery, and where the energy goes.
 import ./cushion { Cushion }
-import ./delivery { Delivery, dozen }
+import ./delivery { Delivery, dozen, total_energy }
+import ./flight { energy_of }
 
 // A time for which a bed is tight, or slack.
 pub data Spell { cushion: Cushion, from: Int, to: Int }
@@ -47,6 +48,12 @@ fn Lane.note(edit self, cushion: Cushion, tick: Int) {
 pub data Ledger { in_eggs: Int, stored: Int, heat: Int }
 
 pub fn ledger(delivery: Delivery) -> Ledger {
+  // The page never shows energy that has come from nowhere, and its three figures keep one total.
+  claim result.heat >= 0 and result.stored >= 0
+  claim result.in_eggs + result.stored == total_energy(delivery) * 3 / 10_000_000
+  claim result.in_eggs + result.stored + result.heat
+    == 12 * energy_of(delivery.canyon.start()) * 3 / 10_000_000
+
   at_start = tenths_of_joule(dozen * delivery.canyon.start().energy())
   left = tenths_of_joule(delivery.egg_energy() + delivery.stored_energy())
   stored = tenths_of_joule(delivery.stored_energy())

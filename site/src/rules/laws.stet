@@ -13,8 +13,8 @@ spec fn new_landing(before: Egg, after: Egg) -> Landing? {
   after.landings.get(before.landings.size)
 }
 
-// In one tick, an egg stays put, or falls freely with nothing in its way, or has one landing. That
-// records how it was really moving, and the first thing that was really in its way.
+// In one tick, an egg that's in the air falls freely with nothing in its way, or has one landing.
+// That records how it was really moving, and the first thing that was really in its way.
 pub spec fn moves_truly(before: Egg, after: Egg, surfaces: [Surface], tick: Int) -> Bool {
   if new_landing(before, after) is some(landing) {
     surface = Surface { edge: landing.edge, target: landing.target }
@@ -22,9 +22,13 @@ pub spec fn moves_truly(before: Egg, after: Egg, surfaces: [Surface], tick: Int)
       and is_first_in_the_way(surface, before.body, surfaces)
   }
 
-  if after.state == :stranded { return after.body.place == before.body.place }
-  after.body == before.body
-    or (after.body == before.body.after(1) and has_clear_way(before.body, surfaces))
+  // Without a landing, only the end of the 90 s can stop it.
+  if after.state == :stranded and before.state != :stranded {
+    return tick + 1 == 90 * 200 and after.body.place == before.body.place
+  }
+
+  if not after.is_airborne(tick) { return after.body == before.body }
+  after.body == before.body.after(1) and has_clear_way(before.body, surfaces)
 }
 
 pub spec fn has_clear_way(body: Body, surfaces: [Surface]) -> Bool {
