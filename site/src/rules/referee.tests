@@ -102,15 +102,52 @@ fn give_of(landing: Landing) -> F64 {
   }
 }
 
+// The referee's own account of a bed, which goes by the clock and doesn't count down.
+data BedModel { tight_until: Int = 0, slack_until: Int = 0, stored: F64 = 0.0 }
+
+fn BedModel.label_at(self, tick: Int) -> Str {
+  if tick < @tight_until { "tight" } else if tick < @slack_until { "slack" } else { "at rest" }
+}
+
+fn note_landing(edit beds: List<BedModel>, built: Rig, landing: Landing) {
+  :bed(bed) = landing.target else return
+  now = landing.tick
+  expect landing.cushion.label == beds[bed].label_at(now)
+  if now < beds[bed].tight_until { beds[bed] = BedModel { slack_until: now + 120 } }
+  if landing.impact >= 1000 and built.beds[bed].partner is some(partner) {
+    stored = beds[partner].stored + 0.3 * F64(landing.impact * landing.impact)
+    beds[partner] = BedModel { tight_until: now + 120, slack_until: now + 240, stored }
+  }
+}
+
+fn judge_beds(edit beds: List<BedModel>, delivery: Delivery) {
+  for index, tension in delivery.tensions {
+    edit bed = beds[index]
+    bed.stored = if delivery.tick < bed.tight_until { bed.stored * 0.997 } else { 0.0 }
+    expect tension.cushion().label == bed.label_at(delivery.tick)
+
+    // Each tick's leak is rounded by less than 1, and that error leaks too, so it's under 1 /
+    // 0.003.
+    expect F64(tension.stored()).is_near(bed.stored, 334.0)
+  }
+}
+
 fn refereed(land: Canyon, built: Rig) -> Delivery {
   expect land.allows(built)
   surfaces = all_surfaces(land, built)
-  var delivery = Delivery(land, built)
+  var delivery = Delivery(land, built), beds = List.filled(built.beds.size, BedModel {})
   while not delivery.is_over() {
     (eggs, energy) = (delivery.eggs, delivery.egg_energy() + delivery.stored_energy())
     delivery.step()
     expect delivery.egg_energy() + delivery.stored_energy() <= energy
-    for index, egg in delivery.eggs { judge_tick(land, surfaces, eggs[index], egg) }
+    for index, egg in delivery.eggs {
+      judge_tick(land, surfaces, eggs[index], egg)
+      for landing in egg.landings[eggs[index].landings.size..] {
+        note_landing(edit beds, built, landing)
+      }
+    }
+
+    judge_beds(edit beds, delivery)
   }
 
   for index, nest in land.nests { expect delivery.count_in(index) <= nest.wants }
