@@ -8,6 +8,7 @@ import ./carton { EggLog }
 import ./help { Help }
 import ./icon_button { IconButton }
 import ./keys
+import ./picture/lettering { Lettering, OnCanvas }
 import ./playback
 import ./rules/delivery { dozen }
 import ./rules/levels { levels }
@@ -17,6 +18,8 @@ import ./timing { Timing }
 import ./transport { Transport }
 import ./verdict { Verdict }
 import ./workshop
+
+with Lettering = OnCanvas {}
 
 view Page() {
   <main class="light" on.keydown={keys.press_on_page(event)}>

@@ -1,5 +1,8 @@
 // Steps that the page's tests share. Places are in the canyon's centimeters.
 import test_tabs { BrowserTab, css, open_tab }
+import ./picture/lettering { Lettering }
+import ./picture/point { Point }
+import ./picture/shapes { Pen }
 
 pub fn canvas() -> Text { css("canvas[role=img]") }
 
@@ -53,3 +56,25 @@ pub fn borrow_farmers_rig(tab: BrowserTab) {
   tab.click("Ask the farmer")
   tab.click("Show me a rig that works")
 }
+
+// A test that provides this is handed the picture's words, in place of the canvas.
+pub data Reader {}
+
+pub Reader is Lettering {
+  fn wipe(self, _pen: Pen) {}
+  fn write(self, _pen: Pen, _text: Str, _center: Point, _size: F64, _color: Str) {}
+}
+
+pub data Word { text: Text, x: Int, y: Int }
+
+// All that has been written on the canvas since it was last wiped.
+pub fn words() -> List<Word> {
+  wiped = Lettering.wipe.calls.last()?.start_index else panic("nothing has been painted")
+  Lettering.write.calls.filter(call => call.start_index > wiped).map(call => {
+    (x, y) = (call.args.center.x, 1350.0 - call.args.center.y)
+    Word { text: call.args.text, x: x.round().to_int_clamped(), y: y.round().to_int_clamped() }
+  })
+}
+
+pub fn words_with(part: Str) -> List<Word> { words().filter(word => word.text.contains(part)) }
+pub fn texts_with(part: Str) -> List<Text> { words_with(part).map(word => word.text) }

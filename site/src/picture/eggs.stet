@@ -3,8 +3,9 @@ import browser
 import ../rules/canyon { nest_height, nest_reach }
 import ../rules/delivery { Delivery }
 import ../rules/egg { Egg }
+import ./lettering { Lettering }
 import ./point { Point }
-import ./shapes { Pen, cream, disc, ink, line, placed, shape, tag, wood, write }
+import ./shapes { Pen, cream, disc, ink, line, placed, shape, tag, wood }
 import ./sinking { sunk_place }
 
 pub fn color_of(egg: Int) -> Text { "hsl({(egg * 30 + 20) % 360} 75% 38%)" }
@@ -39,7 +40,7 @@ fn draw_egg(pen: Pen, index: Int, at: Point, spin: F64) {
     shape(pen, cream, "M0-28 c12 0 21 19 21 32 a21 20 0 0 1-42 0 c0-13 9-32 21-32")
   })
 
-  write(pen, "{index + 1}", at, 24.0, ink)
+  Lettering.write(pen, "{index + 1}", at, 24.0, ink)
 }
 
 fn draw_splat(pen: Pen, at: Point, age: Int) {

@@ -4,8 +4,9 @@ import ../rules/canyon { Canyon, Zone }
 import ../rules/cushion { Cushion }
 import ../rules/delivery { Delivery }
 import ../rules/rig { Bed, bed_name }
+import ./lettering { Lettering }
 import ./point { Point }
-import ./shapes { Pen, cream, disc, fill, ink, line, ring, stroke, wood, write }
+import ./shapes { Pen, cream, disc, fill, ink, line, ring, stroke, wood }
 import ./sinking { sunk_place }
 
 const handle_color = "#1f6f78"
@@ -81,7 +82,7 @@ fn draw_bed(pen: Pen, delivery: Delivery, index: Int) {
 
   disc(pen, pulley, 27.0, "#f3c65f")
   ring(pen, pulley, 27.0, color, 6.0)
-  write(pen, bed_name(index), pulley, 32.0, ink)
+  Lettering.write(pen, bed_name(index), pulley, 32.0, ink)
 }
 
 fn dent_in(delivery: Delivery, bed: Int) -> Point? {

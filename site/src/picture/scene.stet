@@ -3,6 +3,7 @@ import browser
 import ../rules/delivery { Delivery }
 import ./arcs
 import ./eggs
+import ./lettering { Lettering }
 import ./point { Point }
 import ./rigging
 import ./shapes { Pen }
@@ -11,7 +12,7 @@ import ./shapes { Pen }
 pub data Plan { delivery: Delivery, outcome: Delivery, selected: Int?, rope_end: Point? }
 
 pub fn draw_replay(pen: Pen, delivery: Delivery, followed: Int?) {
-  pen.clear_rect(0, 0, point.width, point.height)
+  Lettering.wipe(pen)
   arcs.draw_trails(pen, delivery, followed)
   rigging.draw(pen, delivery)
   eggs.draw(pen, delivery)
@@ -21,7 +22,7 @@ pub fn draw_replay(pen: Pen, delivery: Delivery, followed: Int?) {
 }
 
 pub fn draw_plan(pen: Pen, plan: Plan, followed: Int?) {
-  pen.clear_rect(0, 0, point.width, point.height)
+  Lettering.wipe(pen)
   rigging.draw_zone(pen, plan.delivery.canyon.zone)
   guided = arcs.guided_eggs(plan.outcome, followed)
   arcs.draw_guides(pen, plan.outcome, guided)

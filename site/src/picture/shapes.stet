@@ -1,6 +1,7 @@
 // The strokes that everything in the picture is made of.
 import browser
 import math { tau }
+import ./lettering { Lettering }
 import ./point { Point }
 
 pub type Pen = CanvasRenderingContext2D
@@ -59,25 +60,13 @@ pub fn shape(pen: Pen, color: Str, path: Str) {
   pen.fill(Path2D(path))
 }
 
-pub fn write(pen: Pen, text: Str, center: Point, size: F64, color: Str) {
-  set_font(pen, size)
-  pen.fill_style = color
-  pen.fill_text(text, center.x, center.y + size * 0.36)
-}
-
 // Words on a rounded label, which is kept inside the picture. It's enlarged for a phone.
 pub fn tag(pen: Pen, text: Str, near: Point, color: Str, usual_size: F64 = 30.0) {
   size = if Window.size().0 < 640 { usual_size * 1.8 } else { usual_size }
-  set_font(pen, size)
-  reach = pen.measure_text(text).width / 2.0 + size * 0.55
+  reach = lettering.width_of(pen, text, size) / 2.0 + size * 0.55
   center = Point(near.x.clamp(reach, point.width - reach), near.y.clamp(size, point.height - size))
   pen.begin_path()
   pen.round_rect(center.x - reach, center.y - size * 0.8, reach * 2.0, size * 1.6, size * 0.8)
   fill(pen, color)
-  write(pen, text, center, size, cream)
-}
-
-fn set_font(pen: Pen, size: F64) {
-  pen.font = "700 {size}px system-ui, sans-serif"
-  pen.text_align = :center
+  Lettering.write(pen, text, center, size, cream)
 }

@@ -1,0 +1,90 @@
+// The words that the page draws on its canvas.
+import test_tabs { BrowserTab }
+import ./helpers { Reader, Word, borrow_farmers_rig, open_level, paint_at, texts_with, words_with }
+import ./picture/lettering { Lettering }
+
+with test_tabs
+
+test "a planned landing has its g written over it, which follows the bed"
+    with Lettering = Reader {} {
+  tab = open_level("The Needle")
+  expect words_with(" g").is_empty()
+
+  // A level bed gives 40 cm, so it's 5 g for each meter of the fall. That's 4.9 m, and then 2.5 m.
+  helpers.drag(tab, (550, 590), (550, 590))
+  expect words_with(" g")[0] == Word { text: "25 g", x: 569, y: 667 }
+  helpers.drag(tab, (550, 590), (500, 830))
+  expect words_with(" g") == [Word { text: "13 g", x: 512, y: 905 }]
+}
+
+test "a replay gives the g of each landing of the egg that's followed" with Lettering = Reader {} {
+  tab = open_level("Half and Half")
+  borrow_farmers_rig(tab)
+  tab.click("Skip to the end")
+  expect texts_with(" g").is_empty()
+
+  // Both meet A at 6.55 m/s. That's 10.9 g in the 40 cm of a bed at rest, and 17.5 g in 25 cm.
+  for (egg, on_a, landings) in [(1, "11 g", 3), (3, "18 g", 2)] {
+    tab.click("Egg {egg}, delivered")
+    expect words_with(" g").min_by(word => word.x)?.text == on_a
+    expect words_with(" g").size == landings
+  }
+
+  // In the plan, those two landings share a label, which gives the harder.
+  tab.click("Back to building")
+  expect words_with(" g").filter(word => word.x < 700).map(word => word.text) == ["18 g"]
+}
+
+test "a crack's label comes with the crack, and goes when that's wound back"
+    with Lettering = Reader {} {
+  tab = open_level("The Needle")
+
+  // The first egg hits the floor at (637, 71) in tick 287, at 14.06 m/s, and stops in 5 mm.
+  for (tick, which) in [(288, "Egg 1"), (448, "Eggs 1, 2"), (768, "4 eggs"), (2048, "12 eggs")] {
+    tab.type("Replay position", "{tick}")
+    expect words_with(" g") == [Word { text: "{which}: 4,035 g", x: 637, y: 167 }]
+  }
+
+  tab.type("Replay position", "287")
+  expect words_with(" g").is_empty()
+}
+
+test "each nest has its own count under it, of the eggs that it has so far"
+    with Lettering = Reader {} {
+  tab = open_level("The Toll")
+  borrow_farmers_rig(tab)
+  expect words_with(" of ")
+    == [Word { text: "0 of 1", x: 1480, y: 200 }, Word { text: "0 of 11", x: 1970, y: 250 }]
+
+  // An egg leaves every 1.6 s and takes about 3.5 s, so four have arrived after 9 s.
+  tab.type("Replay position", "1800")
+  expect texts_with(" of ") == ["1 of 1", "3 of 11"]
+  tab.click("Skip to the end")
+  expect texts_with(" of ") == ["1 of 1", "11 of 11"]
+  tab.click("Back to building")
+  expect texts_with(" of ") == ["0 of 1", "0 of 11"]
+}
+
+test "an egg carries its number, and a pulley its letter" with Lettering = Reader {} {
+  tab = open_level("The Needle")
+  for x in [900, 1500] { helpers.drag(tab, (x, 800), (x, 800)) }
+  tab.type("Replay position", "200")
+  for (text, x, y) in [("A", 900, 705), ("B", 1500, 705), ("1", 550, 590), ("2", 390, 1060)] {
+    expect helpers.words().has(Word { text, x, y })
+  }
+}
+
+// Which points along the middle of a nest's dark label are pale, whatever the font.
+fn strokes_across(tab: BrowserTab, x: Int, y: Int) -> List<Bool> {
+  List.filled_by(40, step => paint_at(tab, x - 40 + step * 2, y) > "#a0")
+}
+
+test "the words really are painted" {
+  tab = open_level("First Crossing")
+  none_yet = strokes_across(tab, 1760, 280)
+  borrow_farmers_rig(tab)
+  tab.click("Skip to the end")
+  all_twelve = strokes_across(tab, 1760, 280)
+  for strokes in [none_yet, all_twelve] { expect strokes.has(true) and strokes.has(false) }
+  expect none_yet != all_twelve
+}
