@@ -1,14 +1,26 @@
 // Steps that the page's tests share. Places are in the canyon's centimeters.
-import test_tabs { BrowserTab, css, open_tab }
+import json
+import test_tabs { BrowserTab, css, open_blank_tab, open_tab }
 import ./picture/lettering { Lettering }
 import ./picture/point { Point }
 import ./picture/shapes { Pen }
+import ./rules/levels { Level }
+import ./rules/rig { Rig }
 
 pub fn canvas() -> Text { css("canvas[role=img]") }
 
 pub fn open_level(name: Str) -> BrowserTab {
   tab = open_tab("/")
   choose_level(tab, name)
+  tab
+}
+
+// Opens a canyon as if this rig had been built there on an earlier visit.
+pub fn open_with_rig(level: Level, built: Rig) -> BrowserTab {
+  tab = open_blank_tab()
+  saved = `{"open":"ID","rigs":{"ID":RIG}}`.replace("ID", level.id).replace("RIG", json.encode(built))
+  tab.store(:local, "progress", saved)
+  tab.visit("/")
   tab
 }
 

@@ -156,7 +156,7 @@ fn refereed(land: Canyon, built: Rig) -> Delivery {
 
 // Beds that were strewn at random would seldom be hit. So this builds as a player does, from
 // nothing or from the farmer's rig, and puts each bed where some egg's last hop passes.
-fn drawn_rig(level: Level, seed: u32) -> Rig {
+pub fn drawn_rig(level: Level, seed: u32) -> Rig {
   var chance = random.new(seed)
   var built = if chance.below(2) == 0 { level.solution } else { Rig() }
   built.interval = 30 + 5 * chance.below(55)
