@@ -18,7 +18,8 @@ pub fn open_level(name: Str) -> BrowserTab {
 // Opens a canyon as if this rig had been built there on an earlier visit.
 pub fn open_with_rig(level: Level, built: Rig) -> BrowserTab {
   tab = open_blank_tab()
-  saved = `{"open":"ID","rigs":{"ID":RIG}}`.replace("ID", level.id).replace("RIG", json.encode(built))
+  saved =
+    `{"open":"ID","rigs":{"ID":RIG}}`.replace("ID", level.id).replace("RIG", json.encode(built))
   tab.store(:local, "progress", saved)
   tab.visit("/")
   tab

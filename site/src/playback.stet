@@ -23,6 +23,11 @@ pub var followed: Int? = none
 
 pub live now = @shown else Delivery(workshop.level.canyon, workshop.built)
 
+// The limit and the rig that are on show are the ones that the replay is judged by.
+tested claim if @shown is some(replay) {
+  replay.canyon == workshop.level.canyon and replay.rig == workshop.built
+}
+
 // It goes on after the last egg, until the ropes have come to rest.
 pub live end_tick = workshop.outcome.tick + tight_ticks + slack_ticks
 pub live is_at_end = @now.tick == @end_tick

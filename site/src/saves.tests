@@ -51,3 +51,21 @@ test "a saved rig that the canyon doesn't allow is ignored" {
     expect bed_places(tab) == shown
   }
 }
+
+test "two tabs keep each other's canyons, and in the same canyon the later change is saved" {
+  (first, second) = (open_tab("/"), open_tab("/"))
+  first.type("Replay position", "200")
+  counts = tally(first)
+
+  // None of this may disturb the first tab's replay, or the limit beside it.
+  second.click("Remove A")
+  choose_level(second, "The Needle")
+  second.click("Add a trampoline")
+  expect tally(first) == counts and first.is_visible("30 g") and bed_places(first) == "A 530 680"
+
+  first.click("Add a trampoline")
+  second.reload()
+  expect bed_places(second) == "A 560 600"
+  choose_level(second, "First Crossing")
+  expect bed_places(second) == "A 530 680 B 810 600"
+}

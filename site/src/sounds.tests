@@ -10,6 +10,12 @@ test "each landing has one note, for what the egg met" {
   expect notes_since(Delivery(level.canyon, level.start).finished(), 0) == [Note.crack; 12]
 }
 
+test "a landing sounds like a crack only if it's over the limit" {
+  landing = Delivery(levels[4].canyon, levels[4].solution).finished().eggs[0].landings[1]
+  expect note_for(landing, landing.jolt()) == :slack
+  expect note_for(landing, landing.jolt() - 1) == :crack
+}
+
 test "the sound stays off after a reload" with test_tabs {
   tab = open_tab("/")
   tab.click("Turn the sound off")

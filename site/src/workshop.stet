@@ -20,6 +20,8 @@ pub live spare_beds = @level.canyon.max_beds - @built.beds.size
 pub live spare_ropes = @level.canyon.max_ropes - @built.rope_count()
 pub live is_farmers_rig = @built == @level.solution
 
+tested claim @level.canyon.allows(@built)
+
 // How the delivery will end, with the rig as it stands.
 pub live outcome = Delivery(@level.canyon, @built).finished()
 

@@ -32,6 +32,12 @@ test "a nest takes the eggs that it wants, and the rest break on its lid" {
   expect delivery.tally() == Tally { waiting: 0, flying: 0, delivered: 5, broken: 7 }
 }
 
+test "a nest takes eggs through its side too" {
+  delivery = finished(plain([Nest { x: 732, y: 100, wants: 12 }]), Rig())
+  hit = delivery.eggs[0].landings[0].edge
+  expect hit.from.x == hit.to.x and delivery.tally().delivered == 12
+}
+
 // An egg lands on A at 0.6 s, and on B about 1.2 s later.
 const pair = [(420, 920, 5), (740, 710, 0)]
 
