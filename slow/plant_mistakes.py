@@ -1,0 +1,112 @@
+#!/usr/bin/env python3
+"""Plants mistakes in a copy of the page, one at a time, and fails unless a test catches each.
+
+Run it from the project's top. To plant only some, give it a word from their descriptions.
+"""
+import shutil
+import subprocess
+import sys
+import tempfile
+from collections import namedtuple
+from pathlib import Path
+
+# `tests` is the file of the test that has to fail, and `title` is a part of that test's title.
+Mistake = namedtuple("Mistake", "description file right wrong tests title")
+
+MISTAKES = [
+    # These five once got past the tests.
+    Mistake("a new interval isn't a step to undo", "controls.stet",
+            "set_interval(value)}\n      on.change={workshop.settle()}", "set_interval(value)}",
+            "controls", "the sliders set"),
+    Mistake("stranded eggs earn a score", "playback.stet",
+            "@now.tally().delivered", "12 - @now.tally().broken",
+            "stage", "trapped between two beds"),
+    Mistake("ropes aren't drawn", "picture/rigging.stet",
+            "other > index", "other == index",
+            "stage", "a rope hangs"),
+    Mistake("a full nest has no lid", "picture/eggs.stet",
+            'if delivery.is_full(index) { line(pen, lid, "#5f3b22", 14.0) }', "",
+            "stage", "gets its lid"),
+    Mistake("a planned landing is red only over 30 g", "picture/arcs.stet",
+            "> outcome.canyon.limit", "> 30",
+            "stage", "is red if"),
+
+    Mistake("a planned landing is red at the limit", "picture/arcs.stet",
+            "> outcome.canyon.limit", ">= outcome.canyon.limit",
+            "limit", "survives the limit"),
+    Mistake("the log marks a landing that's at the limit", "carton.stet",
+            "story.hardest >", "story.hardest >=",
+            "limit", "survives the limit"),
+    Mistake("the limit on show is never over 30 g", "stage.stet",
+            "{workshop.level.canyon.limit} g", "{min(workshop.level.canyon.limit, 30)} g",
+            "limit", "shows its own limit"),
+    Mistake("a landing's label is 1 g short", "picture/arcs.stet",
+            "{landing.jolt()} g", "{landing.jolt() - 1} g",
+            "labels", "a planned landing"),
+    Mistake("two landings' label gives the softer", "picture/arcs.stet",
+            "-it.jolt()", "it.jolt()",
+            "labels", "the egg that's followed"),
+    Mistake("a crack's label gives the limit", "picture/arcs.stet",
+            "jolts: [landing.jolt()]", "jolts: [egg.limit]",
+            "labels", "a crack's label"),
+    Mistake("only the first crack has a label", "picture/arcs.stet",
+            "for group in gather_cracks(delivery) {",
+            "for index, group in gather_cracks(delivery) {\n    if index > 0 { continue }",
+            "limit", "tell one story"),
+    Mistake("every nest shows the first one's count", "picture/eggs.stet",
+            "count_in(index)", "count_in(0)",
+            "labels", "its own count"),
+    Mistake("a plan shows the nests as they'll end", "picture/scene.stet",
+            "draw_counts(pen, plan.delivery)", "draw_counts(pen, plan.outcome)",
+            "labels", "its own count"),
+    Mistake("words are painted far from their labels", "picture/lettering.stet",
+            "size * 0.36", "size * 3.6",
+            "labels", "really are painted"),
+    Mistake("the carton shows stranded eggs as flying", "carton.stet",
+            ':queued or :stranded => "waiting"\n  :flying ', ':queued => "waiting"\n  :flying or :stranded',
+            "limit", "tell one story"),
+]
+
+
+def run_test(copy, mistake):
+    command = ["stet", "test", f"site/src/{mistake.tests}.tests", "--only", mistake.title]
+    return subprocess.run(command, cwd=copy, text=True, stdout=subprocess.PIPE, stderr=subprocess.STDOUT)
+
+
+def problem_with(copy, mistake):
+    """What went wrong, or None if the test passes without the mistake and fails with it."""
+    file = copy / "site/src" / mistake.file
+    source = file.read_text()
+    if source.count(mistake.right) != 1:
+        return "the code has changed, so there's no one place to plant it"
+
+    before = run_test(copy, mistake)
+    if before.returncode != 0:
+        return f"its test fails without it\n{before.stdout}"
+
+    file.write_text(source.replace(mistake.right, mistake.wrong))
+    after = run_test(copy, mistake)
+    file.write_text(source)
+
+    # A mistake that doesn't compile hasn't been caught by a test.
+    if any(": failed: " in line and mistake.title in line for line in after.stdout.splitlines()):
+        return None
+    return f"its test didn't fail\n{after.stdout}"
+
+
+def main():
+    chosen = [mistake for mistake in MISTAKES if " ".join(sys.argv[1:]) in mistake.description]
+    caught = 0
+    with tempfile.TemporaryDirectory() as folder:
+        copy = Path(folder) / "project"
+        shutil.copytree(".", copy, ignore=shutil.ignore_patterns(".git", "tmp", "dist*", "node_modules"))
+        for mistake in chosen:
+            problem = problem_with(copy, mistake)
+            caught += problem is None
+            print(f"{mistake.description}: {problem or 'caught'}", flush=True)
+
+    print(f"{caught} of {len(chosen)} caught")
+    return 0 if chosen and caught == len(chosen) else 1
+
+
+sys.exit(main())
