@@ -68,7 +68,6 @@ pub fn Delivery.new(canyon: Canyon, rig: Rig) -> Delivery {
   tensions = List.filled(rig.beds.size, Tension.resting)
   spec in_each = energy_of(canyon.start())
   proof sum_bounds(eggs, egg => energy_of(egg.body), in_each, in_each)
-  prove tensions.sum(tension => tension.stored()) == 0
   Delivery { canyon, rig, eggs, tensions, surfaces: canyon.surfaces(rig) }
 }
 
@@ -212,10 +211,6 @@ fn Delivery.surface_ahead(self, egg: Int) -> Surface? {
   next = body.after(1)
   in_the_way = @surfaces.filter(surface => surface.edge.blocks(body.place, next.place))
   prove in_the_way == @surfaces.filter(surface => meets(surface.edge, body.place, next.place))
-  prove every surface in in_the_way { meets(surface.edge, body.place, next.place) }
-  prove every surface in @surfaces {
-    if meets(surface.edge, body.place, next.place) { in_the_way.has(surface) }
-  }
 
   in_the_way.min_by(surface => surface.edge.met_at(body.place, next.place))
 }

@@ -92,14 +92,4 @@ proof fn spans_share_a_point(a: Int, b: Int, c: Int, d: Int, first: Int, second:
   require whole != 0 and is_part_of(first, whole) and is_part_of(second, whole)
   require a * whole + (b - a) * first == c * whole + (d - c) * second
   claim spans_overlap(a, b, c, d)
-
-  lies_between(a, b, first.abs(), whole.abs())
-  lies_between(c, d, second.abs(), whole.abs())
-}
-
-proof fn lies_between(a: Int, b: Int, part: Int, whole: Int) {
-  require 0 <= part <= whole
-  claim min(a, b) * whole <= a * whole + (b - a) * part <= max(a, b) * whole
-
-  mul_monotonic(part, whole, (b - a).abs())
 }

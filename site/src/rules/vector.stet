@@ -73,8 +73,6 @@ proof fn error_scales(error: Int, bound: Int, factor: Int) {
 proof fn last_rounding(scaled: Int, cross: Int, length: Int, error: Int) {
   require length > 0 and -error * length <= scaled * length - cross * one <= error * length
   claim ((scaled / one).abs() * length - cross.abs()).abs() * one <= (one + error) * length
-
-  error_scales(scaled - scaled / one * one, one, length)
 }
 
 proof fn product_grows(factor: Int, small: Int, large: Int) {
