@@ -57,6 +57,12 @@ pub type Egg {
   claim if @state is :delivered(nest) {
     @landings.last() is some(last) and last.target == :nest(nest) and last.cushion == :straw
   }
+  // And a landing in straw that doesn't crack it does deliver it.
+  claim if @landings.last() is some(last)
+      and last.cushion == :straw
+      and last.target is :nest(nest) {
+        @state == :delivered(nest) or is_too_hard(last, @limit)
+      }
   claim every method { follows(old self, self) }
 
 // Nothing is undone. An egg that's delivered, broken or stranded stays just as it is, none goes

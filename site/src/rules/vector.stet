@@ -40,8 +40,8 @@ pub fn Vector.turned(self, angle: Angle) -> Vector {
 }
 
 // Whether `speed` is the part of a velocity that's square to a line along `run`, which is their
-// cross product over the run's length. Rounding may put it out by 1 mm/s, plus a ten-thousandth of
-// each of the velocity's two parts.
+// cross product over the run's length, taken to the next whole unit. Rounding may put it out by
+// 1 mm/s, plus a ten-thousandth of each of the velocity's two parts.
 pub spec fn is_speed_across(speed: Int, velocity: Vector, run: Vector) -> Bool {
   length = run.length_squared().isqrt() + 1
   cross = run.x * velocity.y - run.y * velocity.x
