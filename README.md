@@ -20,17 +20,45 @@ The panel and the keyboard can do all of that too, and the question mark lists t
 
 ## The three rules
 
-These are proved for every canyon and rig. A proof says nothing about a call that panics, as one would if a number overflowed.
+What's proved holds for every canyon and rig. The proofs are about the simulation, and stop where the page draws it. A proof says nothing about a call that panics, as one would if a number overflowed.
 
-| Rule | Proved | Only tested |
-|-|-|-|
-| An egg cracks only when its deceleration exceeds the displayed limit. | An egg is broken if, and only if, one of its landings was over the canyon's limit. No landing is judged faster than the egg was going. | Finding what an egg hit, and at what angle. That the page shows that limit, and circles that landing. |
-| Trampolines store and pass on energy, but never create it. | The trampolines start with none. The eggs' motion and height, plus all that the trampolines store, never rises from one tick to the next, even by rounding. | How much a bed returns and passes on, and when. The joules on the page. |
-| Eggs waiting, flying, delivered and broken add up to twelve. | The four counts add up to twelve at every tick. | That each egg is in the right count, and that the page shows the counts. |
+**An egg cracks only when its deceleration exceeds the displayed limit.** It's proved that:
 
-It's also proved that a rope joins two different beds, that no bed has two ropes, and that at the same speed a slacker bed is never a harder landing.
+- An egg is broken if, and only if, one of its landings was over the canyon's limit.
+- An egg lands on the first surface in its way, and passes through none. The landing records how it was really moving.
+- A landing is judged by the speed into that surface, so a glancing one isn't taken for head-on. Rounding can put that speed out by 1 mm/s, plus a ten-thousandth of the egg's speeds across and down, which is 3 mm/s at most for an egg at 14 m/s.
+- It's judged by how the bed, nest or rock really was, even if another egg changed that in the same tick. At the same speed, a slacker bed is never a harder landing.
 
-All else is only tested: that each canyon can be won, that eggs don't pass through rock, that a delivery ends, and the drawing, controls and saves. The tests read the canvas's colors, but not the words drawn on it. They check which sounds are chosen, and nobody has listened to them.
+Only tested: where the rock, nests and beds are laid out, how far each surface gives, how long a bed stays tight or slack, and how long an egg stays in one. So is all that the player sees: the limit, each landing's g, and each crack's circle and label.
+
+**Trampolines store and pass on energy, but never create it.** It's proved that:
+
+- The trampolines start with none. The eggs' motion and height, plus all that the trampolines store, never rises, even by rounding.
+- A bed gains energy only from a landing on its own partner, of 1 m/s or more, and then gains 30% of that landing's. A bed with no rope is always at rest, and stores nothing.
+- An egg gains energy only by landing on a tight bed.
+- The ledger's three figures always add up to what the eggs began with, and the heat is never negative.
+
+Only tested: how much a bed returns and in which direction, how fast it leaks, and that the page shows the ledger.
+
+**Eggs waiting, flying, delivered and broken add up to twelve.** It's proved that:
+
+- The four counts add up to twelve at every tick, and each egg is in the right one.
+- An egg that's delivered, broken or stranded stays so, and none goes back up the chute.
+- An egg is delivered exactly when it survives a landing in a nest's straw. No nest takes more than it wants.
+- Each egg leaves at its turn, and every delivery ends within 90 s.
+
+Only tested: which bounce is too feeble to go on, and that the page shows the counts.
+
+It's also proved that a rope joins two different beds, and that no bed has two ropes. One thing is checked at run time: each change to a rig, and each saved rig, is refused unless the canyon allows it.
+
+### The tests
+
+- rules/referee.tests draws rigs in all seven canyons, and judges every tick with its own geometry and its own account of the beds. It checks that those rigs meet all six beds in each state, every nest's straw and lid, and an overhang.
+- limit.tests lands an egg at exactly the limit that each canyon shows, and at 1 g more. labels.tests reads the words that are drawn on the canvas. They read each word as it's handed over to be painted, and one test looks for the paint. None tells whether one label hides another.
+- After each event of a page test, the replay has to belong to the canyon and the rig that are on show.
+- slow/plant_mistakes.py plants sixteen mistakes in a copy of the page, and fails unless a test catches each. It takes about five minutes, so run it by hand after changing the page or its tests.
+
+All else is only tested: that each canyon can be won, and the drawing, controls and saves. The tests check which sounds are chosen, and nobody has listened to them.
 
 ## What the brief left open
 
@@ -44,16 +72,16 @@ All else is only tested: that each canyon can be won, that eggs don't pass throu
   | Straw | 90 cm | none |
   | Rock, or a lid | 5 mm | 10% |
 
-- A landing of about 1 m/s or more sends 30% of its energy down the rope, even if it cracks the egg. The partner is tight for 0.6 s, while some of that leaks away, and then slack for 0.6 s. A landing on a tight bed leaves it slack at once.
+- A landing of 1 m/s or more sends 30% of its energy down the rope, even if it cracks the egg. The partner is tight for 0.6 s, while some of that leaks away, and then slack for 0.6 s. A landing on a tight bed leaves it slack at once.
 - The eggs are all alike, and don't hit each other. So any difference between two arcs comes from a rope or a lid.
-- A bed bounces on both sides. Poles, ropes and buildings are only scenery.
+- A bed bounces on both sides. Beds may cross, and an egg lands on the one that it reaches first. Poles, ropes and buildings are only scenery.
 - A nest takes eggs from above or from the side, and shuts its lid when it has all that it wants.
 - An egg that stops short unbroken counts as waiting, to be fetched. So does one that's still going after 90 s.
 - Any change to the rig ends the replay. The farmer's own rig earns no score.
-- Undo goes back as far as when the canyon was opened. If two tabs change the same canyon, the later change is the one that's saved.
+- Undo goes back as far as when the canyon was opened, up to 1,000 steps. If two tabs change the same canyon, the later change is the one that's saved.
 
 ## The code
 
-All of it is in site/src. rules/ has the physics and the levels, in whole numbers and with no page in sight, so start at rules/delivery.stet. picture/ paints the canvas. The state is in workshop.stet, playback.stet, gestures.stet and saves.stet, and app.stet puts the views together.
+All of it is in site/src. rules/ has the physics and the levels, in whole numbers and with no page in sight, so start at rules/delivery.stet. The terms that its claims use are in rules/laws.stet. picture/ paints the canvas. The state is in workshop.stet, playback.stet, gestures.stet and saves.stet, and app.stet puts the views together.
 
 It uses Stet's look, icons, tabs, dialog, toasts, tooltips, shortcuts, data_table and undo. It leaves extra/gestures and extra/zoomable, which pan and zoom a whole picture, because here a drag moves one part of the rig and the canyon stays in view.
