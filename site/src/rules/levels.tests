@@ -31,3 +31,10 @@ test "a bed that's just behind the one that an egg lands on makes no difference"
   shielded = rig_of([(950, 640, -25), (500, 850, 22), (890, 650, -5), (1410, 780, -1)])
   expect delivered(needle, shielded) == 12
 }
+
+// It meets B at 5,939.5 mm/s and stops in 40 cm, which is 8.9993 g.
+test "an egg that lands a hair under the limit isn't cracked by rounding" {
+  egg = Delivery(thin_shells.canyon, rig_of([(510, 620, 43), (1130, 210, 17)])).finished().eggs[0]
+  expect egg.landings[1].target == :bed(1) and egg.landings[1].jolt() == 9
+  expect egg.crack() != egg.landings[1]
+}
