@@ -5,7 +5,7 @@ import ./cushion { Cushion }
 import ./edge { Edge }
 import ./flight { Body, energy_of }
 import ./tension { Energy }
-import ./vector { Vector, is_speed_across }
+import ./vector { Vector, is_at_most_speed_across, is_speed_across }
 
 // A stranded egg has stopped short unbroken, and waits for the farmer to fetch it.
 pub type State = queued | flying | stranded | delivered(nest: Int) | broken
@@ -48,6 +48,14 @@ pub type Egg {
   // A landing is judged by the speed into what was hit, so a glancing one isn't taken for head-on.
   claim every landing in @landings {
     is_speed_across(
+      landing.impact,
+      landing.arrival.velocity,
+      landing.edge.to.minus(landing.edge.from),
+    )
+  }
+  // Rounding is never against the egg.
+  claim every landing in @landings {
+    is_at_most_speed_across(
       landing.impact,
       landing.arrival.velocity,
       landing.edge.to.minus(landing.edge.from),

@@ -87,6 +87,9 @@ fn judge_tick(land: Canyon, surfaces: [Surface], before: Egg, after: Egg) {
       and F64(landing.impact).is_near(speed_into(surface.edge, velocity), rounding)
   })
 
+  // The rounding is never upward. The millionth is for the referee's own floating point.
+  expect F64(landing.impact) <= speed_into(landing.edge, velocity) + 0.000_001
+
   in_g = F64(landing.impact * landing.impact) / (9800.0 * give_of(landing))
   expect (after.state == :broken) == (in_g > F64(land.limit))
 }

@@ -49,6 +49,12 @@ pub spec fn is_speed_across(speed: Int, velocity: Vector, run: Vector) -> Bool {
   speed >= 0 and (speed * length - cross.abs()).abs() * 10_000 <= rounding * length
 }
 
+// This one is exact. Both sides are squared, so that there's no root to round.
+pub spec fn is_at_most_speed_across(speed: Int, velocity: Vector, run: Vector) -> Bool {
+  cross = run.x * velocity.y - run.y * velocity.x
+  speed * speed * (run.x * run.x + run.y * run.y) <= cross * cross
+}
+
 pub proof fn turning_finds_speed_across(velocity: Vector, run: Vector) {
   require Angle.toward(run) returns _ and velocity.turned(Angle.toward(run).reversed()) returns _
   claim is_speed_across(velocity.turned(Angle.toward(run).reversed()).y.abs(), velocity, run)
