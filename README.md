@@ -26,7 +26,7 @@ What's proved holds for every canyon and rig. The proofs are about the simulatio
 
 - An egg is broken if, and only if, one of its landings was over the canyon's limit.
 - An egg lands on the first surface in its way, and passes through none. The landing records how it was really moving.
-- A landing is judged by the speed into that surface, so a glancing one isn't taken for head-on. Rounding can put that speed out by 1 mm/s, plus a ten-thousandth of the egg's speeds across and down, which is 3 mm/s at most for an egg at 14 m/s.
+- A landing is judged by the speed into that surface, so a glancing one isn't taken for head-on. That speed is never rounded up, so no egg cracks under the limit. It can be rounded down, by 3 mm/s at most for an egg at 14 m/s, so an egg can survive a hair over the limit.
 - It's judged by how the bed, nest or rock really was, even if another egg changed that in the same tick. At the same speed, a slacker bed is never a harder landing.
 
 Only tested: where the rock, nests and beds are laid out, how far each surface gives, how long a bed stays tight or slack, and how long an egg stays in one. So is all that the player sees: the limit, each landing's g, and each crack's circle and label.

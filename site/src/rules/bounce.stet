@@ -1,6 +1,6 @@
 // How an egg leaves a surface.
 import ./cushion { Cushion }
-import ./vector { Angle, Vector }
+import ./vector { Angle, Vector, is_at_most_speed_across, is_speed_across }
 
 // An egg isn't round, so it rolls in little hops of this speed, paid for from its forward motion.
 pub const hop_speed = 400
@@ -8,21 +8,30 @@ pub const hop_speed = 400
 // `impact` is the speed into the surface, and `pull` is the energy that a rope can carry away.
 pub data Bounce { impact: Int, velocity: Vector, pull: Int }
 
-// `slope` is the angle of the surface, and `boost` is stored energy that it gives to the egg.
-pub fn Bounce.new(velocity: Vector, slope: Angle, cushion: Cushion, boost: Int) -> Bounce {
+// `run` points along the surface, and `boost` is stored energy that it gives to the egg.
+pub fn Bounce.new(velocity: Vector, run: Vector, cushion: Cushion, boost: Int) -> Bounce {
   require boost >= 0
 
   // No more energy comes out than went in.
   claim result.velocity.length_squared() + result.pull <= velocity.length_squared() + boost
   claim result.pull >= 0
   claim result.impact * result.impact <= velocity.x * velocity.x + velocity.y * velocity.y
+  claim result.pull == result.impact * result.impact * cushion.pull / 100
+  claim is_speed_across(result.impact, velocity, run)
+  claim is_at_most_speed_across(result.impact, velocity, run)
 
   // From here on, x is along the surface and y is across it.
+  slope = Angle.toward(run)
   arriving = velocity.turned(slope.reversed())
+  proof vector.turning_finds_speed_across(velocity, run)
   absorbed = arriving.y * arriving.y
   leaving = rebound(arriving, absorbed * cushion.spring / 100 + boost)
-  pull = absorbed * cushion.pull / 100
-  Bounce { impact: arriving.y.abs(), velocity: leaving.turned(slope), pull }
+
+  // Turning may round this speed up, which mustn't crack a shell.
+  impact = min(arriving.y.abs(), velocity.speed_across(run))
+  proof vector.no_more_than_speed_across(impact, velocity, run)
+  pull = impact * impact * cushion.pull / 100
+  Bounce { impact, velocity: leaving.turned(slope), pull }
 }
 
 // Sends an egg back from a level surface, which returns this much energy to it.

@@ -1,4 +1,4 @@
-const level = Angle.toward(Vector { x: 1_000_000 })
+const level = Vector { x: 1_000_000 }
 const falling = Vector { x: 2000, y: -10_000 }
 
 // Each rounding costs up to a millimeter a second.
@@ -22,7 +22,7 @@ test "a slack bed gives the lowest bounce" {
 }
 
 test "a bed that slopes down to the right throws a falling egg to the right" {
-  slope = Angle.toward(Vector { x: 1_000_000, y: -1_000_000 })
+  slope = Vector { x: 1_000_000, y: -1_000_000 }
   expect is_about(Bounce(Vector { y: -10_000 }, slope, :resting_bed, 0).velocity, 8873, -1127)
 }
 

@@ -1,9 +1,9 @@
 // A straight stretch of rock, straw or trampoline.
-import ./vector { Angle, Vector }
+import ./vector { Vector }
 
 pub data Edge { from: Vector, to: Vector }
 
-pub fn Edge.slope(self) -> Angle { Angle.toward(@to.minus(@from)) }
+pub fn Edge.run(self) -> Vector { @to.minus(@from) }
 
 // Whether a move would pass through this edge, or end on it. The edge's own ends count, so nothing
 // slips between two edges that meet.
@@ -26,14 +26,14 @@ pub fn Edge.blocks(self, start: Vector, end: Vector) -> Bool {
 pub fn Edge.met_at(self, start: Vector, end: Vector) -> Int {
   claim result == share_before(self, start, end)
 
-  run = @to.minus(@from)
+  run = @run()
   (before, beyond) = (run.cross(start.minus(@from)).abs(), run.cross(end.minus(@from)).abs())
   if before == 0 { 0 } else { Int(i128(before) * 1_000_000_000 / (before + beyond)) }
 }
 
 // Whether the line through this edge passes between two points, or through one of them.
 fn Edge.divides(self, first: Vector, second: Vector) -> Bool {
-  run = @to.minus(@from)
+  run = @run()
   run.cross(first.minus(@from)).sign() * run.cross(second.minus(@from)).sign() <= 0
 }
 

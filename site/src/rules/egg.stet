@@ -138,9 +138,8 @@ pub fn Egg.land(edit self, tick: Int, surface: Surface, cushion: Cushion, boost:
     and last.cushion == cushion
     and result == last.impact * last.impact * cushion.pull / 100
 
-  Bounce { impact, velocity, pull } = Bounce(@body.velocity, surface.edge.slope(), cushion, boost)
+  Bounce { impact, velocity, pull } = Bounce(@body.velocity, surface.edge.run(), cushion, boost)
   Surface { edge, target } = surface
-  proof vector.turning_finds_speed_across(@body.velocity, edge.to.minus(edge.from))
   landing = Landing { tick, target, edge, cushion, impact, arrival: @body, leaving: velocity }
   @state = outcome(landing, @limit)
   @body.velocity = if @state == :flying { velocity } else { Vector {} }

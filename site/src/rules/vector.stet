@@ -39,6 +39,13 @@ pub fn Vector.turned(self, angle: Angle) -> Vector {
   Vector { x: x / one, y: y / one }
 }
 
+// The part of this velocity that's square to a line along `run`, rounded down.
+pub fn Vector.speed_across(self, run: Vector) -> Int {
+  claim is_speed_across(result, self, run)
+
+  run.cross(self).abs() / (run.length_squared().isqrt() + 1)
+}
+
 // Whether `speed` is the part of a velocity that's square to a line along `run`, which is their
 // cross product over the run's length, taken to the next whole unit. Rounding may put it out by
 // 1 mm/s, plus a ten-thousandth of each of the velocity's two parts.
@@ -69,6 +76,24 @@ pub proof fn turning_finds_speed_across(velocity: Vector, run: Vector) {
     length,
     velocity.x.abs() + velocity.y.abs(),
   )
+}
+
+pub proof fn no_more_than_speed_across(speed: Int, velocity: Vector, run: Vector) {
+  require velocity.speed_across(run) returns _ and 0 <= speed <= velocity.speed_across(run)
+  claim is_at_most_speed_across(speed, velocity, run)
+
+  length = run.length_squared().isqrt() + 1
+  quotient_shrinks(speed, run.cross(velocity), length, run.length_squared())
+}
+
+proof fn quotient_shrinks(speed: Int, cross: Int, length: Int, square: Int) {
+  require length > 0 and square <= length * length and 0 <= speed <= cross.abs() / length
+  claim speed * speed * square <= cross * cross
+
+  prove 0 <= speed * length <= cross.abs()
+  prove (speed * length) * (speed * length) <= cross * cross
+
+  product_grows(speed * speed, square, length * length)
 }
 
 proof fn error_scales(error: Int, bound: Int, factor: Int) {
