@@ -223,8 +223,11 @@ test "the farmer's rigs satisfy the referee, even with every bed mounted twice" 
   expect refereed(Canyon { ..level.canyon, max_beds: 6 }, doubled).tally().delivered == 12
 }
 
-test "a bed right across the mouth of the chute strands every egg" {
-  expect refereed(levels[0].canyon, rig_of([(430, 1000, 45)])).tally().waiting == 12
+// The egg starts on the bed's line, rolling away from it. It's back on that line after 0.41 s.
+test "an egg rolls clear of a bed that's right at the mouth of the chute" {
+  delivery = refereed(levels[0].canyon, rig_of([(430, 1000, 45)]))
+  expect delivery.eggs[0].landings[0].tick == 81
+  expect delivery.tally().waiting == 0
 }
 
 // Real shells crack at their first touch of rock, so only these can roll into its corners.
