@@ -10,6 +10,11 @@ pub fn Edge.run(self) -> Vector { @to.minus(@from) }
 pub fn Edge.blocks(self, start: Vector, end: Vector) -> Bool {
   claim result == meets(self, start, end)
 
+  // Nothing lands on an edge that it's moving away from.
+  spec before = cross_of(@from, @to, @from, start)
+  spec beyond = cross_of(@from, @to, @from, end)
+  claim if result { beyond == 0 or before < 0 < beyond or beyond < 0 < before }
+
   proof boxes_overlap_at_a_meeting(self, start, end)
   if max(start.x, end.x) < min(@from.x, @to.x) or min(start.x, end.x) > max(@from.x, @to.x) {
     return false
