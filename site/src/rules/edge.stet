@@ -24,6 +24,8 @@ pub fn Edge.blocks(self, start: Vector, end: Vector) -> Bool {
     return false
   }
 
+  // An egg can start on an edge, if a bed is right at the mouth of the chute.
+  if @side_of(start) == 0 and @side_of(end) != 0 { return false }
   @divides(start, end) and Edge { from: start, to: end }.divides(@from, @to)
 }
 
@@ -36,10 +38,12 @@ pub fn Edge.met_at(self, start: Vector, end: Vector) -> Int {
   if before == 0 { 0 } else { Int(i128(before) * 1_000_000_000 / (before + beyond)) }
 }
 
+// This is 1 to the left of the line through this edge, -1 to its right, and 0 on it.
+fn Edge.side_of(self, place: Vector) -> Int { @run().cross(place.minus(@from)).sign() }
+
 // Whether the line through this edge passes between two points, or through one of them.
 fn Edge.divides(self, first: Vector, second: Vector) -> Bool {
-  run = @run()
-  run.cross(first.minus(@from)).sign() * run.cross(second.minus(@from)).sign() <= 0
+  @side_of(first) * @side_of(second) <= 0
 }
 
 // The cross product of the step from a to b with the step from c to d.
@@ -58,8 +62,9 @@ spec fn boxes_overlap(edge: Edge, start: Vector, end: Vector) -> Bool {
     and spans_overlap(start.y, end.y, edge.from.y, edge.to.y)
 }
 
-// Whether a move and an edge have a point in common. By Cramer's rule, their lines cross at
-// `of_move / whole` of the one and `of_edge / whole` of the other, unless they're parallel.
+// Whether a move and an edge have a point in common, and the move isn't just leaving from there. By
+// Cramer's rule, their lines cross at `of_move / whole` of the one and `of_edge / whole` of the
+// other, unless they're parallel.
 pub spec fn meets(edge: Edge, start: Vector, end: Vector) -> Bool {
   opaque
 
@@ -68,7 +73,7 @@ pub spec fn meets(edge: Edge, start: Vector, end: Vector) -> Bool {
   of_edge = cross_of(start, edge.from, start, end)
   is_part_of(of_move, whole)
     and is_part_of(of_edge, whole)
-    and (whole != 0 or boxes_overlap(edge, start, end))
+    and if whole == 0 { boxes_overlap(edge, start, end) } else { of_move != 0 }
 }
 
 // How much of a move comes before the edge that it meets, in billionths.

@@ -37,6 +37,7 @@ fn all_surfaces(land: Canyon, built: Rig) -> List<Surface> {
 }
 
 // How far through a move it meets an edge, from 0 to 1, by solving for where the two lines cross.
+// A move that only starts on an edge is leaving it.
 fn crossing(edge: Edge, start: Vector, end: Vector) -> F64? {
   (move_x, move_y) = (end.x - start.x, end.y - start.y)
   (run_x, run_y) = (edge.to.x - edge.from.x, edge.to.y - edge.from.y)
@@ -44,7 +45,7 @@ fn crossing(edge: Edge, start: Vector, end: Vector) -> F64? {
   determinant = F64(move_x * run_y - move_y * run_x)
   through_move = F64(gap_x * run_y - gap_y * run_x) / determinant
   along_edge = F64(gap_x * move_y - gap_y * move_x) / determinant
-  if 0.0 <= through_move <= 1.0 and 0.0 <= along_edge <= 1.0 { through_move } else { none }
+  if 0.0 < through_move <= 1.0 and 0.0 <= along_edge <= 1.0 { through_move } else { none }
 }
 
 fn speed_into(edge: Edge, velocity: Vector) -> F64 {
