@@ -1,4 +1,6 @@
 import ./delivery { Delivery }
+import ./egg { State }
+import ./flight { units_per_cm }
 
 fn delivered(level: Level, rig: Rig) -> Int {
   Delivery(level.canyon, rig).finished().tally().delivered
@@ -37,4 +39,28 @@ test "an egg that lands a hair under the limit isn't cracked by rounding" {
   egg = Delivery(thin_shells.canyon, rig_of([(510, 620, 43), (1130, 210, 17)])).finished().eggs[0]
   expect egg.landings[1].target == :bed(1) and egg.landings[1].jolt() == 9
   expect egg.crack() != egg.landings[1]
+}
+
+// Egg 11 is thrown up from C, and only just reaches the underside of B.
+test "an egg that taps the underside of a bed drops off it" {
+  built =
+    rig_of([(540, 590, 10), (1050, 730, -11), (1060, 550, -23)], ropes: [(0, 1)], interval: 90)
+  landings = Delivery(toll.canyon, built).finished().eggs[10].landings
+  expect landings.map(landing => landing.target).get(2) == :bed(1)
+  expect landings.map(landing => landing.target).get(3) == :bed(2)
+}
+
+fn first_eggs_end(built: Rig) -> (State, Int) {
+  egg = Delivery(first_crossing.canyon, built).finished().eggs[0]
+  (egg.state, egg.body.place.y / units_per_cm)
+}
+
+// It runs out of speed 988 cm up, on B's slope of 58°. A and B cross at 930 cm.
+test "an egg doesn't stick to a steep bed, but rolls down until it's wedged" {
+  expect first_eggs_end(rig_of([(450, 930, -31), (430, 960, 58)])) == (:stranded, 930)
+}
+
+// It brushes the cliff 703 cm up, right above B.
+test "an egg doesn't stick to the face of the cliff" {
+  expect first_eggs_end(rig_of([(510, 760, -6), (430, 500, -1)])) == (:stranded, 500)
 }
