@@ -95,6 +95,27 @@ fn judge_tick(land: Canyon, surfaces: [Surface], before: Egg, after: Egg) {
   expect (after.state == :broken) == (in_g > F64(land.limit))
 }
 
+// How a place lies by an edge: how far from it in centimeters, whether over it, and on what slope.
+data Bearing { distance: F64, is_over: Bool, degrees: F64 }
+
+fn bearing_from(edge: Edge, place: Vector) -> Bearing {
+  (run_x, run_y) = (F64(edge.to.x - edge.from.x), F64(edge.to.y - edge.from.y))
+  (gap_x, gap_y) = (F64(place.x - edge.from.x), F64(place.y - edge.from.y))
+  along = ((gap_x * run_x + gap_y * run_y) / (run_x * run_x + run_y * run_y)).clamp(0.0, 1.0)
+  Bearing {
+    distance: (gap_x - along * run_x).hypot(gap_y - along * run_y) / 4000.0,
+    is_over: run_x != 0.0 and gap_y > gap_x * run_y / run_x,
+    degrees: run_y.abs().atan2(run_x.abs()).to_degrees(),
+  }
+}
+
+// Whether an egg could lie here, on a slope of under 27° or in a corner. Eggs are drawn 50 cm wide,
+// so one touches whatever is within 10 cm of its middle.
+fn is_held_up(surfaces: [Surface], place: Vector) -> Bool {
+  touching = surfaces.map(it => bearing_from(it.edge, place)).filter(it => it.distance < 10.0)
+  touching.any(it => it.is_over and (it.degrees < 27.0 or touching.size > 1))
+}
+
 fn give_of(landing: Landing) -> F64 {
   match (landing.target, landing.cushion) {
     (:bed(_), :tight_bed) => 250.0
@@ -154,6 +175,10 @@ fn refereed(land: Canyon, built: Rig) -> Delivery {
     judge_beds(edit beds, delivery)
   }
 
+  for egg in delivery.eggs {
+    if egg.state == :stranded { expect is_held_up(surfaces, egg.body.place) }
+  }
+
   for index, nest in land.nests { expect delivery.count_in(index) <= nest.wants }
   delivery
 }
@@ -181,6 +206,18 @@ pub fn drawn_rig(level: Level, seed: u32) -> Rig {
 test "any rig, in any of the seven canyons, satisfies the referee" (seed: u32) {
   set_time_limit(300s)
   for level in levels { _ = refereed(level.canyon, drawn_rig(level, seed)) }
+}
+
+// Beds that are heaped under the chute make corners and ceilings, where eggs run out of speed.
+test "among beds in a heap, an egg stops only where something holds it up" (seed: u32) {
+  set_time_limit(300s)
+  var chance = random.new(seed), built = Rig()
+  for _ in 0..2 + chance.below(5) {
+    built.mount(430 + 10 * chance.below(15), 1000 - 10 * chance.below(25), chance.below(171) - 85)
+  }
+
+  if chance.below(2) == 0 { built.tie(0, 1) }
+  _ = refereed(levels[6].canyon, built)
 }
 
 fn kind_of(landing: Landing, land: Canyon) -> Text {
