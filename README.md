@@ -47,7 +47,7 @@ Only tested: how much a bed returns and in which direction, how fast it leaks, a
 - An egg is delivered exactly when it survives a landing in a nest's straw. No nest takes more than it wants.
 - Each egg leaves at its turn, and every delivery ends within 90 s.
 
-Only tested: which bounce is too feeble to go on, and that the page shows the counts.
+Only tested: that an egg is stranded only where something holds it up, and that the page shows the counts.
 
 It's also proved that a rope joins two different beds, and that no bed has two ropes. One thing is checked at run time: each change to a rig, and each saved rig, is refused unless the canyon allows it.
 
@@ -76,7 +76,7 @@ All else is only tested: that each canyon can be won, and the drawing, controls 
 - The eggs are all alike, and don't hit each other. So any difference between two arcs comes from a rope or a lid.
 - A bed bounces on both sides. Beds may cross, and an egg lands on the one that it reaches first. Poles, ropes and buildings are only scenery.
 - A nest takes eggs from above or from the side, and shuts its lid when it has all that it wants.
-- An egg that stops short unbroken counts as waiting, to be fetched. So does one that's still going after 90 s.
+- An egg that runs out of bounce on a slope of up to 1 in 2, or wedged in a corner, is stranded, and counts as waiting, to be fetched. So does one that's still going after 90 s.
 - Any change to the rig ends the replay. The farmer's own rig earns no score.
 - Undo goes back as far as when the canyon was opened, up to 1,000 steps. If two tabs change the same canyon, the later change is the one that's saved.
 

@@ -38,6 +38,12 @@ pub fn Edge.met_at(self, start: Vector, end: Vector) -> Int {
   if before == 0 { 0 } else { Int(i128(before) * 1_000_000_000 / (before + beyond)) }
 }
 
+// Whether a place is on the upper side of the line through this edge.
+pub fn Edge.is_under(self, place: Vector) -> Bool { @side_of(place) * @run().x > 0 }
+
+// An egg can lie still on a slope of up to 1 in 2.
+pub fn Edge.is_gentle(self) -> Bool { 2 * @run().y.abs() <= @run().x.abs() }
+
 // This is 1 to the left of the line through this edge, -1 to its right, and 0 on it.
 fn Edge.side_of(self, place: Vector) -> Int { @run().cross(place.minus(@from)).sign() }
 

@@ -141,16 +141,26 @@ pub fn Egg.land(edit self, tick: Int, surface: Surface, cushion: Cushion, boost:
   Bounce { impact, velocity, pull } = Bounce(@body.velocity, surface.edge.run(), cushion, boost)
   Surface { edge, target } = surface
   landing = Landing { tick, target, edge, cushion, impact, arrival: @body, leaving: velocity }
-  @state = outcome(landing, @limit)
+  @state = outcome(landing, @landings.last(), @limit)
   @body.velocity = if @state == :flying { velocity } else { Vector {} }
   @landings.push(landing)
   pull
 }
 
-fn outcome(landing: Landing, limit: Int) -> State {
+fn outcome(landing: Landing, previous: Landing?, limit: Int) -> State {
   claim (result == :broken) == is_too_hard(landing, limit)
 
   if landing.jolt() > limit { return :broken }
   if landing.cushion == :straw and landing.target is :nest(index) { return :delivered(index) }
-  if landing.leaving.length_squared() < hop_speed * hop_speed { :stranded } else { :flying }
+  if comes_to_rest(landing, previous) { :stranded } else { :flying }
 }
+
+// A feeble bounce only stops an egg where it could lie: on a gentle slope, or wedged between two
+// surfaces. Anywhere else it drops off, or rolls down.
+fn comes_to_rest(landing: Landing, previous: Landing?) -> Bool {
+  if not landing.is_feeble() or not landing.edge.is_under(landing.arrival.place) { return false }
+  landing.edge.is_gentle()
+    or (previous is some(last) and last.is_feeble() and last.edge != landing.edge)
+}
+
+fn Landing.is_feeble(self) -> Bool { @leaving.length_squared() < hop_speed * hop_speed }
