@@ -69,3 +69,32 @@ test "two tabs keep each other's canyons, and in the same canyon the later chang
   choose_level(second, "First Crossing")
   expect bed_places(second) == "A 530 680 B 810 600"
 }
+
+test "a rig that was replaced can be brought back after another canyon, or after a reload" {
+  set_time_limit(120s)
+  tab = open_tab("/")
+  tab.click("Add a trampoline")
+  if each(true, false) {
+    helpers.borrow_farmers_rig(tab)
+    tab.click("Skip to the end")
+    tab.click("Next canyon")
+    choose_level(tab, "First Crossing")
+  } else {
+    tab.click("Start over")
+    tab.reload()
+  }
+
+  expect not tab.is_disabled("Undo")
+  tab.click("Undo")
+  expect bed_places(tab) == "A 530 680 B 810 600"
+}
+
+test "a rig that a stale tab has saved over can be brought back" {
+  (stale, fresh) = (open_tab("/"), open_tab("/"))
+  fresh.click("Add a trampoline")
+  stale.press_in("Select A", "right")
+  fresh.reload()
+  expect bed_places(fresh) == "A 540 680" and not fresh.is_disabled("Undo")
+  fresh.click("Undo")
+  expect bed_places(fresh) == "A 530 680 B 810 600"
+}
