@@ -1,3 +1,4 @@
+import random
 import test_tabs { BrowserTab, css, open_tab }
 import ./helpers { bed_places, choose_level, open_level, tally }
 
@@ -97,4 +98,45 @@ test "a rig that a stale tab has saved over can be brought back" {
   expect bed_places(fresh) == "A 540 680" and not fresh.is_disabled("Undo")
   fresh.click("Undo")
   expect bed_places(fresh) == "A 530 680 B 810 600"
+}
+
+type Step = add | nudge | remove | farmer | start_over | undo | redo | wander | reload
+
+fn take_step(tab: BrowserTab, step: Step) {
+  match step {
+    :add => if not tab.is_disabled("Add a trampoline") { tab.click("Add a trampoline") }
+    :nudge => if tab.is_visible("Select A") { tab.press_in("Select A", "up") }
+    :remove => if tab.is_visible("Remove A") { tab.click("Remove A") }
+    :farmer => {
+      helpers.borrow_farmers_rig(tab)
+      tab.click("Ask the farmer")
+    }
+    :start_over => tab.click("Start over")
+    :undo => tab.press("ctrl+z")
+    :redo => tab.press("ctrl+shift+z")
+    :wander => for name in ["The Needle", "First Crossing"] { choose_level(tab, name) }
+    :reload => tab.reload()
+  }
+}
+
+test "whatever is done in two tabs, Undo can reach every rig that was on show" {
+  set_time_limit(300s)
+  var chance = random.new(each(0..3)), steps = Step.all[..] + Step.all
+  chance.shuffle(edit steps)
+  tabs = [open_tab("/"), open_tab("/")]
+  var lost = Set.of([bed_places(tabs[0])])
+  for step in steps {
+    tab = tabs[chance.below(2)]
+    take_step(tab, step)
+    lost.add(bed_places(tab))
+  }
+
+  later = open_tab("/")
+  loop {
+    _ = lost.swap_remove(bed_places(later))
+    if later.is_disabled("Undo") { break }
+    later.click("Undo")
+  }
+
+  expect lost == Set<Text>()
 }
