@@ -1,11 +1,19 @@
 // What the browser remembers between visits.
 import json { Json }
 import storage
+import ./rules/drafts
 import ./rules/levels { Level, levels }
 import ./rules/rig { Rig }
 
-// The maps go by a level's id. `best` is the most eggs that the player has delivered there.
-data Progress { open: Text = "", rigs: Map<Text, Rig> = Map(), best: Map<Text, Int> = Map() }
+// The maps go by a level's id. `drafts` has the rigs that were saved over, and `best` is the most
+// eggs that the player has delivered there.
+data Progress {
+  open: Text = "",
+  rigs: Map<Text, Rig> = Map(),
+  drafts: Map<Text, List<Rig>> = Map(),
+  best: Map<Text, Int> = Map(),
+}
+
 Progress is Json
 
 live progress = storage.slot("progress", Progress {})
@@ -30,8 +38,22 @@ pub fn rig_for(level: Level) -> Rig {
   level.start
 }
 
+pub fn drafts_for(level: Level) -> List<Rig> {
+  saved = @progress.value.drafts.get(level.id) else return []
+  saved.filter(draft => level.canyon.allows(draft))
+}
+
 pub fn keep_open_level(level: Level) { @progress.change(it => it.open = level.id) }
-pub fn keep_rig(level: Level, built: Rig) { @progress.change(it => it.rigs[level.id] = built) }
+
+// The rig that's replaced is the newest that was saved, which may be another tab's.
+pub fn keep_rig(level: Level, built: Rig) {
+  @progress.change(it => {
+    replaced = it.rigs.get(level.id) else level.start
+    edit earlier = it.drafts.get_or_insert(level.id, [])
+    earlier = drafts.after_saving(earlier, replaced, built)
+    it.rigs[level.id] = built
+  })
+}
 
 pub fn keep_score(level: Level, delivered: Int) {
   @progress.change(it => it.best[level.id] = max(it.best.get(level.id) else 0, delivered))

@@ -1,6 +1,7 @@
 import random
 import test_tabs { BrowserTab, css, open_tab }
 import ./helpers { bed_places, choose_level, open_level, tally }
+import ./rules/rig { rig_of }
 
 with test_tabs
 
@@ -139,4 +140,14 @@ test "whatever is done in two tabs, Undo can reach every rig that was on show" {
   }
 
   expect lost == Set<Text>()
+}
+
+test "Undo skips a saved draft that the canyon doesn't allow" {
+  tab = open_tab("/")
+  (allowed, refused) = (rig_of([(900, 500, 0)]), rig_of([(99_999, 500, 0)]))
+  saved = `{"drafts":{"first-crossing":` + json.encode([allowed, refused]) + `}}`
+  tab.store(:local, "progress", saved)
+  tab.reload()
+  tab.click("Undo")
+  expect bed_places(tab) == "A 900 500" and tab.is_disabled("Undo")
 }

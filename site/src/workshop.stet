@@ -3,7 +3,7 @@ import extra/undo { History }
 import widgets/toasts
 import ./playback
 import ./rules/delivery { Delivery }
-import ./rules/levels { levels }
+import ./rules/levels { Level, levels }
 import ./rules/rig { Rig, max_interval, max_tilt, min_interval }
 import ./saves
 
@@ -13,7 +13,7 @@ pub var selected: Int? = none
 
 // A drag or a slider changes `built` many times, and then settles it as one step.
 var settled = @built
-pub var history = History<Rig>.new()
+pub var history = saved_history(levels[@level_index])
 
 pub live level = levels[@level_index]
 pub live spare_beds = @level.canyon.max_beds - @built.beds.size
@@ -25,12 +25,18 @@ tested claim @level.canyon.allows(@built)
 // How the delivery will end, with the rig as it stands.
 pub live outcome = Delivery(@level.canyon, @built).finished()
 
+fn saved_history(opened: Level) -> History<Rig> {
+  var steps = History<Rig>.new()
+  for draft in saves.drafts_for(opened) { steps.record(draft) }
+  steps
+}
+
 pub fn open_level(index: Int) {
   if index == @level_index { return }
   @level_index = index
   saves.keep_open_level(@level)
   @settled = saves.rig_for(@level)
-  @history.clear()
+  @history = saved_history(@level)
   playback.follow(none)
   revert()
 }
