@@ -1,5 +1,7 @@
 import test_tabs { BrowserTab, css }
 import ./helpers { borrow_farmers_rig, open_level, paint_at }
+import ./rules/levels { levels }
+import ./rules/rig { rig_of }
 
 with test_tabs
 
@@ -63,4 +65,25 @@ test "the label over a planned landing is red if that would crack the shell" {
     helpers.drag(tab, (550, 590), (550, 590))
     expect paint_at(tab, 568, 683) == color
   }
+}
+
+fn covers(tab: BrowserTab, note: Str, x: Int, y: Int) -> Bool {
+  (picture, box) = (tab.bounding_box(helpers.canvas()), tab.bounding_box(css(note)))
+  (across, down) = helpers.pixel_of(tab, x, y)
+  box.x <= picture.x + across <= box.x + box.width
+    and box.y <= picture.y + down <= box.y + box.height
+}
+
+test "in a small window, the verdict doesn't hide a high bed and the arcs round it" {
+  tab = helpers.open_with_rig(levels[1], rig_of([(500, 900, 20), (860, 960, -85)]))
+  tab.resize(980, 700)
+  tab.click("Skip to the end")
+  expect not covers(tab, ".verdict", 860, 960)
+}
+
+test "on a phone, the advice doesn't hide how many eggs the near nest wants" {
+  tab = open_level("Three Farms")
+  borrow_farmers_rig(tab)
+  tab.resize(390, 800)
+  expect not covers(tab, ".advice", 1020, 110)
 }
