@@ -87,3 +87,24 @@ test "on a phone, the advice doesn't hide how many eggs the near nest wants" {
   tab.resize(390, 800)
   expect not covers(tab, ".advice", 1020, 110)
 }
+
+// How many of the page's words and controls are inside the picture's frame.
+fn things_over_picture(tab: BrowserTab) -> Int {
+  picture = tab.bounding_box(helpers.canvas())
+  tab.bounding_boxes(css("p, h1, h2, li, b, span, button, input, .verdict")).count(box => {
+    max(box.x, picture.x) < min(box.x + box.width, picture.x + picture.width)
+      and max(box.y, picture.y) < min(box.y + box.height, picture.y + picture.height)
+  })
+}
+
+test "at any width, nothing lies over the picture, and it stays put as the notes change" {
+  set_time_limit(300s)
+  tab = open_level("Three Farms")
+  tab.resize(each(320, 700, 980, 1280), 1600)
+  frame = tab.bounding_box(helpers.canvas())
+  expect things_over_picture(tab) == 0
+  for step in ["Add a trampoline", "Add a trampoline", "Skip to the end"] {
+    tab.click(step)
+    expect things_over_picture(tab) == 0 and tab.bounding_box(helpers.canvas()) == frame
+  }
+}
