@@ -18,7 +18,7 @@ html, body { background: #f7ecd9; color: var(--ink) }
 
 /* The page is only as wide as lets the whole canyon and its controls fit the window's height. */
 main {
-  max-width: clamp(68rem, (100dvh - 15rem) * 16 / 9 + 24rem, 110rem);
+  max-width: clamp(68rem, (100dvh - 17rem) * 16 / 9 + 24rem, 110rem);
   margin-inline: auto;
   padding: 0.6rem 1.25rem 3rem;
   background: none;
@@ -39,7 +39,7 @@ h2 { margin: 0; font-size: 1.15rem }
 }
 
 .level > * { margin: 0; border: 1px solid var(--edge); border-radius: 12px; background: var(--paper) }
-.board { position: relative; overflow: hidden }
+.board { overflow: hidden }
 
 @media (max-width: 60rem) {
   main { padding-inline: 0.5rem }

@@ -28,10 +28,10 @@ view Page() {
     <tabs.Panel id="levels" class="level">
       <section class="board" aria-label="The canyon">
         <Stage/>
+        <Transport/>
         <div role="status">
           if playback.is_at_end { <Verdict/> }
         </div>
-        <Transport/>
         <Timing/>
       </section>
       <Controls/>

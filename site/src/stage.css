@@ -3,21 +3,12 @@ canvas { position: absolute; inset: 0; width: 100%; height: 100%; touch-action: 
 .can-carry { cursor: move }
 .can-pull { cursor: grab }
 
-.limit, .advice {
-  position: absolute;
-  inset: 0.7rem 1.5rem auto auto;
-  margin: 0;
-  padding: 0.2em 0.8em;
-  border-radius: 1em;
-  background: #fffaf0e0;
-  pointer-events: none;
-}
-
-.limit strong { color: var(--crack) }
-.advice { inset: 0.7rem auto auto 18% }
+/* The height is fixed, or new advice could move the canyon from under a finger. */
+.notes { display: flex; align-items: center; gap: 1rem; height: 2rem; padding-inline: 1rem; line-height: 1.1 }
+p { margin: 0 }
+.limit { margin-left: auto }
+.limit strong { color: var(--crack); white-space: nowrap }
 
 @media (max-width: 48rem) {
-  .limit, .advice { font-size: 0.7rem }
-  .limit { inset: 0.3rem 0.5rem auto auto }
-  .advice { inset: auto auto 0.1rem 0.3rem }
+  .notes { padding-inline: 0.5rem; font-size: 0.7rem }
 }

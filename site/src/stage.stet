@@ -72,6 +72,12 @@ pub view Stage() {
     }
   }
 
+  <div class="notes">
+    if playback.shown is none { <p class="advice">{advice()}</p> }
+    <p class="limit">
+      "Shells crack if slowed by over " <strong>"{workshop.level.canyon.limit} g"</strong>
+    </p>
+  </div>
   <div class="stage">
     <canvas
       key={workshop.level_index}
@@ -95,9 +101,5 @@ pub view Stage() {
       on.pointerup={gestures.release(event)}
       on.pointercancel={gestures.cancel()}
     ></canvas>
-    if playback.shown is none { <p class="advice">{advice()}</p> }
-    <p class="limit">
-      "Shells crack if slowed by over " <strong>"{workshop.level.canyon.limit} g"</strong>
-    </p>
   </div>
 }

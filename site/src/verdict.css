@@ -1,17 +1,12 @@
 .verdict {
-  position: absolute;
-  top: 0.7rem;
-  left: 46%;
-  translate: -50%;
   display: flex;
   align-items: center;
   justify-content: space-between;
   gap: 1.25rem;
-  padding: 0.5rem 1rem;
+  margin: 0 0.5rem 0.5rem;
+  padding: 0.35rem 1rem;
   border: 2px solid var(--edge);
   border-radius: 12px;
-  background: var(--paper);
-  box-shadow: 0 6px 20px #3a241830;
 }
 
 .won { border-color: var(--safe) }
@@ -19,7 +14,3 @@
 h2 { font-size: 1.4rem }
 p { margin: 0 }
 button { flex: none }
-
-@media (max-width: 60rem) {
-  .verdict { position: static; translate: none; margin: 0.5rem; box-shadow: none }
-}
