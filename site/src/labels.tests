@@ -2,6 +2,8 @@
 import test_tabs { BrowserTab }
 import ./helpers { Reader, Word, borrow_farmers_rig, open_level, paint_at, texts_with, words_with }
 import ./picture/lettering { Lettering }
+import ./rules/levels { levels }
+import ./rules/rig { rig_of }
 
 with test_tabs
 
@@ -87,4 +89,17 @@ test "the words really are painted" {
   all_twelve = strokes_across(tab, 1760, 280)
   for strokes in [none_yet, all_twelve] { expect strokes.has(true) and strokes.has(false) }
   expect none_yet != all_twelve
+}
+
+// Some eggs crack on the cliff just below the far nest, so both labels belong in one place.
+test "on a phone, a nest's count doesn't hide a crack's label" with Lettering = Reader {} {
+  beds = [(540, 800, 14), (910, 730, 15), (1590, 420, 41)]
+  tab = helpers.open_with_rig(levels[2], rig_of(beds, ropes: [(0, 1)], interval: 250))
+  tab.resize(390, 800)
+  tab.click("Skip to the end")
+  crack = words_with(" g").max_by(word => word.x) else panic("some eggs crack")
+  count = words_with(" of ")[1]
+
+  // A phone's letters are about 50 cm high.
+  expect (crack.x - count.x).abs() < 200 and (crack.y - count.y).abs() > 50
 }
