@@ -1,8 +1,9 @@
 // The words that the page draws on its canvas.
-import test_tabs { BrowserTab }
+import test_tabs { BrowserTab, css }
 import ./helpers { Reader, Word, borrow_farmers_rig, open_level, paint_at, texts_with, words_with }
 import ./picture/lettering { Lettering }
 import ./rules/levels { levels }
+import ./rules/referee { drawn_rig }
 import ./rules/rig { rig_of }
 
 with test_tabs
@@ -102,4 +103,22 @@ test "on a phone, a nest's count doesn't hide a crack's label" with Lettering = 
 
   // A phone's letters are about 50 cm high.
   expect (crack.x - count.x).abs() < 200 and (crack.y - count.y).abs() > 50
+}
+
+test "with a drawn rig, no label is written over another, on a desk or a phone"
+    with Lettering = Reader {} {
+  set_time_limit(300s)
+  (index, seed) = each((2, 9), (2, 45), (3, 11), (5, 132), (6, 11))
+  tab = helpers.open_with_rig(levels[index], drawn_rig(levels[index], u32(seed)))
+  for width in [1280, 390] {
+    tab.resize(width, 800)
+
+    // This is the plan, the replay, the replay with an egg followed, and the plan with that.
+    for key in ["escape", "e", "follow", "escape"] {
+      if key == "follow" { tab.click(css(".carton :last-child")) } else { tab.press(key) }
+      expect helpers.overlapping_labels() == []
+    }
+
+    tab.click(css(".carton :last-child"))
+  }
 }
