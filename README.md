@@ -54,7 +54,7 @@ It's also proved that a rope joins two different beds, and that no bed has two r
 ### The tests
 
 - rules/referee.tests draws rigs in all seven canyons, and judges every tick with its own geometry and its own account of the beds. It checks that those rigs meet all six beds in each state, every nest's straw and lid, and an overhang.
-- limit.tests lands an egg at exactly the limit that each canyon shows, and at 1 g more. labels.tests reads the words that are drawn on the canvas. They read each word as it's handed over to be painted, and one test looks for the paint. None tells whether one label hides another.
+- limit.tests lands an egg at exactly the limit that each canyon shows, and at 1 g more. labels.tests reads the words that are drawn on the canvas. They read each word as it's handed over to be painted, and one test looks for the paint. With five drawn rigs, on a desk and a phone, no label may be written over another.
 - After each event of a page test, the replay has to belong to the canyon and the rig that are on show.
 - slow/plant_mistakes.py plants sixteen mistakes in a copy of the page, and fails unless a test catches each. It takes about five minutes, so run it by hand after changing the page or its tests.
 

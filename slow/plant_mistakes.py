@@ -50,14 +50,14 @@ MISTAKES = [
             "jolts: [landing.jolt()]", "jolts: [egg.limit]",
             "labels", "a crack's label"),
     Mistake("only the first crack has a label", "picture/arcs.stet",
-            "for group in gather_cracks(delivery) {",
-            "for index, group in gather_cracks(delivery) {\n    if index > 0 { continue }",
+            "gather_cracks(delivery).map(",
+            "gather_cracks(delivery).filter(it => it == gather_cracks(delivery)[0]).map(",
             "limit", "tell one story"),
     Mistake("every nest shows the first one's count", "picture/eggs.stet",
             "count_in(index)", "count_in(0)",
             "labels", "its own count"),
     Mistake("a plan shows the nests as they'll end", "picture/scene.stet",
-            "draw_counts(pen, plan.delivery)", "draw_counts(pen, plan.outcome)",
+            "count_tags(plan.delivery)", "count_tags(plan.outcome)",
             "labels", "its own count"),
     Mistake("words are painted far from their labels", "picture/lettering.stet",
             "size * 0.36", "size * 3.6",

@@ -6,7 +6,8 @@ import ../rules/flight { Body }
 import ../rules/route
 import ./eggs { color_of }
 import ./point { Point }
-import ./shapes { Pen, cream, ink, line, ring, tag }
+import ./shapes { Pen, cream, ink, line, ring }
+import ./tags { Patch, Tag }
 
 const crack_color = "#c81e1e"
 const crack_radius = 54.0
@@ -50,29 +51,37 @@ pub fn guided_eggs(outcome: Delivery, followed: Int?) -> List<Int> {
   shown
 }
 
-pub fn draw_guides(pen: Pen, outcome: Delivery, shown: [Int]) {
+// Returns the tags that say which guide is whose.
+pub fn draw_guides(pen: Pen, outcome: Delivery, shown: [Int]) -> List<Tag> {
+  var numbers = List<Tag>()
   for egg in shown {
     arc = arc_of(outcome, egg, 0.0)
     pen.set_line_dash([0.1, 20.0])
     line(pen, arc, color_of(egg), 9.0)
     pen.set_line_dash(List<F64>())
     if shown.size > 1 {
-      tag(pen, "{egg + 1}", arc[max(arc.size - 10, 0)], color_of(egg), usual_size: 26.0)
+      near = arc[max(arc.size - 10, 0)]
+      numbers.push(Tag { text: "{egg + 1}", near, color: color_of(egg), usual_size: 26.0 })
     }
   }
+
+  numbers
 }
 
 // Labels these eggs' landings on beds and straw. Where several are close, it gives the hardest.
-pub fn draw_jolts(pen: Pen, outcome: Delivery, shown: [Int]) {
+pub fn jolt_tags(outcome: Delivery, shown: [Int]) -> List<Tag> {
   landings = shown.flat_map(egg => outcome.eggs[egg].landings)
-  var labeled = List<Point>()
+  var labeled = List<Point>(), found = List<Tag>()
   for landing in landings.sorted_by(it => -it.jolt()) {
     at = place_of(landing)
     if landing.cushion == :hard or labeled.any(other => other.distance_to(at) < 100.0) { continue }
     labeled.push(at)
     color = if landing.jolt() > outcome.canyon.limit { crack_color } else { ink }
-    tag(pen, "{landing.jolt()} g", at + Point(20.0, -72.0), color, usual_size: 27.0)
+    near = at + Point(20.0, -72.0)
+    found.push(Tag { text: "{landing.jolt()} g", near, color, usual_size: 27.0 })
   }
+
+  found
 }
 
 // Cracks that are close together share a label, which gives the worst of their jolts.
@@ -107,20 +116,20 @@ fn Cracks.label(self) -> Text {
   "{which}: {hedge}{worst.with_commas()} g"
 }
 
-pub fn draw_cracks(pen: Pen, delivery: Delivery) {
-  for egg in delivery.eggs {
-    landing = egg.crack() else continue
-    ring(pen, place_of(landing), crack_radius, cream, 16.0)
-    ring(pen, place_of(landing), crack_radius, crack_color, 9.0)
+// Returns the patches that the circles take up.
+pub fn circle_cracks(pen: Pen, delivery: Delivery) -> List<Patch> {
+  centers = delivery.eggs.filter_map(egg => egg.crack()).map(landing => place_of(landing))
+  for center in centers {
+    ring(pen, center, crack_radius, cream, 16.0)
+    ring(pen, center, crack_radius, crack_color, 9.0)
   }
 
-  for group in gather_cracks(delivery) {
-    tag(
-      pen,
-      group.label(),
-      group.at - Point(0.0, crack_radius + 42.0),
-      crack_color,
-      usual_size: 27.0,
-    )
-  }
+  centers.map(center => Patch { center, reach: Point(crack_radius, crack_radius) })
+}
+
+pub fn crack_tags(delivery: Delivery) -> List<Tag> {
+  gather_cracks(delivery).map(group => {
+    near = group.at - Point(0.0, crack_radius + 42.0)
+    Tag { text: group.label(), near, color: crack_color, usual_size: 27.0 }
+  })
 }

@@ -5,8 +5,9 @@ import ../rules/delivery { Delivery }
 import ../rules/egg { Egg }
 import ./lettering { Lettering }
 import ./point { Point }
-import ./shapes { Pen, cream, disc, ink, line, placed, shape, tag, wood }
+import ./shapes { Pen, cream, disc, ink, line, placed, shape, wood }
 import ./sinking { sunk_place }
+import ./tags { Tag }
 
 pub fn color_of(egg: Int) -> Text { "hsl({(egg * 30 + 20) % 360} 75% 38%)" }
 
@@ -70,12 +71,13 @@ fn draw_nest(pen: Pen, delivery: Delivery, index: Int) {
   })
 }
 
-pub fn draw_counts(pen: Pen, delivery: Delivery) {
-  for index, nest in delivery.canyon.nests {
+pub fn count_tags(delivery: Delivery) -> List<Tag> {
+  List.filled_by(delivery.canyon.nests.size, index => {
+    nest = delivery.canyon.nests[index]
     color = if delivery.is_full(index) { "#2b7a3d" } else { ink }
     below = Point.from_cm(nest.x, nest.y - 50)
-    tag(pen, "{delivery.count_in(index)} of {nest.wants}", below, color)
-  }
+    Tag { text: "{delivery.count_in(index)} of {nest.wants}", near: below, color }
+  })
 }
 
 fn draw_straw(pen: Pen, rim: F64) {

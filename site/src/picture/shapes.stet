@@ -1,7 +1,6 @@
 // The strokes that everything in the picture is made of.
 import browser
 import math { tau }
-import ./lettering { Lettering }
 import ./point { Point }
 
 pub type Pen = CanvasRenderingContext2D
@@ -58,15 +57,4 @@ pub fn ring(pen: Pen, center: Point, radius: F64, color: Str, thickness: F64) {
 pub fn shape(pen: Pen, color: Str, path: Str) {
   pen.fill_style = color
   pen.fill(Path2D(path))
-}
-
-// Words on a rounded label, which is kept inside the picture. It's enlarged for a phone.
-pub fn tag(pen: Pen, text: Str, near: Point, color: Str, usual_size: F64 = 30.0) {
-  size = if Window.size().0 < 640 { usual_size * 1.8 } else { usual_size }
-  reach = lettering.width_of(pen, text, size) / 2.0 + size * 0.55
-  center = Point(near.x.clamp(reach, point.width - reach), near.y.clamp(size, point.height - size))
-  pen.begin_path()
-  pen.round_rect(center.x - reach, center.y - size * 0.8, reach * 2.0, size * 1.6, size * 0.8)
-  fill(pen, color)
-  Lettering.write(pen, text, center, size, cream)
 }

@@ -1,0 +1,46 @@
+// Words on rounded labels. They're all placed together, so that none hides another.
+import browser
+import ./lettering { Lettering }
+import ./point { Point }
+import ./shapes { Pen, cream, fill }
+
+// A tag is enlarged for a phone.
+pub data Tag { text: Text, near: Point, color: Text, usual_size: F64 = 30.0 }
+
+// A rectangle of the picture. `reach` is from its center to a corner.
+pub data Patch { center: Point, reach: Point }
+
+fn Patch.overlaps(self, other: Patch) -> Bool {
+  (gap, both) = (@center - other.center, @reach + other.reach)
+  gap.x.abs() < both.x and gap.y.abs() < both.y
+}
+
+// The nearest patch that's inside the picture and clear of the others, straight up or down.
+fn Patch.moved_clear_of(self, others: [Patch]) -> Patch {
+  x = @center.x.clamp(@reach.x, point.width - @reach.x)
+  (top, bottom) = (@reach.y, point.height - @reach.y)
+  choices = List.filled_by(270, step => {
+    shift = F64((step + 1) / 2) * if step % 2 == 0 { 10.0 } else { -10.0 }
+    y = (@center.y.clamp(top, bottom) + shift).clamp(top, bottom)
+    Patch { center: Point(x, y), reach: @reach }
+  })
+
+  // If a whole column of the picture is taken, hiding something is better than saying nothing.
+  choices.first_where(choice => not others.any(other => other.overlaps(choice))) else choices[0]
+}
+
+// The earlier tags have first choice, and none goes over a patch that's to be kept `clear`.
+pub fn draw(pen: Pen, tags: [Tag], clear: [Patch] = []) {
+  var taken: List<Patch> = clear
+  for tag in tags {
+    size = if Window.size().0 < 640 { tag.usual_size * 1.8 } else { tag.usual_size }
+    reach = Point(lettering.width_of(pen, tag.text, size) / 2.0 + size * 0.55, size * 0.8)
+    patch = Patch { center: tag.near, reach }.moved_clear_of(taken)
+    corner = patch.center - reach
+    pen.begin_path()
+    pen.round_rect(corner.x, corner.y, reach.x * 2.0, reach.y * 2.0, reach.y)
+    fill(pen, tag.color)
+    Lettering.write(pen, tag.text, patch.center, size, cream)
+    taken.push(patch)
+  }
+}
