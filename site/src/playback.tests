@@ -1,5 +1,7 @@
 import test_tabs { css, wait }
 import ./helpers { bed_places, choose_level, open_level, paint_at, tally }
+import ./rules/levels { levels }
+import ./rules/rig { rig_of }
 
 with test_tabs
 
@@ -81,4 +83,12 @@ test "the replay draws twelve arcs, and circles a crack once it has happened" {
   }
 
   expect hues.size == 12
+}
+
+// The first egg is thrown against the far wall at (2382, 1643), and the picture ends at 1350.
+test "a crack that's above the picture is circled at its top edge" {
+  beds = [(480, 380, 5), (1310, 430, 14), (1670, 420, -8)]
+  tab = helpers.open_with_rig(levels[2], rig_of(beds, ropes: [(0, 2)], interval: 30))
+  tab.click("Skip to the end")
+  expect paint_at(tab, 2382, 1242) == "#c81e1e" and paint_at(tab, 2328, 1296) == "#c81e1e"
 }
