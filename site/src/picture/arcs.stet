@@ -116,9 +116,12 @@ fn Cracks.label(self) -> Text {
   "{which}: {hedge}{worst.with_commas()} g"
 }
 
+// Where the middle of a crack's circle goes.
+fn circle_for(crack: Point) -> Point { crack }
+
 // Returns the patches that the circles take up.
 pub fn circle_cracks(pen: Pen, delivery: Delivery) -> List<Patch> {
-  centers = delivery.eggs.filter_map(egg => egg.crack()).map(landing => place_of(landing))
+  centers = delivery.eggs.filter_map(egg => egg.crack()).map(crack => circle_for(place_of(crack)))
   for center in centers {
     ring(pen, center, crack_radius, cream, 16.0)
     ring(pen, center, crack_radius, crack_color, 9.0)

@@ -15,3 +15,16 @@ test "a shared label gives the worst of its jolts" {
   cracks = Cracks { at: Point(0.0, 0.0), eggs: [1, 4], jolts: [41, 36] }
   expect cracks.label() == "Eggs 2, 5: up to 41 g"
 }
+
+// The walls go up for 300 m.
+type Across = Int where 0 <= it <= 2400
+type Up = Int where 0 <= it <= 30_000
+
+test "wherever an egg cracks, its circle is in the picture, and round it if that is" (
+  x: Across,
+  y: Up,
+) {
+  center = circle_for(Point.from_cm(x, y))
+  expect center.x == F64(x) and 0.0 <= center.y <= 1350.0
+  if y <= 1350 { expect center == Point.from_cm(x, y) }
+}
