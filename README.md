@@ -77,6 +77,7 @@ All else is only tested: that each canyon can be won, and the drawing, controls 
 - A bed bounces on both sides. Beds may cross, and an egg lands on the one that it reaches first. Poles, ropes and buildings are only scenery.
 - A nest takes eggs from above or from the side, and shuts its lid when it has all that it wants.
 - An egg that runs out of bounce on a slope of up to 1 in 2, or wedged in a corner, is stranded, and counts as waiting, to be fetched. So does one that's still going after 90 s.
+- An egg can be thrown above the picture, and its arc is cut off there. If it cracks up there, that's circled at the top edge, with a ↑ in its label.
 - Any change to the rig ends the replay. The farmer's own rig earns no score.
 - Undo goes back up to 1,000 steps. The last 100 different rigs in each canyon are saved, so it still reaches those after a reload, or a visit to another canyon.
 - If two tabs change the same canyon, the later change is the one that opens next time. Undo then reaches the other.

@@ -43,6 +43,8 @@ fn beside(body: Body, offset: F64) -> Point {
 
 fn place_of(landing: Landing) -> Point { Point.from_place(landing.arrival.place) }
 
+fn is_above_picture(at: Point) -> Bool { at.y < 0.0 }
+
 // While building, dotted lines show the first few different courses that the eggs will take.
 pub fn guided_eggs(outcome: Delivery, followed: Int?) -> List<Int> {
   var shown = route.pioneers(outcome.eggs)
@@ -92,7 +94,11 @@ fn gather_cracks(delivery: Delivery) -> List<Cracks> {
   for index, egg in delivery.eggs {
     landing = egg.crack() else continue
     at = place_of(landing)
-    if groups.find_where(group => group.at.distance_to(at) < 420.0) is some(near) {
+    nearby = groups.find_where(group => {
+      group.at.distance_to(at) < 420.0 and is_above_picture(group.at) == is_above_picture(at)
+    })
+
+    if nearby is some(near) {
       groups[near].eggs.push(index)
       groups[near].jolts.push(landing.jolt())
     } else {
@@ -113,11 +119,14 @@ fn Cracks.label(self) -> Text {
 
   worst = @jolts.max() else panic("a group has at least one crack")
   hedge = if @jolts.all(jolt => jolt == worst) { "" } else { "up to " }
-  "{which}: {hedge}{worst.with_commas()} g"
+  arrow = if is_above_picture(@at) { "↑ " } else { "" }
+  "{arrow}{which}: {hedge}{worst.with_commas()} g"
 }
 
-// Where the middle of a crack's circle goes.
-fn circle_for(crack: Point) -> Point { crack }
+// A tight bed can throw an egg against a wall above the picture. That's circled at the top edge.
+fn circle_for(crack: Point) -> Point {
+  if is_above_picture(crack) { Point(crack.x, crack_radius) } else { crack }
+}
 
 // Returns the patches that the circles take up.
 pub fn circle_cracks(pen: Pen, delivery: Delivery) -> List<Patch> {

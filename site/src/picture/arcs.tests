@@ -16,6 +16,11 @@ test "a shared label gives the worst of its jolts" {
   expect cracks.label() == "Eggs 2, 5: up to 41 g"
 }
 
+test "a crack that's above the picture has a label that points up to it" {
+  cracks = Cracks { at: Point.from_cm(2382, 1643), eggs: [0], jolts: [299] }
+  expect cracks.label() == "↑ Egg 1: 299 g"
+}
+
 // The walls go up for 300 m.
 type Across = Int where 0 <= it <= 2400
 type Up = Int where 0 <= it <= 30_000
