@@ -92,8 +92,6 @@ proof fn quotient_shrinks(speed: Int, cross: Int, length: Int, square: Int) {
 
   prove 0 <= speed * length <= cross.abs()
   prove (speed * length) * (speed * length) <= cross * cross
-
-  product_grows(speed * speed, square, length * length)
 }
 
 proof fn error_scales(error: Int, bound: Int, factor: Int) {
