@@ -53,8 +53,9 @@ It's also proved that a rope joins two different beds, and that no bed has two r
 
 ### The tests
 
-- rules/referee.tests draws rigs in all seven canyons, and judges every tick with its own geometry and its own account of the beds. It checks that those rigs meet all six beds in each state, every nest's straw and lid, and an overhang.
+- rules/referee.tests draws rigs in all seven canyons, and judges every tick with its own geometry and its own account of the beds. It also asks what holds up each stranded egg. It checks that those rigs meet all six beds in each state, every nest's straw and lid, and an overhang.
 - limit.tests lands an egg at exactly the limit that each canyon shows, and at 1 g more. labels.tests reads the words that are drawn on the canvas. They read each word as it's handed over to be painted, and one test looks for the paint. With five drawn rigs, on a desk and a phone, no label may be written over another.
+- saves.tests shuffles changes, reloads and visits to other canyons over two tabs, and Undo then has to reach every rig that was on show.
 - After each event of a page test, the replay has to belong to the canyon and the rig that are on show.
 - slow/plant_mistakes.py plants sixteen mistakes in a copy of the page, and fails unless a test catches each. It takes about five minutes, so run it by hand after changing the page or its tests.
 
@@ -72,6 +73,7 @@ All else is only tested: that each canyon can be won, and the drawing, controls 
   | Straw | 90 cm | none |
   | Rock, or a lid | 5 mm | 10% |
 
+- Time goes in ticks of 5 ms. An egg bounces from where it is as its last tick begins, a few centimeters short of the surface, and is judged by its speed there.
 - A landing of 1 m/s or more sends 30% of its energy down the rope, even if it cracks the egg. The partner is tight for 0.6 s, while some of that leaks away, and then slack for 0.6 s. A landing on a tight bed leaves it slack at once.
 - The eggs are all alike, and don't hit each other. So any difference between two arcs comes from a rope or a lid.
 - A bed bounces on both sides. Beds may cross, and an egg lands on the one that it reaches first. Poles, ropes and buildings are only scenery.
