@@ -122,3 +122,42 @@ test "with a drawn rig, no label is written over another, on a desk or a phone"
     tab.click(css(".carton :last-child"))
   }
 }
+
+fn farmers_three_farms(interval: Int) -> BrowserTab {
+  tab = open_level("Three Farms")
+  borrow_farmers_rig(tab)
+  tab.type("Time between eggs", "{interval}")
+  tab.click("Skip to the end")
+  tab
+}
+
+test "cracks on two nests have a label each, at their own nest" with Lettering = Reader {} {
+  _ = farmers_three_farms(100)
+  expect texts_with(" g") == ["Eggs 9, 11: 2,167 g", "Eggs 10, 12: 3,461 g"]
+
+  // The nests are 3 m wide, and their lids are 2.8 m and 2.2 m up.
+  (middle, near) = (words_with(" g")[0], words_with(" g")[1])
+  expect (middle.x - 1500).abs() <= 150 and 280 < middle.y < 400
+  expect (near.x - 1020).abs() <= 150 and 220 < near.y < 340
+}
+
+test "cracks whose circles overlap share a label, and one further off has its own"
+    with Lettering = Reader {} {
+  _ = farmers_three_farms(60)
+  expect texts_with(" g") == ["Egg 7: 4,264 g", "Eggs 9, 12: up to 2,464 g"]
+}
+
+fn four_places_to_crack() -> BrowserTab {
+  beds = [(480, 380, 5), (1310, 430, 14), (1670, 420, -8)]
+  helpers.open_with_rig(levels[2], rig_of(beds, ropes: [(0, 2)], interval: 30))
+}
+
+test "four places where eggs crack have four labels, and none hides another"
+    with Lettering = Reader {} {
+  tab = four_places_to_crack()
+  tab.resize(each(1280, 390), 800)
+  tab.click("Skip to the end")
+  expect texts_with(" g")
+    == ["↑ Egg 1: 299 g", "Eggs 2, 3: 478 g", "7 eggs: up to 651 g", "Eggs 11, 12: 55 g"]
+  expect helpers.overlapping_labels() == []
+}
