@@ -47,7 +47,7 @@ MISTAKES = [
             "-it.jolt()", "it.jolt()",
             "labels", "the egg that's followed"),
     Mistake("a crack's label gives the limit", "picture/arcs.stet",
-            "jolts: [landing.jolt()]", "jolts: [egg.limit]",
+            "jolt: it.jolt()", "jolt: egg.limit",
             "labels", "a crack's label"),
     Mistake("only the first crack has a label", "picture/arcs.stet",
             "gather_cracks(delivery).map(",

@@ -86,23 +86,61 @@ pub fn jolt_tags(outcome: Delivery, shown: [Int]) -> List<Tag> {
   found
 }
 
+data Crack { at: Point, jolt: Int }
+
 // Cracks that are close together share a label, which gives the worst of their jolts.
 data Cracks { at: Point, eggs: List<Int>, jolts: List<Int> }
 
+spec fn labels_with(groups: [Cracks], egg: Int) -> Int {
+  groups.count(group => group.eggs.has(egg))
+}
+
+// Each of a label's eggs cracked at its circle, or at one that overlaps it.
+spec fn speaks_of_its_circle(group: Cracks, cracks: [Crack?]) -> Bool {
+  every egg in group.eggs {
+    cracks.get(egg) is some(some(crack))
+      and (identical(crack.at, group.at)
+        or circle_for(group.at).distance_to(circle_for(crack.at)) < 108.0)
+  }
+}
+
 fn gather_cracks(delivery: Delivery) -> List<Cracks> {
+  // Every broken egg is in exactly one label, and no other egg is in any.
+  claim every index, egg in delivery.eggs {
+    labels_with(result, index) == if egg.state == :broken { 1 } else { 0 }
+  }
+
+  gather(delivery.eggs.map(egg => egg.crack()
+    .map(it => Crack { at: place_of(it), jolt: it.jolt() })))
+}
+
+// `cracks` has each egg's, or none for an egg that's whole.
+fn gather(cracks: [Crack?]) -> List<Cracks> {
+  claim every egg, crack in cracks {
+    labels_with(result, egg) == if crack is none { 0 } else { 1 }
+  }
+
+  claim every group in result { speaks_of_its_circle(group, cracks) }
+
   var groups = List<Cracks>()
-  for index, egg in delivery.eggs {
-    landing = egg.crack() else continue
-    at = place_of(landing)
+  for index, found in cracks {
+    invariant every egg: Int {
+      labels_with(groups, egg) == if 0 <= egg < index and cracks[egg] is not none { 1 } else { 0 }
+    }
+
+    invariant every group in groups { speaks_of_its_circle(group, cracks) }
+
+    crack = found else continue
     nearby = groups.find_where(group => {
-      group.at.distance_to(at) < 420.0 and is_above_picture(group.at) == is_above_picture(at)
+      group.at.distance_to(crack.at) < 420.0
+        and is_above_picture(group.at) == is_above_picture(crack.at)
     })
 
     if nearby is some(near) {
       groups[near].eggs.push(index)
-      groups[near].jolts.push(landing.jolt())
+      groups[near].jolts.push(crack.jolt)
     } else {
-      groups.push(Cracks { at, eggs: [index], jolts: [landing.jolt()] })
+      groups.push(Cracks { at: crack.at, eggs: [index], jolts: [crack.jolt] })
     }
   }
 
