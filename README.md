@@ -28,8 +28,9 @@ What's proved holds for every canyon and rig. The proofs are about the simulatio
 - An egg lands on the first surface in its way, and passes through none. The landing records how it was really moving.
 - A landing is judged by the speed into that surface, so a glancing one isn't taken for head-on. That speed is never rounded up, so no egg cracks under the limit. It can be rounded down, by 3 mm/s at most for an egg at 14 m/s, so an egg can survive a hair over the limit.
 - It's judged by how the bed, nest or rock really was, even if another egg changed that in the same tick. At the same speed, a slacker bed is never a harder landing.
+- Every broken egg is in exactly one crack label, and no other egg is in any. A label's eggs all cracked at its circle, or at one that overlaps it.
 
-Only tested: where the rock, nests and beds are laid out, how far each surface gives, how long a bed stays tight or slack, and how long an egg stays in one. So is all that the player sees: the limit, each landing's g, and each crack's circle and label.
+Only tested: where the rock, nests and beds are laid out, how far each surface gives, how long a bed stays tight or slack, and how long an egg stays in one. So is all that the player sees: the limit, each landing's g, where each crack is circled, which of two labels an egg joins, and a label's words and place.
 
 **Trampolines store and pass on energy, but never create it.** It's proved that:
 
@@ -80,6 +81,7 @@ All else is only tested: that each canyon can be won, and the drawing, controls 
 - A nest takes eggs from above or from the side, and shuts its lid when it has all that it wants.
 - An egg that runs out of bounce on a slope of up to 1 in 2, or wedged in a corner, is stranded, and counts as waiting, to be fetched. So does one that's still going after 90 s.
 - An egg can be thrown above the picture, and its arc is cut off there. If it cracks up there, that's circled at the top edge, with a ↑ in its label.
+- Broken eggs are labeled in the order of their numbers. An egg joins the earliest label whose first egg's circle overlaps its own, which means centers less than 108 cm apart, or else it starts a label. A crack above the picture never shares with one inside it.
 - Any change to the rig ends the replay. The farmer's own rig earns no score.
 - Undo goes back up to 1,000 steps. The last 100 different rigs in each canyon are saved, so it still reaches those after a reload, or a visit to another canyon.
 - If two tabs change the same canyon, the later change is the one that opens next time. Undo then reaches the other.

@@ -88,7 +88,8 @@ pub fn jolt_tags(outcome: Delivery, shown: [Int]) -> List<Tag> {
 
 data Crack { at: Point, jolt: Int }
 
-// Cracks that are close together share a label, which gives the worst of their jolts.
+// Cracks whose circles overlap that of the first, which is `at`, share a label. It gives the worst
+// of their jolts.
 data Cracks { at: Point, eggs: List<Int>, jolts: List<Int> }
 
 spec fn labels_with(groups: [Cracks], egg: Int) -> Int {
@@ -131,11 +132,7 @@ fn gather(cracks: [Crack?]) -> List<Cracks> {
     invariant every group in groups { speaks_of_its_circle(group, cracks) }
 
     crack = found else continue
-    nearby = groups.find_where(group => {
-      group.at.distance_to(crack.at) < 420.0
-        and is_above_picture(group.at) == is_above_picture(crack.at)
-    })
-
+    nearby = groups.find_where(group => can_share_label(group.at, crack.at))
     if nearby is some(near) {
       groups[near].eggs.push(index)
       groups[near].jolts.push(crack.jolt)
@@ -145,6 +142,11 @@ fn gather(cracks: [Crack?]) -> List<Cracks> {
   }
 
   groups
+}
+
+fn can_share_label(first: Point, later: Point) -> Bool {
+  is_above_picture(first) == is_above_picture(later)
+    and circle_for(first).distance_to(circle_for(later)) < crack_radius * 2.0
 }
 
 fn Cracks.label(self) -> Text {
