@@ -55,7 +55,7 @@ It's also proved that a rope joins two different beds, and that no bed has two r
 ### The tests
 
 - rules/referee.tests draws rigs in all seven canyons, and judges every tick with its own geometry and its own account of the beds. It also asks what holds up each stranded egg. It checks that those rigs meet all six beds in each state, every nest's straw and lid, and an overhang.
-- limit.tests lands an egg at exactly the limit that each canyon shows, and at 1 g more. labels.tests reads the words that are drawn on the canvas. They read each word as it's handed over to be painted, and one test looks for the paint. With five drawn rigs, on a desk and a phone, no label may be written over another.
+- limit.tests lands an egg at exactly the limit that each canyon shows, and at 1 g more. labels.tests reads the words that are drawn on the canvas. They read each word as it's handed over to be painted, and one test looks for the paint. With five drawn rigs, on a desk and a phone, no label may be written over another. With two more, each crack's label has to stand over its circle, or have a line painted to it.
 - saves.tests shuffles changes, reloads and visits to other canyons over two tabs, and Undo then has to reach every rig that was on show.
 - After each event of a page test, the replay has to belong to the canyon and the rig that are on show.
 - slow/plant_mistakes.py plants sixteen mistakes in a copy of the page, and fails unless a test catches each. It takes about five minutes, so run it by hand after changing the page or its tests.
@@ -81,7 +81,7 @@ All else is only tested: that each canyon can be won, and the drawing, controls 
 - A nest takes eggs from above or from the side, and shuts its lid when it has all that it wants.
 - An egg that runs out of bounce on a slope of up to 1 in 2, or wedged in a corner, is stranded, and counts as waiting, to be fetched. So does one that's still going after 90 s.
 - An egg can be thrown above the picture, and its arc is cut off there. If it cracks up there, that's circled at the top edge, with a ↑ in its label.
-- Broken eggs are labeled in the order of their numbers. An egg joins the earliest label whose first egg's circle overlaps its own, which means centers less than 108 cm apart, or else it starts a label. A crack above the picture never shares with one inside it.
+- Broken eggs are labeled in the order of their numbers. An egg joins the earliest label whose first egg's circle overlaps its own, which means centers less than 108 cm apart, or else it starts a label. A crack above the picture never shares with one inside it. A label stands over its first egg's circle, and if it has to move, even to stay in the picture, a thin line joins the two.
 - Any change to the rig ends the replay. The farmer's own rig earns no score.
 - Undo goes back up to 1,000 steps. The last 100 different rigs in each canyon are saved, so it still reaches those after a reload, or a visit to another canyon.
 - If two tabs change the same canyon, the later change is the one that opens next time. Undo then reaches the other.

@@ -2,6 +2,9 @@
 import test_tabs { BrowserTab, css }
 import ./helpers { Reader, Word, borrow_farmers_rig, open_level, paint_at, texts_with, words_with }
 import ./picture/lettering { Lettering }
+import ./picture/point { Point }
+import ./picture/shapes { ink }
+import ./rules/delivery { Delivery }
 import ./rules/levels { levels }
 import ./rules/referee { drawn_rig }
 import ./rules/rig { rig_of }
@@ -147,17 +150,53 @@ test "cracks whose circles overlap share a label, and one further off has its ow
   expect texts_with(" g") == ["Egg 7: 4,264 g", "Eggs 9, 12: up to 2,464 g"]
 }
 
-fn four_places_to_crack() -> BrowserTab {
-  beds = [(480, 380, 5), (1310, 430, 14), (1670, 420, -8)]
-  helpers.open_with_rig(levels[2], rig_of(beds, ropes: [(0, 2)], interval: 30))
-}
+// Two rigs for Half and Half, by how many places their eggs crack in.
+const four_places =
+  rig_of([(480, 380, 5), (1310, 430, 14), (1670, 420, -8)], ropes: [(0, 2)], interval: 30)
+
+const eight_places =
+  rig_of([(510, 740, 33), (760, 690, -46), (760, 670, 25)], ropes: [(0, 1)], interval: 30)
 
 test "four places where eggs crack have four labels, and none hides another"
     with Lettering = Reader {} {
-  tab = four_places_to_crack()
+  tab = helpers.open_with_rig(levels[2], four_places)
   tab.resize(each(1280, 390), 800)
   tab.click("Skip to the end")
   expect texts_with(" g")
     == ["↑ Egg 1: 299 g", "Eggs 2, 3: 478 g", "7 eggs: up to 651 g", "Eggs 11, 12: 55 g"]
   expect helpers.overlapping_labels() == []
+}
+
+fn has_ink(tab: BrowserTab, at: Point) -> Bool {
+  paint_at(tab, at.x.round().to_int_clamped(), (1350.0 - at.y).round().to_int_clamped()) == ink
+}
+
+test "a crack's label stands just over its circle, or else a line joins the two"
+    with Lettering = Reader {} {
+  set_time_limit(300s)
+  (built, first_eggs) =
+    each((four_places, [1, 2, 4, 11][..]), (eight_places, [1, 3, 5, 6, 8, 10, 11, 12][..]))
+  eggs = Delivery(levels[2].canyon, built).finished().eggs
+  tab = helpers.open_with_rig(levels[2], built)
+  tab.click("Skip to the end")
+  for (width, half_height) in [(1280, 21.6), (390, 38.9)] {
+    tab.resize(width, 800)
+    labels = words_with(" g").map(word => Point.from_cm(word.x, word.y))
+    expect labels.size == first_eggs.size and helpers.overlapping_labels() == []
+    var moved = 0
+    for index, label in labels {
+      crack = eggs[first_eggs[index] - 1].crack() else panic("a label's first egg is broken")
+      at = Point.from_place(crack.arrival.place)
+      circle = if at.y < 0.0 { Point(at.x, 54.0) } else { at }
+      if label.distance_to(circle - Point(0.0, 96.0)) < 1.0 {
+        expect not has_ink(tab, circle)
+      } else {
+        side = label + Point(0.0, if label.y < circle.y { half_height } else { -half_height })
+        for part in [0.0, 0.4, 1.0] { expect has_ink(tab, circle + (side - circle) * part) }
+        moved += 1
+      }
+    }
+
+    expect 0 < moved < labels.size
+  }
 }

@@ -181,7 +181,8 @@ pub fn circle_cracks(pen: Pen, delivery: Delivery) -> List<Patch> {
 
 pub fn crack_tags(delivery: Delivery) -> List<Tag> {
   gather_cracks(delivery).map(group => {
-    near = group.at - Point(0.0, crack_radius + 42.0)
-    Tag { text: group.label(), near, color: crack_color, usual_size: 27.0 }
+    circle = circle_for(group.at)
+    near = circle - Point(0.0, crack_radius + 42.0)
+    Tag { text: group.label(), near, color: crack_color, usual_size: 27.0, about: circle }
   })
 }

@@ -2,10 +2,14 @@
 import browser
 import ./lettering { Lettering }
 import ./point { Point }
-import ./shapes { Pen, cream, fill }
+import ./shapes { Pen, cream, fill, ink, line }
 
-// A tag is enlarged for a phone.
-pub data Tag { text: Text, near: Point, color: Text, usual_size: F64 = 30.0 }
+// A tag is enlarged for a phone. If it has to move, a line joins it to any place that it's `about`.
+pub data Tag { text: Text, near: Point, color: Text, usual_size: F64 = 30.0, about: Point? = none }
+
+fn Tag.size(self) -> F64 {
+  if Window.size().0 < 640 { @usual_size * 1.8 } else { @usual_size }
+}
 
 // A rectangle of the picture. `reach` is from its center to a corner.
 pub data Patch { center: Point, reach: Point }
@@ -29,18 +33,34 @@ fn Patch.moved_clear_of(self, others: [Patch]) -> Patch {
   choices.first_where(choice => not others.any(other => other.overlaps(choice))) else choices[0]
 }
 
+// The middle of its top or its bottom, whichever is nearer.
+fn Patch.side_toward(self, place: Point) -> Point {
+  @center + Point(0.0, if place.y < @center.y { -@reach.y } else { @reach.y })
+}
+
 // The earlier tags have first choice, and none goes over a patch that's to be kept `clear`.
 pub fn draw(pen: Pen, tags: [Tag], clear: [Patch] = []) {
   var taken: List<Patch> = clear
   for tag in tags {
-    size = if Window.size().0 < 640 { tag.usual_size * 1.8 } else { tag.usual_size }
+    size = tag.size()
     reach = Point(lettering.width_of(pen, tag.text, size) / 2.0 + size * 0.55, size * 0.8)
     patch = Patch { center: tag.near, reach }.moved_clear_of(taken)
     corner = patch.center - reach
     pen.begin_path()
     pen.round_rect(corner.x, corner.y, reach.x * 2.0, reach.y * 2.0, reach.y)
     fill(pen, tag.color)
-    Lettering.write(pen, tag.text, patch.center, size, cream)
     taken.push(patch)
+  }
+
+  // A line may have to cross other tags, so it goes over them, and under their words.
+  patches = taken[clear.size..]
+  for index, tag in tags {
+    if tag.about is some(place) and patches[index].center != tag.near {
+      line(pen, [patches[index].side_toward(place), place], ink, tag.size() * 0.15)
+    }
+  }
+
+  for index, tag in tags {
+    Lettering.write(pen, tag.text, patches[index].center, tag.size(), cream)
   }
 }
