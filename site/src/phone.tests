@@ -39,3 +39,70 @@ test "the whole picture is in view as a slider is moved, and as the first egg le
   expect phone.tab.is_visible("Egg 1, flying")
   phone.expect_in_view("Back to building")
 }
+
+fn Phone.scroll(self, down: F64) { @tab.scroll_by(helpers.canvas(), 0.0, down) }
+
+test "however far the page is scrolled, the whole picture is in view, with nothing over it" {
+  set_time_limit(300s)
+  (width, height) = each((320, 568), (430, 932), (768, 1024))
+  phone = open_phone(width, height)
+  phone.tab.press("e")
+  var top = 1.0
+  while phone.tab.bounding_box(css("main")).y != top {
+    top = phone.tab.bounding_box(css("main")).y
+    expect phone.shows(phone.picture())
+
+    // This fails if something else is at the point.
+    for y in [100, 675, 1250] { helpers.point_at(phone.tab, 600, y) }
+    phone.scroll(150.0)
+  }
+
+  expect top < 0.0
+}
+
+test "wherever Tab takes the focus, down or up, that control and the picture are both in view" {
+  set_time_limit(300s)
+  (width, height) = each((320, 568), (390, 800))
+  phone = open_phone(width, height)
+  phone.tab.press("e")
+  phone.tab.focus("Play")
+  for (key, last) in [("tab", "Ask the farmer"), ("shift+tab", "Play")] {
+    while not phone.tab.is_focused(last) {
+      phone.tab.press(key)
+      phone.expect_in_view(css(":focus"))
+    }
+  }
+}
+
+test "a control that has been scrolled behind the picture comes out when it's used" {
+  set_time_limit(300s)
+  phone = open_phone(320, 568)
+  for (control, key) in [
+    ("Replay position", "end"),
+    (css(".carton :first-child"), "enter"),
+    ("Tilt of A", "right"),
+    ("Select B", "up"),
+    ("Rope of C", "down"),
+    (css("input[step='5']"), "left"),
+    ("Tilt of F", "ctrl+z"),
+    (css(".send"), "enter"),
+  ] {
+    // The log makes the page long enough to scroll that far.
+    phone.tab.press("e")
+    phone.tab.focus(control)
+    phone.scroll(phone.tab.bounding_box(control).y - 100.0)
+    expect phone.tab.bounding_box(control).overlaps(phone.picture())
+    phone.tab.press(key)
+    phone.expect_in_view(control)
+  }
+}
+
+test "on a desk, and on a phone on its side, the picture scrolls away with the page" {
+  set_time_limit(120s)
+  (width, height) = each((1280, 800), (844, 390))
+  phone = open_phone(width, height)
+  phone.tab.press("e")
+  before = phone.picture().y
+  phone.scroll(300.0)
+  expect phone.picture().y.is_near(before - 300.0, 1.0)
+}
