@@ -18,6 +18,8 @@ It's written in Stet, whose pages are experimental. It has been tried only in Ch
 
 The panel and the keyboard can do all of that too, and the question mark lists the keys. Rigs and best scores are kept in the browser. If you're stuck, ask the farmer.
 
+On an upright phone, or in any upright window up to 960 pixels wide, the picture stays at the top while the rest scrolls behind it. A control that you've scrolled behind it comes back out when it gets the focus, or when you use it.
+
 ## The three rules
 
 What's proved holds for every canyon and rig. The proofs are about the simulation, and stop where the page draws it. A proof says nothing about a call that panics, as one would if a number overflowed.
@@ -57,6 +59,7 @@ It's also proved that a rope joins two different beds, and that no bed has two r
 - rules/referee.tests draws rigs in all seven canyons, and judges every tick with its own geometry and its own account of the beds. It also asks what holds up each stranded egg. It checks that those rigs meet all six beds in each state, every nest's straw and lid, and an overhang.
 - limit.tests lands an egg at exactly the limit that each canyon shows, and at 1 g more. labels.tests reads the words that are drawn on the canvas. They read each word as it's handed over to be painted, and one test looks for the paint. With five drawn rigs, on a desk and a phone, no label may be written over another. With two more, each crack's label has to stand over its circle, or have a line painted to it.
 - saves.tests shuffles changes, reloads and visits to other canyons over two tabs, and Undo then has to reach every rig that was on show.
+- phone.tests scrolls the whole page at three upright sizes, and takes the focus through every control from Play to Ask the farmer. The picture has to be in view, and clear of the control.
 - After each event of a page test, the replay has to belong to the canyon and the rig that are on show.
 - slow/plant_mistakes.py plants sixteen mistakes in a copy of the page, and fails unless a test catches each. It takes about five minutes, so run it by hand after changing the page or its tests.
 

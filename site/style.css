@@ -47,3 +47,16 @@ h2 { margin: 0; font-size: 1.15rem }
   h1 { font-size: 1.1rem }
   .level { grid-template-columns: minmax(0, 1fr) }
 }
+
+/* On an upright phone, the picture stays at the top of the window while the rest scrolls behind it.
+   A sticky element can't leave its parent's box, so the board and the panel become one card. */
+@media (max-width: 60rem) and (orientation: portrait) {
+  .level { display: flex; flex-direction: column; align-items: stretch; gap: 0; overflow: clip }
+  .level { border: 1px solid var(--edge); border-radius: 12px; background: var(--paper) }
+  .level > :not(.board) { border-width: 1px 0 0; border-radius: 0 }
+  .board { display: contents }
+  .board > .stage { position: sticky; top: 0; z-index: 10 }
+
+  /* The browser then scrolls a control to just below the picture, and not behind it. */
+  html { scroll-padding-top: calc(100vw * 9 / 16) }
+}

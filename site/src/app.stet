@@ -1,4 +1,5 @@
 // Egg Across the Canyon: a puzzle about trampolines that share their ropes.
+import browser
 import icons { Icon }
 import widgets/tabs
 import widgets/toasts
@@ -16,13 +17,14 @@ import ./saves
 import ./stage { Stage }
 import ./timing { Timing }
 import ./transport { Transport }
+import ./uncovering
 import ./verdict { Verdict }
 import ./workshop
 
 with Lettering = OnCanvas {}
 
 view Page() {
-  <main class="light" on.keydown={keys.press_on_page(event)}>
+  <main class="light" on.keydown={keys.press_on_page(event)} on.mount={uncovering.watch(element)}>
     <Masthead/>
     <LevelTabs/>
     <tabs.Panel id="levels" class="level">

@@ -31,14 +31,14 @@ test "the page fits a phone, with a replay showing" {
   expect not tab.overflows_horizontally(css("html"))
 }
 
-// The board clips what doesn't fit, so the page's own width says nothing about it.
+// The board's card clips what doesn't fit, so the page's own width says nothing about it.
 test "nothing is cut off the board on a narrow phone" {
   tab = helpers.open_level("Three Farms")
   helpers.borrow_farmers_rig(tab)
   tab.click("Skip to the end")
   for width in [320, 360] {
     tab.resize(width, 740)
-    board = tab.bounding_box(css(".board"))
+    board = tab.bounding_box(css(".level"))
     for box in tab.bounding_boxes(css(".board :is(p, h2, li, span, button, input)")) {
       expect board.x <= box.x and box.x + box.width <= board.x + board.width
     }

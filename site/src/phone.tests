@@ -1,5 +1,5 @@
 // Playing on an upright phone, where the controls are far below the top of the page.
-import test_tabs { BoundingBox, BrowserTab, css, wait }
+import test_tabs { BoundingBox, BrowserTab, becomes_true, css, role, wait }
 import ./helpers
 
 with test_tabs
@@ -66,7 +66,7 @@ test "wherever Tab takes the focus, down or up, that control and the picture are
   phone = open_phone(width, height)
   phone.tab.press("e")
   phone.tab.focus("Play")
-  for (key, last) in [("tab", "Ask the farmer"), ("shift+tab", "Play")] {
+  for (key, last) in [("tab", "Ask the farmer"), ("shift+tab", role(:button, "Play"))] {
     while not phone.tab.is_focused(last) {
       phone.tab.press(key)
       phone.expect_in_view(css(":focus"))
@@ -88,13 +88,21 @@ test "a control that has been scrolled behind the picture comes out when it's us
     (css(".send"), "enter"),
   ] {
     // The log makes the page long enough to scroll that far.
-    phone.tab.press("e")
+    phone.tab.click("Skip to the end")
     phone.tab.focus(control)
     phone.scroll(phone.tab.bounding_box(control).y - 100.0)
     expect phone.tab.bounding_box(control).overlaps(phone.picture())
     phone.tab.press(key)
     phone.expect_in_view(control)
   }
+}
+
+test "the keys still scroll the page while a button has the focus" {
+  phone = open_phone(320, 568)
+  phone.tab.press("e")
+  phone.tab.focus("Play")
+  for _ in 0..12 { phone.tab.press("down") }
+  expect becomes_true(2s, () => phone.tab.bounding_box(role(:button, "Play")).y < 0.0)
 }
 
 test "on a desk, and on a phone on its side, the picture scrolls away with the page" {
