@@ -1,5 +1,5 @@
 import random
-import test_tabs { BrowserTab, css, open_tab }
+import test_tabs { BrowserTab, css, open_blank_tab, open_tab }
 import ./helpers { bed_places, choose_level, open_level, tally }
 import ./rules/rig { rig_of }
 
@@ -150,4 +150,68 @@ test "Undo skips a saved draft that the canyon doesn't allow" {
   tab.reload()
   tab.click("Undo")
   expect bed_places(tab) == "A 900 500" and tab.is_disabled("Undo")
+}
+
+const partly_read = "Part of your saved game couldn't be read. The rest is as you left it."
+const not_read = "Your saved game couldn't be read."
+
+fn open_with_save(saved: Str) -> BrowserTab {
+  tab = open_blank_tab()
+  tab.store(:local, "progress", saved)
+  tab.visit("/")
+  tab
+}
+
+fn messages(tab: BrowserTab) -> List<Text> { tab.texts(css(".toast")) }
+
+test "a rig that can't be read is dropped by itself, and the rest outlasts a change and a reload" {
+  set_time_limit(120s)
+  tab = open_with_save("""
+    \{"rigs": \{
+      "first-crossing": \{"interval": 80, "beds": [\{"x": 900, "y": 500, "tilt": 0}]},
+      "needle": \{"interval": 80, "beds": [\{"x": 500, "y": 850, "tilt": 99}]}},
+    "best": \{"first-crossing": 12, "needle": 7}}
+    """)
+  expect bed_places(tab) == "A 900 500" and scores(tab) == ["12/12", "7/12"]
+  expect messages(tab) == [partly_read]
+  choose_level(tab, "The Needle")
+  expect bed_places(tab) == ""
+
+  tab.click("Add a trampoline")
+  tab.reload()
+  expect bed_places(tab) == "A 560 600" and messages(tab).is_empty()
+  choose_level(tab, "First Crossing")
+  expect bed_places(tab) == "A 900 500" and scores(tab) == ["12/12", "7/12"]
+}
+
+test "a score that isn't allowed is dropped by itself, and the page says so once" {
+  tab = open_with_save(`{"best": {"first-crossing": 99, "needle": "x", "toll": 5}}`)
+  for times_said in [1, 0] {
+    expect scores(tab) == ["5/12"] and tab.has_text(css("[role=tab]", showing: "The Toll"), "5/12")
+    expect messages(tab) == List<Text>.filled(times_said, partly_read)
+    tab.reload()
+  }
+}
+
+test "a save that can't be read at all starts the game afresh, and the page says so once" {
+  tab = open_with_save(`{"rigs":`)
+  expect messages(tab) == [not_read]
+  expect bed_places(tab) == "A 530 680" and scores(tab).is_empty()
+  tab.reload()
+  expect messages(tab).is_empty() and tab.stored(:local, "progress.unread") == `{"rigs":`
+}
+
+test "a first visit gets no message, and nor does a sound save, old or new" {
+  set_time_limit(120s)
+  tab = open_tab("/")
+  expect messages(tab).is_empty() and tab.stored(:local, "progress") is none
+  tab.click("Add a trampoline")
+  tab.click("Skip to the end")
+  tab.reload()
+  expect messages(tab).is_empty() and bed_places(tab) == "A 530 680 B 810 600"
+
+  // This is from before drafts were saved.
+  tab.store(:local, "progress", `{"open":"needle","rigs":{},"best":{"needle":12}}`)
+  tab.reload()
+  expect messages(tab).is_empty() and tab.is_visible("18 g") and scores(tab) == ["12/12"]
 }
