@@ -11,7 +11,8 @@ pub fn watch(main: HTMLElement) {
 action uncover(event: Event) {
   restart if running
 
-  control = event.target?.as<Element>()?.closest(".level :is(button, summary, input, select)") else return
+  control =
+    event.target?.as<Element>()?.closest(".level :is(button, summary, input, select)") else return
 
   // Using the control may move it, as when the verdict above it goes.
   await next_draw()
