@@ -1,22 +1,13 @@
 // What the browser remembers between visits.
-import json { Json }
 import storage
 import ./rules/drafts
 import ./rules/levels { Level, levels }
+import ./rules/progress { Progress, read_save }
 import ./rules/rig { Rig }
 
-// The maps go by a level's id. `drafts` has the rigs that were saved over, and `best` is the most
-// eggs that the player has delivered there.
-data Progress {
-  open: Text = "",
-  rigs: Map<Text, Rig> = Map(),
-  drafts: Map<Text, List<Rig>> = Map(),
-  best: Map<Text, Int> = Map(),
-}
+fn salvaged(text: Str) -> Progress? { read_save(text)?.kept }
 
-Progress is Json
-
-live progress = storage.slot("progress", Progress {})
+live progress = storage.slot("progress", Progress {}, from_text: salvaged)
 live muted = storage.slot("muted", false)
 
 pub live is_muted = @muted.value

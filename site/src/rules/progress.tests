@@ -1,0 +1,63 @@
+import ./rig { rig_of }
+
+// What can be wrong with a rig or a score. Each leaves the text as JSON.
+type Damage = replaced(json.Sample) | too_big | too_small | not_whole | mismatched | crowded
+
+fn damaged_rig(damage: Damage) -> Text {
+  bed = `{"x":900,"y":500}`
+  beds = match damage {
+    :replaced(sample) => return sample.tree().json()
+    :too_big => `{"x":900,"y":500,"tilt":86}`
+    :too_small => `{"x":429,"y":500}`
+    :not_whole => `{"x":900.5,"y":500}`
+    :mismatched => `{"x":900,"y":500,"partner":7}`
+    :crowded => List.filled(7, bed).join(",")
+  }
+
+  `{"interval":80,"beds":[` + beds + "]}"
+}
+
+fn damaged_score(damage: Damage) -> Text {
+  match damage {
+    :replaced(sample) => "[{sample.tree().json()}]"
+    :too_big => "13"
+    :too_small => "-1"
+    :not_whole => "5.5"
+    :mismatched => `"5"`
+    :crowded => "99999999999999999999999"
+  }
+}
+
+// The damage to one canyon's parts, which is none for a part that's sound.
+data Harm { rig: Damage?, drafts: [Damage?; 2], best: Damage? }
+
+test "whichever parts of a save are damaged, just those are dropped" (harms: [Harm; 3]) {
+  var left = Progress { open: "toll" }, is_damaged = false
+  var rigs = List<Text>(), drafts = List<Text>(), best = List<Text>()
+  for index, harm in harms {
+    level = levels[index * 3]
+    name = json.quote(level.id) + ":"
+    rigs.push(name + (harm.rig.map(it => damaged_rig(it)) else json.encode(level.solution)))
+    if harm.rig is none { left.rigs[level.id] = level.solution }
+    best.push(name + (harm.best.map(it => damaged_score(it)) else "{index * 6}"))
+    if harm.best is none { left.best[level.id] = index * 6 }
+
+    var earlier = List<Text>()
+    left.drafts[level.id] = []
+    for tilt, damage in harm.drafts {
+      draft = rig_of([(900, 500, tilt)])
+      earlier.push(damage.map(it => damaged_rig(it)) else json.encode(draft))
+      if damage is none { left.drafts[level.id].push(draft) }
+    }
+
+    drafts.push("{name}[{earlier.join(",")}]")
+    if harm != (Harm { rig: none, drafts: [none, none], best: none }) { is_damaged = true }
+  }
+
+  saved = `{"open":"toll","rigs":{RIGS},"drafts":{DRAFTS},"best":{BEST}}`
+    .replace("BEST", best.join(","))
+    .replace("DRAFTS", drafts.join(","))
+    .replace("RIGS", rigs.join(","))
+  expect read_save(saved) == Reading { kept: left, has_dropped: is_damaged }
+  expect read_save(json.encode(left)) == Reading { kept: left }
+}
