@@ -52,13 +52,14 @@ Only tested: how much a bed returns and in which direction, how fast it leaks, a
 
 Only tested: that an egg is stranded only where something holds it up, and that the page shows the counts.
 
-It's also proved that a rope joins two different beds, and that no bed has two ropes. One thing is checked at run time: each change to a rig, and each saved rig, is refused unless the canyon allows it.
+It's also proved that a rope joins two different beds, and that no bed has two ropes. Whatever text is saved, it's proved that reading it gives no score outside 0 to 12, and no rig that its canyon doesn't allow. That all the rest is kept is only tested. One thing is checked at run time: each change to a rig is refused unless the canyon allows it.
 
 ### The tests
 
 - rules/referee.tests draws rigs in all seven canyons, and judges every tick with its own geometry and its own account of the beds. It also asks what holds up each stranded egg. It checks that those rigs meet all six beds in each state, every nest's straw and lid, and an overhang.
 - limit.tests lands an egg at exactly the limit that each canyon shows, and at 1 g more. labels.tests reads the words that are drawn on the canvas. They read each word as it's handed over to be painted, and one test looks for the paint. With five drawn rigs, on a desk and a phone, no label may be written over another. With two more, each crack's label has to stand over its circle, or have a line painted to it.
 - saves.tests shuffles changes, reloads and visits to other canyons over two tabs, and Undo then has to reach every rig that was on show.
+- rules/progress.tests damages any of twelve parts of a save, in six ways, and expects all the others back.
 - phone.tests scrolls the whole page at three upright sizes, and takes the focus through every control from Play to Ask the farmer. The picture has to be in view, and clear of the control.
 - After each event of a page test, the replay has to belong to the canyon and the rig that are on show.
 - slow/plant_mistakes.py plants sixteen mistakes in a copy of the page, and fails unless a test catches each. It takes about five minutes, so run it by hand after changing the page or its tests.
@@ -88,6 +89,8 @@ All else is only tested: that each canyon can be won, and the drawing, controls 
 - Any change to the rig ends the replay. The farmer's own rig earns no score.
 - Undo goes back up to 1,000 steps. The last 100 different rigs in each canyon are saved, so it still reaches those after a reload, or a visit to another canyon.
 - If two tabs change the same canyon, the later change is the one that opens next time. Undo then reaches the other.
+- A saved rig, draft for Undo or score that can't be read, or isn't allowed, is dropped by itself. A score is a whole number from 0 to 12. The page says so as it opens, until you dismiss that, and saves what's left, so it doesn't say so again. The damaged text is kept in the browser's storage, under "progress.unread".
+- If a damaged save has nothing left in it, or isn't a JSON object, the game starts afresh, and says that the save couldn't be read. A field or a canyon that this version doesn't know isn't damage.
 
 ## The code
 

@@ -163,7 +163,10 @@ fn open_with_save(saved: Str) -> BrowserTab {
   tab
 }
 
-fn messages(tab: BrowserTab) -> List<Text> { tab.texts(css(".toast")) }
+// The × is a toast's button.
+fn messages(tab: BrowserTab) -> List<Text> {
+  tab.texts(css(".toast")).map(text => text.replace(" ×", ""))
+}
 
 test "a rig that can't be read is dropped by itself, and the rest outlasts a change and a reload" {
   set_time_limit(120s)
@@ -215,4 +218,21 @@ test "a first visit gets no message, and nor does a sound save, old or new" {
   tab.store(:local, "progress", `{"open":"needle","rigs":{},"best":{"needle":12}}`)
   tab.reload()
   expect messages(tab).is_empty() and tab.is_visible("18 g") and scores(tab) == ["12/12"]
+}
+
+test "a tab that's already open saves over damage without losing the rest" {
+  set_time_limit(120s)
+  tab = open_tab("/")
+  saved = `{"best":{"first-crossing":99,"toll":5},"drafts":{"first-crossing":[7,RIG]}}`
+  tab.store(
+    :local,
+    "progress",
+    saved.replace("RIG", json.encode(rig_of([(900, 500, 0)]))),
+    is_heard: each(true, false),
+  )
+  tab.click("Add a trampoline")
+  expect scores(tab) == ["5/12"]
+  tab.reload()
+  for _ in 0..2 { tab.click("Undo") }
+  expect bed_places(tab) == "A 900 500" and scores(tab) == ["5/12"]
 }

@@ -1,5 +1,6 @@
-// A saved game, and how it's read.
-import json { Json }
+// A saved game. A damaged one is read a part at a time, so that one part never costs another.
+import json { Json, Member }
+import ./delivery { dozen }
 import ./levels { levels }
 import ./rig { Rig }
 
@@ -13,6 +14,13 @@ pub data Progress {
 }
 
 pub Progress is Json
+
+fn Progress.is_empty(self) -> Bool {
+  @open == ""
+    and @rigs.is_empty()
+    and @best.is_empty()
+    and @drafts.all((_, rigs) => rigs.is_empty())
+}
 
 pub data Reading { kept: Progress = Progress {}, has_dropped: Bool = false }
 
@@ -35,5 +43,71 @@ pub fn read_save(text: Str) -> Reading? {
   // Whatever the text, the game gets no score or rig that isn't allowed.
   claim if result is some(reading) { is_sound(reading.kept) }
 
-  Reading { kept: try json.try_decode<Progress>(text) }
+  found = if json.try_decode<Progress>(text) is some(whole) {
+    Reading { kept: whole }
+  } else {
+    try read_parts(text)
+  }
+
+  kept = found.kept.allowed_parts()
+  has_dropped = found.has_dropped or kept != found.kept
+  if has_dropped and kept.is_empty() { none } else { Reading { kept, has_dropped } }
+}
+
+fn Progress.allowed_parts(self) -> Progress {
+  claim is_sound(result)
+
+  var kept = Progress { ..self, drafts: Map() }
+  kept.best.retain((_, score) => 0 <= score <= dozen)
+  kept.rigs.retain((id, rig) => is_allowed(id, rig))
+  for id, drafts in @drafts {
+    invariant is_sound(kept)
+
+    kept.drafts[id] = drafts.filter(draft => is_allowed(id, draft))
+  }
+
+  kept
+}
+
+// A later version may have saved a canyon that this one hasn't got, so that canyon's rigs are kept.
+fn is_allowed(id: Str, rig: Rig) -> Bool {
+  levels.all(level => level.id != id or level.canyon.allows(rig))
+}
+
+// Text that isn't a JSON object has no parts to tell apart.
+fn read_parts(text: Str) -> Reading? {
+  options = json.Options { allow_duplicates: true, keep_deeper_raw: true }
+  save = json.parse_with(text, options) catch _ { return none }
+  var found = Reading {}
+  for field in try save.root().as_object() {
+    _ = found.add_field(field) catch _ { found.has_dropped = true }
+  }
+
+  found
+}
+
+// Fails if the field is damaged as a whole.
+fn Reading.add_field(edit self, field: Member) {
+  match field.name {
+    "open" => @kept.open = field.value.text()
+    "rigs" => for entry in field.value.entries() {
+      @kept.rigs[entry.name] = @or_dropped(() => entry.value.decode<Rig>()) else continue
+    }
+    "drafts" => for entry in field.value.entries() {
+      drafts = @or_dropped(() => entry.value.items()) else continue
+      rigs = drafts.map(draft => @or_dropped(() => draft.decode<Rig>()))
+      @kept.drafts[entry.name] = rigs.filter_map(rig => rig)
+    }
+    "best" => for entry in field.value.entries() {
+      @kept.best[entry.name] = @or_dropped(() => entry.value.decimal(0, dozen, 0)) else continue
+    }
+    else => {}
+  }
+}
+
+fn Reading.or_dropped<T>(edit self, read_part: fn() -> T fails json.Error) -> T? {
+  some(read_part()) catch _ {
+    @has_dropped = true
+    none
+  }
 }

@@ -61,3 +61,35 @@ test "whichever parts of a save are damaged, just those are dropped" (harms: [Ha
   expect read_save(saved) == Reading { kept: left, has_dropped: is_damaged }
   expect read_save(json.encode(left)) == Reading { kept: left }
 }
+
+test "a whole list or table that's damaged doesn't cost the others" {
+  damaged = each(
+    `"open":5`,
+    `"rigs":[]`,
+    `"rigs":"x"`,
+    `"drafts":7`,
+    `"drafts":{"toll":{}}`,
+    `"best":true`,
+    `"rigs":{"toll":{"interval":80,"interval":90,"beds":[]}}`,
+    `"rigs":{"toll":` + "[".repeat(500) + "]".repeat(500) + "}",
+  )
+  left = Progress { best: Map.of([("toll", 5)], it => (Text(it.0), it.1)) }
+  expect read_save(`{"best":{"toll":5},` + damaged + "}")
+    == Reading { kept: left, has_dropped: true }
+}
+
+test "a save with nothing left in it can't be read" {
+  saved = each("", "null", "[]", "12", `{"rigs":`, `{"rigs":5}`, `{"best":{"toll":13}}`)
+  expect read_save(saved) is none
+}
+
+test "an empty save, a later version's and a score of 7.0 aren't damaged" {
+  later = `{"stars":3,"rigs":{"moon":{"interval":80,"beds":[{"x":1,"y":1}]}}}`
+  expect read_save(`{}`) == Reading {}
+  expect read_save(later) is some(reading)
+    and reading.kept.rigs.has("moon")
+    and not reading.has_dropped
+  expect read_save(`{"best":{"toll":7.0}}`) is some(reading)
+    and reading.kept.best.get("toll") == 7
+    and not reading.has_dropped
+}
