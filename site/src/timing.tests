@@ -35,3 +35,22 @@ test "the energy starts in the eggs, and a landing stores a little of it" {
   tab.type("Replay position", "150")
   expect energy(tab) == "Energy: 77.2 J in eggs + 0.3 J in trampolines + 0.1 J lost as heat"
 }
+
+// How many pairs of the chart's numbers overlap.
+fn overlaps(tab: BrowserTab) -> Int {
+  boxes = tab.bounding_boxes(css(".visit"))
+  List.filled_by(boxes.size, index => boxes[..index].count(it => it.overlaps(boxes[index]))).sum()
+}
+
+test "at the shortest interval, no egg's number covers another" {
+  set_time_limit(120s)
+  tab = open_level("Three Farms")
+  borrow_farmers_rig(tab)
+  tab.type("Time between eggs", "30")
+  for width in [320, 390, 1280] {
+    tab.resize(width, 800)
+    expect tab.texts(in_lane("A", ".visit")).join(" ") == "1 2 3 4 5 6 7 8 9 9 10 11 11 12"
+    expect tab.texts(in_lane("B", ".visit")).join(" ") == "1 2 3 4 5 6 7 8"
+    expect overlaps(tab) == 0
+  }
+}
