@@ -1,5 +1,10 @@
 import test_tabs { BrowserTab, css }
 import ./helpers { borrow_farmers_rig, open_level }
+import ./rules/delivery { Delivery }
+import ./rules/history
+import ./rules/levels { levels }
+import ./rules/referee { drawn_rig }
+import ./rules/rig { bed_name }
 
 with test_tabs
 
@@ -52,5 +57,32 @@ test "at the shortest interval, no egg's number covers another" {
     expect tab.texts(in_lane("A", ".visit")).join(" ") == "1 2 3 4 5 6 7 8 9 9 10 11 11 12"
     expect tab.texts(in_lane("B", ".visit")).join(" ") == "1 2 3 4 5 6 7 8"
     expect overlaps(tab) == 0
+  }
+}
+
+test "with a drawn rig, at any width, each number is whole, in its lane and at its time" {
+  set_time_limit(300s)
+
+  // The last rig has 188 landings on one bed.
+  (index, seed) = each((2, 45), (2, 162), (2, 666), (6, 438))
+  built = drawn_rig(levels[index], u32(seed))
+  expected = history.lanes(Delivery(levels[index].canyon, built).finished(), 0)
+  tab = helpers.open_with_rig(levels[index], built)
+  end_tick = tab.attribute("Replay position", "max")?.to_float() else panic("a slider has an end")
+  for width in [1280, 320, 700] {
+    tab.resize(width, 800)
+    expect overlaps(tab) == 0
+    for bed, lane in expected {
+      if built.beds[bed].partner is none or lane.visits.is_empty() { continue }
+      name = bed_name(bed)
+      track = tab.bounding_box(in_lane(name, ".track"))
+      expect tab.texts(in_lane(name, ".visit")) == lane.visits.map(visit => "{visit.egg + 1}")
+      for at, box in tab.bounding_boxes(in_lane(name, ".visit")) {
+        time = F64(lane.visits[at].tick) / end_tick
+        expect (box.x + box.width / 2.0).is_near(track.x + track.width * time, 0.5)
+        expect track.y <= box.y and box.y + box.height <= track.y + track.height
+        expect box.width > 15.8 and box.height > 18.8
+      }
+    }
   }
 }
