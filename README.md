@@ -13,7 +13,7 @@ It's written in Stet, whose pages are experimental. It has been tried only in Ch
 
 - Click in the pale box to mount a trampoline. Drag it to move it, or drag an end to tilt it.
 - Drag from one lettered pulley to another to tie a rope, and set the time between eggs.
-- Dotted lines show the first few courses that eggs will take. The chart under the canyon shows which eggs will find a tied bed tight or slack.
+- Dotted lines show the first few courses that eggs will take. The chart under the canyon shows which eggs will find a tied bed tight or slack. Each egg's number is centered on the time of its landing, and numbers that would overlap go in rows.
 - Send the dozen. The replay draws all twelve arcs, and circles each landing that cracked a shell. Wind it back, or click an egg in the carton to follow it.
 
 The panel and the keyboard can do all of that too, and the question mark lists the keys. Rigs and best scores are kept in the browser. If you're stuck, ask the farmer.
@@ -59,6 +59,7 @@ It's also proved that a rope joins two different beds, and that no bed has two r
 - rules/referee.tests draws rigs in all seven canyons, and judges every tick with its own geometry and its own account of the beds. It also asks what holds up each stranded egg. It checks that those rigs meet all six beds in each state, every nest's straw and lid, and an overhang.
 - limit.tests lands an egg at exactly the limit that each canyon shows, and at 1 g more. labels.tests reads the words that are drawn on the canvas. They read each word as it's handed over to be painted, and one test looks for the paint. With five drawn rigs, on a desk and a phone, no label may be written over another. With two more, each crack's label has to stand over its circle, or have a line painted to it.
 - saves.tests shuffles changes, reloads and visits to other canyons over two tabs, and Undo then has to reach every rig that was on show.
+- timing.tests measures the chart's numbers, with four drawn rigs at three widths. It's proved that two in one row are at least a given time apart, but that this is a number's width is only tested.
 - rules/progress.tests damages any of twelve parts of a save, in six ways, and expects all the others back.
 - phone.tests scrolls the whole page at three upright sizes, and takes the focus through every control from Play to Ask the farmer. The picture has to be in view, and clear of the control.
 - After each event of a page test, the replay has to belong to the canyon and the rig that are on show.

@@ -1,4 +1,5 @@
 // A chart of when each tied bed is tight or slack, and which eggs land on it then.
+import browser
 import ./playback
 import ./rules/history { Lane }
 import ./rules/rig { bed_name }
@@ -36,9 +37,22 @@ pub view Timing() {
 }
 
 view LaneRow(name: Str, lane: Lane) {
+  // How much of the track's length one number takes up.
+  var share = 0.0
+  live rows =
+    history.rows_for(lane.visits, (@share * F64(playback.end_tick)).ceil().to_int_clamped())
+
+  fn follow(ruler: HTMLElement) {
+    ResizeObserver(_ => {
+      box = ruler.get_bounding_client_rect()
+      if box.width > 0.0 { @share = box.height / box.width }
+    }).observe(ruler)
+  }
+
   <div class="lane" role="group" aria-label="Eggs that land on {name}">
     <b>{name}</b>
-    <div class="track">
+    <div class="track" style.--last-row={@rows.max() else 0}>
+      <div class="ruler" on.mount={follow(element)}></div>
       for index, spell in lane.spells key index {
         <div
           class={if spell.cushion == :tight_bed { "tight" } else { "slack" }}
@@ -48,7 +62,9 @@ view LaneRow(name: Str, lane: Lane) {
       }
       <div class="playhead" style.left="{percent(playback.now.tick)}%"></div>
       for index, visit in lane.visits key index {
-        <span class="visit" style.left="{percent(visit.tick)}%">{visit.egg + 1}</span>
+        <span class="visit" style.left="{percent(visit.tick)}%" style.--row={@rows[index]}>
+          {visit.egg + 1}
+        </span>
       }
     </div>
   </div>

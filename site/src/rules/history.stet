@@ -35,6 +35,38 @@ fn visits(outcome: Delivery, bed: Int) -> List<Visit> {
   found
 }
 
+// The row of the chart for each visit: the first one that has no other within `gap` ticks of it.
+pub fn rows_for(visits: [Visit], gap: Int) -> List<Int> {
+  claim result.size == visits.size and are_kept_apart(visits, result, gap)
+
+  var rows = List<Int>()
+  for index, visit in visits {
+    invariant rows.size == index and are_kept_apart(visits, rows, gap)
+
+    var taken = Set<Int>(), row = 0
+    for earlier in 0..index {
+      invariant every other in 0..earlier {
+        (visit.tick - visits[other].tick).abs() >= gap or taken.has(rows[other])
+      }
+
+      if (visit.tick - visits[earlier].tick).abs() < gap { taken.add(rows[earlier]) }
+    }
+
+    while taken.has(row) { row += 1 }
+    rows.push(row)
+  }
+
+  rows
+}
+
+spec fn are_kept_apart(visits: [Visit], rows: [Int], gap: Int) -> Bool {
+  every later in 0..rows.size {
+    every earlier in 0..later {
+      rows[earlier] != rows[later] or (visits[later].tick - visits[earlier].tick).abs() >= gap
+    }
+  }
+}
+
 fn Lane.note(edit self, cushion: Cushion, tick: Int) {
   if cushion == :resting_bed { return }
   if @spells.last() is some(last) and last.cushion == cushion and last.to == tick - 1 {
