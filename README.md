@@ -18,7 +18,7 @@ It's written in Stet, whose pages are experimental. It has been tried only in Ch
 
 The panel and the keyboard can do all of that too, and the question mark lists the keys. Rigs and best scores are kept in the browser. If you're stuck, ask the farmer.
 
-On an upright phone, or in any upright window up to 960 pixels wide, the picture stays at the top while the rest scrolls behind it. A control that you've scrolled behind it comes back out when it gets the focus, or when you use it.
+On an upright phone, or in any upright window up to 960 pixels wide, the picture stays at the top while the rest scrolls behind it. A control that you've scrolled behind it comes back out when it gets the focus, or when you use it. The chart is below the panel there, so that it can't push a slider about.
 
 ## The three rules
 

@@ -57,6 +57,10 @@ h2 { margin: 0; font-size: 1.15rem }
   .board { display: contents }
   .board > .stage { position: sticky; top: 0; z-index: 10 }
 
+  /* A slider can change the chart's height, so the chart goes below the sliders. Nor may the
+     browser scroll to hold it still, which would move them. */
+  .timing, .log { order: 1; overflow-anchor: none }
+
   /* The browser then scrolls a control to just below the picture, and not behind it. */
   html { scroll-padding-top: calc(100vw * 9 / 16) }
 }

@@ -97,6 +97,18 @@ test "a control that has been scrolled behind the picture comes out when it's us
   }
 }
 
+test "a slider stays under the finger as it makes the chart grow" {
+  set_time_limit(120s)
+  (width, height) = each((320, 568), (430, 1200))
+  phone = open_phone(width, height)
+  slider = css("input[step='5']")
+  phone.scroll(phone.tab.bounding_box(slider).y - F64(height) / 2.0)
+  (place, chart) = (phone.tab.bounding_box(slider), phone.tab.bounding_box(css(".timing")))
+  phone.tab.type(slider, "30")
+  expect phone.tab.bounding_box(css(".timing")).height > chart.height
+  expect phone.tab.bounding_box(slider) == place
+}
+
 test "the keys still scroll the page while a button has the focus" {
   phone = open_phone(320, 568)
   phone.tab.press("e")
