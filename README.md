@@ -22,7 +22,7 @@ On an upright phone, or in any upright window up to 960 pixels wide, the picture
 
 ## The three rules
 
-What's proved holds for every canyon and rig. The proofs are about the simulation, and stop where the page draws it. A proof says nothing about a call that panics, as one would if a number overflowed.
+What's proved holds for every canyon and rig. The proofs stop where the page draws things. A proof says nothing about a call that panics, as one would if a number overflowed.
 
 **An egg cracks only when its deceleration exceeds the displayed limit.** It's proved that:
 
@@ -79,7 +79,7 @@ All else is only tested: that each canyon can be won, and the drawing, controls 
   | Straw | 90 cm | none |
   | Rock, or a lid | 5 mm | 10% |
 
-- Time goes in ticks of 5 ms. An egg bounces from where it is as its last tick begins, a few centimeters short of the surface, and is judged by its speed there.
+- Time goes in ticks of 5 ms. An egg bounces from where it is as its last tick begins, a few centimeters short of the surface, and is judged by its speed there. That speed is rounded down, so an egg may survive a hair over the limit.
 - A landing of 1 m/s or more sends 30% of its energy down the rope, even if it cracks the egg. The partner is tight for 0.6 s, while some of that leaks away, and then slack for 0.6 s. A landing on a tight bed leaves it slack at once.
 - The eggs are all alike, and don't hit each other. So any difference between two arcs comes from a rope or a lid.
 - A bed bounces on both sides. Beds may cross, and an egg lands on the one that it reaches first. Poles, ropes and buildings are only scenery.
@@ -87,9 +87,9 @@ All else is only tested: that each canyon can be won, and the drawing, controls 
 - An egg that runs out of bounce on a slope of up to 1 in 2, or wedged in a corner, is stranded, and counts as waiting, to be fetched. So does one that's still going after 90 s.
 - An egg can be thrown above the picture, and its arc is cut off there. If it cracks up there, that's circled at the top edge, with a ↑ in its label.
 - Broken eggs are labeled in the order of their numbers. An egg joins the earliest label whose first egg's circle overlaps its own, which means centers less than 108 cm apart, or else it starts a label. A crack above the picture never shares with one inside it. A label stands over its first egg's circle, and if it has to move, even to stay in the picture, a thin line joins the two.
-- Any change to the rig ends the replay. The farmer's own rig earns no score.
+- Any change to the rig ends the replay. Only the farmer's exact rig earns no score. After any change it's the player's own.
 - Undo goes back up to 1,000 steps. The last 100 different rigs in each canyon are saved, so it still reaches those after a reload, or a visit to another canyon.
-- If two tabs change the same canyon, the later change is the one that opens next time. Undo then reaches the other.
+- An open tab doesn't follow another tab's changes to its canyon. If two tabs change the same canyon, the later change is the one that opens next time. Undo then reaches the other.
 - A saved rig, draft for Undo or score that can't be read, or isn't allowed, is dropped by itself. A score is a whole number from 0 to 12. The page says so as it opens, until you dismiss that, and saves what's left, so it doesn't say so again. The damaged text is kept in the browser's storage, under "progress.unread".
 - If a damaged save has nothing left in it, or isn't a JSON object, the game starts afresh, and says that the save couldn't be read. A field or a canyon that this version doesn't know isn't damage.
 
