@@ -63,7 +63,7 @@ It's also proved that a rope joins two different beds, and that no bed has two r
 - rules/progress.tests damages any of twelve parts of a save, in six ways, and expects all the others back.
 - phone.tests scrolls the whole page at three upright sizes, and takes the focus through every control from Play to Ask the farmer. The picture has to be in view, and clear of the control.
 - After each event of a page test, the replay has to belong to the canyon and the rig that are on show.
-- slow/plant_mistakes.py plants sixteen mistakes in a copy of the page, and fails unless a test catches each. It takes about five minutes, so run it by hand after changing the page or its tests.
+- slow/plant_mistakes.py plants twenty mistakes in a copy of the page, and fails unless a test catches each. It takes about eight minutes, so run it by hand after changing the page or its tests.
 
 All else is only tested: that each canyon can be won, and the drawing, controls and saves. The tests check which sounds are chosen, and nobody has listened to them.
 

@@ -65,6 +65,18 @@ MISTAKES = [
     Mistake("the carton shows stranded eggs as flying", "carton.stet",
             ':queued or :stranded => "waiting"\n  :flying ', ':queued => "waiting"\n  :flying or :stranded',
             "limit", "tell one story"),
+    Mistake("a label that has moved has no line", "picture/arcs.stet",
+            ", about: circle", "",
+            "labels", "a line joins"),
+    Mistake("a save that's mended isn't written back", "saves.stet",
+            "json.encode(@progress.value)", "json.pretty(saved)",
+            "saves", "a score that"),
+    Mistake("a control stays behind the picture", "uncovering.stet",
+            "box.top < frame.bottom", "box.top < frame.top",
+            "phone", "behind the picture"),
+    Mistake("the chart's numbers get half the room", "timing.stet",
+            "box.height / box.width", "box.height / box.width / 2.0",
+            "timing", "shortest interval"),
 ]
 
 
