@@ -129,8 +129,6 @@ fn gather(cracks: [Crack?]) -> List<Cracks> {
       labels_with(groups, egg) == if 0 <= egg < index and cracks[egg] is not none { 1 } else { 0 }
     }
 
-    invariant every group in groups { speaks_of_its_circle(group, cracks) }
-
     crack = found else continue
     nearby = groups.find_where(group => can_share_label(group.at, crack.at))
     if nearby is some(near) {

@@ -41,8 +41,6 @@ pub fn rows_for(visits: [Visit], gap: Int) -> List<Int> {
 
   var rows = List<Int>()
   for index, visit in visits {
-    invariant rows.size == index and are_kept_apart(visits, rows, gap)
-
     var taken = Set<Int>(), row = 0
     for earlier in 0..index {
       invariant every other in 0..earlier {

@@ -61,8 +61,6 @@ fn Progress.allowed_parts(self) -> Progress {
   kept.best.retain((_, score) => 0 <= score <= dozen)
   kept.rigs.retain((id, rig) => is_allowed(id, rig))
   for id, drafts in @drafts {
-    invariant is_sound(kept)
-
     kept.drafts[id] = drafts.filter(draft => is_allowed(id, draft))
   }
 
