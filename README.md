@@ -30,9 +30,9 @@ What's proved holds for every canyon and rig. The proofs stop where the page dra
 - An egg lands on the first surface in its way, and passes through none. The landing records how it was really moving.
 - A landing is judged by the speed into that surface, so a glancing one isn't taken for head-on. That speed is never rounded up, so no egg cracks under the limit. It can be rounded down, by 3 mm/s at most for an egg at 14 m/s, so an egg can survive a hair over the limit.
 - It's judged by how the bed, nest or rock really was, even if another egg changed that in the same tick. At the same speed, a slacker bed is never a harder landing.
-- Every broken egg is in exactly one crack label, and no other egg is in any. A label's eggs all cracked at its circle, or at one that overlaps it.
+- When cracks are grouped for their labels, every broken egg is in exactly one group, and no other egg is in any. A group's cracks are all at its circle, or at one that overlaps it.
 
-Only tested: where the rock, nests and beds are laid out, how far each surface gives, how long a bed stays tight or slack, and how long an egg stays in one. So is all that the player sees: the limit, each landing's g, where each crack is circled, which of two labels an egg joins, and a label's words and place.
+Only tested: where the rock, nests and beds are laid out, how far each surface gives, how long a bed stays tight or slack, and how long an egg stays in one. So is all that the player sees: the limit, each landing's g, where each crack is circled, that an egg joins the earliest group that it can, and each group's label and line.
 
 **Trampolines store and pass on energy, but never create it.** It's proved that:
 
@@ -95,6 +95,6 @@ All else is only tested: that each canyon can be won, and the drawing, controls 
 
 ## The code
 
-All of it is in site/src. rules/ has the physics and the levels, in whole numbers and with no page in sight, so start at rules/delivery.stet. The terms that its claims use are in rules/laws.stet. picture/ paints the canvas. The state is in workshop.stet, playback.stet, gestures.stet and saves.stet, and app.stet puts the views together.
+All of it is in site/src. rules/ has the physics, the levels and the reading of saves, in whole numbers and with no page in sight, so start at rules/delivery.stet. The terms that its claims use are in rules/laws.stet. picture/ paints the canvas. The state is in workshop.stet, playback.stet, gestures.stet and saves.stet, and app.stet puts the views together.
 
 It uses Stet's look, icons, tabs, dialog, toasts, tooltips, shortcuts, data_table and undo. It leaves extra/gestures and extra/zoomable, which pan and zoom a whole picture, because here a drag moves one part of the rig and the canyon stays in view.
