@@ -54,10 +54,13 @@ test "whichever parts of a save are damaged, just those are dropped" (harms: [Ha
     if harm != (Harm { rig: none, drafts: [none, none], best: none }) { is_damaged = true }
   }
 
-  saved = `{"open":"toll","rigs":{RIGS},"drafts":{DRAFTS},"best":{BEST}}`
-    .replace("BEST", best.join(","))
-    .replace("DRAFTS", drafts.join(","))
-    .replace("RIGS", rigs.join(","))
+  saved = `{"open":"toll","rigs":{`
+    + rigs.join(",")
+    + `},"drafts":{`
+    + drafts.join(",")
+    + `},"best":{`
+    + best.join(",")
+    + "}}"
   expect read_save(saved) == Reading { kept: left, has_dropped: is_damaged }
   expect read_save(json.encode(left)) == Reading { kept: left }
 }
