@@ -13,12 +13,39 @@ It's written in Stet, whose pages are experimental. It has been tried only in Ch
 
 - Click in the pale box to mount a trampoline. Drag it to move it, or drag an end to tilt it.
 - Drag from one lettered pulley to another to tie a rope, and set the time between eggs.
-- Dotted lines show the first few courses that eggs will take. The chart under the canyon shows which eggs will find a tied bed tight or slack. Each egg's number is centered on the time of its landing, and numbers that would overlap go in rows.
+- Dotted lines show the first few courses that eggs will take, in plainly different colors. Each one's number is on a stretch that's its alone, or at its end if there's none.
+- The chart under the canyon shows which eggs will find a tied bed tight or slack. Each egg's number is centered on the time of its landing, and numbers that would overlap go in rows.
 - Send the dozen. The replay draws all twelve arcs, and circles each landing that cracked a shell. Wind it back, or click an egg in the carton to follow it.
 
 The panel and the keyboard can do all of that too, and the question mark lists the keys. Rigs and best scores are kept in the browser. If you're stuck, ask the farmer.
 
 On an upright phone, or in any upright window up to 960 pixels wide, the picture stays at the top while the rest scrolls behind it. A control that you've scrolled behind it comes back out when it gets the focus, or when you use it. The chart is below the panel there, so that it can't push a slider about.
+
+## Canyons of your own
+
+"Make a canyon" copies the open canyon and its rig to a new tab, "My canyon", which has no score and no farmer. "Edit the canyon" then lets you drag its ground, nests and pale box. The panel and the keyboard can do that too, and change the rest. Lengths are whole centimeters.
+
+| Part | What's allowed |
+|-|-|
+| Name | 1 to 30 characters |
+| Limit | 5 to 60 g |
+| Shed | 1 to 6 trampolines, and 0 to 3 ropes |
+| Box | Within 430 to 2,260 across, and 200 to 1,000 up |
+| Ground | 1 to 20 corners beyond the henhouse's cliff, within 400 to 2,400 across and 50 to 1,000 up. The last stays at 2,400 across. It may overhang, but never crosses or touches itself. The barn, farmer and cacti stand on it |
+| Nests | 1 to 3, placed by the middle of the base, within 550 to 2,200 across and at most 1,000 up. Each wants at least one egg, and together they want twelve. One may rest on the rock, but not be in it, or touch another nest |
+
+- A nest in the air stands on posts, which are scenery, and its underside is as hard as rock. Near, middle and far go by distance across, the lower first in a tie.
+- A change that would break a rule, or leave the rig not allowed, is refused, and the page says why.
+- Any change to the canyon, but for its name, ends the replay and clears its best score. Undo and Redo take canyon and rig changes in one order, and bring the score back with the canyon. After a reload, Undo reaches only the earlier rigs that the canyon now allows, and the others aren't damage.
+- Deliver twelve in a canyon that you made, and "Copy link" gives a link of under 2,000 characters, with the canyon and that rig.
+- Opening a link adds its canyon as a tab, with no trampolines, and the sender's rig is the farmer's there. It can be copied, but not edited. If the same canyon was already received, whatever its name or rig, that tab opens as it was left. A link that's damaged, breaks a rule or doesn't deliver twelve changes nothing, and the page says so.
+- Up to 20 made and received canyons are saved. Deleting one asks first. A damaged one is dropped with its rigs and score, as one damaged part.
+
+These must always hold:
+
+- A link opens exactly the canyon that was sent, or nothing, and every canyon that a link opens can be won.
+- The three rules hold in every canyon, and the seven canyons play as before.
+- Making, editing, receiving or deleting one canyon never changes another, even with two windows open.
 
 ## The three rules
 
