@@ -274,3 +274,15 @@ test "eggs that can't crack still stay out of the rock" (seed: u32) {
   level = levels[seed % 7]
   _ = refereed(Canyon { ..level.canyon, limit: 100_000 }, drawn_rig(level, seed))
 }
+
+// These sums were taken before nests had undersides. Any other landing would change one.
+test "the seven canyons play as they did before players could make their own" {
+  set_time_limit(300s)
+  sums = levels.map(level => {
+    rigs = List.filled_by(20, seed => drawn_rig(level, u32(seed))) + [level.solution]
+    eggs = rigs.flat_map(built => Delivery(level.canyon, built).finished().eggs)
+    eggs.sum(egg => egg.landings.sum(it => it.tick * it.jolt() + it.leaving.x + it.leaving.y))
+  })
+
+  expect sums == [999292368, 741449580, 864471058, 1181858610, 159695177, 1108543656, 815071215]
+}
