@@ -41,11 +41,20 @@ pub fn Canyon.allows(self, rig: Rig) -> Bool {
     and rig.beds.all(bed => @zone.has(bed.x, bed.y))
 }
 
+// Near, middle and far go by distance across, the lower first in a tie.
+pub fn Canyon.nest_name(self, index: Int) -> Str {
+  if @nests.size == 1 { return "nest" }
+  nest = @nests[index]
+  nearer = @nests.count(other => (other.x, other.y) < (nest.x, nest.y))
+  if nearer == 0 { return "near nest" }
+  if nearer == @nests.size - 1 { "far nest" } else { "middle nest" }
+}
+
 pub fn Canyon.start(self) -> Body {
   Body { place: at_cm(@chute.0, @chute.1), velocity: Vector { x: chute_speed } }
 }
 
-pub type Target = bed(index: Int) | nest(index: Int) | rock
+pub type Target = bed(index: Int) | nest(index: Int) | underside(nest: Int) | rock
 pub data Surface { edge: Edge, target: Target }
 
 // All that an egg could land on.
@@ -60,8 +69,14 @@ pub fn Canyon.surfaces(self, rig: Rig) -> List<Surface> {
     found.append(joined([(x, 0), (x, wall_height)], :rock))
   }
 
-  found + joined(@ground, :rock)
+  found.append(joined(@ground, :rock))
+
+  // The earlier surface wins a tie, so no egg meets an underside where that lies on the rock.
+  for index, nest in @nests { found.append(joined(nest.base(), :underside(index))) }
+  found
 }
+
+fn Nest.base(self) -> List<(Int, Int)> { [(@x - nest_reach, @y), (@x + nest_reach, @y)] }
 
 fn Nest.outline(self) -> List<(Int, Int)> {
   (left, right, top) = (@x - nest_reach, @x + nest_reach, @y + nest_height)

@@ -224,7 +224,7 @@ fn Delivery.land(edit self, egg: Int, surface: Surface) {
   match surface.target {
     :bed(bed) => @land_on_bed(egg, surface, bed)
     :nest(nest) if not @is_full(nest) => _ = @eggs[egg].land(@tick, surface, :straw, 0)
-    :nest(_) | :rock => _ = @eggs[egg].land(@tick, surface, :hard, 0)
+    :nest(_) | :underside(_) | :rock => _ = @eggs[egg].land(@tick, surface, :hard, 0)
   }
 }
 

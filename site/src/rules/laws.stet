@@ -104,7 +104,7 @@ pub spec fn cushion_awaiting(start: Delivery, moved: [Egg], target: Target) -> C
       cushion_left_by(moved, start.eggs, was, bed, start.rig.beds[bed].partner)
     }
     :nest(nest) => nest_cushion(moved + start.eggs[moved.size..], start.canyon.nests, nest)
-    :rock => :hard
+    :underside(_) | :rock => :hard
   }
 }
 
@@ -136,7 +136,7 @@ spec fn cushion_now(delivery: Delivery, target: Target) -> Cushion? {
   match target {
     :bed(bed) => cushion_of(try delivery.tensions.get(bed))
     :nest(nest) => nest_cushion(delivery.eggs, delivery.canyon.nests, nest)
-    :rock => :hard
+    :underside(_) | :rock => :hard
   }
 }
 

@@ -19,6 +19,7 @@ fn all_surfaces(land: Canyon, built: Rig) -> List<Surface> {
   for index, nest in land.nests {
     (left, right, top) = (nest.x - 150, nest.x + 150, nest.y + 60)
     outlines.push((:nest(index), [(left, nest.y), (left, top), (right, top), (right, nest.y)]))
+    outlines.push((:underside(index), [(left, nest.y), (right, nest.y)]))
   }
 
   var found = List<Surface>()
@@ -122,7 +123,7 @@ fn give_of(landing: Landing) -> F64 {
     (:bed(_), :resting_bed) => 400.0
     (:bed(_), :slack_bed) => 750.0
     (:nest(_), :straw) => 900.0
-    (:nest(_) | :rock, :hard) => 5.0
+    (:nest(_) | :underside(_) | :rock, :hard) => 5.0
     else => panic("there's no such surface")
   }
 }
@@ -226,6 +227,7 @@ fn kind_of(landing: Landing, land: Canyon) -> Text {
     :bed(bed) => "{bed_name(bed)} {landing.cushion.label}"
     :nest(nest) if place.y < at_cm(0, land.nests[nest].y + 60).y => "a nest's side"
     :nest(nest) => "nest {nest} {landing.cushion.label}"
+    :underside(_) => "an underside"
     :rock if is_in_open_air(land, place.plus(at_cm(0, 100))) => "rock"
     :rock => "an overhang"
   }

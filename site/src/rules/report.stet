@@ -28,7 +28,7 @@ fn fate_of(egg: Egg, land: Canyon) -> Text {
     :queued => "Waiting"
     :flying => "Flying"
     :stranded => "Waiting to be fetched"
-    :delivered(nest) => "Delivered to {nest_name(land, nest)}"
+    :delivered(nest) => "Delivered to the {land.nest_name(nest)}"
     :broken => "Cracked on {place_name(land, egg.crack() else panic("a broken egg has a crack"))}"
   }
 }
@@ -36,14 +36,9 @@ fn fate_of(egg: Egg, land: Canyon) -> Text {
 fn place_name(land: Canyon, landing: Landing) -> Text {
   match landing.target {
     :bed(bed) => "trampoline {bed_name(bed)}"
-    :nest(nest) if landing.cushion == :hard => "the lid of {nest_name(land, nest)}"
-    :nest(nest) => "the straw of {nest_name(land, nest)}"
+    :nest(nest) if landing.cushion == :hard => "the lid of the {land.nest_name(nest)}"
+    :nest(nest) => "the straw of the {land.nest_name(nest)}"
+    :underside(nest) => "the underside of the {land.nest_name(nest)}"
     :rock => "the rock"
   }
-}
-
-fn nest_name(land: Canyon, nest: Int) -> Text {
-  if land.nests.size == 1 { return "the nest" }
-  if nest == 0 { return "the near nest" }
-  if nest == land.nests.size - 1 { "the far nest" } else { "the middle nest" }
 }
