@@ -13,6 +13,9 @@ pub const nest_height = 60
 pub const wall_width = 16
 const wall_height = 30_000
 
+// Where an egg leaves the henhouse's chute.
+pub const chute_mouth = (350, 1080)
+
 // The speed at which an egg rolls off the chute, in millimeters a second.
 const chute_speed = 2000
 

@@ -1,5 +1,6 @@
 // The canyons, in the order that they teach the game.
-import ./canyon { Canyon, Nest, Zone }
+import ./canyon { Canyon, Nest, Zone, chute_mouth }
+import ./ground { cliff }
 import ./rig { Rig, rig_of }
 
 // `id` names the level in saves. `solution` is the farmer's own rig, which delivers all twelve.
@@ -23,12 +24,6 @@ pub const levels: List<Level> = [
   three_farms,
 ]
 
-// Every canyon begins with the henhouse's cliff.
-fn ground(rest: List<(Int, Int)>) -> List<(Int, Int)> {
-  cliff: List<(Int, Int)> = [(0, 960), (290, 960), (270, 760), (310, 520), (295, 300), (380, 70)]
-  cliff + rest
-}
-
 const first_crossing = Level {
   id: "first-crossing",
   name: "First Crossing",
@@ -36,8 +31,8 @@ const first_crossing = Level {
   hint: "Put a second trampoline where the dotted line comes down, and tilt it until the line ends in the nest.",
   canyon: Canyon {
     limit: 30,
-    chute: (350, 1080),
-    ground: ground([(1500, 70), (1570, 190), (1560, 330), (2400, 330)]),
+    chute: chute_mouth,
+    ground: cliff + [(1500, 70), (1570, 190), (1560, 330), (2400, 330)],
     nests: [Nest { x: 1760, y: 330, wants: 12 }],
     zone: Zone { left: 430, right: 1440, bottom: 200, top: 1000 },
     max_beds: 3,
@@ -54,11 +49,11 @@ const needle = Level {
   hint: "Every bounce loses height, so stay high. Take short hops until you're past the rock.",
   canyon: Canyon {
     limit: 18,
-    chute: (350, 1080),
-    ground: ground([
+    chute: chute_mouth,
+    ground: cliff + [
       (1090, 70), (1160, 380), (1175, 760), (1215, 820), (1250, 730), (1260, 340), (1330, 70),
       (1740, 70), (1810, 280), (2400, 280),
-    ]),
+    ],
     nests: [Nest { x: 1990, y: 280, wants: 12 }],
     zone: Zone { left: 430, right: 1690, bottom: 200, top: 1000 },
     max_beds: 4,
@@ -74,11 +69,11 @@ const half_and_half = Level {
   hint: "Tie A to B. An egg that's boosted right over B doesn't tighten A, so a later one gets an ordinary bounce. They'll take turns.",
   canyon: Canyon {
     limit: 35,
-    chute: (350, 1080),
-    ground: ground([
+    chute: chute_mouth,
+    ground: cliff + [
       (1080, 70), (1130, 200), (1450, 200), (1500, 70), (1740, 70), (1810, 220), (1800, 380),
       (2400, 380),
-    ]),
+    ],
     nests: [Nest { x: 1290, y: 200, wants: 6 }, Nest { x: 1980, y: 380, wants: 6 }],
     zone: Zone { left: 430, right: 1690, bottom: 380, top: 1000 },
     max_beds: 4,
@@ -94,10 +89,9 @@ const toll = Level {
   hint: "Tie A to B. Then set the interval so that each egg lands on A just after the one before it has landed on B. Only the first gets no boost.",
   canyon: Canyon {
     limit: 35,
-    chute: (350, 1080),
-    ground: ground([
-      (1260, 70), (1320, 250), (1640, 250), (1680, 70), (1760, 70), (1800, 300), (2400, 300),
-    ]),
+    chute: chute_mouth,
+    ground: cliff
+      + [(1260, 70), (1320, 250), (1640, 250), (1680, 70), (1760, 70), (1800, 300), (2400, 300)],
     nests: [Nest { x: 1480, y: 250, wants: 1 }, Nest { x: 1970, y: 300, wants: 11 }],
     zone: Zone { left: 430, right: 1690, bottom: 420, top: 1000 },
     max_beds: 3,
@@ -113,8 +107,8 @@ const thin_shells = Level {
   hint: "Meet the egg with a steep bed, so that it only glances off. That bed's partner goes slack 0.6 s later, and a slack bed is soft.",
   canyon: Canyon {
     limit: 9,
-    chute: (350, 1080),
-    ground: ground([(1380, 70), (1440, 180), (1430, 300), (2400, 300)]),
+    chute: chute_mouth,
+    ground: cliff + [(1380, 70), (1440, 180), (1430, 300), (2400, 300)],
     nests: [Nest { x: 1610, y: 300, wants: 12 }],
     zone: Zone { left: 430, right: 1310, bottom: 200, top: 620 },
     max_beds: 2,
@@ -130,8 +124,8 @@ const high_pasture = Level {
   hint: "An untied bed wastes what a rope would pass on. Look after the first egg and the last, which have only one neighbor to help them.",
   canyon: Canyon {
     limit: 35,
-    chute: (350, 1080),
-    ground: ground([(1700, 70), (1790, 300), (1775, 520), (1810, 840), (2400, 840)]),
+    chute: chute_mouth,
+    ground: cliff + [(1700, 70), (1790, 300), (1775, 520), (1810, 840), (2400, 840)],
     nests: [Nest { x: 1980, y: 840, wants: 12 }],
     zone: Zone { left: 430, right: 1660, bottom: 200, top: 1000 },
     max_beds: 3,
@@ -147,11 +141,11 @@ const three_farms = Level {
   hint: "A bed can be tight, slack or at rest, so even one rope can make three streams. Then give a stream a trampoline of its own, to steer it home.",
   canyon: Canyon {
     limit: 35,
-    chute: (350, 1080),
-    ground: ground([
+    chute: chute_mouth,
+    ground: cliff + [
       (820, 70), (860, 160), (1180, 160), (1210, 70), (1300, 70), (1340, 220), (1660, 220),
       (1700, 70), (1780, 70), (1830, 280), (2400, 280),
-    ]),
+    ],
     nests: [
       Nest { x: 1020, y: 160, wants: 4 },
       Nest { x: 1500, y: 220, wants: 4 },
