@@ -3,6 +3,7 @@ import unicode
 import ./canyon { Canyon, Nest, Zone, chute_mouth, nest_height, nest_reach, width }
 import ./delivery { dozen }
 import ./ground { Corner, cliff }
+import ./rig { Rig }
 import ./vector { Vector }
 
 pub const max_corners = 20
@@ -46,6 +47,7 @@ pub table Fault | reason: Str {
   limit         | "The limit is 5 to 60 g."
   shed          | "The shed holds 1 to 6 trampolines, and 0 to 3 ropes."
   box_place     | "The box stays within 430 to 2,260 cm across, and 200 to 1,000 up."
+  box_sides | "The box's edges can't pass each other."
   corner_count  | "The ground has 1 to 20 corners."
   corner_place  | "A corner stays within 400 to 2,400 cm across, and 50 to 1,000 up."
   last_corner   | "The last corner stays at 2,400 cm across."
@@ -55,6 +57,9 @@ pub table Fault | reason: Str {
   wants         | "Each nest wants at least one egg, and together they want twelve."
   nest_in_rock  | "A nest may rest on the rock, but can't be in it."
   nests_touch   | "A nest can't touch another nest."
+  bed_in_use | "The rig has more trampolines than that. Remove one first."
+  rope_in_use | "The rig has more ropes than that. Untie one first."
+  bed_outside | "That would leave a trampoline outside the box. Move it first."
 }
 
 // The first rule that it breaks. The numbers may be anything, so each is tested before it's used.
@@ -67,6 +72,15 @@ pub fn Design.fault(self) -> Fault? {
   }
 
   ground_fault(@corners) else nest_fault(@nests, cliff + @corners)
+}
+
+pub fn Design.fault_with(self, rig: Rig) -> Fault? {
+  claim (result is none) == (@fault() is none and @canyon().allows(rig))
+
+  if @fault() is some(fault) { return fault }
+  if rig.beds.size > @max_beds { return :bed_in_use }
+  if rig.rope_count() > @max_ropes { return :rope_in_use }
+  if rig.beds.all(bed => @zone.has(bed.x, bed.y)) { none } else { :bed_outside }
 }
 
 fn ground_fault(corners: [Corner]) -> Fault? {

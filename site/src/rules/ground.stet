@@ -62,3 +62,28 @@ fn cuts(stretch: Edge, low: Vector, high: Vector) -> Bool {
   sides = corners.map(corner => stretch.run().cross(corner.minus(from)))
   sides.any(side => side < 0) and sides.any(side => side > 0)
 }
+
+// Each height at which the ground passes this far across, rounded up.
+fn heights_at(ground: [Corner], x: Int) -> List<Int> {
+  stretches(ground).filter_map(stretch => {
+    Edge { from, to } = stretch
+    if from.x == to.x or x < min(from.x, to.x) or x > max(from.x, to.x) { return none }
+    breadth = (to.x - from.x).abs()
+    (from.y * (to.x - x).abs() + to.y * (x - from.x).abs()).ceil_div(breadth)
+  })
+}
+
+// The top of the rock, over any overhang.
+pub fn top_at(ground: [Corner], x: Int) -> Int {
+  heights_at(ground, x).max() else panic("the ground goes from wall to wall")
+}
+
+// The height at which something that's this wide rests on the rock, if it's lowered from the sky.
+pub fn top_between(ground: [Corner], left: Int, right: Int) -> Int {
+  var top = max(top_at(ground, left), top_at(ground, right))
+  for (x, y) in ground {
+    if left < x < right { top = max(top, y) }
+  }
+
+  top
+}

@@ -2,6 +2,7 @@
 // geometry and its own figures, so that a slip in the rules isn't also a slip here.
 import random
 import ./canyon { Canyon, Surface, Target }
+import ./change { changed, drawn_design }
 import ./delivery { Delivery }
 import ./edge { Edge }
 import ./egg { Egg, Landing }
@@ -207,6 +208,36 @@ pub fn drawn_rig(level: Level, seed: u32) -> Rig {
 test "any rig, in any of the seven canyons, satisfies the referee" (seed: u32) {
   set_time_limit(300s)
   for level in levels { _ = refereed(level.canyon, drawn_rig(level, seed)) }
+}
+
+// A nest that was strewn at random would seldom be hit, so one is moved into some egg's last hop.
+fn drawn_canyon(seed: u32) -> (Canyon, Rig) {
+  plan = drawn_design(seed)
+  built = drawn_rig(Level { ..levels[0], canyon: plan.canyon(), solution: Rig() }, seed)
+  egg = Delivery(plan.canyon(), built).finished().eggs[seed % 12]
+  place = egg.landings[egg.landings.size - 1].arrival.after(-Int(seed % 150)).place
+  moved = changed(plan, :move_nest(0, (place.x / 4000, place.y / 4000)), built) catch _ { plan }
+  (moved.canyon(), built)
+}
+
+test "any rig, in any canyon that a player can make, satisfies the referee" (seed: u32) {
+  set_time_limit(300s)
+  (land, built) = drawn_canyon(seed)
+  for limit in [land.limit, 100_000] { _ = refereed(Canyon { ..land, limit }, built) }
+}
+
+test "drawn rigs in drawn canyons meet an overhang, and a nest's straw, side and underside" {
+  set_time_limit(300s)
+  var met = Set<Text>()
+  for seed in 0..100 {
+    (land, built) = drawn_canyon(u32(seed))
+    for egg in Delivery(land, built).finished().eggs {
+      for landing in egg.landings { met.add(kind_of(landing, land)) }
+    }
+  }
+
+  wanted = ["an overhang", "nest 0 straw", "a nest's side", "an underside"]
+  expect wanted.filter(kind => not met.has(kind)) == []
 }
 
 // Beds that are heaped under the chute make corners and ceilings, where eggs run out of speed.
