@@ -1,4 +1,5 @@
 // One puzzle: the land, the nests, and what the player may build there. Lengths are in centimeters.
+import json { Json }
 import ./edge { Edge }
 import ./flight { Body, at_cm }
 import ./rig { Rig }
@@ -21,9 +22,11 @@ const chute_speed = 2000
 
 // An egg that reaches a nest is delivered. Once a nest has all that it wants, its lid shuts.
 pub data Nest { x: Int, y: Int, wants: Int }
+pub Nest is Json
 
 // Where the middle of a bed may be.
 pub data Zone { left: Int, right: Int, bottom: Int, top: Int } where left <= right and bottom <= top
+pub Zone is Json
 
 pub fn Zone.has(self, x: Int, y: Int) -> Bool { @left <= x <= @right and @bottom <= y <= @top }
 

@@ -1,4 +1,5 @@
 // All that a player can choose about a canyon, and the rules that it has to keep.
+import json { Json }
 import unicode
 import ./canyon { Canyon, Nest, Zone, chute_mouth, nest_height, nest_reach, width }
 import ./delivery { dozen }
@@ -25,6 +26,8 @@ pub data Design {
   nests: List<Nest>,
 }
 
+pub Design is Json
+
 pub fn Design.new(name: Text, land: Canyon) -> Design {
   Canyon { limit, max_beds, max_ropes, zone, nests, .. } = land
   Design { name, limit, max_beds, max_ropes, zone, corners: land.ground[cliff.size..], nests }
@@ -47,7 +50,7 @@ pub table Fault | reason: Str {
   limit         | "The limit is 5 to 60 g."
   shed          | "The shed holds 1 to 6 trampolines, and 0 to 3 ropes."
   box_place     | "The box stays within 430 to 2,260 cm across, and 200 to 1,000 up."
-  box_sides | "The box's edges can't pass each other."
+  box_sides     | "The box's edges can't pass each other."
   corner_count  | "The ground has 1 to 20 corners."
   corner_place  | "A corner stays within 400 to 2,400 cm across, and 50 to 1,000 up."
   last_corner   | "The last corner stays at 2,400 cm across."
@@ -57,9 +60,9 @@ pub table Fault | reason: Str {
   wants         | "Each nest wants at least one egg, and together they want twelve."
   nest_in_rock  | "A nest may rest on the rock, but can't be in it."
   nests_touch   | "A nest can't touch another nest."
-  bed_in_use | "The rig has more trampolines than that. Remove one first."
-  rope_in_use | "The rig has more ropes than that. Untie one first."
-  bed_outside | "That would leave a trampoline outside the box. Move it first."
+  bed_in_use    | "The rig has more trampolines than that. Remove one first."
+  rope_in_use   | "The rig has more ropes than that. Untie one first."
+  bed_outside   | "That would leave a trampoline outside the box. Move it first."
 }
 
 // The first rule that it breaks. The numbers may be anything, so each is tested before it's used.

@@ -3,7 +3,10 @@ import ./canyon { Canyon, Nest, Zone, chute_mouth }
 import ./ground { cliff }
 import ./rig { Rig, rig_of }
 
-// `id` names the level in saves. `solution` is the farmer's own rig, which delivers all twelve.
+pub type Origin = built_in | made | received
+
+// `id` names the level in saves. `solution` is the farmer's own rig, which delivers all twelve. A
+// canyon that the player has made has no farmer, so its hint and solution aren't used.
 pub data Level {
   id: Text,
   name: Text,
@@ -12,6 +15,7 @@ pub data Level {
   canyon: Canyon,
   start: Rig = Rig(),
   solution: Rig,
+  origin: Origin = :built_in,
 }
 
 pub const levels: List<Level> = [

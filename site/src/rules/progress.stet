@@ -1,8 +1,14 @@
 // A saved game. A damaged one is read a part at a time, so that one part never costs another.
 import json { Json, Member }
+import ./added { Added }
 import ./delivery { dozen }
-import ./levels { levels }
+import ./levels { Level, levels }
 import ./rig { Rig }
+
+pub const max_added = 20
+
+// An added canyon's id starts with this, so that its parts are known for its own if it's lost.
+pub const added_prefix = "added-"
 
 // The maps go by a level's id. `drafts` has the rigs that were saved over, and `best` is the most
 // eggs that the player has delivered there.
@@ -11,12 +17,27 @@ pub data Progress {
   rigs: Map<Text, Rig> = Map(),
   drafts: Map<Text, List<Rig>> = Map(),
   best: Map<Text, Int> = Map(),
+  canyons: Map<Text, Added> = Map(),
 }
 
 pub Progress is Json
 
+// One of the seven, or an added one.
+pub fn Progress.level(self, id: Str) -> Level? {
+  if levels.first_where(level => level.id == id) is some(level) { return level }
+  (try @canyons.get(id)).level(id)
+}
+
+// The earlier rigs that Undo can reach. A made canyon's others are kept, since it may change back.
+pub fn Progress.drafts_for(self, level: Level) -> List<Rig> {
+  claim every draft in result { level.canyon.allows(draft) }
+
+  (@drafts.get(level.id) else []).filter(draft => level.canyon.allows(draft))
+}
+
 fn Progress.is_empty(self) -> Bool {
   @open == ""
+    and @canyons.is_empty()
     and @rigs.is_empty()
     and @best.is_empty()
     and @drafts.all((_, rigs) => rigs.is_empty())
@@ -30,6 +51,11 @@ spec fn is_sound(progress: Progress) -> Bool {
     and (every id, drafts in progress.drafts {
       every draft in drafts { suits(id, draft) }
     })
+    and progress.canyons.size <= 20
+    and (every id, added in progress.canyons {
+      added.is_allowed()
+        and (if progress.rigs.get(id) is some(rig) { added.design.canyon().allows(rig) })
+    })
 }
 
 spec fn suits(id: Str, rig: Rig) -> Bool {
@@ -40,7 +66,7 @@ spec fn suits(id: Str, rig: Rig) -> Bool {
 
 // Returns none if none of it can be read.
 pub fn read_save(text: Str) -> Reading? {
-  // Whatever the text, the game gets no score or rig that isn't allowed.
+  // Whatever the text, the game gets no canyon, score or rig that isn't allowed.
   claim if result is some(reading) { is_sound(reading.kept) }
 
   found = if json.try_decode<Progress>(text) is some(whole) {
@@ -57,18 +83,31 @@ pub fn read_save(text: Str) -> Reading? {
 fn Progress.allowed_parts(self) -> Progress {
   claim is_sound(result)
 
-  var kept = Progress { ..self, drafts: Map() }
-  kept.best.retain((_, score) => 0 <= score <= dozen)
-  kept.rigs.retain((id, rig) => is_allowed(id, rig))
+  var canyons = Map<Text, Added>()
+  for id, added in @canyons {
+    is_spare = canyons.size < max_added and levels.all(level => level.id != id)
+    if is_spare and added.is_allowed() { canyons[id] = added }
+  }
+
+  var kept = Progress { ..self, drafts: Map(), canyons }
+  kept.best.retain((id, score) => 0 <= score <= dozen and not is_lost(canyons, id))
+  kept.rigs.retain((id, rig) => is_allowed(canyons, id, rig) and not is_lost(canyons, id))
   for id, drafts in @drafts {
-    kept.drafts[id] = drafts.filter(draft => is_allowed(id, draft))
+    if is_lost(canyons, id) { continue }
+    is_made = canyons.get(id) is some(added) and added.senders_rig is none
+    kept.drafts[id] = drafts.filter(draft => is_made or is_allowed(canyons, id, draft))
   }
 
   kept
 }
 
+fn is_lost(canyons: Map<Text, Added>, id: Str) -> Bool {
+  id.starts_with(added_prefix) and not canyons.has(id)
+}
+
 // A later version may have saved a canyon that this one hasn't got, so that canyon's rigs are kept.
-fn is_allowed(id: Str, rig: Rig) -> Bool {
+fn is_allowed(canyons: Map<Text, Added>, id: Str, rig: Rig) -> Bool {
+  if canyons.get(id) is some(added) and not added.design.canyon().allows(rig) { return false }
   levels.all(level => level.id != id or level.canyon.allows(rig))
 }
 
@@ -98,6 +137,9 @@ fn Reading.add_field(edit self, field: Member) {
     }
     "best" => for entry in field.value.entries() {
       @kept.best[entry.name] = @or_dropped(() => entry.value.decimal(0, dozen, 0)) else continue
+    }
+    "canyons" => for entry in field.value.entries() {
+      @kept.canyons[entry.name] = @or_dropped(() => entry.value.decode<Added>()) else continue
     }
     else => {}
   }

@@ -1,3 +1,4 @@
+import ./design { Design }
 import ./rig { rig_of }
 
 // What can be wrong with a rig or a score. Each leaves the text as JSON.
@@ -95,4 +96,68 @@ test "an empty save, a later version's and a score of 7.0 aren't damaged" {
   expect read_save(`{"best":{"toll":7.0}}`) is some(reading)
     and reading.kept.best.get("toll") == 7
     and not reading.has_dropped
+}
+
+// Copies of Half and Half, each with a rig, a draft and a score. The odd ones were received.
+fn with_added(count: Int) -> Progress {
+  var all = Progress { best: Map.of([("toll", 5)], it => (Text(it.0), it.1)) }
+  for number in 0..count {
+    (id, level) = ("added-{number}", levels[2])
+    senders_rig = if number % 2 == 1 { some(level.solution) } else { none }
+    all.canyons[id] = Added { design: Design("Canyon {number}", level.canyon), senders_rig }
+    all.rigs[id] = rig_of([(900, 500, number)])
+    all.drafts[id] = [Rig()]
+    all.best[id] = number % 13
+  }
+
+  all
+}
+
+fn without(take all: Progress, id: Str) -> Progress {
+  _ = all.canyons.swap_remove(id)
+  _ = all.rigs.swap_remove(id)
+  _ = all.drafts.swap_remove(id)
+  _ = all.best.swap_remove(id)
+  all
+}
+
+test "a damaged canyon is dropped with its rigs and score, and costs nothing else" {
+  (right, wrong) = each(
+    (`"limit":35`, `"limit":99`),
+    (`"limit":35`, `"limit":"x"`),
+    (`"limit":35,`, ""),
+    (`"left":430`, `"left":2000`),
+    (`[1500,70]`, `[1000,150]`),
+    (`"wants":6`, `"wants":7`),
+    (`"x":540`, `"x":5400`),
+    (`"tilt":14`, `"tilt":140`),
+  )
+  all = with_added(20)
+  part = json.encode(all.canyons["added-7"])
+  saved = json.encode(all).replace(part, part.replace(right, wrong))
+  expect read_save(saved) == Reading { kept: without(all, "added-7"), has_dropped: true }
+  expect read_save(saved)?.kept.canyons.keys() == all.canyons.keys().filter(id => id != "added-7")
+  expect read_save(json.encode(all)) == Reading { kept: all }
+}
+
+test "a twenty-first canyon is damage, and so is one that takes the id of one of the seven" {
+  var posing = with_added(2)
+  posing.canyons["toll"] = posing.canyons["added-0"]
+  expect read_save(json.encode(posing)) == Reading { kept: with_added(2), has_dropped: true }
+  expect read_save(json.encode(with_added(21)))
+    == Reading { kept: with_added(20), has_dropped: true }
+}
+
+test "a rig that an added canyon doesn't allow is damage, but a made canyon's draft isn't" {
+  (outside, sound) = (rig_of([(2000, 500, 0)]), with_added(2))
+  var edited = copy sound
+  edited.drafts["added-0"].push(outside)
+  expect read_save(json.encode(edited)) == Reading { kept: edited }
+  expect edited.drafts_for(edited.level("added-0") else panic("it's there")) == [Rig()]
+
+  var damaged = copy sound, left = copy sound
+  damaged.drafts["added-1"].push(outside)
+  damaged.rigs["added-0"] = outside
+  _ = left.rigs.swap_remove("added-0")
+  expect read_save(json.encode(damaged)) == Reading { kept: left, has_dropped: true }
 }
