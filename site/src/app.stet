@@ -1,6 +1,7 @@
 // Egg Across the Canyon: a puzzle about trampolines that share their ropes.
 import browser
 import icons { Icon }
+import widgets/dialog
 import widgets/tabs
 import widgets/toasts
 import widgets/tooltips
@@ -12,7 +13,6 @@ import ./keys
 import ./picture/lettering { Lettering, OnCanvas }
 import ./playback
 import ./rules/delivery { dozen }
-import ./rules/levels { levels }
 import ./saves
 import ./stage { Stage }
 import ./timing { Timing }
@@ -39,6 +39,7 @@ view Page() {
       <Controls/>
       if playback.shown is not none { <EggLog/> }
     </tabs.Panel>
+    <dialog.ConfirmDialog/>
     <toasts.ToastList/>
     <tooltips.Tooltips/>
   </main>
@@ -72,16 +73,28 @@ view Masthead() {
 }
 
 view LevelTabs() {
+  // There can be more tabs than fit. Only their row is scrolled, so that the page stays put.
+  task show_open_tab {
+    restart on workshop.level.id
+
+    await next_draw()
+    row = document.query_selector("[role=tablist]") else return
+    tab = row.query_selector("[aria-selected=true]") else return
+    (box, frame) = (tab.get_bounding_client_rect(), row.get_bounding_client_rect())
+    row.scroll_left += min(box.left - frame.left, max(box.right - frame.right, 0.0))
+  }
+
   <tabs.Tabs
     id="levels"
     aria-label="Canyons"
-    items={List.filled_by(levels.size, index => Int(index))}
-    selected={workshop.level_index}
+    items={saves.level_ids}
+    selected={workshop.level.id}
     on.select={workshop.open_level(value)}
   >
-    view label(index) {
-      best = saves.best(levels[index])
-      <span class="title">{levels[index].name}</span>
+    view label(id) {
+      level = saves.level_with(id) else return
+      best = saves.best(level)
+      <span class="title">{level.name}</span>
       if best > 0 {
         <span class="badge" class.success={best == dozen}>"{best}/{dozen}"</span>
       }

@@ -4,6 +4,7 @@ import ./carton { Carton }
 import ./keys
 import ./playback
 import ./rules/rig { Bed, bed_name, max_interval, max_tilt, min_interval }
+import ./shelf { ShelfButtons }
 import ./workshop
 
 pub view Controls() {
@@ -30,13 +31,16 @@ pub view Controls() {
       </p>
     </div>
     <IntervalSlider/>
-    <details key={workshop.level_index}>
-      <summary>"Ask the farmer"</summary>
-      <p>{workshop.level.hint}</p>
-      <button class="small" on.click={workshop.replace_with(workshop.level.solution)}>
-        "Show me a rig that works"
-      </button>
-    </details>
+    if workshop.level.origin != :made {
+      <details key={workshop.level.id}>
+        <summary>"Ask the farmer"</summary>
+        <p>{workshop.level.hint}</p>
+        <button class="small" on.click={workshop.replace_with(workshop.level.solution)}>
+          "Show me a rig that works"
+        </button>
+      </details>
+    }
+    <ShelfButtons/>
   </aside>
 }
 

@@ -70,6 +70,35 @@ pub fn borrow_farmers_rig(tab: BrowserTab) {
   tab.click("Show me a rig that works")
 }
 
+// Each tab's name, and its score if it has one.
+pub fn tabs_of(tab: BrowserTab) -> List<Text> { tab.texts(css("[role=tab]")) }
+pub fn open_tab_of(tab: BrowserTab) -> Text { tab.texts(css("[role=tab][aria-selected=true]"))[0] }
+
+// The × is a toast's button.
+pub fn messages(tab: BrowserTab) -> List<Text> {
+  tab.texts(css(".toast")).map(text => text.replace(" ×", ""))
+}
+
+pub fn open_with_save(saved: Str) -> BrowserTab {
+  tab = open_blank_tab()
+  tab.store(:local, "progress", saved)
+  tab.visit("/")
+  tab
+}
+
+// Makes a copy of a canyon, with the farmer's rig.
+pub fn open_copy_of(name: Str) -> BrowserTab {
+  tab = open_level(name)
+  borrow_farmers_rig(tab)
+  tab.click("Make a canyon")
+  tab
+}
+
+pub fn delete_canyon(tab: BrowserTab) {
+  tab.click("Delete the canyon")
+  tab.click("Delete")
+}
+
 // A test that provides this is handed the picture's words, in place of the canvas.
 pub data Reader {}
 

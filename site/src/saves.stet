@@ -1,10 +1,12 @@
 // What the browser remembers between visits.
 import json
+import page
 import storage
 import widgets/toasts
-import ./rules/drafts
+import ./rules/added { Added }
+import ./rules/design { Design }
 import ./rules/levels { Level, levels }
-import ./rules/progress { Progress, read_save }
+import ./rules/progress { Progress, added_prefix, read_save }
 import ./rules/rig { Rig }
 
 const progress_key = "progress"
@@ -36,27 +38,31 @@ task report_damage {
 
 pub fn toggle_sound() { @muted.set(not @is_muted) }
 
-pub fn last_level() -> Int {
-  levels.find_where(level => level.id == @progress.value.open) else 0
-}
+// The seven, and then the added ones, oldest first.
+pub live level_ids = levels.map(it => it.id) + @progress.value.canyons.keys()
+
+pub fn level_with(id: Str) -> Level? { @progress.value.level(id) }
+pub fn last_level() -> Level { level_with(@progress.value.open) else levels[0] }
 
 pub fn best(level: Level) -> Int { @progress.value.best.get(level.id) else 0 }
 
 pub fn rig_for(level: Level) -> Rig { @progress.value.rigs.get(level.id) else level.start }
-pub fn drafts_for(level: Level) -> List<Rig> { @progress.value.drafts.get(level.id) else [] }
+pub fn drafts_for(level: Level) -> List<Rig> { @progress.value.drafts_for(level) }
 
 pub fn keep_open_level(level: Level) { @progress.change(it => it.open = level.id) }
-
-// The rig that's replaced is the newest that was saved, which may be another tab's.
-pub fn keep_rig(level: Level, built: Rig) {
-  @progress.change(it => {
-    replaced = it.rigs.get(level.id) else level.start
-    edit earlier = it.drafts.get_or_insert(level.id, [])
-    earlier = drafts.after_saving(earlier, replaced, built)
-    it.rigs[level.id] = built
-  })
-}
+pub fn keep_rig(level: Level, built: Rig) { @progress.change(it => it.keep_rig(level, built)) }
 
 pub fn keep_score(level: Level, delivered: Int) {
-  @progress.change(it => it.best[level.id] = max(it.best.get(level.id) else 0, delivered))
+  @progress.change(it => it.keep_score(level, delivered))
 }
+
+// It's random, so that no two windows choose the same one, and none is used again.
+fn new_id() -> Text { "{added_prefix}{page.uuid()}" }
+
+// Returns the new canyon's id, or none if there's no room.
+pub fn make(design: Design, built: Rig) -> Text? {
+  id = new_id()
+  if @progress.change(it => it.add(id, Added { design }, built)) { id } else { none }
+}
+
+pub fn delete(id: Str) { @progress.change(it => it.delete(id)) }

@@ -1,7 +1,7 @@
 import json
 import random
-import test_tabs { BrowserTab, css, open_blank_tab, open_tab }
-import ./helpers { bed_places, choose_level, open_level, tally }
+import test_tabs { BrowserTab, css, open_tab }
+import ./helpers { bed_places, choose_level, messages, open_level, open_with_save, tally }
 import ./rules/rig { rig_of }
 
 with test_tabs
@@ -155,18 +155,6 @@ test "Undo skips a saved draft that the canyon doesn't allow" {
 
 const partly_read = "Part of your saved game couldn't be read. The rest is as you left it."
 const not_read = "Your saved game couldn't be read."
-
-fn open_with_save(saved: Str) -> BrowserTab {
-  tab = open_blank_tab()
-  tab.store(:local, "progress", saved)
-  tab.visit("/")
-  tab
-}
-
-// The × is a toast's button.
-fn messages(tab: BrowserTab) -> List<Text> {
-  tab.texts(css(".toast")).map(text => text.replace(" ×", ""))
-}
 
 test "a rig that can't be read is dropped by itself, and the rest outlasts a change and a reload" {
   set_time_limit(120s)

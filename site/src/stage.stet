@@ -80,7 +80,7 @@ pub view Stage() {
   </div>
   <div class="stage">
     <canvas
-      key={workshop.level_index}
+      key={workshop.level.id}
       width={pixels_across}
       height={pixels_down}
       aria-hidden="true"

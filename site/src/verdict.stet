@@ -19,9 +19,12 @@ fn summary(tally: Tally) -> Text {
   words + "."
 }
 
+// The seven canyons lead on to one another, and an added one stands alone.
+fn after(id: Str) -> Text? { levels.get((try levels.find_where(level => level.id == id)) + 1)?.id }
+
 pub view Verdict() {
   live tally = playback.now.tally()
-  live next = workshop.level_index + 1
+  live next = after(workshop.level.id)
 
   <div class="verdict" class.won={@tally.delivered == dozen}>
     <div>
@@ -30,8 +33,8 @@ pub view Verdict() {
     </div>
     if @tally.delivered < dozen {
       <button on.click={playback.close()}>"Adjust the rig"</button>
-    } else if @next < levels.size {
-      <button class="primary" on.click={workshop.open_level(@next)}>"Next canyon"</button>
+    } else if @next is some(next) {
+      <button class="primary" on.click={workshop.open_level(next)}>"Next canyon"</button>
     }
   </div>
 }

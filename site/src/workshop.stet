@@ -7,18 +7,17 @@ import ./rules/levels { Level, levels }
 import ./rules/rig { Rig, max_interval, max_tilt, min_interval }
 import ./saves
 
-pub var level_index = saves.last_level()
-pub var built = saves.rig_for(levels[@level_index])
+pub var level = saves.last_level()
+pub var built = saves.rig_for(@level)
 pub var selected: Int? = none
 
 // A drag or a slider changes `built` many times, and then settles it as one step.
 var settled = @built
-pub var history = saved_history(levels[@level_index])
+pub var history = saved_history(@level)
 
-pub live level = levels[@level_index]
 pub live spare_beds = @level.canyon.max_beds - @built.beds.size
 pub live spare_ropes = @level.canyon.max_ropes - @built.rope_count()
-pub live is_farmers_rig = @built == @level.solution
+pub live is_farmers_rig = @level.origin != :made and @built == @level.solution
 
 tested claim @level.canyon.allows(@built)
 
@@ -31,14 +30,24 @@ fn saved_history(opened: Level) -> History<Rig> {
   steps
 }
 
-pub fn open_level(index: Int) {
-  if index == @level_index { return }
-  @level_index = index
+pub fn open_level(id: Str) {
+  if id == @level.id { return }
+  @level = saves.level_with(id) else return
   saves.keep_open_level(@level)
   @settled = saves.rig_for(@level)
   @history = saved_history(@level)
   playback.follow(none)
   revert()
+}
+
+// Another window may delete the canyon that's open here.
+task follow_save {
+  restart on saves.level_with(@level.id)
+
+  if saves.level_with(@level.id) is none {
+    toasts.show("“{@level.name}” was deleted in another window.")
+    open_level(levels[0].id)
+  }
 }
 
 pub fn settle() {

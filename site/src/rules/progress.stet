@@ -2,6 +2,7 @@
 import json { Json, Member }
 import ./added { Added }
 import ./delivery { dozen }
+import ./drafts { after_saving }
 import ./levels { Level, levels }
 import ./rig { Rig }
 
@@ -33,6 +34,58 @@ pub fn Progress.drafts_for(self, level: Level) -> List<Rig> {
   claim every draft in result { level.canyon.allows(draft) }
 
   (@drafts.get(level.id) else []).filter(draft => level.canyon.allows(draft))
+}
+
+// Every other canyon is as it was, with its rig, its drafts and its score.
+spec fn changes_only(id: Str, before: Progress, after: Progress) -> Bool {
+  every other: Text {
+    other == id
+      or (after.canyons.get(other) == before.canyons.get(other)
+        and after.rigs.get(other) == before.rigs.get(other)
+        and after.drafts.get(other) == before.drafts.get(other)
+        and after.best.get(other) == before.best.get(other))
+  }
+}
+
+// Another window may have edited or deleted a canyon, since this one read it.
+fn Progress.still_has(self, level: Level) -> Bool { @level(level.id)?.canyon == level.canyon }
+
+// The rig that's replaced is the newest that was saved, which may be another tab's.
+pub fn Progress.keep_rig(edit self, level: Level, built: Rig) {
+  claim changes_only(level.id, old self, self) and @canyons == old @canyons
+
+  if not @still_has(level) { return }
+  replaced = @rigs.get(level.id) else level.start
+  @drafts[level.id] = after_saving(@drafts.get(level.id) else [], replaced, built)
+  @rigs[level.id] = built
+}
+
+pub fn Progress.keep_score(edit self, level: Level, delivered: Int) {
+  claim changes_only(level.id, old self, self) and @canyons == old @canyons
+
+  if @still_has(level) { @best[level.id] = max(@best.get(level.id) else 0, delivered) }
+}
+
+// Returns false if there's no room. `id` has to be a new one.
+pub fn Progress.add(edit self, id: Str, added: Added, built: Rig) -> Bool {
+  claim changes_only(id, old self, self)
+  claim result == (old @canyons.size < 20)
+  claim if result { @canyons.get(id) == added } else { identical(self, old self) }
+
+  if @canyons.size >= max_added { return false }
+  @canyons[id] = added
+  @rigs[id] = built
+  true
+}
+
+pub fn Progress.delete(edit self, id: Str) {
+  claim changes_only(id, old self, self) and not @canyons.has(id)
+
+  // The tabs are in this order.
+  @canyons.retain((other, _) => other != id)
+  _ = @rigs.swap_remove(id)
+  _ = @drafts.swap_remove(id)
+  _ = @best.swap_remove(id)
 }
 
 fn Progress.is_empty(self) -> Bool {
