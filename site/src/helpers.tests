@@ -4,7 +4,10 @@ import test_tabs { BrowserTab, css, open_blank_tab, open_tab }
 import ./picture/lettering { Lettering }
 import ./picture/point { Point }
 import ./picture/shapes { Pen, cream }
+import ./rules/added { Added }
+import ./rules/design { Design }
 import ./rules/levels { Level }
+import ./rules/progress { Progress }
 import ./rules/rig { Rig }
 
 pub fn canvas() -> Text { css("canvas[role=img]") }
@@ -52,6 +55,12 @@ pub fn drag(tab: BrowserTab, from: (Int, Int), to: (Int, Int)) {
 
 pub fn tally(tab: BrowserTab) -> Text { tab.texts(css(".tally li")).join(", ") }
 
+pub fn scenery_at(tab: BrowserTab, x: Int, y: Int) -> Text {
+  (across, down) = pixel_of(tab, x, y)
+  color = tab.color_at(css("canvas[aria-hidden]"), across, down)
+  "#{color.r.hex(2)}{color.g.hex(2)}{color.b.hex(2)}"
+}
+
 // The color that's painted over the scenery, or "clear" if the scenery shows through.
 pub fn paint_at(tab: BrowserTab, x: Int, y: Int) -> Text {
   (across, down) = pixel_of(tab, x, y)
@@ -84,6 +93,13 @@ pub fn open_with_save(saved: Str) -> BrowserTab {
   tab.store(:local, "progress", saved)
   tab.visit("/")
   tab
+}
+
+// Opens a canyon as if it had been made on an earlier visit, and this rig built there.
+pub fn open_made(design: Design, built: Rig) -> BrowserTab {
+  var saved = Progress { open: "added-1" }
+  _ = saved.add("added-1", Added { design }, built)
+  open_with_save(json.encode(saved))
 }
 
 // Makes a copy of a canyon, with the farmer's rig.

@@ -21,7 +21,7 @@ fn pen_for(canvas: HTMLCanvasElement) -> Pen? {
 }
 
 fn paint_scenery(canvas: HTMLCanvasElement) {
-  if pen_for(canvas) is some(pen) { scenery.draw(pen, workshop.level.canyon) }
+  if pen_for(canvas) is some(pen) { scenery.draw(pen, workshop.level) }
 }
 
 fn describe(built: Rig) -> Text {

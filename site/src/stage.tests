@@ -1,5 +1,7 @@
 import test_tabs { BrowserTab, css }
-import ./helpers { borrow_farmers_rig, open_level, paint_at }
+import ./helpers { borrow_farmers_rig, open_level, paint_at, scenery_at }
+import ./rules/canyon { Nest }
+import ./rules/design { Design }
 import ./rules/levels { levels }
 import ./rules/rig { rig_of }
 
@@ -106,5 +108,20 @@ test "at any width, nothing lies over the picture, and it stays put as the notes
   for step in ["Add a trampoline", "Add a trampoline", "Skip to the end"] {
     tab.click(step)
     expect things_over_picture(tab) == 0 and tab.bounding_box(helpers.canvas()) == frame
+  }
+}
+
+test "on uneven ground, the barn, the farmer, the cacti and a nest's posts all reach the rock" {
+  corners: List<(Int, Int)> = [
+    (400, 200), (500, 200), (700, 400), (800, 400), (900, 70), (2100, 500), (2200, 500),
+    (2400, 700),
+  ]
+  nests: List<Nest> = [Nest { x: 1200, y: 800, wants: 12 }]
+  tab = helpers.open_made(Design { ..Design("Hills", levels[0].canyon), corners, nests }, Rig())
+  expect scenery_at(tab, 450, 210) == "#74935c" and scenery_at(tab, 760, 410) == "#74935c"
+  expect scenery_at(tab, 2175, 510) == "#35608f"
+  expect scenery_at(tab, 2230, 720) == "#b93a2e" and scenery_at(tab, 2230, 550) == "#8d8074"
+  for (x, y) in [(1075, 780), (1075, 145), (1325, 235)] {
+    expect scenery_at(tab, x, y) == "#8a5a36"
   }
 }

@@ -1,19 +1,42 @@
 // The henhouse that the eggs leave, and the farmer who waits for them. No egg can hit these.
 import browser
-import ../rules/canyon { Canyon }
+import ../rules/canyon { Canyon, Nest, nest_reach }
+import ../rules/ground { top_at, top_between }
 import ./point { Point }
-import ./shapes { Pen, cream, disc, ink, line, placed, shape, wood }
+import ./shapes { Pen, cream, disc, fill, follow, ink, line, placed, shape, wood }
+
+// The barn's walls. The right one is in the canyon's own.
+const barn_left = 2210
+const barn_right = 2400
 
 pub fn draw(pen: Pen, land: Canyon) {
   near_side = Point.from_cm(45, land.ground[0].1)
-  far_height = land.ground[land.ground.size - 1].1
   placed(pen, near_side, 0.0, () => draw_henhouse(pen))
   placed(pen, near_side + Point(80.0, -262.0), 0.0, () => draw_hen(pen))
   placed(pen, Point.from_place(land.start().place), 0.0, () => draw_chute(pen))
-  placed(pen, Point.from_cm(2200, far_height), 0.0, () => draw_barn(pen))
-  placed(pen, Point.from_cm(2185, far_height), 0.0, () => draw_farmer(pen))
+  floor = top_between(land.ground, barn_left, barn_right)
+  draw_footing(pen, land, floor)
+  placed(pen, Point.from_cm(barn_left - 10, floor), 0.0, () => draw_barn(pen))
+  placed(pen, Point.from_cm(2185, top_at(land.ground, 2185)), 0.0, () => draw_farmer(pen))
   for x in [450, 760] {
-    placed(pen, Point.from_cm(x, 68), 0.0, () => draw_cactus(pen))
+    placed(pen, Point.from_cm(x, top_at(land.ground, x) - 2), 0.0, () => draw_cactus(pen))
+  }
+
+  for nest in land.nests { draw_posts(pen, land, nest) }
+}
+
+// Where the ground isn't level, stonework fills the gap under the barn's floor.
+fn draw_footing(pen: Pen, land: Canyon, floor: Int) {
+  var outline: List<Point> = [Point.from_cm(barn_right, floor), Point.from_cm(barn_left, floor)]
+  for x in barn_left..=barn_right { outline.push(Point.from_cm(x, top_at(land.ground, x))) }
+  follow(pen, outline)
+  fill(pen, "#8d8074")
+}
+
+fn draw_posts(pen: Pen, land: Canyon, nest: Nest) {
+  for x in [nest.x - nest_reach + 25, nest.x + nest_reach - 25] {
+    foot = ground.under(land.ground, x, nest.y)
+    if foot < nest.y { line(pen, [Point.from_cm(x, nest.y), Point.from_cm(x, foot)], wood, 14.0) }
   }
 }
 

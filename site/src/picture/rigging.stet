@@ -3,6 +3,7 @@ import browser
 import ../rules/canyon { Canyon, Zone }
 import ../rules/cushion { Cushion }
 import ../rules/delivery { Delivery }
+import ../rules/ground
 import ../rules/rig { Bed, bed_name }
 import ./lettering { Lettering }
 import ./point { Point }
@@ -39,14 +40,8 @@ pub fn draw(pen: Pen, delivery: Delivery) {
 }
 
 fn draw_pole(pen: Pen, bed: Bed, land: Canyon) {
-  foot = Point.from_cm(bed.x, min(ground_height(land, bed.x), bed.y))
+  foot = Point.from_cm(bed.x, ground.under(land.ground, bed.x, bed.y))
   line(pen, [middle_of(bed), foot], "#8a5a3666", 9.0)
-}
-
-fn ground_height(land: Canyon, x: Int) -> Int {
-  next = land.ground.find_where(corner => corner.0 > x) else panic("a bed is over the ground")
-  ((left, left_height), (right, right_height)) = (land.ground[next - 1], land.ground[next])
-  left_height + (right_height - left_height) * (x - left) / (right - left)
 }
 
 fn rope_state(ends: [Cushion]) -> Cushion {

@@ -2,15 +2,17 @@
 import browser
 import random
 import ../rules/canyon { Canyon, wall_width }
+import ../rules/levels { Level }
 import ./farm
 import ./point { Point, height, width }
 import ./shapes { Pen, disc, fill, follow, line, placed, shape }
 
-pub fn draw(pen: Pen, land: Canyon) {
+pub fn draw(pen: Pen, level: Level) {
+  land = level.canyon
   draw_sky(pen)
 
-  // Each canyon has its own skyline, which is the same on every visit.
-  seed = land.ground.sum(corner => corner.0)
+  // Each canyon has its own skyline, which is the same on every visit, and through every edit.
+  seed = if level.origin == :built_in { land.ground.sum(corner => corner.0) } else { level.id.bytes.sum(byte => Int(byte)) }
   draw_mesas(pen, seed, 560.0, "#f3d2b8")
   draw_mesas(pen, seed + 1, 790.0, "#edc1a6")
   draw_mesas(pen, seed + 2, 1030.0, "#e4ad92")

@@ -87,3 +87,9 @@ pub fn top_between(ground: [Corner], left: Int, right: Int) -> Int {
 
   top
 }
+
+// The height of the rock that's straight under a place, or the place's own if it's in the rock.
+pub fn under(ground: [Corner], x: Int, y: Int) -> Int {
+  if is_in_rock(ground, Vector { x, y }) { return y }
+  heights_at(ground, x).filter(height => height <= y).max() else y
+}

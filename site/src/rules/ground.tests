@@ -63,3 +63,9 @@ test "a rectangle is in the rock if it's wholly inside, or if only a spire goes 
   // Their middles are straight under a corner.
   expect not buries_nest_at(850, 200) and buries_nest_at(1350, 20)
 }
+
+test "a pole reaches the first rock below it, and what's lowered from the sky rests on the top" {
+  expect [300, 550, 900].map(y => under(shelf, 1200, y)) == [100, 550, 600]
+  expect [700, 1000, 1200, 2200].map(x => top_at(shelf, x)) == [100, 600, 600, 800]
+  expect top_between(shelf, 400, 700) == 400 and top_between(shelf, 1900, 2200) == 800
+}
