@@ -1,6 +1,7 @@
 // The panel beside the canyon, where the rig can be set exactly.
 import icons { Icon }
 import ./carton { Carton }
+import ./editor { Editor }
 import ./keys
 import ./playback
 import ./rules/rig { Bed, bed_name, max_interval, max_tilt, min_interval }
@@ -8,29 +9,22 @@ import ./shelf { ShelfButtons }
 import ./workshop
 
 pub view Controls() {
-  <aside aria-label="Your rig">
+  <aside aria-label={if workshop.is_editing { "Your canyon" } else { "Your rig" }}>
     <p class="order">"“{workshop.level.order}”"</p>
     <Carton/>
     <SendButton/>
-    <div class="beds" tabindex="-1">
-      <header>
-        <h2>"Trampolines"</h2>
-        <button
-          class="small"
-          aria-label="Add a trampoline"
-          disabled={workshop.spare_beds == 0}
-          on.click={workshop.mount_anywhere()}
-        >
-          <Icon name={icons.plus}/>"Add"
-        </button>
-      </header>
-      for index, bed in workshop.built.beds key index { <BedRow index={index} bed={bed}/> }
-      <p class="spares muted">
-        "In the shed: {workshop.spare_beds.with_noun("trampoline")}"
-        if workshop.level.canyon.max_ropes > 0 { " and {workshop.spare_ropes.with_noun("rope")}" }
-      </p>
-    </div>
-    <IntervalSlider/>
+    if workshop.level.origin == :made {
+      <button on.click={workshop.toggle_editing()}>
+        <Icon name={if workshop.is_editing { icons.check } else { icons.pickaxe }}/>
+        if workshop.is_editing { "Done editing" } else { "Edit the canyon" }
+      </button>
+    }
+    if workshop.is_editing {
+      <Editor/>
+    } else {
+      <Beds/>
+      <IntervalSlider/>
+    }
     if workshop.level.origin != :made {
       <details key={workshop.level.id}>
         <summary>"Ask the farmer"</summary>
@@ -55,6 +49,27 @@ view SendButton() {
     <Icon name={if @is_building { icons.egg } else { icons.wrench }}/>
     if @is_building { "Send the dozen" } else { "Back to building" }
   </button>
+}
+
+view Beds() {
+  <div class="beds" tabindex="-1">
+    <header>
+      <h2>"Trampolines"</h2>
+      <button
+        class="small"
+        aria-label="Add a trampoline"
+        disabled={workshop.spare_beds == 0}
+        on.click={workshop.mount_anywhere()}
+      >
+        <Icon name={icons.plus}/>"Add"
+      </button>
+    </header>
+    for index, bed in workshop.built.beds key index { <BedRow index={index} bed={bed}/> }
+    <p class="spares muted">
+      "In the shed: {workshop.spare_beds.with_noun("trampoline")}"
+      if workshop.level.canyon.max_ropes > 0 { " and {workshop.spare_ropes.with_noun("rope")}" }
+    </p>
+  </div>
 }
 
 view BedRow(index: Int, bed: Bed) {

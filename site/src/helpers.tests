@@ -1,6 +1,6 @@
 // Steps that the page's tests share. Places are in the canyon's centimeters.
 import json
-import test_tabs { BrowserTab, css, open_blank_tab, open_tab }
+import test_tabs { BrowserTab, css, open_blank_tab, open_tab, role }
 import ./picture/lettering { Lettering }
 import ./picture/point { Point }
 import ./picture/shapes { Pen, cream }
@@ -108,6 +108,12 @@ pub fn open_copy_of(name: Str) -> BrowserTab {
   borrow_farmers_rig(tab)
   tab.click("Make a canyon")
   tab
+}
+
+// Types in one of the editor's fields, and presses Enter.
+pub fn set(tab: BrowserTab, field: Str, text: Str) {
+  tab.type(role(:field, field), text)
+  tab.press("enter")
 }
 
 pub fn delete_canyon(tab: BrowserTab) {

@@ -56,6 +56,10 @@ pub fn keep_score(level: Level, delivered: Int) {
   @progress.change(it => it.keep_score(level, delivered))
 }
 
+pub fn keep_design(level: Level, design: Design, built: Rig, delivered: Int) {
+  @progress.change(it => it.keep_design(level, design, built, delivered))
+}
+
 // It's random, so that no two windows choose the same one, and none is used again.
 fn new_id() -> Text { "{added_prefix}{page.uuid()}" }
 

@@ -20,10 +20,6 @@ fn pen_for(canvas: HTMLCanvasElement) -> Pen? {
   pen
 }
 
-fn paint_scenery(canvas: HTMLCanvasElement) {
-  if pen_for(canvas) is some(pen) { scenery.draw(pen, workshop.level) }
-}
-
 fn describe(built: Rig) -> Text {
   var words = "The canyon."
   for index, bed in built.beds {
@@ -45,6 +41,7 @@ fn advice() -> Str {
 
 pub view Stage() {
   var pen: Pen? = none
+  var scenery_pen: Pen? = none
   var window_size = Window.size()
   live plan = Plan {
     delivery: playback.now,
@@ -59,6 +56,12 @@ pub view Stage() {
       await Window.wait_for(["resize"])
       @window_size = Window.size()
     }
+  }
+
+  task paint_scenery {
+    restart on workshop.level, @scenery_pen is none
+
+    if @scenery_pen is some(ready) { scenery.draw(ready, workshop.level) }
   }
 
   task paint {
@@ -80,11 +83,10 @@ pub view Stage() {
   </div>
   <div class="stage">
     <canvas
-      key={workshop.level.id}
       width={pixels_across}
       height={pixels_down}
       aria-hidden="true"
-      on.mount={paint_scenery(element)}
+      on.mount={@scenery_pen = pen_for(element)}
     ></canvas>
     <canvas
       width={pixels_across}

@@ -2,83 +2,146 @@
 import extra/undo { History }
 import widgets/toasts
 import ./playback
+import ./rules/change { Change, changed }
 import ./rules/delivery { Delivery }
+import ./rules/design { Design }
 import ./rules/levels { Level, levels }
 import ./rules/rig { Rig, max_interval, max_tilt, min_interval }
 import ./saves
+
+// What Undo brings back. `best` is the canyon's score when it was left.
+pub data Step { level: Level, rig: Rig, best: Int = 0 }
 
 pub var level = saves.last_level()
 pub var built = saves.rig_for(@level)
 pub var selected: Int? = none
 
-// A drag or a slider changes `built` many times, and then settles it as one step.
-var settled = @built
+// Whether the panel and the pointer work on the canyon, and not on the rig.
+pub var is_editing = false
+
+// A drag or a slider changes `built` or `level` many times, and then settles it as one step.
+var settled = Step { level: @level, rig: @built }
 pub var history = saved_history(@level)
 
+// The made canyons that have been left for another, since their edits aren't among the drafts.
+var put_aside = Map<Text, (Step, History<Step>)>()
+
+pub live design = Design(@level.name, @level.canyon)
 pub live spare_beds = @level.canyon.max_beds - @built.beds.size
 pub live spare_ropes = @level.canyon.max_ropes - @built.rope_count()
 pub live is_farmers_rig = @level.origin != :made and @built == @level.solution
 
 tested claim @level.canyon.allows(@built)
+tested claim @design.fault() is none and (@level.origin == :made or not @is_editing)
 
 // How the delivery will end, with the rig as it stands.
 pub live outcome = Delivery(@level.canyon, @built).finished()
 
-fn saved_history(opened: Level) -> History<Rig> {
-  var steps = History<Rig>.new()
-  for draft in saves.drafts_for(opened) { steps.record(draft) }
+fn saved_history(opened: Level) -> History<Step> {
+  var steps = History<Step>.new()
+  for rig in saves.drafts_for(opened) { steps.record(Step { level: opened, rig }) }
   steps
 }
 
 pub fn open_level(id: Str) {
   if id == @level.id { return }
-  @level = saves.level_with(id) else return
-  saves.keep_open_level(@level)
-  @settled = saves.rig_for(@level)
-  @history = saved_history(@level)
+  opened = saves.level_with(id) else return
+  if @level.origin == :made { @put_aside[@level.id] = (@settled, @history) }
+  saves.keep_open_level(opened)
+  @is_editing = false
   playback.follow(none)
+  load(opened)
+}
+
+fn load(opened: Level) {
+  @settled = Step { level: opened, rig: saves.rig_for(opened) }
+  @history = match @put_aside.swap_remove(opened.id) {
+    some((left, steps)) if left == @settled => steps
+    else => saved_history(opened)
+  }
+
   revert()
 }
 
-// Another window may delete the canyon that's open here.
+// Another window may edit or delete the canyon that's open here.
 task follow_save {
-  restart on saves.level_with(@level.id)
+  restart on saves.level_with(@level.id), @settled.level
 
-  if saves.level_with(@level.id) is none {
+  saved = saves.level_with(@level.id) else {
     toasts.show("“{@level.name}” was deleted in another window.")
-    open_level(levels[0].id)
+    return open_level(levels[0].id)
   }
+
+  if saved != @settled.level { load(saved) }
+}
+
+fn scored() -> Step { Step { ..@settled, best: saves.best(@level) } }
+
+fn keep(next: Step) {
+  if next.level == @settled.level {
+    saves.keep_rig(next.level, next.rig)
+  } else {
+    saves.keep_design(@settled.level, Design(next.level.name, next.level.canyon), next.rig, next.best)
+  }
+
+  @settled = Step { ..next, best: 0 }
 }
 
 pub fn settle() {
-  if @built == @settled { return }
-  @history.record(@settled)
-  @settled = @built
-  saves.keep_rig(@level, @settled)
+  if @built == @settled.rig and @level == @settled.level { return }
+  @history.record(scored())
+  keep(Step { level: @level, rig: @built })
 }
 
 pub fn revert() {
   playback.close()
-  @built = @settled
+  @level = @settled.level
+  @built = @settled.rig
   @selected = none
 }
 
 pub fn undo() {
-  if @history.undo(edit @settled) { restore() }
+  var step = scored()
+  if @history.undo(edit step) { restore(step) }
 }
 
 pub fn redo() {
-  if @history.redo(edit @settled) { restore() }
+  var step = scored()
+  if @history.redo(edit step) { restore(step) }
 }
 
-fn restore() {
-  saves.keep_rig(@level, @settled)
-  revert()
+fn restore(step: Step) {
+  keep(step)
+
+  // A replay outlasts a change of name.
+  if step.level.canyon == @level.canyon and step.rig == @built { @level = step.level } else { revert() }
+}
+
+pub fn toggle_editing() {
+  @is_editing = not @is_editing
+  @selected = none
+}
+
+// Makes a change to the canyon as one step, or else says why it can't be made.
+pub fn alter(change: Change) -> ignorable Bool {
+  next = changed(@design, change, @built) catch fault {
+    toasts.show(fault.reason)
+    return false
+  }
+
+  show(next)
+  settle()
+  true
+}
+
+fn show(next: Design) {
+  if next.canyon() != @level.canyon { playback.close() }
+  @level = Level { ..@level, name: next.name, canyon: next.canyon() }
 }
 
 pub fn select(bed: Int?) { @selected = bed }
 
-// Every change comes through here, and is dropped if the canyon doesn't allow it.
+// Every change to the rig comes through here, and is dropped if the canyon doesn't allow it.
 fn adjust(change: fn(edit Rig)) {
   var next = @built
   change(edit next)
@@ -106,7 +169,7 @@ pub fn mount_anywhere() {
   y = (zone.bottom + zone.top) / 2
   places = List.filled_by((zone.right - zone.left - 130) / 250 + 1, n => zone.left + 130 + n * 250)
   beds = @built.beds
-  clear = places.first_where(x => beds.all(bed => (bed.x - x).abs() > 120))
+  clear = places.first_where(x => x <= zone.right and beds.all(bed => (bed.x - x).abs() > 120))
   _ = mount(clear else zone.right, y)
   settle()
 }

@@ -2,6 +2,7 @@
 import json { Json, Member }
 import ./added { Added }
 import ./delivery { dozen }
+import ./design { Design }
 import ./drafts { after_saving }
 import ./levels { Level, levels }
 import ./rig { Rig }
@@ -64,6 +65,18 @@ pub fn Progress.keep_score(edit self, level: Level, delivered: Int) {
   claim changes_only(level.id, old self, self) and @canyons == old @canyons
 
   if @still_has(level) { @best[level.id] = max(@best.get(level.id) else 0, delivered) }
+}
+
+// Saves an edit of a made canyon. Unless only its name has changed, `best` replaces its score.
+pub fn Progress.keep_design(edit self, level: Level, design: Design, built: Rig, best: Int) {
+  claim changes_only(level.id, old self, self)
+  claim if old @canyons.get(level.id)?.senders_rig is not none { identical(self, old self) }
+
+  saved = @canyons.get(level.id) else return
+  if saved.senders_rig is not none or not @still_has(level) { return }
+  @canyons[level.id] = Added { design }
+  if design.canyon() != level.canyon { @best[level.id] = best }
+  @keep_rig(Level { ..level, canyon: design.canyon() }, built)
 }
 
 // Returns false if there's no room. `id` has to be a new one.
