@@ -41,6 +41,11 @@ h2 { margin: 0; font-size: 1.15rem }
 .level > * { margin: 0; border: 1px solid var(--edge); border-radius: 12px; background: var(--paper) }
 .board { overflow: hidden }
 
+/* The editor can be longer than the window, so beside the picture it scrolls by itself. */
+@media (width > 60rem) {
+  .level > aside:has(.editor) { max-height: calc(100dvh - 7rem); overflow-y: auto }
+}
+
 @media (max-width: 60rem) {
   main { padding-inline: 0.5rem }
   main > header { gap: 0 }

@@ -1,5 +1,12 @@
 // The panel's part for editing a made canyon. A field's change is made at Enter, or as it's left.
+import browser
+import icons { Icon }
+import ./icon_button { IconButton }
+import ./keys
 import ./rules/canyon { Zone }
+import ./rules/change { place_before }
+import ./rules/ground { Corner }
+import ./rules/part { Part }
 import ./workshop { alter }
 
 pub view Editor() {
@@ -10,6 +17,8 @@ pub view Editor() {
     </label>
     <Supplies/>
     <BoxEdges/>
+    <Nests/>
+    <Corners/>
   </div>
 }
 
@@ -33,6 +42,114 @@ view BoxEdges() {
     <Number label="Right" number={right} on.set={alter(:box(left, value, bottom, top))}/>
     <Number label="Bottom" number={bottom} on.set={alter(:box(left, right, value, top))}/>
     <Number label="Top" number={top} on.set={alter(:box(left, right, bottom, value))}/>
+  </div>
+}
+
+view Nests() {
+  <div class="parts" tabindex="-1">
+    <header>
+      <h2>"Nests"</h2>
+      <button class="small" aria-label="Add a nest" on.click={alter(:add_nest)}>
+        <Icon name={icons.plus}/>"Add"
+      </button>
+    </header>
+    <div class="part muted" aria-hidden="true"><i></i><i>"Across"</i><i>"Up"</i><i>"Wants"</i></div>
+    for index, nest in workshop.design.nests key index {
+      name = workshop.level.canyon.nest_name(index)
+      <PartRow
+        part={:nest(index)}
+        name="the {name}"
+        mark={name.cut(' ').0}
+        place={(nest.x, nest.y)}
+      >
+        <input
+          type="number"
+          inputmode="numeric"
+          aria-label="Eggs that the {name} wants"
+          value={nest.wants}
+          on.change={alter(:want(index, value))}
+        />
+      </PartRow>
+    }
+  </div>
+}
+
+fn corner_field(index: Int) -> HtmlName { "corner-{index}" }
+
+view Corners() {
+  fn add_before(index: Int) {
+    if alter(:add_corner(index, place_before(workshop.design, index))) {
+      Window.focus(corner_field(index))
+    }
+  }
+
+  <div class="parts" tabindex="-1">
+    <h2>"The ground's corners"</h2>
+    <div class="part muted" aria-hidden="true"><i></i><i>"Across"</i><i>"Up"</i></div>
+    for index, corner in workshop.design.corners key index {
+      <PartRow part={:corner(index)} name="corner {index + 1}" mark="{index + 1}" place={corner}>
+        <IconButton label="Add a corner before corner {index + 1}" on.click={add_before(index)}>
+          <Icon name={icons.plus}/>
+        </IconButton>
+      </PartRow>
+    }
+  </div>
+}
+
+view PartRow(part: Part, name: Str, mark: Str, place: Corner, children: view()) {
+  <div class="part" on.focusin={workshop.pick(part)}>
+    <button
+      class="plain mark"
+      aria-label="Select {name}"
+      aria-pressed={workshop.picked == part}
+      on.click={workshop.pick(part)}
+      on.keydown={keys.press_on_part(event, part)}
+    >
+      {mark}
+    </button>
+    <PlaceFields part={part} name={name} place={place}/>
+    children()
+    <IconButton label="Remove {name}" on.click={alter(part.removed())}>
+      <Icon name={icons.x}/>
+    </IconButton>
+  </div>
+}
+
+view PlaceFields(part: Part, name: Str, place: Corner) {
+  // It stays while the focus is in these two fields, since the other number may make it allowed.
+  var refused: Corner? = none
+  var fields: HTMLElement? = none
+  live shown = @refused else place
+
+  fn put(to: Corner) {
+    @refused = if alter(part.moved_to(to)) { none } else { to }
+  }
+
+  action forget_if_left() {
+    restart if running
+
+    await next_draw()
+    if @fields?.matches(":focus-within") == false { @refused = none }
+  }
+
+  <div class="place" on.mount={@fields = element} on.focusout={forget_if_left()}>
+    <input
+      type="number"
+      inputmode="numeric"
+      id={if part is :corner(index) { some(corner_field(index)) } else { none }}
+      aria-label="How far across {name} is"
+      aria-invalid={@shown.0 != place.0}
+      value={@shown.0}
+      on.change={put((value, @shown.1))}
+    />
+    <input
+      type="number"
+      inputmode="numeric"
+      aria-label="How far up {name} is"
+      aria-invalid={@shown.1 != place.1}
+      value={@shown.1}
+      on.change={put((@shown.0, value))}
+    />
   </div>
 }
 

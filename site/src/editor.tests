@@ -1,8 +1,8 @@
-import test_tabs { BrowserTab, css, open_tab }
+import test_tabs { BrowserTab, css, open_tab, role }
 import ./helpers { bed_places, choose_level, messages, open_copy_of, open_tab_of, set }
 import ./rules/design { Design }
 import ./rules/levels { levels }
-import ./rules/rig { Rig }
+import ./rules/rig { Rig, rig_of }
 
 with test_tabs
 
@@ -166,4 +166,134 @@ test "a canyon can still be made and edited when the browser has no room to save
   tab.click("Edit the canyon")
   set(tab, "Limit, in g", "12")
   expect state_of(tab) == "12 g, A 530 680, My canyon"
+}
+
+fn put(tab: BrowserTab, part: Str, x: Int, y: Int) {
+  tab.type("How far across {part} is", "{x}")
+  set(tab, "How far up {part} is", "{y}")
+}
+
+pub fn place_of(tab: BrowserTab, part: Str) -> Text {
+  "{tab.value("How far across {part} is")} {tab.value("How far up {part} is")}"
+}
+
+fn tab_to(tab: BrowserTab, control: Str) {
+  for _ in 0..60 {
+    if tab.is_focused(control) { return }
+    tab.press("tab")
+  }
+
+  expect tab.is_focused(control)
+}
+
+test "a spire is added to the floor by the keyboard alone, and all twelve crack on it" {
+  set_time_limit(300s)
+  tab = open_copy_of("First Crossing")
+  tab.press_in("Edit the canyon", "enter")
+  for index, (x, y) in [(1300, 70), (1350, 900), (1400, 70)] {
+    tab_to(tab, role(:button, "Add a corner before corner {index + 1}"))
+    tab.press("enter")
+    for (number, key) in [(x, "tab"), (y, "enter")] {
+      tab.type(css(":focus"), "{number}")
+      tab.press(key)
+    }
+  }
+
+  expect [1, 2, 3, 4].map(corner => place_of(tab, "corner {corner}"))
+    == ["1300 70", "1350 900", "1400 70", "1500 70"]
+  expect sent(tab) == ["Cracked on the rock | A at rest → B at rest | 1,753 g"]
+
+  tab.press_in("Select corner 2", "down")
+  expect place_of(tab, "corner 2") == "1350 890"
+  tab.press("delete")
+  expect place_of(tab, "corner 2") == "1400 70" and sent(tab)[0].starts_with("Delivered")
+}
+
+test "on a phone, the picture is in view as the panel moves a nest into the air" {
+  set_time_limit(120s)
+  tab = helpers.open_made(Design("Posts", levels[0].canyon), rig_of([(570, 550, 0)]))
+  tab.resize(390, 800)
+  tab.click("Edit the canyon")
+  for (x, fate) in [
+    (730, "Cracked on the underside of the nest | A at rest | 672 g"),
+    (800, "Delivered to the nest | A at rest | 27 g"),
+  ] {
+    put(tab, "the nest", x, 700)
+    (picture, field) = (tab.bounding_box(helpers.canvas()), tab.bounding_box(css(":focus")))
+    expect picture.y >= 0.0 and picture.y + picture.height <= field.y
+    expect field.y + field.height <= 800.0 and not tab.overflows_horizontally(css("html"))
+    expect sent(tab) == [fate]
+  }
+}
+
+test "a place that's refused can be mended by its other number, and is forgotten if it isn't" {
+  set_time_limit(120s)
+  tab = edit_copy_of("Half and Half")
+  put(tab, "the near nest", 2100, 800)
+  expect messages(tab) == ["A nest may rest on the rock, but can't be in it."]
+
+  // It has passed the other nest, and kept its row.
+  expect place_of(tab, "the far nest") == "2100 800"
+    and tab.is_focused("How far up the far nest is")
+  set(tab, "How far up the far nest is", "420")
+  tab.focus("Name")
+  expect place_of(tab, "the far nest") == "2100 800"
+    and place_of(tab, "the near nest") == "1980 380"
+}
+
+test "nests are added and removed, and always want twelve between them" {
+  set_time_limit(120s)
+  tab = edit_copy_of("Half and Half")
+  tab.click("Add a nest")
+  expect place_of(tab, "the near nest") == "550 70"
+    and place_of(tab, "the middle nest") == "1290 200"
+  set(tab, "Eggs that the near nest wants", "3")
+  expect ["near", "middle", "far"].map(nest => tab.value("Eggs that the {nest} nest wants"))
+    == ["3", "5", "4"]
+  tab.click("Remove the middle nest")
+  tab.click("Remove the near nest")
+  tab.click("Remove the nest")
+  expect tab.value("Eggs that the nest wants") == "12" and place_of(tab, "the nest") == "1980 380"
+  expect messages(tab) == ["A canyon has 1 to 3 nests."]
+}
+
+test "with nests that want 4 and 8, a new rig wins, and no refused change costs the score" {
+  set_time_limit(300s)
+  tab = edit_copy_of("Half and Half")
+  set(tab, "Eggs that the near nest wants", "4")
+  expect sent(tab)[2] == "Cracked on the lid of the near nest | A tight | 2,642 g"
+  expect tab.texts(css(".carton .broken")) == ["11", "12"] and open_tab_of(tab) == "My canyon 10/12"
+
+  tab.click("Done editing")
+  helpers.drag(tab, (540, 800), (530, 840))
+  helpers.drag(tab, (910, 730), (950, 710))
+  tab.type("Tilt of A", "17")
+  tab.type("Time between eggs", "75")
+  tab.click("Edit the canyon")
+  tab.click("Skip to the end")
+  cells = tab.texts(css("tbody tr > *"))
+  rows = cells.chunks(4)
+  expect rows.filter(row => row[1] == "Delivered to the near nest").map(row => row[0])
+    == ["5", "6", "11", "12"]
+  expect rows.map(row => row[3].cut(' ').0.to_int() else 99).max() == 15
+
+  saved = tab.stored(:local, "progress")
+  for (field, text, reason) in [
+    ("Limit, in g", "61", "The limit is 5 to 60 g."),
+    ("Name", "", "A name has 1 to 30 characters."),
+    ("Ropes", "0", "The rig has more ropes than that. Untie one first."),
+    ("Trampolines", "1", "The rig has more trampolines than that. Remove one first."),
+    ("Left", "600", "That would leave a trampoline outside the box. Move it first."),
+    ("How far up the near nest is", "150", "A nest may rest on the rock, but can't be in it."),
+  ] {
+    before = tab.value(role(:field, field))
+    set(tab, field, text)
+    tab.focus("Done editing")
+    expect messages(tab).first() == reason and tab.value(role(:field, field)) == before
+  }
+
+  put(tab, "corner 4", 1000, 150)
+  expect messages(tab).first() == "The ground can't cross or touch itself."
+  expect open_tab_of(tab) == "My canyon 12/12" and is_replaying(tab)
+  expect tab.stored(:local, "progress") == saved
 }

@@ -28,6 +28,8 @@ pub view Help(on.close) {
         <shortcuts.Sheet commands={keys.page_commands}/>
         <p><b>"After picking a trampoline, or its letter"</b></p>
         <shortcuts.Sheet commands={keys.bed_commands}/>
+        <p><b>"After picking a part of a canyon that you're editing"</b></p>
+        <shortcuts.Sheet commands={keys.part_commands}/>
       </details>
       <button class="primary" on.click={on.close()}>"Got it"</button>
     </div>

@@ -2,10 +2,12 @@
 import widgets/shortcuts { Command, Listener }
 import ./gestures
 import ./playback
+import ./rules/part { Part }
 import ./workshop
 
 pub type PageAction = play | skip | back | undo | redo
 pub type BedAction = move(right: Int, up: Int) | tilt(degrees: Int) | remove
+pub type PartAction = move(right: Int, up: Int) | remove
 
 pub const page_commands: List<Command<PageAction>> = [
   Command { id: :play, label: "Send the dozen, or pause", keys: "p" },
@@ -22,6 +24,14 @@ pub const bed_commands: List<Command<BedAction>> = [
   Command { id: :move(0, -10), label: "Move down", keys: "down" },
   Command { id: :tilt(-1), label: "Tilt left", keys: "shift+left" },
   Command { id: :tilt(1), label: "Tilt right", keys: "shift+right" },
+  Command { id: :remove, label: "Remove", keys: "delete" },
+]
+
+pub const part_commands: List<Command<PartAction>> = [
+  Command { id: :move(-10, 0), label: "Move 10 cm left", keys: "left" },
+  Command { id: :move(10, 0), label: "Move 10 cm right", keys: "right" },
+  Command { id: :move(0, 10), label: "Move 10 cm up", keys: "up" },
+  Command { id: :move(0, -10), label: "Move 10 cm down", keys: "down" },
   Command { id: :remove, label: "Remove", keys: "delete" },
 ]
 
@@ -53,4 +63,14 @@ pub fn press_on_bed(event: KeyEvent, index: Int) {
   }
 
   workshop.settle()
+}
+
+pub fn press_on_part(event: KeyEvent, part: Part) {
+  chosen = @listener.press(event, part_commands) else return
+  (x, y) = part.place(workshop.design)
+  workshop.pick(part)
+  match chosen {
+    :move(right, up) => workshop.alter(part.moved_to((x + right, y + up)))
+    :remove => workshop.alter(part.removed())
+  }
 }

@@ -20,7 +20,9 @@ fn summary(tally: Tally) -> Text {
 }
 
 // The seven canyons lead on to one another, and an added one stands alone.
-fn after(id: Str) -> Text? { levels.get((try levels.find_where(level => level.id == id)) + 1)?.id }
+fn after(id: Str) -> Text? {
+  levels.get((try levels.find_where(level => level.id == id)) + 1)?.id
+}
 
 pub view Verdict() {
   live tally = playback.now.tally()

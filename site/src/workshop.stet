@@ -6,6 +6,7 @@ import ./rules/change { Change, changed }
 import ./rules/delivery { Delivery }
 import ./rules/design { Design }
 import ./rules/levels { Level, levels }
+import ./rules/part { Part }
 import ./rules/rig { Rig, max_interval, max_tilt, min_interval }
 import ./saves
 
@@ -18,6 +19,7 @@ pub var selected: Int? = none
 
 // Whether the panel and the pointer work on the canyon, and not on the rig.
 pub var is_editing = false
+pub var picked: Part? = none
 
 // A drag or a slider changes `built` or `level` many times, and then settles it as one step.
 var settled = Step { level: @level, rig: @built }
@@ -81,7 +83,12 @@ fn keep(next: Step) {
   if next.level == @settled.level {
     saves.keep_rig(next.level, next.rig)
   } else {
-    saves.keep_design(@settled.level, Design(next.level.name, next.level.canyon), next.rig, next.best)
+    saves.keep_design(
+      @settled.level,
+      Design(next.level.name, next.level.canyon),
+      next.rig,
+      next.best,
+    )
   }
 
   @settled = Step { ..next, best: 0 }
@@ -98,6 +105,7 @@ pub fn revert() {
   @level = @settled.level
   @built = @settled.rig
   @selected = none
+  @picked = none
 }
 
 pub fn undo() {
@@ -114,13 +122,20 @@ fn restore(step: Step) {
   keep(step)
 
   // A replay outlasts a change of name.
-  if step.level.canyon == @level.canyon and step.rig == @built { @level = step.level } else { revert() }
+  if step.level.canyon == @level.canyon and step.rig == @built {
+    @level = step.level
+  } else {
+    revert()
+  }
 }
 
 pub fn toggle_editing() {
   @is_editing = not @is_editing
   @selected = none
+  @picked = none
 }
+
+pub fn pick(part: Part?) { @picked = part }
 
 // Makes a change to the canyon as one step, or else says why it can't be made.
 pub fn alter(change: Change) -> ignorable Bool {
@@ -129,6 +144,8 @@ pub fn alter(change: Change) -> ignorable Bool {
     return false
   }
 
+  // The other corners or nests may be renumbered.
+  if change is :add_corner(_, _) | :remove_corner(_) | :remove_nest(_) { @picked = none }
   show(next)
   settle()
   true

@@ -36,7 +36,9 @@ fn draw_footing(pen: Pen, land: Canyon, floor: Int) {
 fn draw_posts(pen: Pen, land: Canyon, nest: Nest) {
   for x in [nest.x - nest_reach + 25, nest.x + nest_reach - 25] {
     foot = ground.under(land.ground, x, nest.y)
-    if foot < nest.y { line(pen, [Point.from_cm(x, nest.y), Point.from_cm(x, foot)], wood, 14.0) }
+    if foot < nest.y {
+      line(pen, [Point.from_cm(x, nest.y), Point.from_cm(x, foot)], wood, 14.0)
+    }
   }
 }
 

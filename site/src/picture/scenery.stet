@@ -12,7 +12,12 @@ pub fn draw(pen: Pen, level: Level) {
   draw_sky(pen)
 
   // Each canyon has its own skyline, which is the same on every visit, and through every edit.
-  seed = if level.origin == :built_in { land.ground.sum(corner => corner.0) } else { level.id.bytes.sum(byte => Int(byte)) }
+  seed = if level.origin == :built_in {
+    land.ground.sum(corner => corner.0)
+  } else {
+    level.id.bytes.sum(byte => Int(byte))
+  }
+
   draw_mesas(pen, seed, 560.0, "#f3d2b8")
   draw_mesas(pen, seed + 1, 790.0, "#edc1a6")
   draw_mesas(pen, seed + 2, 1030.0, "#e4ad92")
