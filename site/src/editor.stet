@@ -109,7 +109,7 @@ view PartRow(part: Part, name: Str, mark: Str, place: Corner, children: view()) 
     </button>
     <PlaceFields part={part} name={name} place={place}/>
     children()
-    <IconButton label="Remove {name}" on.click={alter(part.removed())}>
+    <IconButton label="Remove {name}" on.click={alter(part.removed() else return)}>
       <Icon name={icons.x}/>
     </IconButton>
   </div>
@@ -122,7 +122,7 @@ view PlaceFields(part: Part, name: Str, place: Corner) {
   live shown = @refused else place
 
   fn put(to: Corner) {
-    @refused = if alter(part.moved_to(to)) { none } else { to }
+    @refused = if alter(part.moved_to(workshop.design, to)) { none } else { to }
   }
 
   action forget_if_left() {

@@ -6,7 +6,7 @@ import ./rules/rig { Rig, rig_of }
 
 with test_tabs
 
-fn edit_copy_of(name: Str) -> BrowserTab {
+pub fn edit_copy_of(name: Str) -> BrowserTab {
   tab = open_copy_of(name)
   tab.click("Edit the canyon")
   tab

@@ -3,6 +3,7 @@ import ./picture/point { Point }
 import ./picture/rigging { ends_of, middle_of, pulley_of }
 import ./playback
 import ./rules/rig { Bed }
+import ./shaping { Hold }
 import ./workshop
 
 // `offset` keeps a bed from jumping to the pointer when it's picked up off center.
@@ -23,12 +24,6 @@ fn point_of(event: PointerEvent) -> Point { Point(event.x, event.y) * (point.wid
 
 // How far from a part the pointer may be, in centimeters. It's more on a small screen.
 fn reach_of(event: PointerEvent) -> F64 { max(45.0, 18.0 * point.width / event.width) }
-
-// Beds sit on a grid of 10 cm, so that a place can be found again.
-fn on_grid(at: Point) -> (Int, Int) {
-  (across, up) = (at.x / 10.0, (point.height - at.y) / 10.0)
-  (across.round().to_int_clamped() * 10, up.round().to_int_clamped() * 10)
-}
 
 fn parts_of(bed: Bed, pointer: Point) -> List<(Point, Grip)> {
   middle = middle_of(bed)
@@ -55,8 +50,19 @@ fn part_under(event: PointerEvent) -> (Int, Grip)? {
   nearest
 }
 
+// While a canyon is edited, its handles come before the beds, and the rest of it after them.
+fn hold_under(event: PointerEvent) -> Hold? {
+  if not workshop.is_editing { return none }
+  (at, reach) = (point_of(event), reach_of(event))
+  if shaping.handle_under(at, reach) is some(hold) { return hold }
+  if part_under(event) is none { shaping.outline_under(at, reach) } else { none }
+}
+
+live is_dragging = @drag is not none or shaping.pointer is not none
+
 pub fn press(event: PointerEvent) {
-  if event.button != 0 or @drag is not none { return }
+  if event.button != 0 or @is_dragging { return }
+  if hold_under(event) is some(hold) { return shaping.grab(event.id, hold, point_of(event)) }
   found = part_under(event) else mount_under(event)
   playback.close()
   (bed, grip) = found else {
@@ -70,14 +76,20 @@ pub fn press(event: PointerEvent) {
 
 fn mount_under(event: PointerEvent) -> (Int, Grip)? {
   // A click on a replay only goes back to building.
-  if playback.shown is not none { return none }
-  (x, y) = on_grid(point_of(event))
+  if playback.shown is not none or workshop.is_editing { return none }
+  (x, y) = point_of(event).on_grid()
   (try workshop.mount(x, y), :carrying(Point(0.0, 0.0)))
 }
 
 pub fn move(event: PointerEvent) {
+  if shaping.pointer == event.id { return shaping.move(point_of(event), reach_of(event) / 4.0) }
   held = @active else {
-    @hovered = part_under(event).map(part => part.1)
+    @hovered = if hold_under(event) is none {
+      part_under(event).map(part => part.1)
+    } else {
+      :carrying(Point(0.0, 0.0))
+    }
+
     return
   }
 
@@ -85,7 +97,7 @@ pub fn move(event: PointerEvent) {
   at = point_of(event)
   match held.grip {
     :carrying(offset) => {
-      (x, y) = on_grid(at + offset)
+      (x, y) = (at + offset).on_grid()
       workshop.move(held.bed, x, y)
     }
     :tilting => workshop.tilt(held.bed, tilt_toward(at - middle_of(workshop.built.beds[held.bed])))
@@ -100,6 +112,7 @@ fn tilt_toward(arm: Point) -> Int {
 }
 
 pub fn release(event: PointerEvent) {
+  if shaping.pointer == event.id { return shaping.release() }
   if @drag?.pointer != event.id { return }
   if @active is some(held) and held.grip is :tying and part_under(event) is some((other, _)) {
     if other != held.bed { workshop.tie(held.bed, other) }
@@ -111,8 +124,9 @@ pub fn release(event: PointerEvent) {
 
 // Puts back whatever a drag has changed so far. Returns false if there's no drag.
 pub fn cancel() -> ignorable Bool {
-  if @drag is none { return false }
+  if not @is_dragging { return false }
   @drag = none
+  shaping.forget()
   workshop.revert()
   true
 }

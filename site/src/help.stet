@@ -23,6 +23,10 @@ pub view Help(on.close) {
         "A shell cracks when a landing slows it by more than the limit in the corner. Rock has "
         "almost no give, and nor has the lid of a full nest."
       </p>
+      <p>
+        "“Make a canyon” copies the open one, for you to edit. Drag its corners, its nests and its "
+        "box, or drag the ground between two corners to add another."
+      </p>
       <details>
         <summary>"Keys"</summary>
         <shortcuts.Sheet commands={keys.page_commands}/>

@@ -70,7 +70,7 @@ pub fn press_on_part(event: KeyEvent, part: Part) {
   (x, y) = part.place(workshop.design)
   workshop.pick(part)
   match chosen {
-    :move(right, up) => workshop.alter(part.moved_to((x + right, y + up)))
-    :remove => workshop.alter(part.removed())
+    :move(right, up) => workshop.alter(part.moved_to(workshop.design, (x + right, y + up)))
+    :remove => workshop.alter(part.removed() else return)
   }
 }

@@ -2,12 +2,14 @@
 import browser
 import ./gestures
 import ./keys
+import ./picture/handles { Editing }
 import ./picture/point
 import ./picture/scene { Plan }
 import ./picture/scenery
 import ./picture/shapes { Pen }
 import ./playback
 import ./rules/rig { Rig, bed_name }
+import ./shaping
 import ./workshop
 
 const pixels_across = 1920
@@ -31,6 +33,7 @@ fn describe(built: Rig) -> Text {
 
 // The next thing that's worth knowing how to do.
 fn advice() -> Str {
+  if workshop.is_editing { return "Drag the ground, its corners, a nest or the box." }
   if workshop.built.beds.size < 2 { return "Click in the pale box to mount a trampoline." }
   if workshop.spare_ropes > 0 and workshop.built.rope_count() == 0 {
     return "Drag from one lettered pulley to another to tie a rope."
@@ -48,6 +51,11 @@ pub view Stage() {
     outcome: workshop.outcome,
     selected: workshop.selected,
     rope_end: gestures.rope_end,
+    editing: if workshop.is_editing {
+      Editing { design: workshop.design, picked: workshop.picked, refusal: shaping.refusal }
+    } else {
+      none
+    },
   }
 
   // The size of the picture's labels depends on the window's, as when a phone is turned.
@@ -97,7 +105,10 @@ pub view Stage() {
       class.can-carry={gestures.hovered is some(:carrying(_))}
       class.can-pull={gestures.hovered is some(:tilting | :tying)}
       on.mount={@pen = pen_for(element)}
-      on.keydown={if workshop.selected is some(bed) { keys.press_on_bed(event, bed) }}
+      on.keydown={
+        if workshop.selected is some(bed) { keys.press_on_bed(event, bed) }
+        if workshop.picked is some(part) { keys.press_on_part(event, part) }
+      }
       on.pointerdown={gestures.press(event)}
       on.pointermove={gestures.move(event)}
       on.pointerup={gestures.release(event)}

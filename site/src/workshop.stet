@@ -4,7 +4,7 @@ import widgets/toasts
 import ./playback
 import ./rules/change { Change, changed }
 import ./rules/delivery { Delivery }
-import ./rules/design { Design }
+import ./rules/design { Design, Fault }
 import ./rules/levels { Level, levels }
 import ./rules/part { Part }
 import ./rules/rig { Rig, max_interval, max_tilt, min_interval }
@@ -29,6 +29,7 @@ pub var history = saved_history(@level)
 var put_aside = Map<Text, (Step, History<Step>)>()
 
 pub live design = Design(@level.name, @level.canyon)
+pub live settled_design = Design(@settled.level.name, @settled.level.canyon)
 pub live spare_beds = @level.canyon.max_beds - @built.beds.size
 pub live spare_ropes = @level.canyon.max_ropes - @built.rope_count()
 pub live is_farmers_rig = @level.origin != :made and @built == @level.solution
@@ -135,7 +136,7 @@ pub fn toggle_editing() {
   @picked = none
 }
 
-pub fn pick(part: Part?) { @picked = part }
+pub fn pick(part: Part) { (@selected, @picked) = (none, part) }
 
 // Makes a change to the canyon as one step, or else says why it can't be made.
 pub fn alter(change: Change) -> ignorable Bool {
@@ -151,12 +152,22 @@ pub fn alter(change: Change) -> ignorable Bool {
   true
 }
 
+// Shows what a drag would do if it ended here. If that's refused, it shows the canyon unchanged.
+pub fn preview(change: Change) -> Fault? {
+  show(changed(@settled_design, change, @built) catch fault {
+    @level = @settled.level
+    return fault
+  })
+
+  none
+}
+
 fn show(next: Design) {
   if next.canyon() != @level.canyon { playback.close() }
   @level = Level { ..@level, name: next.name, canyon: next.canyon() }
 }
 
-pub fn select(bed: Int?) { @selected = bed }
+pub fn select(bed: Int?) { (@selected, @picked) = (bed, none) }
 
 // Every change to the rig comes through here, and is dropped if the canyon doesn't allow it.
 fn adjust(change: fn(edit Rig)) {

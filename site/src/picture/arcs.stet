@@ -9,7 +9,7 @@ import ./point { Point }
 import ./shapes { Pen, cream, ink, line, ring }
 import ./tags { Patch, Tag }
 
-const crack_color = "#c81e1e"
+pub const crack_color = "#c81e1e"
 const crack_radius = 54.0
 const max_guides = 3
 

@@ -10,7 +10,7 @@ import ./point { Point }
 import ./shapes { Pen, cream, disc, fill, ink, line, ring, stroke, wood }
 import ./sinking { sunk_place }
 
-const handle_color = "#1f6f78"
+pub const handle_color = "#1f6f78"
 
 pub fn middle_of(bed: Bed) -> Point { Point.from_cm(bed.x, bed.y) }
 pub fn pulley_of(bed: Bed) -> Point { middle_of(bed) + Point(0.0, 95.0) }

@@ -3,6 +3,7 @@ import browser
 import ../rules/delivery { Delivery }
 import ./arcs
 import ./eggs
+import ./handles { Editing }
 import ./lettering { Lettering }
 import ./point { Point }
 import ./rigging
@@ -10,7 +11,13 @@ import ./shapes { Pen }
 import ./tags
 
 // The rig as it's being built. `delivery` hasn't begun, and `outcome` is how it will end.
-pub data Plan { delivery: Delivery, outcome: Delivery, selected: Int?, rope_end: Point? }
+pub data Plan {
+  delivery: Delivery,
+  outcome: Delivery,
+  selected: Int?,
+  rope_end: Point?,
+  editing: Editing?,
+}
 
 pub fn draw_replay(pen: Pen, delivery: Delivery, followed: Int?) {
   Lettering.wipe(pen)
@@ -38,4 +45,6 @@ pub fn draw_plan(pen: Pen, plan: Plan, followed: Int?) {
   for index, bed in plan.delivery.rig.beds {
     rigging.draw_handles(pen, bed, plan.selected == index)
   }
+
+  if plan.editing is some(editing) { handles.draw(pen, editing) }
 }

@@ -30,6 +30,10 @@ pub Zone is Json
 
 pub fn Zone.has(self, x: Int, y: Int) -> Bool { @left <= x <= @right and @bottom <= y <= @top }
 
+pub fn Zone.nearest_to(self, place: (Int, Int)) -> (Int, Int) {
+  (place.0.clamp(@left, @right), place.1.clamp(@bottom, @top))
+}
+
 // `limit` is the greatest deceleration that a shell survives, in g.
 pub data Canyon {
   limit: Int,
