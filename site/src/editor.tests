@@ -263,6 +263,7 @@ test "with nests that want 4 and 8, a new rig wins, and no refused change costs 
   set(tab, "Eggs that the near nest wants", "4")
   expect sent(tab)[2] == "Cracked on the lid of the near nest | A tight | 2,642 g"
   expect tab.texts(css(".carton .broken")) == ["11", "12"] and open_tab_of(tab) == "My canyon 10/12"
+  expect not tab.is_visible("Copy link")
 
   tab.click("Done editing")
   helpers.drag(tab, (540, 800), (530, 840))
@@ -294,6 +295,6 @@ test "with nests that want 4 and 8, a new rig wins, and no refused change costs 
 
   put(tab, "corner 4", 1000, 150)
   expect messages(tab).first() == "The ground can't cross or touch itself."
-  expect open_tab_of(tab) == "My canyon 12/12" and is_replaying(tab)
+  expect open_tab_of(tab) == "My canyon 12/12" and tab.is_visible("Copy link")
   expect tab.stored(:local, "progress") == saved
 }

@@ -25,7 +25,8 @@ pub view Help(on.close) {
       </p>
       <p>
         "“Make a canyon” copies the open one, for you to edit. Drag its corners, its nests and its "
-        "box, or drag the ground between two corners to add another."
+        "box, or drag the ground between two corners to add another. Deliver all twelve there, and "
+        "you can copy a link for a friend."
       </p>
       <details>
         <summary>"Keys"</summary>

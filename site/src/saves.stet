@@ -6,6 +6,7 @@ import widgets/toasts
 import ./rules/added { Added }
 import ./rules/design { Design }
 import ./rules/levels { Level, levels }
+import ./rules/link { Parcel }
 import ./rules/progress { Progress, added_prefix, read_save }
 import ./rules/rig { Rig }
 
@@ -67,6 +68,12 @@ fn new_id() -> Text { "{added_prefix}{page.uuid()}" }
 pub fn make(design: Design, built: Rig) -> Text? {
   id = new_id()
   if @progress.change(it => it.add(id, Added { design }, built)) { id } else { none }
+}
+
+// Returns the canyon's id, or none if it's new and there's no room.
+pub fn receive(parcel: Parcel) -> Text? {
+  id = new_id()
+  @progress.change(it => it.receive(id, parcel))
 }
 
 pub fn delete(id: Str) { @progress.change(it => it.delete(id)) }

@@ -2,6 +2,7 @@
 import ./playback
 import ./rules/delivery { Tally, dozen }
 import ./rules/levels { levels }
+import ./sharing { CopyLink }
 import ./workshop
 
 table remark(delivered: Int) -> Str {
@@ -35,6 +36,8 @@ pub view Verdict() {
     </div>
     if @tally.delivered < dozen {
       <button on.click={playback.close()}>"Adjust the rig"</button>
+    } else if workshop.level.origin == :made {
+      <CopyLink/>
     } else if @next is some(next) {
       <button class="primary" on.click={workshop.open_level(next)}>"Next canyon"</button>
     }

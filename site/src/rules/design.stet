@@ -45,6 +45,12 @@ pub fn Design.canyon(self) -> Canyon {
   }
 }
 
+// Neither the name nor the order of the nests makes any difference to play.
+pub fn Design.is_same_canyon(self, other: Design) -> Bool {
+  Design { ..other, name: @name, nests: @nests } == self
+    and other.nests.sorted_by(it => (it.x, it.y)) == @nests.sorted_by(it => (it.x, it.y))
+}
+
 pub table Fault | reason: Str {
   name_size     | "A name has 1 to 30 characters."
   limit         | "The limit is 5 to 60 g."

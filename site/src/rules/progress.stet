@@ -5,6 +5,7 @@ import ./delivery { dozen }
 import ./design { Design }
 import ./drafts { after_saving }
 import ./levels { Level, levels }
+import ./link { Parcel }
 import ./rig { Rig }
 
 pub const max_added = 20
@@ -89,6 +90,28 @@ pub fn Progress.add(edit self, id: Str, added: Added, built: Rig) -> Bool {
   @canyons[id] = added
   @rigs[id] = built
   true
+}
+
+// Returns the id of the canyon's tab, which is `new_id` unless it has been received before, or none
+// if there's no room.
+pub fn Progress.receive(edit self, new_id: Str, parcel: Parcel) -> Text? {
+  claim changes_only(new_id, old self, self)
+  claim if result != new_id { identical(self, old self) }
+  claim if result is some(id) {
+    @canyons.get(id) is some(added)
+      and added.senders_rig is not none
+      and (added.design == parcel.design or added.design.is_same_canyon(parcel.design))
+  }
+
+  for id, added in @canyons {
+    if added.senders_rig is not none and added.design.is_same_canyon(parcel.design) { return id }
+  }
+
+  if @add(new_id, Added { design: parcel.design, senders_rig: parcel.rig }, Rig()) {
+    new_id
+  } else {
+    none
+  }
 }
 
 pub fn Progress.delete(edit self, id: Str) {
