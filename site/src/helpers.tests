@@ -136,9 +136,10 @@ fn last_wipe() -> Int {
 }
 
 // All that has been written on the canvas since it was last wiped.
-pub fn words() -> List<Word> {
+pub fn words(in_color: Str? = none) -> List<Word> {
   wiped = last_wipe()
-  Lettering.write.calls.filter(call => call.start_index > wiped).map(call => {
+  calls = Lettering.write.calls.filter(call => call.start_index > wiped)
+  calls.filter(call => in_color is none or in_color == call.args.color).map(call => {
     (x, y) = (call.args.center.x, 1350.0 - call.args.center.y)
     Word { text: call.args.text, x: x.round().to_int_clamped(), y: y.round().to_int_clamped() }
   })

@@ -12,7 +12,7 @@ fn colors_of_fall(tab: BrowserTab) -> Set<Text> {
   Set.of(List.filled_by(12, step => paint_at(tab, 550 + step * 2 / 5, 590 - step * 2)))
 }
 
-test "the guide is drawn in the first egg's color, or in that of the egg that's followed" {
+test "the guide of an egg that's followed is drawn over the first, in another color" {
   tab = open_level("The Needle")
   expect colors_of_fall(tab).has("#aa4918")
   tab.click("Egg 7, waiting")

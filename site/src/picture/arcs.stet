@@ -11,7 +11,6 @@ import ./tags { Patch, Tag }
 
 pub const crack_color = "#c81e1e"
 const crack_radius = 54.0
-const max_guides = 3
 
 // Eggs often take the very same path, so their arcs are set side by side, like a rainbow's bands.
 const band_width = 3.2
@@ -26,7 +25,7 @@ pub fn draw_trails(pen: Pen, delivery: Delivery, followed: Int?) {
   if followed is some(egg) { line(pen, arc_of(delivery, egg, 0.0), color_of(egg), 9.0) }
 }
 
-fn arc_of(delivery: Delivery, egg: Int, offset: F64) -> List<Point> {
+pub fn arc_of(delivery: Delivery, egg: Int, offset: F64) -> List<Point> {
   var points = List<Point>()
   for hop in route.hops(delivery.eggs[egg], delivery.canyon.start()) {
     for tick in 0..hop.ticks by 8 { points.push(beside(hop.from.after(tick), offset)) }
@@ -44,31 +43,6 @@ fn beside(body: Body, offset: F64) -> Point {
 fn place_of(landing: Landing) -> Point { Point.from_place(landing.arrival.place) }
 
 fn is_above_picture(at: Point) -> Bool { at.y < 0.0 }
-
-// While building, dotted lines show the first few different courses that the eggs will take.
-pub fn guided_eggs(outcome: Delivery, followed: Int?) -> List<Int> {
-  var shown = route.pioneers(outcome.eggs)
-  shown.truncate(max_guides)
-  if followed is some(egg) and not shown.has(egg) { shown.push(egg) }
-  shown
-}
-
-// Returns the tags that say which guide is whose.
-pub fn draw_guides(pen: Pen, outcome: Delivery, shown: [Int]) -> List<Tag> {
-  var numbers = List<Tag>()
-  for egg in shown {
-    arc = arc_of(outcome, egg, 0.0)
-    pen.set_line_dash([0.1, 20.0])
-    line(pen, arc, color_of(egg), 9.0)
-    pen.set_line_dash(List<F64>())
-    if shown.size > 1 {
-      near = arc[max(arc.size - 10, 0)]
-      numbers.push(Tag { text: "{egg + 1}", near, color: color_of(egg), usual_size: 26.0 })
-    }
-  }
-
-  numbers
-}
 
 // Labels these eggs' landings on beds and straw. Where several are close, it gives the hardest.
 pub fn jolt_tags(outcome: Delivery, shown: [Int]) -> List<Tag> {

@@ -3,6 +3,7 @@ import browser
 import ../rules/delivery { Delivery }
 import ./arcs
 import ./eggs
+import ./guides
 import ./handles { Editing }
 import ./lettering { Lettering }
 import ./point { Point }
@@ -33,18 +34,21 @@ pub fn draw_replay(pen: Pen, delivery: Delivery, followed: Int?) {
 pub fn draw_plan(pen: Pen, plan: Plan, followed: Int?) {
   Lettering.wipe(pen)
   rigging.draw_zone(pen, plan.delivery.canyon.zone)
-  guided = arcs.guided_eggs(plan.outcome, followed)
-  numbers = arcs.draw_guides(pen, plan.outcome, guided)
+  guided = guides.guided_eggs(plan.outcome, followed)
+  labels = eggs.count_tags(plan.delivery) + arcs.jolt_tags(plan.outcome, guided)
+  numbers = guides.draw(pen, plan.outcome, guided, labels.map(label => label.wanted(pen)))
   if plan.selected is some(index) and plan.rope_end is some(end) {
     rigging.draw_rope(pen, rigging.pulley_of(plan.delivery.rig.beds[index]), end, :resting_bed)
   }
 
   rigging.draw(pen, plan.delivery)
   eggs.draw(pen, plan.delivery)
-  tags.draw(pen, eggs.count_tags(plan.delivery) + arcs.jolt_tags(plan.outcome, guided) + numbers)
+  tags.draw(pen, labels, clear: tags.place(pen, numbers))
   for index, bed in plan.delivery.rig.beds {
     rigging.draw_handles(pen, bed, plan.selected == index)
   }
 
+  // A number at the end of its line is often right by a bed's handle.
+  tags.draw(pen, numbers)
   if plan.editing is some(editing) { handles.draw(pen, editing) }
 }

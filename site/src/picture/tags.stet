@@ -19,6 +19,15 @@ fn Patch.overlaps(self, other: Patch) -> Bool {
   gap.x.abs() < both.x and gap.y.abs() < both.y
 }
 
+pub fn Patch.overlaps_any(self, others: [Patch]) -> Bool {
+  others.any(other => other.overlaps(self))
+}
+
+pub fn Patch.is_in_picture(self) -> Bool {
+  @reach.x <= @center.x <= point.width - @reach.x
+    and @reach.y <= @center.y <= point.height - @reach.y
+}
+
 // The nearest patch that's inside the picture and clear of the others, straight up or down.
 fn Patch.moved_clear_of(self, others: [Patch]) -> Patch {
   x = @center.x.clamp(@reach.x, point.width - @reach.x)
@@ -30,7 +39,7 @@ fn Patch.moved_clear_of(self, others: [Patch]) -> Patch {
   })
 
   // If a whole column of the picture is taken, hiding something is better than saying nothing.
-  choices.first_where(choice => not others.any(other => other.overlaps(choice))) else choices[0]
+  choices.first_where(choice => not choice.overlaps_any(others)) else choices[0]
 }
 
 // The middle of its top or its bottom, whichever is nearer.
@@ -38,25 +47,34 @@ fn Patch.side_toward(self, place: Point) -> Point {
   @center + Point(0.0, if place.y < @center.y { -@reach.y } else { @reach.y })
 }
 
+// The patch that it takes up if it doesn't have to move.
+pub fn Tag.wanted(self, pen: Pen) -> Patch {
+  size = @size()
+  reach = Point(lettering.width_of(pen, @text, size) / 2.0 + size * 0.55, size * 0.8)
+  Patch { center: @near, reach }
+}
+
 // The earlier tags have first choice, and none goes over a patch that's to be kept `clear`.
-pub fn draw(pen: Pen, tags: [Tag], clear: [Patch] = []) {
+pub fn place(pen: Pen, tags: [Tag], clear: [Patch] = []) -> List<Patch> {
   var taken: List<Patch> = clear
-  for tag in tags {
-    size = tag.size()
-    reach = Point(lettering.width_of(pen, tag.text, size) / 2.0 + size * 0.55, size * 0.8)
-    patch = Patch { center: tag.near, reach }.moved_clear_of(taken)
-    corner = patch.center - reach
+  for tag in tags { taken.push(tag.wanted(pen).moved_clear_of(taken)) }
+  taken[clear.size..]
+}
+
+pub fn draw(pen: Pen, tags: [Tag], clear: [Patch] = []) {
+  patches = place(pen, tags, clear: clear)
+  for index, tag in tags {
+    Patch { center, reach } = patches[index]
+    corner = center - reach
     pen.begin_path()
     pen.round_rect(corner.x, corner.y, reach.x * 2.0, reach.y * 2.0, reach.y)
     fill(pen, tag.color)
-    taken.push(patch)
   }
 
   // A line may have to cross other tags, so it goes over them, and under their words.
-  patches = taken[clear.size..]
   for index, tag in tags {
-    if tag.about is some(place) and patches[index].center != tag.near {
-      line(pen, [patches[index].side_toward(place), place], ink, tag.size() * 0.15)
+    if tag.about is some(subject) and patches[index].center != tag.near {
+      line(pen, [patches[index].side_toward(subject), subject], ink, tag.size() * 0.15)
     }
   }
 
