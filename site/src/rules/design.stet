@@ -71,8 +71,45 @@ pub table Fault | reason: Str {
   bed_outside   | "That would leave a trampoline outside the box. Move it first."
 }
 
+spec fn keeps_the_rules(plan: Design) -> Bool {
+  Design { name, limit, max_beds, max_ropes, zone, corners, nests } = plan
+  name.char_count() <= 30
+    and not unicode.trim(name).is_empty()
+    and 5 <= limit <= 60
+    and 1 <= max_beds <= 6
+    and 0 <= max_ropes <= 3
+    and 430 <= zone.left
+    and zone.right <= 2260
+    and 200 <= zone.bottom
+    and zone.top <= 1000
+    and is_sound_ground(corners)
+    and are_sound_nests(nests, cliff + corners)
+}
+
+spec fn is_sound_ground(corners: [Corner]) -> Bool {
+  1 <= corners.size <= 20
+    and (every corner in corners { 400 <= corner.0 <= 2400 and 50 <= corner.1 <= 1000 })
+    and corners[corners.size - 1].0 == 2400
+    and not ground.touches_itself(cliff + corners)
+}
+
+// A nest is 3 m wide and 60 cm high.
+spec fn are_sound_nests(nests: [Nest], surface: [Corner]) -> Bool {
+  1 <= nests.size <= 3
+    and (every nest in nests {
+      550 <= nest.x <= 2200 and 50 <= nest.y <= 1000 and nest.wants >= 1
+    })
+    and nests.sum(nest => nest.wants) == 12
+    and (every nest in nests { not is_buried(nest, surface) })
+    and every later, a in nests {
+      every b in nests[..later] { (a.x - b.x).abs() > 300 or (a.y - b.y).abs() > 60 }
+    }
+}
+
 // The first rule that it breaks. The numbers may be anything, so each is tested before it's used.
 pub fn Design.fault(self) -> Fault? {
+  claim (result is none) == keeps_the_rules(self)
+
   if @name.char_count() > 30 or unicode.trim(@name).is_empty() { return :name_size }
   if not (5 <= @limit <= 60) { return :limit }
   if not (1 <= @max_beds <= 6 and 0 <= @max_ropes <= 3) { return :shed }
@@ -93,6 +130,8 @@ pub fn Design.fault_with(self, rig: Rig) -> Fault? {
 }
 
 fn ground_fault(corners: [Corner]) -> Fault? {
+  claim (result is none) == is_sound_ground(corners)
+
   if not (1 <= corners.size <= max_corners) { return :corner_count }
   if not corners.all(((x, y)) => corner_bounds.has(x, y)) { return :corner_place }
   if corners[corners.size - 1].0 != width { return :last_corner }
@@ -100,6 +139,8 @@ fn ground_fault(corners: [Corner]) -> Fault? {
 }
 
 fn nest_fault(nests: [Nest], surface: [Corner]) -> Fault? {
+  claim (result is none) == are_sound_nests(nests, surface)
+
   if not (1 <= nests.size <= max_nests) { return :nest_count }
 
   // The ground is never this low.

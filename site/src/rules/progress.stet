@@ -65,6 +65,9 @@ pub fn Progress.keep_rig(edit self, level: Level, built: Rig) {
 pub fn Progress.keep_score(edit self, level: Level, delivered: Int) {
   claim changes_only(level.id, old self, self) and @canyons == old @canyons
 
+  // No score is earned in one canyon and kept for another.
+  claim if (old self).level(level.id)?.canyon != level.canyon { identical(self, old self) }
+
   if @still_has(level) { @best[level.id] = max(@best.get(level.id) else 0, delivered) }
 }
 
@@ -97,6 +100,12 @@ pub fn Progress.add(edit self, id: Str, added: Added, built: Rig) -> Bool {
 pub fn Progress.receive(edit self, new_id: Str, parcel: Parcel) -> Text? {
   claim changes_only(new_id, old self, self)
   claim if result != new_id { identical(self, old self) }
+  claim every _, added in old @canyons {
+    if added.senders_rig is not none and added.design.is_same_canyon(parcel.design) {
+      result is not none and identical(self, old self)
+    }
+  }
+
   claim if result is some(id) {
     @canyons.get(id) is some(added)
       and added.senders_rig is not none
@@ -172,16 +181,15 @@ pub fn read_save(text: Str) -> Reading? {
 fn Progress.allowed_parts(self) -> Progress {
   claim is_sound(result)
 
-  var canyons = Map<Text, Added>()
-  for id, added in @canyons {
-    is_spare = canyons.size < max_added and levels.all(level => level.id != id)
-    if is_spare and added.is_allowed() { canyons[id] = added }
-  }
-
+  canyons = allowed_canyons(@canyons)
   var kept = Progress { ..self, drafts: Map(), canyons }
   kept.best.retain((id, score) => 0 <= score <= dozen and not is_lost(canyons, id))
   kept.rigs.retain((id, rig) => is_allowed(canyons, id, rig) and not is_lost(canyons, id))
   for id, drafts in @drafts {
+    invariant every other, rigs in kept.drafts {
+      every rig in rigs { suits(other, rig) }
+    }
+
     if is_lost(canyons, id) { continue }
     is_made = canyons.get(id) is some(added) and added.senders_rig is none
     kept.drafts[id] = drafts.filter(draft => is_made or is_allowed(canyons, id, draft))
@@ -190,12 +198,33 @@ fn Progress.allowed_parts(self) -> Progress {
   kept
 }
 
+fn allowed_canyons(saved: Map<Text, Added>) -> Map<Text, Added> {
+  claim result.size <= 20 and every id, added in result { added.is_allowed() and is_free(id) }
+
+  var kept = Map<Text, Added>()
+  for id, added in saved {
+    invariant kept.size <= 20
+      and every taken, other in kept { other.is_allowed() and is_free(taken) }
+
+    if kept.size < max_added and is_free(id) and added.is_allowed() { kept[id] = added }
+  }
+
+  kept
+}
+
+// Whether none of the seven has this id.
+fn is_free(id: Str) -> Bool { levels.all(level => level.id != id) }
+
 fn is_lost(canyons: Map<Text, Added>, id: Str) -> Bool {
   id.starts_with(added_prefix) and not canyons.has(id)
 }
 
 // A later version may have saved a canyon that this one hasn't got, so that canyon's rigs are kept.
 fn is_allowed(canyons: Map<Text, Added>, id: Str, rig: Rig) -> Bool {
+  claim if result {
+    suits(id, rig) and (if canyons.get(id) is some(added) { added.design.canyon().allows(rig) })
+  }
+
   if canyons.get(id) is some(added) and not added.design.canyon().allows(rig) { return false }
   levels.all(level => level.id != id or level.canyon.allows(rig))
 }
