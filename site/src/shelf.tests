@@ -97,6 +97,14 @@ test "one damaged canyon in twenty is dropped by itself, and the page says so on
   }
 }
 
+test "damage to the canyon that's open is still reported, at the next reload" {
+  set_time_limit(120s)
+  tab = open_copy_of("First Crossing")
+  tab.store(:local, "progress", tab.stored(:local, "progress")?.replace(`"limit":30`, `"limit":99`))
+  tab.reload()
+  expect messages(tab) == ["Part of your saved game couldn't be read. The rest is as you left it."]
+}
+
 test "two windows make and delete canyons without touching each other's" {
   set_time_limit(120s)
   (first, second) = (open_copy_of("The Needle"), open_tab("/"))

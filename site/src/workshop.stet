@@ -51,6 +51,10 @@ pub fn open_level(id: Str) {
   opened = saves.level_with(id) else return
   if @level.origin == :made { @put_aside[@level.id] = (@settled, @history) }
   saves.keep_open_level(opened)
+  switch_to(opened)
+}
+
+fn switch_to(opened: Level) {
   @is_editing = false
   playback.follow(none)
   load(opened)
@@ -66,13 +70,14 @@ fn load(opened: Level) {
   revert()
 }
 
-// Another window may edit or delete the canyon that's open here.
+// Another window may edit or delete the canyon that's open here. Following that saves nothing, so
+// that the two don't write at the same moment.
 task follow_save {
   restart on saves.level_with(@level.id), @settled.level
 
   saved = saves.level_with(@level.id) else {
     toasts.show("“{@level.name}” was deleted in another window.")
-    return open_level(levels[0].id)
+    return switch_to(levels[0])
   }
 
   if saved != @settled.level { load(saved) }
