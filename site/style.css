@@ -27,6 +27,7 @@ main {
 main > header { display: flex; align-items: center; gap: 0.25rem }
 h1 { margin: 0 auto 0 0; font-size: 1.75rem }
 h2 { margin: 0; font-size: 1.15rem }
+dialog.confirm h2 { margin-bottom: 0.75rem; overflow-wrap: anywhere }
 [role="tablist"] { overflow-x: auto; white-space: nowrap }
 
 .level {

@@ -21,3 +21,9 @@ i { font-size: 0.8rem; font-style: normal }
 }
 
 .mark[aria-pressed="true"] { background: #1f6f78; color: white }
+
+/* Four digits leave no room for a field's arrows. */
+@media (max-width: 24rem) {
+  input { appearance: textfield }
+  input::-webkit-inner-spin-button { display: none }
+}

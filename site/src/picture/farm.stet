@@ -1,13 +1,13 @@
 // The henhouse that the eggs leave, and the farmer who waits for them. No egg can hit these.
 import browser
-import ../rules/canyon { Canyon, Nest, nest_reach }
+import ../rules/canyon { Canyon, Nest, nest_reach, wall_width, width }
 import ../rules/ground { top_at, top_between }
 import ./point { Point }
 import ./shapes { Pen, cream, disc, fill, follow, ink, line, placed, shape, wood }
 
-// The barn's walls. The right one is in the canyon's own.
+// The barn reaches to the canyon's wall.
 const barn_left = 2210
-const barn_right = 2400
+const barn_right = width - wall_width
 
 pub fn draw(pen: Pen, land: Canyon) {
   near_side = Point.from_cm(45, land.ground[0].1)
