@@ -298,3 +298,10 @@ test "with nests that want 4 and 8, a new rig wins, and no refused change costs 
   expect open_tab_of(tab) == "My canyon 12/12" and tab.is_visible("Copy link")
   expect tab.stored(:local, "progress") == saved
 }
+
+test "random clicking and typing in the editor breaks nothing" {
+  set_time_limit(300s)
+  tab = edit_copy_of("Three Farms")
+  tab.set_frame_rate(2)
+  tab.run_random_steps(40)
+}

@@ -224,3 +224,16 @@ test "a tab that's already open saves over damage without losing the rest" {
   for _ in 0..2 { tab.click("Undo") }
   expect bed_places(tab) == "A 900 500" and scores(tab) == ["5/12"]
 }
+
+test "a save from before players could make canyons opens whole, with no message" {
+  set_time_limit(120s)
+  saved = `{"open":"toll","rigs":{"toll":{"beds":[{"x":450,"y":850,"tilt":15,"partner":1},`
+    + `{"x":1110,"y":660,"tilt":-4,"partner":0}],"interval":160}},`
+    + `"drafts":{"toll":[{"beds":[{"x":560,"y":710,"tilt":0}],"interval":80}]},`
+    + `"best":{"needle":7,"toll":12}}`
+  tab = open_with_save(saved)
+  expect messages(tab).is_empty() and scores(tab) == ["7/12", "12/12"]
+  expect bed_places(tab) == "A 450 850 B 1110 660" and tab.stored(:local, "progress") == saved
+  tab.click("Undo")
+  expect bed_places(tab) == "A 560 710"
+}
