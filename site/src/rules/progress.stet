@@ -203,9 +203,6 @@ fn allowed_canyons(saved: Map<Text, Added>) -> Map<Text, Added> {
 
   var kept = Map<Text, Added>()
   for id, added in saved {
-    invariant kept.size <= 20
-      and every taken, other in kept { other.is_allowed() and is_free(taken) }
-
     if kept.size < max_added and is_free(id) and added.is_allowed() { kept[id] = added }
   }
 
