@@ -1,6 +1,6 @@
 # Egg Across the Canyon
 
-A puzzle on a 2D canvas. A farmer needs a dozen eggs carried over each of seven canyons, and you have trampolines. Tie two together, and a landing on one tightens the other, so the eggs help and ruin one another.
+A puzzle on a 2D canvas. A farmer needs a dozen eggs carried over each of seven canyons, and you have trampolines. Tie two together, and a landing on one tightens the other, so the eggs help and ruin one another. You can make more canyons, and send them to friends.
 
     stet run --watch    # serves the page, and prints its address
     stet test           # runs the tests, most of the page's in Chromium
@@ -47,6 +47,16 @@ These must always hold:
 - The three rules hold in every canyon, and the seven canyons play as before.
 - Making, editing, receiving or deleting one canyon never changes another, even with two windows open.
 
+It's proved that:
+
+- A design is accepted exactly when it keeps the rules in the table, and no accepted edit breaks one or leaves the rig not allowed. The proof takes two answers on trust, which are only tested: whether the ground touches itself, and whether a nest is in the rock.
+- The text that's put in a link reads back as the same canyon, name and rig. Whatever the text, it opens exactly when it reads as a canyon that keeps the rules, with a rig that's allowed there and delivers twelve. That's checked each time, by playing the delivery.
+- Saving a rig, a score or an edit, and making, receiving or deleting a canyon, leaves every other canyon's design, rig, drafts and score as they were. A canyon is added only while there are fewer than 20, and a received one is never edited. No score is kept for a canyon that has changed since it was played.
+
+Only tested: that a damaged link is noticed (it has a CRC-32), a link's length, which canyons count as the same, what each edit does, what Undo brings back, and that the page saves each change under the right canyon. So is that the seven play as before, by a sum over the landings of 21 rigs in each.
+
+One limit: the whole game is saved as one text, and a browser has no lock on that. If two windows save within a few milliseconds of each other, one of the two changes may be lost.
+
 ## The three rules
 
 What's proved holds for every canyon and rig. The proofs stop where the page draws things. A proof says nothing about a call that panics, as one would if a number overflowed.
@@ -55,7 +65,7 @@ What's proved holds for every canyon and rig. The proofs stop where the page dra
 
 - An egg is broken if, and only if, one of its landings was over the canyon's limit.
 - An egg lands on the first surface in its way, and passes through none. The landing records how it was really moving.
-- A landing is judged by the speed into that surface, so a glancing one isn't taken for head-on. That speed is never rounded up, so no egg cracks under the limit. It can be rounded down, by 3 mm/s at most for an egg at 14 m/s, so an egg can survive a hair over the limit.
+- A landing is judged by the speed into that surface, so a glancing one isn't taken for head-on. That speed is never rounded up, so no egg cracks under the limit. It can be rounded down, by 3 mm/s at most for an egg at 14 m/s, or 7 mm/s on a stretch of ground that's only 1 cm long, so an egg can survive a hair over the limit.
 - It's judged by how the bed, nest or rock really was, even if another egg changed that in the same tick. At the same speed, a slacker bed is never a harder landing.
 - When cracks are grouped for their labels, every broken egg is in exactly one group, and no other egg is in any. A group's cracks are all at its circle, or at one that overlaps it.
 
@@ -79,20 +89,22 @@ Only tested: how much a bed returns and in which direction, how fast it leaks, a
 
 Only tested: that an egg is stranded only where something holds it up, and that the page shows the counts.
 
-It's also proved that a rope joins two different beds, and that no bed has two ropes. Whatever text is saved, it's proved that reading it gives no score outside 0 to 12, and no rig that its canyon doesn't allow. That all the rest is kept is only tested. One thing is checked at run time: each change to a rig is refused unless the canyon allows it.
+It's also proved that a rope joins two different beds, and that no bed has two ropes. Whatever text is saved, it's proved that reading it gives no score outside 0 to 12, no more than 20 added canyons, none that breaks a rule, and no rig to open or undo to that its canyon doesn't allow. That all the rest is kept is only tested. One thing is checked at run time: each change to a rig is refused unless the canyon allows it.
 
 ### The tests
 
-- rules/referee.tests draws rigs in all seven canyons, and judges every tick with its own geometry and its own account of the beds. It also asks what holds up each stranded egg. It checks that those rigs meet all six beds in each state, every nest's straw and lid, and an overhang.
+- rules/referee.tests draws rigs in all seven canyons, and in canyons that have had 150 random edits, and judges every tick with its own geometry and its own account of the beds. It also asks what holds up each stranded egg. It checks that those rigs meet all six beds in each state, every nest's straw and lid, an overhang and a nest's underside.
+- rules/ground.tests compares the rule on crossing with a slow walk along the ground. rules/link.tests cuts a link at every place, and changes each of its characters to every other in printable ASCII.
+- editor.tests, shaping.tests, shelf.tests and sharing.tests make, edit, drag, send and delete canyons, some in two windows at once. guides.tests measures each dotted line's number against the eggs' paths.
 - limit.tests lands an egg at exactly the limit that each canyon shows, and at 1 g more. labels.tests reads the words that are drawn on the canvas. They read each word as it's handed over to be painted, and one test looks for the paint. With five drawn rigs, on a desk and a phone, no label may be written over another. With two more, each crack's label has to stand over its circle, or have a line painted to it.
 - saves.tests shuffles changes, reloads and visits to other canyons over two tabs, and Undo then has to reach every rig that was on show.
 - timing.tests measures the chart's numbers, with four drawn rigs at three widths. It's proved that two in one row are at least a given time apart, but that this is a number's width is only tested.
 - rules/progress.tests damages any of twelve parts of a save, in six ways, and expects all the others back.
 - phone.tests scrolls the whole page at three upright sizes, and takes the focus through every control from Play to Ask the farmer. The picture has to be in view, and clear of the control.
-- After each event of a page test, the replay has to belong to the canyon and the rig that are on show.
-- slow/plant_mistakes.py plants twenty mistakes in a copy of the page, and fails unless a test catches each. It takes about eight minutes, so run it by hand after changing the page or its tests.
+- After each event of a page test, the replay has to belong to the canyon and the rig that are on show, and that canyon has to keep the rules.
+- slow/plant_mistakes.py plants 26 mistakes in a copy of the page, and fails unless a test catches each. It takes about ten minutes, so run it by hand after changing the page or its tests.
 
-All else is only tested: that each canyon can be won, and the drawing, controls and saves. The tests check which sounds are chosen, and nobody has listened to them.
+All else is only tested: that each canyon can be won, and the drawing, controls and saves. The tests check which sounds are chosen, and nobody has listened to them. If a browser won't copy a link, the page shows it to be copied by hand, which was tried once by hand and has no test.
 
 ## What the brief left open
 
@@ -104,7 +116,7 @@ All else is only tested: that each canyon can be won, and the drawing, controls 
   | Bed at rest | 40 cm | 60% |
   | Slack bed | 75 cm | 40% |
   | Straw | 90 cm | none |
-  | Rock, or a lid | 5 mm | 10% |
+  | Rock, a lid or an underside | 5 mm | 10% |
 
 - Time goes in ticks of 5 ms. An egg bounces from where it is as its last tick begins, a few centimeters short of the surface, and is judged by its speed there. That speed is rounded down, so an egg may survive a hair over the limit.
 - A landing of 1 m/s or more sends 30% of its energy down the rope, even if it cracks the egg. The partner is tight for 0.6 s, while some of that leaks away, and then slack for 0.6 s. A landing on a tight bed leaves it slack at once.
@@ -115,13 +127,20 @@ All else is only tested: that each canyon can be won, and the drawing, controls 
 - An egg can be thrown above the picture, and its arc is cut off there. If it cracks up there, that's circled at the top edge, with a ↑ in its label.
 - Broken eggs are labeled in the order of their numbers. An egg joins the earliest label whose first egg's circle overlaps its own, which means centers less than 108 cm apart, or else it starts a label. A crack above the picture never shares with one inside it. A label stands over its first egg's circle, and if it has to move, even to stay in the picture, a thin line joins the two.
 - Any change to the rig ends the replay. Only the farmer's exact rig earns no score. After any change it's the player's own.
-- Undo goes back up to 1,000 steps. The last 100 different rigs in each canyon are saved, so it still reaches those after a reload, or a visit to another canyon.
-- An open tab doesn't follow another tab's changes to its canyon. If two tabs change the same canyon, the later change is the one that opens next time. Undo then reaches the other.
+- Undo goes back up to 1,000 steps. The last 100 different rigs in each canyon are saved, so it still reaches those after a reload, or a visit to another canyon. A made canyon's edits can be undone after a visit to another, but not after a reload.
+- An open window doesn't follow another's changes to its rig. If two change the same canyon's rig, the later change is the one that opens next time. Undo then reaches the other. But a window does follow an edit of its canyon, as if it had been reloaded, and goes to First Crossing if the canyon is deleted.
 - A saved rig, draft for Undo or score that can't be read, or isn't allowed, is dropped by itself. A score is a whole number from 0 to 12. The page says so as it opens, until you dismiss that, and saves what's left, so it doesn't say so again. The damaged text is kept in the browser's storage, under "progress.unread".
 - If a damaged save has nothing left in it, or isn't a JSON object, the game starts afresh, and says that the save couldn't be read. A field or a canyon that this version doesn't know isn't damage.
+- A name's characters are Unicode code points, so an emoji that's joined from several counts as several. A name of only spaces counts as empty.
+- A nest may touch the rock with its side or its top too. The box may have no width or height. On uneven ground, the barn stands on stonework, level with the highest rock under it.
+- When one nest is set to want more or fewer eggs, the others make up the dozen, starting from the last in the panel. A new nest takes one egg from the nest that wants the most.
+- A drag goes in steps of 10 cm, stops at the bounds in the table, and is one change. If it ends where it's refused, the part goes back to where it began. Dragging the ground between two corners adds one. The panel takes any whole centimeter, and tries a place's two numbers together if the first alone was refused.
+- Two canyons are the same if all but their names and the order of their nests is. Only received ones are compared, so your own link gives you a new tab.
+- Anything after a # in the address is taken for a link, and is then cleared from the address.
+- A dotted line's color goes by its place among those on show, and not by its egg. A stretch is one line's alone if it's in the picture and over 9 cm, a dot's width, from the others.
 
 ## The code
 
-All of it is in site/src. rules/ has the physics, the levels and the reading of saves, in whole numbers and with no page in sight, so start at rules/delivery.stet. The terms that its claims use are in rules/laws.stet. picture/ paints the canvas. The state is in workshop.stet, playback.stet, gestures.stet and saves.stet, and app.stet puts the views together.
+All of it is in site/src. rules/ has the physics, the levels and the reading of saves, in whole numbers and with no page in sight, so start at rules/delivery.stet. The terms that its claims use are in rules/laws.stet. picture/ paints the canvas. The state is in workshop.stet, playback.stet, gestures.stet, shaping.stet and saves.stet, and app.stet puts the views together. A made canyon's rules are in rules/design.stet, its edits in rules/change.stet, and its link in rules/link.stet.
 
-It uses Stet's look, icons, tabs, dialog, toasts, tooltips, shortcuts, data_table and undo. It leaves extra/gestures and extra/zoomable, which pan and zoom a whole picture, because here a drag moves one part of the rig and the canyon stays in view.
+It uses Stet's look, icons, tabs, dialog, toasts, tooltips, shortcuts, data_table and undo. It leaves extra/gestures and extra/zoomable, which pan and zoom a whole picture, because here a drag moves one part of the rig and the canyon stays in view. The editor's nests and corners are rows of plain fields, as the trampolines are, and not a data_table, since they're a form with nothing to sort or filter.
