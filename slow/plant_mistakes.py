@@ -77,6 +77,25 @@ MISTAKES = [
     Mistake("the chart's numbers get half the room", "timing.stet",
             "box.height / box.width", "box.height / box.width / 2.0",
             "timing", "shortest interval"),
+
+    Mistake("an edit keeps the score", "rules/progress.stet",
+            "design.canyon() != level.canyon", "design.canyon() != level.canyon and best > 0",
+            "editor", "a new limit clears"),
+    Mistake("a visit to another canyon forgets the edits", "workshop.stet",
+            "if left == @settled", "if left != @settled",
+            "editor", "in one order"),
+    Mistake("a link's checksum is ignored", "rules/link.stet",
+            "!= crc.crc32(0, bytes[4..])", "== crc.crc32(1, bytes[4..])",
+            "rules/link", "any one character"),
+    Mistake("the order of its nests makes another canyon", "rules/design.stet",
+            "other.nests.sorted_by(it => (it.x, it.y))", "other.nests",
+            "sharing", "in another browser"),
+    Mistake("a click on the ground adds a corner", "shaping.stet",
+            "<= slack", "<= slack / 100.0",
+            "shaping", "only a click"),
+    Mistake("a line's number goes where the lines are together", "picture/guides.stet",
+            "spot.room > dot_width", "spot.room < dot_width",
+            "guides", "in Thin Shells"),
 ]
 
 
