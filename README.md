@@ -29,12 +29,14 @@ On an upright phone, or in any upright window up to 960 pixels wide, the picture
 |-|-|
 | Name | 1 to 30 characters |
 | Limit | 5 to 60 g |
+| Speckled egg | One of eggs 1 to 12, or none |
 | Shed | 1 to 6 trampolines, and 0 to 3 ropes |
 | Box | Within 430 to 2,260 across, and 200 to 1,000 up |
 | Ground | 1 to 20 corners beyond the henhouse's cliff, within 400 to 2,400 across and 50 to 1,000 up. The last stays at 2,400 across. It may overhang, but never crosses or touches itself. The barn, farmer and cacti stand on it |
 | Nests | 1 to 3, placed by the middle of the base, within 550 to 2,200 across and at most 1,000 up. Each wants at least one egg, and together they want twelve. One may rest on the rock, but not be in it, or touch another nest |
 
 - A nest in the air stands on posts, which are scenery, and its underside is as hard as rock. Near, middle and far go by distance across, the lower first in a tie.
+- A speckled egg's limit is half the canyon's, rounded down to a whole g. The page shows both limits, and judges each egg by its own. It has spots in the carton and the picture, and the carton and the table call it speckled. The seven canyons have none, and nor has an older save or link.
 - A change that would break a rule, or leave the rig not allowed, is refused, and the page says why.
 - Any change to the canyon, but for its name, ends the replay and clears its best score. Undo and Redo take canyon and rig changes in one order, and bring the score back with the canyon. After a reload, Undo reaches only the earlier rigs that the canyon now allows, and the others aren't damage.
 - Deliver twelve in a canyon that you made, and "Copy link" gives a link of under 2,000 characters, with the canyon and that rig.
@@ -46,6 +48,7 @@ These must always hold:
 - A link opens exactly the canyon that was sent, or nothing, and every canyon that a link opens can be won.
 - The three rules hold in every canyon, and the seven canyons play as before.
 - Making, editing, receiving or deleting one canyon never changes another, even with two windows open.
+- Until it cracks, a speckled egg flies, bounces and pulls on the ropes exactly as a plain one would. A canyon with no speckled egg plays as before.
 
 It's proved that:
 
@@ -120,7 +123,7 @@ All else is only tested: that each canyon can be won, and the drawing, controls 
 
 - Time goes in ticks of 5 ms. An egg bounces from where it is as its last tick begins, a few centimeters short of the surface, and is judged by its speed there. That speed is rounded down, so an egg may survive a hair over the limit.
 - A landing of 1 m/s or more sends 30% of its energy down the rope, even if it cracks the egg. The partner is tight for 0.6 s, while some of that leaks away, and then slack for 0.6 s. A landing on a tight bed leaves it slack at once.
-- The eggs are all alike, and don't hit each other. So any difference between two arcs comes from a rope or a lid.
+- The eggs all fly alike, and don't hit each other. So any difference between two arcs comes from a rope, a lid or a speckled egg's crack.
 - A bed bounces on both sides. Beds may cross, and an egg lands on the one that it reaches first. Poles, ropes and buildings are only scenery.
 - A nest takes eggs from above or from the side, and shuts its lid when it has all that it wants.
 - An egg that runs out of bounce on a slope of up to 1 in 2, or wedged in a corner, is stranded, and counts as waiting, to be fetched. So does one that's still going after 90 s.
