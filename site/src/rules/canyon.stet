@@ -34,7 +34,8 @@ pub fn Zone.nearest_to(self, place: (Int, Int)) -> (Int, Int) {
   (place.0.clamp(@left, @right), place.1.clamp(@bottom, @top))
 }
 
-// `limit` is the greatest deceleration that a shell survives, in g.
+// `limit` is the greatest deceleration that a plain shell survives, in g. `speckled_egg` is that
+// egg's number, which counts from 1.
 pub data Canyon {
   limit: Int,
   chute: (Int, Int),
@@ -43,6 +44,14 @@ pub data Canyon {
   zone: Zone,
   max_beds: Int,
   max_ropes: Int,
+  speckled_egg: Int? = none,
+}
+
+pub fn Canyon.is_speckled(self, index: Int) -> Bool { @speckled_egg == index + 1 }
+
+// The greatest deceleration that this egg's shell survives.
+pub fn Canyon.limit_for(self, index: Int) -> Int {
+  if @is_speckled(index) { @limit / 2 } else { @limit }
 }
 
 pub fn Canyon.allows(self, rig: Rig) -> Bool {

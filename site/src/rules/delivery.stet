@@ -6,7 +6,7 @@ import ./egg { Egg, follows, is_too_hard, lands_on }
 import ./flight { energy_of, ticks_per_second }
 import ./laws {
   count_delivered, cushion_awaiting, gains_only_by_rope, is_truly_cushioned, moves_truly,
-  takes_its_turn,
+  shell_limit, takes_its_turn,
 }
 import ./rig { Rig }
 import ./tension { Tension }
@@ -30,7 +30,7 @@ pub type Delivery {
 }
   claim @eggs.size == 12
   claim @tensions.size == @rig.beds.size
-  claim every egg in @eggs { egg.limit == @canyon.limit }
+  claim every index, egg in @eggs { egg.limit == shell_limit(@canyon, index) }
   // A nest never has more than it wants.
   claim every index, nest in @canyon.nests { count_delivered(@eggs, index) <= max(nest.wants, 0) }
   // An egg is in the chute until its turn comes, and no longer.
@@ -64,18 +64,24 @@ pub fn Delivery.new(canyon: Canyon, rig: Rig) -> Delivery {
     egg.state == :queued and egg.body == canyon.start() and egg.landings.is_empty()
   }
 
-  eggs = List.filled(dozen, Egg(canyon.start(), canyon.limit))
+  eggs = List.filled_by(dozen, index => Egg(canyon.start(), canyon.limit_for(index)))
   tensions = List.filled(rig.beds.size, Tension.resting)
   spec in_each = energy_of(canyon.start())
   proof sum_bounds(eggs, egg => energy_of(egg.body), in_each, in_each)
   Delivery { canyon, rig, eggs, tensions, surfaces: canyon.surfaces(rig) }
 }
 
-// An egg is broken if, and only if, it has had a landing over the canyon's limit.
+// An egg is broken if, and only if, it has had a landing over its shell's limit.
 pub proof fn cracks_only_over_the_limit(delivery: Delivery) {
-  claim every egg in delivery.eggs {
+  claim every index, egg in delivery.eggs {
     (egg.state == :broken)
-      == (any landing in egg.landings { is_too_hard(landing, delivery.canyon.limit) })
+      == (any landing in egg.landings { is_too_hard(landing, shell_limit(delivery.canyon, index)) })
+  }
+
+  // No other egg pays for the speckled one's thin shell.
+  claim delivery.eggs.count(egg => egg.limit != delivery.canyon.limit) <= 1
+  claim if delivery.canyon.speckled_egg is none {
+    every egg in delivery.eggs { egg.limit == delivery.canyon.limit }
   }
 }
 
@@ -86,7 +92,7 @@ pub fn Delivery.tally(self) -> Tally {
   claim result.flying == @eggs.count(egg => egg.state == :flying)
   claim result.delivered == @eggs.count(egg => egg.state is :delivered(_))
   claim result.broken == @eggs.count(egg => {
-    any landing in egg.landings { is_too_hard(landing, @canyon.limit) }
+    any landing in egg.landings { is_too_hard(landing, egg.limit) }
   })
 
   Tally {

@@ -1,5 +1,6 @@
 import ./canyon { Nest, Zone }
 import ./flight { units_per_cm }
+import ./levels { levels }
 import ./rig { Interval, Tilt, rig_of }
 
 // An egg from this chute is at (500, 610) after a second, and reaches the ground at x = 586.
@@ -91,4 +92,24 @@ test "any delivery keeps the rules, stays in the canyon and ends" (
     expect place.y > 100 * units_per_cm and 0 < place.x < 2400 * units_per_cm
     expect (egg.state == :broken) == egg.landings.any(landing => landing.jolt() > limit)
   }
+}
+
+// Each egg's hardest landing is 12 g.
+test "a speckled shell takes half the limit, rounded down, and the others take all of it" {
+  (number, level) = (each(1, 5, 12), levels[0])
+  for (limit, cracked) in [(25, 0), (24, 0), (23, 1), (12, 1), (11, 12)] {
+    delivery = finished(Canyon { ..level.canyon, limit, speckled_egg: number }, level.solution)
+    expect delivery.tally()
+      == Tally { waiting: 0, flying: 0, delivered: 12 - cracked, broken: cracked }
+    expect (delivery.eggs[number - 1].state == :broken) == (cracked > 0)
+  }
+}
+
+test "in Three Farms, a speckled egg 2 survives 17 g, and every arc is as it was" {
+  level = levels[6]
+  mixed = finished(Canyon { ..level.canyon, speckled_egg: 2 }, level.solution)
+  (landings, usual) = (mixed.eggs[1].landings, finished(level.canyon, level.solution))
+  expect landings.map(it => it.target) == [:bed(0), :bed(1), :bed(2), :nest(2)]
+  expect landings.map(it => it.jolt()) == [4, 17, 16, 12] and mixed.tally().delivered == 12
+  expect mixed.eggs.map(egg => egg.landings) == usual.eggs.map(egg => egg.landings)
 }

@@ -1,12 +1,17 @@
-// What a tick may do to an egg or a bed, in terms that the delivery's claims use. None of this is
+// What a shell takes, and what a tick may do to an egg or a bed, in terms that the delivery's claims use. None of this is
 // ever run.
-import ./canyon { Nest, Surface, Target }
+import ./canyon { Canyon, Nest, Surface, Target }
 import ./cushion { Cushion }
 import ./delivery { Delivery }
 import ./edge { meets, share_before }
 import ./egg { Egg, Landing, lands_on }
 import ./flight { Body, energy_of }
 import ./tension { Tension }
+
+// A speckled shell takes half of what the others do, rounded down to a whole g.
+pub spec fn shell_limit(land: Canyon, egg: Int) -> Int {
+  if land.speckled_egg is some(number) and number - 1 == egg { land.limit / 2 } else { land.limit }
+}
 
 // The landing that an egg has had in the course of one tick.
 spec fn new_landing(before: Egg, after: Egg) -> Landing? {

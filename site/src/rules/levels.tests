@@ -9,7 +9,7 @@ fn delivered(level: Level, rig: Rig) -> Int {
 test "every level can be won with the parts that it gives, and isn't won from the start" {
   level = levels[each(0..levels.size)]
   expect level.canyon.allows(level.solution) and level.canyon.allows(level.start)
-  expect level.canyon.nests.sum(nest => nest.wants) == 12
+  expect level.canyon.nests.sum(nest => nest.wants) == 12 and level.canyon.speckled_egg is none
   expect delivered(level, level.solution) == 12
   expect delivered(level, level.start) == 0
 }

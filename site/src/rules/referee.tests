@@ -68,7 +68,7 @@ fn is_in_open_air(land: Canyon, place: Vector) -> Bool {
   16.0 < x < 2384.0 and crossings % 2 == 0
 }
 
-fn judge_tick(land: Canyon, surfaces: [Surface], before: Egg, after: Egg) {
+fn judge_tick(land: Canyon, surfaces: [Surface], number: Int, before: Egg, after: Egg) {
   start = before.body.place
   if after.landings.size == before.landings.size {
     if after.body.place == start { return }
@@ -94,7 +94,8 @@ fn judge_tick(land: Canyon, surfaces: [Surface], before: Egg, after: Egg) {
   expect F64(landing.impact) <= speed_into(landing.edge, velocity) + 0.000_001
 
   in_g = F64(landing.impact * landing.impact) / (9800.0 * give_of(landing))
-  expect (after.state == :broken) == (in_g > F64(land.limit))
+  share = if land.speckled_egg == number { 0.5 } else { 1.0 }
+  expect (after.state == :broken) == (in_g > (F64(land.limit) * share).floor())
 }
 
 // How a place lies by an edge: how far from it in centimeters, whether over it, and on what slope.
@@ -168,7 +169,7 @@ fn refereed(land: Canyon, built: Rig) -> Delivery {
     delivery.step()
     expect delivery.egg_energy() + delivery.stored_energy() <= energy
     for index, egg in delivery.eggs {
-      judge_tick(land, surfaces, eggs[index], egg)
+      judge_tick(land, surfaces, index + 1, eggs[index], egg)
       for landing in egg.landings[eggs[index].landings.size..] {
         note_landing(edit beds, built, landing)
       }
@@ -208,6 +209,49 @@ pub fn drawn_rig(level: Level, seed: u32) -> Rig {
 test "any rig, in any of the seven canyons, satisfies the referee" (seed: u32) {
   set_time_limit(300s)
   for level in levels { _ = refereed(level.canyon, drawn_rig(level, seed)) }
+}
+
+// Plays a rig with and without a speckled egg, side by side. Returns whether that egg's thin shell
+// made a difference.
+fn parts_from_plain(land: Canyon, built: Rig, number: Int) -> Bool {
+  var plain = Delivery(land, built)
+  var mixed = Delivery(Canyon { ..land, speckled_egg: number }, built)
+  while not plain.is_over() {
+    plain.step()
+    mixed.step()
+
+    // Even the landing that cracks it pulls on the rope as any other would.
+    expect mixed.tensions == plain.tensions
+    (speckled, twin) = (mixed.eggs[number - 1], plain.eggs[number - 1])
+    if speckled.state == :broken and twin.state != :broken {
+      expect speckled.landings == twin.landings
+      return true
+    }
+
+    for index, egg in mixed.eggs {
+      other = plain.eggs[index]
+      expect egg.state == other.state and egg.body == other.body and egg.landings == other.landings
+    }
+  }
+
+  false
+}
+
+test "with any rig, a speckled egg changes nothing until it cracks, and satisfies the referee" (
+  seed: u32,
+) {
+  set_time_limit(300s)
+  (level, number) = (levels[seed % 7], Int(seed % 12) + 1)
+  built = drawn_rig(level, seed)
+  _ = parts_from_plain(level.canyon, built, number)
+  _ = refereed(Canyon { ..level.canyon, speckled_egg: number }, built)
+}
+
+test "in Half and Half, the farmer's rig cracks a speckled egg only if it finds A tight" {
+  set_time_limit(120s)
+  numbers = List.filled_by(12, index => index + 1)
+  expect numbers.filter(number => parts_from_plain(levels[2].canyon, levels[2].solution, number))
+    == [3, 4, 7, 8, 11, 12]
 }
 
 // A nest that was strewn at random would seldom be hit, so one is moved into some egg's last hop.
