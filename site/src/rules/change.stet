@@ -9,6 +9,7 @@ import ./rig { Rig }
 pub type Change =
   | rename(Text)
   | limit(Int)
+  | speckle(number: Int?)
   | shed(beds: Int, ropes: Int)
   | box(left: Int, right: Int, bottom: Int, top: Int)
   | add_corner(index: Int, at: Corner)
@@ -32,6 +33,7 @@ fn unchecked(take plan: Design, change: Change) -> Design {
   match change {
     :rename(name) => plan.name = name
     :limit(limit) => plan.limit = limit
+    :speckle(number) => plan.speckled_egg = number
     :shed(beds, ropes) => (plan.max_beds, plan.max_ropes) = (beds, ropes)
     :box(left, right, bottom, top) => {
       if left > right or bottom > top { fail Fault.box_sides }

@@ -8,6 +8,7 @@ test "a change that breaks a rule, or leaves the rig not allowed, is refused wit
   built = rig_of([(530, 840, 17), (950, 710, 15)], ropes: [(0, 1)], interval: 75)
   refused: List<(Change, Fault)> = [
     (:limit(61), :limit),
+    (:speckle(13), :speckled_egg),
     (:rename(""), :name_size),
     (:shed(4, 0), :rope_in_use),
     (:shed(1, 1), :bed_in_use),
@@ -23,6 +24,13 @@ test "a change that breaks a rule, or leaves the rig not allowed, is refused wit
   for (change, fault) in refused {
     expect (changed(halves, change, built).name catch e { e.reason }) == fault.reason
   }
+}
+
+test "choosing another speckled egg makes the first plain, and changes nothing else" {
+  second = changed(halves, :speckle(2), Rig())
+  expect changed(second, :speckle(6), Rig()) == Design { ..halves, speckled_egg: 6 }
+  expect changed(second, :speckle(none), Rig()) == halves
+  expect Design("Copy", second.canyon()).speckled_egg == 2
 }
 
 fn wants_after(changes: [Change]) -> List<Int> {
@@ -49,7 +57,7 @@ fn drawn_change(plan: Design, seed: Int) -> Change {
   grid = if chance.below(2) == 0 { 1 } else { 100 }
   at = (400 + chance.below(2001) / grid * grid, 50 + chance.below(951) / grid * grid)
   (corner, nest) = (chance.below(plan.corners.size), chance.below(plan.nests.size))
-  match chance.below(12) {
+  match chance.below(13) {
     0 => :limit(5 + chance.below(56))
     1 => :remove_corner(corner)
     2 => :add_nest
@@ -57,6 +65,7 @@ fn drawn_change(plan: Design, seed: Int) -> Change {
     4 => :want(nest, chance.below(13))
     5 | 6 => :move_nest(nest, at)
     7 | 8 => :move_corner(corner, at)
+    9 => :speckle(if chance.below(2) == 0 { none } else { 1 + chance.below(12) })
     else => :add_corner(corner, at)
   }
 }

@@ -24,13 +24,15 @@ pub data Design {
   zone: Zone,
   corners: List<Corner>,
   nests: List<Nest>,
+  speckled_egg: Int? = none,
 }
 
 pub Design is Json
 
 pub fn Design.new(name: Text, land: Canyon) -> Design {
-  Canyon { limit, max_beds, max_ropes, zone, nests, .. } = land
-  Design { name, limit, max_beds, max_ropes, zone, corners: land.ground[cliff.size..], nests }
+  Canyon { limit, max_beds, max_ropes, zone, nests, speckled_egg, .. } = land
+  corners = land.ground[cliff.size..]
+  Design { name, limit, max_beds, max_ropes, zone, corners, nests, speckled_egg }
 }
 
 pub fn Design.canyon(self) -> Canyon {
@@ -42,6 +44,7 @@ pub fn Design.canyon(self) -> Canyon {
     zone: @zone,
     max_beds: @max_beds,
     max_ropes: @max_ropes,
+    speckled_egg: @speckled_egg,
   }
 }
 
@@ -54,6 +57,7 @@ pub fn Design.is_same_canyon(self, other: Design) -> Bool {
 pub table Fault | reason: Str {
   name_size     | "A name has 1 to 30 characters."
   limit         | "The limit is 5 to 60 g."
+  speckled_egg  | "The speckled egg is one of eggs 1 to 12."
   shed          | "The shed holds 1 to 6 trampolines, and 0 to 3 ropes."
   box_place     | "The box stays within 430 to 2,260 cm across, and 200 to 1,000 up."
   box_sides     | "The box's edges can't pass each other."
@@ -72,10 +76,11 @@ pub table Fault | reason: Str {
 }
 
 spec fn keeps_the_rules(plan: Design) -> Bool {
-  Design { name, limit, max_beds, max_ropes, zone, corners, nests } = plan
+  Design { name, limit, max_beds, max_ropes, zone, corners, nests, speckled_egg } = plan
   name.char_count() <= 30
     and not unicode.trim(name).is_empty()
     and 5 <= limit <= 60
+    and (if speckled_egg is some(number) { 1 <= number <= 12 })
     and 1 <= max_beds <= 6
     and 0 <= max_ropes <= 3
     and 430 <= zone.left
@@ -112,6 +117,7 @@ pub fn Design.fault(self) -> Fault? {
 
   if @name.char_count() > 30 or unicode.trim(@name).is_empty() { return :name_size }
   if not (5 <= @limit <= 60) { return :limit }
+  if @speckled_egg is some(number) and not (1 <= number <= dozen) { return :speckled_egg }
   if not (1 <= @max_beds <= 6 and 0 <= @max_ropes <= 3) { return :shed }
   if not (box_bounds.has(@zone.left, @zone.bottom) and box_bounds.has(@zone.right, @zone.top)) {
     return :box_place

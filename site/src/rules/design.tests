@@ -15,12 +15,13 @@ test "a name has 1 to 30 characters, however many bytes those take" {
   for name in ["", "  ", "a".repeat(31)] { expect Design { ..first, name }.fault() == :name_size }
 }
 
-type Number = limit | beds | ropes | left | right | bottom | top | across | up | nest_across
+type Number = limit | egg | beds | ropes | left | right | bottom | top | across | up | nest_across
 
 fn with_number(number: Number, value: Int) -> Design {
   var design = Design { ..first, corners: [(1000, 70), (2400, 70)] }
   match number {
     :limit => design.limit = value
+    :egg => design.speckled_egg = value
     :beds => design.max_beds = value
     :ropes => design.max_ropes = value
     :left => design.zone.left = value
@@ -40,6 +41,8 @@ test "each number may be at its bound, and no further" {
   (number, bound, outward, fault) = each(
     (Number.limit, 5, -1, Fault.limit),
     (:limit, 60, 1, :limit),
+    (:egg, 1, -1, :speckled_egg),
+    (:egg, 12, 1, :speckled_egg),
     (:beds, 1, -1, :shed),
     (:beds, 6, 1, :shed),
     (:ropes, 0, -1, :shed),

@@ -67,6 +67,17 @@ test "a well-formed link opens nothing if it breaks a rule, or doesn't deliver a
   expect open(pack(parcel)) is none
 }
 
+test "a link keeps its speckled egg, and opens only if the rig gets that one across too" {
+  plan = Design { ..Design("Spots", levels[2].canyon), speckled_egg: 2 }
+  parcel = Parcel { design: plan, rig: levels[2].solution }
+  expect open(pack(parcel)) == parcel
+
+  // Egg 3 lands at 18 g, and there's no egg 0 or 13.
+  for number in [3, 0, 13] {
+    expect open(pack(Parcel { ..parcel, design: Design { ..plan, speckled_egg: number } })) is none
+  }
+}
+
 // JSON spells a control character in six bytes, and no other in more.
 test "the longest link leaves 600 of its 2,000 characters for the page's address" {
   longest = Design {
@@ -77,6 +88,7 @@ test "the longest link leaves 600 of its 2,000 characters for the page's address
     zone: Zone { left: 2260, right: 2260, bottom: 1000, top: 1000 },
     corners: List.filled(20, (2400, 1000)),
     nests: List.filled(3, Nest { x: 2200, y: 1000, wants: 10 }),
+    speckled_egg: 12,
   }
 
   rig = rig_of([(2260, 1000, -85); 6], ropes: [(0, 1), (2, 3), (4, 5)], interval: 300)

@@ -126,6 +126,8 @@ test "a damaged canyon is dropped with its rigs and score, and costs nothing els
     (`"limit":35`, `"limit":99`),
     (`"limit":35`, `"limit":"x"`),
     (`"limit":35,`, ""),
+    (`"limit":35`, `"limit":35,"speckled_egg":13`),
+    (`"limit":35`, `"limit":35,"speckled_egg":"x"`),
     (`"left":430`, `"left":2000`),
     (`[1500,70]`, `[1000,150]`),
     (`"wants":6`, `"wants":7`),
