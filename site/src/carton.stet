@@ -14,9 +14,11 @@ table look_of(state: State) -> Literal {
 pub view Carton() {
   <div class="carton" role="group" aria-label="Follow an egg">
     for index, egg in playback.now.eggs key index {
+      is_speckled = playback.now.canyon.is_speckled(index)
       <button
         class="plain {look_of(egg.state)}"
-        aria-label="Egg {index + 1}, {look_of(egg.state)}"
+        class.speckled={is_speckled}
+        aria-label="Egg {index + 1}, {if is_speckled { "speckled, " } else { "" }}{look_of(egg.state)}"
         aria-pressed={playback.followed == index}
         data-tip="Follow this egg"
         on.click={playback.follow(if playback.followed == index { none } else { index })}
@@ -24,12 +26,13 @@ pub view Carton() {
         {index + 1}
       </button>
     }
+    if playback.now.canyon.speckled_egg is some(number) { <p>"Egg {number} is speckled."</p> }
   </div>
 }
 
 pub view EggLog() {
   live columns = [
-    data_table.column("number", "Egg", width: 90),
+    data_table.column("number", "Egg", width: 110),
     data_table.column("fate", "What happened", cell_class: "card-top"),
     data_table.column("beds", "Trampolines it met", cell_class: "wrap"),
     data_table.column("hardest", "Hardest landing"),
@@ -42,6 +45,8 @@ pub view EggLog() {
         <span class.over={story.hardest > playback.now.canyon.limit}>
           "{story.hardest.with_commas()} g"
         </span>
+      } else if field == "number" and playback.now.canyon.speckled_egg == story.number {
+        "{story.number}, speckled"
       } else {
         "{@table.cell_text(story, field)}"
       }

@@ -5,6 +5,7 @@ import ./icon_button { IconButton }
 import ./keys
 import ./rules/canyon { Zone }
 import ./rules/change { place_before }
+import ./rules/delivery { dozen }
 import ./rules/ground { Corner }
 import ./rules/part { Part }
 import ./workshop { alter }
@@ -16,6 +17,7 @@ pub view Editor() {
       <input value={workshop.design.name} on.change={alter(:rename(value))}/>
     </label>
     <Supplies/>
+    <SpeckledEgg/>
     <BoxEdges/>
     <Nests/>
     <Corners/>
@@ -31,6 +33,19 @@ view Supplies() {
     <Number label="Trampolines" number={@beds} on.set={alter(:shed(value, @ropes))}/>
     <Number label="Ropes" number={@ropes} on.set={alter(:shed(@beds, value))}/>
   </div>
+}
+
+view SpeckledEgg() {
+  <label>
+    "Speckled egg"
+    <select
+      value={workshop.design.speckled_egg.map(number => "{number}") else "none"}
+      on.change={alter(:speckle(value.to_int()))}
+    >
+      <option value="none">"None"</option>
+      for number in 1..=dozen { <option value="{number}">{number}</option> }
+    </select>
+  </label>
 }
 
 view BoxEdges() {

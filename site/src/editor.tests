@@ -13,10 +13,10 @@ pub fn edit_copy_of(name: Str) -> BrowserTab {
 }
 
 fn limit_of(tab: BrowserTab) -> Text { tab.texts(css(".limit strong"))[0] }
-fn is_replaying(tab: BrowserTab) -> Bool { tab.is_visible("Back to building") }
+pub fn is_replaying(tab: BrowserTab) -> Bool { tab.is_visible("Back to building") }
 
 // Sends the dozen, and gives each different line of the log, but for the egg's number.
-fn sent(tab: BrowserTab) -> List<Text> {
+pub fn sent(tab: BrowserTab) -> List<Text> {
   tab.click("Skip to the end")
   var lines = List<Text>()
   for cells in tab.texts(css("tbody tr > *")).chunks(4) {
@@ -177,7 +177,7 @@ pub fn place_of(tab: BrowserTab, part: Str) -> Text {
   "{tab.value("How far across {part} is")} {tab.value("How far up {part} is")}"
 }
 
-fn tab_to(tab: BrowserTab, control: Str) {
+pub fn tab_to(tab: BrowserTab, control: Str) {
   for _ in 0..60 {
     if tab.is_focused(control) { return }
     tab.press("tab")

@@ -87,6 +87,20 @@ test "a canyon that differs at all is another tab, and a received one's copy can
   expect tabs_of(tab).size == 10 and tab.is_visible("35 g")
 }
 
+test "a link brings its speckled egg, and another speckled egg or none makes another canyon" {
+  set_time_limit(300s)
+  sender = helpers.open_copy_of("Half and Half")
+  sender.click("Edit the canyon")
+  tab = open_blank_tab(browser: "friend")
+  for (choice, speckled, tabs) in [("2", "2", 8), ("6", "6", 9), ("None", "", 10), ("2", "2", 10)] {
+    sender.type(css(".editor select"), choice)
+    sender.click("Skip to the end")
+    sender.click("Copy link")
+    tab.visit("/#{sender.copied()?.cut('#').1 else ""}")
+    expect tab.texts(css(".carton .speckled")).join(" ") == speckled and tabs_of(tab).size == tabs
+  }
+}
+
 test "a link that's damaged or can't be won changes nothing, and the page says so" {
   set_time_limit(300s)
   var brittle = four_and_eight(), greedy = four_and_eight(), huge = four_and_eight()

@@ -16,11 +16,14 @@ pub fn draw(pen: Pen, delivery: Delivery) {
   for index, egg in delivery.eggs {
     at = place_of(egg, delivery.tick)
     age = F64(delivery.tick - delivery.release_tick(index))
+    is_speckled = delivery.canyon.is_speckled(index)
     match egg.state {
       // An egg rolls along the chute at a centimeter a tick.
-      :queued => if age > -210.0 { draw_egg(pen, index, at + Point(age, 0.0), age / 40.0) }
-      :flying => draw_egg(pen, index, at, age / 40.0)
-      :stranded => draw_egg(pen, index, at - Point(0.0, 20.0), 0.0)
+      :queued => if age > -210.0 {
+        draw_egg(pen, index, is_speckled, at + Point(age, 0.0), age / 40.0)
+      }
+      :flying => draw_egg(pen, index, is_speckled, at, age / 40.0)
+      :stranded => draw_egg(pen, index, is_speckled, at - Point(0.0, 20.0), 0.0)
       :broken => draw_splat(pen, at, delivery.tick - egg.landings[egg.landings.size - 1].tick)
       :delivered(_) => {}
     }
@@ -35,10 +38,19 @@ fn place_of(egg: Egg, tick: Int) -> Point {
   Point.from_place(egg.body.place)
 }
 
-fn draw_egg(pen: Pen, index: Int, at: Point, spin: F64) {
+// The egg spins and its number doesn't, so these keep to the rim, and are paler than the ink.
+const spots = [
+  (-4.0, -22.0), (8.0, -17.0), (17.0, -3.0), (15.0, 11.0), (4.0, 19.0), (-10.0, 16.0),
+  (-17.0, 4.0), (-13.0, -12.0),
+]
+
+fn draw_egg(pen: Pen, index: Int, is_speckled: Bool, at: Point, spin: F64) {
   placed(pen, at, spin, () => {
     shape(pen, color_of(index), "M0-32 c15 0 25 22 25 36 a25 24 0 0 1-50 0 c0-14 10-36 25-36")
     shape(pen, cream, "M0-28 c12 0 21 19 21 32 a21 20 0 0 1-42 0 c0-13 9-32 21-32")
+    if is_speckled {
+      for (x, y) in spots { disc(pen, Point(x, y), 3.4, "#b9824a") }
+    }
   })
 
   Lettering.write(pen, "{index + 1}", at, 24.0, ink)
@@ -96,7 +108,7 @@ fn draw_clutch(pen: Pen, delivery: Delivery, nest: Int) {
     if egg.state != :delivered(nest) { continue }
     placed(pen, Point(x, -30.0), 0.0, () => {
       pen.scale(0.7, 0.7)
-      draw_egg(pen, index, Point(0.0, 0.0), 0.0)
+      draw_egg(pen, index, delivery.canyon.is_speckled(index), Point(0.0, 0.0), 0.0)
     })
 
     x += spacing

@@ -1,5 +1,5 @@
-// What a shell takes, and what a tick may do to an egg or a bed, in terms that the delivery's claims use. None of this is
-// ever run.
+// What a shell takes, and what a tick may do to an egg or a bed, in terms that the delivery's
+// claims use. None of this is ever run.
 import ./canyon { Canyon, Nest, Surface, Target }
 import ./cushion { Cushion }
 import ./delivery { Delivery }
