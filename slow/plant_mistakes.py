@@ -28,11 +28,11 @@ MISTAKES = [
             'if delivery.is_full(index) { line(pen, lid, "#5f3b22", 14.0) }', "",
             "stage", "gets its lid"),
     Mistake("a planned landing is red only over 30 g", "picture/arcs.stet",
-            "> outcome.canyon.limit", "> 30",
+            "> egg.limit", "> 30",
             "stage", "is red if"),
 
     Mistake("a planned landing is red at the limit", "picture/arcs.stet",
-            "> outcome.canyon.limit", ">= outcome.canyon.limit",
+            "> egg.limit", ">= egg.limit",
             "limit", "survives the limit"),
     Mistake("the log marks a landing that's at the limit", "carton.stet",
             "story.hardest >", "story.hardest >=",

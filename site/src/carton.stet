@@ -42,7 +42,7 @@ pub view EggLog() {
   <data_table.Table table={@table} label="What happened to each egg" class="log">
     view cell(story, field) {
       if field == "hardest" {
-        <span class.over={story.hardest > playback.now.canyon.limit}>
+        <span class.over={story.hardest > playback.now.eggs[story.number - 1].limit}>
           "{story.hardest.with_commas()} g"
         </span>
       } else if field == "number" and playback.now.canyon.speckled_egg == story.number {

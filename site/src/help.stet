@@ -21,7 +21,8 @@ pub view Help(on.close) {
       </p>
       <p>
         "A shell cracks when a landing slows it by more than the limit in the corner. Rock has "
-        "almost no give, and nor has the lid of a full nest."
+        "almost no give, and nor has the lid of a full nest. A speckled egg's shell takes only "
+        "half as much, so time it to get the gentle ride."
       </p>
       <p>
         "“Make a canyon” copies the open one, for you to edit. Drag its corners, its nests and its "

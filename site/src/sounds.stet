@@ -23,8 +23,10 @@ pub fn play_landings(delivery: Delivery, since: Int) {
 }
 
 fn notes_since(delivery: Delivery, since: Int) -> List<Note> {
-  recent = delivery.eggs.flat_map(egg => egg.landings.filter(landing => landing.tick >= since))
-  recent.filter_map(landing => note_for(landing, delivery.canyon.limit))
+  delivery.eggs.flat_map(egg => {
+    recent = egg.landings.filter(landing => landing.tick >= since)
+    recent.filter_map(landing => note_for(landing, egg.limit))
+  })
 }
 
 fn note_for(landing: Landing, limit: Int) -> Note? {

@@ -1,4 +1,5 @@
 import test_tabs { open_tab }
+import ./rules/canyon { Canyon }
 import ./rules/levels { levels }
 
 test "each landing has one note, for what the egg met" {
@@ -14,6 +15,12 @@ test "a landing sounds like a crack only if it's over the limit" {
   landing = Delivery(levels[4].canyon, levels[4].solution).finished().eggs[0].landings[1]
   expect note_for(landing, landing.jolt()) == :slack
   expect note_for(landing, landing.jolt() - 1) == :crack
+}
+
+test "a speckled egg's crack is heard, though the others survive that landing" {
+  land = Canyon { ..levels[0].canyon, limit: 23, speckled_egg: 5 }
+  notes = notes_since(Delivery(land, levels[0].solution).finished(), 0)
+  expect notes.count(note => note == :crack) == 1 and notes.count(note => note == :safe) == 11
 }
 
 test "the sound stays off after a reload" with test_tabs {

@@ -1,7 +1,7 @@
 // The speckled egg, as a maker chooses it and a player sees it.
 import test_tabs { BrowserTab, css, role }
 import ./editor { edit_copy_of, is_replaying, sent, tab_to }
-import ./helpers { Reader, messages, open_tab_of, paint_at, set, words }
+import ./helpers { Reader, messages, open_tab_of, paint_at, set, texts_with, words }
 import ./picture/lettering { Lettering }
 import ./rules/design { Design }
 import ./rules/levels { levels }
@@ -102,6 +102,56 @@ test "a save from before there were speckled eggs opens whole, and has none" {
   tab.click("Edit the canyon")
   expect messages(tab) == [] and open_tab_of(tab) == "My canyon 12/12"
   expect speckled(tab) == [] and tab.value(chooser()) == "none"
+}
+
+const red = "#c81e1e"
+
+fn limits(tab: BrowserTab) -> List<Text> { tab.texts(css(".limit, .speckled-limit")) }
+
+// The figure over trampoline A, and its color.
+fn label_on_a(tab: BrowserTab) -> (Text, Text) {
+  label = helpers.words_with(" g").min_by(word => word.x) else panic("the landing has a label")
+  (label.text, paint_at(tab, label.x, label.y + 17))
+}
+
+test "a speckled egg survives the limit that's shown for it, and cracks at 1 g more"
+    with Lettering = Reader {} {
+  set_time_limit(300s)
+  tab = edit_copy_of("First Crossing")
+  expect limits(tab) == ["Shells crack if slowed by over 30 g"]
+  tab.type(chooser(), "1")
+  for (limit, half, color, cracks) in [(25, 12, "#3a2418", 0), (23, 11, red, 1)] {
+    set(tab, "Limit, in g", "{limit}")
+    expect limits(tab)
+      == ["Shells crack if slowed by over {limit} g", "Speckled egg 1 cracks at over {half} g"]
+    expect label_on_a(tab) == ("12 g", color)
+    tab.click("Skip to the end")
+    expect texts_with(" g") == List.filled(cracks, "Egg 1: 12 g") and limits(tab).size == 2
+    expect tab.count(css(".over")) == cracks
+    expect tab.count(css("tbody tr:first-child .over")) == cracks
+    expect open_tab_of(tab) == "My canyon {12 - cracks}/12"
+  }
+}
+
+// Egg 1 finds A at rest, and egg 4 finds it tight.
+test "a planned crack isn't hidden by a harder landing beside it that does no harm"
+    with Lettering = Reader {} {
+  set_time_limit(120s)
+  plan = Design { ..Design("Spots", levels[2].canyon), limit: 20, speckled_egg: 1 }
+  tab = helpers.open_made(plan, levels[2].solution)
+  tab.click("Egg 4, waiting")
+  expect label_on_a(tab) == ("11 g", red)
+  tab.click("Skip to the end")
+  expect column(tab, 4)[3] == "18 g" and column(tab, 2)[3] == "Delivered to the near nest"
+}
+
+test "on a narrow phone, both limits are clear of each other and of the picture" {
+  set_time_limit(120s)
+  tab = open_speckled(2, 12, levels[2].solution)
+  tab.resize(320, 568)
+  (plain, thin) = (tab.bounding_box(css(".limit")), tab.bounding_box(css(".speckled-limit")))
+  expect not thin.overlaps(plain) and not thin.overlaps(tab.bounding_box(helpers.canvas()))
+  expect thin.y >= 0.0 and not tab.overflows_horizontally(css("html"))
 }
 
 // Looks for the spots' color in a ring round the egg's number.

@@ -7,8 +7,9 @@ canvas { position: absolute; inset: 0; width: 100%; height: 100%; touch-action: 
 .notes { display: flex; align-items: center; gap: 1rem; height: 2rem; padding-inline: 1rem; line-height: 1.1 }
 p { margin: 0 }
 .limit { margin-left: auto }
-.limit strong { color: var(--crack); white-space: nowrap }
+.speckled-limit { padding: 0 1rem 0.4rem; line-height: 1.1; text-align: right }
+.limit strong, .speckled-limit strong { color: var(--crack); white-space: nowrap }
 
 @media (max-width: 48rem) {
-  .notes { padding-inline: 0.5rem; font-size: 0.7rem }
+  .notes, .speckled-limit { padding-inline: 0.5rem; font-size: 0.7rem }
 }

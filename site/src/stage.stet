@@ -89,6 +89,12 @@ pub view Stage() {
       "Shells crack if slowed by over " <strong>"{workshop.level.canyon.limit} g"</strong>
     </p>
   </div>
+  if workshop.level.canyon.speckled_egg is some(number) {
+    <p class="speckled-limit">
+      "Speckled egg {number} cracks at over "
+      <strong>"{workshop.level.canyon.limit_for(number - 1)} g"</strong>
+    </p>
+  }
   <div class="stage">
     <canvas
       width={pixels_across}

@@ -45,14 +45,19 @@ fn place_of(landing: Landing) -> Point { Point.from_place(landing.arrival.place)
 fn is_above_picture(at: Point) -> Bool { at.y < 0.0 }
 
 // Labels these eggs' landings on beds and straw. Where several are close, it gives the hardest.
+// But a crack comes first, since a speckled egg's may be softer than a landing that does no harm.
 pub fn jolt_tags(outcome: Delivery, shown: [Int]) -> List<Tag> {
-  landings = shown.flat_map(egg => outcome.eggs[egg].landings)
+  landings = shown.flat_map(index => {
+    egg = outcome.eggs[index]
+    egg.landings.map(landing => (landing, landing.jolt() > egg.limit))
+  })
+
   var labeled = List<Point>(), found = List<Tag>()
-  for landing in landings.sorted_by(it => -it.jolt()) {
+  for (landing, is_crack) in landings.sorted_by(((it, cracks)) => (not cracks, -it.jolt())) {
     at = place_of(landing)
     if landing.cushion == :hard or labeled.any(other => other.distance_to(at) < 100.0) { continue }
     labeled.push(at)
-    color = if landing.jolt() > outcome.canyon.limit { crack_color } else { ink }
+    color = if is_crack { crack_color } else { ink }
     near = at + Point(20.0, -72.0)
     found.push(Tag { text: "{landing.jolt()} g", near, color, usual_size: 27.0 })
   }
