@@ -4,6 +4,7 @@ import ./helpers { Reader, Word, open_with_rig, paint_at }
 import ./picture/lettering { Lettering }
 import ./picture/shapes { cream }
 import ./rules/delivery { Delivery }
+import ./rules/design { Design }
 import ./rules/levels { levels }
 import ./rules/referee { drawn_rig }
 import ./rules/route
@@ -96,4 +97,15 @@ test "with a drawn rig, a line that has a stretch to itself has its number there
       }
     }
   }
+}
+
+// In Half and Half, egg 4 meets only A, as egg 3 does. Its 18 g there is too much for half a shell.
+test "a speckled egg that cracks has a line of its own, and so does a plain egg that goes on"
+    with Lettering = Reader {} {
+  set_time_limit(120s)
+  plan = Design { ..Design("Spots", levels[2].canyon), speckled_egg: each(3, 4) }
+  tab = helpers.open_made(plan, levels[2].solution)
+  expect numbers().map(word => word.text).sorted() == ["1", "3", "4"]
+  on_a = helpers.words_with(" g").min_by(word => word.x) else panic("the landing has a label")
+  expect on_a.text == "18 g" and paint_at(tab, on_a.x, on_a.y + 17) == "#c81e1e"
 }

@@ -14,7 +14,7 @@ const dot_width = 9.0
 const colors = ["hsl(20 75% 38%)", "hsl(200 75% 38%)", "hsl(110 75% 28%)", "hsl(290 75% 38%)"]
 
 pub fn guided_eggs(outcome: Delivery, followed: Int?) -> List<Int> {
-  var shown = route.pioneers(outcome.eggs)
+  var shown = route.pioneers(outcome.eggs, outcome.canyon.limit)
   shown.truncate(max_guides)
   if followed is some(egg) and not shown.has(egg) { shown.push(egg) }
   shown

@@ -29,9 +29,10 @@ pub fn course(egg: Egg) -> List<(Int, Cushion)> {
   met
 }
 
-// The first egg to take each different course.
-pub fn pioneers(eggs: [Egg]) -> List<Int> {
-  courses = eggs.map(egg => course(egg))
+// The first egg to take each different course. An egg that cracks where a shell of the
+// `plain_limit` wouldn't has a course to itself, since the others go on from there.
+pub fn pioneers(eggs: [Egg], plain_limit: Int) -> List<Int> {
+  courses = eggs.map(egg => (course(egg), egg.crack() is some(it) and it.jolt() <= plain_limit))
   var found = List<Int>()
   for index, taken in courses {
     if not courses[..index].has(taken) { found.push(index) }

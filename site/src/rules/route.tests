@@ -1,3 +1,4 @@
+import ./canyon { Canyon }
 import ./delivery { Delivery }
 import ./levels { levels }
 
@@ -16,5 +17,21 @@ test "in Half and Half, the first two eggs use both beds, and the third is boost
   eggs = Delivery(levels[2].canyon, levels[2].solution).finished().eggs
   expect course(eggs[1]) == [(0, :resting_bed), (1, :tight_bed)]
   expect course(eggs[2]) == [(0, :tight_bed)]
-  expect pioneers(eggs) == [0, 2]
+  expect pioneers(eggs, 35) == [0, 2]
+}
+
+// The farmer's rig lands at 12 g, and the first rig drops every egg on the rock.
+test "a speckled egg has a course to itself only if it cracks where a plain one wouldn't" {
+  first = levels[0]
+  for (limit, number, built, expected) in [
+    (23, 1, first.solution, "0 1"),
+    (23, 5, first.solution, "0 4"),
+    (12, 5, first.solution, "0 4"),
+    (24, 5, first.solution, "0"),
+    (11, 5, first.solution, "0"),
+    (30, 5, first.start, "0"),
+  ] {
+    eggs = Delivery(Canyon { ..first.canyon, limit, speckled_egg: number }, built).finished().eggs
+    expect pioneers(eggs, limit).map(egg => "{egg}").join(" ") == expected
+  }
 }
