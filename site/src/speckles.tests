@@ -160,7 +160,7 @@ fn has_spots(tab: BrowserTab, number: Str) -> Bool {
   ring = List.filled_by(40, step => F64(step) * 0.157)
   ring.any(angle => {
     (x, y) = ((angle.cos() * 18.0).to_int_clamped(), (angle.sin() * 18.0).to_int_clamped())
-    paint_at(tab, word.x + x, word.y + y) == "#b9824a"
+    paint_at(tab, word.x + x, word.y + y) == "#a56a32"
   })
 }
 

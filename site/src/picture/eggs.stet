@@ -47,9 +47,12 @@ const spots = [
 fn draw_egg(pen: Pen, index: Int, is_speckled: Bool, at: Point, spin: F64) {
   placed(pen, at, spin, () => {
     shape(pen, color_of(index), "M0-32 c15 0 25 22 25 36 a25 24 0 0 1-50 0 c0-14 10-36 25-36")
-    shape(pen, cream, "M0-28 c12 0 21 19 21 32 a21 20 0 0 1-42 0 c0-13 9-32 21-32")
+
+    // On a phone the spots are tiny, so the shell is darker too.
+    shell = if is_speckled { "#eed3a0" } else { cream }
+    shape(pen, shell, "M0-28 c12 0 21 19 21 32 a21 20 0 0 1-42 0 c0-13 9-32 21-32")
     if is_speckled {
-      for (x, y) in spots { disc(pen, Point(x, y), 3.4, "#b9824a") }
+      for (x, y) in spots { disc(pen, Point(x, y), 3.4, "#a56a32") }
     }
   })
 
