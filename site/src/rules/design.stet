@@ -36,6 +36,9 @@ pub fn Design.new(name: Text, land: Canyon) -> Design {
 }
 
 pub fn Design.canyon(self) -> Canyon {
+  // Nothing that was chosen is lost on the way to play, or on the way back to a save.
+  claim Design(@name, result) == self
+
   Canyon {
     limit: @limit,
     chute: chute_mouth,

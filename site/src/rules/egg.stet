@@ -147,6 +147,38 @@ pub fn Egg.land(edit self, tick: Int, surface: Surface, cushion: Cushion, boost:
   pull
 }
 
+// A landing as a value, with its pull, so that a claim can compare two.
+fn landed_on(
+  take egg: Egg,
+  tick: Int,
+  on: Surface,
+  cushion: Cushion,
+  boost: Energy,
+) -> (Egg, Energy)? {
+  if egg.state != :flying { return none }
+  pull = egg.land(tick, on, cushion, boost)
+  (egg, pull)
+}
+
+// Two eggs that differ only in their shells land alike and pull alike, even if one cracks. If
+// neither does, they go on alike too.
+pub proof fn shell_decides_only_the_crack(
+  thin: Egg,
+  plain: Egg,
+  tick: Int,
+  surface: Surface,
+  cushion: Cushion,
+  boost: Energy,
+) {
+  require thin.body == plain.body and thin.landings == plain.landings
+  claim if landed_on(thin, tick, surface, cushion, boost) is some((a, pull_of_a))
+      and landed_on(plain, tick, surface, cushion, boost) is some((b, pull_of_b)) {
+    a.landings == b.landings
+      and pull_of_a == pull_of_b
+      and (a.state == :broken or b.state == :broken or (a.state == b.state and a.body == b.body))
+  }
+}
+
 fn outcome(landing: Landing, previous: Landing?, limit: Int) -> State {
   claim (result == :broken) == is_too_hard(landing, limit)
 
