@@ -85,7 +85,7 @@ MISTAKES = [
             "if left == @settled", "if left != @settled",
             "editor", "in one order"),
     Mistake("a link's checksum is ignored", "rules/link.stet",
-            "!= crc.crc32(0, bytes[4..])", "== crc.crc32(1, bytes[4..])",
+            "sum == checksum(parcel, bytes[4..])", "sum == checksum(parcel, bytes[4..]) or bytes.size > 9",
             "rules/link", "any one character"),
     Mistake("the order of its nests makes another canyon", "rules/design.stet",
             "other.nests.sorted_by(it => (it.x, it.y))", "other.nests",

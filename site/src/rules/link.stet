@@ -10,20 +10,27 @@ import ./rig { Rig }
 pub data Parcel { design: Design, rig: Rig }
 pub Parcel is Json { is_saved = true }
 
+// A version from before speckled eggs would skip that field, and open a different canyon. So such a
+// link's sum has another start, and that version opens nothing.
+fn checksum(parcel: Parcel, body: [u8]) -> u32 {
+  crc.crc32(if parcel.design.speckled_egg is none { 0 } else { 1 }, body)
+}
+
 pub fn pack(parcel: Parcel) -> Text {
   claim unpack(result) == parcel
 
   body = json.encode(parcel)
   var bytes = List<u8>()
-  bytes.put_be32(crc.crc32(0, body))
+  bytes.put_be32(checksum(parcel, body))
   bytes.extend(body)
   codec.base64_url(bytes)
 }
 
 fn unpack(text: Str) -> Parcel? {
   bytes = try codec.from_base64_exact(text, codec.base64_url_safe)
-  if try bytes.be32(0) != crc.crc32(0, bytes[4..]) { return none }
-  json.try_decode<Parcel>(try bytes[4..].utf8())
+  sum = try bytes.be32(0)
+  parcel = try json.try_decode<Parcel>(try bytes[4..].utf8())
+  if sum == checksum(parcel, bytes[4..]) { parcel } else { none }
 }
 
 spec fn is_won(parcel: Parcel) -> Bool {

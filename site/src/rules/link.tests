@@ -38,7 +38,10 @@ test "a link that was made by the first version to have them still opens" {
 
 test "a link that's cut short anywhere, or has any one character changed, opens nothing" {
   set_time_limit(120s)
-  text = pack(four_and_eight())
+  var parcel = four_and_eight()
+  if each(false, true) { parcel.design.speckled_egg = 1 }
+  text = pack(parcel)
+  expect open(text) == parcel
   for at in 0..text.size {
     expect open(text[..at]) is none
     for byte in u8(32)..127 {
@@ -75,6 +78,15 @@ test "a link keeps its speckled egg, and opens only if the rig gets that one acr
   // Egg 3 lands at 18 g, and there's no egg 0 or 13.
   for number in [3, 0, 13] {
     expect open(pack(Parcel { ..parcel, design: Design { ..plan, speckled_egg: number } })) is none
+  }
+}
+
+test "the first version's check passes a link only if it has no speckled egg" {
+  var parcel = four_and_eight()
+  for number in [none, some(1), some(12)] {
+    parcel.design.speckled_egg = number
+    bytes = codec.from_base64_exact(pack(parcel), codec.base64_url_safe) else panic("it's base64")
+    expect (bytes.be32(0) == crc.crc32(0, bytes[4..])) == (number is none)
   }
 }
 
