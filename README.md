@@ -54,11 +54,12 @@ It's proved that:
 
 - A design is accepted exactly when it keeps the rules in the table, and no accepted edit breaks one or leaves the rig not allowed. The proof takes two answers on trust, which are only tested: whether the ground touches itself, and whether a nest is in the rock.
 - The text that's put in a link reads back as the same canyon, name and rig. Whatever the text, it opens exactly when it reads as a canyon that keeps the rules, with a rig that's allowed there and delivers twelve. That's checked each time, by playing the delivery.
+- Two eggs that differ only in their shells land alike, and pull the rope alike, even if one cracks. If neither does, they bounce alike too. That's for one landing. That a whole delivery is the same until the speckled egg cracks is only tested.
 - Saving a rig, a score or an edit, and making, receiving or deleting a canyon, leaves every other canyon's design, rig, drafts and score as they were. A canyon is added only while there are fewer than 20, and a received one is never edited. No score is kept for a canyon that has changed since it was played.
 
 Only tested: that a damaged link is noticed (it has a CRC-32), a link's length, which canyons count as the same, what each edit does, what Undo brings back, and that the page saves each change under the right canyon. So is that the seven play as before, by a sum over the landings of 21 rigs in each.
 
-One limit: the whole game is saved as one text, and a browser has no lock on that. If two windows save within a few milliseconds of each other, one of the two changes may be lost.
+Two limits: the whole game is saved as one text, and a browser has no lock on that. If two windows save within a few milliseconds of each other, one of the two changes may be lost. And a window that runs an older version drops what it doesn't know when it saves, such as every canyon's speckled egg. It won't open a link that has one.
 
 ## The three rules
 
@@ -66,13 +67,13 @@ What's proved holds for every canyon and rig. The proofs stop where the page dra
 
 **An egg cracks only when its deceleration exceeds the displayed limit.** It's proved that:
 
-- An egg is broken if, and only if, one of its landings was over the canyon's limit.
+- An egg is broken if, and only if, one of its landings was over its limit. That's the canyon's, or half of it, rounded down, for the speckled egg alone.
 - An egg lands on the first surface in its way, and passes through none. The landing records how it was really moving.
 - A landing is judged by the speed into that surface, so a glancing one isn't taken for head-on. That speed is never rounded up, so no egg cracks under the limit. It can be rounded down, by 3 mm/s at most for an egg at 14 m/s, or 7 mm/s on a stretch of ground that's only 1 cm long, so an egg can survive a hair over the limit.
 - It's judged by how the bed, nest or rock really was, even if another egg changed that in the same tick. At the same speed, a slacker bed is never a harder landing.
 - When cracks are grouped for their labels, every broken egg is in exactly one group, and no other egg is in any. A group's cracks are all at its circle, or at one that overlaps it.
 
-Only tested: where the rock, nests and beds are laid out, how far each surface gives, how long a bed stays tight or slack, and how long an egg stays in one. So is all that the player sees: the limit, each landing's g, where each crack is circled, that an egg joins the earliest group that it can, and each group's label and line.
+Only tested: where the rock, nests and beds are laid out, how far each surface gives, how long a bed stays tight or slack, and how long an egg stays in one. So is all that the player sees: the limits, each landing's g, where each crack is circled, that an egg joins the earliest group that it can, and each group's label and line.
 
 **Trampolines store and pass on energy, but never create it.** It's proved that:
 
@@ -96,16 +97,17 @@ It's also proved that a rope joins two different beds, and that no bed has two r
 
 ### The tests
 
-- rules/referee.tests draws rigs in all seven canyons, and in canyons that have had 150 random edits, and judges every tick with its own geometry and its own account of the beds. It also asks what holds up each stranded egg. It checks that those rigs meet all six beds in each state, every nest's straw and lid, an overhang and a nest's underside.
+- rules/referee.tests draws rigs in all seven canyons, and in canyons that have had 150 random edits, and judges every tick with its own geometry and its own account of the beds. It also asks what holds up each stranded egg, and plays rigs with and without a speckled egg side by side. It checks that those rigs meet all six beds in each state, every nest's straw and lid, an overhang and a nest's underside.
 - rules/ground.tests compares the rule on crossing with a slow walk along the ground. rules/link.tests cuts a link at every place, and changes each of its characters to every other in printable ASCII.
 - editor.tests, shaping.tests, shelf.tests and sharing.tests make, edit, drag, send and delete canyons, some in two windows at once. guides.tests measures each dotted line's number against the eggs' paths.
+- speckles.tests chooses a speckled egg, looks for its spots, and lands it at exactly the limit that's shown for it, and at 1 g more.
 - limit.tests lands an egg at exactly the limit that each canyon shows, and at 1 g more. labels.tests reads the words that are drawn on the canvas. They read each word as it's handed over to be painted, and one test looks for the paint. With five drawn rigs, on a desk and a phone, no label may be written over another. With two more, each crack's label has to stand over its circle, or have a line painted to it.
 - saves.tests shuffles changes, reloads and visits to other canyons over two tabs, and Undo then has to reach every rig that was on show.
 - timing.tests measures the chart's numbers, with four drawn rigs at three widths. It's proved that two in one row are at least a given time apart, but that this is a number's width is only tested.
 - rules/progress.tests damages any of twelve parts of a save, in six ways, and expects all the others back.
 - phone.tests scrolls the whole page at three upright sizes, and takes the focus through every control from Play to Ask the farmer. The picture has to be in view, and clear of the control.
 - After each event of a page test, the replay has to belong to the canyon and the rig that are on show, and that canyon has to keep the rules.
-- slow/plant_mistakes.py plants 26 mistakes in a copy of the page, and fails unless a test catches each. It takes about ten minutes, so run it by hand after changing the page or its tests.
+- slow/plant_mistakes.py plants 33 mistakes in a copy of the page, and fails unless a test catches each. It takes about ten minutes, so run it by hand after changing the page or its tests.
 
 All else is only tested: that each canyon can be won, and the drawing, controls and saves. The tests check which sounds are chosen, and nobody has listened to them. If a browser won't copy a link, the page shows it to be copied by hand, which was tried once by hand and has no test.
 
@@ -140,6 +142,8 @@ All else is only tested: that each canyon can be won, and the drawing, controls 
 - A drag goes in steps of 10 cm, stops at the bounds in the table, and is one change. If it ends where it's refused, the part goes back to where it began. Dragging the ground between two corners adds one. The panel takes any whole centimeter, and tries a place's two numbers together if the first alone was refused.
 - Two canyons are the same if all but their names and the order of their nests is. Only received ones are compared, so your own link gives you a new tab.
 - Anything after a # in the address is taken for a link, and is then cleared from the address.
+- A speckled egg's limit has a line of its own over the picture. If it will crack where a plain egg wouldn't, that counts as another course for the dotted lines, which still show only the first three. Where landings are too close to label each, a crack's figure is shown before a harder one that does no harm.
+- The speckled egg is chosen from a list. While that's closed, each arrow key makes a choice, and so a step for Undo. Two canyons that differ in their speckled egg aren't the same.
 - A dotted line's color goes by its place among those on show, and not by its egg. A stretch is one line's alone if it's in the picture and over 9 cm, a dot's width, from the others.
 
 ## The code
