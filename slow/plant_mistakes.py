@@ -96,6 +96,28 @@ MISTAKES = [
     Mistake("a line's number goes where the lines are together", "picture/guides.stet",
             "spot.room > dot_width", "spot.room < dot_width",
             "guides", "in Thin Shells"),
+
+    Mistake("the limit that's shown for a speckled egg is the next egg's", "stage.stet",
+            "limit_for(number - 1)", "limit_for(number)",
+            "speckles", "survives the limit"),
+    Mistake("the log judges a speckled egg as a plain one", "carton.stet",
+            "eggs[story.number - 1].limit", "canyon.limit",
+            "speckles", "survives the limit"),
+    Mistake("a speckled egg's planned crack isn't red", "picture/arcs.stet",
+            "> egg.limit", "> outcome.canyon.limit",
+            "speckles", "survives the limit"),
+    Mistake("a harmless landing's label hides a speckled egg's crack", "picture/arcs.stet",
+            "(not cracks,", "(cracks,",
+            "speckles", "isn't hidden"),
+    Mistake("a speckled egg's crack isn't heard", "sounds.stet",
+            "egg.limit", "delivery.canyon.limit",
+            "sounds", "is heard"),
+    Mistake("a speckled egg that cracks shares a plain one's line", "picture/guides.stet",
+            "outcome.canyon.limit", "0",
+            "guides", "a speckled egg that cracks"),
+    Mistake("the wrong egg has the spots", "picture/eggs.stet",
+            "= delivery.canyon.is_speckled(index)", "= delivery.canyon.is_speckled(index + 1)",
+            "speckles", "has spots"),
 ]
 
 
