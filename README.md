@@ -52,10 +52,12 @@ These must always hold:
 
 It's proved that:
 
-- A design is accepted exactly when it keeps the rules in the table, and no accepted edit breaks one or leaves the rig not allowed. The proof takes two answers on trust, which are only tested: whether the ground touches itself, and whether a nest is in the rock.
-- The text that's put in a link reads back as the same canyon, name and rig. Whatever the text, it opens exactly when it reads as a canyon that keeps the rules, with a rig that's allowed there and delivers twelve. That's checked each time, by playing the delivery.
-- Two eggs that differ only in their shells land alike, and pull the rope alike, even if one cracks. If neither does, they bounce alike too. That's for one landing. That a whole delivery is the same until the speckled egg cracks is only tested.
-- Saving a rig, a score or an edit, and making, receiving or deleting a canyon, leaves every other canyon's design, rig, drafts and score as they were. A canyon is added only while there are fewer than 20, and a received one is never edited. No score is kept for a canyon that has changed since it was played.
+- A canyon is accepted exactly when it keeps the rules in the table. Each edit is checked, and is refused if it breaks one, or if the rig in that window would no longer be allowed. Two parts of that check are only tested: whether the ground touches itself, and whether a nest is in the rock.
+- The text that's put in a link reads back as the same canyon, name and rig. A link opens exactly when its canyon keeps the rules, and its rig is allowed there and delivers twelve. That's checked each time, by playing the delivery.
+- At any one landing, a speckled egg hits as hard as a plain one would, and pulls the rope as hard. If it doesn't crack, it bounces the same way too. That a whole delivery is the same until it cracks is only tested.
+- Saving a rig, a score or an edit, and making, receiving or deleting a canyon, leaves every other canyon as it was, with its rig, its earlier rigs and its score.
+- A canyon is added only while there are fewer than 20, and a received one is never edited.
+- A new score isn't saved if the canyon has changed since it was played. That an edit clears the score that's already there is only tested.
 
 Only tested: that a damaged link is noticed (it has a CRC-32), a link's length, which canyons count as the same, what each edit does, what Undo brings back, and that the page saves each change under the right canyon. So is that the seven play as before, by a sum over the landings of 21 rigs in each.
 
@@ -63,37 +65,43 @@ Two limits: the whole game is saved as one text, and a browser has no lock on th
 
 ## The three rules
 
-What's proved holds for every canyon and rig. The proofs stop where the page draws things. A proof says nothing about a call that panics, as one would if a number overflowed.
+What's proved holds for every canyon and rig. No proof in this README covers what the page shows, which is only tested, or a calculation that stops with an error, as one would if a number overflowed.
 
 **An egg cracks only when its deceleration exceeds the displayed limit.** It's proved that:
 
 - An egg is broken if, and only if, one of its landings was over its limit. That's the canyon's, or half of it, rounded down, for the speckled egg alone.
 - An egg lands on the first surface in its way, and passes through none. The landing records how it was really moving.
-- A landing is judged by the speed into that surface, so a glancing one isn't taken for head-on. That speed is never rounded up, so no egg cracks under the limit. It can be rounded down, by 3 mm/s at most for an egg at 14 m/s, or 7 mm/s on a stretch of ground that's only 1 cm long, so an egg can survive a hair over the limit.
-- It's judged by how the bed, nest or rock really was, even if another egg changed that in the same tick. At the same speed, a slacker bed is never a harder landing.
-- When cracks are grouped for their labels, every broken egg is in exactly one group, and no other egg is in any. A group's cracks are all at its circle, or at one that overlaps it.
+- A landing is judged by the speed into that surface, so a glancing one isn't taken for head-on. The speed is taken up to 5 ms before the egg would touch.
+- That speed is never rounded up, so rounding cracks no egg. It can be rounded down, by 7 mm/s at most for an egg at 14 m/s, so an egg can survive a hair over the limit.
+- A landing is judged by whether the bed really was tight or slack, or the nest open or shut, even if another egg changed that at the same moment. At the same speed, a slacker bed is never a harder landing.
+- Cracks that are close together share a label. Every broken egg belongs to exactly one label, and no other egg to any. A label's cracks are all at its circle, or at one that overlaps it.
 
-Only tested: where the rock, nests and beds are laid out, how far each surface gives, how long a bed stays tight or slack, and how long an egg stays in one. So is all that the player sees: the limits, each landing's g, where each crack is circled, that an egg joins the earliest group that it can, and each group's label and line.
+Only tested: where the rock, nests and beds are laid out, how far each surface gives, how long a bed stays tight or slack, and how long an egg stays in one. So is all that the player sees: the limits, each landing's g, where each crack is circled, that an egg joins the earliest label that it can, and each label's words and line.
 
 **Trampolines store and pass on energy, but never create it.** It's proved that:
 
 - The trampolines start with none. The eggs' motion and height, plus all that the trampolines store, never rises, even by rounding.
 - A bed gains energy only from a landing on its own partner, of 1 m/s or more, and then gains 30% of that landing's. A bed with no rope is always at rest, and stores nothing.
 - An egg gains energy only by landing on a tight bed.
-- The ledger's three figures always add up to what the eggs began with, and the heat is never negative.
+- The three figures for energy (in eggs, in trampolines and lost as heat) always add up to what the eggs began with, and the heat is never negative.
 
-Only tested: how much a bed returns and in which direction, how fast it leaks, and that the page shows the ledger.
+Only tested: how much a bed returns and in which direction, and how fast it leaks.
 
 **Eggs waiting, flying, delivered and broken add up to twelve.** It's proved that:
 
 - The four counts add up to twelve at every tick, and each egg is in the right one.
 - An egg that's delivered, broken or stranded stays so, and none goes back up the chute.
 - An egg is delivered exactly when it survives a landing in a nest's straw. No nest takes more than it wants.
-- Each egg leaves at its turn, and every delivery ends within 90 s.
+- Each egg leaves at its turn, and every delivery ends within 90 s, since an egg that's still going then is stranded.
 
-Only tested: that an egg is stranded only where something holds it up, and that the page shows the counts.
+Only tested: that until then, an egg is stranded only where something holds it up. REVIEWS.md has a rare case where that fails.
 
-It's also proved that a rope joins two different beds, and that no bed has two ropes. Whatever text is saved, it's proved that reading it gives no score outside 0 to 12, no more than 20 added canyons, none that breaks a rule, and no rig to open or undo to that its canyon doesn't allow. That all the rest is kept is only tested. One thing is checked at run time: each change to a rig is refused unless the canyon allows it.
+**Rigs and saves.** It's proved that:
+
+- A rope joins two different beds, and no bed has two ropes.
+- However a save is damaged, what's read from it is allowed: scores are from 0 to 12, there are at most 20 added canyons, each keeps the rules, and no saved rig is opened, or offered to Undo, unless its canyon allows it. That the undamaged parts are all kept is only tested.
+
+Each change to a rig is checked as it's made, and is refused unless the canyon allows it.
 
 ### The tests
 
