@@ -37,3 +37,47 @@ README.md allows each of these. Each was tried, and could hurt a player.
 - Some 400,000 drawn rigs, in heaps and against steep rock, looking for an egg that never stops or that stops where it shouldn't. A narrower search, of 1.5 million, gave bug 2 twice.
 
 Only Chromium was used, with no real phone, screen reader or sound. The gate wasn't run, since no code changed.
+
+## 2027-01-08, a second review, of c7fdfd8
+
+This looked where the first didn't: at what a browser or a phone can do to the page, and at the built page's own arithmetic. Three more bugs were found, all seen in Chromium. None is in the three rules. The code hasn't changed, so the two bugs above are still open.
+
+### Bugs, worst first
+
+**3. After the browser resets its graphics, the picture is blank, and then the wrong size, until a reload.**
+
+- Input: in Chromium with its canvases on the GPU, borrow the farmer's rig in First Crossing. Restart the GPU process, as happens when a graphics driver is reset. Here that was DevTools' `Browser.crashGpuProcess`, with the flags `--enable-gpu --enable-gpu-rasterization --ignore-gpu-blocklist --use-angle=swiftshader --enable-unsafe-swiftshader`. The browser gave both canvases back within six seconds.
+- Right answer: the same picture as before, with each part where it can be dragged.
+- What it did: the picture stayed blank, with no message. The next replay was drawn with no rock or sky, and a quarter too large, so that the right and the bottom were cut off. Changing canyon brought the scenery back, also too large: most of The Needle's nest was out of the picture. Dragging B from where it was drawn left B alone, and mounted and saved a third trampoline. A reload mends it, but makes a made canyon's edits final.
+
+**4. On a phone that's turned sideways, the picture doesn't fit, and one finger can't scroll past it.**
+
+- Input: open First Crossing at 844 by 390, with touch. Swipe up from above the picture, which scrolls 110 pixels, and then swipe up again from the middle of the screen, to reach "Send the dozen".
+- Right answer: the whole canyon can be seen, and the controls can be reached by scrolling. It's a wide picture, so a player will turn the phone.
+- What it did: the second swipe scrolled nothing, and mounted and saved a trampoline at (1190, 1000). The picture is 465 pixels tall, so it's never all in view. Scrolled to 185, it fills the screen, and no one-finger swipe that was tried moved the page, even in the margin. Two fingers did. With "Send the dozen" scrolled to the bottom of the screen, 65 pixels of the picture show, and the replay plays out of sight. The picture is taller than the window at 932 by 430 too.
+
+**5. A slider that's interrupted leaves a rig that's shown and scored, but not saved.** This is minor.
+
+- Input: at 390 by 800, with touch, borrow the farmer's rig in First Crossing. Drag "Time between eggs" to 1.70 s, and have the touch canceled before the finger lifts, as when a phone's system takes over the screen (`touchCancel` in DevTools). Skip to the end, open The Needle, and come back.
+- Right answer: either the slider goes back, as a canceled drag in the picture does, or the rig at 1.70 s is kept. README.md says that rigs are kept in the browser.
+- What it did: it stayed at 1.70 s and scored 12/12. After the visit it was at 0.80 s, with no message, and the winning rig wasn't in the save, even among those for Undo. A tilt is lost the same way at a reload.
+
+### For the owner to decide
+
+Each was tried, and could hurt a player.
+
+- **The dotted lines can all end in straw while most eggs miss.** In The Toll, take A (460, 850, 18) tied to B (1110, 660, -1), at 0.75 s. The lines are for eggs 1, 3 and 12, and all end in the far nest. Eggs 5 to 11 crack on the rock, and get no line, though they come before egg 12. They meet the beds in the same states as egg 3, which counts as the same course. README.md doesn't say what a course is.
+- **Choosing a rope by the arrow keys unties others on the way.** In Three Farms, add four trampolines and tie B to C. On A's closed list of ropes, press Down three times, to reach "To D". B and C are now untied, with no message, though there were ropes to spare. Undo has each step.
+- **Pinching to look at a replay ends it.** At 390 by 800, the page zooms in, but the replay is gone as the fingers land.
+- **A scroll that starts on a slider changes the rig.** At 390 by 800, a straight swipe down from A's tilt scrolled the page, and also turned A from 14° to -58°, and saved that.
+- **In high contrast (forced colors), the chart has no tight or slack.** Its bands and its key's colors vanish, and a delivered egg in the carton has no color to mark it.
+- **A friend can win a link and get no score.** Make a canyon with no trampolines and its nest at (550, 900), and send its link. The friend sends the dozen, and is told that it was "the farmer's rig", though they never asked the farmer.
+
+### What else was tried, with nothing found
+
+- 1,080 drawn canyons and rigs, about half with a speckled egg, in the released page. Each egg's fate, beds and hardest landing, and each score, matched a copy of the rules in Python's exact integers. The 98 tests in rules/ also pass as JavaScript.
+- Some 5,000 random clicks, drags, keys, edits, Undos and reloads in one window, with the panel compared to the save after each, and Undo to a plain model. One Undo differed, just after a key had scrolled the page. With a wait before the click, it was right.
+- Going Back to the page after another window had saved, with and without the browser's page cache. Plain http, and storage that's blocked. Shortcuts behind a dialog, and after the focused button has gone.
+- A save with 20 made canyons and 100 earlier rigs in each, where a nudge takes 50 ms, and then a 21st canyon.
+
+Only Chromium was used, with emulated touch, and no real phone, graphics card, screen reader or sound. The gate wasn't run, since no code changed.
