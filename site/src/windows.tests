@@ -1,0 +1,87 @@
+// Editing a made canyon in one window, while its rig is built in another.
+import test_tabs { BrowserTab, open_tab, role }
+import ./helpers { bed_places, drag, messages, open_copy_of, open_tab_of, set }
+
+with test_tabs
+
+const newer_rig = "A 570 580 B 1300 700"
+
+const outside = "This canyon has a newer rig, from another window. "
+  + "That would leave a trampoline outside the box. Move it first."
+
+fn right_edge(tab: BrowserTab) -> Text { tab.value(role(:field, "Right")) }
+
+fn expect_newer_rig_is_kept(first: BrowserTab, second: BrowserTab) {
+  expect bed_places(second) == newer_rig
+  for tab in [first, second] {
+    tab.reload()
+    expect bed_places(tab) == newer_rig
+  }
+}
+
+test "a box that would shut out another window's rig is refused, whether it's typed or dragged" {
+  set_time_limit(120s)
+  (first, second) = (open_copy_of("First Crossing"), open_tab("/"))
+  drag(second, (1000, 500), (1300, 700))
+  first.click("Edit the canyon")
+  if each(true, false) {
+    set(first, "Right", "1100")
+  } else {
+    helpers.hold(first, (1440, 800), (1100, 800))
+    expect right_edge(first) == "1440"
+    first.pointer_up()
+  }
+
+  expect messages(first) == [outside] and right_edge(first) == "1440" and first.is_disabled("Undo")
+  expect_newer_rig_is_kept(first, second)
+}
+
+test "a new name, and undoing it, leave another window's rig as the saved one" {
+  set_time_limit(120s)
+  (first, second) = (open_copy_of("First Crossing"), open_tab("/"))
+  drag(first, (1000, 500), (900, 500))
+  drag(second, (1000, 500), (1300, 700))
+  first.click("Edit the canyon")
+  set(first, "Name", "Gulch")
+  expect open_tab_of(first) == "Gulch" and open_tab_of(second) == "Gulch"
+  expect bed_places(second) == newer_rig
+
+  first.click("Undo")
+  expect open_tab_of(first) == "My canyon" and open_tab_of(second) == "My canyon"
+  expect_newer_rig_is_kept(first, second)
+}
+
+test "an Undo or a Redo that would shut out another window's rig is refused, and keeps its step" {
+  set_time_limit(120s)
+  (button, edges) = each(("Undo", ["1100", "1440"]), ("Redo", ["1440", "1100"]))
+  first = open_copy_of("First Crossing")
+  first.click("Edit the canyon")
+  for edge in edges { set(first, "Right", edge) }
+  if button == "Redo" { first.click("Undo") }
+
+  second = open_tab("/")
+  drag(second, (1000, 500), (1300, 700))
+  first.click(button)
+  expect messages(first) == [outside] and right_edge(first) == "1440"
+  expect bed_places(second) == newer_rig
+
+  drag(second, (1300, 700), (1050, 700))
+  first.click(button)
+  expect right_edge(first) == "1100" and bed_places(second) == "A 570 580 B 1050 700"
+}
+
+test "an edit is refused for a newer rig that its window hasn't yet heard of, and costs nothing" {
+  set_time_limit(120s)
+  tab = open_copy_of("First Crossing")
+  tab.click("Edit the canyon")
+  tab.click("Skip to the end")
+  saved = (tab.stored(:local, "progress") else "").replace(`"x":1000`, `"x":1300`)
+  tab.store(:local, "progress", saved, is_heard: false)
+  is_typed = each(true, false)
+  if is_typed { set(tab, "Right", "1100") } else { drag(tab, (1440, 800), (1100, 800)) }
+  expect messages(tab) == [outside] and right_edge(tab) == "1440"
+  expect tab.stored(:local, "progress") == saved and tab.is_disabled("Undo")
+
+  // A press on the picture always ends the replay.
+  expect tab.is_visible("Back to building") == is_typed
+}
