@@ -1,6 +1,10 @@
 // Editing a made canyon in one window, while its rig is built in another.
+import random
 import test_tabs { BrowserTab, open_tab, role }
 import ./helpers { bed_places, drag, messages, open_copy_of, open_tab_of, set }
+import ./rules/design { Design }
+import ./rules/progress { read_save }
+import ./rules/rig { bed_name }
 
 with test_tabs
 
@@ -84,4 +88,51 @@ test "an edit is refused for a newer rig that its window hasn't yet heard of, an
 
   // A press on the picture always ends the replay.
   expect tab.is_visible("Back to building") == is_typed
+}
+
+type Step = build | rename | limit | box | shed | undo | redo
+
+fn take_step(tab: BrowserTab, step: Step, number: Int) {
+  if tab.is_visible("Edit the canyon") { tab.click("Edit the canyon") }
+  match step {
+    :build => {
+      tab.click("Done editing")
+      if number % 2 == 0 and tab.is_enabled("Add a trampoline") {
+        tab.click("Add a trampoline")
+      } else {
+        tab.press_in("Select B", "right")
+      }
+    }
+    :rename => set(tab, "Name", "Gulch {number}")
+    :limit => set(tab, "Limit, in g", "{20 + number}")
+    :box => set(tab, "Right", "{1000 + 10 * number}")
+    :shed => set(tab, "Trampolines", "{2 + number % 3}")
+    :undo => tab.press_in("Done editing", "ctrl+z")
+    :redo => tab.press_in("Done editing", "ctrl+shift+z")
+  }
+}
+
+// What a reload would open: the canyon, and its beds as `bed_places` gives them.
+fn saved_in(tab: BrowserTab) -> (Design, Text) {
+  reading = read_save(tab.stored(:local, "progress") else "") else panic("there's a save")
+  expect not reading.has_dropped
+  (id, save) = (reading.kept.open, reading.kept)
+  beds = save.rigs[id].beds
+  places = List.filled_by(beds.size, index => "{bed_name(index)} {beds[index].x} {beds[index].y}")
+  (save.canyons[id].design, places.join(" "))
+}
+
+test "whatever is done in two windows, the saved rig is the one that was built last" {
+  set_time_limit(300s)
+  var chance = random.new(each(0..4)), steps = Step.all[..] + Step.all + [:build; 4] + [:undo; 2]
+  chance.shuffle(edit steps)
+  tabs = [open_copy_of("First Crossing"), open_tab("/")]
+  var newest = bed_places(tabs[0])
+  for step in steps {
+    tab = tabs[chance.below(2)]
+    (canyon, shown) = (saved_in(tab).0, bed_places(tab))
+    take_step(tab, step, chance.below(10))
+    if saved_in(tab).0 == canyon and bed_places(tab) != shown { newest = bed_places(tab) }
+    expect saved_in(tab).1 == newest
+  }
 }

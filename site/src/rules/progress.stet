@@ -76,6 +76,13 @@ pub fn Progress.keep_design(edit self, level: Level, design: Design, built: Rig,
   claim changes_only(level.id, old self, self)
   claim if old @canyons.get(level.id)?.senders_rig is not none { identical(self, old self) }
 
+  // The newest rig stays, whichever window built it, and no edit leaves it outside the rules.
+  claim @rigs == old @rigs and @drafts == old @drafts
+  claim if @canyons.get(level.id) != old @canyons.get(level.id) {
+    @canyons.get(level.id) is some(added)
+      and (if @rigs.get(level.id) is some(rig) { added.design.canyon().allows(rig) })
+  }
+
   saved = @canyons.get(level.id) else return
   if saved.senders_rig is not none or not @still_has(level) { return }
   @canyons[level.id] = Added { design }
