@@ -37,7 +37,7 @@ On an upright phone, or in any upright window up to 960 pixels wide, the picture
 
 - A nest in the air stands on posts, which are scenery, and its underside is as hard as rock. Near, middle and far go by distance across, the lower first in a tie.
 - A speckled egg's limit is half the canyon's, rounded down to a whole g. The page shows both limits, and judges each egg by its own. It has spots in the carton and the picture, and the carton and the table call it speckled. The seven canyons have none, and nor has an older save or link.
-- A change that would break a rule, or leave the rig not allowed, is refused, and the page says why.
+- A change that would break a rule, or leave the rig not allowed, is refused, and the page says why. That goes for the rig on show, and for a newer one that another window has saved. An Undo or a Redo of an edit is refused in the same way, and can be tried again.
 - Any change to the canyon, but for its name, ends the replay and clears its best score. Undo and Redo take canyon and rig changes in one order, and bring the score back with the canyon. After a reload, Undo reaches only the earlier rigs that the canyon now allows, and the others aren't damage.
 - Deliver twelve in a canyon that you made, and "Copy link" gives a link of under 2,000 characters, with the canyon and that rig.
 - Opening a link adds its canyon as a tab, with no trampolines, and the sender's rig is the farmer's there. It can be copied, but not edited. If the same canyon was already received, whatever its name or rig, that tab opens as it was left. A link that's damaged, breaks a rule or doesn't deliver twelve changes nothing, and the page says so.
@@ -48,6 +48,7 @@ These must always hold:
 - A link opens exactly the canyon that was sent, or nothing, and every canyon that a link opens can be won.
 - The three rules hold in every canyon, and the seven canyons play as before.
 - Making, editing, receiving or deleting one canyon never changes another, even with two windows open.
+- A change to a canyon never replaces its newest rig, whichever window built that.
 - Until it cracks, a speckled egg flies, bounces and pulls on the ropes exactly as a plain one would. A canyon with no speckled egg plays as before.
 
 It's proved that:
@@ -56,6 +57,7 @@ It's proved that:
 - The text that's put in a link reads back as the same canyon, name and rig. A link opens exactly when its canyon keeps the rules, and its rig is allowed there and delivers twelve. That's checked each time, by playing the delivery.
 - At any one landing, a speckled egg hits as hard as a plain one would, and pulls the rope as hard. If it doesn't crack, it bounces the same way too. That a whole delivery is the same until it cracks is only tested.
 - Saving a rig, a score or an edit, and making, receiving or deleting a canyon, leaves every other canyon as it was, with its rig, its earlier rigs and its score.
+- Saving an edit changes no saved rig, and never leaves the canyon with a saved rig that it doesn't allow. If it's refused, nothing is saved. That the page saves each edit, and each Undo or Redo of one, in that way is only tested.
 - A canyon is added only while there are fewer than 20, and a received one is never edited.
 - A new score isn't saved if the canyon has changed since it was played. That an edit clears the score that's already there is only tested.
 
@@ -108,6 +110,7 @@ Each change to a rig is checked as it's made, and is refused unless the canyon a
 - rules/referee.tests draws rigs in all seven canyons, and in canyons that have had 150 random edits, and judges every tick with its own geometry and its own account of the beds. It also asks what holds up each stranded egg, and plays rigs with and without a speckled egg side by side. It checks that those rigs meet all six beds in each state, every nest's straw and lid, an overhang and a nest's underside.
 - rules/ground.tests compares the rule on crossing with a slow walk along the ground. rules/link.tests cuts a link at every place, and changes each of its characters to every other in printable ASCII.
 - editor.tests, shaping.tests, shelf.tests and sharing.tests make, edit, drag, send and delete canyons, some in two windows at once. guides.tests measures each dotted line's number against the eggs' paths.
+- windows.tests shuffles edits, changes to the rig, Undo and Redo over two windows, and the saved rig always has to be the one that was built last.
 - speckles.tests chooses a speckled egg, looks for its spots, and lands it at exactly the limit that's shown for it, and at 1 g more.
 - limit.tests lands an egg at exactly the limit that each canyon shows, and at 1 g more. labels.tests reads the words that are drawn on the canvas. They read each word as it's handed over to be painted, and one test looks for the paint. With five drawn rigs, on a desk and a phone, no label may be written over another. With two more, each crack's label has to stand over its circle, or have a line painted to it.
 - saves.tests shuffles changes, reloads and visits to other canyons over two tabs, and Undo then has to reach every rig that was on show.
@@ -141,7 +144,7 @@ All else is only tested: that each canyon can be won, and the drawing, controls 
 - Broken eggs are labeled in the order of their numbers. An egg joins the earliest label whose first egg's circle overlaps its own, which means centers less than 108 cm apart, or else it starts a label. A crack above the picture never shares with one inside it. A label stands over its first egg's circle, and if it has to move, even to stay in the picture, a thin line joins the two.
 - Any change to the rig ends the replay. Only the farmer's exact rig earns no score. After any change it's the player's own.
 - Undo goes back up to 1,000 steps. The last 100 different rigs in each canyon are saved, so it still reaches those after a reload, or a visit to another canyon. A made canyon's edits can be undone after a visit to another, but not after a reload.
-- An open window doesn't follow another's changes to its rig. If two change the same canyon's rig, the later change is the one that opens next time. Undo then reaches the other. But a window does follow an edit of its canyon, as if it had been reloaded, and goes to First Crossing if the canyon is deleted.
+- An open window doesn't follow another's changes to its rig. If two change the same canyon's rig, the later change is the one that opens next time. Undo then reaches the other. A window that edits the canyon goes on showing its own rig, and doesn't save it. But a window does follow an edit of its canyon, as if it had been reloaded, and goes to First Crossing if the canyon is deleted.
 - A saved rig, draft for Undo or score that can't be read, or isn't allowed, is dropped by itself. A score is a whole number from 0 to 12. The page says so as it opens, until you dismiss that, and saves what's left, so it doesn't say so again. The damaged text is kept in the browser's storage, under "progress.unread".
 - If a damaged save has nothing left in it, or isn't a JSON object, the game starts afresh, and says that the save couldn't be read. A field or a canyon that this version doesn't know isn't damage.
 - A name's characters are Unicode code points, so an emoji that's joined from several counts as several. A name of only spaces counts as empty.

@@ -4,7 +4,7 @@ import page
 import storage
 import widgets/toasts
 import ./rules/added { Added }
-import ./rules/design { Design }
+import ./rules/design { Design, Fault }
 import ./rules/levels { Level, levels }
 import ./rules/link { Parcel }
 import ./rules/progress { Progress, added_prefix, read_save }
@@ -47,7 +47,7 @@ pub fn last_level() -> Level { level_with(@progress.value.open) else levels[0] }
 
 pub fn best(level: Level) -> Int { @progress.value.best.get(level.id) else 0 }
 
-pub fn rig_for(level: Level) -> Rig { @progress.value.rigs.get(level.id) else level.start }
+pub fn rig_for(level: Level) -> Rig { @progress.value.rig_for(level) }
 pub fn drafts_for(level: Level) -> List<Rig> { @progress.value.drafts_for(level) }
 
 pub fn keep_open_level(level: Level) { @progress.change(it => it.open = level.id) }
@@ -57,8 +57,8 @@ pub fn keep_score(level: Level, delivered: Int) {
   @progress.change(it => it.keep_score(level, delivered))
 }
 
-pub fn keep_design(level: Level, design: Design, built: Rig, delivered: Int) {
-  @progress.change(it => it.keep_design(level, design, built, delivered))
+pub fn keep_design(level: Level, design: Design, delivered: Int) -> Fault? {
+  @progress.change(it => it.keep_design(level, design, delivered))
 }
 
 // It's random, so that no two windows choose the same one, and none is used again.

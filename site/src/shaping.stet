@@ -78,7 +78,7 @@ pub fn move(at: Point, slack: F64) {
     :ground_before(corner) => Change.add_corner(corner, corner_bounds.nearest_to(at.on_grid()))
   }
 
-  @refusal = workshop.preview(change).map(fault => Refusal { at, reason: fault.reason })
+  @refusal = workshop.preview(change).map(reason => Refusal { at, reason })
 }
 
 pub fn release() {

@@ -1,6 +1,6 @@
 // Editing a made canyon in one window, while its rig is built in another.
 import random
-import test_tabs { BrowserTab, open_tab, role }
+import test_tabs { BrowserTab, css, open_tab, role }
 import ./helpers { bed_places, drag, messages, open_copy_of, open_tab_of, set }
 import ./rules/design { Design }
 import ./rules/progress { read_save }
@@ -10,8 +10,7 @@ with test_tabs
 
 const newer_rig = "A 570 580 B 1300 700"
 
-const outside = "This canyon has a newer rig, from another window. "
-  + "That would leave a trampoline outside the box. Move it first."
+const outside = "Another window's newer rig has a trampoline outside that box."
 
 fn right_edge(tab: BrowserTab) -> Text { tab.value(role(:field, "Right")) }
 
@@ -88,6 +87,36 @@ test "an edit is refused for a newer rig that its window hasn't yet heard of, an
 
   // A press on the picture always ends the replay.
   expect tab.is_visible("Back to building") == is_typed
+}
+
+test "a smaller shed is refused if another window's rig needs what would go" {
+  set_time_limit(120s)
+  (first, second) = (open_copy_of("First Crossing"), open_tab("/"))
+  first.click("Edit the canyon")
+  set(first, "Ropes", "1")
+  second.click("Add a trampoline")
+  second.type("Rope of A", "To B")
+  for (field, fewer, parts) in [("Trampolines", "2", "trampolines"), ("Ropes", "0", "ropes")] {
+    set(first, field, fewer)
+    expect messages(first)[0] == "Another window's newer rig has more {parts} than that."
+  }
+
+  expect second.texts(css(".spares")) == ["In the shed: 0 trampolines and 0 ropes"]
+}
+
+test "a key that changes the rig during a drag of the box, or the other way round, loses neither" {
+  set_time_limit(120s)
+  tab = open_copy_of("First Crossing")
+  tab.click("Edit the canyon")
+  helpers.hold(tab, (1000, 500), (900, 500))
+  set(tab, "Right", "950")
+  tab.pointer_up()
+  expect saved_in(tab).0.zone.right == 950 and saved_in(tab).1 == "A 570 580 B 900 500"
+
+  helpers.hold(tab, (950, 800), (1200, 800))
+  tab.press_in("Start over", "enter")
+  tab.pointer_up()
+  expect saved_in(tab).0.zone.right == 1200 and saved_in(tab).1 == ""
 }
 
 type Step = build | rename | limit | box | shed | undo | redo

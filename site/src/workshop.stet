@@ -34,6 +34,8 @@ pub live spare_beds = @level.canyon.max_beds - @built.beds.size
 pub live spare_ropes = @level.canyon.max_ropes - @built.rope_count()
 pub live is_farmers_rig = @level.origin != :made and @built == @level.solution
 
+// A step changes the canyon or the rig, and never both, so an edit has no rig to save.
+tested claim @level == @settled.level or @built == @settled.rig
 tested claim @level.canyon.allows(@built)
 tested claim @design.fault() is none and (@level.origin == :made or not @is_editing)
 
@@ -85,25 +87,40 @@ task follow_save {
 
 fn scored() -> Step { Step { ..@settled, best: saves.best(@level) } }
 
-fn keep(next: Step) {
+// The rig that's in the way isn't the one on show, so the usual words would make no sense.
+table newer_rig_reason(fault: Fault) -> Str {
+  :bed_in_use  => "Another window's newer rig has more trampolines than that."
+  :rope_in_use => "Another window's newer rig has more ropes than that."
+  :bed_outside => "Another window's newer rig has a trampoline outside that box."
+  else         => fault.reason
+}
+
+// Saves a step, or else says why it can't be taken.
+fn keep(next: Step) -> Bool {
   if next.level == @settled.level {
     saves.keep_rig(next.level, next.rig)
   } else {
-    saves.keep_design(
-      @settled.level,
-      Design(next.level.name, next.level.canyon),
-      next.rig,
-      next.best,
-    )
+    edited = Design(next.level.name, next.level.canyon)
+    if saves.keep_design(@settled.level, edited, next.best) is some(fault) {
+      toasts.show(newer_rig_reason(fault))
+      return false
+    }
   }
 
   @settled = Step { ..next, best: 0 }
+  true
+}
+
+fn take_step(next: Step) -> Bool {
+  if next == @settled { return true }
+  before = scored()
+  if not keep(next) { return false }
+  @history.record(before)
+  true
 }
 
 pub fn settle() {
-  if @built == @settled.rig and @level == @settled.level { return }
-  @history.record(scored())
-  keep(Step { level: @level, rig: @built })
+  if not take_step(Step { level: @level, rig: @built }) { revert() }
 }
 
 pub fn revert() {
@@ -114,18 +131,19 @@ pub fn revert() {
   @picked = none
 }
 
+// A step that's refused is put back, so that it can be tried again.
 pub fn undo() {
   var step = scored()
-  if @history.undo(edit step) { restore(step) }
+  if @history.undo(edit step) and not restore(step) { @history.redo(edit step) }
 }
 
 pub fn redo() {
   var step = scored()
-  if @history.redo(edit step) { restore(step) }
+  if @history.redo(edit step) and not restore(step) { @history.undo(edit step) }
 }
 
-fn restore(step: Step) {
-  keep(step)
+fn restore(step: Step) -> Bool {
+  if not keep(step) { return false }
 
   // A replay outlasts a change of name.
   if step.level.canyon == @level.canyon and step.rig == @built {
@@ -133,6 +151,8 @@ fn restore(step: Step) {
   } else {
     revert()
   }
+
+  true
 }
 
 pub fn toggle_editing() {
@@ -150,32 +170,44 @@ pub fn alter(change: Change) -> ignorable Bool {
     return false
   }
 
+  if @built != @settled.rig { settle() }
+  if not take_step(Step { level: level_as(next), rig: @built }) { return false }
+
   // The other corners or nests may be renumbered.
   if change is :add_corner(_, _) | :remove_corner(_) | :remove_nest(_) { @picked = none }
   show(next)
-  settle()
   true
 }
 
-// Shows what a drag would do if it ended here. If that's refused, it shows the canyon unchanged.
-pub fn preview(change: Change) -> Fault? {
-  show(changed(@settled_design, change, @built) catch fault {
+// Shows what a drag would do if it ended here. If that's refused, it shows the canyon unchanged,
+// and returns the reason.
+pub fn preview(change: Change) -> Text? {
+  next = changed(@settled_design, change, @built) catch fault {
     @level = @settled.level
-    return fault
-  })
+    return fault.reason
+  }
 
+  if next.fault_with(saves.rig_for(@level)) is some(fault) {
+    @level = @settled.level
+    return newer_rig_reason(fault)
+  }
+
+  show(next)
   none
 }
 
+fn level_as(next: Design) -> Level { Level { ..@level, name: next.name, canyon: next.canyon() } }
+
 fn show(next: Design) {
   if next.canyon() != @level.canyon { playback.close() }
-  @level = Level { ..@level, name: next.name, canyon: next.canyon() }
+  @level = level_as(next)
 }
 
 pub fn select(bed: Int?) { (@selected, @picked) = (bed, none) }
 
 // Every change to the rig comes through here, and is dropped if the canyon doesn't allow it.
 fn adjust(change: fn(edit Rig)) {
+  if @level != @settled.level { settle() }
   var next = @built
   change(edit next)
   if next == @built or not @level.canyon.allows(next) { return }

@@ -2,7 +2,7 @@
 import json { Json, Member }
 import ./added { Added }
 import ./delivery { dozen }
-import ./design { Design }
+import ./design { Design, Fault }
 import ./drafts { after_saving }
 import ./levels { Level, levels }
 import ./link { Parcel }
@@ -31,6 +31,8 @@ pub fn Progress.level(self, id: Str) -> Level? {
   (try @canyons.get(id)).level(id)
 }
 
+pub fn Progress.rig_for(self, level: Level) -> Rig { @rigs.get(level.id) else level.start }
+
 // The earlier rigs that Undo can reach. A made canyon's others are kept, since it may change back.
 pub fn Progress.drafts_for(self, level: Level) -> List<Rig> {
   claim every draft in result { level.canyon.allows(draft) }
@@ -57,8 +59,7 @@ pub fn Progress.keep_rig(edit self, level: Level, built: Rig) {
   claim changes_only(level.id, old self, self) and @canyons == old @canyons
 
   if not @still_has(level) { return }
-  replaced = @rigs.get(level.id) else level.start
-  @drafts[level.id] = after_saving(@drafts.get(level.id) else [], replaced, built)
+  @drafts[level.id] = after_saving(@drafts.get(level.id) else [], @rig_for(level), built)
   @rigs[level.id] = built
 }
 
@@ -72,7 +73,8 @@ pub fn Progress.keep_score(edit self, level: Level, delivered: Int) {
 }
 
 // Saves an edit of a made canyon. Unless only its name has changed, `best` replaces its score.
-pub fn Progress.keep_design(edit self, level: Level, design: Design, built: Rig, best: Int) {
+// Returns the fault if it's refused, as it is if the saved rig would no longer be allowed.
+pub fn Progress.keep_design(edit self, level: Level, design: Design, best: Int) -> Fault? {
   claim changes_only(level.id, old self, self)
   claim if old @canyons.get(level.id)?.senders_rig is not none { identical(self, old self) }
 
@@ -83,11 +85,18 @@ pub fn Progress.keep_design(edit self, level: Level, design: Design, built: Rig,
       and (if @rigs.get(level.id) is some(rig) { added.design.canyon().allows(rig) })
   }
 
-  saved = @canyons.get(level.id) else return
-  if saved.senders_rig is not none or not @still_has(level) { return }
+  // A refusal costs nothing, and is never without cause.
+  claim if result is not none {
+    identical(self, old self)
+      and (design.fault() is not none or not design.canyon().allows(@rig_for(level)))
+  }
+
+  saved = @canyons.get(level.id) else return none
+  if saved.senders_rig is not none or not @still_has(level) { return none }
+  if design.fault_with(@rig_for(level)) is some(fault) { return fault }
   @canyons[level.id] = Added { design }
   if design.canyon() != level.canyon { @best[level.id] = best }
-  @keep_rig(Level { ..level, canyon: design.canyon() }, built)
+  none
 }
 
 // Returns false if there's no room. `id` has to be a new one.
