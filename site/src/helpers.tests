@@ -28,6 +28,17 @@ pub fn open_with_rig(level: Level, built: Rig) -> BrowserTab {
   tab
 }
 
+// Opens a canyon on a touch screen, with the farmer's rig.
+pub fn open_by_touch(name: Str, width: Int, height: Int) -> BrowserTab {
+  tab = open_blank_tab()
+  tab.add_touch_screen()
+  tab.resize(width, height)
+  tab.visit("/")
+  choose_level(tab, name)
+  borrow_farmers_rig(tab)
+  tab
+}
+
 pub fn choose_level(tab: BrowserTab, name: Str) { tab.click(css("[role=tab] .title", text: name)) }
 
 pub fn pixel_of(tab: BrowserTab, x: Int, y: Int) -> (F64, F64) {
