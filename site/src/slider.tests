@@ -54,3 +54,89 @@ test "a drag of the interval goes back if it's canceled, and is one step if the 
   tab.click("Undo")
   expect figures(tab)[2] == "0.80 s" and tab.is_disabled("Undo")
 }
+
+const sliders: List<Text> = ["Replay position", "Tilt of A", "Tilt of B", "Time between eggs"]
+
+// A made canyon with no score yet, and a step each for Undo and Redo.
+fn open_midway() -> BrowserTab {
+  tab = open_by_touch("First Crossing", 390, 800)
+  tab.click("Make a canyon")
+  for key in ["left", "up", "ctrl+z"] { tab.press_in("Select B", key) }
+  expect tab.count(css("input[type=range]")) == sliders.size
+  tab
+}
+
+// It has each slider's value, the replay's clock, the scores, and whether Undo and Redo have steps.
+fn all_of(tab: BrowserTab) -> (Text, Text?) { (tab.screen(), tab.stored(:local, "progress")) }
+
+test "on any slider, a touch that scrolls or is canceled changes nothing, in a replay or out" {
+  set_time_limit(300s)
+  tab = open_midway()
+  if each(true, false) { tab.type("Replay position", "300") }
+  before = all_of(tab)
+  for name in sliders {
+    slider = role(:field, name)
+    for (share, aside, down) in [(1.0, 0.0, -60.0), (0.1, 0.1, 60.0), (0.3, 0.0, 0.0)] {
+      put_finger(tab, slider, share)
+      move_finger(tab, slider, share + aside, down: down)
+      if down == 0.0 { tab.cancel_touch() } else { tab.finger_up() }
+      expect all_of(tab) == before
+    }
+  }
+}
+
+test "any slider follows a drag, and all of it goes back if that's canceled, whatever else is touched" {
+  set_time_limit(300s)
+  tab = open_midway()
+  has_second_finger = each(false, true)
+
+  // A drag that's canceled leaves no trampoline selected.
+  helpers.drag(tab, (2000, 1200), (2000, 1200))
+  before = all_of(tab)
+  for name in sliders {
+    slider = role(:field, name)
+    put_finger(tab, slider, 0.2)
+    move_finger(tab, slider, 1.0)
+    expect tab.value(slider) == tab.attribute(slider, "max")
+    if has_second_finger {
+      (x, y) = helpers.pixel_of(tab, 1300, 900)
+      tab.finger_down(helpers.canvas(), x, y, finger: 2)
+      tab.finger_up(finger: 2)
+      other = if name == "Tilt of A" { "Tilt of B" } else { "Tilt of A" }
+      tab.finger_down(other, 20.0, 8.0, finger: 2)
+      tab.finger_up(finger: 2)
+    }
+
+    tab.cancel_touch()
+    expect all_of(tab) == before
+  }
+}
+
+test "on any slider, a tap or a drag that ends is saved as one step, by finger or by mouse" {
+  set_time_limit(300s)
+  (is_finger, from) = (each(true, false), each(1.0, 0.2))
+  tab = open_midway()
+  for name in sliders {
+    (slider, rig_before) = (role(:field, name), figures(tab))
+    if is_finger {
+      put_finger(tab, slider, from)
+      move_finger(tab, slider, 1.0)
+      tab.finger_up()
+    } else {
+      (start, end) = (spot_on(tab, slider, from), spot_on(tab, slider, 1.0))
+      tab.point_at(slider, start.0, start.1)
+      tab.pointer_down()
+      tab.point_at(slider, end.0, end.1)
+      tab.pointer_up()
+    }
+
+    expect tab.value(slider) == tab.attribute(slider, "max")
+    if name == "Replay position" { continue }
+    tab.click("Undo")
+    expect figures(tab) == rig_before
+    tab.click("Redo")
+  }
+
+  tab.reload()
+  expect figures(tab) == ["85°", "85°", "3.00 s"] and helpers.open_tab_of(tab) == "My canyon 12/12"
+}
