@@ -16,7 +16,7 @@ Mistake = namedtuple("Mistake", "description file right wrong tests title")
 MISTAKES = [
     # These five once got past the tests.
     Mistake("a new interval isn't a step to undo", "controls.stet",
-            "set_interval(value)}\n      on.change={workshop.settle()}", "set_interval(value)}",
+            "set_interval(value)}\n      on.settle={workshop.settle()}", "set_interval(value)}",
             "controls", "the sliders set"),
     Mistake("stranded eggs earn a score", "playback.stet",
             "@now.tally().delivered", "12 - @now.tally().broken",

@@ -1,7 +1,7 @@
 aside { display: flex; flex-direction: column; gap: 1rem; padding: 1rem }
 header { display: flex; align-items: center; justify-content: space-between }
 p { margin: 0 }
-input { width: 100%; min-width: 0; margin: 0 }
+.slider { width: 100%; min-width: 0; margin: 0 }
 
 .order { font: italic 1.2rem / 1.3 var(--font-heading) }
 .send { min-height: 2.75rem; font-size: 1.05rem }

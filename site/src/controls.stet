@@ -6,6 +6,7 @@ import ./keys
 import ./playback
 import ./rules/rig { Bed, bed_name, max_interval, max_tilt, min_interval }
 import ./shelf { ShelfButtons }
+import ./slider { Slider }
 import ./workshop
 
 pub view Controls() {
@@ -85,14 +86,15 @@ view BedRow(index: Int, bed: Bed) {
     >
       {@name}
     </button>
-    <input
-      type="range"
+    <Slider
+      class="slider"
       aria-label="Tilt of {@name}"
       min={-max_tilt}
       max={max_tilt}
-      value={Int(bed.tilt)}
-      on.input={workshop.tilt(index, value)}
-      on.change={workshop.settle()}
+      at={Int(bed.tilt)}
+      on.slide={workshop.tilt(index, value)}
+      on.settle={workshop.settle()}
+      on.cancel={workshop.revert()}
     />
     <span class="tilt number">"{bed.tilt}°"</span>
     if workshop.level.canyon.max_ropes > 0 { <RopeChoice index={index} partner={bed.partner}/> }
@@ -124,15 +126,16 @@ view IntervalSlider() {
       <h2>"Time between eggs"</h2>
       <span class="interval number">"{(F64(workshop.built.interval) / 100.0).to_fixed(2)} s"</span>
     </header>
-    <input
-      type="range"
+    <Slider
+      class="slider"
       aria-label="Time between eggs"
       min={min_interval}
       max={max_interval}
       step="5"
-      value={Int(workshop.built.interval)}
-      on.input={workshop.set_interval(value)}
-      on.change={workshop.settle()}
+      at={Int(workshop.built.interval)}
+      on.slide={workshop.set_interval(value)}
+      on.settle={workshop.settle()}
+      on.cancel={workshop.revert()}
     />
   </div>
 }

@@ -4,6 +4,7 @@ import ./picture/rigging { ends_of, middle_of, pulley_of }
 import ./playback
 import ./rules/rig { Bed }
 import ./shaping { Hold }
+import ./slider
 import ./workshop
 
 // `offset` keeps a bed from jumping to the pointer when it's picked up off center.
@@ -58,10 +59,13 @@ fn hold_under(event: PointerEvent) -> Hold? {
   if part_under(event) is none { shaping.outline_under(at, reach) } else { none }
 }
 
-live is_dragging = @drag is not none or shaping.pointer is not none
+pub live is_dragging = @drag is not none or shaping.pointer is not none
+
+// Whether a finger that has moved by this many pixels is dragging, and isn't about to scroll.
+pub fn is_sideways(across: F64, down: F64) -> Bool { across.abs() > max(down.abs(), 8.0) }
 
 pub fn press(event: PointerEvent) {
-  if event.button != 0 or @is_dragging { return }
+  if event.button != 0 or @is_dragging or slider.is_held() { return }
   if hold_under(event) is some(hold) { return shaping.grab(event.id, hold, point_of(event)) }
   found = part_under(event) else mount_under(event)
   playback.close()

@@ -21,6 +21,12 @@ pub var speed = Speed.normal
 // The egg whose arc stands out from the others.
 pub var followed: Int? = none
 
+// How things were as a finger began to wind the replay. The touch may yet be canceled, so a score
+// that it reaches is saved only once it lifts.
+data Winding { shown: Delivery?, is_playing: Bool, score: Int? = none }
+
+var winding: Winding? = none
+
 pub live now = @shown else Delivery(workshop.level.canyon, workshop.built)
 
 // The limit and the rig that are on show are the ones that the replay is judged by.
@@ -41,6 +47,7 @@ pub fn send() {
 pub fn close() {
   @shown = none
   @is_playing = false
+  @winding = none
 }
 
 pub fn play_or_pause() {
@@ -50,6 +57,19 @@ pub fn play_or_pause() {
 pub fn seek(tick: Int) {
   @is_playing = false
   show(tick)
+}
+
+pub fn start_winding() {
+  @winding = Winding { shown: @shown, is_playing: @is_playing }
+}
+
+pub fn finish_winding() {
+  if @winding.take()?.score is some(score) { saves.keep_score(workshop.level, score) }
+}
+
+pub fn cancel_winding() {
+  before = @winding.take() else return
+  (@shown, @is_playing) = (before.shown, before.is_playing)
 }
 
 pub fn follow(egg: Int?) { @followed = egg }
@@ -62,7 +82,12 @@ fn show(tick: Int) {
   delivery.run_until(min(tick, @end_tick))
   @shown = delivery
   if @now.is_over() and not was_over and not workshop.is_farmers_rig {
-    saves.keep_score(workshop.level, @now.tally().delivered)
+    score = @now.tally().delivered
+    if edit @winding is some(wound) {
+      wound.score = score
+    } else {
+      saves.keep_score(workshop.level, score)
+    }
   }
 }
 

@@ -76,7 +76,7 @@ test "on any slider, a touch that scrolls or is canceled changes nothing, in a r
   before = all_of(tab)
   for name in sliders {
     slider = role(:field, name)
-    for (share, aside, down) in [(1.0, 0.0, -60.0), (0.1, 0.1, 60.0), (0.3, 0.0, 0.0)] {
+    for (share, aside, down) in [(1.0, 0.0, -100.0), (0.1, 0.1, 60.0), (0.3, 0.0, 0.0)] {
       put_finger(tab, slider, share)
       move_finger(tab, slider, share + aside, down: down)
       if down == 0.0 { tab.cancel_touch() } else { tab.finger_up() }

@@ -3,6 +3,7 @@ import icons { Icon }
 import ./icon_button { IconButton }
 import ./playback { Speed }
 import ./rules/flight { ticks_per_second }
+import ./slider { Slider }
 
 pub view Transport() {
   <div class="transport">
@@ -15,13 +16,16 @@ pub view Transport() {
     <IconButton label="Skip to the end" on.click={playback.seek(playback.end_tick)}>
       <Icon name={icons.skip_forward}/>
     </IconButton>
-    <input
-      type="range"
+    <Slider
+      class="slider"
       aria-label="Replay position"
       min="0"
       max={playback.end_tick}
-      value={playback.now.tick}
-      on.input={playback.seek(value)}
+      at={playback.now.tick}
+      on.grab={playback.start_winding()}
+      on.slide={playback.seek(value)}
+      on.settle={playback.finish_winding()}
+      on.cancel={playback.cancel_winding()}
     />
     <span class="clock number">
       "{(F64(playback.now.tick) / F64(ticks_per_second)).to_fixed(1)} s"
