@@ -1,0 +1,83 @@
+// Playing with one finger, on a phone that's turned on its side.
+import test_tabs { BoundingBox, BrowserTab, css, role, wait }
+import ./helpers { bed_places, canvas, pixel_of }
+import ./rules/levels { levels }
+
+with test_tabs
+
+data Phone { tab: BrowserTab, width: F64, height: F64 }
+
+fn open_phone(name: Str, size: (Int, Int)) -> Phone {
+  tab = helpers.open_by_touch(name, size.0, size.1)
+  tab.visit("/")
+  Phone { tab, width: F64(size.0), height: F64(size.1) }
+}
+
+fn Phone.picture(self) -> BoundingBox { @tab.bounding_box(canvas()) }
+fn Phone.scrolled(self) -> F64 { -@tab.bounding_box(css("html")).y }
+
+fn Phone.shows(self, box: BoundingBox) -> Bool {
+  -0.5 <= box.x <= @width - box.width + 0.5 and -0.5 <= box.y <= @height - box.height + 0.5
+}
+
+fn Phone.expect_whole_picture(self) {
+  picture = @picture()
+  expect @shows(picture) and picture.width.is_near(picture.height * 16.0 / 9.0, 1.0)
+}
+
+// From a point of the screen, straight up or down.
+fn Phone.swipe(self, x: F64, y: F64, down: F64) {
+  @tab.finger_down(css("html"), x, y + @scrolled())
+  @tab.finger_move(css("html"), x, y + down + @scrolled())
+  @tab.finger_up()
+}
+
+fn Phone.swipe_to(self, control: Str) {
+  for _ in 0..20 {
+    box = @tab.bounding_box(control)
+    if @shows(box) { break }
+    @swipe(@width - 150.0, @height / 2.0, if box.y < 0.0 { 150.0 } else { -150.0 })
+  }
+
+  box = @tab.bounding_box(control)
+  expect @shows(box) and not box.overlaps(@picture())
+  @expect_whole_picture()
+}
+
+test "one finger reaches the panel with the whole picture in view, and can send, watch and build" {
+  set_time_limit(300s)
+  phone = open_phone("Three Farms", each((844, 390), (932, 430), (667, 375)))
+  tab = phone.tab
+  before = (tab.screen(), tab.stored(:local, "progress"))
+  for control in [role(:field, "Time between eggs"), "Make a canyon", "Send the dozen"] {
+    phone.swipe_to(control)
+  }
+
+  expect (tab.screen(), tab.stored(:local, "progress")) == before
+  tab.set_frame_rate(4)
+  tab.tap("Send the dozen")
+  while not tab.is_visible(css(".verdict")) {
+    phone.expect_whole_picture()
+    wait(2s)
+  }
+
+  phone.expect_whole_picture()
+  expect helpers.tally(tab) == "0 waiting, 0 flying, 12 delivered, 0 broken"
+
+  phone.swipe_to("Back to building")
+  tab.tap("Back to building")
+  bed = levels[6].solution.beds[0]
+  (from, to) = (pixel_of(tab, bed.x, bed.y), pixel_of(tab, bed.x, bed.y - 300))
+  tab.finger_down(canvas(), from.0, from.1)
+  tab.finger_move(canvas(), to.0, to.1)
+  tab.finger_up()
+  expect bed_places(tab).starts_with("A {bed.x} {bed.y - 300} B")
+}
+
+test "a swipe from the middle of the picture scrolls the page, and mounts nothing" {
+  set_time_limit(120s)
+  phone = open_phone("First Crossing", (844, 390))
+  (picture, (x, y)) = (phone.picture(), pixel_of(phone.tab, 1300, 900))
+  phone.swipe(picture.x + x, picture.y + y, -120.0)
+  expect phone.scrolled() > 80.0 and bed_places(phone.tab) == "A 570 580 B 1000 500"
+}
