@@ -32,6 +32,14 @@ fn Phone.swipe(self, x: F64, y: F64, down: F64) {
   @tab.finger_up()
 }
 
+// Between two places in the canyon.
+fn Phone.drag(self, from: (Int, Int), to: (Int, Int)) {
+  (start, end) = (pixel_of(@tab, from.0, from.1), pixel_of(@tab, to.0, to.1))
+  @tab.finger_down(canvas(), start.0, start.1)
+  @tab.finger_move(canvas(), end.0, end.1)
+  @tab.finger_up()
+}
+
 fn Phone.swipe_to(self, control: Str) {
   for _ in 0..20 {
     box = @tab.bounding_box(control)
@@ -67,10 +75,7 @@ test "one finger reaches the panel with the whole picture in view, and can send,
   phone.swipe_to("Back to building")
   tab.tap("Back to building")
   bed = levels[6].solution.beds[0]
-  (from, to) = (pixel_of(tab, bed.x, bed.y), pixel_of(tab, bed.x, bed.y - 300))
-  tab.finger_down(canvas(), from.0, from.1)
-  tab.finger_move(canvas(), to.0, to.1)
-  tab.finger_up()
+  phone.drag((bed.x, bed.y), (bed.x, bed.y - 300))
   expect bed_places(tab).starts_with("A {bed.x} {bed.y - 300} B")
 }
 
@@ -80,4 +85,74 @@ test "a swipe from the middle of the picture scrolls the page, and mounts nothin
   (picture, (x, y)) = (phone.picture(), pixel_of(phone.tab, 1300, 900))
   phone.swipe(picture.x + x, picture.y + y, -120.0)
   expect phone.scrolled() > 80.0 and bed_places(phone.tab) == "A 570 580 B 1000 500"
+}
+
+type Doing = building | watching | editing
+
+fn controls() -> Text {
+  css("main :is(button, input, select, summary):not([role=tab])")
+}
+
+test "wherever a finger scrolls to, the whole picture shows, nothing changes, and no control is missed" {
+  set_time_limit(600s)
+  (size, doing) = each(
+    ((568, 320), Doing.editing),
+    ((667, 375), Doing.watching),
+    ((740, 280), Doing.building),
+    ((844, 390), Doing.editing),
+    ((960, 540), Doing.watching),
+    ((1096, 411), Doing.editing),
+  )
+  phone = open_phone("Three Farms", size)
+  tab = phone.tab
+  tab.click("Make a canyon")
+  if doing == :editing { tab.click("Edit the canyon") }
+  if doing == :watching { tab.click("Skip to the end") }
+  tab.scroll_by(canvas(), 0.0, -9000.0)
+  before = (tab.screen(), tab.stored(:local, "progress"))
+  expect phone.scrolled() == 0.0 and not tab.overflows_horizontally(css("html"))
+
+  // The swipes take turns: from the picture's sky, from the margin, and from among the controls.
+  var seen = Set<Int>(), last = -1.0, swipes = 0
+  while phone.scrolled() != last {
+    last = phone.scrolled()
+    phone.expect_whole_picture()
+    (picture, sky) = (phone.picture(), pixel_of(tab, 2000, 1200))
+    for index, box in tab.bounding_boxes(controls()) {
+      if phone.shows(box) and not box.overlaps(picture) { seen.add(index) }
+    }
+
+    (x, y) = match swipes % 3 {
+      0 => (phone.width - 150.0, phone.height - 10.0)
+      1 => (picture.x + sky.0, picture.y + sky.1)
+      else => (2.0, phone.height - 10.0)
+    }
+
+    phone.swipe(x, y, 1.0 - min(y, phone.height / 2.0))
+    swipes += 1
+  }
+
+  expect seen.size == tab.bounding_boxes(controls()).size
+  expect (tab.screen(), tab.stored(:local, "progress")) == before
+}
+
+test "a finger still taps and drags in the picture, up and down too, and the page stays put" {
+  set_time_limit(120s)
+  phone = open_phone("First Crossing", (844, 390))
+  tab = phone.tab
+  tab.click("Make a canyon")
+  tab.click("Remove B")
+  top = phone.scrolled()
+  for (from, to, beds) in [
+    ((800, 900), (800, 900), "A 570 580 B 800 900"),
+    ((800, 900), (800, 400), "A 570 580 B 800 400"),
+    ((1000, 900), (1300, 850), "A 570 580 B 800 400 C 1300 850"),
+  ] {
+    phone.drag(from, to)
+    expect bed_places(tab) == beds and phone.scrolled() == top
+  }
+
+  tab.click("Edit the canyon")
+  phone.drag((1760, 360), (1760, 760))
+  expect tab.value("How far up the nest is") == "730"
 }
