@@ -21,7 +21,9 @@ The panel and the keyboard can do all of that too, and the question mark lists t
 
 On an upright phone, or in any upright window up to 960 pixels wide, the picture stays at the top while the rest scrolls behind it. A control that you've scrolled behind it comes back out when it gets the focus, or when you use it. The chart is below the panel there, so that it can't push a slider about.
 
-A touch on a slider does nothing until the finger moves sideways or lifts, so a swipe up or down only scrolls. If the touch is canceled, the slider goes back, and nothing is saved. That goes for the replay's slider too, where a score is saved as the finger lifts. A second finger is ignored meanwhile.
+On a sideways phone, the whole picture stays at the left, and the rest scrolls in a column beside it. That's any window that's wider than it's tall and at most 544 pixels tall, if it's up to 960 wide or has a touch screen. There a swipe up or down scrolls from the picture too, unless it starts on something that can be dragged, such as a trampoline or, while editing, the box. A tap mounts a trampoline as the finger lifts.
+
+A touch on a slider does nothing until the finger goes across or lifts, so a swipe up or down only scrolls. If the touch is canceled, the slider goes back, and nothing is saved. That goes for the replay's slider too, where a score is saved as the finger lifts. A second finger is ignored meanwhile.
 
 This must always hold, and is only tested: scrolling never changes a rig, and no touch leaves a change on show that isn't saved.
 
@@ -121,6 +123,7 @@ Each change to a rig is checked as it's made, and is refused unless the canyon a
 - timing.tests measures the chart's numbers, with four drawn rigs at three widths. It's proved that two in one row are at least a given time apart, but that this is a number's width is only tested.
 - rules/progress.tests damages any of twelve parts of a save, in six ways, and expects all the others back.
 - phone.tests scrolls the whole page at three upright sizes, and takes the focus through every control from Play to Ask the farmer. The picture has to be in view, and clear of the control.
+- sideways.tests scrolls the whole page by finger at six sideways sizes, from the picture, the margin and the panel. The whole picture has to stay in view, every control has to come into view, and nothing may change.
 - slider.tests taps, drags, scrolls from and cancels a touch on each slider of a rig with two trampolines, and compares the whole page and the save.
 - After each event of a page test, the replay has to belong to the canyon and the rig that are on show, and that canyon has to keep the rules.
 - slow/plant_mistakes.py plants 33 mistakes in a copy of the page, and fails unless a test catches each. It takes about ten minutes, so run it by hand after changing the page or its tests.

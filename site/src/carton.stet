@@ -3,6 +3,7 @@ import extra/data_table
 import ./playback
 import ./rules/egg { State }
 import ./rules/report
+import ./sideways
 
 table look_of(state: State) -> Literal {
   :queued or :stranded => "waiting"
@@ -39,7 +40,11 @@ pub view EggLog() {
   ]
   live table = data_table.table(report.stories(playback.now), story => "{story.number}", @columns)
 
-  <data_table.Table table={@table} label="What happened to each egg" class="log">
+  <data_table.Table
+    table={@table}
+    label="What happened to each egg"
+    class={if sideways.is_on { "log in-pane" } else { "log" }}
+  >
     view cell(story, field) {
       if field == "hardest" {
         <span class.over={story.hardest > playback.now.eggs[story.number - 1].limit}>

@@ -4,6 +4,7 @@ import ./picture/rigging { ends_of, middle_of, pulley_of }
 import ./playback
 import ./rules/rig { Bed }
 import ./shaping { Hold }
+import ./sideways
 import ./slider
 import ./workshop
 
@@ -14,6 +15,10 @@ data Drag { pointer: Int, bed: Int, grip: Grip, at: Point }
 
 var drag: Drag? = none
 pub var hovered: Grip? = none
+
+// On a sideways phone, a finger that lands on nothing may be about to scroll. So its press is put
+// off until it goes across or lifts.
+var put_off: PointerEvent? = none
 
 // Whatever removes or renumbers beds also clears the selection, which ends a drag's effect.
 live active = if @drag is some(drag) and workshop.selected == drag.bed { some(drag) } else { none }
@@ -62,10 +67,20 @@ fn hold_under(event: PointerEvent) -> Hold? {
 pub live is_dragging = @drag is not none or shaping.pointer is not none
 
 // Whether a finger that has moved by this many pixels is dragging, and isn't about to scroll.
-pub fn is_sideways(across: F64, down: F64) -> Bool { across.abs() > max(down.abs(), 8.0) }
+pub fn goes_across(across: F64, down: F64) -> Bool { across.abs() > max(down.abs(), 8.0) }
 
 pub fn press(event: PointerEvent) {
-  if event.button != 0 or @is_dragging or slider.is_held() { return }
+  if event.button != 0 or @is_dragging or @put_off is not none or slider.is_held() { return }
+  is_on_nothing = hold_under(event) is none and part_under(event) is none
+  if sideways.is_on and is_on_nothing and (event.touch or event.pen) {
+    @put_off = event
+  } else {
+    take_hold(event)
+  }
+}
+
+fn take_hold(event: PointerEvent) {
+  @put_off = none
   if hold_under(event) is some(hold) { return shaping.grab(event.id, hold, point_of(event)) }
   found = part_under(event) else mount_under(event)
   playback.close()
@@ -86,6 +101,10 @@ fn mount_under(event: PointerEvent) -> (Int, Grip)? {
 }
 
 pub fn move(event: PointerEvent) {
+  if @put_off is some(first) and first.id == event.id {
+    if goes_across(event.x - first.x, event.y - first.y) { take_hold(first) }
+  }
+
   if shaping.pointer == event.id { return shaping.move(point_of(event), reach_of(event) / 4.0) }
   held = @active else {
     @hovered = if hold_under(event) is none {
@@ -116,6 +135,7 @@ fn tilt_toward(arm: Point) -> Int {
 }
 
 pub fn release(event: PointerEvent) {
+  if @put_off is some(first) and first.id == event.id { take_hold(first) }
   if shaping.pointer == event.id { return shaping.release() }
   if @drag?.pointer != event.id { return }
   if @active is some(held) and held.grip is :tying and part_under(event) is some((other, _)) {
@@ -128,6 +148,7 @@ pub fn release(event: PointerEvent) {
 
 // Puts back whatever a drag has changed so far. Returns false if there's no drag.
 pub fn cancel() -> ignorable Bool {
+  @put_off = none
   if not @is_dragging { return false }
   @drag = none
   shaping.forget()

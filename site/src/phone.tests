@@ -117,9 +117,9 @@ test "the keys still scroll the page while a button has the focus" {
   expect becomes_true(2s, () => phone.tab.bounding_box(role(:button, "Play")).y < 0.0)
 }
 
-test "on a desk, and on a phone on its side, the picture scrolls away with the page" {
+test "on a desk, wide or narrow, the picture scrolls away with the page" {
   set_time_limit(120s)
-  (width, height) = each((1280, 800), (844, 390))
+  (width, height) = each((1280, 800), (900, 600))
   phone = open_phone(width, height)
   phone.tab.press("e")
   before = phone.picture().y

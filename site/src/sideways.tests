@@ -136,6 +136,30 @@ test "wherever a finger scrolls to, the whole picture shows, nothing changes, an
   expect (tab.screen(), tab.stored(:local, "progress")) == before
 }
 
+test "a swipe from the picture leaves a replay playing, and a tap there ends it" {
+  set_time_limit(120s)
+  phone = open_phone("First Crossing", (844, 390))
+  phone.tab.tap("Play")
+  phone.drag((1300, 500), (1300, 1200))
+  expect phone.scrolled() > 80.0 and phone.tab.is_visible("Pause")
+  phone.drag((1300, 500), (1300, 500))
+  expect phone.tab.is_visible("Send the dozen") and bed_places(phone.tab) == "A 570 580 B 1000 500"
+}
+
+test "as a phone is turned, the log and a message keep to the column, clear of the picture" {
+  set_time_limit(120s)
+  tab = helpers.open_by_touch("First Crossing", 390, 844)
+  tab.click("Make a canyon")
+  tab.click("Edit the canyon")
+  tab.click("Skip to the end")
+  tab.resize(844, 390)
+  helpers.set(tab, "Ropes", "9")
+  picture = tab.bounding_box(canvas())
+  for box in tab.bounding_boxes(css(".toast, .log td")) {
+    expect picture.x + picture.width <= box.x and box.x + box.width <= 844.0
+  }
+}
+
 test "a finger still taps and drags in the picture, up and down too, and the page stays put" {
   set_time_limit(120s)
   phone = open_phone("First Crossing", (844, 390))

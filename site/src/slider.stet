@@ -1,5 +1,5 @@
 // A slider that a finger can scroll from. The browser moves a slider as a finger lands, before it
-// knows what the finger is for, so that move waits until the finger goes sideways or lifts.
+// knows what the finger is for, so that move waits until the finger goes across or lifts.
 import browser
 import ./gestures
 
@@ -44,7 +44,7 @@ pub view Slider(at: Int, on.grab, on.slide: Int, on.settle, on.cancel, ...input)
   fn move(event: browser.PointerEvent) {
     some(:resting(asked)) = phase_of(event) else return
     (x, y) = @touch?.from else return
-    if gestures.is_sideways(event.client_x - x, event.client_y - y) { start_sliding(asked) }
+    if gestures.goes_across(event.client_x - x, event.client_y - y) { start_sliding(asked) }
   }
 
   fn ask(number: Int) {

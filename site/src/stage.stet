@@ -10,6 +10,7 @@ import ./picture/shapes { Pen }
 import ./playback
 import ./rules/rig { Rig, bed_name }
 import ./shaping
+import ./sideways
 import ./workshop
 
 const pixels_across = 1920
@@ -42,10 +43,19 @@ fn advice() -> Str {
   "Drag a trampoline to move it, or an end to tilt it."
 }
 
+// A finger that's dragging something mustn't scroll the page too. Two fingers may still zoom it.
+fn hold_page_still(picture: HTMLElement) {
+  picture.on_touchmove(event => {
+    is_dragging = gestures.is_dragging and event.touches.size == 1
+    if is_dragging and event.cancelable { event.prevent_default() }
+  })
+}
+
 pub view Stage() {
   var pen: Pen? = none
   var scenery_pen: Pen? = none
   var window_size = Window.size()
+  live layout = (@window_size, sideways.is_on)
   live plan = Plan {
     delivery: playback.now,
     outcome: workshop.outcome,
@@ -73,7 +83,7 @@ pub view Stage() {
   }
 
   task paint {
-    restart on @plan, playback.followed, playback.shown is none, @pen is none, @window_size
+    restart on @plan, playback.followed, playback.shown is none, @pen is none, @layout
 
     ready = @pen else return
     if playback.shown is none {
@@ -95,7 +105,7 @@ pub view Stage() {
       <strong>"{workshop.level.canyon.limit_for(number - 1)} g"</strong>
     </p>
   }
-  <div class="stage">
+  <div class="stage" on.mount={hold_page_still(element)}>
     <canvas
       width={pixels_across}
       height={pixels_down}

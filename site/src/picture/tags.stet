@@ -1,5 +1,6 @@
 // Words on rounded labels. They're all placed together, so that none hides another.
 import browser
+import ../sideways
 import ./lettering { Lettering }
 import ./point { Point }
 import ./shapes { Pen, cream, fill, ink, line }
@@ -8,7 +9,7 @@ import ./shapes { Pen, cream, fill, ink, line }
 pub data Tag { text: Text, near: Point, color: Text, usual_size: F64 = 30.0, about: Point? = none }
 
 fn Tag.size(self) -> F64 {
-  if Window.size().0 < 640 { @usual_size * 1.8 } else { @usual_size }
+  if Window.size().0 < 640 or sideways.is_on { @usual_size * 1.8 } else { @usual_size }
 }
 
 // A rectangle of the picture. `reach` is from its center to a corner.
