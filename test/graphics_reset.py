@@ -89,16 +89,25 @@ class Tab:
         """Every pixel of every canvas."""
         return self.run("[...document.querySelectorAll('canvas')].map(it => it.toDataURL())")
 
-    def expect_back_after_reset(self, doing):
-        before = self.picture()
+    def reset_graphics(self):
         self.run("restored = 0")
         self.call("Browser.crashGpuProcess")
-        if not becomes_true(lambda: self.run("restored") == len(before)):
+        if not becomes_true(lambda: self.run("restored == document.querySelectorAll('canvas').length")):
             skip("this browser doesn't lose and restore its canvases when its GPU process restarts")
-        assert becomes_true(lambda: self.picture() == before, 10), f"the picture is lost {doing}"
+
+    def expect_picture(self, expected, when):
+        assert becomes_true(lambda: self.picture() == expected, 10), f"the picture is wrong {when}"
+
+    def expect_back_after_reset(self, when):
+        before = self.picture()
+        self.reset_graphics()
+        self.expect_picture(before, when)
 
 
 def play(tab):
+    tab.click("The Needle")
+    needle = tab.picture()
+    tab.click("First Crossing")
     tab.click("Show me a rig that works")
     tab.expect_back_after_reset("while building")
     tab.drag((1000, 500), (990, 500))
@@ -107,6 +116,19 @@ def play(tab):
 
     tab.click("Skip to the end")
     tab.expect_back_after_reset("at the end of a replay")
+
+    # All that's painted later has to be as it would have been, too.
+    ending = tab.picture()
+    tab.click("Play")
+    tab.reset_graphics()
+    tab.click("Skip to the end")
+    tab.expect_picture(ending, "after a reset in the middle of a replay")
+    tab.click("The Needle")
+    tab.expect_picture(needle, "in another canyon")
+
+    tab.click("Make a canyon")
+    tab.click("Edit the canyon")
+    tab.expect_back_after_reset("while editing")
 
 
 class QuietHandler(http.server.SimpleHTTPRequestHandler):
