@@ -16,10 +16,10 @@ import ./workshop
 const pixels_across = 1920
 const pixels_down = 1080
 
-fn pen_for(canvas: HTMLCanvasElement) -> Pen? {
-  pen = try canvas.get_context("2d")
+// A pen loses its scale when the browser resets its graphics, so it's set for each painting.
+fn in_centimeters(pen: Pen?) -> Pen? {
   scale = F64(pixels_across) / point.width
-  pen.scale(scale, scale)
+  pen?.set_transform(scale, 0, 0, scale, 0, 0)
   pen
 }
 
@@ -55,6 +55,9 @@ pub view Stage() {
   var pen: Pen? = none
   var scenery_pen: Pen? = none
   var window_size = Window.size()
+
+  // How often the browser has given a canvas back blank.
+  var resets = 0
   live layout = (@window_size, sideways.is_on)
   live plan = Plan {
     delivery: playback.now,
@@ -68,6 +71,11 @@ pub view Stage() {
     },
   }
 
+  fn watch(stage: HTMLElement) {
+    hold_page_still(stage)
+    stage.on_contextrestored(_ => @resets += 1, capture: true)
+  }
+
   // The size of the picture's labels depends on the window's, as when a phone is turned.
   task follow_window {
     loop {
@@ -77,15 +85,15 @@ pub view Stage() {
   }
 
   task paint_scenery {
-    restart on workshop.level, @scenery_pen is none
+    restart on workshop.level, @scenery_pen is none, @resets
 
-    if @scenery_pen is some(ready) { scenery.draw(ready, workshop.level) }
+    if in_centimeters(@scenery_pen) is some(ready) { scenery.draw(ready, workshop.level) }
   }
 
   task paint {
-    restart on @plan, playback.followed, playback.shown is none, @pen is none, @layout
+    restart on @plan, playback.followed, playback.shown is none, @pen is none, @layout, @resets
 
-    ready = @pen else return
+    ready = in_centimeters(@pen) else return
     if playback.shown is none {
       scene.draw_plan(ready, @plan, playback.followed)
     } else {
@@ -105,12 +113,12 @@ pub view Stage() {
       <strong>"{workshop.level.canyon.limit_for(number - 1)} g"</strong>
     </p>
   }
-  <div class="stage" on.mount={hold_page_still(element)}>
+  <div class="stage" on.mount={watch(element)}>
     <canvas
       width={pixels_across}
       height={pixels_down}
       aria-hidden="true"
-      on.mount={@scenery_pen = pen_for(element)}
+      on.mount={@scenery_pen = element.get_context("2d")}
     ></canvas>
     <canvas
       width={pixels_across}
@@ -120,7 +128,7 @@ pub view Stage() {
       aria-label={describe(workshop.built)}
       class.can-carry={gestures.hovered is some(:carrying(_))}
       class.can-pull={gestures.hovered is some(:tilting | :tying)}
-      on.mount={@pen = pen_for(element)}
+      on.mount={@pen = element.get_context("2d")}
       on.keydown={
         if workshop.selected is some(bed) { keys.press_on_bed(event, bed) }
         if workshop.picked is some(part) { keys.press_on_part(event, part) }
