@@ -1,4 +1,5 @@
 import ./delivery { Delivery }
+import ./design { Design }
 import ./egg { State }
 import ./flight { units_per_cm }
 
@@ -63,4 +64,42 @@ test "an egg doesn't stick to a steep bed, but rolls down until it's wedged" {
 // It brushes the cliff 703 cm up, right above B.
 test "an egg doesn't stick to the face of the cliff" {
   expect first_eggs_end(rig_of([(510, 760, -6), (430, 500, -1)])) == (:stranded, 500)
+}
+
+// What became of the eggs, with each different ending given once.
+fn endings(land: Canyon, built: Rig) -> List<Text> {
+  var found = List<Text>()
+  for egg in Delivery(land, built).finished().eggs {
+    (x, y) = (egg.body.place.x / units_per_cm, egg.body.place.y / units_per_cm)
+    ending = if egg.crack() is some(crack) {
+      part = if x < 400 { "cliff" } else if y < 80 { "floor" } else { "rock" }
+      "cracked at {crack.jolt()} g on the {part}"
+    } else if egg.state == :stranded {
+      "stranded at {x} {y}"
+    } else {
+      "delivered"
+    }
+
+    if not found.has(ending) { found.push(ending) }
+  }
+
+  found
+}
+
+test "eggs roll back down a steep slope, whether it's straight, has a corner in it, or bends" {
+  (has_corner, top, ending) = each(
+    (true, 990, "cracked at 53 g on the cliff"),
+    (false, 990, "cracked at 53 g on the cliff"),
+    (true, 985, "cracked at 56 g on the cliff"),
+    (true, 1000, "cracked at 3373 g on the floor"),
+  )
+  var plan = Design("Slope", first_crossing.canyon)
+  plan.corners = [(660, 70), (660, 890), (750, 950), (810, top)] + plan.corners
+  if not has_corner { _ = plan.corners.remove(2) }
+  expect plan.fault() is none and endings(plan.canyon(), rig_of([(430, 720, 4)])) == [ending]
+}
+
+test "eggs are wedged where two beds cross" {
+  expect endings(first_crossing.canyon, rig_of([(480, 800, 40), (640, 800, -40)]))
+    == ["stranded at 559 733"]
 }
