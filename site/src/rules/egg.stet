@@ -128,6 +128,19 @@ pub spec fn lands_on(before: Egg, after: Egg, surface: Surface, tick: Int) -> Bo
     and (after.state != :flying or after.body.velocity == landing.leaving)
 }
 
+// Which way a surface pushes an egg that's here: to the right if it's positive, or else the left.
+spec fn push_from(edge: Edge, place: Vector) -> Int {
+  (run_x, run_y) = (edge.to.x - edge.from.x, edge.to.y - edge.from.y)
+  (run_y * (place.x - edge.from.x) - run_x * (place.y - edge.from.y)).sign() * run_y.sign()
+}
+
+// A slope of over 1 in 2 can't hold an egg, unless what it hit before pushes it the other way.
+spec fn could_lie_on(edge: Edge, egg: Egg) -> Bool {
+  2 * (edge.to.y - edge.from.y).abs() <= (edge.to.x - edge.from.x).abs()
+    or (egg.landings.last() is some(last)
+      and push_from(edge, egg.body.place) * push_from(last.edge, egg.body.place) < 0)
+}
+
 // Returns the energy that a rope can carry away from the landing.
 pub fn Egg.land(edit self, tick: Int, surface: Surface, cushion: Cushion, boost: Energy) -> Energy {
   require @state == :flying
@@ -137,6 +150,7 @@ pub fn Egg.land(edit self, tick: Int, surface: Surface, cushion: Cushion, boost:
   claim @landings.last() is some(last)
     and last.cushion == cushion
     and result == last.impact * last.impact * cushion.pull / 100
+  claim if @state == :stranded { could_lie_on(surface.edge, old self) }
 
   Bounce { impact, velocity, pull } = Bounce(@body.velocity, surface.edge.run(), cushion, boost)
   Surface { edge, target } = surface

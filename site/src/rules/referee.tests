@@ -3,10 +3,11 @@
 import random
 import ./canyon { Canyon, Surface, Target }
 import ./change { changed, drawn_design }
+import ./cushion { Cushion }
 import ./delivery { Delivery }
 import ./edge { Edge }
 import ./egg { Egg, Landing }
-import ./flight { at_cm }
+import ./flight { Body, at_cm }
 import ./levels { Level, levels }
 import ./rig { Rig, bed_name, rig_of }
 import ./vector { Vector }
@@ -112,11 +113,40 @@ fn bearing_from(edge: Edge, place: Vector) -> Bearing {
   }
 }
 
-// Whether an egg could lie here, on a slope of under 27° or in a corner. Eggs are drawn 50 cm wide,
-// so one touches whatever is within 10 cm of its middle.
+fn first_met(edges: [Edge], body: Body) -> Edge? {
+  met = edges.filter(edge => crossing(edge, body.place, body.after(1).place) is not none)
+  met.min_by(edge => crossing(edge, body.place, body.after(1).place) else 1.0)
+}
+
+// Where a marble that's let go here is after ten seconds. It has no friction, and little bounce.
+fn marble_from(place: Vector, edges: [Edge]) -> Vector {
+  var marble = Body { place }
+  for _ in 0..2000 {
+    edge = first_met(edges, marble) else {
+      marble = marble.after(1)
+      continue
+    }
+
+    angle = F64(edge.to.y - edge.from.y).atan2(F64(edge.to.x - edge.from.x))
+    (x, y) = (F64(marble.velocity.x), F64(marble.velocity.y - 25))
+    push = -1.5 * (y * angle.cos() - x * angle.sin())
+    marble.velocity.x -= (push * angle.sin()).round().to_int_clamped()
+    marble.velocity.y += (push * angle.cos()).round().to_int_clamped()
+  }
+
+  marble.place
+}
+
+// Whether an egg could lie here: on a slope of under 27°, or where a marble couldn't get away. Eggs
+// are drawn 50 cm wide, so one touches whatever is within 10 cm of its middle.
 fn is_held_up(surfaces: [Surface], place: Vector) -> Bool {
-  touching = surfaces.map(it => bearing_from(it.edge, place)).filter(it => it.distance < 10.0)
-  touching.any(it => it.is_over and (it.degrees < 27.0 or touching.size > 1))
+  touching = surfaces.map(it => it.edge).filter(it => bearing_from(it, place).distance < 10.0)
+  if touching.map(it => bearing_from(it, place)).any(it => it.is_over and it.degrees < 27.0) {
+    return true
+  }
+
+  end = marble_from(place, touching)
+  touching.any(it => bearing_from(it, end).distance < 10.0)
 }
 
 fn give_of(landing: Landing) -> F64 {
@@ -294,6 +324,56 @@ test "among beds in a heap, an egg stops only where something holds it up" (seed
 
   if chance.below(2) == 0 { built.tie(0, 1) }
   _ = refereed(levels[6].canyon, built)
+}
+
+// It lies on a line through the origin, and ends 30 cm from there.
+fn steep_edge(degrees: Int, start_cm: Int) -> Edge {
+  angle = F64(degrees).to_radians()
+  unit = Vector {
+    x: (4000.0 * angle.cos()).round().to_int_clamped(),
+    y: (4000.0 * angle.sin()).round().to_int_clamped(),
+  }
+
+  Edge { from: unit.times(start_cm), to: unit.times(30) }
+}
+
+// Whole deliveries seldom run out of speed just at a corner, so these eggs are set down by one.
+test "by any two steep surfaces, an egg stops only if it's held, and then at its first chance" (
+  seed: u32,
+) {
+  set_time_limit(300s)
+  var chance = random.new(seed)
+  for _ in 0..40 {
+    slopes = List.filled_by(2, _ => 28 + chance.below(125) + 180 * chance.below(2))
+    edges = slopes.map(degrees => steep_edge(degrees, [0, 0, -30, 1][chance.below(4)]))
+    surfaces = edges.map(edge => Surface { edge, target: :rock })
+    cushion = [Cushion.hard, Cushion.resting_bed][chance.below(2)]
+    place = Vector { x: chance.below(16_001) - 8000, y: chance.below(16_001) - 8000 }
+    velocity = Vector { x: chance.below(1001) - 500, y: chance.below(1001) - 500 }
+    var egg = Egg(Body { place, velocity }, 100_000)
+    egg.release()
+    for tick in 0..1000 {
+      if egg.state != :flying { break }
+      edge = first_met(edges, egg.body) else {
+        egg.fly()
+        continue
+      }
+
+      _ = egg.land(tick, Surface { edge, target: :rock }, cushion, 0)
+      if egg.state == :stranded {
+        expect is_held_up(surfaces, egg.body.place)
+      } else if has_rattled(egg) and bearing_from(edge, egg.body.place).is_over {
+        expect not is_held_up(surfaces, egg.body.place)
+      }
+    }
+  }
+}
+
+// Whether its last two bounces were off different surfaces, and both at under 40 cm/s.
+fn has_rattled(egg: Egg) -> Bool {
+  last_two = egg.landings[max(egg.landings.size - 2, 0)..]
+  last_two[0].edge != last_two[last_two.size - 1].edge
+    and last_two.all(it => F64(it.leaving.x).hypot(F64(it.leaving.y)) < 400.0)
 }
 
 fn kind_of(landing: Landing, land: Canyon) -> Text {
