@@ -101,8 +101,9 @@ Only tested: how much a bed returns and in which direction, and how fast it leak
 - An egg that's delivered, broken or stranded stays so, and none goes back up the chute.
 - An egg is delivered exactly when it survives a landing in a nest's straw. No nest takes more than it wants.
 - Each egg leaves at its turn, and every delivery ends within 90 s, since an egg that's still going then is stranded.
+- A landing on a slope of over 1 in 2 never strands an egg, unless the surface that the egg hit just before pushes it the other way.
 
-Only tested: that until then, an egg is stranded only where something holds it up. REVIEWS.md has a rare case where that fails.
+Before 90 s, an egg must be stranded only where something holds it up. The rest of that is only tested: that those two surfaces meet under the egg, and that an egg which is wedged does stop.
 
 **Rigs and saves.** It's proved that:
 
@@ -113,7 +114,7 @@ Each change to a rig is checked as it's made, and is refused unless the canyon a
 
 ### The tests
 
-- rules/referee.tests draws rigs in all seven canyons, and in canyons that have had 150 random edits, and judges every tick with its own geometry and its own account of the beds. It also asks what holds up each stranded egg, and plays rigs with and without a speckled egg side by side. It checks that those rigs meet all six beds in each state, every nest's straw and lid, an overhang and a nest's underside.
+- rules/referee.tests draws rigs in all seven canyons, and in canyons that have had 150 random edits, and judges every tick with its own geometry and its own account of the beds. It also asks what holds up each stranded egg, by letting a marble go there, and sets eggs down by any two steep surfaces. It plays rigs with and without a speckled egg side by side. It checks that those rigs meet all six beds in each state, every nest's straw and lid, an overhang and a nest's underside.
 - rules/ground.tests compares the rule on crossing with a slow walk along the ground. rules/link.tests cuts a link at every place, and changes each of its characters to every other in printable ASCII.
 - editor.tests, shaping.tests, shelf.tests and sharing.tests make, edit, drag, send and delete canyons, some in two windows at once. guides.tests measures each dotted line's number against the eggs' paths.
 - windows.tests shuffles edits, changes to the rig, Undo and Redo over two windows, and the saved rig always has to be the one that was built last.
@@ -149,6 +150,7 @@ All else is only tested: that each canyon can be won, and the drawing, controls 
 - A bed bounces on both sides. Beds may cross, and an egg lands on the one that it reaches first. Poles, ropes and buildings are only scenery.
 - A nest takes eggs from above or from the side, and shuts its lid when it has all that it wants.
 - An egg that runs out of bounce on a slope of up to 1 in 2, or wedged in a corner, is stranded, and counts as waiting, to be fetched. So does one that's still going after 90 s.
+- A corner wedges an egg only if both its sides rise from it, with the egg between them. Steep ground or trampolines that run on downhill, straight or bent, hold nothing. A gap of up to 1 mm counts as a corner, since an egg can jam in it, and an egg rolls on through a wider one.
 - An egg can be thrown above the picture, and its arc is cut off there. If it cracks up there, that's circled at the top edge, with a ↑ in its label.
 - Broken eggs are labeled in the order of their numbers. An egg joins the earliest label whose first egg's circle overlaps its own, which means centers less than 108 cm apart, or else it starts a label. A crack above the picture never shares with one inside it. A label stands over its first egg's circle, and if it has to move, even to stay in the picture, a thin line joins the two.
 - Any change to the rig ends the replay. Only the farmer's exact rig earns no score. After any change it's the player's own.

@@ -1,5 +1,9 @@
 // A straight stretch of rock, straw or trampoline.
+import ./flight { units_per_cm }
 import ./vector { Vector }
+
+// An egg can jam in a gap of 1 mm, so edges that come as close as that count as meeting.
+const least_gap = units_per_cm / 10
 
 pub data Edge { from: Vector, to: Vector }
 
@@ -43,6 +47,24 @@ pub fn Edge.is_under(self, place: Vector) -> Bool { @side_of(place) * @run().x >
 
 // An egg can lie still on a slope of up to 1 in 2.
 pub fn Edge.is_gentle(self) -> Bool { 2 * @run().y.abs() <= @run().x.abs() }
+
+// Whether two edges meet in a corner that opens upward, with this place inside it. From any other
+// corner, or where they don't meet, there's a way on down.
+pub fn Edge.wedges_with(self, other: Edge, place: Vector) -> Bool {
+  @rises_past(other, place) and other.rises_past(self, place)
+}
+
+// Whether this edge climbs away from the line through another, from below `place` and on its side.
+fn Edge.rises_past(self, other: Edge, place: Vector) -> Bool {
+  (foot, top) = if @to.y > @from.y { (@from, @to) } else { (@to, @from) }
+  (run, side) = (other.run(), other.side_of(place))
+
+  // How far each end is from that line, times the other's length.
+  (gap, reach) = (side * run.cross(foot.minus(other.from)), side * run.cross(top.minus(other.from)))
+  foot.y < min(top.y, place.y)
+    and reach > max(gap, 0)
+    and gap <= least_gap * run.length_squared().isqrt()
+}
 
 // This is 1 to the left of the line through this edge, -1 to its right, and 0 on it.
 fn Edge.side_of(self, place: Vector) -> Int { @run().cross(place.minus(@from)).sign() }

@@ -206,7 +206,9 @@ fn outcome(landing: Landing, previous: Landing?, limit: Int) -> State {
 fn comes_to_rest(landing: Landing, previous: Landing?) -> Bool {
   if not landing.is_feeble() or not landing.edge.is_under(landing.arrival.place) { return false }
   landing.edge.is_gentle()
-    or (previous is some(last) and last.is_feeble() and last.edge != landing.edge)
+    or (previous is some(last)
+      and last.is_feeble()
+      and landing.edge.wedges_with(last.edge, landing.arrival.place))
 }
 
 fn Landing.is_feeble(self) -> Bool { @leaving.length_squared() < hop_speed * hop_speed }

@@ -72,7 +72,7 @@ fn endings(land: Canyon, built: Rig) -> List<Text> {
   for egg in Delivery(land, built).finished().eggs {
     (x, y) = (egg.body.place.x / units_per_cm, egg.body.place.y / units_per_cm)
     ending = if egg.crack() is some(crack) {
-      part = if x < 400 { "cliff" } else if y < 80 { "floor" } else { "rock" }
+      part = if y < 80 { "floor" } else if x < 400 { "cliff" } else { "rock" }
       "cracked at {crack.jolt()} g on the {part}"
     } else if egg.state == :stranded {
       "stranded at {x} {y}"
@@ -102,4 +102,11 @@ test "eggs roll back down a steep slope, whether it's straight, has a corner in 
 test "eggs are wedged where two beds cross" {
   expect endings(first_crossing.canyon, rig_of([(480, 800, 40), (640, 800, -40)]))
     == ["stranded at 559 733"]
+}
+
+// A's lower end is a twentieth of a millimeter from B.
+test "an egg is wedged where two beds all but meet, and doesn't rattle there for 90 s" {
+  built = rig_of([(440, 890, 34), (560, 890, -73)], interval: 30)
+  expect endings(first_crossing.canyon, built) == ["stranded at 539 823"]
+  expect Delivery(first_crossing.canyon, built).finished().tick < 2000
 }

@@ -113,6 +113,21 @@ fn bearing_from(edge: Edge, place: Vector) -> Bearing {
   }
 }
 
+// A gap of 1 mm at an edge's lower end wedges an egg, so each gets a level floor.
+fn with_gaps_closed(edges: [Edge]) -> List<Edge> {
+  var all: List<Edge> = edges
+  for end in edges.map(edge => if edge.from.y < edge.to.y { edge.from } else { edge.to }) {
+    for other in edges {
+      run = other.run()
+      if run.y == 0 or not (0.0 < bearing_from(other, end).distance <= 0.1) { continue }
+      x = other.from.x + (end.y - other.from.y) * run.x / run.y
+      all.push(Edge { from: end, to: Vector { x: x + (x - end.x).sign(), y: end.y } })
+    }
+  }
+
+  all
+}
+
 fn first_met(edges: [Edge], body: Body) -> Edge? {
   met = edges.filter(edge => crossing(edge, body.place, body.after(1).place) is not none)
   met.min_by(edge => crossing(edge, body.place, body.after(1).place) else 1.0)
@@ -145,7 +160,7 @@ fn is_held_up(surfaces: [Surface], place: Vector) -> Bool {
     return true
   }
 
-  end = marble_from(place, touching)
+  end = marble_from(place, with_gaps_closed(touching))
   touching.any(it => bearing_from(it, end).distance < 10.0)
 }
 
