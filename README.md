@@ -69,8 +69,6 @@ It's proved that:
 
 Only tested: that a damaged link is noticed (it has a CRC-32), a link's length, which canyons count as the same, what each edit does, what Undo brings back, and that the page saves each change under the right canyon. So is that the seven play as before, by a sum over the landings of 21 rigs in each.
 
-Two limits: the whole game is saved as one text, and a browser has no lock on that. If two windows save within a few milliseconds of each other, one of the two changes may be lost. And a window that runs an older version drops what it doesn't know when it saves, such as every canyon's speckled egg. It won't open a link that has one.
-
 ## The three rules
 
 What's proved holds for every canyon and rig. No proof in this README covers what the page shows, which is only tested, or a calculation that stops with an error, as one would if a number overflowed.
@@ -154,7 +152,7 @@ All else is only tested: that each canyon can be won, and the drawing, controls 
 - An egg can be thrown above the picture, and its arc is cut off there. If it cracks up there, that's circled at the top edge, with a ↑ in its label.
 - Broken eggs are labeled in the order of their numbers. An egg joins the earliest label whose first egg's circle overlaps its own, which means centers less than 108 cm apart, or else it starts a label. A crack above the picture never shares with one inside it. A label stands over its first egg's circle, and if it has to move, even to stay in the picture, a thin line joins the two.
 - Any change to the rig ends the replay. Only the farmer's exact rig earns no score. After any change it's the player's own.
-- Undo goes back up to 1,000 steps. The last 100 different rigs in each canyon are saved, so it still reaches those after a reload, or a visit to another canyon. A made canyon's edits can be undone after a visit to another, but not after a reload.
+- Undo goes back up to 1,000 steps. The last 100 different rigs in each canyon are saved, so it still reaches those after a reload, or a visit to another canyon. A made canyon's edits can be undone after a visit to another, unless another window has saved a newer rig there, but not after a reload.
 - An open window doesn't follow another's changes to its rig. If two change the same canyon's rig, the later change is the one that opens next time. Undo then reaches the other. A window that edits the canyon goes on showing its own rig, and doesn't save it. But a window does follow an edit of its canyon, as if it had been reloaded, and goes to First Crossing if the canyon is deleted.
 - A saved rig, draft for Undo or score that can't be read, or isn't allowed, is dropped by itself. A score is a whole number from 0 to 12. The page says so as it opens, until you dismiss that, and saves what's left, so it doesn't say so again. The damaged text is kept in the browser's storage, under "progress.unread".
 - If a damaged save has nothing left in it, or isn't a JSON object, the game starts afresh, and says that the save couldn't be read. A field or a canyon that this version doesn't know isn't damage.
@@ -168,8 +166,23 @@ All else is only tested: that each canyon can be won, and the drawing, controls 
 - The speckled egg is chosen from a list. While that's closed, each arrow key makes a choice, and so a step for Undo. Two canyons that differ in their speckled egg aren't the same.
 - A dotted line's color goes by its place among those on show, and not by its egg. A stretch is one line's alone if it's in the picture and over 9 cm, a dot's width, from the others.
 
+## Limits
+
+REVIEWS.md has more on each.
+
+- A reload makes a canyon's edits final, and so the loss of the score that they cleared.
+- Each nudge by an arrow key is one of the 100 earlier rigs that are saved, so many nudges can push a winning rig out of the save.
+- A window that runs an older version drops what it doesn't know when it saves. That may be every speckled egg, or every made and received canyon. It won't open a link that has a speckled egg.
+- The whole game is saved as one text, and a browser has no lock on that. If two windows save within a few milliseconds of each other, one change may be lost, even a new canyon or a newer rig.
+- The chart has no greatest height, so eggs that rattle between tied beds make it very tall, and the table long.
+- The dotted lines can all end in straw while other eggs crack. Eggs that meet the same beds in the same states count as one course, wherever they end.
+- On a closed list of ropes, each arrow key ties a rope, which can untie other pairs on the way. Undo has each step.
+- Pinching the picture to zoom can end the replay.
+- In high contrast (forced colors), the chart shows no tight or slack, and the carton has no color for a delivered egg.
+- A link that's won with no trampolines gives the friend no score, since that's the farmer's rig there.
+
 ## The code
 
-All of it is in site/src. rules/ has the physics, the levels and the reading of saves, in whole numbers and with no page in sight, so start at rules/delivery.stet. The terms that its claims use are in rules/laws.stet. picture/ paints the canvas. The state is in workshop.stet, playback.stet, gestures.stet, shaping.stet and saves.stet, and app.stet puts the views together. A made canyon's rules are in rules/design.stet, its edits in rules/change.stet, and its link in rules/link.stet.
+All of it is in site/src. rules/ has the physics, the levels and the reading of saves, in whole numbers and with no page in sight, so start at rules/delivery.stet. The terms that its claims use are in rules/laws.stet. picture/ paints the canvas. The state is in workshop.stet, playback.stet, gestures.stet, shaping.stet and saves.stet, and app.stet puts the views together. Every slider is slider.stet's, which tells a drag from a scroll. A made canyon's rules are in rules/design.stet, its edits in rules/change.stet, and its link in rules/link.stet.
 
 It uses Stet's look, icons, tabs, dialog, toasts, tooltips, shortcuts, data_table and undo. It leaves extra/gestures and extra/zoomable, which pan and zoom a whole picture, because here a drag moves one part of the rig and the canyon stays in view. The editor's nests and corners are rows of plain fields, as the trampolines are, and not a data_table, since they're a form with nothing to sort or filter.

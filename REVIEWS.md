@@ -1,5 +1,7 @@
 # Reviews
 
+All five bugs below have since been fixed, and so has the scroll that starts on a slider. README.md gives the other points as limits.
+
 ## 2027-01-08, of 0ae0c53
 
 Two bugs were found, and both were seen in Chromium. A trampoline is written as (cm across, cm up, tilt), and a corner as (cm across, cm up).
