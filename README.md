@@ -126,7 +126,7 @@ Each change to a rig is checked as it's made, and is refused unless the canyon a
 - slider.tests taps, drags, scrolls from and cancels a touch on each slider of a rig with two trampolines, and compares the whole page and the save.
 - After each event of a page test, the replay has to belong to the canyon and the rig that are on show, and that canyon has to keep the rules.
 - test/graphics_reset.py restarts Chromium's GPU process while building, editing and watching, and every pixel of the picture has to come back by itself. `stet test --scripts` runs it.
-- slow/plant_mistakes.py plants 33 mistakes in a copy of the page, and fails unless a test catches each. It takes about ten minutes, so run it by hand after changing the page or its tests.
+- slow/plant_mistakes.py plants 41 mistakes in a copy of the page, and fails unless a test catches each. It takes about ten minutes, so run it by hand after changing the page or its tests.
 
 All else is only tested: that each canyon can be won, and the drawing, controls and saves. The tests check which sounds are chosen, and nobody has listened to them. If a browser won't copy a link, the page shows it to be copied by hand, which was tried once by hand and has no test.
 

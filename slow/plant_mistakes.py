@@ -118,6 +118,31 @@ MISTAKES = [
     Mistake("the wrong egg has the spots", "picture/eggs.stet",
             "= delivery.canyon.is_speckled(index)", "= delivery.canyon.is_speckled(index + 1)",
             "speckles", "has spots"),
+
+    Mistake("an Undo that's refused loses its step", "workshop.stet",
+            "{ @history.redo(edit step) }", "{ _ = step }",
+            "windows", "keeps its step"),
+    Mistake("a drag of the box takes no notice of a newer rig", "workshop.stet",
+            "saves.rig_for(@level))", "@built)",
+            "windows", "typed or dragged"),
+    Mistake("a finger moves a slider as it lands", "slider.stet",
+            "=> enter(:resting(number))", "=> start_sliding(number)",
+            "slider", "changes nothing"),
+    Mistake("a second finger saves a slider's drag", "gestures.stet",
+            "slider.is_held()", "(slider.is_held() and not event.touch)",
+            "slider", "whatever else is touched"),
+    Mistake("a finger that winds to the end earns no score", "playback.stet",
+            "wound.score = score", "wound.score = none",
+            "slider", "saved as one step"),
+    Mistake("a drag in the picture scrolls a sideways phone", "stage.stet",
+            "event.touches.size == 1", "event.touches.size == 2",
+            "sideways", "still taps and drags"),
+    Mistake("surfaces that are 1 cm apart wedge an egg", "rules/edge.stet",
+            "units_per_cm / 10", "units_per_cm",
+            "rules/referee", "two steep surfaces"),
+    Mistake("an egg jams between beds that all but meet", "rules/edge.stet",
+            "units_per_cm / 10", "units_per_cm / 10_000",
+            "rules/levels", "all but meet"),
 ]
 
 
