@@ -170,6 +170,7 @@ pub fn alter(change: Change) -> ignorable Bool {
     return false
   }
 
+  // If a bed is being dragged, that's a step of its own.
   if @built != @settled.rig { settle() }
   if not take_step(Step { level: level_as(next), rig: @built }) { return false }
 
@@ -207,6 +208,7 @@ pub fn select(bed: Int?) { (@selected, @picked) = (bed, none) }
 
 // Every change to the rig comes through here, and is dropped if the canyon doesn't allow it.
 fn adjust(change: fn(edit Rig)) {
+  // If a part of the canyon is being dragged, that's a step of its own.
   if @level != @settled.level { settle() }
   var next = @built
   change(edit next)
