@@ -1,4 +1,4 @@
-import test_tabs { css, open_blank_tab }
+import test_tabs { BrowserTab, css, open_blank_tab }
 import ./helpers { bed_places, canvas, hold, open_level, pixel_of }
 
 with test_tabs
@@ -67,4 +67,25 @@ test "starting over can be undone, but nothing is undone into another canyon" {
   expect tab.value("Tilt of A") == "50"
   helpers.choose_level(tab, "The Needle")
   expect tab.is_disabled("Undo") and tab.is_disabled("Redo")
+}
+
+// The mouse's cursor over B's middle, pulley and end, and then over the nest and the sky. It's
+// stage.css that gives each of these classes its cursor.
+fn cursors(tab: BrowserTab) -> List<Text> {
+  [(1000, 500), (1000, 405), (1120, 496), (1760, 360), (2000, 1200)].map(((x, y)) => {
+    helpers.point_at(tab, x, y)
+    if tab.count(css("canvas.can-pull")) == 1 { return "grab" }
+    if tab.count(css("canvas.can-carry")) == 1 { "move" } else { "ordinary" }
+  })
+}
+
+test "the cursor shows what a drag from there would do" {
+  set_time_limit(120s)
+  tab = open_level("First Crossing")
+  helpers.borrow_farmers_rig(tab)
+  expect cursors(tab) == ["move", "move", "grab", "ordinary", "ordinary"]
+  tab.click("Make a canyon")
+  tab.click("Edit the canyon")
+  helpers.set(tab, "Ropes", "1")
+  expect cursors(tab) == ["move", "grab", "grab", "move", "ordinary"]
 }

@@ -111,3 +111,26 @@ test "on a phone a finger drags a nest, and only while the canyon is being edite
     expect place_of(tab, "the nest") == expected
   }
 }
+
+test "an arrow key moves the corner or the bed that was clicked last, and nothing after the sky" {
+  set_time_limit(120s)
+  tab = edit_copy_of("First Crossing")
+  for (clicked, corner, b) in [
+    ((1570, 190), 1580, 1000),
+    ((1000, 500), 1580, 1010),
+    ((1580, 190), 1590, 1010),
+    ((2000, 1200), 1590, 1010),
+  ] {
+    drag(tab, clicked, clicked)
+    tab.press("right")
+    expect place_of(tab, "corner 2") == "{corner} 190" and bed_places(tab) == "A 570 580 B {b} 500"
+  }
+}
+
+test "a corner stays selected as the rig starts over" {
+  set_time_limit(120s)
+  tab = edit_copy_of("First Crossing")
+  tab.click("Select corner 2")
+  tab.click("Start over")
+  expect bed_places(tab) == "" and tab.attribute("Select corner 2", "aria-pressed") == "true"
+}

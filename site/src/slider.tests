@@ -1,5 +1,5 @@
 // Touching the sliders, on an upright phone.
-import test_tabs { BrowserTab, css, role }
+import test_tabs { BrowserTab, css, role, wait }
 import ./helpers { open_by_touch }
 
 with test_tabs
@@ -139,4 +139,29 @@ test "on any slider, a tap or a drag that ends is saved as one step, by finger o
 
   tab.reload()
   expect figures(tab) == ["85°", "85°", "3.00 s"] and helpers.open_tab_of(tab) == "My canyon 12/12"
+}
+
+fn clock_of(tab: BrowserTab) -> F64 {
+  tab.texts(css(".clock"))[0].cut(' ').0.to_float() else panic("the clock shows seconds")
+}
+
+test "a replay that a finger has wound to its end earns no score, and plays on, if that's canceled" {
+  set_time_limit(120s)
+  tab = open_by_touch("First Crossing", 390, 800)
+  tab.click("Make a canyon")
+  tab.set_frame_rate(10)
+  tab.click("¼×")
+  tab.click("Send the dozen")
+  wait(4s)
+  expect clock_of(tab).is_near(1.0, 0.15)
+
+  put_finger(tab, "Replay position", 0.2)
+  before = clock_of(tab)
+  move_finger(tab, "Replay position", 1.0)
+  expect helpers.tally(tab) == "0 waiting, 0 flying, 12 delivered, 0 broken"
+  expect helpers.open_tab_of(tab) == "My canyon"
+  tab.cancel_touch()
+  expect clock_of(tab).is_near(before, 0.15) and tab.is_visible("Pause")
+  wait(4s)
+  expect clock_of(tab).is_near(before + 1.0, 0.15) and helpers.open_tab_of(tab) == "My canyon"
 }

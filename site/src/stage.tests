@@ -125,3 +125,23 @@ test "on uneven ground, the barn, the farmer, the cacti and a nest's posts all r
     expect scenery_at(tab, x, y) == "#8a5a36"
   }
 }
+
+fn advice_in(tab: BrowserTab) -> List<Text> { tab.texts(css(".advice")) }
+
+test "the advice is the next thing to do, and a replay has none" {
+  set_time_limit(120s)
+  tab = open_level("Half and Half")
+  for _ in 0..2 {
+    expect advice_in(tab) == ["Click in the pale box to mount a trampoline."]
+    tab.click("Add a trampoline")
+  }
+
+  expect advice_in(tab) == ["Drag from one lettered pulley to another to tie a rope."]
+  tab.type("Rope of A", "To B")
+  expect advice_in(tab) == ["Drag a trampoline to move it, or an end to tilt it."]
+  tab.click("Make a canyon")
+  tab.click("Edit the canyon")
+  expect advice_in(tab) == ["Drag the ground, its corners, a nest or the box."]
+  tab.click("Send the dozen")
+  expect advice_in(tab) == []
+}

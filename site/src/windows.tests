@@ -104,6 +104,20 @@ test "a smaller shed is refused if another window's rig needs what would go" {
   expect second.texts(css(".spares")) == ["In the shed: 0 trampolines and 0 ropes"]
 }
 
+test "a canyon's edits can't be undone after a visit, once another window has saved a newer rig" {
+  set_time_limit(120s)
+  (first, second) = (open_copy_of("First Crossing"), open_tab("/"))
+  first.click("Edit the canyon")
+  set(first, "Limit, in g", "20")
+  helpers.choose_level(first, "The Toll")
+  drag(second, (1000, 500), (1300, 700))
+  helpers.choose_level(first, "My canyon")
+  expect bed_places(first) == newer_rig
+  first.click("Undo")
+  expect bed_places(first) == "A 570 580 B 1000 500" and first.is_visible("20 g")
+  expect first.is_disabled("Undo")
+}
+
 test "a key that changes the rig during a drag of the box, or the other way round, loses neither" {
   set_time_limit(120s)
   tab = open_copy_of("First Crossing")

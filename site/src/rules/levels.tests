@@ -110,3 +110,9 @@ test "an egg is wedged where two beds all but meet, and doesn't rattle there for
   expect endings(first_crossing.canyon, built) == ["stranded at 539 823"]
   expect Delivery(first_crossing.canyon, built).finished().tick < 2000
 }
+
+// B's lower end is 1.4 mm from A.
+test "an egg gets through a gap of over 1 mm between two beds" {
+  built = rig_of([(500, 790, 54), (500, 870, 77)])
+  expect endings(three_farms.canyon, built) == ["cracked at 2630 g on the floor"]
+}
