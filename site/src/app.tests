@@ -1,5 +1,6 @@
 import test_tabs { css, open_tab }
-import ./helpers
+import ./helpers/opening { open_level }
+import ./helpers/panel { borrow_farmers_rig }
 
 with test_tabs
 
@@ -24,8 +25,8 @@ test "the help opens and closes" {
 }
 
 test "the page fits a phone, with a replay showing" {
-  tab = helpers.open_level("Three Farms")
-  helpers.borrow_farmers_rig(tab)
+  tab = open_level("Three Farms")
+  borrow_farmers_rig(tab)
   tab.click("Skip to the end")
   tab.resize(360, 740)
   expect not tab.overflows_horizontally(css("html"))
@@ -33,8 +34,8 @@ test "the page fits a phone, with a replay showing" {
 
 // The board's card clips what doesn't fit, so the page's own width says nothing about it.
 test "nothing is cut off the board on a narrow phone" {
-  tab = helpers.open_level("Three Farms")
-  helpers.borrow_farmers_rig(tab)
+  tab = open_level("Three Farms")
+  borrow_farmers_rig(tab)
   tab.click("Skip to the end")
   for width in [320, 360] {
     tab.resize(width, 740)
@@ -47,7 +48,7 @@ test "nothing is cut off the board on a narrow phone" {
 
 test "random clicking breaks nothing" {
   set_time_limit(180s)
-  tab = helpers.open_level("Three Farms")
+  tab = open_level("Three Farms")
   tab.set_frame_rate(2)
   tab.run_random_steps(40)
 }

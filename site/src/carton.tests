@@ -1,5 +1,7 @@
 import test_tabs { BrowserTab, css }
-import ./helpers { borrow_farmers_rig, open_level, paint_at }
+import ./helpers/opening { open_level }
+import ./helpers/panel { borrow_farmers_rig }
+import ./helpers/picture { drag, paint_at }
 
 with test_tabs
 
@@ -25,7 +27,7 @@ test "the log tells each egg's story, with the rope and without it" {
 
 test "a trampoline that stops an egg too sharply is named and circled" {
   tab = open_level("Thin Shells")
-  helpers.drag(tab, (550, 590), (550, 590))
+  drag(tab, (550, 590), (550, 590))
   tab.click("Skip to the end")
 
   // After a second it's falling at 9.8 m/s, and stops in 40 cm, which is 24.5 g.

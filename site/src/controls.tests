@@ -1,5 +1,6 @@
 import test_tabs { css }
-import ./helpers { bed_places, open_level, paint_at }
+import ./helpers/opening { open_level }
+import ./helpers/picture { bed_places, paint_at }
 
 with test_tabs
 

@@ -1,31 +1,16 @@
 import test_tabs { BrowserTab, css, open_tab, role }
-import ./helpers { bed_places, choose_level, messages, open_copy_of, open_tab_of, set }
+import ./helpers/opening { edit_copy_of, open_copy_of, open_made }
+import ./helpers/panel {
+  choose_level, is_replaying, messages, open_tab_of, place_of, sent, set, tab_to,
+}
+import ./helpers/picture { bed_places, canvas, drag }
 import ./rules/design { Design }
 import ./rules/levels { levels }
 import ./rules/rig { Rig, rig_of }
 
 with test_tabs
 
-pub fn edit_copy_of(name: Str) -> BrowserTab {
-  tab = open_copy_of(name)
-  tab.click("Edit the canyon")
-  tab
-}
-
 fn limit_of(tab: BrowserTab) -> Text { tab.texts(css(".limit strong"))[0] }
-pub fn is_replaying(tab: BrowserTab) -> Bool { tab.is_visible("Back to building") }
-
-// Sends the dozen, and gives each different line of the log, but for the egg's number.
-pub fn sent(tab: BrowserTab) -> List<Text> {
-  tab.click("Skip to the end")
-  var lines = List<Text>()
-  for cells in tab.texts(css("tbody tr > *")).chunks(4) {
-    line = cells[1..].join(" | ")
-    if not lines.has(line) { lines.push(line) }
-  }
-
-  lines
-}
 
 test "a new limit clears the score and ends the replay, Undo brings it back, and a name keeps it" {
   set_time_limit(120s)
@@ -107,7 +92,7 @@ test "after a reload, Undo reaches only the rigs that the canyon now allows, and
 
 test "the shed and the box that were set are the ones that the player builds with" {
   set_time_limit(120s)
-  tab = helpers.open_made(Design("Narrow", levels[0].canyon), Rig())
+  tab = open_made(Design("Narrow", levels[0].canyon), Rig())
   tab.click("Edit the canyon")
   for (field, text) in [
     ("Trampolines", "2"), ("Ropes", "3"), ("Left", "901"), ("Right", "905"), ("Bottom", "333"),
@@ -173,19 +158,6 @@ fn put(tab: BrowserTab, part: Str, x: Int, y: Int) {
   set(tab, "How far up {part} is", "{y}")
 }
 
-pub fn place_of(tab: BrowserTab, part: Str) -> Text {
-  "{tab.value("How far across {part} is")} {tab.value("How far up {part} is")}"
-}
-
-pub fn tab_to(tab: BrowserTab, control: Str) {
-  for _ in 0..60 {
-    if tab.is_focused(control) { return }
-    tab.press("tab")
-  }
-
-  expect tab.is_focused(control)
-}
-
 test "a spire is added to the floor by the keyboard alone, and all twelve crack on it" {
   set_time_limit(300s)
   tab = open_copy_of("First Crossing")
@@ -211,7 +183,7 @@ test "a spire is added to the floor by the keyboard alone, and all twelve crack 
 
 test "on a phone, the picture is in view as the panel moves a nest into the air" {
   set_time_limit(120s)
-  tab = helpers.open_made(Design("Posts", levels[0].canyon), rig_of([(570, 550, 0)]))
+  tab = open_made(Design("Posts", levels[0].canyon), rig_of([(570, 550, 0)]))
   tab.resize(390, 800)
   tab.click("Edit the canyon")
   for (x, fate) in [
@@ -219,7 +191,7 @@ test "on a phone, the picture is in view as the panel moves a nest into the air"
     (800, "Delivered to the nest | A at rest | 27 g"),
   ] {
     put(tab, "the nest", x, 700)
-    (picture, field) = (tab.bounding_box(helpers.canvas()), tab.bounding_box(css(":focus")))
+    (picture, field) = (tab.bounding_box(canvas()), tab.bounding_box(css(":focus")))
     expect picture.y >= 0.0 and picture.y + picture.height <= field.y
     expect field.y + field.height <= 800.0 and not tab.overflows_horizontally(css("html"))
     expect sent(tab) == [fate]
@@ -266,8 +238,8 @@ test "with nests that want 4 and 8, a new rig wins, and no refused change costs 
   expect not tab.is_visible("Copy link")
 
   tab.click("Done editing")
-  helpers.drag(tab, (540, 800), (530, 840))
-  helpers.drag(tab, (910, 730), (950, 710))
+  drag(tab, (540, 800), (530, 840))
+  drag(tab, (910, 730), (950, 710))
   tab.type("Tilt of A", "17")
   tab.type("Time between eggs", "75")
   tab.click("Edit the canyon")

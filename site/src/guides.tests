@@ -1,6 +1,8 @@
 // The dotted lines, and their numbers.
 import test_tabs { BrowserTab }
-import ./helpers { Reader, Word, open_with_rig, paint_at }
+import ./helpers/opening { open_made, open_with_rig }
+import ./helpers/picture { canvas, paint_at, pixel_of }
+import ./helpers/words { Reader, Word, overlapping_labels, words, words_with }
 import ./picture/lettering { Lettering }
 import ./picture/shapes { cream }
 import ./rules/delivery { Delivery }
@@ -13,7 +15,7 @@ with test_tabs
 
 // An egg's own number is written in ink, and a line's is pale.
 fn numbers() -> List<Word> {
-  helpers.words(in_color: cream).filter(word => word.text.to_int() is not none)
+  words(in_color: cream).filter(word => word.text.to_int() is not none)
 }
 
 // Where the egg is at each tick of its flight, in centimeters.
@@ -35,8 +37,8 @@ fn gaps(outcome: Delivery, word: Word, eggs: [Str]) -> List<F64> {
 }
 
 fn hue_of(tab: BrowserTab, word: Word) -> F64 {
-  (across, down) = helpers.pixel_of(tab, word.x, word.y)
-  color = tab.color_at(helpers.canvas(), across, down)
+  (across, down) = pixel_of(tab, word.x, word.y)
+  color = tab.color_at(canvas(), across, down)
   (red, green, blue) = (F64(color.r), F64(color.g), F64(color.b))
   (3.0.sqrt() * (green - blue)).atan2(2.0 * red - green - blue).to_degrees()
 }
@@ -71,7 +73,7 @@ test "in Thin Shells at 0.5 s, the 1 and the 5 are on their own lines, and the 3
   expect [one, three, five].map(word => paint_at(tab, word.x, word.y))
     == ["#aa4918", "#1879aa", "#247d12"]
   expect_plainly_different(tab)
-  expect helpers.overlapping_labels() == []
+  expect overlapping_labels() == []
 }
 
 test "with a drawn rig, a line that has a stretch to itself has its number there, in its own color"
@@ -104,8 +106,8 @@ test "a speckled egg that cracks has a line of its own, and so does a plain egg 
     with Lettering = Reader {} {
   set_time_limit(120s)
   plan = Design { ..Design("Spots", levels[2].canyon), speckled_egg: each(3, 4) }
-  tab = helpers.open_made(plan, levels[2].solution)
+  tab = open_made(plan, levels[2].solution)
   expect numbers().map(word => word.text).sorted() == ["1", "3", "4"]
-  on_a = helpers.words_with(" g").min_by(word => word.x) else panic("the landing has a label")
+  on_a = words_with(" g").min_by(word => word.x) else panic("the landing has a label")
   expect on_a.text == "18 g" and paint_at(tab, on_a.x, on_a.y + 17) == "#c81e1e"
 }

@@ -1,5 +1,6 @@
 import test_tabs { open_tab }
-import ./helpers { bed_places, hold, point_at, tally }
+import ./helpers/panel { tally }
+import ./helpers/picture { bed_places, drag, hold, point_at }
 
 with test_tabs
 
@@ -28,7 +29,7 @@ test "a slider keeps its arrow keys while a bed is selected" {
 
 test "a drag that's interrupted by a key does nothing more" {
   tab = open_tab("/")
-  helpers.drag(tab, (1200, 400), (1200, 400))
+  drag(tab, (1200, 400), (1200, 400))
   both = "A 530 680 B 1200 400"
   for (key, left) in [("escape", both), ("ctrl+z", both), ("p", both), ("delete", "A 1200 400")] {
     hold(tab, (530, 680), (800, 800))

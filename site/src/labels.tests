@@ -1,6 +1,9 @@
 // The words that the page draws on its canvas.
 import test_tabs { BrowserTab, css }
-import ./helpers { Reader, Word, borrow_farmers_rig, open_level, paint_at, texts_with, words_with }
+import ./helpers/opening { open_level, open_with_rig }
+import ./helpers/panel { borrow_farmers_rig }
+import ./helpers/picture { drag, paint_at }
+import ./helpers/words { Reader, Word, overlapping_labels, texts_with, words, words_with }
 import ./picture/lettering { Lettering }
 import ./picture/point { Point }
 import ./picture/shapes { ink }
@@ -17,9 +20,9 @@ test "a planned landing has its g written over it, which follows the bed"
   expect words_with(" g").is_empty()
 
   // A level bed gives 40 cm, so it's 5 g for each meter of the fall. That's 4.9 m, and then 2.5 m.
-  helpers.drag(tab, (550, 590), (550, 590))
+  drag(tab, (550, 590), (550, 590))
   expect words_with(" g")[0] == Word { text: "25 g", x: 569, y: 667 }
-  helpers.drag(tab, (550, 590), (500, 830))
+  drag(tab, (550, 590), (500, 830))
   expect words_with(" g") == [Word { text: "13 g", x: 512, y: 905 }]
 }
 
@@ -73,10 +76,10 @@ test "each nest has its own count under it, of the eggs that it has so far"
 
 test "an egg carries its number, and a pulley its letter" with Lettering = Reader {} {
   tab = open_level("The Needle")
-  for x in [900, 1500] { helpers.drag(tab, (x, 800), (x, 800)) }
+  for x in [900, 1500] { drag(tab, (x, 800), (x, 800)) }
   tab.type("Replay position", "200")
   for (text, x, y) in [("A", 900, 705), ("B", 1500, 705), ("1", 550, 590), ("2", 390, 1060)] {
-    expect helpers.words().has(Word { text, x, y })
+    expect words().has(Word { text, x, y })
   }
 }
 
@@ -98,7 +101,7 @@ test "the words really are painted" {
 // Some eggs crack on the cliff just below the far nest, so both labels belong in one place.
 test "on a phone, a nest's count doesn't hide a crack's label" with Lettering = Reader {} {
   beds = [(540, 800, 14), (910, 730, 15), (1590, 420, 41)]
-  tab = helpers.open_with_rig(levels[2], rig_of(beds, ropes: [(0, 1)], interval: 250))
+  tab = open_with_rig(levels[2], rig_of(beds, ropes: [(0, 1)], interval: 250))
   tab.resize(390, 800)
   tab.click("Skip to the end")
   crack = words_with(" g").max_by(word => word.x) else panic("some eggs crack")
@@ -112,14 +115,14 @@ test "with a drawn rig, no label is written over another, on a desk or a phone"
     with Lettering = Reader {} {
   set_time_limit(300s)
   (index, seed) = each((2, 9), (2, 45), (3, 11), (5, 132), (6, 11))
-  tab = helpers.open_with_rig(levels[index], drawn_rig(levels[index], u32(seed)))
+  tab = open_with_rig(levels[index], drawn_rig(levels[index], u32(seed)))
   for width in [1280, 390] {
     tab.resize(width, 800)
 
     // This is the plan, the replay, the replay with an egg followed, and the plan with that.
     for key in ["escape", "e", "follow", "escape"] {
       if key == "follow" { tab.click(css(".carton :last-child")) } else { tab.press(key) }
-      expect helpers.overlapping_labels() == []
+      expect overlapping_labels() == []
     }
 
     tab.click(css(".carton :last-child"))
@@ -159,12 +162,12 @@ const eight_places =
 
 test "four places where eggs crack have four labels, and none hides another"
     with Lettering = Reader {} {
-  tab = helpers.open_with_rig(levels[2], four_places)
+  tab = open_with_rig(levels[2], four_places)
   tab.resize(each(1280, 390), 800)
   tab.click("Skip to the end")
   expect texts_with(" g")
     == ["↑ Egg 1: 299 g", "Eggs 2, 3: 478 g", "7 eggs: up to 651 g", "Eggs 11, 12: 55 g"]
-  expect helpers.overlapping_labels() == []
+  expect overlapping_labels() == []
 }
 
 fn has_ink(tab: BrowserTab, at: Point) -> Bool {
@@ -177,12 +180,12 @@ test "a crack's label stands just over its circle, or else a line joins the two"
   (built, first_eggs) =
     each((four_places, [1, 2, 4, 11][..]), (eight_places, [1, 3, 5, 6, 8, 10, 11, 12][..]))
   eggs = Delivery(levels[2].canyon, built).finished().eggs
-  tab = helpers.open_with_rig(levels[2], built)
+  tab = open_with_rig(levels[2], built)
   tab.click("Skip to the end")
   for (width, half_height) in [(1280, 21.6), (390, 38.9)] {
     tab.resize(width, 800)
     labels = words_with(" g").map(word => Point.from_cm(word.x, word.y))
-    expect labels.size == first_eggs.size and helpers.overlapping_labels() == []
+    expect labels.size == first_eggs.size and overlapping_labels() == []
     var moved = 0
     for index, label in labels {
       crack = eggs[first_eggs[index] - 1].crack() else panic("a label's first egg is broken")

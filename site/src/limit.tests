@@ -1,6 +1,9 @@
 // The crack rule as a player sees it: by the limit in the corner, and the figures beside the eggs.
 import test_tabs { BrowserTab, css, open_tab }
-import ./helpers { Reader, open_with_rig, paint_at, texts_with, words_with }
+import ./helpers/opening { open_with_rig }
+import ./helpers/panel { choose_level }
+import ./helpers/picture { paint_at }
+import ./helpers/words { Reader, texts_with, words_with }
 import ./picture/lettering { Lettering }
 import ./rules/delivery { Delivery }
 import ./rules/levels { levels }
@@ -22,7 +25,7 @@ fn shown_limit(tab: BrowserTab) -> Int { figure_in(tab.texts(css(".limit"))[0]) 
 test "each of the seven canyons shows its own limit" {
   tab = open_tab("/")
   shown = levels.map(level => {
-    helpers.choose_level(tab, level.name)
+    choose_level(tab, level.name)
     shown_limit(tab)
   })
 

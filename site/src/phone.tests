@@ -1,6 +1,8 @@
 // Playing on an upright phone, where the controls are far below the top of the page.
 import test_tabs { BoundingBox, BrowserTab, becomes_true, css, role, wait }
-import ./helpers
+import ./helpers/opening { open_level }
+import ./helpers/panel { borrow_farmers_rig }
+import ./helpers/picture { canvas, point_at }
 
 with test_tabs
 
@@ -8,15 +10,15 @@ data Phone { tab: BrowserTab, height: Int }
 
 // Three Farms, with six trampolines mounted.
 fn open_phone(width: Int, height: Int) -> Phone {
-  tab = helpers.open_level("Three Farms")
-  helpers.borrow_farmers_rig(tab)
+  tab = open_level("Three Farms")
+  borrow_farmers_rig(tab)
   for _ in 0..3 { tab.click("Add a trampoline") }
   tab.resize(width, height)
   tab.reload()
   Phone { tab, height }
 }
 
-fn Phone.picture(self) -> BoundingBox { @tab.bounding_box(helpers.canvas()) }
+fn Phone.picture(self) -> BoundingBox { @tab.bounding_box(canvas()) }
 fn Phone.shows(self, box: BoundingBox) -> Bool { 0.0 <= box.y <= F64(@height) - box.height + 0.5 }
 
 fn Phone.expect_in_view(self, control: Str) {
@@ -40,7 +42,7 @@ test "the whole picture is in view as a slider is moved, and as the first egg le
   phone.expect_in_view("Back to building")
 }
 
-fn Phone.scroll(self, down: F64) { @tab.scroll_by(helpers.canvas(), 0.0, down) }
+fn Phone.scroll(self, down: F64) { @tab.scroll_by(canvas(), 0.0, down) }
 
 test "however far the page is scrolled, the whole picture is in view, with nothing over it" {
   set_time_limit(300s)
@@ -53,7 +55,7 @@ test "however far the page is scrolled, the whole picture is in view, with nothi
     expect phone.shows(phone.picture())
 
     // This fails if something else is at the point.
-    for y in [100, 675, 1250] { helpers.point_at(phone.tab, 600, y) }
+    for y in [100, 675, 1250] { point_at(phone.tab, 600, y) }
     phone.scroll(150.0)
   }
 

@@ -1,5 +1,7 @@
 import test_tabs { css, wait }
-import ./helpers { bed_places, choose_level, open_level, paint_at, tally }
+import ./helpers/opening { open_level, open_with_rig }
+import ./helpers/panel { choose_level, tally }
+import ./helpers/picture { bed_places, canvas, drag, paint_at, pixel_of }
 import ./rules/levels { levels }
 import ./rules/rig { rig_of }
 
@@ -57,7 +59,7 @@ test "changing the rig or the canyon in midflight calls the eggs back" {
 test "a click on a replay goes back to building, and mounts nothing" {
   tab = open_level("First Crossing")
   tab.click("Skip to the end")
-  helpers.drag(tab, (1000, 500), (1000, 500))
+  drag(tab, (1000, 500), (1000, 500))
   expect tally(tab) == all_waiting and bed_places(tab) == "A 530 680"
 }
 
@@ -71,10 +73,10 @@ test "the replay draws twelve arcs, and circles a crack once it has happened" {
   expect paint_at(tab, 691, 71) == "#c81e1e" and paint_at(tab, 583, 71) == "#c81e1e"
 
   // The arcs pass (550, 590) side by side, and each has its own twelfth of the color wheel.
-  (left, down) = helpers.pixel_of(tab, 525, 590)
+  (left, down) = pixel_of(tab, 525, 590)
   var hues = Set<Int>()
   for step in 0..60 {
-    color = tab.color_at(helpers.canvas(), left + F64(step) / 3.0, down)
+    color = tab.color_at(canvas(), left + F64(step) / 3.0, down)
     (red, green, blue) = (F64(color.r), F64(color.g), F64(color.b))
     hue = (3.0.sqrt() * (green - blue)).atan2(2.0 * red - green - blue).to_degrees()
     if color.a > 180 {
@@ -88,7 +90,7 @@ test "the replay draws twelve arcs, and circles a crack once it has happened" {
 // The first egg is thrown against the far wall at (2382, 1643), and the picture ends at 1350.
 test "a crack that's above the picture is circled at its top edge" {
   beds = [(480, 380, 5), (1310, 430, 14), (1670, 420, -8)]
-  tab = helpers.open_with_rig(levels[2], rig_of(beds, ropes: [(0, 2)], interval: 30))
+  tab = open_with_rig(levels[2], rig_of(beds, ropes: [(0, 2)], interval: 30))
   tab.click("Skip to the end")
   expect paint_at(tab, 2382, 1242) == "#c81e1e" and paint_at(tab, 2328, 1296) == "#c81e1e"
 }

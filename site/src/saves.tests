@@ -1,7 +1,9 @@
 import json
 import random
 import test_tabs { BrowserTab, css, open_tab }
-import ./helpers { bed_places, choose_level, messages, open_level, open_with_save, tally }
+import ./helpers/opening { open_level, open_with_save }
+import ./helpers/panel { borrow_farmers_rig, choose_level, messages, tally }
+import ./helpers/picture { bed_places, drag }
 import ./rules/rig { rig_of }
 
 with test_tabs
@@ -10,9 +12,9 @@ fn scores(tab: BrowserTab) -> List<Text> { tab.texts(css("[role=tab] .badge")) }
 
 test "a win is kept through a worse try and a reload, and so is each canyon's rig" {
   tab = open_tab("/")
-  helpers.drag(tab, (530, 680), (570, 580))
+  drag(tab, (530, 680), (570, 580))
   tab.type("Tilt of A", "36")
-  helpers.drag(tab, (990, 500), (990, 500))
+  drag(tab, (990, 500), (990, 500))
   expect scores(tab).is_empty()
   tab.click("Skip to the end")
   expect tab.texts(css(".verdict :is(h2, p)")) == ["A perfect dozen!", "12 delivered."]
@@ -37,7 +39,7 @@ test "a win is kept through a worse try and a reload, and so is each canyon's ri
 test "the farmer's rig works, earns no score, and can be undone" {
   tab = open_level("Three Farms")
   tab.click("Add a trampoline")
-  helpers.borrow_farmers_rig(tab)
+  borrow_farmers_rig(tab)
   tab.click("Skip to the end")
   expect tally(tab) == "0 waiting, 0 flying, 12 delivered, 0 broken"
   expect scores(tab).is_empty() and not tab.is_visible("Next canyon")
@@ -78,7 +80,7 @@ test "a rig that was replaced can be brought back after another canyon, or after
   tab = open_tab("/")
   tab.click("Add a trampoline")
   if each(true, false) {
-    helpers.borrow_farmers_rig(tab)
+    borrow_farmers_rig(tab)
     tab.click("Skip to the end")
     tab.click("Next canyon")
     choose_level(tab, "First Crossing")
@@ -110,7 +112,7 @@ fn take_step(tab: BrowserTab, step: Step) {
     :nudge => if tab.is_visible("Select A") { tab.press_in("Select A", "up") }
     :remove => if tab.is_visible("Remove A") { tab.click("Remove A") }
     :farmer => {
-      helpers.borrow_farmers_rig(tab)
+      borrow_farmers_rig(tab)
       tab.click("Ask the farmer")
     }
     :start_over => tab.click("Start over")

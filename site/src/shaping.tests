@@ -1,9 +1,10 @@
 import test_tabs { BrowserTab, open_blank_tab, role }
-import ./editor { edit_copy_of, place_of }
-import ./helpers {
-  Reader, bed_places, canvas, drag, hold, messages, open_tab_of, paint_at, pixel_of, scenery_at,
-  texts_with,
+import ./helpers/opening { edit_copy_of }
+import ./helpers/panel { messages, open_tab_of, place_of }
+import ./helpers/picture {
+  bed_places, canvas, drag, hold, paint_at, pixel_of, point_at, scenery_at,
 }
+import ./helpers/words { Reader, texts_with }
 import ./picture/lettering { Lettering }
 
 with test_tabs
@@ -69,7 +70,7 @@ test "a drag that's refused, canceled or only a click leaves the canyon and its 
   // It passes places that are allowed, on its way to one that isn't.
   hold(tab, (1500, 70), (1550, 120))
   expect place_of(tab, "corner 4") == "1550 120"
-  helpers.point_at(tab, 1000, 150)
+  point_at(tab, 1000, 150)
   expect texts_with("ground") == ["The ground can't cross or touch itself."]
   tab.pointer_up()
   expect messages(tab) == ["The ground can't cross or touch itself."] and texts_with("ground") == []
@@ -78,7 +79,7 @@ test "a drag that's refused, canceled or only a click leaves the canyon and its 
   expect messages(tab)[0] == "A nest may rest on the rock, but can't be in it."
   hold(tab, (1290, 230), (1290, 600))
   tab.press("escape")
-  helpers.point_at(tab, 1290, 700)
+  point_at(tab, 1290, 700)
   tab.pointer_up()
   for at in [(700, 70), (1500, 70), (1400, 600)] { drag(tab, at, (at.0 + 7, at.1)) }
   expect place_of(tab, "corner 4") == "1500 70" and place_of(tab, "the near nest") == "1290 200"
@@ -90,7 +91,7 @@ test "a drag does no more once its corner is deleted" {
   tab = edit_copy_of("First Crossing")
   hold(tab, (1560, 330), (1560, 300))
   tab.press("delete")
-  helpers.point_at(tab, 1500, 250)
+  point_at(tab, 1500, 250)
   tab.pointer_up()
   expect place_of(tab, "corner 2") == "1570 190" and place_of(tab, "corner 3") == "2400 330"
 }

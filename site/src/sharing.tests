@@ -1,11 +1,14 @@
 import test_tabs { BrowserTab, css, open_blank_tab, open_tab }
-import ./helpers {
-  Reader, bed_places, choose_level, messages, open_tab_of, open_with_save, tabs_of, texts_with,
+import ./helpers/opening { open_copy_of, open_made, open_with_save }
+import ./helpers/panel {
+  borrow_farmers_rig, choose_level, delete_canyon, messages, open_tab_of, set, tabs_of,
 }
+import ./helpers/picture { bed_places }
+import ./helpers/samples { four_and_eight, twenty_canyons }
+import ./helpers/words { Reader, texts_with }
 import ./picture/lettering { Lettering }
 import ./rules/design { Design }
-import ./rules/link { four_and_eight }
-import ./shelf { twenty_canyons }
+import ./rules/link
 
 with test_tabs
 
@@ -16,7 +19,7 @@ fn address_of(parcel: Parcel) -> Text { "/#{link.pack(parcel)}" }
 
 fn won_four_and_eight() -> BrowserTab {
   sent = four_and_eight()
-  tab = helpers.open_made(Design { ..sent.design, name: "My canyon" }, sent.rig)
+  tab = open_made(Design { ..sent.design, name: "My canyon" }, sent.rig)
   expect not tab.is_visible("Copy link")
   tab.click("Skip to the end")
   tab
@@ -27,7 +30,7 @@ test "a link opens the canyon in another browser, where the sender's rig is the 
   set_time_limit(300s)
   sender = won_four_and_eight()
   sender.click("Edit the canyon")
-  helpers.set(sender, "Name", name)
+  set(sender, "Name", name)
   sender.click("Copy link")
   copied = sender.copied() else panic("the link is copied")
   expect copied.size < 2000
@@ -46,7 +49,7 @@ test "a link opens the canyon in another browser, where the sender's rig is the 
     and messages(tab) == []
   expect not tab.is_visible("Edit the canyon") and tab.is_disabled("Undo")
 
-  helpers.borrow_farmers_rig(tab)
+  borrow_farmers_rig(tab)
   tab.click("Skip to the end")
   expect bed_places(tab) == "A 530 840 B 950 710" and open_tab_of(tab) == name
   expect tab.texts(css(".verdict p")) == ["12 delivered by the farmer's rig. Now find your own."]
@@ -65,7 +68,7 @@ test "a link opens the canyon in another browser, where the sender's rig is the 
     expect bed_places(tab) == "A 530 850 B 950 710"
   }
 
-  helpers.delete_canyon(tab)
+  delete_canyon(tab)
   tab.reload()
   expect tabs_of(tab).size == 7 and messages(tab) == []
 }
@@ -75,7 +78,7 @@ test "a canyon that differs at all is another tab, and a received one's copy can
   tab = open_tab(address_of(four_and_eight()))
   tab.click("Make a canyon")
   tab.click("Edit the canyon")
-  helpers.set(tab, "Limit, in g", "15")
+  set(tab, "Limit, in g", "15")
 
   // This is now the same as the copy, which wasn't received.
   var stricter = four_and_eight()
@@ -89,7 +92,7 @@ test "a canyon that differs at all is another tab, and a received one's copy can
 
 test "a link brings its speckled egg, and another speckled egg or none makes another canyon" {
   set_time_limit(300s)
-  sender = helpers.open_copy_of("Half and Half")
+  sender = open_copy_of("Half and Half")
   sender.click("Edit the canyon")
   tab = open_blank_tab(browser: "friend")
   for (choice, speckled, tabs) in [("2", "2", 8), ("6", "6", 9), ("None", "", 10), ("2", "2", 10)] {
@@ -130,7 +133,7 @@ test "with 20 canyons, a link to a new one is refused, and one that was received
   expect tab.stored(:local, "progress") == twenty_canyons()
 
   choose_level(tab, "Canyon 3")
-  helpers.delete_canyon(tab)
+  delete_canyon(tab)
   for _ in 0..2 {
     choose_level(tab, "The Toll")
     tab.visit(address_of(four_and_eight()))

@@ -1,19 +1,17 @@
-import json
 import test_tabs { BrowserTab, css, open_tab }
-import ./helpers {
-  bed_places, choose_level, delete_canyon, messages, open_copy_of, open_tab_of, open_with_save,
-  tabs_of,
+import ./helpers/opening { open_copy_of, open_with_save }
+import ./helpers/panel {
+  borrow_farmers_rig, choose_level, delete_canyon, messages, open_tab_of, tabs_of,
 }
-import ./rules/added { Added }
-import ./rules/progress { Progress }
-import ./rules/rig { rig_of }
+import ./helpers/picture { bed_places }
+import ./helpers/samples { twenty_canyons }
 
 with test_tabs
 
 test "a made canyon is a copy with the same rig, no score and no farmer, and outlasts a reload" {
   set_time_limit(120s)
   tab = open_with_save(`{"open":"needle","best":{"needle":7}}`)
-  helpers.borrow_farmers_rig(tab)
+  borrow_farmers_rig(tab)
   expect tab.is_visible("Ask the farmer") and not tab.is_visible("Delete the canyon")
   tab.click("Make a canyon")
   expect tabs_of(tab).size == 8 and open_tab_of(tab) == "My canyon"
@@ -41,19 +39,6 @@ test "deleting asks first, and leaves nothing of the canyon in the save" {
   delete_canyon(tab)
   expect tabs_of(tab).size == 7 and open_tab_of(tab) == "First Crossing" and messages(tab) == []
   expect tab.stored(:local, "progress")?.contains("added") == false
-}
-
-// Copies of First Crossing, each with its own name, rig and score.
-pub fn twenty_canyons() -> Text {
-  var all = Progress {}
-  for number in 1..=20 {
-    id = "added-{number}"
-    all.canyons[id] = Added { design: Design("Canyon {number}", levels[0].canyon) }
-    all.rigs[id] = rig_of([(500 + number, 500, 0)])
-    all.best[id] = number % 12 + 1
-  }
-
-  json.encode(all)
 }
 
 fn is_in_window(tab: BrowserTab, target: Str) -> Bool {

@@ -1,6 +1,8 @@
 // Playing with one finger, on a phone that's turned on its side.
 import test_tabs { BoundingBox, BrowserTab, css, role, wait }
-import ./helpers { bed_places, canvas, pixel_of }
+import ./helpers/opening { open_by_touch }
+import ./helpers/panel { set, tally }
+import ./helpers/picture { bed_places, canvas, pixel_of }
 import ./rules/levels { levels }
 
 with test_tabs
@@ -8,7 +10,7 @@ with test_tabs
 data Phone { tab: BrowserTab, width: F64, height: F64 }
 
 fn open_phone(name: Str, size: (Int, Int)) -> Phone {
-  tab = helpers.open_by_touch(name, size.0, size.1)
+  tab = open_by_touch(name, size.0, size.1)
   tab.visit("/")
   Phone { tab, width: F64(size.0), height: F64(size.1) }
 }
@@ -70,7 +72,7 @@ test "one finger reaches the panel with the whole picture in view, and can send,
   }
 
   phone.expect_whole_picture()
-  expect helpers.tally(tab) == "0 waiting, 0 flying, 12 delivered, 0 broken"
+  expect tally(tab) == "0 waiting, 0 flying, 12 delivered, 0 broken"
 
   phone.swipe_to("Back to building")
   tab.tap("Back to building")
@@ -148,12 +150,12 @@ test "a swipe from the picture leaves a replay playing, and a tap there ends it"
 
 test "as a phone is turned, the log and a message keep to the column, clear of the picture" {
   set_time_limit(120s)
-  tab = helpers.open_by_touch("First Crossing", 390, 844)
+  tab = open_by_touch("First Crossing", 390, 844)
   tab.click("Make a canyon")
   tab.click("Edit the canyon")
   tab.click("Skip to the end")
   tab.resize(844, 390)
-  helpers.set(tab, "Ropes", "9")
+  set(tab, "Ropes", "9")
   picture = tab.bounding_box(canvas())
   for box in tab.bounding_boxes(css(".toast, .log td")) {
     expect picture.x + picture.width <= box.x and box.x + box.width <= 844.0

@@ -1,6 +1,8 @@
 // Touching the sliders, on an upright phone.
 import test_tabs { BrowserTab, css, role, wait }
-import ./helpers { open_by_touch }
+import ./helpers/opening { open_by_touch }
+import ./helpers/panel { open_tab_of, tally }
+import ./helpers/picture { canvas, drag, pixel_of }
 
 with test_tabs
 
@@ -91,7 +93,7 @@ test "any slider follows a drag, and all of it goes back if that's canceled, wha
   has_second_finger = each(false, true)
 
   // A drag that's canceled leaves no trampoline selected.
-  helpers.drag(tab, (2000, 1200), (2000, 1200))
+  drag(tab, (2000, 1200), (2000, 1200))
   before = all_of(tab)
   for name in sliders {
     slider = role(:field, name)
@@ -99,8 +101,8 @@ test "any slider follows a drag, and all of it goes back if that's canceled, wha
     move_finger(tab, slider, 1.0)
     expect tab.value(slider) == tab.attribute(slider, "max")
     if has_second_finger {
-      (x, y) = helpers.pixel_of(tab, 1300, 900)
-      tab.finger_down(helpers.canvas(), x, y, finger: 2)
+      (x, y) = pixel_of(tab, 1300, 900)
+      tab.finger_down(canvas(), x, y, finger: 2)
       tab.finger_up(finger: 2)
       other = if name == "Tilt of A" { "Tilt of B" } else { "Tilt of A" }
       tab.finger_down(other, 20.0, 8.0, finger: 2)
@@ -138,7 +140,7 @@ test "on any slider, a tap or a drag that ends is saved as one step, by finger o
   }
 
   tab.reload()
-  expect figures(tab) == ["85°", "85°", "3.00 s"] and helpers.open_tab_of(tab) == "My canyon 12/12"
+  expect figures(tab) == ["85°", "85°", "3.00 s"] and open_tab_of(tab) == "My canyon 12/12"
 }
 
 fn clock_of(tab: BrowserTab) -> F64 {
@@ -158,10 +160,10 @@ test "a replay that a finger has wound to its end earns no score, and plays on, 
   put_finger(tab, "Replay position", 0.2)
   before = clock_of(tab)
   move_finger(tab, "Replay position", 1.0)
-  expect helpers.tally(tab) == "0 waiting, 0 flying, 12 delivered, 0 broken"
-  expect helpers.open_tab_of(tab) == "My canyon"
+  expect tally(tab) == "0 waiting, 0 flying, 12 delivered, 0 broken"
+  expect open_tab_of(tab) == "My canyon"
   tab.cancel_touch()
   expect clock_of(tab).is_near(before, 0.15) and tab.is_visible("Pause")
   wait(4s)
-  expect clock_of(tab).is_near(before + 1.0, 0.15) and helpers.open_tab_of(tab) == "My canyon"
+  expect clock_of(tab).is_near(before + 1.0, 0.15) and open_tab_of(tab) == "My canyon"
 }

@@ -1,7 +1,9 @@
 // The speckled egg, as a maker chooses it and a player sees it.
 import test_tabs { BrowserTab, css, role }
-import ./editor { edit_copy_of, is_replaying, sent, tab_to }
-import ./helpers { Reader, messages, open_tab_of, paint_at, set, texts_with, words }
+import ./helpers/opening { edit_copy_of, open_copy_of, open_made, open_with_save }
+import ./helpers/panel { is_replaying, messages, open_tab_of, sent, set, tab_to }
+import ./helpers/picture { canvas, paint_at }
+import ./helpers/words { Reader, texts_with, words, words_with }
 import ./picture/lettering { Lettering }
 import ./rules/design { Design }
 import ./rules/levels { levels }
@@ -17,7 +19,7 @@ fn column(tab: BrowserTab, place: Int) -> List<Text> {
 }
 
 fn open_speckled(level: Int, number: Int, built: Rig) -> BrowserTab {
-  helpers.open_made(Design { ..Design("Spots", levels[level].canyon), speckled_egg: number }, built)
+  open_made(Design { ..Design("Spots", levels[level].canyon), speckled_egg: number }, built)
 }
 
 test "making egg 5 speckled ends the replay and clears the score, and 12 g doesn't crack it" {
@@ -75,14 +77,14 @@ test "with no trampolines, a speckled egg cracks on the rock as the others do" {
 
 test "on a phone, the keyboard alone makes egg 12 speckled and then none, with the picture in view" {
   set_time_limit(300s)
-  tab = helpers.open_copy_of("First Crossing")
+  tab = open_copy_of("First Crossing")
   tab.resize(390, 800)
   tab.press_in("Edit the canyon", "enter")
   tab_to(tab, chooser())
   for (key, expected) in [("end", "12"), ("home", "")] {
     tab.press(key)
     expect speckled(tab).join(" ") == expected and tab.is_focused(chooser())
-    (picture, field) = (tab.bounding_box(helpers.canvas()), tab.bounding_box(chooser()))
+    (picture, field) = (tab.bounding_box(canvas()), tab.bounding_box(chooser()))
     expect picture.y >= 0.0 and picture.y + picture.height <= field.y
     expect field.y + field.height <= 800.0 and not tab.overflows_horizontally(css("html"))
   }
@@ -98,7 +100,7 @@ test "a save from before there were speckled eggs opens whole, and has none" {
     `"corners":[[1500,70],[1570,190],[1560,330],[2400,330]],`,
     `"nests":[{"x":1760,"y":330,"wants":12}]}}}}`,
   ]
-  tab = helpers.open_with_save(pieces.join(""))
+  tab = open_with_save(pieces.join(""))
   tab.click("Edit the canyon")
   expect messages(tab) == [] and open_tab_of(tab) == "My canyon 12/12"
   expect speckled(tab) == [] and tab.value(chooser()) == "none"
@@ -110,7 +112,7 @@ fn limits(tab: BrowserTab) -> List<Text> { tab.texts(css(".limit, .speckled-limi
 
 // The figure over trampoline A, and its color.
 fn label_on_a(tab: BrowserTab) -> (Text, Text) {
-  label = helpers.words_with(" g").min_by(word => word.x) else panic("the landing has a label")
+  label = words_with(" g").min_by(word => word.x) else panic("the landing has a label")
   (label.text, paint_at(tab, label.x, label.y + 17))
 }
 
@@ -138,7 +140,7 @@ test "a planned crack isn't hidden by a harder landing beside it that does no ha
     with Lettering = Reader {} {
   set_time_limit(120s)
   plan = Design { ..Design("Spots", levels[2].canyon), limit: 20, speckled_egg: 1 }
-  tab = helpers.open_made(plan, levels[2].solution)
+  tab = open_made(plan, levels[2].solution)
   tab.click("Egg 4, waiting")
   expect label_on_a(tab) == ("11 g", red)
   tab.click("Skip to the end")
@@ -150,7 +152,7 @@ test "on a narrow phone, both limits are clear of each other and of the picture"
   tab = open_speckled(2, 12, levels[2].solution)
   tab.resize(320, 568)
   (plain, thin) = (tab.bounding_box(css(".limit")), tab.bounding_box(css(".speckled-limit")))
-  expect not thin.overlaps(plain) and not thin.overlaps(tab.bounding_box(helpers.canvas()))
+  expect not thin.overlaps(plain) and not thin.overlaps(tab.bounding_box(canvas()))
   expect thin.y >= 0.0 and not tab.overflows_horizontally(css("html"))
 }
 

@@ -1,5 +1,7 @@
 import test_tabs { BrowserTab, css }
-import ./helpers { borrow_farmers_rig, open_level, paint_at, scenery_at }
+import ./helpers/opening { open_level, open_made, open_with_rig }
+import ./helpers/panel { borrow_farmers_rig, choose_level }
+import ./helpers/picture { canvas, drag, paint_at, pixel_of, scenery_at }
 import ./rules/canyon { Nest }
 import ./rules/design { Design }
 import ./rules/levels { levels }
@@ -33,7 +35,7 @@ test "a tied bed is drawn at rest, then tight, then slack" {
 test "eggs that are trapped between two beds are reported as waiting" {
   tab = open_level("The Needle")
   for (name, x, tilt) in [("A", 430, "60"), ("B", 540, "-60")] {
-    helpers.drag(tab, (x, 760), (x, 760))
+    drag(tab, (x, 760), (x, 760))
     tab.type("Tilt of {name}", tilt)
   }
 
@@ -44,7 +46,7 @@ test "eggs that are trapped between two beds are reported as waiting" {
 
 test "a rope hangs between its pulleys" {
   tab = open_level("Half and Half")
-  for x in [1000, 1400] { helpers.drag(tab, (x, 800), (x, 800)) }
+  for x in [1000, 1400] { drag(tab, (x, 800), (x, 800)) }
   expect paint_at(tab, 1200, 675) == "clear"
   tab.type("Rope of A", "To B")
   expect paint_at(tab, 1200, 675) != "clear"
@@ -63,21 +65,21 @@ test "the label over a planned landing is red if that would crack the shell" {
 
   // This landing is 25 g, and the two limits are 9 g and 35 g.
   for (name, color) in [("Thin Shells", "#c81e1e"), ("The Toll", "#3a2418")] {
-    helpers.choose_level(tab, name)
-    helpers.drag(tab, (550, 590), (550, 590))
+    choose_level(tab, name)
+    drag(tab, (550, 590), (550, 590))
     expect paint_at(tab, 568, 683) == color
   }
 }
 
 fn covers(tab: BrowserTab, note: Str, x: Int, y: Int) -> Bool {
-  (picture, box) = (tab.bounding_box(helpers.canvas()), tab.bounding_box(css(note)))
-  (across, down) = helpers.pixel_of(tab, x, y)
+  (picture, box) = (tab.bounding_box(canvas()), tab.bounding_box(css(note)))
+  (across, down) = pixel_of(tab, x, y)
   box.x <= picture.x + across <= box.x + box.width
     and box.y <= picture.y + down <= box.y + box.height
 }
 
 test "in a small window, the verdict doesn't hide a high bed and the arcs round it" {
-  tab = helpers.open_with_rig(levels[1], rig_of([(500, 900, 20), (860, 960, -85)]))
+  tab = open_with_rig(levels[1], rig_of([(500, 900, 20), (860, 960, -85)]))
   tab.resize(980, 700)
   tab.click("Skip to the end")
   expect not covers(tab, ".verdict", 860, 960)
@@ -92,7 +94,7 @@ test "on a phone, the advice doesn't hide how many eggs the near nest wants" {
 
 // How many of the page's words and controls are inside the picture's frame.
 fn things_over_picture(tab: BrowserTab) -> Int {
-  picture = tab.bounding_box(helpers.canvas())
+  picture = tab.bounding_box(canvas())
   tab.bounding_boxes(css("p, h1, h2, li, b, span, button, input, .verdict")).count(box => {
     max(box.x, picture.x) < min(box.x + box.width, picture.x + picture.width)
       and max(box.y, picture.y) < min(box.y + box.height, picture.y + picture.height)
@@ -103,11 +105,11 @@ test "at any width, nothing lies over the picture, and it stays put as the notes
   set_time_limit(300s)
   tab = open_level("Three Farms")
   tab.resize(each(320, 700, 980, 1280), 1600)
-  frame = tab.bounding_box(helpers.canvas())
+  frame = tab.bounding_box(canvas())
   expect things_over_picture(tab) == 0
   for step in ["Add a trampoline", "Add a trampoline", "Skip to the end"] {
     tab.click(step)
-    expect things_over_picture(tab) == 0 and tab.bounding_box(helpers.canvas()) == frame
+    expect things_over_picture(tab) == 0 and tab.bounding_box(canvas()) == frame
   }
 }
 
@@ -117,7 +119,7 @@ test "on uneven ground, the barn, the farmer, the cacti and a nest's posts all r
     (2400, 700),
   ]
   nests: List<Nest> = [Nest { x: 1200, y: 800, wants: 12 }]
-  tab = helpers.open_made(Design { ..Design("Hills", levels[0].canyon), corners, nests }, Rig())
+  tab = open_made(Design { ..Design("Hills", levels[0].canyon), corners, nests }, Rig())
   expect scenery_at(tab, 450, 210) == "#74935c" and scenery_at(tab, 760, 410) == "#74935c"
   expect scenery_at(tab, 2175, 510) == "#35608f"
   expect scenery_at(tab, 2230, 720) == "#b93a2e" and scenery_at(tab, 2230, 550) == "#8d8074"

@@ -1,5 +1,6 @@
 import test_tabs { BrowserTab, css }
-import ./helpers { borrow_farmers_rig, open_level }
+import ./helpers/opening { open_level, open_with_rig }
+import ./helpers/panel { borrow_farmers_rig }
 import ./rules/delivery { Delivery }
 import ./rules/history
 import ./rules/levels { levels }
@@ -67,7 +68,7 @@ test "with a drawn rig, at any width, each number is whole, in its lane and at i
   (index, seed) = each((2, 45), (2, 162), (2, 666), (6, 438))
   built = drawn_rig(levels[index], u32(seed))
   expected = history.lanes(Delivery(levels[index].canyon, built).finished(), 0)
-  tab = helpers.open_with_rig(levels[index], built)
+  tab = open_with_rig(levels[index], built)
   end_tick = tab.attribute("Replay position", "max")?.to_float() else panic("a slider has an end")
   for width in [1280, 320, 700] {
     tab.resize(width, 800)

@@ -1,5 +1,7 @@
 import test_tabs { BrowserTab, css }
-import ./helpers { bed_places, borrow_farmers_rig, open_level, open_tab_of }
+import ./helpers/opening { open_level }
+import ./helpers/panel { borrow_farmers_rig, open_tab_of }
+import ./helpers/picture { bed_places }
 
 with test_tabs
 

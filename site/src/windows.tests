@@ -1,7 +1,9 @@
 // Editing a made canyon in one window, while its rig is built in another.
 import random
 import test_tabs { BrowserTab, css, open_tab, role }
-import ./helpers { bed_places, drag, messages, open_copy_of, open_tab_of, set }
+import ./helpers/opening { open_copy_of }
+import ./helpers/panel { choose_level, messages, open_tab_of, set }
+import ./helpers/picture { bed_places, drag, hold }
 import ./rules/design { Design }
 import ./rules/progress { read_save }
 import ./rules/rig { bed_name }
@@ -30,7 +32,7 @@ test "a box that would shut out another window's rig is refused, whether it's ty
   if each(true, false) {
     set(first, "Right", "1100")
   } else {
-    helpers.hold(first, (1440, 800), (1100, 800))
+    hold(first, (1440, 800), (1100, 800))
     expect right_edge(first) == "1440"
     first.pointer_up()
   }
@@ -109,9 +111,9 @@ test "a canyon's edits can't be undone after a visit, once another window has sa
   (first, second) = (open_copy_of("First Crossing"), open_tab("/"))
   first.click("Edit the canyon")
   set(first, "Limit, in g", "20")
-  helpers.choose_level(first, "The Toll")
+  choose_level(first, "The Toll")
   drag(second, (1000, 500), (1300, 700))
-  helpers.choose_level(first, "My canyon")
+  choose_level(first, "My canyon")
   expect bed_places(first) == newer_rig
   first.click("Undo")
   expect bed_places(first) == "A 570 580 B 1000 500" and first.is_visible("20 g")
@@ -122,12 +124,12 @@ test "a key that changes the rig during a drag of the box, or the other way roun
   set_time_limit(120s)
   tab = open_copy_of("First Crossing")
   tab.click("Edit the canyon")
-  helpers.hold(tab, (1000, 500), (900, 500))
+  hold(tab, (1000, 500), (900, 500))
   set(tab, "Right", "950")
   tab.pointer_up()
   expect saved_in(tab).0.zone.right == 950 and saved_in(tab).1 == "A 570 580 B 900 500"
 
-  helpers.hold(tab, (950, 800), (1200, 800))
+  hold(tab, (950, 800), (1200, 800))
   tab.press_in("Start over", "enter")
   tab.pointer_up()
   expect saved_in(tab).0.zone.right == 1200 and saved_in(tab).1 == ""

@@ -1,15 +1,8 @@
+import ../helpers/samples { four_and_eight }
 import ./canyon { Nest, Zone }
 import ./change { drawn_design }
 import ./levels { levels }
 import ./rig { rig_of }
-
-// Half and Half, with nests that want 4 and 8.
-pub fn four_and_eight() -> Parcel {
-  var plan = Design("<b>Żółw</b> & 🥚", levels[2].canyon)
-  (plan.nests[0].wants, plan.nests[1].wants) = (4, 8)
-  rig = rig_of([(530, 840, 17), (950, 710, 15)], ropes: [(0, 1)], interval: 75)
-  Parcel { design: plan, rig }
-}
 
 test "each of the seven canyons can be sent with the farmer's rig, and not with the first one" {
   level = levels[each(0..levels.size)]
