@@ -3,7 +3,8 @@ import ./helpers/opening { edit_copy_of, open_copy_of, open_made }
 import ./helpers/panel {
   choose_level, is_replaying, messages, open_tab_of, place_of, sent, set, tab_to,
 }
-import ./helpers/picture { bed_places, canvas, drag }
+import ./helpers/phone { Phone }
+import ./helpers/picture { bed_places, drag }
 import ./rules/design { Design }
 import ./rules/levels { levels }
 import ./rules/rig { Rig, rig_of }
@@ -184,16 +185,14 @@ test "a spire is added to the floor by the keyboard alone, and all twelve crack 
 test "on a phone, the picture is in view as the panel moves a nest into the air" {
   set_time_limit(120s)
   tab = open_made(Design("Posts", levels[0].canyon), rig_of([(570, 550, 0)]))
-  tab.resize(390, 800)
+  phone = Phone(tab, 390, 800)
   tab.click("Edit the canyon")
   for (x, fate) in [
     (730, "Cracked on the underside of the nest | A at rest | 672 g"),
     (800, "Delivered to the nest | A at rest | 27 g"),
   ] {
     put(tab, "the nest", x, 700)
-    (picture, field) = (tab.bounding_box(canvas()), tab.bounding_box(css(":focus")))
-    expect picture.y >= 0.0 and picture.y + picture.height <= field.y
-    expect field.y + field.height <= 800.0 and not tab.overflows_horizontally(css("html"))
+    phone.expect_under_picture(css(":focus"))
     expect sent(tab) == [fate]
   }
 }

@@ -1,36 +1,26 @@
 // Playing on an upright phone, where the controls are far below the top of the page.
-import test_tabs { BoundingBox, BrowserTab, becomes_true, css, role, wait }
+import test_tabs { becomes_true, css, role, wait }
 import ./helpers/opening { open_level }
 import ./helpers/panel { borrow_farmers_rig }
-import ./helpers/picture { canvas, point_at }
+import ./helpers/phone { Phone }
+import ./helpers/picture { point_at }
 
 with test_tabs
 
-data Phone { tab: BrowserTab, height: Int }
-
-// Three Farms, with six trampolines mounted.
-fn open_phone(width: Int, height: Int) -> Phone {
+// Three Farms with all six trampolines mounted, which makes the longest panel.
+fn open_full_rig(width: Int, height: Int) -> Phone {
   tab = open_level("Three Farms")
   borrow_farmers_rig(tab)
   for _ in 0..3 { tab.click("Add a trampoline") }
-  tab.resize(width, height)
+  phone = Phone(tab, width, height)
   tab.reload()
-  Phone { tab, height }
-}
-
-fn Phone.picture(self) -> BoundingBox { @tab.bounding_box(canvas()) }
-fn Phone.shows(self, box: BoundingBox) -> Bool { 0.0 <= box.y <= F64(@height) - box.height + 0.5 }
-
-fn Phone.expect_in_view(self, control: Str) {
-  box = @tab.bounding_box(control)
-  expect @shows(@picture())
-  expect @shows(box) and not box.overlaps(@picture())
+  phone
 }
 
 test "the whole picture is in view as a slider is moved, and as the first egg leaves" {
   set_time_limit(120s)
   (width, height) = each((390, 800), (320, 568))
-  phone = open_phone(width, height)
+  phone = open_full_rig(width, height)
   for (slider, value) in [(css("input[step='5']"), "100"), ("Tilt of F", "20")] {
     phone.tab.type(slider, value)
     phone.expect_in_view(slider)
@@ -42,17 +32,15 @@ test "the whole picture is in view as a slider is moved, and as the first egg le
   phone.expect_in_view("Back to building")
 }
 
-fn Phone.scroll(self, down: F64) { @tab.scroll_by(canvas(), 0.0, down) }
-
 test "however far the page is scrolled, the whole picture is in view, with nothing over it" {
   set_time_limit(300s)
   (width, height) = each((320, 568), (430, 932), (768, 1024))
-  phone = open_phone(width, height)
+  phone = open_full_rig(width, height)
   phone.tab.press("e")
   var top = 1.0
   while phone.tab.bounding_box(css("main")).y != top {
     top = phone.tab.bounding_box(css("main")).y
-    expect phone.shows(phone.picture())
+    phone.expect_whole_picture()
 
     // This fails if something else is at the point.
     for y in [100, 675, 1250] { point_at(phone.tab, 600, y) }
@@ -65,7 +53,7 @@ test "however far the page is scrolled, the whole picture is in view, with nothi
 test "wherever Tab takes the focus, down or up, that control and the picture are both in view" {
   set_time_limit(300s)
   (width, height) = each((320, 568), (390, 800))
-  phone = open_phone(width, height)
+  phone = open_full_rig(width, height)
   phone.tab.press("e")
   phone.tab.focus("Play")
   for (key, last) in [("tab", "Ask the farmer"), ("shift+tab", role(:button, "Play"))] {
@@ -78,7 +66,7 @@ test "wherever Tab takes the focus, down or up, that control and the picture are
 
 test "a control that has been scrolled behind the picture comes out when it's used" {
   set_time_limit(300s)
-  phone = open_phone(320, 568)
+  phone = open_full_rig(320, 568)
   for (control, key) in [
     ("Replay position", "end"),
     (css(".carton :first-child"), "enter"),
@@ -102,7 +90,7 @@ test "a control that has been scrolled behind the picture comes out when it's us
 test "a slider stays under the finger as it makes the chart grow" {
   set_time_limit(120s)
   (width, height) = each((320, 568), (430, 1200))
-  phone = open_phone(width, height)
+  phone = open_full_rig(width, height)
   slider = css("input[step='5']")
   phone.scroll(phone.tab.bounding_box(slider).y - F64(height) / 2.0)
   (place, chart) = (phone.tab.bounding_box(slider), phone.tab.bounding_box(css(".timing")))
@@ -112,7 +100,7 @@ test "a slider stays under the finger as it makes the chart grow" {
 }
 
 test "the keys still scroll the page while a button has the focus" {
-  phone = open_phone(320, 568)
+  phone = open_full_rig(320, 568)
   phone.tab.press("e")
   phone.tab.focus("Play")
   for _ in 0..12 { phone.tab.press("down") }
@@ -122,7 +110,7 @@ test "the keys still scroll the page while a button has the focus" {
 test "on a desk, wide or narrow, the picture scrolls away with the page" {
   set_time_limit(120s)
   (width, height) = each((1280, 800), (900, 600))
-  phone = open_phone(width, height)
+  phone = open_full_rig(width, height)
   phone.tab.press("e")
   before = phone.picture().y
   phone.scroll(300.0)

@@ -1,9 +1,8 @@
-import test_tabs { BrowserTab, open_blank_tab, role }
+import test_tabs { BrowserTab, role }
 import ./helpers/opening { edit_copy_of }
 import ./helpers/panel { messages, open_tab_of, place_of }
-import ./helpers/picture {
-  bed_places, canvas, drag, hold, paint_at, pixel_of, point_at, scenery_at,
-}
+import ./helpers/phone { open_phone }
+import ./helpers/picture { bed_places, drag, hold, paint_at, point_at, scenery_at }
 import ./helpers/words { Reader, texts_with }
 import ./picture/lettering { Lettering }
 
@@ -98,16 +97,11 @@ test "a drag does no more once its corner is deleted" {
 
 test "on a phone a finger drags a nest, and only while the canyon is being edited" {
   set_time_limit(120s)
-  tab = open_blank_tab()
-  tab.add_touch_screen()
-  tab.resize(390, 800)
-  tab.visit("/")
+  phone = open_phone("First Crossing", 390, 800)
+  tab = phone.tab
   tab.click("Make a canyon")
-  (from, to) = (pixel_of(tab, 1760, 360), pixel_of(tab, 1900, 760))
   for expected in ["1760 330", "1900 730"] {
-    tab.finger_down(canvas(), from.0, from.1)
-    tab.finger_move(canvas(), to.0, to.1)
-    tab.finger_up()
+    phone.drag((1760, 360), (1900, 760))
     if tab.is_visible("Edit the canyon") { tab.click("Edit the canyon") }
     expect place_of(tab, "the nest") == expected
   }

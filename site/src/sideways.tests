@@ -1,66 +1,31 @@
 // Playing with one finger, on a phone that's turned on its side.
-import test_tabs { BoundingBox, BrowserTab, css, role, wait }
-import ./helpers/opening { open_by_touch }
+import test_tabs { css, role, wait }
 import ./helpers/panel { set, tally }
+import ./helpers/phone { Phone, open_phone }
 import ./helpers/picture { bed_places, canvas, pixel_of }
 import ./rules/levels { levels }
 
 with test_tabs
 
-data Phone { tab: BrowserTab, width: F64, height: F64 }
-
-fn open_phone(name: Str, size: (Int, Int)) -> Phone {
-  tab = open_by_touch(name, size.0, size.1)
-  tab.visit("/")
-  Phone { tab, width: F64(size.0), height: F64(size.1) }
-}
-
-fn Phone.picture(self) -> BoundingBox { @tab.bounding_box(canvas()) }
-fn Phone.scrolled(self) -> F64 { -@tab.bounding_box(css("html")).y }
-
-fn Phone.shows(self, box: BoundingBox) -> Bool {
-  -0.5 <= box.x <= @width - box.width + 0.5 and -0.5 <= box.y <= @height - box.height + 0.5
-}
-
-fn Phone.expect_whole_picture(self) {
-  picture = @picture()
-  expect @shows(picture) and picture.width.is_near(picture.height * 16.0 / 9.0, 1.0)
-}
-
-// From a point of the screen, straight up or down.
-fn Phone.swipe(self, x: F64, y: F64, down: F64) {
-  @tab.finger_down(css("html"), x, y + @scrolled())
-  @tab.finger_move(css("html"), x, y + down + @scrolled())
-  @tab.finger_up()
-}
-
-// Between two places in the canyon.
-fn Phone.drag(self, from: (Int, Int), to: (Int, Int)) {
-  (start, end) = (pixel_of(@tab, from.0, from.1), pixel_of(@tab, to.0, to.1))
-  @tab.finger_down(canvas(), start.0, start.1)
-  @tab.finger_move(canvas(), end.0, end.1)
-  @tab.finger_up()
-}
-
-fn Phone.swipe_to(self, control: Str) {
+// Swipes the column beside the picture until the control is in view.
+fn swipe_to(phone: Phone, control: Str) {
   for _ in 0..20 {
-    box = @tab.bounding_box(control)
-    if @shows(box) { break }
-    @swipe(@width - 150.0, @height / 2.0, if box.y < 0.0 { 150.0 } else { -150.0 })
+    box = phone.tab.bounding_box(control)
+    if phone.shows(box) { break }
+    phone.swipe(phone.width - 150.0, phone.height / 2.0, if box.y < 0.0 { 150.0 } else { -150.0 })
   }
 
-  box = @tab.bounding_box(control)
-  expect @shows(box) and not box.overlaps(@picture())
-  @expect_whole_picture()
+  phone.expect_in_view(control)
 }
 
 test "one finger reaches the panel with the whole picture in view, and can send, watch and build" {
   set_time_limit(300s)
-  phone = open_phone("Three Farms", each((844, 390), (932, 430), (667, 375)))
+  (width, height) = each((844, 390), (932, 430), (667, 375))
+  phone = open_phone("Three Farms", width, height)
   tab = phone.tab
   before = (tab.screen(), tab.stored(:local, "progress"))
   for control in [role(:field, "Time between eggs"), "Make a canyon", "Send the dozen"] {
-    phone.swipe_to(control)
+    swipe_to(phone, control)
   }
 
   expect (tab.screen(), tab.stored(:local, "progress")) == before
@@ -74,7 +39,7 @@ test "one finger reaches the panel with the whole picture in view, and can send,
   phone.expect_whole_picture()
   expect tally(tab) == "0 waiting, 0 flying, 12 delivered, 0 broken"
 
-  phone.swipe_to("Back to building")
+  swipe_to(phone, "Back to building")
   tab.tap("Back to building")
   bed = levels[6].solution.beds[0]
   phone.drag((bed.x, bed.y), (bed.x, bed.y - 300))
@@ -83,7 +48,7 @@ test "one finger reaches the panel with the whole picture in view, and can send,
 
 test "a swipe from the middle of the picture scrolls the page, and mounts nothing" {
   set_time_limit(120s)
-  phone = open_phone("First Crossing", (844, 390))
+  phone = open_phone("First Crossing", 844, 390)
   (picture, (x, y)) = (phone.picture(), pixel_of(phone.tab, 1300, 900))
   phone.swipe(picture.x + x, picture.y + y, -120.0)
   expect phone.scrolled() > 80.0 and bed_places(phone.tab) == "A 570 580 B 1000 500"
@@ -97,7 +62,7 @@ fn controls() -> Text {
 
 test "wherever a finger scrolls to, the whole picture shows, nothing changes, and no control is missed" {
   set_time_limit(600s)
-  (size, doing) = each(
+  ((width, height), doing) = each(
     ((568, 320), Doing.editing),
     ((667, 375), Doing.watching),
     ((740, 280), Doing.building),
@@ -105,12 +70,12 @@ test "wherever a finger scrolls to, the whole picture shows, nothing changes, an
     ((960, 540), Doing.watching),
     ((1096, 411), Doing.editing),
   )
-  phone = open_phone("Three Farms", size)
+  phone = open_phone("Three Farms", width, height)
   tab = phone.tab
   tab.click("Make a canyon")
   if doing == :editing { tab.click("Edit the canyon") }
   if doing == :watching { tab.click("Skip to the end") }
-  tab.scroll_by(canvas(), 0.0, -9000.0)
+  phone.scroll(-9000.0)
   before = (tab.screen(), tab.stored(:local, "progress"))
   expect phone.scrolled() == 0.0 and not tab.overflows_horizontally(css("html"))
 
@@ -140,7 +105,7 @@ test "wherever a finger scrolls to, the whole picture shows, nothing changes, an
 
 test "a swipe from the picture leaves a replay playing, and a tap there ends it" {
   set_time_limit(120s)
-  phone = open_phone("First Crossing", (844, 390))
+  phone = open_phone("First Crossing", 844, 390)
   phone.tab.tap("Play")
   phone.drag((1300, 500), (1300, 1200))
   expect phone.scrolled() > 80.0 and phone.tab.is_visible("Pause")
@@ -150,7 +115,7 @@ test "a swipe from the picture leaves a replay playing, and a tap there ends it"
 
 test "as a phone is turned, the log and a message keep to the column, clear of the picture" {
   set_time_limit(120s)
-  tab = open_by_touch("First Crossing", 390, 844)
+  tab = open_phone("First Crossing", 390, 844).tab
   tab.click("Make a canyon")
   tab.click("Edit the canyon")
   tab.click("Skip to the end")
@@ -164,7 +129,7 @@ test "as a phone is turned, the log and a message keep to the column, clear of t
 
 test "a finger still taps and drags in the picture, up and down too, and the page stays put" {
   set_time_limit(120s)
-  phone = open_phone("First Crossing", (844, 390))
+  phone = open_phone("First Crossing", 844, 390)
   tab = phone.tab
   tab.click("Make a canyon")
   tab.click("Remove B")

@@ -1,7 +1,7 @@
 // Touching the sliders, on an upright phone.
 import test_tabs { BrowserTab, css, role, wait }
-import ./helpers/opening { open_by_touch }
 import ./helpers/panel { open_tab_of, tally }
+import ./helpers/phone { open_phone }
 import ./helpers/picture { canvas, drag, pixel_of }
 
 with test_tabs
@@ -27,8 +27,7 @@ fn move_finger(tab: BrowserTab, slider: Str, share: F64, down: F64 = 0.0) {
 
 test "a swipe that starts on a tilt scrolls the page, and leaves the tilt" {
   set_time_limit(120s)
-  tab = open_by_touch("First Crossing", 390, 800)
-  tab.reload()
+  tab = open_phone("First Crossing", 390, 800).tab
   put_finger(tab, "Tilt of A", 0.12)
   move_finger(tab, "Tilt of A", 0.12, down: -120.0)
   tab.finger_up()
@@ -40,7 +39,7 @@ test "a swipe that starts on a tilt scrolls the page, and leaves the tilt" {
 
 test "a drag of the interval goes back if it's canceled, and is one step if the finger lifts" {
   set_time_limit(120s)
-  tab = open_by_touch("First Crossing", 390, 800)
+  tab = open_phone("First Crossing", 390, 800).tab
   tab.click("Make a canyon")
   for is_canceled in [true, false] {
     put_finger(tab, interval(), 50.0 / 270.0)
@@ -61,7 +60,7 @@ const sliders: List<Text> = ["Replay position", "Tilt of A", "Tilt of B", "Time 
 
 // A made canyon with no score yet, and a step each for Undo and Redo.
 fn open_midway() -> BrowserTab {
-  tab = open_by_touch("First Crossing", 390, 800)
+  tab = open_phone("First Crossing", 390, 800).tab
   tab.click("Make a canyon")
   for key in ["left", "up", "ctrl+z"] { tab.press_in("Select B", key) }
   expect tab.count(css("input[type=range]")) == sliders.size
@@ -149,7 +148,7 @@ fn clock_of(tab: BrowserTab) -> F64 {
 
 test "a replay that a finger has wound to its end earns no score, and plays on, if that's canceled" {
   set_time_limit(120s)
-  tab = open_by_touch("First Crossing", 390, 800)
+  tab = open_phone("First Crossing", 390, 800).tab
   tab.click("Make a canyon")
   tab.set_frame_rate(10)
   tab.click("¼×")

@@ -2,6 +2,7 @@
 import test_tabs { BrowserTab, css, role }
 import ./helpers/opening { edit_copy_of, open_copy_of, open_made, open_with_save }
 import ./helpers/panel { is_replaying, messages, open_tab_of, sent, set, tab_to }
+import ./helpers/phone { Phone }
 import ./helpers/picture { canvas, paint_at }
 import ./helpers/words { Reader, texts_with, words, words_with }
 import ./picture/lettering { Lettering }
@@ -78,15 +79,13 @@ test "with no trampolines, a speckled egg cracks on the rock as the others do" {
 test "on a phone, the keyboard alone makes egg 12 speckled and then none, with the picture in view" {
   set_time_limit(300s)
   tab = open_copy_of("First Crossing")
-  tab.resize(390, 800)
+  phone = Phone(tab, 390, 800)
   tab.press_in("Edit the canyon", "enter")
   tab_to(tab, chooser())
   for (key, expected) in [("end", "12"), ("home", "")] {
     tab.press(key)
     expect speckled(tab).join(" ") == expected and tab.is_focused(chooser())
-    (picture, field) = (tab.bounding_box(canvas()), tab.bounding_box(chooser()))
-    expect picture.y >= 0.0 and picture.y + picture.height <= field.y
-    expect field.y + field.height <= 800.0 and not tab.overflows_horizontally(css("html"))
+    phone.expect_under_picture(chooser())
   }
 }
 

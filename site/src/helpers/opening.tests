@@ -29,17 +29,6 @@ pub fn edit_copy_of(name: Str) -> BrowserTab {
   tab
 }
 
-// Opens a canyon on a touch screen, with the farmer's rig.
-pub fn open_by_touch(name: Str, width: Int, height: Int) -> BrowserTab {
-  tab = open_blank_tab()
-  tab.add_touch_screen()
-  tab.resize(width, height)
-  tab.visit("/")
-  choose_level(tab, name)
-  borrow_farmers_rig(tab)
-  tab
-}
-
 pub fn open_with_save(saved: Str) -> BrowserTab {
   tab = open_blank_tab()
   tab.store(:local, "progress", saved)
