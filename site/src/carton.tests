@@ -1,7 +1,7 @@
 import test_tabs { BrowserTab, css }
 import ./helpers/opening { open_level }
 import ./helpers/panel { borrow_farmers_rig }
-import ./helpers/picture { drag, paint_at }
+import ./helpers/picture { crack_red, drag, paint_at }
 
 with test_tabs
 
@@ -32,7 +32,7 @@ test "a trampoline that stops an egg too sharply is named and circled" {
 
   // After a second it's falling at 9.8 m/s, and stops in 40 cm, which is 24.5 g.
   expect row(tab, 1) == ["1", "Cracked on trampoline A", "A at rest", "25 g"]
-  expect paint_at(tab, 604, 592) == "#c81e1e"
+  expect paint_at(tab, 604, 592) == crack_red
 }
 
 test "following an egg fades the other arcs, until it's clicked again" {

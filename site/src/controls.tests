@@ -1,6 +1,7 @@
 import test_tabs { css }
 import ./helpers/opening { open_level }
-import ./helpers/picture { bed_places, paint_at }
+import ./helpers/panel { interval_slider }
+import ./helpers/picture { bed_places, ink_brown, paint_at }
 
 with test_tabs
 
@@ -9,7 +10,7 @@ test "trampolines are added in clear places until the shed is empty, and can be 
   tab.click("Add a trampoline")
   tab.click("Add a trampoline")
   expect bed_places(tab) == "A 530 680 B 810 600 C 1060 600"
-  expect paint_at(tab, 860, 600) == "#3a2418"
+  expect paint_at(tab, 860, 600) == ink_brown
   expect tab.is_disabled("Add a trampoline")
 
   tab.click("Remove B")
@@ -21,9 +22,9 @@ test "trampolines are added in clear places until the shed is empty, and can be 
 test "the sliders set a tilt and the interval" {
   tab = open_level("First Crossing")
   tab.type("Tilt of A", "-45")
-  tab.type(css("input[step='5']"), "125")
+  tab.type(interval_slider(), "125")
   expect tab.texts(css(".tilt, .interval")) == ["-45°", "1.25 s"]
-  expect paint_at(tab, 590, 740) == "#3a2418"
+  expect paint_at(tab, 590, 740) == ink_brown
   tab.click("Undo")
   expect tab.texts(css(".tilt, .interval")) == ["-45°", "0.80 s"]
 }

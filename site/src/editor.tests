@@ -6,7 +6,7 @@ import ./helpers/panel {
 import ./helpers/phone { Phone }
 import ./helpers/picture { bed_places, drag }
 import ./rules/design { Design }
-import ./rules/levels { levels }
+import ./rules/levels { first_crossing }
 import ./rules/rig { Rig, rig_of }
 
 with test_tabs
@@ -93,7 +93,7 @@ test "after a reload, Undo reaches only the rigs that the canyon now allows, and
 
 test "the shed and the box that were set are the ones that the player builds with" {
   set_time_limit(120s)
-  tab = open_made(Design("Narrow", levels[0].canyon), Rig())
+  tab = open_made(Design("Narrow", first_crossing.canyon), Rig())
   tab.click("Edit the canyon")
   for (field, text) in [
     ("Trampolines", "2"), ("Ropes", "3"), ("Left", "901"), ("Right", "905"), ("Bottom", "333"),
@@ -184,7 +184,7 @@ test "a spire is added to the floor by the keyboard alone, and all twelve crack 
 
 test "on a phone, the picture is in view as the panel moves a nest into the air" {
   set_time_limit(120s)
-  tab = open_made(Design("Posts", levels[0].canyon), rig_of([(570, 550, 0)]))
+  tab = open_made(Design("Posts", first_crossing.canyon), rig_of([(570, 550, 0)]))
   phone = Phone(tab, 390, 800)
   tab.click("Edit the canyon")
   for (x, fate) in [

@@ -1,13 +1,13 @@
 // The dotted lines, and their numbers.
 import test_tabs { BrowserTab }
 import ./helpers/opening { open_made, open_with_rig }
-import ./helpers/picture { canvas, paint_at, pixel_of }
-import ./helpers/words { Reader, Word, overlapping_labels, words, words_with }
+import ./helpers/picture { canvas, crack_red, hue_of, paint_at, pixel_of }
+import ./helpers/words { Reader, Word, label_on_a, overlapping_labels, words }
 import ./picture/lettering { Lettering }
 import ./picture/shapes { cream }
 import ./rules/delivery { Delivery }
 import ./rules/design { Design }
-import ./rules/levels { levels }
+import ./rules/levels { half_and_half, high_pasture, thin_shells, three_farms, toll }
 import ./rules/referee { drawn_rig }
 import ./rules/route
 
@@ -36,15 +36,12 @@ fn gaps(outcome: Delivery, word: Word, eggs: [Str]) -> List<F64> {
   eggs.map(egg => distance(path_of(outcome, egg), F64(word.x), F64(word.y)))
 }
 
-fn hue_of(tab: BrowserTab, word: Word) -> F64 {
-  (across, down) = pixel_of(tab, word.x, word.y)
-  color = tab.color_at(canvas(), across, down)
-  (red, green, blue) = (F64(color.r), F64(color.g), F64(color.b))
-  (3.0.sqrt() * (green - blue)).atan2(2.0 * red - green - blue).to_degrees()
-}
-
 fn expect_plainly_different(tab: BrowserTab) {
-  hues = numbers().map(word => hue_of(tab, word))
+  hues = numbers().map(word => {
+    (across, down) = pixel_of(tab, word.x, word.y)
+    hue_of(tab.color_at(canvas(), across, down))
+  })
+
   for index, hue in hues {
     for other in hues[..index] { expect 80.0 < (hue - other).abs() < 280.0 }
   }
@@ -53,10 +50,10 @@ fn expect_plainly_different(tab: BrowserTab) {
 test "in Thin Shells at 0.5 s, the 1 and the 5 are on their own lines, and the 3 is at its end"
     with Lettering = Reader {} {
   set_time_limit(120s)
-  var built = copy levels[4].solution
+  var built = copy thin_shells.solution
   built.interval = 50
-  outcome = Delivery(levels[4].canyon, built).finished()
-  tab = open_with_rig(levels[4], built)
+  outcome = Delivery(thin_shells.canyon, built).finished()
+  tab = open_with_rig(thin_shells, built)
   tab.resize(each(1280, 390), 800)
   [one, three, five] = numbers().sorted_by(word => word.text) else panic("there are three lines")
   expect [one.text, three.text, five.text] == ["1", "3", "5"]
@@ -79,10 +76,16 @@ test "in Thin Shells at 0.5 s, the 1 and the 5 are on their own lines, and the 3
 test "with a drawn rig, a line that has a stretch to itself has its number there, in its own color"
     with Lettering = Reader {} {
   set_time_limit(300s)
-  (index, seed) = each((2, 9), (2, 45), (3, 11), (5, 132), (6, 11))
-  built = drawn_rig(levels[index], u32(seed))
-  outcome = Delivery(levels[index].canyon, built).finished()
-  tab = open_with_rig(levels[index], built)
+  (level, seed) = each(
+    (half_and_half, 9),
+    (half_and_half, 45),
+    (toll, 11),
+    (high_pasture, 132),
+    (three_farms, 11),
+  )
+  built = drawn_rig(level, u32(seed))
+  outcome = Delivery(level.canyon, built).finished()
+  tab = open_with_rig(level, built)
   tab.click("Egg 12, waiting")
   for width in [1280, 390] {
     tab.resize(width, 800)
@@ -105,9 +108,8 @@ test "with a drawn rig, a line that has a stretch to itself has its number there
 test "a speckled egg that cracks has a line of its own, and so does a plain egg that goes on"
     with Lettering = Reader {} {
   set_time_limit(120s)
-  plan = Design { ..Design("Spots", levels[2].canyon), speckled_egg: each(3, 4) }
-  tab = open_made(plan, levels[2].solution)
+  plan = Design { ..Design("Spots", half_and_half.canyon), speckled_egg: each(3, 4) }
+  tab = open_made(plan, half_and_half.solution)
   expect numbers().map(word => word.text).sorted() == ["1", "3", "4"]
-  on_a = words_with(" g").min_by(word => word.x) else panic("the landing has a label")
-  expect on_a.text == "18 g" and paint_at(tab, on_a.x, on_a.y + 17) == "#c81e1e"
+  expect label_on_a(tab) == ("18 g", crack_red)
 }

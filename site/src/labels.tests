@@ -8,7 +8,7 @@ import ./picture/lettering { Lettering }
 import ./picture/point { Point }
 import ./picture/shapes { ink }
 import ./rules/delivery { Delivery }
-import ./rules/levels { levels }
+import ./rules/levels { half_and_half, high_pasture, three_farms, toll }
 import ./rules/referee { drawn_rig }
 import ./rules/rig { rig_of }
 
@@ -101,7 +101,7 @@ test "the words really are painted" {
 // Some eggs crack on the cliff just below the far nest, so both labels belong in one place.
 test "on a phone, a nest's count doesn't hide a crack's label" with Lettering = Reader {} {
   beds = [(540, 800, 14), (910, 730, 15), (1590, 420, 41)]
-  tab = open_with_rig(levels[2], rig_of(beds, ropes: [(0, 1)], interval: 250))
+  tab = open_with_rig(half_and_half, rig_of(beds, ropes: [(0, 1)], interval: 250))
   tab.resize(390, 800)
   tab.click("Skip to the end")
   crack = words_with(" g").max_by(word => word.x) else panic("some eggs crack")
@@ -114,8 +114,14 @@ test "on a phone, a nest's count doesn't hide a crack's label" with Lettering = 
 test "with a drawn rig, no label is written over another, on a desk or a phone"
     with Lettering = Reader {} {
   set_time_limit(300s)
-  (index, seed) = each((2, 9), (2, 45), (3, 11), (5, 132), (6, 11))
-  tab = open_with_rig(levels[index], drawn_rig(levels[index], u32(seed)))
+  (level, seed) = each(
+    (half_and_half, 9),
+    (half_and_half, 45),
+    (toll, 11),
+    (high_pasture, 132),
+    (three_farms, 11),
+  )
+  tab = open_with_rig(level, drawn_rig(level, u32(seed)))
   for width in [1280, 390] {
     tab.resize(width, 800)
 
@@ -162,7 +168,7 @@ const eight_places =
 
 test "four places where eggs crack have four labels, and none hides another"
     with Lettering = Reader {} {
-  tab = open_with_rig(levels[2], four_places)
+  tab = open_with_rig(half_and_half, four_places)
   tab.resize(each(1280, 390), 800)
   tab.click("Skip to the end")
   expect texts_with(" g")
@@ -179,8 +185,8 @@ test "a crack's label stands just over its circle, or else a line joins the two"
   set_time_limit(300s)
   (built, first_eggs) =
     each((four_places, [1, 2, 4, 11][..]), (eight_places, [1, 3, 5, 6, 8, 10, 11, 12][..]))
-  eggs = Delivery(levels[2].canyon, built).finished().eggs
-  tab = open_with_rig(levels[2], built)
+  eggs = Delivery(half_and_half.canyon, built).finished().eggs
+  tab = open_with_rig(half_and_half, built)
   tab.click("Skip to the end")
   for (width, half_height) in [(1280, 21.6), (390, 38.9)] {
     tab.resize(width, 800)

@@ -2,17 +2,17 @@
 import test_tabs { BrowserTab, css, open_tab }
 import ./helpers/opening { open_with_rig }
 import ./helpers/panel { choose_level }
-import ./helpers/picture { paint_at }
-import ./helpers/words { Reader, texts_with, words_with }
+import ./helpers/picture { crack_red, ink_brown }
+import ./helpers/words { Reader, label_color, texts_with, words_with }
 import ./picture/lettering { Lettering }
 import ./rules/delivery { Delivery }
-import ./rules/levels { levels }
+import ./rules/levels {
+  first_crossing, half_and_half, high_pasture, levels, needle, thin_shells, three_farms, toll,
+}
 import ./rules/referee { drawn_rig }
 import ./rules/rig { Rig, rig_of }
 
 with test_tabs
-
-const red = "#c81e1e"
 
 // The 4035 of "Egg 1: 4,035 g".
 fn figure_in(label: Str) -> Int {
@@ -53,13 +53,13 @@ test "in each canyon, an egg survives the limit that's shown, and cracks at 1 g 
   set_time_limit(300s)
   level = levels[each(0..levels.size)]
   limit = shown_limit(open_with_rig(level, level.start))
-  for (jolt, color, cracks) in [(limit, "#3a2418", 0), (limit + 1, red, 1)] {
+  for (jolt, color, cracks) in [(limit, ink_brown, 0), (limit + 1, crack_red, 1)] {
     built = rig_that_jolts(jolt)
     landing = Delivery(level.canyon, built).finished().eggs[0].landings[built.beds.size - 1]
     tab = open_with_rig(level, built)
     label =
       words_with(" g").max_by(word => figure_in(word.text)) else panic("the landing has a label")
-    expect label.text == "{jolt} g" and paint_at(tab, label.x, label.y + 17) == color
+    expect label.text == "{jolt} g" and label_color(tab, label) == color
 
     tab.type("Replay position", "{landing.tick + 1}")
     expect shown_limit(tab) == limit
@@ -77,8 +77,17 @@ test "with a drawn rig in each canyon, the counts, the log and the labels tell o
   set_time_limit(300s)
 
   // Most of these seeds deliver some eggs and break the rest, and the last strands them.
-  (index, seed) = each((0, 0), (1, 4), (2, 9), (3, 11), (4, 9), (5, 11), (6, 11), (6, 1))
-  (level, built) = (levels[index], drawn_rig(levels[index], u32(seed)))
+  (level, seed) = each(
+    (first_crossing, 0),
+    (needle, 4),
+    (half_and_half, 9),
+    (toll, 11),
+    (thin_shells, 9),
+    (high_pasture, 11),
+    (three_farms, 11),
+    (three_farms, 1),
+  )
+  built = drawn_rig(level, u32(seed))
   tab = open_with_rig(level, built)
   limit = shown_limit(tab)
   end = Delivery(level.canyon, built).finished().tick

@@ -1,7 +1,7 @@
 // Playing on an upright phone, where the controls are far below the top of the page.
 import test_tabs { becomes_true, css, role, wait }
 import ./helpers/opening { open_level }
-import ./helpers/panel { borrow_farmers_rig }
+import ./helpers/panel { borrow_farmers_rig, interval_slider }
 import ./helpers/phone { Phone }
 import ./helpers/picture { point_at }
 
@@ -21,7 +21,7 @@ test "the whole picture is in view as a slider is moved, and as the first egg le
   set_time_limit(120s)
   (width, height) = each((390, 800), (320, 568))
   phone = open_full_rig(width, height)
-  for (slider, value) in [(css("input[step='5']"), "100"), ("Tilt of F", "20")] {
+  for (slider, value) in [(interval_slider(), "100"), ("Tilt of F", "20")] {
     phone.tab.type(slider, value)
     phone.expect_in_view(slider)
   }
@@ -73,7 +73,7 @@ test "a control that has been scrolled behind the picture comes out when it's us
     ("Tilt of A", "right"),
     ("Select B", "up"),
     ("Rope of C", "down"),
-    (css("input[step='5']"), "left"),
+    (interval_slider(), "left"),
     ("Tilt of F", "ctrl+z"),
     (css(".send"), "enter"),
   ] {
@@ -91,7 +91,7 @@ test "a slider stays under the finger as it makes the chart grow" {
   set_time_limit(120s)
   (width, height) = each((320, 568), (430, 1200))
   phone = open_full_rig(width, height)
-  slider = css("input[step='5']")
+  slider = interval_slider()
   phone.scroll(phone.tab.bounding_box(slider).y - F64(height) / 2.0)
   (place, chart) = (phone.tab.bounding_box(slider), phone.tab.bounding_box(css(".timing")))
   phone.tab.type(slider, "30")

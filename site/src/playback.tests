@@ -1,8 +1,8 @@
 import test_tabs { css, wait }
 import ./helpers/opening { open_level, open_with_rig }
 import ./helpers/panel { choose_level, tally }
-import ./helpers/picture { bed_places, canvas, drag, paint_at, pixel_of }
-import ./rules/levels { levels }
+import ./helpers/picture { bed_places, canvas, crack_red, drag, hue_of, paint_at, pixel_of }
+import ./rules/levels { half_and_half }
 import ./rules/rig { rig_of }
 
 with test_tabs
@@ -70,17 +70,15 @@ test "the replay draws twelve arcs, and circles a crack once it has happened" {
   tab.type("Replay position", "280")
   expect paint_at(tab, 691, 71) == "clear"
   tab.click("Skip to the end")
-  expect paint_at(tab, 691, 71) == "#c81e1e" and paint_at(tab, 583, 71) == "#c81e1e"
+  expect paint_at(tab, 691, 71) == crack_red and paint_at(tab, 583, 71) == crack_red
 
   // The arcs pass (550, 590) side by side, and each has its own twelfth of the color wheel.
   (left, down) = pixel_of(tab, 525, 590)
   var hues = Set<Int>()
   for step in 0..60 {
     color = tab.color_at(canvas(), left + F64(step) / 3.0, down)
-    (red, green, blue) = (F64(color.r), F64(color.g), F64(color.b))
-    hue = (3.0.sqrt() * (green - blue)).atan2(2.0 * red - green - blue).to_degrees()
     if color.a > 180 {
-      hues.add(((hue - 20.0) / 30.0).round().to_int_clamped().floor_mod(12))
+      hues.add(((hue_of(color) - 20.0) / 30.0).round().to_int_clamped().floor_mod(12))
     }
   }
 
@@ -90,7 +88,7 @@ test "the replay draws twelve arcs, and circles a crack once it has happened" {
 // The first egg is thrown against the far wall at (2382, 1643), and the picture ends at 1350.
 test "a crack that's above the picture is circled at its top edge" {
   beds = [(480, 380, 5), (1310, 430, 14), (1670, 420, -8)]
-  tab = open_with_rig(levels[2], rig_of(beds, ropes: [(0, 2)], interval: 30))
+  tab = open_with_rig(half_and_half, rig_of(beds, ropes: [(0, 2)], interval: 30))
   tab.click("Skip to the end")
-  expect paint_at(tab, 2382, 1242) == "#c81e1e" and paint_at(tab, 2328, 1296) == "#c81e1e"
+  expect paint_at(tab, 2382, 1242) == crack_red and paint_at(tab, 2328, 1296) == crack_red
 }

@@ -5,7 +5,7 @@ import storage
 import widgets/toasts
 import ./rules/added { Added }
 import ./rules/design { Design, Fault }
-import ./rules/levels { Level, levels }
+import ./rules/levels { Level, first_crossing, levels }
 import ./rules/link { Parcel }
 import ./rules/progress { Progress, added_prefix, read_save }
 import ./rules/rig { Rig }
@@ -43,7 +43,7 @@ pub fn toggle_sound() { @muted.set(not @is_muted) }
 pub live level_ids = levels.map(it => it.id) + @progress.value.canyons.keys()
 
 pub fn level_with(id: Str) -> Level? { @progress.value.level(id) }
-pub fn last_level() -> Level { level_with(@progress.value.open) else levels[0] }
+pub fn last_level() -> Level { level_with(@progress.value.open) else first_crossing }
 
 pub fn best(level: Level) -> Int { @progress.value.best.get(level.id) else 0 }
 

@@ -2,7 +2,7 @@ import json
 import random
 import test_tabs { BrowserTab, css, open_tab }
 import ./helpers/opening { open_level, open_with_save }
-import ./helpers/panel { borrow_farmers_rig, choose_level, messages, tally }
+import ./helpers/panel { borrow_farmers_rig, choose_level, messages, partly_read, tally }
 import ./helpers/picture { bed_places, drag }
 import ./rules/rig { rig_of }
 
@@ -155,7 +155,6 @@ test "Undo skips a saved draft that the canyon doesn't allow" {
   expect bed_places(tab) == "A 900 500" and tab.is_disabled("Undo")
 }
 
-const partly_read = "Part of your saved game couldn't be read. The rest is as you left it."
 const not_read = "Your saved game couldn't be read."
 
 test "a rig that can't be read is dropped by itself, and the rest outlasts a change and a reload" {

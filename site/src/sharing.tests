@@ -1,6 +1,8 @@
 import test_tabs { BrowserTab, css, open_blank_tab, open_tab }
 import ./helpers/opening { open_copy_of, open_made, open_with_save }
-import ./helpers/panel { borrow_farmers_rig, choose_level, delete_canyon, messages, open_tab_of, set, tabs_of }
+import ./helpers/panel {
+  borrow_farmers_rig, choose_level, delete_canyon, messages, open_tab_of, partly_read, set, tabs_of,
+}
 import ./helpers/picture { bed_places }
 import ./helpers/samples { four_and_eight, twenty_canyons }
 import ./helpers/words { Reader, texts_with }
@@ -145,8 +147,7 @@ test "a link doesn't hide that the save was damaged, or disturb another window" 
   saved = (first.stored(:local, "progress") else "").replace(`"best":{`, `"best":{"toll":99,`)
   first.store(:local, "progress", saved)
   second = open_tab(address_of(four_and_eight()))
-  expect messages(second)
-    == ["Part of your saved game couldn't be read. The rest is as you left it."]
+  expect messages(second) == [partly_read]
   expect tabs_of(first)[7..] == ["My canyon 12/12", name] and open_tab_of(second) == name
   expect first.is_visible("Copy link") and bed_places(first) == "A 530 840 B 950 710"
 }

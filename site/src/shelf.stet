@@ -3,7 +3,7 @@ import icons { Icon }
 import widgets/dialog
 import widgets/toasts
 import ./rules/design { Design }
-import ./rules/levels { Level, levels }
+import ./rules/levels { Level, first_crossing }
 import ./rules/progress { max_added }
 import ./saves
 import ./workshop
@@ -31,7 +31,7 @@ action delete(level: Level) {
     accept: "Delete",
     is_destructive: true,
   ) {
-    if workshop.level.id == level.id { workshop.open_level(levels[0].id) }
+    if workshop.level.id == level.id { workshop.open_level(first_crossing.id) }
     saves.delete(level.id)
   }
 }

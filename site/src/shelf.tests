@@ -1,6 +1,8 @@
 import test_tabs { BrowserTab, css, open_tab }
 import ./helpers/opening { open_copy_of, open_with_save }
-import ./helpers/panel { borrow_farmers_rig, choose_level, delete_canyon, messages, open_tab_of, tabs_of }
+import ./helpers/panel {
+  borrow_farmers_rig, choose_level, delete_canyon, messages, open_tab_of, partly_read, tabs_of,
+}
 import ./helpers/picture { bed_places }
 import ./helpers/samples { twenty_canyons }
 
@@ -69,7 +71,7 @@ test "a twenty-first canyon is refused, and each of the 27 tabs can be reached o
 test "one damaged canyon in twenty is dropped by itself, and the page says so once" {
   set_time_limit(300s)
   tab = open_with_save(twenty_canyons().replace(`"Canyon 7","limit":30`, `"Canyon 7","limit":99`))
-  expect messages(tab) == ["Part of your saved game couldn't be read. The rest is as you left it."]
+  expect messages(tab) == [partly_read]
   tab.reload()
   expect messages(tab) == [] and tabs_of(tab).size == 26
   for number in 1..=20 {
@@ -85,7 +87,7 @@ test "damage to the canyon that's open is still reported, at the next reload" {
   tab = open_copy_of("First Crossing")
   tab.store(:local, "progress", tab.stored(:local, "progress")?.replace(`"limit":30`, `"limit":99`))
   tab.reload()
-  expect messages(tab) == ["Part of your saved game couldn't be read. The rest is as you left it."]
+  expect messages(tab) == [partly_read]
 }
 
 test "two windows make and delete canyons without touching each other's" {

@@ -1,9 +1,9 @@
 // Playing with one finger, on a phone that's turned on its side.
 import test_tabs { css, role, wait }
-import ./helpers/panel { set, tally }
+import ./helpers/panel { interval_slider, page_and_save, set, tally }
 import ./helpers/phone { Phone, open_phone }
 import ./helpers/picture { bed_places, canvas, pixel_of }
-import ./rules/levels { levels }
+import ./rules/levels { three_farms }
 
 with test_tabs
 
@@ -23,12 +23,10 @@ test "one finger reaches the panel with the whole picture in view, and can send,
   (width, height) = each((844, 390), (932, 430), (667, 375))
   phone = open_phone("Three Farms", width, height)
   tab = phone.tab
-  before = (tab.screen(), tab.stored(:local, "progress"))
-  for control in [role(:field, "Time between eggs"), "Make a canyon", "Send the dozen"] {
-    swipe_to(phone, control)
-  }
+  before = page_and_save(tab)
+  for control in [interval_slider(), "Make a canyon", "Send the dozen"] { swipe_to(phone, control) }
 
-  expect (tab.screen(), tab.stored(:local, "progress")) == before
+  expect page_and_save(tab) == before
   tab.set_frame_rate(4)
   tab.tap("Send the dozen")
   while not tab.is_visible(css(".verdict")) {
@@ -41,7 +39,7 @@ test "one finger reaches the panel with the whole picture in view, and can send,
 
   swipe_to(phone, "Back to building")
   tab.tap("Back to building")
-  bed = levels[6].solution.beds[0]
+  bed = three_farms.solution.beds[0]
   phone.drag((bed.x, bed.y), (bed.x, bed.y - 300))
   expect bed_places(tab).starts_with("A {bed.x} {bed.y - 300} B")
 }
@@ -76,7 +74,7 @@ test "wherever a finger scrolls to, the whole picture shows, nothing changes, an
   if doing == :editing { tab.click("Edit the canyon") }
   if doing == :watching { tab.click("Skip to the end") }
   phone.scroll(-9000.0)
-  before = (tab.screen(), tab.stored(:local, "progress"))
+  before = page_and_save(tab)
   expect phone.scrolled() == 0.0 and not tab.overflows_horizontally(css("html"))
 
   // The swipes take turns: from the picture's sky, from the margin, and from among the controls.
@@ -100,7 +98,7 @@ test "wherever a finger scrolls to, the whole picture shows, nothing changes, an
   }
 
   expect seen.size == tab.bounding_boxes(controls()).size
-  expect (tab.screen(), tab.stored(:local, "progress")) == before
+  expect page_and_save(tab) == before
 }
 
 test "a swipe from the picture leaves a replay playing, and a tap there ends it" {

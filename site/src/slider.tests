@@ -1,12 +1,11 @@
 // Touching the sliders, on an upright phone.
 import test_tabs { BrowserTab, css, role, wait }
-import ./helpers/panel { open_tab_of, tally }
+import ./helpers/panel { interval_slider, open_tab_of, page_and_save, tally }
 import ./helpers/phone { open_phone }
 import ./helpers/picture { canvas, drag, pixel_of }
 
 with test_tabs
 
-fn interval() -> Text { role(:field, "Time between eggs") }
 fn figures(tab: BrowserTab) -> List<Text> { tab.texts(css(".tilt, .interval")) }
 
 // The point of a slider that's `share` of the way along it.
@@ -42,8 +41,8 @@ test "a drag of the interval goes back if it's canceled, and is one step if the 
   tab = open_phone("First Crossing", 390, 800).tab
   tab.click("Make a canyon")
   for is_canceled in [true, false] {
-    put_finger(tab, interval(), 50.0 / 270.0)
-    move_finger(tab, interval(), 140.0 / 270.0)
+    put_finger(tab, interval_slider(), 50.0 / 270.0)
+    move_finger(tab, interval_slider(), 140.0 / 270.0)
     expect figures(tab)[2] == "1.70 s"
     if is_canceled { tab.cancel_touch() } else { tab.finger_up() }
     expect figures(tab)[2] == if is_canceled { "0.80 s" } else { "1.70 s" }
@@ -67,21 +66,18 @@ fn open_midway() -> BrowserTab {
   tab
 }
 
-// It has each slider's value, the replay's clock, the scores, and whether Undo and Redo have steps.
-fn all_of(tab: BrowserTab) -> (Text, Text?) { (tab.screen(), tab.stored(:local, "progress")) }
-
 test "on any slider, a touch that scrolls or is canceled changes nothing, in a replay or out" {
   set_time_limit(300s)
   tab = open_midway()
   if each(true, false) { tab.type("Replay position", "300") }
-  before = all_of(tab)
+  before = page_and_save(tab)
   for name in sliders {
     slider = role(:field, name)
     for (share, aside, down) in [(1.0, 0.0, -100.0), (0.1, 0.1, 60.0), (0.3, 0.0, 0.0)] {
       put_finger(tab, slider, share)
       move_finger(tab, slider, share + aside, down: down)
       if down == 0.0 { tab.cancel_touch() } else { tab.finger_up() }
-      expect all_of(tab) == before
+      expect page_and_save(tab) == before
     }
   }
 }
@@ -93,7 +89,7 @@ test "any slider follows a drag, and all of it goes back if that's canceled, wha
 
   // A drag that's canceled leaves no trampoline selected.
   drag(tab, (2000, 1200), (2000, 1200))
-  before = all_of(tab)
+  before = page_and_save(tab)
   for name in sliders {
     slider = role(:field, name)
     put_finger(tab, slider, 0.2)
@@ -109,7 +105,7 @@ test "any slider follows a drag, and all of it goes back if that's canceled, wha
     }
 
     tab.cancel_touch()
-    expect all_of(tab) == before
+    expect page_and_save(tab) == before
   }
 }
 

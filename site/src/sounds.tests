@@ -1,9 +1,9 @@
 import test_tabs { open_tab }
 import ./rules/canyon { Canyon }
-import ./rules/levels { levels }
+import ./rules/levels { first_crossing, half_and_half, thin_shells }
 
 test "each landing has one note, for what the egg met" {
-  level = levels[2]
+  level = half_and_half
   var delivery = Delivery(level.canyon, level.solution)
   delivery.run_until(200)
   expect notes_since(delivery, 0) == [:resting] and notes_since(delivery, 160).is_empty()
@@ -12,14 +12,14 @@ test "each landing has one note, for what the egg met" {
 }
 
 test "a landing sounds like a crack only if it's over the limit" {
-  landing = Delivery(levels[4].canyon, levels[4].solution).finished().eggs[0].landings[1]
+  landing = Delivery(thin_shells.canyon, thin_shells.solution).finished().eggs[0].landings[1]
   expect note_for(landing, landing.jolt()) == :slack
   expect note_for(landing, landing.jolt() - 1) == :crack
 }
 
 test "a speckled egg's crack is heard, though the others survive that landing" {
-  land = Canyon { ..levels[0].canyon, limit: 23, speckled_egg: 5 }
-  notes = notes_since(Delivery(land, levels[0].solution).finished(), 0)
+  land = Canyon { ..first_crossing.canyon, limit: 23, speckled_egg: 5 }
+  notes = notes_since(Delivery(land, first_crossing.solution).finished(), 0)
   expect notes.count(note => note == :crack) == 1 and notes.count(note => note == :safe) == 11
 }
 

@@ -3,11 +3,11 @@ import test_tabs { BrowserTab, css, role }
 import ./helpers/opening { edit_copy_of, open_copy_of, open_made, open_with_save }
 import ./helpers/panel { is_replaying, messages, open_tab_of, sent, set, tab_to }
 import ./helpers/phone { Phone }
-import ./helpers/picture { canvas, paint_at }
-import ./helpers/words { Reader, texts_with, words, words_with }
+import ./helpers/picture { canvas, crack_red, ink_brown, paint_at }
+import ./helpers/words { Reader, label_on_a, texts_with, words }
 import ./picture/lettering { Lettering }
 import ./rules/design { Design }
-import ./rules/levels { levels }
+import ./rules/levels { Level, first_crossing, half_and_half }
 import ./rules/rig { Rig }
 
 with test_tabs
@@ -19,8 +19,8 @@ fn column(tab: BrowserTab, place: Int) -> List<Text> {
   tab.texts(css("tbody tr > :nth-child({place})"))
 }
 
-fn open_speckled(level: Int, number: Int, built: Rig) -> BrowserTab {
-  open_made(Design { ..Design("Spots", levels[level].canyon), speckled_egg: number }, built)
+fn open_speckled(level: Level, number: Int, built: Rig) -> BrowserTab {
+  open_made(Design { ..Design("Spots", level.canyon), speckled_egg: number }, built)
 }
 
 test "making egg 5 speckled ends the replay and clears the score, and 12 g doesn't crack it" {
@@ -71,7 +71,7 @@ test "the table calls egg 2 speckled, and the choice is undone, redone, saved an
 
 test "with no trampolines, a speckled egg cracks on the rock as the others do" {
   set_time_limit(120s)
-  tab = open_speckled(0, 1, Rig())
+  tab = open_speckled(first_crossing, 1, Rig())
   expect sent(tab) == ["Cracked on the rock |  | 4,035 g"]
   expect tab.count(css(".carton .broken")) == 12 and tab.is_visible("Egg 1, speckled, broken")
 }
@@ -105,15 +105,7 @@ test "a save from before there were speckled eggs opens whole, and has none" {
   expect speckled(tab) == [] and tab.value(chooser()) == "none"
 }
 
-const red = "#c81e1e"
-
 fn limits(tab: BrowserTab) -> List<Text> { tab.texts(css(".limit, .speckled-limit")) }
-
-// The figure over trampoline A, and its color.
-fn label_on_a(tab: BrowserTab) -> (Text, Text) {
-  label = words_with(" g").min_by(word => word.x) else panic("the landing has a label")
-  (label.text, paint_at(tab, label.x, label.y + 17))
-}
 
 test "a speckled egg survives the limit that's shown for it, and cracks at 1 g more"
     with Lettering = Reader {} {
@@ -121,7 +113,7 @@ test "a speckled egg survives the limit that's shown for it, and cracks at 1 g m
   tab = edit_copy_of("First Crossing")
   expect limits(tab) == ["Shells crack if slowed by over 30 g"]
   tab.type(chooser(), "1")
-  for (limit, half, color, cracks) in [(25, 12, "#3a2418", 0), (23, 11, red, 1)] {
+  for (limit, half, color, cracks) in [(25, 12, ink_brown, 0), (23, 11, crack_red, 1)] {
     set(tab, "Limit, in g", "{limit}")
     expect limits(tab)
       == ["Shells crack if slowed by over {limit} g", "Speckled egg 1 cracks at over {half} g"]
@@ -138,17 +130,17 @@ test "a speckled egg survives the limit that's shown for it, and cracks at 1 g m
 test "a planned crack isn't hidden by a harder landing beside it that does no harm"
     with Lettering = Reader {} {
   set_time_limit(120s)
-  plan = Design { ..Design("Spots", levels[2].canyon), limit: 20, speckled_egg: 1 }
-  tab = open_made(plan, levels[2].solution)
+  plan = Design { ..Design("Spots", half_and_half.canyon), limit: 20, speckled_egg: 1 }
+  tab = open_made(plan, half_and_half.solution)
   tab.click("Egg 4, waiting")
-  expect label_on_a(tab) == ("11 g", red)
+  expect label_on_a(tab) == ("11 g", crack_red)
   tab.click("Skip to the end")
   expect column(tab, 4)[3] == "18 g" and column(tab, 2)[3] == "Delivered to the near nest"
 }
 
 test "on a narrow phone, both limits are clear of each other and of the picture" {
   set_time_limit(120s)
-  tab = open_speckled(2, 12, levels[2].solution)
+  tab = open_speckled(half_and_half, 12, half_and_half.solution)
   tab.resize(320, 568)
   (plain, thin) = (tab.bounding_box(css(".limit")), tab.bounding_box(css(".speckled-limit")))
   expect not thin.overlaps(plain) and not thin.overlaps(tab.bounding_box(canvas()))
@@ -157,7 +149,7 @@ test "on a narrow phone, both limits are clear of each other and of the picture"
 
 // Looks for the spots' color in a ring round the egg's number.
 fn has_spots(tab: BrowserTab, number: Str) -> Bool {
-  word = words(in_color: "#3a2418").first_where(it => it.text == number) else panic("it's drawn")
+  word = words(in_color: ink_brown).first_where(it => it.text == number) else panic("it's drawn")
   ring = List.filled_by(40, step => F64(step) * 0.157)
   ring.any(angle => {
     (x, y) = ((angle.cos() * 18.0).to_int_clamped(), (angle.sin() * 18.0).to_int_clamped())
@@ -168,7 +160,7 @@ fn has_spots(tab: BrowserTab, number: Str) -> Bool {
 test "the speckled egg has spots and a number, on the chute and in flight, and the others have none"
     with Lettering = Reader {} {
   set_time_limit(300s)
-  tab = open_speckled(0, 2, levels[0].solution)
+  tab = open_speckled(first_crossing, 2, first_crossing.solution)
   expect has_spots(tab, "2") and not has_spots(tab, "1")
   tab.type("Replay position", "260")
   expect tab.is_visible("Egg 2, speckled, flying")

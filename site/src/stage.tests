@@ -1,10 +1,10 @@
 import test_tabs { BrowserTab, css }
 import ./helpers/opening { open_level, open_made, open_with_rig }
 import ./helpers/panel { borrow_farmers_rig, choose_level }
-import ./helpers/picture { canvas, drag, paint_at, pixel_of, scenery_at }
+import ./helpers/picture { canvas, crack_red, drag, ink_brown, paint_at, pixel_of, scenery_at }
 import ./rules/canyon { Nest }
 import ./rules/design { Design }
-import ./rules/levels { levels }
+import ./rules/levels { first_crossing, needle }
 import ./rules/rig { rig_of }
 
 with test_tabs
@@ -26,7 +26,7 @@ test "a tied bed is drawn at rest, then tight, then slack" {
   borrow_farmers_rig(tab)
 
   // The first egg lands on A at tick 148.
-  for (tick, color) in [(140, "#3a2418"), (160, "#e8590c"), (275, "#1c8fc7")] {
+  for (tick, color) in [(140, ink_brown), (160, "#e8590c"), (275, "#1c8fc7")] {
     tab.type("Replay position", "{tick}")
     expect paint_at(tab, 910, 730) == color
   }
@@ -64,7 +64,7 @@ test "the label over a planned landing is red if that would crack the shell" {
   tab = open_level("Thin Shells")
 
   // This landing is 25 g, and the two limits are 9 g and 35 g.
-  for (name, color) in [("Thin Shells", "#c81e1e"), ("The Toll", "#3a2418")] {
+  for (name, color) in [("Thin Shells", crack_red), ("The Toll", ink_brown)] {
     choose_level(tab, name)
     drag(tab, (550, 590), (550, 590))
     expect paint_at(tab, 568, 683) == color
@@ -79,7 +79,7 @@ fn covers(tab: BrowserTab, note: Str, x: Int, y: Int) -> Bool {
 }
 
 test "in a small window, the verdict doesn't hide a high bed and the arcs round it" {
-  tab = open_with_rig(levels[1], rig_of([(500, 900, 20), (860, 960, -85)]))
+  tab = open_with_rig(needle, rig_of([(500, 900, 20), (860, 960, -85)]))
   tab.resize(980, 700)
   tab.click("Skip to the end")
   expect not covers(tab, ".verdict", 860, 960)
@@ -119,7 +119,7 @@ test "on uneven ground, the barn, the farmer, the cacti and a nest's posts all r
     (2400, 700),
   ]
   nests: List<Nest> = [Nest { x: 1200, y: 800, wants: 12 }]
-  tab = open_made(Design { ..Design("Hills", levels[0].canyon), corners, nests }, Rig())
+  tab = open_made(Design { ..Design("Hills", first_crossing.canyon), corners, nests }, Rig())
   expect scenery_at(tab, 450, 210) == "#74935c" and scenery_at(tab, 760, 410) == "#74935c"
   expect scenery_at(tab, 2175, 510) == "#35608f"
   expect scenery_at(tab, 2230, 720) == "#b93a2e" and scenery_at(tab, 2230, 550) == "#8d8074"

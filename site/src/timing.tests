@@ -3,7 +3,7 @@ import ./helpers/opening { open_level, open_with_rig }
 import ./helpers/panel { borrow_farmers_rig }
 import ./rules/delivery { Delivery }
 import ./rules/history
-import ./rules/levels { levels }
+import ./rules/levels { half_and_half, three_farms }
 import ./rules/referee { drawn_rig }
 import ./rules/rig { bed_name }
 
@@ -65,10 +65,11 @@ test "with a drawn rig, at any width, each number is whole, in its lane and at i
   set_time_limit(300s)
 
   // The last rig has 188 landings on one bed.
-  (index, seed) = each((2, 45), (2, 162), (2, 666), (6, 438))
-  built = drawn_rig(levels[index], u32(seed))
-  expected = history.lanes(Delivery(levels[index].canyon, built).finished(), 0)
-  tab = open_with_rig(levels[index], built)
+  (level, seed) =
+    each((half_and_half, 45), (half_and_half, 162), (half_and_half, 666), (three_farms, 438))
+  built = drawn_rig(level, u32(seed))
+  expected = history.lanes(Delivery(level.canyon, built).finished(), 0)
+  tab = open_with_rig(level, built)
   end_tick = tab.attribute("Replay position", "max")?.to_float() else panic("a slider has an end")
   for width in [1280, 320, 700] {
     tab.resize(width, 800)

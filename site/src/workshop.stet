@@ -5,7 +5,7 @@ import ./playback
 import ./rules/change { Change, changed }
 import ./rules/delivery { Delivery }
 import ./rules/design { Design, Fault }
-import ./rules/levels { Level, levels }
+import ./rules/levels { Level, first_crossing }
 import ./rules/part { Part }
 import ./rules/rig { Rig, max_interval, max_tilt, min_interval }
 import ./saves
@@ -79,7 +79,7 @@ task follow_save {
 
   saved = saves.level_with(@level.id) else {
     toasts.show("“{@level.name}” was deleted in another window.")
-    return switch_to(levels[0])
+    return switch_to(first_crossing)
   }
 
   if saved != @settled.level { load(saved) }

@@ -39,6 +39,8 @@ pub fn messages(tab: BrowserTab) -> List<Text> {
   tab.texts(css(".toast")).map(text => text.replace(" ×", ""))
 }
 
+pub const partly_read = "Part of your saved game couldn't be read. The rest is as you left it."
+
 pub fn tally(tab: BrowserTab) -> Text { tab.texts(css(".tally li")).join(", ") }
 
 pub fn is_replaying(tab: BrowserTab) -> Bool { tab.is_visible("Back to building") }
@@ -58,4 +60,11 @@ pub fn sent(tab: BrowserTab) -> List<Text> {
   }
 
   lines
+}
+
+pub fn interval_slider() -> Text { role(:field, "Time between eggs") }
+
+// All that shows, and all that's saved. Two of these are equal if nothing has changed between them.
+pub fn page_and_save(tab: BrowserTab) -> (Text, Text?) {
+  (tab.screen(), tab.stored(:local, "progress"))
 }

@@ -1,5 +1,9 @@
 // Pointing at the picture, and looking at it. Places are in the canyon's centimeters.
-import test_tabs { BrowserTab, css }
+import test_tabs { BrowserTab, TestColor, css }
+
+// These are written out, and not imported, so that a slip in the page's own would show.
+pub const crack_red = "#c81e1e"
+pub const ink_brown = "#3a2418"
 
 pub fn canvas() -> Text { css("canvas[role=img]") }
 
@@ -26,17 +30,24 @@ pub fn drag(tab: BrowserTab, from: (Int, Int), to: (Int, Int)) {
   tab.pointer_up()
 }
 
+fn hex_of(color: TestColor) -> Text { "#{color.r.hex(2)}{color.g.hex(2)}{color.b.hex(2)}" }
+
+// Its place on the color wheel, in degrees.
+pub fn hue_of(color: TestColor) -> F64 {
+  (red, green, blue) = (F64(color.r), F64(color.g), F64(color.b))
+  (3.0.sqrt() * (green - blue)).atan2(2.0 * red - green - blue).to_degrees()
+}
+
 pub fn scenery_at(tab: BrowserTab, x: Int, y: Int) -> Text {
   (across, down) = pixel_of(tab, x, y)
-  color = tab.color_at(css("canvas[aria-hidden]"), across, down)
-  "#{color.r.hex(2)}{color.g.hex(2)}{color.b.hex(2)}"
+  hex_of(tab.color_at(css("canvas[aria-hidden]"), across, down))
 }
 
 // The color that's painted over the scenery, or "clear" if the scenery shows through.
 pub fn paint_at(tab: BrowserTab, x: Int, y: Int) -> Text {
   (across, down) = pixel_of(tab, x, y)
   color = tab.color_at(canvas(), across, down)
-  if color.a < 128 { "clear" } else { "#{color.r.hex(2)}{color.g.hex(2)}{color.b.hex(2)}" }
+  if color.a < 128 { "clear" } else { hex_of(color) }
 }
 
 // Where the canvas says that the beds are, as in "A 530 680 B 900 500".

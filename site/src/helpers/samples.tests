@@ -2,14 +2,14 @@
 import json
 import ../rules/added { Added }
 import ../rules/design { Design }
-import ../rules/levels { levels }
+import ../rules/levels { first_crossing, half_and_half }
 import ../rules/link { Parcel }
 import ../rules/progress { Progress }
 import ../rules/rig { rig_of }
 
 // Half and Half, with nests that want 4 and 8.
 pub fn four_and_eight() -> Parcel {
-  var plan = Design("<b>Żółw</b> & 🥚", levels[2].canyon)
+  var plan = Design("<b>Żółw</b> & 🥚", half_and_half.canyon)
   (plan.nests[0].wants, plan.nests[1].wants) = (4, 8)
   rig = rig_of([(530, 840, 17), (950, 710, 15)], ropes: [(0, 1)], interval: 75)
   Parcel { design: plan, rig }
@@ -20,7 +20,7 @@ pub fn twenty_canyons() -> Text {
   var all = Progress {}
   for number in 1..=20 {
     id = "added-{number}"
-    all.canyons[id] = Added { design: Design("Canyon {number}", levels[0].canyon) }
+    all.canyons[id] = Added { design: Design("Canyon {number}", first_crossing.canyon) }
     all.rigs[id] = rig_of([(500 + number, 500, 0)])
     all.best[id] = number % 12 + 1
   }

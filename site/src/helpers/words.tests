@@ -1,7 +1,9 @@
 // Reading the words that are written in the picture.
+import test_tabs { BrowserTab }
 import ../picture/lettering { Lettering }
 import ../picture/point { Point }
 import ../picture/shapes { Pen, cream }
+import ./picture { paint_at }
 
 // A test that provides this is handed the picture's words, in place of the canvas.
 pub data Reader {}
@@ -29,6 +31,18 @@ pub fn words(in_color: Str? = none) -> List<Word> {
 
 pub fn words_with(part: Str) -> List<Word> { words().filter(word => word.text.contains(part)) }
 pub fn texts_with(part: Str) -> List<Text> { words_with(part).map(word => word.text) }
+
+// The color of the label that a word is on. This looks above its letters, and inside its edge.
+pub fn label_color(tab: BrowserTab, word: Word) -> Text {
+  above_letters = 17
+  paint_at(tab, word.x, word.y + above_letters)
+}
+
+// The figure over the leftmost landing, which is on trampoline A, and its label's color.
+pub fn label_on_a(tab: BrowserTab) -> (Text, Text) {
+  label = words_with(" g").min_by(word => word.x) else panic("the landing has a label")
+  (label.text, label_color(tab, label))
+}
 
 // Each pair of labels whose letters overlap. Only a label's letters are pale, and in any font
 // they're at least half as wide as they're high.

@@ -1,7 +1,7 @@
-import ../rules/levels { levels }
+import ../rules/levels { needle }
 
 test "cracks in one place share a label, which names the eggs while they're few" {
-  var delivery = Delivery(levels[1].canyon, levels[1].start)
+  var delivery = Delivery(needle.canyon, needle.start)
   expect gather_cracks(delivery).is_empty()
 
   // They hit rock at 14.06 m/s, and stop in 5 mm.

@@ -1,8 +1,8 @@
 import random
-import ./levels { levels }
+import ./levels { half_and_half, levels }
 import ./rig { rig_of }
 
-const halves = Design("My canyon", levels[2].canyon)
+const halves = Design("My canyon", half_and_half.canyon)
 
 test "a change that breaks a rule, or leaves the rig not allowed, is refused with its reason" {
   built = rig_of([(530, 840, 17), (950, 710, 15)], ropes: [(0, 1)], interval: 75)

@@ -1,6 +1,6 @@
 import ./canyon { Nest, Zone }
 import ./flight { units_per_cm }
-import ./levels { levels }
+import ./levels { first_crossing, three_farms }
 import ./rig { Interval, Tilt, rig_of }
 
 // An egg from this chute is at (500, 610) after a second, and reaches the ground at x = 586.
@@ -96,7 +96,7 @@ test "any delivery keeps the rules, stays in the canyon and ends" (
 
 // Each egg's hardest landing is 12 g.
 test "a speckled shell takes half the limit, rounded down, and the others take all of it" {
-  (number, level) = (each(1, 5, 12), levels[0])
+  (number, level) = (each(1, 5, 12), first_crossing)
   for (limit, cracked) in [(25, 0), (24, 0), (23, 1), (12, 1), (11, 12)] {
     delivery = finished(Canyon { ..level.canyon, limit, speckled_egg: number }, level.solution)
     expect delivery.tally()
@@ -106,7 +106,7 @@ test "a speckled shell takes half the limit, rounded down, and the others take a
 }
 
 test "in Three Farms, a speckled egg 2 survives 17 g, and every arc is as it was" {
-  level = levels[6]
+  level = three_farms
   mixed = finished(Canyon { ..level.canyon, speckled_egg: 2 }, level.solution)
   (landings, usual) = (mixed.eggs[1].landings, finished(level.canyon, level.solution))
   expect landings.map(it => it.target) == [:bed(0), :bed(1), :bed(2), :nest(2)]

@@ -1,6 +1,6 @@
-import ./levels { levels }
+import ./levels { first_crossing, levels }
 
-const first = Design("My canyon", levels[0].canyon)
+const first = Design("My canyon", first_crossing.canyon)
 
 test "a copy of each of the seven canyons keeps the rules, and is the same canyon" {
   land = levels[each(0..levels.size)].canyon

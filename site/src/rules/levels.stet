@@ -28,7 +28,7 @@ pub const levels: List<Level> = [
   three_farms,
 ]
 
-const first_crossing = Level {
+pub const first_crossing = Level {
   id: "first-crossing",
   name: "First Crossing",
   order: "A dozen eggs to the nest on the far side, please, and still in their shells.",
@@ -46,7 +46,7 @@ const first_crossing = Level {
   solution: rig_of([(570, 580, 36), (1000, 500, 2)]),
 }
 
-const needle = Level {
+pub const needle = Level {
   id: "needle",
   name: "The Needle",
   order: "There's a rock in the way, and these shells won't stand a long drop.",
@@ -66,7 +66,7 @@ const needle = Level {
   solution: rig_of([(500, 850, 22), (890, 650, -5), (1410, 780, -1)]),
 }
 
-const half_and_half = Level {
+pub const half_and_half = Level {
   id: "half-and-half",
   name: "Half and Half",
   order: "Six to each nest. Eggs all fly alike, until you tie two trampolines together.",
@@ -86,7 +86,7 @@ const half_and_half = Level {
   solution: rig_of([(540, 800, 14), (910, 730, 15)], ropes: [(0, 1)], interval: 70),
 }
 
-const toll = Level {
+pub const toll = Level {
   id: "toll",
   name: "The Toll",
   order: "The ranger takes one egg as his toll, and the other eleven go on.",
@@ -104,7 +104,7 @@ const toll = Level {
   solution: rig_of([(450, 850, 15), (1110, 660, -4)], ropes: [(0, 1)], interval: 160),
 }
 
-const thin_shells = Level {
+pub const thin_shells = Level {
   id: "thin-shells",
   name: "Thin Shells",
   order: "These shells are like paper, and the poles are short. Find them a soft landing.",
@@ -121,7 +121,7 @@ const thin_shells = Level {
   solution: rig_of([(600, 610, 44), (960, 370, 7)], ropes: [(0, 1)], interval: 220),
 }
 
-const high_pasture = Level {
+pub const high_pasture = Level {
   id: "high-pasture",
   name: "High Pasture",
   order: "It's a long way, and hardly downhill. You can't afford to waste a landing.",
@@ -138,7 +138,7 @@ const high_pasture = Level {
   solution: rig_of([(460, 910, 24), (860, 670, 3), (1500, 700, -8)], ropes: [(1, 2)], interval: 70),
 }
 
-const three_farms = Level {
+pub const three_farms = Level {
   id: "three-farms",
   name: "Three Farms",
   order: "Word has got around. Four eggs each, and take everything in the shed.",

@@ -16,7 +16,8 @@ test "every level can be won with the parts that it gives, and isn't won from th
 }
 
 test "wherever there are ropes, the farmer's rig fails without its own" {
-  level = levels[each(2..levels.size)]
+  with_ropes = levels.filter(it => it.canyon.max_ropes > 0)
+  level = with_ropes[each(0..with_ropes.size)]
   var untied = copy level.solution
   for bed in 0..untied.beds.size { untied.untie(bed) }
   expect delivered(level, untied) < 12

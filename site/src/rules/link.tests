@@ -1,7 +1,7 @@
 import ../helpers/samples { four_and_eight }
 import ./canyon { Nest, Zone }
 import ./change { drawn_design }
-import ./levels { levels }
+import ./levels { half_and_half, levels }
 import ./rig { rig_of }
 
 test "each of the seven canyons can be sent with the farmer's rig, and not with the first one" {
@@ -51,7 +51,7 @@ test "a well-formed link opens nothing if it breaks a rule, or doesn't deliver a
   match each(0..9) {
     0 => parcel.design.limit = 14
     1 => parcel.design.nests[1].wants = 9
-    2 => parcel.rig = levels[2].solution
+    2 => parcel.rig = half_and_half.solution
     3 => parcel.design.limit = 61
     4 => parcel.design.name = ""
     5 => parcel.design.max_ropes = 0
@@ -64,8 +64,8 @@ test "a well-formed link opens nothing if it breaks a rule, or doesn't deliver a
 }
 
 test "a link keeps its speckled egg, and opens only if the rig gets that one across too" {
-  plan = Design { ..Design("Spots", levels[2].canyon), speckled_egg: 2 }
-  parcel = Parcel { design: plan, rig: levels[2].solution }
+  plan = Design { ..Design("Spots", half_and_half.canyon), speckled_egg: 2 }
+  parcel = Parcel { design: plan, rig: half_and_half.solution }
   expect open(pack(parcel)) == parcel
 
   // Egg 3 lands at 18 g, and there's no egg 0 or 13.

@@ -1,4 +1,5 @@
 import ./design { Design }
+import ./levels { first_crossing, half_and_half, three_farms, toll }
 import ./rig { rig_of }
 
 // What can be wrong with a rig or a score. Each leaves the text as JSON.
@@ -36,7 +37,7 @@ test "whichever parts of a save are damaged, just those are dropped" (harms: [Ha
   var left = Progress { open: "toll" }, is_damaged = false
   var rigs = List<Text>(), drafts = List<Text>(), best = List<Text>()
   for index, harm in harms {
-    level = levels[index * 3]
+    level = [first_crossing, toll, three_farms][index]
     name = json.quote(level.id) + ":"
     rigs.push(name + (harm.rig.map(it => damaged_rig(it)) else json.encode(level.solution)))
     if harm.rig is none { left.rigs[level.id] = level.solution }
@@ -102,7 +103,7 @@ test "an empty save, a later version's and a score of 7.0 aren't damaged" {
 fn with_added(count: Int) -> Progress {
   var all = Progress { best: Map.of([("toll", 5)], it => (Text(it.0), it.1)) }
   for number in 0..count {
-    (id, level) = ("added-{number}", levels[2])
+    (id, level) = ("added-{number}", half_and_half)
     senders_rig = if number % 2 == 1 { some(level.solution) } else { none }
     all.canyons[id] = Added { design: Design("Canyon {number}", level.canyon), senders_rig }
     all.rigs[id] = rig_of([(900, 500, number)])

@@ -8,7 +8,7 @@ import ./delivery { Delivery }
 import ./edge { Edge }
 import ./egg { Egg, Landing }
 import ./flight { Body, at_cm }
-import ./levels { Level, levels }
+import ./levels { Level, first_crossing, half_and_half, levels, three_farms }
 import ./rig { Rig, bed_name, rig_of }
 import ./vector { Vector }
 
@@ -295,14 +295,15 @@ test "with any rig, a speckled egg changes nothing until it cracks, and satisfie
 test "in Half and Half, the farmer's rig cracks a speckled egg only if it finds A tight" {
   set_time_limit(120s)
   numbers = List.filled_by(12, index => index + 1)
-  expect numbers.filter(number => parts_from_plain(levels[2].canyon, levels[2].solution, number))
-    == [3, 4, 7, 8, 11, 12]
+  expect numbers.filter(
+    number => parts_from_plain(half_and_half.canyon, half_and_half.solution, number)
+  ) == [3, 4, 7, 8, 11, 12]
 }
 
 // A nest that was strewn at random would seldom be hit, so one is moved into some egg's last hop.
 fn drawn_canyon(seed: u32) -> (Canyon, Rig) {
   plan = drawn_design(seed)
-  built = drawn_rig(Level { ..levels[0], canyon: plan.canyon(), solution: Rig() }, seed)
+  built = drawn_rig(Level { ..first_crossing, canyon: plan.canyon(), solution: Rig() }, seed)
   egg = Delivery(plan.canyon(), built).finished().eggs[seed % 12]
   place = egg.landings[egg.landings.size - 1].arrival.after(-Int(seed % 150)).place
   moved = changed(plan, :move_nest(0, (place.x / 4000, place.y / 4000)), built) catch _ { plan }
@@ -338,7 +339,7 @@ test "among beds in a heap, an egg stops only where something holds it up" (seed
   }
 
   if chance.below(2) == 0 { built.tie(0, 1) }
-  _ = refereed(levels[6].canyon, built)
+  _ = refereed(three_farms.canyon, built)
 }
 
 // It lies on a line through the origin, and ends 30 cm from there.
@@ -435,7 +436,7 @@ test "the farmer's rigs satisfy the referee, even with every bed mounted twice" 
 
 // The egg starts on the bed's line, rolling away from it. It's back on that line after 0.41 s.
 test "an egg rolls clear of a bed that's right at the mouth of the chute" {
-  delivery = refereed(levels[0].canyon, rig_of([(430, 1000, 45)]))
+  delivery = refereed(first_crossing.canyon, rig_of([(430, 1000, 45)]))
   expect delivery.eggs[0].landings[0].tick == 81
   expect delivery.tally().waiting == 0
 }

@@ -1,10 +1,10 @@
 import ./canyon { Nest }
-import ./levels { levels }
+import ./levels { first_crossing }
 import ./rig { Rig, rig_of }
 
 // With no trampolines, the eggs drop 9.5 m into this nest, and its straw stops them at 22 g.
 fn fates(limit: Int) -> List<Text> {
-  land = Canyon { ..levels[0].canyon, limit, nests: [Nest { x: 630, y: 70, wants: 1 }] }
+  land = Canyon { ..first_crossing.canyon, limit, nests: [Nest { x: 630, y: 70, wants: 1 }] }
   stories(Delivery(land, Rig()).finished()).map(story => story.fate)
 }
 
@@ -14,7 +14,7 @@ test "a crack on a lid is told apart from one on straw" {
 }
 
 fn first_story(nest: Nest) -> (Text, List<Int>) {
-  land = Canyon { ..levels[0].canyon, nests: [nest] }
+  land = Canyon { ..first_crossing.canyon, nests: [nest] }
   delivery = Delivery(land, rig_of([(570, 550, 0)])).finished()
   (stories(delivery)[0].fate, delivery.eggs[0].landings.map(landing => landing.jolt()))
 }
@@ -27,6 +27,6 @@ test "a nest in the air is as hard as rock from below, and soft from the side" {
 
 test "near, middle and far go by distance across, and the lower is first in a tie" {
   nests = [(900, 700), (2000, 100), (900, 300)].map(((x, y)) => Nest { x, y, wants: 4 })
-  land = Canyon { ..levels[0].canyon, nests }
+  land = Canyon { ..first_crossing.canyon, nests }
   expect [0, 1, 2].map(nest => land.nest_name(nest)) == ["middle nest", "far nest", "near nest"]
 }

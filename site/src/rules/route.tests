@@ -1,6 +1,6 @@
 import ./canyon { Canyon }
 import ./delivery { Delivery }
-import ./levels { levels }
+import ./levels { first_crossing, half_and_half, levels }
 
 test "each hop ends exactly at the next landing, or where the egg now is" {
   level = levels[each(0..levels.size)]
@@ -14,7 +14,7 @@ test "each hop ends exactly at the next landing, or where the egg now is" {
 }
 
 test "in Half and Half, the first two eggs use both beds, and the third is boosted over B" {
-  eggs = Delivery(levels[2].canyon, levels[2].solution).finished().eggs
+  eggs = Delivery(half_and_half.canyon, half_and_half.solution).finished().eggs
   expect course(eggs[1]) == [(0, :resting_bed), (1, :tight_bed)]
   expect course(eggs[2]) == [(0, :tight_bed)]
   expect pioneers(eggs, 35) == [0, 2]
@@ -22,7 +22,7 @@ test "in Half and Half, the first two eggs use both beds, and the third is boost
 
 // The farmer's rig lands at 12 g, and the first rig drops every egg on the rock.
 test "a speckled egg has a course to itself only if it cracks where a plain one wouldn't" {
-  first = levels[0]
+  first = first_crossing
   for (limit, number, built, expected) in [
     (23, 1, first.solution, "0 1"),
     (23, 5, first.solution, "0 4"),
