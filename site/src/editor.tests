@@ -1,8 +1,6 @@
 import test_tabs { BrowserTab, css, open_tab, role }
 import ./helpers/opening { edit_copy_of, open_copy_of, open_made }
-import ./helpers/panel {
-  choose_level, is_replaying, messages, open_tab_of, place_of, sent, set, tab_to,
-}
+import ./helpers/panel { choose_level, is_replaying, messages, open_tab_of, place_of, sent, set, tab_to }
 import ./helpers/phone { Phone }
 import ./helpers/picture { bed_places, drag }
 import ./rules/design { Design }

@@ -1,5 +1,6 @@
 // The dotted lines, and their numbers.
 import test_tabs { BrowserTab }
+import ./helpers/drawn { drawn_rig }
 import ./helpers/opening { open_made, open_with_rig }
 import ./helpers/picture { canvas, crack_red, hue_of, paint_at, pixel_of }
 import ./helpers/words { Reader, Word, label_on_a, overlapping_labels, words }
@@ -8,7 +9,6 @@ import ./picture/shapes { cream }
 import ./rules/delivery { Delivery }
 import ./rules/design { Design }
 import ./rules/levels { half_and_half, high_pasture, thin_shells, three_farms, toll }
-import ./rules/referee { drawn_rig }
 import ./rules/route
 
 with test_tabs

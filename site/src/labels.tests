@@ -1,5 +1,6 @@
 // The words that the page draws on its canvas.
 import test_tabs { BrowserTab, css }
+import ./helpers/drawn { drawn_rig }
 import ./helpers/opening { open_level, open_with_rig }
 import ./helpers/panel { borrow_farmers_rig }
 import ./helpers/picture { drag, paint_at }
@@ -9,7 +10,6 @@ import ./picture/point { Point }
 import ./picture/shapes { ink }
 import ./rules/delivery { Delivery }
 import ./rules/levels { half_and_half, high_pasture, three_farms, toll }
-import ./rules/referee { drawn_rig }
 import ./rules/rig { rig_of }
 
 with test_tabs

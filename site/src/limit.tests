@@ -1,15 +1,13 @@
 // The crack rule as a player sees it: by the limit in the corner, and the figures beside the eggs.
 import test_tabs { BrowserTab, css, open_tab }
+import ./helpers/drawn { drawn_rig }
 import ./helpers/opening { open_with_rig }
 import ./helpers/panel { choose_level }
 import ./helpers/picture { crack_red, ink_brown }
 import ./helpers/words { Reader, label_color, texts_with, words_with }
 import ./picture/lettering { Lettering }
 import ./rules/delivery { Delivery }
-import ./rules/levels {
-  first_crossing, half_and_half, high_pasture, levels, needle, thin_shells, three_farms, toll,
-}
-import ./rules/referee { drawn_rig }
+import ./rules/levels { first_crossing, half_and_half, high_pasture, levels, needle, thin_shells, three_farms, toll }
 import ./rules/rig { Rig, rig_of }
 
 with test_tabs

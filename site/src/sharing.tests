@@ -1,8 +1,6 @@
 import test_tabs { BrowserTab, css, open_blank_tab, open_tab }
 import ./helpers/opening { open_copy_of, open_made, open_with_save }
-import ./helpers/panel {
-  borrow_farmers_rig, choose_level, delete_canyon, messages, open_tab_of, partly_read, set, tabs_of,
-}
+import ./helpers/panel { borrow_farmers_rig, choose_level, delete_canyon, messages, open_tab_of, partly_read, set, tabs_of }
 import ./helpers/picture { bed_places }
 import ./helpers/samples { four_and_eight, twenty_canyons }
 import ./helpers/words { Reader, texts_with }

@@ -1,10 +1,10 @@
 import test_tabs { BrowserTab, css }
+import ./helpers/drawn { drawn_rig }
 import ./helpers/opening { open_level, open_with_rig }
 import ./helpers/panel { borrow_farmers_rig }
 import ./rules/delivery { Delivery }
 import ./rules/history
 import ./rules/levels { half_and_half, three_farms }
-import ./rules/referee { drawn_rig }
 import ./rules/rig { bed_name }
 
 with test_tabs

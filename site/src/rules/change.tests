@@ -1,5 +1,5 @@
-import random
-import ./levels { half_and_half, levels }
+import ../helpers/drawn { drawn_design }
+import ./levels { half_and_half }
 import ./rig { rig_of }
 
 const halves = Design("My canyon", half_and_half.canyon)
@@ -48,37 +48,6 @@ test "the other nests make up the dozen" {
   expect wants_after([:remove_nest(1), :remove_nest(0)]) fails Fault.nest_count
   expect wants_after([:remove_nest(1), :want(0, 11)]) fails Fault.wants
   expect wants_after([:add_nest, :add_nest]) fails Fault.nest_count
-}
-
-fn drawn_change(plan: Design, seed: Int) -> Change {
-  var chance = random.new(seed)
-
-  // Half of the places are on a coarse grid, which makes walls, ceilings and flat ledges.
-  grid = if chance.below(2) == 0 { 1 } else { 100 }
-  at = (400 + chance.below(2001) / grid * grid, 50 + chance.below(951) / grid * grid)
-  (corner, nest) = (chance.below(plan.corners.size), chance.below(plan.nests.size))
-  match chance.below(13) {
-    0 => :limit(5 + chance.below(56))
-    1 => :remove_corner(corner)
-    2 => :add_nest
-    3 => :remove_nest(nest)
-    4 => :want(nest, chance.below(13))
-    5 | 6 => :move_nest(nest, at)
-    7 | 8 => :move_corner(corner, at)
-    9 => :speckle(if chance.below(2) == 0 { none } else { 1 + chance.below(12) })
-    else => :add_corner(corner, at)
-  }
-}
-
-// A copy of one of the seven canyons with a full shed and the whole box, after many edits.
-pub fn drawn_design(seed: u32) -> Design {
-  land = levels[seed % 7].canyon
-  var plan = Design { ..Design("Drawn", land), max_beds: 6, max_ropes: 3, zone: design.box_bounds }
-  for step in 0..150 {
-    plan = changed(plan, drawn_change(plan, Int(seed) * 150 + step), Rig()) catch _ { continue }
-  }
-
-  plan
 }
 
 test "however the ground has been shaped, there's room for three nests" (seed: u32) {

@@ -1,6 +1,6 @@
+import ../helpers/drawn { drawn_design }
 import ../helpers/samples { four_and_eight }
 import ./canyon { Nest, Zone }
-import ./change { drawn_design }
 import ./levels { half_and_half, levels }
 import ./rig { rig_of }
 
