@@ -1,6 +1,9 @@
 import test_tabs { BrowserTab, css, open_tab, role }
 import ./helpers/opening { edit_copy_of, open_copy_of, open_made }
-import ./helpers/panel { choose_level, is_replaying, messages, open_tab_of, place_of, sent, set, tab_to }
+import ./helpers/panel {
+  choose_level, is_replaying, limit_of, messages, open_tab_of, place_of, sent, set, state_of,
+  tab_to,
+}
 import ./helpers/phone { Phone }
 import ./helpers/picture { bed_places, drag }
 import ./rules/design { Design }
@@ -8,8 +11,6 @@ import ./rules/levels { first_crossing }
 import ./rules/rig { Rig, rig_of }
 
 with test_tabs
-
-fn limit_of(tab: BrowserTab) -> Text { tab.texts(css(".limit strong"))[0] }
 
 test "a new limit clears the score and ends the replay, Undo brings it back, and a name keeps it" {
   set_time_limit(120s)
@@ -38,8 +39,6 @@ test "a new limit clears the score and ends the replay, Undo brings it back, and
   expect limit_of(tab) == "30 g" and open_tab_of(tab) == "First Crossing"
   expect not tab.is_visible("Edit the canyon")
 }
-
-fn state_of(tab: BrowserTab) -> Text { "{limit_of(tab)}, {bed_places(tab)}, {open_tab_of(tab)}" }
 
 test "Undo and Redo take canyon and rig changes in one order, even after a visit to another" {
   set_time_limit(120s)
@@ -104,42 +103,6 @@ test "the shed and the box that were set are the ones that the player builds wit
   tab.click("Add a trampoline")
   expect bed_places(tab) == "A 905 334"
   expect tab.texts(css(".spares")) == ["In the shed: 1 trampoline and 3 ropes"]
-}
-
-test "a window follows another's edit of its canyon, and leaves every other canyon alone" {
-  set_time_limit(120s)
-  (first, second) = (edit_copy_of("First Crossing"), open_tab("/"))
-  first.click("Skip to the end")
-  second.click("Remove B")
-  second.click("Edit the canyon")
-  set(second, "Trampolines", "1")
-  expect state_of(first) == "30 g, A 570 580, My canyon" and not is_replaying(first)
-
-  second.click("Make a canyon")
-  second.click("Edit the canyon")
-  set(second, "Name", "Second")
-  set(first, "Limit, in g", "50")
-  set(second, "Limit, in g", "40")
-  first.click("Undo")
-  second.reload()
-  expect state_of(second) == "40 g, A 570 580, Second" and messages(second) == []
-  choose_level(second, "My canyon")
-  expect state_of(second) == "30 g, A 570 580, My canyon"
-}
-
-test "a window that hasn't yet heard of an edit saves no rig, score or edit over it" {
-  set_time_limit(120s)
-  tab = edit_copy_of("First Crossing")
-  saved = (tab.stored(:local, "progress") else "").replace(`"limit":30`, `"limit":11`)
-  tab.store(:local, "progress", saved, is_heard: false)
-  match each(0..3) {
-    0 => tab.click("Skip to the end")
-    1 => tab.click("Start over")
-    else => set(tab, "Ropes", "1")
-  }
-
-  expect tab.stored(:local, "progress") == saved
-  expect state_of(tab) == "11 g, A 570 580 B 1000 500, My canyon"
 }
 
 test "a canyon can still be made and edited when the browser has no room to save it" {

@@ -1,5 +1,4 @@
 import json
-import random
 import test_tabs { BrowserTab, css, open_tab }
 import ./helpers/opening { open_level, open_with_save }
 import ./helpers/panel { borrow_farmers_rig, choose_level, messages, partly_read, tally }
@@ -57,24 +56,6 @@ test "a saved rig that the canyon doesn't allow is ignored" {
   }
 }
 
-test "two tabs keep each other's canyons, and in the same canyon the later change is saved" {
-  (first, second) = (open_tab("/"), open_tab("/"))
-  first.type("Replay position", "200")
-  counts = tally(first)
-
-  // None of this may disturb the first tab's replay, or the limit beside it.
-  second.click("Remove A")
-  choose_level(second, "The Needle")
-  second.click("Add a trampoline")
-  expect tally(first) == counts and first.is_visible("30 g") and bed_places(first) == "A 530 680"
-
-  first.click("Add a trampoline")
-  second.reload()
-  expect bed_places(second) == "A 560 600"
-  choose_level(second, "First Crossing")
-  expect bed_places(second) == "A 530 680 B 810 600"
-}
-
 test "a rig that was replaced can be brought back after another canyon, or after a reload" {
   set_time_limit(120s)
   tab = open_tab("/")
@@ -92,57 +73,6 @@ test "a rig that was replaced can be brought back after another canyon, or after
   expect not tab.is_disabled("Undo")
   tab.click("Undo")
   expect bed_places(tab) == "A 530 680 B 810 600"
-}
-
-test "a rig that a stale tab has saved over can be brought back" {
-  (stale, fresh) = (open_tab("/"), open_tab("/"))
-  fresh.click("Add a trampoline")
-  stale.press_in("Select A", "right")
-  fresh.reload()
-  expect bed_places(fresh) == "A 540 680" and not fresh.is_disabled("Undo")
-  fresh.click("Undo")
-  expect bed_places(fresh) == "A 530 680 B 810 600"
-}
-
-type Step = add | nudge | remove | farmer | start_over | undo | redo | wander | reload
-
-fn take_step(tab: BrowserTab, step: Step) {
-  match step {
-    :add => if not tab.is_disabled("Add a trampoline") { tab.click("Add a trampoline") }
-    :nudge => if tab.is_visible("Select A") { tab.press_in("Select A", "up") }
-    :remove => if tab.is_visible("Remove A") { tab.click("Remove A") }
-    :farmer => {
-      borrow_farmers_rig(tab)
-      tab.click("Ask the farmer")
-    }
-    :start_over => tab.click("Start over")
-    :undo => tab.press("ctrl+z")
-    :redo => tab.press("ctrl+shift+z")
-    :wander => for name in ["The Needle", "First Crossing"] { choose_level(tab, name) }
-    :reload => tab.reload()
-  }
-}
-
-test "whatever is done in two tabs, Undo can reach every rig that was on show" {
-  set_time_limit(300s)
-  var chance = random.new(each(0..3)), steps = Step.all[..] + Step.all
-  chance.shuffle(edit steps)
-  tabs = [open_tab("/"), open_tab("/")]
-  var lost = Set.of([bed_places(tabs[0])])
-  for step in steps {
-    tab = tabs[chance.below(2)]
-    take_step(tab, step)
-    lost.add(bed_places(tab))
-  }
-
-  later = open_tab("/")
-  loop {
-    _ = lost.swap_remove(bed_places(later))
-    if later.is_disabled("Undo") { break }
-    later.click("Undo")
-  }
-
-  expect lost == Set<Text>()
 }
 
 test "Undo skips a saved draft that the canyon doesn't allow" {

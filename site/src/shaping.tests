@@ -1,6 +1,6 @@
 import test_tabs { BrowserTab, role }
-import ./helpers/opening { edit_copy_of }
-import ./helpers/panel { messages, open_tab_of, place_of }
+import ./helpers/opening { edit_copy_of, open_copy_of }
+import ./helpers/panel { messages, open_tab_of, place_of, saved_in, set }
 import ./helpers/phone { open_phone }
 import ./helpers/picture { bed_places, drag, hold, paint_at, point_at, scenery_at }
 import ./helpers/words { Reader, texts_with }
@@ -128,4 +128,19 @@ test "a corner stays selected as the rig starts over" {
   tab.click("Select corner 2")
   tab.click("Start over")
   expect bed_places(tab) == "" and tab.attribute("Select corner 2", "aria-pressed") == "true"
+}
+
+test "a key that changes the rig during a drag of the box, or the other way round, loses neither" {
+  set_time_limit(120s)
+  tab = open_copy_of("First Crossing")
+  tab.click("Edit the canyon")
+  hold(tab, (1000, 500), (900, 500))
+  set(tab, "Right", "950")
+  tab.pointer_up()
+  expect saved_in(tab).0.zone.right == 950 and saved_in(tab).1 == "A 570 580 B 900 500"
+
+  hold(tab, (950, 800), (1200, 800))
+  tab.press_in("Start over", "enter")
+  tab.pointer_up()
+  expect saved_in(tab).0.zone.right == 1200 and saved_in(tab).1 == ""
 }

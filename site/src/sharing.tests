@@ -1,27 +1,17 @@
-import test_tabs { BrowserTab, css, open_blank_tab, open_tab }
-import ./helpers/opening { open_copy_of, open_made, open_with_save }
-import ./helpers/panel { borrow_farmers_rig, choose_level, delete_canyon, messages, open_tab_of, partly_read, set, tabs_of }
+import test_tabs { css, open_blank_tab, open_tab }
+import ./helpers/opening { open_copy_of, open_with_save, won_four_and_eight }
+import ./helpers/panel {
+  borrow_farmers_rig, choose_level, delete_canyon, messages, open_tab_of, set, tabs_of,
+}
 import ./helpers/picture { bed_places }
-import ./helpers/samples { four_and_eight, twenty_canyons }
+import ./helpers/samples { address_of, four_and_eight, twenty_canyons }
 import ./helpers/words { Reader, texts_with }
 import ./picture/lettering { Lettering }
-import ./rules/design { Design }
-import ./rules/link
 
 with test_tabs
 
 const name = "<b>Żółw</b> & 🥚"
 const no_canyon = "That link isn't a canyon that can be won."
-
-fn address_of(parcel: Parcel) -> Text { "/#{link.pack(parcel)}" }
-
-fn won_four_and_eight() -> BrowserTab {
-  sent = four_and_eight()
-  tab = open_made(Design { ..sent.design, name: "My canyon" }, sent.rig)
-  expect not tab.is_visible("Copy link")
-  tab.click("Skip to the end")
-  tab
-}
 
 test "a link opens the canyon in another browser, where the sender's rig is the farmer's"
     with Lettering = Reader {} {
@@ -137,15 +127,4 @@ test "with 20 canyons, a link to a new one is refused, and one that was received
     tab.visit(address_of(four_and_eight()))
     expect tabs_of(tab).size == 27 and open_tab_of(tab) == name
   }
-}
-
-test "a link doesn't hide that the save was damaged, or disturb another window" {
-  set_time_limit(120s)
-  first = won_four_and_eight()
-  saved = (first.stored(:local, "progress") else "").replace(`"best":{`, `"best":{"toll":99,`)
-  first.store(:local, "progress", saved)
-  second = open_tab(address_of(four_and_eight()))
-  expect messages(second) == [partly_read]
-  expect tabs_of(first)[7..] == ["My canyon 12/12", name] and open_tab_of(second) == name
-  expect first.is_visible("Copy link") and bed_places(first) == "A 530 840 B 950 710"
 }

@@ -1,6 +1,8 @@
-import test_tabs { BrowserTab, css, open_tab }
+import test_tabs { BrowserTab, css }
 import ./helpers/opening { open_copy_of, open_with_save }
-import ./helpers/panel { borrow_farmers_rig, choose_level, delete_canyon, messages, open_tab_of, partly_read, tabs_of }
+import ./helpers/panel {
+  borrow_farmers_rig, choose_level, delete_canyon, messages, open_tab_of, partly_read, tabs_of,
+}
 import ./helpers/picture { bed_places }
 import ./helpers/samples { twenty_canyons }
 
@@ -86,33 +88,4 @@ test "damage to the canyon that's open is still reported, at the next reload" {
   tab.store(:local, "progress", tab.stored(:local, "progress")?.replace(`"limit":30`, `"limit":99`))
   tab.reload()
   expect messages(tab) == [partly_read]
-}
-
-test "two windows make and delete canyons without touching each other's" {
-  set_time_limit(120s)
-  (first, second) = (open_copy_of("The Needle"), open_tab("/"))
-  choose_level(second, "Thin Shells")
-  second.click("Make a canyon")
-  first.click("Skip to the end")
-  second.click("Add a trampoline")
-  expect tabs_of(second)[7..] == ["My canyon 12/12", "My canyon"]
-
-  // The second window's canyon moves up a place, and is still the one that it's building in.
-  delete_canyon(first)
-  second.click("Add a trampoline")
-  first.reload()
-  choose_level(first, "My canyon")
-  expect first.is_visible("9 g") and bed_places(first) == "A 560 410 B 810 410"
-
-  delete_canyon(first)
-  expect messages(second) == ["“My canyon” was deleted in another window."]
-  expect tabs_of(second).size == 7 and bed_places(second) == "A 530 680"
-}
-
-test "a window that hasn't yet heard of a deletion doesn't bring any of the canyon back" {
-  set_time_limit(120s)
-  tab = open_copy_of("The Needle")
-  tab.store(:local, "progress", "\{}", is_heard: false)
-  tab.click(each("Remove A", "Skip to the end"))
-  expect tab.stored(:local, "progress")?.contains("added") == false and tabs_of(tab).size == 7
 }

@@ -7,6 +7,7 @@ import ../rules/levels { Level }
 import ../rules/progress { Progress }
 import ../rules/rig { Rig }
 import ./panel { borrow_farmers_rig, choose_level }
+import ./samples { four_and_eight }
 
 pub fn open_level(name: Str) -> BrowserTab {
   tab = open_tab("/")
@@ -48,4 +49,13 @@ pub fn open_made(design: Design, built: Rig) -> BrowserTab {
   var saved = Progress { open: "added-1" }
   _ = saved.add("added-1", Added { design }, built)
   open_with_save(json.encode(saved))
+}
+
+// Opens the four-and-eight canyon as a made one, and wins it.
+pub fn won_four_and_eight() -> BrowserTab {
+  sent = four_and_eight()
+  tab = open_made(Design { ..sent.design, name: "My canyon" }, sent.rig)
+  expect not tab.is_visible("Copy link")
+  tab.click("Skip to the end")
+  tab
 }

@@ -1,5 +1,9 @@
 // Using and reading the page around the picture: its tabs, panel, log and messages.
 import test_tabs { BrowserTab, css, role }
+import ../rules/design { Design }
+import ../rules/progress { read_save }
+import ../rules/rig { bed_name }
+import ./picture { bed_places }
 
 pub fn choose_level(tab: BrowserTab, name: Str) { tab.click(css("[role=tab] .title", text: name)) }
 
@@ -67,4 +71,21 @@ pub fn interval_slider() -> Text { role(:field, "Time between eggs") }
 // All that shows, and all that's saved. Two of these are equal if nothing has changed between them.
 pub fn page_and_save(tab: BrowserTab) -> (Text, Text?) {
   (tab.screen(), tab.stored(:local, "progress"))
+}
+
+pub fn limit_of(tab: BrowserTab) -> Text { tab.texts(css(".limit strong"))[0] }
+
+// The limit, the beds and the open tab, as in "30 g, A 570 580, My canyon 12/12".
+pub fn state_of(tab: BrowserTab) -> Text {
+  "{limit_of(tab)}, {bed_places(tab)}, {open_tab_of(tab)}"
+}
+
+// What a reload would open: the canyon, and its beds as `bed_places` gives them.
+pub fn saved_in(tab: BrowserTab) -> (Design, Text) {
+  reading = read_save(tab.stored(:local, "progress") else "") else panic("there's a save")
+  expect not reading.has_dropped
+  (id, save) = (reading.kept.open, reading.kept)
+  beds = save.rigs[id].beds
+  places = List.filled_by(beds.size, index => "{bed_name(index)} {beds[index].x} {beds[index].y}")
+  (save.canyons[id].design, places.join(" "))
 }

@@ -27,3 +27,6 @@ pub fn twenty_canyons() -> Text {
 
   json.encode(all)
 }
+
+// The address of the link that sends a parcel.
+pub fn address_of(parcel: Parcel) -> Text { "/#{link.pack(parcel)}" }
