@@ -47,7 +47,7 @@ pub view EggLog() {
   >
     view cell(story, field) {
       if field == "hardest" {
-        <span class.over={story.hardest > playback.now.eggs[story.number - 1].limit}>
+        <span class.over={playback.now.eggs[story.number - 1].state == :broken}>
           "{story.hardest.with_commas()} g"
         </span>
       } else if field == "number" and playback.now.canyon.speckled_egg == story.number {

@@ -7,7 +7,9 @@ import ./helpers/picture { crack_red, ink_brown }
 import ./helpers/words { Reader, label_color, texts_with, words_with }
 import ./picture/lettering { Lettering }
 import ./rules/delivery { Delivery }
-import ./rules/levels { first_crossing, half_and_half, high_pasture, levels, needle, thin_shells, three_farms, toll }
+import ./rules/levels {
+  first_crossing, half_and_half, high_pasture, levels, needle, thin_shells, three_farms, toll,
+}
 import ./rules/rig { Rig, rig_of }
 
 with test_tabs

@@ -12,9 +12,6 @@ table Note | from: F64 | to: F64 | seconds: F64 {
   crack    | 1400.0    | 60.0    | 0.09
 }
 
-// The hops of a rolling egg are slower than this, and make no sound.
-const least_impact = 500
-
 // A browser allows sound only after a click or a key press, so this is made for the first note.
 var audio: AudioContext? = none
 
@@ -30,8 +27,8 @@ fn notes_since(delivery: Delivery, since: Int) -> List<Note> {
 }
 
 fn note_for(landing: Landing, limit: Int) -> Note? {
-  if landing.jolt() > limit { return :crack }
-  if landing.impact < least_impact and landing.cushion != :straw { return none }
+  if landing.cracks(limit) { return :crack }
+  if landing.is_slight() and landing.cushion != :straw { return none }
   match landing.cushion {
     :slack_bed => :slack
     :resting_bed => :resting

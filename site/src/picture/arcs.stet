@@ -49,7 +49,7 @@ fn is_above_picture(at: Point) -> Bool { at.y < 0.0 }
 pub fn jolt_tags(outcome: Delivery, shown: [Int]) -> List<Tag> {
   landings = shown.flat_map(index => {
     egg = outcome.eggs[index]
-    egg.landings.map(landing => (landing, landing.jolt() > egg.limit))
+    egg.landings.map(landing => (landing, landing.cracks(egg.limit)))
   })
 
   var labeled = List<Point>(), found = List<Tag>()

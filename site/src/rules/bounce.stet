@@ -15,10 +15,12 @@ pub fn Bounce.new(velocity: Vector, run: Vector, cushion: Cushion, boost: Int) -
   // No more energy comes out than went in.
   claim result.velocity.length_squared() + result.pull <= velocity.length_squared() + boost
   claim result.pull >= 0
-  claim result.impact * result.impact <= velocity.x * velocity.x + velocity.y * velocity.y
   claim result.pull == result.impact * result.impact * cushion.pull / 100
   claim is_speed_across(result.impact, velocity, run)
   claim is_at_most_speed_across(result.impact, velocity, run)
+
+  // This follows from the claim above, unless `run` has no length, when that one says nothing.
+  claim result.impact * result.impact <= velocity.x * velocity.x + velocity.y * velocity.y
 
   // From here on, x is along the surface and y is across it.
   slope = Angle.toward(run)

@@ -24,6 +24,16 @@ pub data Landing {
 
 pub fn Landing.jolt(self) -> Int { @cushion.jolt(@impact) }
 
+// Whether it's too hard for a shell that takes `limit` g.
+pub fn Landing.cracks(self, limit: Int) -> Bool {
+  claim result == is_too_hard(self, limit)
+
+  @jolt() > limit
+}
+
+// Whether it's as slight as the hops of a rolling egg, which are neither heard nor charted.
+pub fn Landing.is_slight(self) -> Bool { @impact < 500 }
+
 // An egg stays in a bed for a moment, and for longer if it came in fast.
 pub fn Landing.leaves_at(self) -> Int { @tick + @impact / 350 }
 
@@ -40,7 +50,8 @@ pub type Egg {
 }
   // An egg is broken if, and only if, one of its landings was over the limit.
   claim (@state == :broken) == (any landing in @landings { is_too_hard(landing, @limit) })
-  // No landing is held to be faster than the egg was really going.
+  // No landing is held to be faster than the egg was really going. `is_at_most_speed_across` says
+  // that too, except for an edge of no length, where it lets any speed pass.
   claim every landing in @landings {
     speed = landing.arrival.velocity
     landing.impact * landing.impact <= speed.x * speed.x + speed.y * speed.y
@@ -89,7 +100,7 @@ pub fn Egg.crack(self) -> Landing? {
   claim (result is none) == (@state != :broken)
   claim if result is some(landing) { is_too_hard(landing, @limit) }
 
-  @landings.last_where(landing => landing.jolt() > @limit)
+  @landings.last_where(landing => landing.cracks(@limit))
 }
 
 pub fn Egg.release(edit self) {
@@ -196,7 +207,7 @@ pub proof fn shell_decides_only_the_crack(
 fn outcome(landing: Landing, previous: Landing?, limit: Int) -> State {
   claim (result == :broken) == is_too_hard(landing, limit)
 
-  if landing.jolt() > limit { return :broken }
+  if landing.cracks(limit) { return :broken }
   if landing.cushion == :straw and landing.target is :nest(index) { return :delivered(index) }
   if comes_to_rest(landing, previous) { :stranded } else { :flying }
 }

@@ -8,9 +8,6 @@ pub data Spell { cushion: Cushion, from: Int, to: Int }
 pub data Visit { egg: Int, tick: Int }
 pub data Lane { spells: List<Spell> = [], visits: List<Visit> = [] }
 
-// The hops of a rolling egg are slower than this, and are left out.
-const least_impact = 500
-
 pub fn lanes(outcome: Delivery, end_tick: Int) -> List<Lane> {
   var found = List.filled_by(outcome.rig.beds.size, bed => Lane { visits: visits(outcome, bed) })
   var again = Delivery(outcome.canyon, outcome.rig)
@@ -26,7 +23,7 @@ fn visits(outcome: Delivery, bed: Int) -> List<Visit> {
   var found = List<Visit>()
   for index, egg in outcome.eggs {
     for landing in egg.landings {
-      if landing.target == :bed(bed) and landing.impact >= least_impact {
+      if landing.target == :bed(bed) and not landing.is_slight() {
         found.push(Visit { egg: index, tick: landing.tick })
       }
     }

@@ -32,7 +32,7 @@ pub fn course(egg: Egg) -> List<(Int, Cushion)> {
 // The first egg to take each different course. An egg that cracks where a shell of the
 // `plain_limit` wouldn't has a course to itself, since the others go on from there.
 pub fn pioneers(eggs: [Egg], plain_limit: Int) -> List<Int> {
-  courses = eggs.map(egg => (course(egg), egg.crack() is some(it) and it.jolt() <= plain_limit))
+  courses = eggs.map(egg => (course(egg), egg.crack() is some(it) and not it.cracks(plain_limit)))
   var found = List<Int>()
   for index, taken in courses {
     if not courses[..index].has(taken) { found.push(index) }
