@@ -3,11 +3,10 @@ import browser
 import ../rules/canyon { nest_height }
 import ../rules/design { Design }
 import ../rules/part { Part }
-import ./arcs { crack_color }
 import ./lettering { Lettering }
 import ./point { Point }
 import ./rigging { handle_color }
-import ./shapes { Pen, cream, fill, ink, ring, stroke }
+import ./shapes { Pen, crack_color, cream, fill, ink, ring, stroke }
 import ./tags { Tag }
 
 const handle_reach = 20.0

@@ -2,9 +2,11 @@
 import browser
 import ../rules/delivery { Delivery }
 import ./arcs
+import ./cracks
 import ./eggs
 import ./guides
 import ./handles { Editing }
+import ./jolts
 import ./lettering { Lettering }
 import ./point { Point }
 import ./rigging
@@ -25,9 +27,9 @@ pub fn draw_replay(pen: Pen, delivery: Delivery, followed: Int?) {
   arcs.draw_trails(pen, delivery, followed)
   rigging.draw(pen, delivery)
   eggs.draw(pen, delivery)
-  circles = arcs.circle_cracks(pen, delivery)
-  var labels = eggs.count_tags(delivery) + arcs.crack_tags(delivery)
-  if followed is some(egg) { labels.append(arcs.jolt_tags(delivery, [egg])) }
+  circles = cracks.circle_cracks(pen, delivery)
+  var labels = eggs.count_tags(delivery) + cracks.crack_tags(delivery)
+  if followed is some(egg) { labels.append(jolts.jolt_tags(delivery, [egg])) }
   tags.draw(pen, labels, clear: circles)
 }
 
@@ -35,7 +37,7 @@ pub fn draw_plan(pen: Pen, plan: Plan, followed: Int?) {
   Lettering.wipe(pen)
   rigging.draw_zone(pen, plan.delivery.canyon.zone)
   guided = guides.guided_eggs(plan.outcome, followed)
-  labels = eggs.count_tags(plan.delivery) + arcs.jolt_tags(plan.outcome, guided)
+  labels = eggs.count_tags(plan.delivery) + jolts.jolt_tags(plan.outcome, guided)
   numbers = guides.draw(pen, plan.outcome, guided, labels.map(label => label.wanted(pen)))
   if plan.selected is some(index) and plan.rope_end is some(end) {
     rigging.draw_rope(pen, rigging.pulley_of(plan.delivery.rig.beds[index]), end, :resting_bed)

@@ -7,6 +7,7 @@ pub type Pen = CanvasRenderingContext2D
 
 pub const ink = "#3a2418"
 pub const cream = "#fffaf0"
+pub const crack_color = "#c81e1e"
 pub const wood = "#8a5a36"
 
 // Draws with the origin moved to a point, and turned clockwise by an angle in radians.
