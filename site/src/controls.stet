@@ -14,7 +14,7 @@ pub view Controls() {
     <p class="order">"“{workshop.level.order}”"</p>
     <Carton/>
     <SendButton/>
-    if workshop.level.origin == :made {
+    if workshop.level.is_made() {
       <button on.click={workshop.toggle_editing()}>
         <Icon name={if workshop.is_editing { icons.check } else { icons.pickaxe }}/>
         if workshop.is_editing { "Done editing" } else { "Edit the canyon" }
@@ -26,11 +26,11 @@ pub view Controls() {
       <Beds/>
       <IntervalSlider/>
     }
-    if workshop.level.origin != :made {
+    if workshop.level.farmer() is some(farmer) {
       <details key={workshop.level.id}>
         <summary>"Ask the farmer"</summary>
-        <p>{workshop.level.hint}</p>
-        <button class="small" on.click={workshop.replace_with(workshop.level.solution)}>
+        <p>{farmer.hint}</p>
+        <button class="small" on.click={workshop.replace_with(farmer.solution)}>
           "Show me a rig that works"
         </button>
       </details>

@@ -3,6 +3,7 @@ import test_tabs { BrowserTab }
 import ./helpers/drawn { drawn_rig }
 import ./helpers/opening { open_made, open_with_rig }
 import ./helpers/picture { canvas, crack_red, hue_of, paint_at, pixel_of }
+import ./helpers/samples { farmers_rig }
 import ./helpers/words { Reader, Word, label_on_a, overlapping_labels, words }
 import ./picture/lettering { Lettering }
 import ./picture/shapes { cream }
@@ -50,7 +51,7 @@ fn expect_plainly_different(tab: BrowserTab) {
 test "in Thin Shells at 0.5 s, the 1 and the 5 are on their own lines, and the 3 is at its end"
     with Lettering = Reader {} {
   set_time_limit(120s)
-  var built = copy thin_shells.solution
+  var built = farmers_rig(thin_shells)
   built.interval = 50
   outcome = Delivery(thin_shells.canyon, built).finished()
   tab = open_with_rig(thin_shells, built)
@@ -109,7 +110,7 @@ test "a speckled egg that cracks has a line of its own, and so does a plain egg 
     with Lettering = Reader {} {
   set_time_limit(120s)
   plan = Design { ..Design("Spots", half_and_half.canyon), speckled_egg: each(3, 4) }
-  tab = open_made(plan, half_and_half.solution)
+  tab = open_made(plan, farmers_rig(half_and_half))
   expect numbers().map(word => word.text).sorted() == ["1", "3", "4"]
   expect label_on_a(tab) == ("18 g", crack_red)
 }

@@ -39,7 +39,7 @@ action delete(level: Level) {
 pub view ShelfButtons() {
   <div class="row" tabindex="-1">
     <button class="small" on.click={make()}><Icon name={icons.copy_plus}/>"Make a canyon"</button>
-    if workshop.level.origin != :built_in {
+    if not workshop.level.is_built_in() {
       <button class="small" on.click={delete(workshop.level)}>
         <Icon name={icons.trash_2}/>"Delete the canyon"
       </button>

@@ -3,6 +3,7 @@ import test_tabs { css, role, wait }
 import ./helpers/panel { interval_slider, page_and_save, set, tally }
 import ./helpers/phone { Phone, open_phone }
 import ./helpers/picture { bed_places, canvas, pixel_of }
+import ./helpers/samples { farmers_rig }
 import ./rules/levels { three_farms }
 
 with test_tabs
@@ -39,7 +40,7 @@ test "one finger reaches the panel with the whole picture in view, and can send,
 
   swipe_to(phone, "Back to building")
   tab.tap("Back to building")
-  bed = three_farms.solution.beds[0]
+  bed = farmers_rig(three_farms).beds[0]
   phone.drag((bed.x, bed.y), (bed.x, bed.y - 300))
   expect bed_places(tab).starts_with("A {bed.x} {bed.y - 300} B")
 }

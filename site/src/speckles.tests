@@ -4,6 +4,7 @@ import ./helpers/opening { edit_copy_of, open_copy_of, open_made, open_with_save
 import ./helpers/panel { is_replaying, messages, open_tab_of, sent, set, tab_to }
 import ./helpers/phone { Phone }
 import ./helpers/picture { canvas, crack_red, ink_brown, paint_at }
+import ./helpers/samples { farmers_rig }
 import ./helpers/words { Reader, label_on_a, texts_with, words }
 import ./picture/lettering { Lettering }
 import ./rules/design { Design }
@@ -131,7 +132,7 @@ test "a planned crack isn't hidden by a harder landing beside it that does no ha
     with Lettering = Reader {} {
   set_time_limit(120s)
   plan = Design { ..Design("Spots", half_and_half.canyon), limit: 20, speckled_egg: 1 }
-  tab = open_made(plan, half_and_half.solution)
+  tab = open_made(plan, farmers_rig(half_and_half))
   tab.click("Egg 4, waiting")
   expect label_on_a(tab) == ("11 g", crack_red)
   tab.click("Skip to the end")
@@ -140,7 +141,7 @@ test "a planned crack isn't hidden by a harder landing beside it that does no ha
 
 test "on a narrow phone, both limits are clear of each other and of the picture" {
   set_time_limit(120s)
-  tab = open_speckled(half_and_half, 12, half_and_half.solution)
+  tab = open_speckled(half_and_half, 12, farmers_rig(half_and_half))
   tab.resize(320, 568)
   (plain, thin) = (tab.bounding_box(css(".limit")), tab.bounding_box(css(".speckled-limit")))
   expect not thin.overlaps(plain) and not thin.overlaps(tab.bounding_box(canvas()))
@@ -160,7 +161,7 @@ fn has_spots(tab: BrowserTab, number: Str) -> Bool {
 test "the speckled egg has spots and a number, on the chute and in flight, and the others have none"
     with Lettering = Reader {} {
   set_time_limit(300s)
-  tab = open_speckled(first_crossing, 2, first_crossing.solution)
+  tab = open_speckled(first_crossing, 2, farmers_rig(first_crossing))
   expect has_spots(tab, "2") and not has_spots(tab, "1")
   tab.type("Replay position", "260")
   expect tab.is_visible("Egg 2, speckled, flying")

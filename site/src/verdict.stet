@@ -36,7 +36,7 @@ pub view Verdict() {
     </div>
     if @tally.delivered < dozen {
       <button on.click={playback.close()}>"Adjust the rig"</button>
-    } else if workshop.level.origin == :made {
+    } else if workshop.level.is_made() {
       <CopyLink/>
     } else if @next is some(next) {
       <button class="primary" on.click={workshop.open_level(next)}>"Next canyon"</button>

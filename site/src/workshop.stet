@@ -32,12 +32,12 @@ pub live design = Design(@level.name, @level.canyon)
 pub live settled_design = Design(@settled.level.name, @settled.level.canyon)
 pub live spare_beds = @level.canyon.max_beds - @built.beds.size
 pub live spare_ropes = @level.canyon.max_ropes - @built.rope_count()
-pub live is_farmers_rig = @level.origin != :made and @built == @level.solution
+pub live is_farmers_rig = @level.farmer()?.solution == @built
 
 // A step changes the canyon or the rig, and never both, so an edit has no rig to save.
 tested claim @level == @settled.level or @built == @settled.rig
 tested claim @level.canyon.allows(@built)
-tested claim @design.fault() is none and (@level.origin == :made or not @is_editing)
+tested claim @design.fault() is none and (@level.is_made() or not @is_editing)
 
 // How the delivery will end, with the rig as it stands.
 pub live outcome = Delivery(@level.canyon, @built).finished()
@@ -51,7 +51,7 @@ fn saved_history(opened: Level) -> History<Step> {
 pub fn open_level(id: Str) {
   if id == @level.id { return }
   opened = saves.level_with(id) else return
-  if @level.origin == :made { @put_aside[@level.id] = (@settled, @history) }
+  if @level.is_made() { @put_aside[@level.id] = (@settled, @history) }
   saves.keep_open_level(opened)
   switch_to(opened)
 }

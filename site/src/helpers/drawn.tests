@@ -5,24 +5,29 @@ import ../rules/canyon { Canyon }
 import ../rules/change { Change, changed }
 import ../rules/delivery { Delivery }
 import ../rules/design { Design, box_bounds }
-import ../rules/levels { Level, first_crossing, levels }
+import ../rules/levels { Level, levels }
 import ../rules/rig { Rig }
+import ./samples { farmers_rig }
+
+pub fn drawn_rig(level: Level, seed: u32) -> Rig {
+  rig_drawn_in(level.canyon, farmers_rig(level), seed)
+}
 
 // Beds that were strewn at random would seldom be hit. So this builds as a player does, from
-// nothing or from the farmer's rig, and puts each bed where some egg's last hop passes.
-pub fn drawn_rig(level: Level, seed: u32) -> Rig {
+// nothing or from `base`, and puts each bed where some egg's last hop passes.
+fn rig_drawn_in(land: Canyon, base: Rig, seed: u32) -> Rig {
   var chance = random.new(seed)
-  var built = if chance.below(2) == 0 { level.solution } else { Rig() }
+  var built = if chance.below(2) == 0 { base } else { Rig() }
   built.interval = 30 + 5 * chance.below(55)
-  zone = level.canyon.zone
-  for _ in built.beds.size..level.canyon.max_beds - chance.below(2) {
-    egg = Delivery(level.canyon, built).finished().eggs[chance.below(12)]
+  zone = land.zone
+  for _ in built.beds.size..land.max_beds - chance.below(2) {
+    egg = Delivery(land, built).finished().eggs[chance.below(12)]
     place = egg.landings[egg.landings.size - 1].arrival.after(-chance.below(200)).place
     (x, y) = (place.x / 40_000 * 10, place.y / 40_000 * 10)
     tilt = if chance.below(3) == 0 { chance.below(171) - 85 } else { chance.below(61) - 25 }
     built.mount(x.clamp(zone.left, zone.right), y.clamp(zone.bottom, zone.top), tilt)
     (newest, other) = (built.beds.size - 1, chance.below(built.beds.size))
-    if other != newest and built.rope_count() < level.canyon.max_ropes { built.tie(newest, other) }
+    if other != newest and built.rope_count() < land.max_ropes { built.tie(newest, other) }
   }
 
   built
@@ -62,7 +67,7 @@ fn drawn_change(plan: Design, seed: Int) -> Change {
 // A nest that was strewn at random would seldom be hit, so one is moved into some egg's last hop.
 pub fn drawn_canyon(seed: u32) -> (Canyon, Rig) {
   plan = drawn_design(seed)
-  built = drawn_rig(Level { ..first_crossing, canyon: plan.canyon(), solution: Rig() }, seed)
+  built = rig_drawn_in(plan.canyon(), Rig(), seed)
   egg = Delivery(plan.canyon(), built).finished().eggs[seed % 12]
   place = egg.landings[egg.landings.size - 1].arrival.after(-Int(seed % 150)).place
   moved = changed(plan, :move_nest(0, (place.x / 4000, place.y / 4000)), built) catch _ { plan }

@@ -1,11 +1,15 @@
-// Canyons and saves that several tests use.
+// Rigs, canyons and saves that several tests use.
 import json
 import ../rules/added { Added }
 import ../rules/design { Design }
-import ../rules/levels { first_crossing, half_and_half }
+import ../rules/levels { Level, first_crossing, half_and_half }
 import ../rules/link { Parcel }
 import ../rules/progress { Progress }
-import ../rules/rig { rig_of }
+import ../rules/rig { Rig, rig_of }
+
+pub fn farmers_rig(level: Level) -> Rig {
+  level.farmer()?.solution else panic("a made canyon has no farmer")
+}
 
 // Half and Half, with nests that want 4 and 8.
 pub fn four_and_eight() -> Parcel {

@@ -12,7 +12,7 @@ pub fn draw(pen: Pen, level: Level) {
   draw_sky(pen)
 
   // Each canyon has its own skyline, which is the same on every visit, and through every edit.
-  seed = if level.origin == :built_in {
+  seed = if level.is_built_in() {
     land.ground.sum(corner => corner.0)
   } else {
     level.id.bytes.sum(byte => Int(byte))

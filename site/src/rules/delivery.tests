@@ -1,3 +1,4 @@
+import ../helpers/samples { farmers_rig }
 import ./canyon { Nest, Zone }
 import ./flight { units_per_cm }
 import ./levels { first_crossing, three_farms }
@@ -98,7 +99,7 @@ test "any delivery keeps the rules, stays in the canyon and ends" (
 test "a speckled shell takes half the limit, rounded down, and the others take all of it" {
   (number, level) = (each(1, 5, 12), first_crossing)
   for (limit, cracked) in [(25, 0), (24, 0), (23, 1), (12, 1), (11, 12)] {
-    delivery = finished(Canyon { ..level.canyon, limit, speckled_egg: number }, level.solution)
+    delivery = finished(Canyon { ..level.canyon, limit, speckled_egg: number }, farmers_rig(level))
     expect delivery.tally()
       == Tally { waiting: 0, flying: 0, delivered: 12 - cracked, broken: cracked }
     expect (delivery.eggs[number - 1].state == :broken) == (cracked > 0)
@@ -107,8 +108,8 @@ test "a speckled shell takes half the limit, rounded down, and the others take a
 
 test "in Three Farms, a speckled egg 2 survives 17 g, and every arc is as it was" {
   level = three_farms
-  mixed = finished(Canyon { ..level.canyon, speckled_egg: 2 }, level.solution)
-  (landings, usual) = (mixed.eggs[1].landings, finished(level.canyon, level.solution))
+  mixed = finished(Canyon { ..level.canyon, speckled_egg: 2 }, farmers_rig(level))
+  (landings, usual) = (mixed.eggs[1].landings, finished(level.canyon, farmers_rig(level)))
   expect landings.map(it => it.target) == [:bed(0), :bed(1), :bed(2), :nest(2)]
   expect landings.map(it => it.jolt()) == [4, 17, 16, 12] and mixed.tally().delivered == 12
   expect mixed.eggs.map(egg => egg.landings) == usual.eggs.map(egg => egg.landings)

@@ -3,19 +3,30 @@ import ./canyon { Canyon, Nest, Zone, chute_mouth }
 import ./ground { cliff }
 import ./rig { Rig, rig_of }
 
-pub type Origin = built_in | made | received
+// What the farmer has to offer a player who's stuck: a hint, and a rig that delivers all twelve.
+pub data Farmer { hint: Text, solution: Rig }
 
-// `id` names the level in saves. `solution` is the farmer's own rig, which delivers all twelve. A
-// canyon that the player has made has no farmer, so its hint and solution aren't used.
+// A canyon that the player has made has no farmer to ask.
+pub type Origin = built_in(Farmer) | made | received(Farmer)
+
+// `id` names the level in saves.
 pub data Level {
   id: Text,
   name: Text,
   order: Text,
-  hint: Text,
   canyon: Canyon,
   start: Rig = Rig(),
-  solution: Rig,
-  origin: Origin = :built_in,
+  origin: Origin,
+}
+
+pub fn Level.is_built_in(self) -> Bool { @origin is :built_in(_) }
+pub fn Level.is_made(self) -> Bool { @origin is :made }
+
+pub fn Level.farmer(self) -> read Farmer? {
+  match @origin {
+    :built_in(farmer) | :received(farmer) => farmer
+    :made => none
+  }
 }
 
 pub const levels: List<Level> = [
@@ -32,7 +43,6 @@ pub const first_crossing = Level {
   id: "first-crossing",
   name: "First Crossing",
   order: "A dozen eggs to the nest on the far side, please, and still in their shells.",
-  hint: "Put a second trampoline where the dotted line comes down, and tilt it until the line ends in the nest.",
   canyon: Canyon {
     limit: 30,
     chute: chute_mouth,
@@ -43,14 +53,16 @@ pub const first_crossing = Level {
     max_ropes: 0,
   },
   start: rig_of([(530, 680, 24)]),
-  solution: rig_of([(570, 580, 36), (1000, 500, 2)]),
+  origin: :built_in(Farmer {
+    hint: "Put a second trampoline where the dotted line comes down, and tilt it until the line ends in the nest.",
+    solution: rig_of([(570, 580, 36), (1000, 500, 2)]),
+  }),
 }
 
 pub const needle = Level {
   id: "needle",
   name: "The Needle",
   order: "There's a rock in the way, and these shells won't stand a long drop.",
-  hint: "Every bounce loses height, so stay high. Take short hops until you're past the rock.",
   canyon: Canyon {
     limit: 18,
     chute: chute_mouth,
@@ -63,14 +75,16 @@ pub const needle = Level {
     max_beds: 4,
     max_ropes: 0,
   },
-  solution: rig_of([(500, 850, 22), (890, 650, -5), (1410, 780, -1)]),
+  origin: :built_in(Farmer {
+    hint: "Every bounce loses height, so stay high. Take short hops until you're past the rock.",
+    solution: rig_of([(500, 850, 22), (890, 650, -5), (1410, 780, -1)]),
+  }),
 }
 
 pub const half_and_half = Level {
   id: "half-and-half",
   name: "Half and Half",
   order: "Six to each nest. Eggs all fly alike, until you tie two trampolines together.",
-  hint: "Tie A to B. An egg that's boosted right over B doesn't tighten A, so a later one gets an ordinary bounce. They'll take turns.",
   canyon: Canyon {
     limit: 35,
     chute: chute_mouth,
@@ -83,14 +97,16 @@ pub const half_and_half = Level {
     max_beds: 4,
     max_ropes: 1,
   },
-  solution: rig_of([(540, 800, 14), (910, 730, 15)], ropes: [(0, 1)], interval: 70),
+  origin: :built_in(Farmer {
+    hint: "Tie A to B. An egg that's boosted right over B doesn't tighten A, so a later one gets an ordinary bounce. They'll take turns.",
+    solution: rig_of([(540, 800, 14), (910, 730, 15)], ropes: [(0, 1)], interval: 70),
+  }),
 }
 
 pub const toll = Level {
   id: "toll",
   name: "The Toll",
   order: "The ranger takes one egg as his toll, and the other eleven go on.",
-  hint: "Tie A to B. Then set the interval so that each egg lands on A just after the one before it has landed on B. Only the first gets no boost.",
   canyon: Canyon {
     limit: 35,
     chute: chute_mouth,
@@ -101,14 +117,16 @@ pub const toll = Level {
     max_beds: 3,
     max_ropes: 1,
   },
-  solution: rig_of([(450, 850, 15), (1110, 660, -4)], ropes: [(0, 1)], interval: 160),
+  origin: :built_in(Farmer {
+    hint: "Tie A to B. Then set the interval so that each egg lands on A just after the one before it has landed on B. Only the first gets no boost.",
+    solution: rig_of([(450, 850, 15), (1110, 660, -4)], ropes: [(0, 1)], interval: 160),
+  }),
 }
 
 pub const thin_shells = Level {
   id: "thin-shells",
   name: "Thin Shells",
   order: "These shells are like paper, and the poles are short. Find them a soft landing.",
-  hint: "Meet the egg with a steep bed, so that it only glances off. That bed's partner goes slack 0.6 s later, and a slack bed is soft.",
   canyon: Canyon {
     limit: 9,
     chute: chute_mouth,
@@ -118,14 +136,16 @@ pub const thin_shells = Level {
     max_beds: 2,
     max_ropes: 1,
   },
-  solution: rig_of([(600, 610, 44), (960, 370, 7)], ropes: [(0, 1)], interval: 220),
+  origin: :built_in(Farmer {
+    hint: "Meet the egg with a steep bed, so that it only glances off. That bed's partner goes slack 0.6 s later, and a slack bed is soft.",
+    solution: rig_of([(600, 610, 44), (960, 370, 7)], ropes: [(0, 1)], interval: 220),
+  }),
 }
 
 pub const high_pasture = Level {
   id: "high-pasture",
   name: "High Pasture",
   order: "It's a long way, and hardly downhill. You can't afford to waste a landing.",
-  hint: "An untied bed wastes what a rope would pass on. Look after the first egg and the last, which have only one neighbor to help them.",
   canyon: Canyon {
     limit: 35,
     chute: chute_mouth,
@@ -135,14 +155,20 @@ pub const high_pasture = Level {
     max_beds: 3,
     max_ropes: 1,
   },
-  solution: rig_of([(460, 910, 24), (860, 670, 3), (1500, 700, -8)], ropes: [(1, 2)], interval: 70),
+  origin: :built_in(Farmer {
+    hint: "An untied bed wastes what a rope would pass on. Look after the first egg and the last, which have only one neighbor to help them.",
+    solution: rig_of(
+      [(460, 910, 24), (860, 670, 3), (1500, 700, -8)],
+      ropes: [(1, 2)],
+      interval: 70,
+    ),
+  }),
 }
 
 pub const three_farms = Level {
   id: "three-farms",
   name: "Three Farms",
   order: "Word has got around. Four eggs each, and take everything in the shed.",
-  hint: "A bed can be tight, slack or at rest, so even one rope can make three streams. Then give a stream a trampoline of its own, to steer it home.",
   canyon: Canyon {
     limit: 35,
     chute: chute_mouth,
@@ -159,9 +185,12 @@ pub const three_farms = Level {
     max_beds: 6,
     max_ropes: 3,
   },
-  solution: rig_of(
-    [(460, 1000, 14), (790, 720, 4), (1620, 650, -8)],
-    ropes: [(0, 1)],
-    interval: 145,
-  ),
+  origin: :built_in(Farmer {
+    hint: "A bed can be tight, slack or at rest, so even one rope can make three streams. Then give a stream a trampoline of its own, to steer it home.",
+    solution: rig_of(
+      [(460, 1000, 14), (790, 720, 4), (1620, 650, -8)],
+      ropes: [(0, 1)],
+      interval: 145,
+    ),
+  }),
 }

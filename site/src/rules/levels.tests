@@ -1,3 +1,4 @@
+import ../helpers/samples { farmers_rig }
 import ./delivery { Delivery }
 import ./design { Design }
 import ./egg { State }
@@ -9,16 +10,16 @@ fn delivered(level: Level, rig: Rig) -> Int {
 
 test "every level can be won with the parts that it gives, and isn't won from the start" {
   level = levels[each(0..levels.size)]
-  expect level.canyon.allows(level.solution) and level.canyon.allows(level.start)
+  expect level.canyon.allows(farmers_rig(level)) and level.canyon.allows(level.start)
   expect level.canyon.nests.sum(nest => nest.wants) == 12 and level.canyon.speckled_egg is none
-  expect delivered(level, level.solution) == 12
+  expect delivered(level, farmers_rig(level)) == 12
   expect delivered(level, level.start) == 0
 }
 
 test "wherever there are ropes, the farmer's rig fails without its own" {
   with_ropes = levels.filter(it => it.canyon.max_ropes > 0)
   level = with_ropes[each(0..with_ropes.size)]
-  var untied = copy level.solution
+  var untied = farmers_rig(level)
   for bed in 0..untied.beds.size { untied.untie(bed) }
   expect delivered(level, untied) < 12
 }

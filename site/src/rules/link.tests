@@ -1,18 +1,22 @@
 import ../helpers/drawn { drawn_design }
-import ../helpers/samples { four_and_eight }
+import ../helpers/samples { farmers_rig, four_and_eight }
 import ./canyon { Nest, Zone }
 import ./levels { half_and_half, levels }
 import ./rig { rig_of }
 
 test "each of the seven canyons can be sent with the farmer's rig, and not with the first one" {
   level = levels[each(0..levels.size)]
-  parcel = Parcel { design: Design(level.name, level.canyon), rig: level.solution }
+  parcel = Parcel { design: Design(level.name, level.canyon), rig: farmers_rig(level) }
   expect open(pack(parcel)) == parcel
   expect open(pack(Parcel { ..parcel, rig: level.start })) is none
 }
 
 test "a link holds exactly what was put in it" (seed: u32, name: Text) {
-  parcel = Parcel { design: Design { ..drawn_design(seed), name }, rig: levels[seed % 7].solution }
+  parcel = Parcel {
+    design: Design { ..drawn_design(seed), name },
+    rig: farmers_rig(levels[seed % 7]),
+  }
+
   expect unpack(pack(parcel)) == parcel
 }
 
@@ -51,7 +55,7 @@ test "a well-formed link opens nothing if it breaks a rule, or doesn't deliver a
   match each(0..9) {
     0 => parcel.design.limit = 14
     1 => parcel.design.nests[1].wants = 9
-    2 => parcel.rig = half_and_half.solution
+    2 => parcel.rig = farmers_rig(half_and_half)
     3 => parcel.design.limit = 61
     4 => parcel.design.name = ""
     5 => parcel.design.max_ropes = 0
@@ -65,7 +69,7 @@ test "a well-formed link opens nothing if it breaks a rule, or doesn't deliver a
 
 test "a link keeps its speckled egg, and opens only if the rig gets that one across too" {
   plan = Design { ..Design("Spots", half_and_half.canyon), speckled_egg: 2 }
-  parcel = Parcel { design: plan, rig: half_and_half.solution }
+  parcel = Parcel { design: plan, rig: farmers_rig(half_and_half) }
   expect open(pack(parcel)) == parcel
 
   // Egg 3 lands at 18 g, and there's no egg 0 or 13.

@@ -76,7 +76,9 @@ pub fn Progress.keep_score(edit self, level: Level, delivered: Int) {
 // Returns the fault if it's refused, as it is if the saved rig would no longer be allowed.
 pub fn Progress.keep_design(edit self, level: Level, design: Design, best: Int) -> Fault? {
   claim changes_only(level.id, old self, self)
-  claim if old @canyons.get(level.id)?.senders_rig is not none { identical(self, old self) }
+  claim if (old @canyons).get(level.id) is some(added) and not added.is_made() {
+    identical(self, old self)
+  }
 
   // The newest rig stays, whichever window built it, and no edit leaves it outside the rules.
   claim @rigs == old @rigs and @drafts == old @drafts
@@ -92,7 +94,7 @@ pub fn Progress.keep_design(edit self, level: Level, design: Design, best: Int) 
   }
 
   saved = @canyons.get(level.id) else return none
-  if saved.senders_rig is not none or not @still_has(level) { return none }
+  if not saved.is_made() or not @still_has(level) { return none }
   if design.fault_with(@rig_for(level)) is some(fault) { return fault }
   @canyons[level.id] = Added { design }
   if design.canyon() != level.canyon { @best[level.id] = best }
@@ -117,19 +119,19 @@ pub fn Progress.receive(edit self, new_id: Str, parcel: Parcel) -> Text? {
   claim changes_only(new_id, old self, self)
   claim if result != new_id { identical(self, old self) }
   claim every _, added in old @canyons {
-    if added.senders_rig is not none and added.design.is_same_canyon(parcel.design) {
+    if not added.is_made() and added.design.is_same_canyon(parcel.design) {
       result is not none and identical(self, old self)
     }
   }
 
   claim if result is some(id) {
     @canyons.get(id) is some(added)
-      and added.senders_rig is not none
+      and not added.is_made()
       and (added.design == parcel.design or added.design.is_same_canyon(parcel.design))
   }
 
   for id, added in @canyons {
-    if added.senders_rig is not none and added.design.is_same_canyon(parcel.design) { return id }
+    if not added.is_made() and added.design.is_same_canyon(parcel.design) { return id }
   }
 
   if @add(new_id, Added { design: parcel.design, senders_rig: parcel.rig }, Rig()) {
@@ -167,7 +169,7 @@ spec fn is_sound(progress: Progress) -> Bool {
     })
     and progress.canyons.size <= 20
     and (every id, added in progress.canyons {
-      added.is_allowed()
+      added.keeps_the_rules()
         and (if progress.rigs.get(id) is some(rig) { added.design.canyon().allows(rig) })
     })
 }
@@ -207,7 +209,7 @@ fn Progress.allowed_parts(self) -> Progress {
     }
 
     if is_lost(canyons, id) { continue }
-    is_made = canyons.get(id) is some(added) and added.senders_rig is none
+    is_made = canyons.get(id) is some(added) and added.is_made()
     kept.drafts[id] = drafts.filter(draft => is_made or is_allowed(canyons, id, draft))
   }
 
@@ -215,11 +217,11 @@ fn Progress.allowed_parts(self) -> Progress {
 }
 
 fn allowed_canyons(saved: Map<Text, Added>) -> Map<Text, Added> {
-  claim result.size <= 20 and every id, added in result { added.is_allowed() and is_free(id) }
+  claim result.size <= 20 and every id, added in result { added.keeps_the_rules() and is_free(id) }
 
   var kept = Map<Text, Added>()
   for id, added in saved {
-    if kept.size < max_added and is_free(id) and added.is_allowed() { kept[id] = added }
+    if kept.size < max_added and is_free(id) and added.keeps_the_rules() { kept[id] = added }
   }
 
   kept

@@ -1,3 +1,4 @@
+import ../helpers/samples { farmers_rig }
 import ./design { Design }
 import ./levels { first_crossing, half_and_half, three_farms, toll }
 import ./rig { rig_of }
@@ -39,8 +40,8 @@ test "whichever parts of a save are damaged, just those are dropped" (harms: [Ha
   for index, harm in harms {
     level = [first_crossing, toll, three_farms][index]
     name = json.quote(level.id) + ":"
-    rigs.push(name + (harm.rig.map(it => damaged_rig(it)) else json.encode(level.solution)))
-    if harm.rig is none { left.rigs[level.id] = level.solution }
+    rigs.push(name + (harm.rig.map(it => damaged_rig(it)) else json.encode(farmers_rig(level))))
+    if harm.rig is none { left.rigs[level.id] = farmers_rig(level) }
     best.push(name + (harm.best.map(it => damaged_score(it)) else "{index * 6}"))
     if harm.best is none { left.best[level.id] = index * 6 }
 
@@ -104,7 +105,7 @@ fn with_added(count: Int) -> Progress {
   var all = Progress { best: Map.of([("toll", 5)], it => (Text(it.0), it.1)) }
   for number in 0..count {
     (id, level) = ("added-{number}", half_and_half)
-    senders_rig = if number % 2 == 1 { some(level.solution) } else { none }
+    senders_rig = if number % 2 == 1 { some(farmers_rig(level)) } else { none }
     all.canyons[id] = Added { design: Design("Canyon {number}", level.canyon), senders_rig }
     all.rigs[id] = rig_of([(900, 500, number)])
     all.drafts[id] = [Rig()]

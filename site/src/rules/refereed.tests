@@ -2,6 +2,7 @@
 import ../helpers/drawn { drawn_canyon, drawn_rig }
 import ../helpers/geometry { is_in_open_air }
 import ../helpers/referee { refereed }
+import ../helpers/samples { farmers_rig }
 import ./canyon { Canyon }
 import ./delivery { Delivery }
 import ./egg { Landing }
@@ -54,7 +55,7 @@ test "in Half and Half, the farmer's rig cracks a speckled egg only if it finds 
   set_time_limit(120s)
   numbers = List.filled_by(12, index => index + 1)
   expect numbers.filter(
-    number => parts_from_plain(half_and_half.canyon, half_and_half.solution, number)
+    number => parts_from_plain(half_and_half.canyon, farmers_rig(half_and_half), number)
   ) == [3, 4, 7, 8, 11, 12]
 }
 
@@ -113,10 +114,10 @@ test "drawn rigs meet all six beds in each state, every nest, a lid and an overh
 
 test "the farmer's rigs satisfy the referee, even with every bed mounted twice" {
   level = levels[each(0..levels.size)]
-  expect refereed(level.canyon, level.solution).tally().delivered == 12
+  expect refereed(level.canyon, farmers_rig(level)).tally().delivered == 12
 
-  var doubled = copy level.solution
-  for bed in level.solution.beds { doubled.mount(bed.x, bed.y, bed.tilt) }
+  var doubled = farmers_rig(level)
+  for bed in farmers_rig(level).beds { doubled.mount(bed.x, bed.y, bed.tilt) }
   expect refereed(Canyon { ..level.canyon, max_beds: 6 }, doubled).tally().delivered == 12
 }
 
@@ -138,7 +139,7 @@ test "eggs that can't crack still stay out of the rock" (seed: u32) {
 test "the seven canyons play as they did before players could make their own" {
   set_time_limit(300s)
   sums = levels.map(level => {
-    rigs = List.filled_by(20, seed => drawn_rig(level, u32(seed))) + [level.solution]
+    rigs = List.filled_by(20, seed => drawn_rig(level, u32(seed))) + [farmers_rig(level)]
     eggs = rigs.flat_map(built => Delivery(level.canyon, built).finished().eggs)
     eggs.sum(egg => egg.landings.sum(it => it.tick * it.jolt() + it.leaving.x + it.leaving.y))
   })
