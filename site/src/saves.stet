@@ -7,7 +7,8 @@ import ./rules/added { Added }
 import ./rules/design { Design, Fault }
 import ./rules/levels { Level, first_crossing, levels }
 import ./rules/link { Parcel }
-import ./rules/progress { Progress, added_prefix, read_save }
+import ./rules/progress { Progress, added_prefix }
+import ./rules/rescue { read_save }
 import ./rules/rig { Rig }
 
 const progress_key = "progress"

@@ -1,7 +1,7 @@
 // Using and reading the page around the picture: its tabs, panel, log and messages.
 import test_tabs { BrowserTab, css, role }
 import ../rules/design { Design }
-import ../rules/progress { read_save }
+import ../rules/rescue { read_save }
 import ../rules/rig { bed_name }
 import ./picture { bed_places }
 
