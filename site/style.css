@@ -66,36 +66,37 @@ dialog.confirm h2 { margin-bottom: 0.75rem; overflow-wrap: anywhere }
   /* A slider can change the chart's height, so the chart goes below the sliders. Nor may the
      browser scroll to hold it still, which would move them. */
   .timing, .log { order: 1; overflow-anchor: none }
-}
 
-/* Upright, the picture is at the top of the window, and the rest goes behind it. */
-@media (max-width: 60rem) and (orientation: portrait) {
-  .board > .stage { position: sticky; top: 0; z-index: 10 }
+  /* Upright, the picture is at the top of the window, and the rest goes behind it. */
+  @media (orientation: portrait) {
+    .board > .stage { position: sticky; top: 0; z-index: 10 }
 
-  /* The browser then scrolls a control to just below the picture, and not behind it. */
-  html { scroll-padding-top: calc(100vw * 9 / 16) }
-}
-
-/* Sideways, it's at the left, and the rest is a column that's as narrow as the narrowest phone. */
-@media (orientation: landscape) and (max-height: 34rem) and ((max-width: 60rem) or (pointer: coarse)) {
-  :root { --is-sideways: true; --picture-width: min(100% - 19.25rem, (100svh - 1rem) * 16 / 9) }
-  main { max-width: none; padding-inline: calc(var(--picture-width) + 0.875rem) 0.375rem }
-  main > header { gap: 0 }
-  h1 { font-size: 1rem }
-  .level > aside, .level > aside:has(.editor) { max-height: none; overflow: visible; padding: 0.75rem 0.5rem }
-  .board > .notes, .board > .speckled-limit { padding-inline: 0.5rem; font-size: 0.7rem }
-  .toasts { --toasts-inset: auto 0.375rem 0.5rem auto; width: 18rem }
-  .level .editor input { appearance: textfield }
-  .level .editor input::-webkit-inner-spin-button { display: none }
-
-  .board > .stage {
-    position: fixed;
-    top: 50%;
-    left: 0.375rem;
-    translate: 0 -50%;
-    width: var(--picture-width);
+    /* The browser then scrolls a control to just below the picture, and not behind it. */
+    html { scroll-padding-top: calc(100vw * 9 / 16) }
   }
 
-  /* The picture is most of the screen, so a finger can scroll from it too. */
-  .board > .stage > canvas { touch-action: pan-y pinch-zoom }
+  /* Sideways, it's at the left, and the rest is a column that's as narrow as the narrowest phone.
+     layout.stet reads --is-sideways, so that the code needs no copy of the condition. */
+  @media (orientation: landscape) {
+    :root { --is-sideways: true; --picture-width: min(100% - 19.25rem, (100svh - 1rem) * 16 / 9) }
+    main { max-width: none; padding-inline: calc(var(--picture-width) + 0.875rem) 0.375rem }
+    main > header { gap: 0 }
+    h1 { font-size: 1rem }
+    .level > aside, .level > aside:has(.editor) { max-height: none; overflow: visible; padding: 0.75rem 0.5rem }
+    .board > .notes, .board > .speckled-limit { padding-inline: 0.5rem; font-size: 0.7rem }
+    .toasts { --toasts-inset: auto 0.375rem 0.5rem auto; width: 18rem }
+    .level .editor input { appearance: textfield }
+    .level .editor input::-webkit-inner-spin-button { display: none }
+
+    .board > .stage {
+      position: fixed;
+      top: 50%;
+      left: 0.375rem;
+      translate: 0 -50%;
+      width: var(--picture-width);
+    }
+
+    /* The picture is most of the screen, so a finger can scroll from it too. */
+    .board > .stage > canvas { touch-action: pan-y pinch-zoom }
+  }
 }

@@ -1,9 +1,9 @@
 // The twelve eggs one by one, in their carton and in the log under the replay.
 import extra/data_table
+import ./layout
 import ./playback
 import ./rules/egg { State }
 import ./rules/report
-import ./sideways
 
 table look_of(state: State) -> Literal {
   :queued or :stranded => "waiting"
@@ -40,10 +40,12 @@ pub view EggLog() {
   ]
   live table = data_table.table(report.stories(playback.now), story => "{story.number}", @columns)
 
+  // The rows become cards when the window is narrow, or with `in-pane`, when the table is. A
+  // sideways phone needs that, since its window is wide and the log's column isn't.
   <data_table.Table
     table={@table}
     label="What happened to each egg"
-    class={if sideways.is_on { "log in-pane" } else { "log" }}
+    class={if layout.is_sideways { "log in-pane" } else { "log" }}
   >
     view cell(story, field) {
       if field == "hardest" {

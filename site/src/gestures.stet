@@ -1,10 +1,10 @@
 // Building with a mouse or a finger, on the canvas itself.
+import ./layout
 import ./picture/point { Point }
 import ./picture/rigging { ends_of, middle_of, pulley_of }
 import ./playback
 import ./rules/rig { Bed }
 import ./shaping { Hold }
-import ./sideways
 import ./slider
 import ./workshop
 
@@ -72,7 +72,7 @@ pub fn goes_across(across: F64, down: F64) -> Bool { across.abs() > max(down.abs
 pub fn press(event: PointerEvent) {
   if event.button != 0 or @is_dragging or @put_off is not none or slider.is_held() { return }
   is_on_nothing = hold_under(event) is none and part_under(event) is none
-  if sideways.is_on and is_on_nothing and (event.touch or event.pen) {
+  if layout.is_sideways and is_on_nothing and (event.touch or event.pen) {
     @put_off = event
   } else {
     take_hold(event)

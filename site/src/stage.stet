@@ -2,6 +2,7 @@
 import browser
 import ./gestures
 import ./keys
+import ./layout
 import ./picture/handles { Editing }
 import ./picture/point
 import ./picture/scene { Plan }
@@ -10,7 +11,6 @@ import ./picture/shapes { Pen }
 import ./playback
 import ./rules/rig { Rig, bed_name }
 import ./shaping
-import ./sideways
 import ./workshop
 
 const pixels_across = 1920
@@ -54,11 +54,10 @@ fn hold_page_still(picture: HTMLElement) {
 pub view Stage() {
   var pen: Pen? = none
   var scenery_pen: Pen? = none
-  var window_size = Window.size()
 
   // How often the browser has given a canvas back blank.
   var resets = 0
-  live layout = (@window_size, sideways.is_on)
+  live is_building = playback.shown is none
   live plan = Plan {
     delivery: playback.now,
     outcome: workshop.outcome,
@@ -76,14 +75,6 @@ pub view Stage() {
     stage.on_contextrestored(_ => @resets += 1, capture: true)
   }
 
-  // The size of the picture's labels depends on the window's, as when a phone is turned.
-  task follow_window {
-    loop {
-      await Window.wait_for(["resize"])
-      @window_size = Window.size()
-    }
-  }
-
   task paint_scenery {
     restart on workshop.level, @scenery_pen is none, @resets
 
@@ -91,18 +82,18 @@ pub view Stage() {
   }
 
   task paint {
-    restart on @plan, playback.followed, playback.shown is none, @pen is none, @layout, @resets
+    restart on @plan, @is_building, playback.followed, layout.label_zoom, @pen is none, @resets
 
     ready = in_centimeters(@pen) else return
-    if playback.shown is none {
-      scene.draw_plan(ready, @plan, playback.followed)
+    if @is_building {
+      scene.draw_plan(ready, @plan, playback.followed, layout.label_zoom)
     } else {
-      scene.draw_replay(ready, playback.now, playback.followed)
+      scene.draw_replay(ready, playback.now, playback.followed, layout.label_zoom)
     }
   }
 
   <div class="notes">
-    if playback.shown is none { <p class="advice">{advice()}</p> }
+    if @is_building { <p class="advice">{advice()}</p> }
     <p class="limit">
       "Shells crack if slowed by over " <strong>"{workshop.level.canyon.limit} g"</strong>
     </p>

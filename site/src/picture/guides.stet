@@ -21,7 +21,7 @@ pub fn guided_eggs(outcome: Delivery, followed: Int?) -> List<Int> {
 }
 
 // Returns the tags that say which guide is whose. If they can, they stay off the `busy` patches.
-pub fn draw(pen: Pen, outcome: Delivery, shown: [Int], busy: [Patch]) -> List<Tag> {
+pub fn draw(pen: Pen, outcome: Delivery, shown: [Int], busy: [Patch], zoom: F64) -> List<Tag> {
   lines = shown.map(egg => arc_of(outcome, egg, 0.0))
   pen.set_line_dash([0.1, 20.0])
   for index, arc in lines { line(pen, arc, colors[index], dot_width) }
@@ -35,7 +35,7 @@ pub fn draw(pen: Pen, outcome: Delivery, shown: [Int], busy: [Patch]) -> List<Ta
 
   // Those that are on a stretch of their own come first, so that they don't have to move off it.
   var own = List<Tag>(), others = List<Tag>()
-  for index, spot in spots_on(lines, at_ends.map(tag => tag.wanted(pen)), busy) {
+  for index, spot in spots_on(lines, at_ends.map(tag => tag.wanted(pen, zoom)), busy) {
     tag = at_ends[index]
     if spot is some(near) { own.push(Tag { ..tag, near }) } else { others.push(tag) }
   }

@@ -24,7 +24,7 @@ pub fn handle_of(held: Part, plan: Design) -> Point {
   }
 }
 
-pub fn draw(pen: Pen, editing: Editing) {
+pub fn draw(pen: Pen, editing: Editing, zoom: F64) {
   for each_part in part.handles(editing.design) {
     at = handle_of(each_part, editing.design)
     is_picked = editing.picked == each_part
@@ -44,7 +44,6 @@ pub fn draw(pen: Pen, editing: Editing) {
 
   Refusal { at, reason } = editing.refusal else return
   ring(pen, at, 30.0, crack_color, 9.0)
-  tags.draw(pen, [
-    Tag { text: reason, near: at - Point(0.0, 150.0), color: crack_color, usual_size: 27.0 },
-  ])
+  label = Tag { text: reason, near: at - Point(0.0, 150.0), color: crack_color, usual_size: 27.0 }
+  tags.draw(pen, [label], zoom)
 }

@@ -1,16 +1,12 @@
 // Words on rounded labels. They're all placed together, so that none hides another.
 import browser
-import ../sideways
 import ./lettering { Lettering }
 import ./point { Point }
 import ./shapes { Pen, cream, fill, ink, line }
 
-// A tag is enlarged for a phone. If it has to move, a line joins it to any place that it's `about`.
+// Its letters are `usual_size` times the `zoom` that it's drawn at. If it has to move, a line joins
+// it to any place that it's `about`.
 pub data Tag { text: Text, near: Point, color: Text, usual_size: F64 = 30.0, about: Point? = none }
-
-fn Tag.size(self) -> F64 {
-  if Window.size().0 < 640 or sideways.is_on { @usual_size * 1.8 } else { @usual_size }
-}
 
 // A rectangle of the picture. `reach` is from its center to a corner.
 pub data Patch { center: Point, reach: Point }
@@ -49,21 +45,21 @@ fn Patch.side_toward(self, place: Point) -> Point {
 }
 
 // The patch that it takes up if it doesn't have to move.
-pub fn Tag.wanted(self, pen: Pen) -> Patch {
-  size = @size()
+pub fn Tag.wanted(self, pen: Pen, zoom: F64) -> Patch {
+  size = @usual_size * zoom
   reach = Point(lettering.width_of(pen, @text, size) / 2.0 + size * 0.55, size * 0.8)
   Patch { center: @near, reach }
 }
 
 // The earlier tags have first choice, and none goes over a patch that's to be kept `clear`.
-pub fn place(pen: Pen, tags: [Tag], clear: [Patch] = []) -> List<Patch> {
+pub fn place(pen: Pen, tags: [Tag], zoom: F64, clear: [Patch] = []) -> List<Patch> {
   var taken: List<Patch> = clear
-  for tag in tags { taken.push(tag.wanted(pen).moved_clear_of(taken)) }
+  for tag in tags { taken.push(tag.wanted(pen, zoom).moved_clear_of(taken)) }
   taken[clear.size..]
 }
 
-pub fn draw(pen: Pen, tags: [Tag], clear: [Patch] = []) {
-  patches = place(pen, tags, clear: clear)
+pub fn draw(pen: Pen, tags: [Tag], zoom: F64, clear: [Patch] = []) {
+  patches = place(pen, tags, zoom, clear: clear)
   for index, tag in tags {
     Patch { center, reach } = patches[index]
     corner = center - reach
@@ -75,11 +71,11 @@ pub fn draw(pen: Pen, tags: [Tag], clear: [Patch] = []) {
   // A line may have to cross other tags, so it goes over them, and under their words.
   for index, tag in tags {
     if tag.about is some(subject) and patches[index].center != tag.near {
-      line(pen, [patches[index].side_toward(subject), subject], ink, tag.size() * 0.15)
+      line(pen, [patches[index].side_toward(subject), subject], ink, tag.usual_size * zoom * 0.15)
     }
   }
 
   for index, tag in tags {
-    Lettering.write(pen, tag.text, patches[index].center, tag.size(), cream)
+    Lettering.write(pen, tag.text, patches[index].center, tag.usual_size * zoom, cream)
   }
 }
