@@ -5,6 +5,7 @@ import ./editor { Editor }
 import ./keys
 import ./playback
 import ./rules/rig { Bed, bed_name, max_interval, max_tilt, min_interval }
+import ./selection
 import ./shelf { ShelfButtons }
 import ./slider { Slider }
 import ./workshop
@@ -80,8 +81,8 @@ view BedRow(index: Int, bed: Bed) {
     <button
       class="plain name"
       aria-label="Select {@name}"
-      aria-pressed={workshop.selected == index}
-      on.click={workshop.select(index)}
+      aria-pressed={selection.bed == index}
+      on.click={selection.choose(:bed(index))}
       on.keydown={keys.press_on_bed(event, index)}
     >
       {@name}

@@ -8,6 +8,7 @@ import ./rules/change { place_before }
 import ./rules/delivery { dozen }
 import ./rules/ground { Corner }
 import ./rules/part { Part }
+import ./selection
 import ./workshop { alter }
 
 pub view Editor() {
@@ -112,12 +113,12 @@ view Corners() {
 }
 
 view PartRow(part: Part, name: Str, mark: Str, place: Corner, children: view()) {
-  <div class="part" on.focusin={workshop.pick(part)}>
+  <div class="part" on.focusin={selection.choose(:part(part))}>
     <button
       class="plain mark"
       aria-label="Select {name}"
-      aria-pressed={workshop.picked == part}
-      on.click={workshop.pick(part)}
+      aria-pressed={selection.part == part}
+      on.click={selection.choose(:part(part))}
       on.keydown={keys.press_on_part(event, part)}
     >
       {mark}

@@ -4,6 +4,7 @@ import ./picture/point { Point }
 import ./picture/rigging { ends_of, middle_of, pulley_of }
 import ./playback
 import ./rules/rig { Bed }
+import ./selection
 import ./shaping { Hold }
 import ./slider
 import ./workshop
@@ -21,7 +22,7 @@ pub var hovered: Grip? = none
 var put_off: PointerEvent? = none
 
 // Whatever removes or renumbers beds also clears the selection, which ends a drag's effect.
-live active = if @drag is some(drag) and workshop.selected == drag.bed { some(drag) } else { none }
+live active = if @drag is some(drag) and selection.bed == drag.bed { some(drag) } else { none }
 
 // The free end of a rope that's being pulled from the selected bed.
 pub live rope_end = if @active is some(drag) and drag.grip is :tying { some(drag.at) } else { none }
@@ -85,11 +86,11 @@ fn take_hold(event: PointerEvent) {
   found = part_under(event) else mount_under(event)
   playback.close()
   (bed, grip) = found else {
-    workshop.select(none)
+    selection.clear()
     return
   }
 
-  workshop.select(bed)
+  selection.choose(:bed(bed))
   @drag = Drag { pointer: event.id, bed, grip, at: point_of(event) }
 }
 

@@ -3,6 +3,7 @@ import widgets/shortcuts { Command, Listener }
 import ./gestures
 import ./playback
 import ./rules/part { Part }
+import ./selection
 import ./workshop
 
 pub type PageAction = play | skip | back | undo | redo
@@ -51,11 +52,19 @@ pub fn press_on_page(event: KeyEvent) {
   }
 }
 
+pub fn press_on_picture(event: KeyEvent) {
+  match selection.chosen {
+    :bed(index) => press_on_bed(event, index)
+    :part(part) => press_on_part(event, part)
+    :nothing => {}
+  }
+}
+
 // Only the canvas and a bed's letter listen for these, so sliders and tabs keep their arrow keys.
 pub fn press_on_bed(event: KeyEvent, index: Int) {
   chosen = @listener.press(event, bed_commands) else return
   bed = workshop.built.beds[index]
-  workshop.select(index)
+  selection.choose(:bed(index))
   match chosen {
     :move(right, up) => workshop.move(index, bed.x + right, bed.y + up)
     :tilt(degrees) => workshop.tilt(index, bed.tilt + degrees)
@@ -68,7 +77,7 @@ pub fn press_on_bed(event: KeyEvent, index: Int) {
 pub fn press_on_part(event: KeyEvent, part: Part) {
   chosen = @listener.press(event, part_commands) else return
   (x, y) = part.place(workshop.design)
-  workshop.pick(part)
+  selection.choose(:part(part))
   match chosen {
     :move(right, up) => workshop.alter(part.moved_to(workshop.design, (x + right, y + up)))
     :remove => workshop.alter(part.removed() else return)

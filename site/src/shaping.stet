@@ -7,6 +7,7 @@ import ./rules/change { Change }
 import ./rules/design { Design, corner_bounds }
 import ./rules/ground { cliff }
 import ./rules/part { Part }
+import ./selection
 import ./workshop
 
 // Dragging the stretch of ground that leads to a corner adds a new corner there.
@@ -57,7 +58,7 @@ pub fn outline_under(at: Point, reach: F64) -> Hold? {
 
 pub fn grab(id: Int, hold: Hold, at: Point) {
   playback.close()
-  if hold is :part(held) { workshop.pick(held) } else { workshop.select(none) }
+  if hold is :part(held) { selection.choose(:part(held)) } else { selection.clear() }
   @drag = Drag { pointer: id, hold, plan: workshop.settled_design, from: at }
 }
 

@@ -10,6 +10,7 @@ import ./picture/scenery
 import ./picture/shapes { Pen }
 import ./playback
 import ./rules/rig { Rig, bed_name }
+import ./selection
 import ./shaping
 import ./workshop
 
@@ -61,10 +62,10 @@ pub view Stage() {
   live plan = Plan {
     delivery: playback.now,
     outcome: workshop.outcome,
-    selected: workshop.selected,
+    selected: selection.bed,
     rope_end: gestures.rope_end,
     editing: if workshop.is_editing {
-      Editing { design: workshop.design, picked: workshop.picked, refusal: shaping.refusal }
+      Editing { design: workshop.design, selected: selection.part, refusal: shaping.refusal }
     } else {
       none
     },
@@ -120,10 +121,7 @@ pub view Stage() {
       class.can-carry={gestures.hovered is some(:carrying(_))}
       class.can-pull={gestures.hovered is some(:tilting | :tying)}
       on.mount={@pen = element.get_context("2d")}
-      on.keydown={
-        if workshop.selected is some(bed) { keys.press_on_bed(event, bed) }
-        if workshop.picked is some(part) { keys.press_on_part(event, part) }
-      }
+      on.keydown={keys.press_on_picture(event)}
       on.pointerdown={gestures.press(event)}
       on.pointermove={gestures.move(event)}
       on.pointerup={gestures.release(event)}

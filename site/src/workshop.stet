@@ -6,20 +6,18 @@ import ./rules/change { Change, changed }
 import ./rules/delivery { Delivery }
 import ./rules/design { Design, Fault }
 import ./rules/levels { Level, first_crossing }
-import ./rules/part { Part }
 import ./rules/rig { Rig, max_interval, max_tilt, min_interval }
 import ./saves
+import ./selection
 
 // What Undo brings back. `best` is the canyon's score when it was left.
 pub data Step { level: Level, rig: Rig, best: Int = 0 }
 
 pub var level = saves.last_level()
 pub var built = saves.rig_for(@level)
-pub var selected: Int? = none
 
 // Whether the panel and the pointer work on the canyon, and not on the rig.
 pub var is_editing = false
-pub var picked: Part? = none
 
 // A drag or a slider changes `built` or `level` many times, and then settles it as one step.
 var settled = Step { level: @level, rig: @built }
@@ -127,8 +125,7 @@ pub fn revert() {
   playback.close()
   @level = @settled.level
   @built = @settled.rig
-  @selected = none
-  @picked = none
+  selection.clear()
 }
 
 // A step that's refused is put back, so that it can be tried again.
@@ -157,11 +154,8 @@ fn restore(step: Step) -> Bool {
 
 pub fn toggle_editing() {
   @is_editing = not @is_editing
-  @selected = none
-  @picked = none
+  selection.clear()
 }
-
-pub fn pick(part: Part) { (@selected, @picked) = (none, part) }
 
 // Makes a change to the canyon as one step, or else says why it can't be made.
 pub fn alter(change: Change) -> ignorable Bool {
@@ -175,7 +169,7 @@ pub fn alter(change: Change) -> ignorable Bool {
   if not take_step(Step { level: level_as(next), rig: @built }) { return false }
 
   // The other corners or nests may be renumbered.
-  if change is :add_corner(_, _) | :remove_corner(_) | :remove_nest(_) { @picked = none }
+  if change is :add_corner(_, _) | :remove_corner(_) | :remove_nest(_) { selection.drop_part() }
   show(next)
   true
 }
@@ -204,8 +198,6 @@ fn show(next: Design) {
   @level = level_as(next)
 }
 
-pub fn select(bed: Int?) { (@selected, @picked) = (bed, none) }
-
 // Every change to the rig comes through here, and is dropped if the canyon doesn't allow it.
 fn adjust(change: fn(edit Rig)) {
   // If a part of the canyon is being dragged, that's a step of its own.
@@ -226,8 +218,9 @@ pub fn mount(x: Int, y: Int) -> Int? {
   }
 
   adjust(it => it.mount(x, y, 0))
-  @selected = @built.beds.size - 1
-  @selected
+  newest = @built.beds.size - 1
+  selection.choose(:bed(newest))
+  newest
 }
 
 // Mounts a bed in the first clear place, counting from the chute.
@@ -265,13 +258,13 @@ pub fn tie(bed: Int, partner: Int?) {
 }
 
 pub fn remove(bed: Int) {
-  @selected = none
+  selection.drop_bed()
   adjust(it => it.remove(bed))
   settle()
 }
 
 pub fn replace_with(other: Rig) {
-  @selected = none
+  selection.drop_bed()
   adjust(it => it = other)
   settle()
 }

@@ -13,7 +13,7 @@ const handle_reach = 20.0
 
 // Why a part can't be dropped where the pointer is.
 pub data Refusal { at: Point, reason: Text }
-pub data Editing { design: Design, picked: Part?, refusal: Refusal? }
+pub data Editing { design: Design, selected: Part?, refusal: Refusal? }
 
 pub fn handle_of(held: Part, plan: Design) -> Point {
   (x, y) = held.place(plan)
@@ -27,7 +27,7 @@ pub fn handle_of(held: Part, plan: Design) -> Point {
 pub fn draw(pen: Pen, editing: Editing, zoom: F64) {
   for each_part in part.handles(editing.design) {
     at = handle_of(each_part, editing.design)
-    is_picked = editing.picked == each_part
+    is_selected = editing.selected == each_part
     pen.begin_path()
     pen.round_rect(
       at.x - handle_reach,
@@ -36,9 +36,9 @@ pub fn draw(pen: Pen, editing: Editing, zoom: F64) {
       handle_reach * 2.0,
       8.0,
     )
-    fill(pen, if is_picked { "#f3c65f" } else { cream })
+    fill(pen, if is_selected { "#f3c65f" } else { cream })
     stroke(pen, handle_color, 5.0)
-    if is_picked { ring(pen, at, 50.0, handle_color, 9.0) }
+    if is_selected { ring(pen, at, 50.0, handle_color, 9.0) }
     if each_part is :corner(index) { Lettering.write(pen, "{index + 1}", at, 24.0, ink) }
   }
 
