@@ -5,8 +5,9 @@ import widgets/dialog
 import widgets/tabs
 import widgets/toasts
 import widgets/tooltips
-import ./controls { Controls }
+import ./building
 import ./carton { EggLog }
+import ./controls { Controls }
 import ./help { Help }
 import ./icon_button { IconButton }
 import ./keys
@@ -15,6 +16,8 @@ import ./playback
 import ./rules/delivery { dozen }
 import ./saves
 import ./stage { Stage }
+import ./steps
+import ./switching
 import ./timing { Timing }
 import ./transport { Transport }
 import ./uncovering
@@ -50,13 +53,13 @@ view Masthead() {
 
   <header>
     <h1>"Egg Across the Canyon"</h1>
-    <IconButton label="Undo" disabled={not workshop.history.can_undo()} on.click={workshop.undo()}>
+    <IconButton label="Undo" disabled={not steps.can_undo} on.click={steps.undo()}>
       <Icon name={icons.undo_2}/>
     </IconButton>
-    <IconButton label="Redo" disabled={not workshop.history.can_redo()} on.click={workshop.redo()}>
+    <IconButton label="Redo" disabled={not steps.can_redo} on.click={steps.redo()}>
       <Icon name={icons.redo_2}/>
     </IconButton>
-    <IconButton label="Start over" on.click={workshop.replace_with(workshop.level.start)}>
+    <IconButton label="Start over" on.click={building.replace_with(workshop.level.start)}>
       <Icon name={icons.eraser}/>
     </IconButton>
     <IconButton
@@ -89,7 +92,7 @@ view LevelTabs() {
     aria-label="Canyons"
     items={saves.level_ids}
     selected={workshop.level.id}
-    on.select={workshop.open_level(value)}
+    on.select={switching.open_level(value)}
   >
     view label(id) {
       level = saves.level_with(id) else return

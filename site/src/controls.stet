@@ -1,6 +1,8 @@
 // The panel beside the canyon, where the rig can be set exactly.
 import icons { Icon }
+import ./building
 import ./carton { Carton }
+import ./editing
 import ./editor { Editor }
 import ./keys
 import ./playback
@@ -8,20 +10,21 @@ import ./rules/rig { Bed, bed_name, max_interval, max_tilt, min_interval }
 import ./selection
 import ./shelf { ShelfButtons }
 import ./slider { Slider }
+import ./steps
 import ./workshop
 
 pub view Controls() {
-  <aside aria-label={if workshop.is_editing { "Your canyon" } else { "Your rig" }}>
+  <aside aria-label={if editing.is_on { "Your canyon" } else { "Your rig" }}>
     <p class="order">"“{workshop.level.order}”"</p>
     <Carton/>
     <SendButton/>
     if workshop.level.is_made() {
-      <button on.click={workshop.toggle_editing()}>
-        <Icon name={if workshop.is_editing { icons.check } else { icons.pickaxe }}/>
-        if workshop.is_editing { "Done editing" } else { "Edit the canyon" }
+      <button on.click={editing.toggle()}>
+        <Icon name={if editing.is_on { icons.check } else { icons.pickaxe }}/>
+        if editing.is_on { "Done editing" } else { "Edit the canyon" }
       </button>
     }
-    if workshop.is_editing {
+    if editing.is_on {
       <Editor/>
     } else {
       <Beds/>
@@ -31,7 +34,7 @@ pub view Controls() {
       <details key={workshop.level.id}>
         <summary>"Ask the farmer"</summary>
         <p>{farmer.hint}</p>
-        <button class="small" on.click={workshop.replace_with(farmer.solution)}>
+        <button class="small" on.click={building.replace_with(farmer.solution)}>
           "Show me a rig that works"
         </button>
       </details>
@@ -60,16 +63,16 @@ view Beds() {
       <button
         class="small"
         aria-label="Add a trampoline"
-        disabled={workshop.spare_beds == 0}
-        on.click={workshop.mount_anywhere()}
+        disabled={building.spare_beds == 0}
+        on.click={building.mount_anywhere()}
       >
         <Icon name={icons.plus}/>"Add"
       </button>
     </header>
     for index, bed in workshop.built.beds key index { <BedRow index={index} bed={bed}/> }
     <p class="spares muted">
-      "In the shed: {workshop.spare_beds.with_noun("trampoline")}"
-      if workshop.level.canyon.max_ropes > 0 { " and {workshop.spare_ropes.with_noun("rope")}" }
+      "In the shed: {building.spare_beds.with_noun("trampoline")}"
+      if workshop.level.canyon.max_ropes > 0 { " and {building.spare_ropes.with_noun("rope")}" }
     </p>
   </div>
 }
@@ -93,13 +96,13 @@ view BedRow(index: Int, bed: Bed) {
       min={-max_tilt}
       max={max_tilt}
       at={Int(bed.tilt)}
-      on.slide={workshop.tilt(index, value)}
-      on.settle={workshop.settle()}
-      on.cancel={workshop.revert()}
+      on.slide={building.tilt(index, value)}
+      on.settle={steps.commit()}
+      on.cancel={steps.discard()}
     />
     <span class="tilt number">"{bed.tilt}°"</span>
     if workshop.level.canyon.max_ropes > 0 { <RopeChoice index={index} partner={bed.partner}/> }
-    <button class="ghost icon small" aria-label="Remove {@name}" on.click={workshop.remove(index)}>
+    <button class="ghost icon small" aria-label="Remove {@name}" on.click={building.remove(index)}>
       <Icon name={icons.x}/>
     </button>
   </div>
@@ -109,12 +112,12 @@ view RopeChoice(index: Int, partner: Int?) {
   <select
     aria-label="Rope of {bed_name(index)}"
     value={partner.map(other => "{other}") else "none"}
-    on.change={workshop.tie(index, value.to_int())}
+    on.change={building.tie(index, value.to_int())}
   >
     <option value="none">"No rope"</option>
     for other in 0..workshop.built.beds.size {
       if other == index { continue }
-      <option value="{other}" disabled={not workshop.can_tie(index, other)}>
+      <option value="{other}" disabled={not building.can_tie(index, other)}>
         "To {bed_name(other)}"
       </option>
     }
@@ -134,9 +137,9 @@ view IntervalSlider() {
       max={max_interval}
       step="5"
       at={Int(workshop.built.interval)}
-      on.slide={workshop.set_interval(value)}
-      on.settle={workshop.settle()}
-      on.cancel={workshop.revert()}
+      on.slide={building.set_interval(value)}
+      on.settle={steps.commit()}
+      on.cancel={steps.discard()}
     />
   </div>
 }

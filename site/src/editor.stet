@@ -1,6 +1,7 @@
 // The panel's part for editing a made canyon. A field's change is made at Enter, or as it's left.
 import browser
 import icons { Icon }
+import ./editing { alter }
 import ./icon_button { IconButton }
 import ./keys
 import ./rules/canyon { Zone }
@@ -9,7 +10,7 @@ import ./rules/delivery { dozen }
 import ./rules/ground { Corner }
 import ./rules/part { Part }
 import ./selection
-import ./workshop { alter }
+import ./workshop
 
 pub view Editor() {
   <div class="editor">

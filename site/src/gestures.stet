@@ -1,4 +1,6 @@
 // Building with a mouse or a finger, on the canvas itself.
+import ./building
+import ./editing
 import ./layout
 import ./picture/point { Point }
 import ./picture/rigging { ends_of, middle_of, pulley_of }
@@ -7,6 +9,7 @@ import ./rules/rig { Bed }
 import ./selection
 import ./shaping { Hold }
 import ./slider
+import ./steps
 import ./workshop
 
 // `offset` keeps a bed from jumping to the pointer when it's picked up off center.
@@ -59,7 +62,7 @@ fn part_under(event: PointerEvent) -> (Int, Grip)? {
 
 // While a canyon is edited, its handles come before the beds, and the rest of it after them.
 fn hold_under(event: PointerEvent) -> Hold? {
-  if not workshop.is_editing { return none }
+  if not editing.is_on { return none }
   (at, reach) = (point_of(event), reach_of(event))
   if shaping.handle_under(at, reach) is some(hold) { return hold }
   if part_under(event) is none { shaping.outline_under(at, reach) } else { none }
@@ -96,9 +99,9 @@ fn take_hold(event: PointerEvent) {
 
 fn mount_under(event: PointerEvent) -> (Int, Grip)? {
   // A click on a replay only goes back to building.
-  if playback.shown is not none or workshop.is_editing { return none }
+  if playback.shown is not none or editing.is_on { return none }
   (x, y) = point_of(event).on_grid()
-  (try workshop.mount(x, y), :carrying(Point(0.0, 0.0)))
+  (try building.mount(x, y), :carrying(Point(0.0, 0.0)))
 }
 
 pub fn move(event: PointerEvent) {
@@ -122,9 +125,9 @@ pub fn move(event: PointerEvent) {
   match held.grip {
     :carrying(offset) => {
       (x, y) = (at + offset).on_grid()
-      workshop.move(held.bed, x, y)
+      building.move(held.bed, x, y)
     }
-    :tilting => workshop.tilt(held.bed, tilt_toward(at - middle_of(workshop.built.beds[held.bed])))
+    :tilting => building.tilt(held.bed, tilt_toward(at - middle_of(workshop.built.beds[held.bed])))
     :tying => @drag = Drag { ..held, at }
   }
 }
@@ -140,11 +143,11 @@ pub fn release(event: PointerEvent) {
   if shaping.pointer == event.id { return shaping.release() }
   if @drag?.pointer != event.id { return }
   if @active is some(held) and held.grip is :tying and part_under(event) is some((other, _)) {
-    if other != held.bed { workshop.tie(held.bed, other) }
+    if other != held.bed { building.tie(held.bed, other) }
   }
 
   @drag = none
-  workshop.settle()
+  steps.commit()
 }
 
 // Puts back whatever a drag has changed so far. Returns false if there's no drag.
@@ -153,6 +156,6 @@ pub fn cancel() -> ignorable Bool {
   if not @is_dragging { return false }
   @drag = none
   shaping.forget()
-  workshop.revert()
+  steps.discard()
   true
 }

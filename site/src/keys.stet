@@ -1,9 +1,12 @@
 // The keyboard's shortcuts.
 import widgets/shortcuts { Command, Listener }
+import ./building
+import ./editing
 import ./gestures
 import ./playback
 import ./rules/part { Part }
 import ./selection
+import ./steps
 import ./workshop
 
 pub type PageAction = play | skip | back | undo | redo
@@ -47,8 +50,8 @@ pub fn press_on_page(event: KeyEvent) {
     :play => playback.play_or_pause()
     :skip => playback.seek(playback.end_tick)
     :back => playback.close()
-    :undo => workshop.undo()
-    :redo => workshop.redo()
+    :undo => steps.undo()
+    :redo => steps.redo()
   }
 }
 
@@ -66,12 +69,12 @@ pub fn press_on_bed(event: KeyEvent, index: Int) {
   bed = workshop.built.beds[index]
   selection.choose(:bed(index))
   match chosen {
-    :move(right, up) => workshop.move(index, bed.x + right, bed.y + up)
-    :tilt(degrees) => workshop.tilt(index, bed.tilt + degrees)
-    :remove => workshop.remove(index)
+    :move(right, up) => building.move(index, bed.x + right, bed.y + up)
+    :tilt(degrees) => building.tilt(index, bed.tilt + degrees)
+    :remove => building.remove(index)
   }
 
-  workshop.settle()
+  steps.commit()
 }
 
 pub fn press_on_part(event: KeyEvent, part: Part) {
@@ -79,7 +82,7 @@ pub fn press_on_part(event: KeyEvent, part: Part) {
   (x, y) = part.place(workshop.design)
   selection.choose(:part(part))
   match chosen {
-    :move(right, up) => workshop.alter(part.moved_to(workshop.design, (x + right, y + up)))
-    :remove => workshop.alter(part.removed() else return)
+    :move(right, up) => editing.alter(part.moved_to(workshop.design, (x + right, y + up)))
+    :remove => editing.alter(part.removed() else return)
   }
 }

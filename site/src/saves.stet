@@ -58,8 +58,23 @@ pub fn keep_score(level: Level, delivered: Int) {
   @progress.change(it => it.keep_score(level, delivered))
 }
 
-pub fn keep_design(level: Level, design: Design, delivered: Int) -> Fault? {
-  @progress.change(it => it.keep_design(level, design, delivered))
+// Saves an edit, or else returns why it's refused.
+pub fn keep_design(level: Level, design: Design, delivered: Int) -> Text? {
+  @progress.change(it => it.keep_design(level, design, delivered)).map(newer_rig_reason)
+}
+
+// Why `keep_design` would refuse an edit, as far as this window has heard.
+pub fn refusal_of(level: Level, design: Design) -> Text? {
+  @progress.value.fault_in_edit(level, design).map(newer_rig_reason)
+}
+
+// An edit has already been checked against the rig on show. So the one that's in the way is another
+// window's, and the usual words would make no sense.
+table newer_rig_reason(fault: Fault) -> Str {
+  :bed_in_use  => "Another window's newer rig has more trampolines than that."
+  :rope_in_use => "Another window's newer rig has more ropes than that."
+  :bed_outside => "Another window's newer rig has a trampoline outside that box."
+  else         => fault.reason
 }
 
 // It's random, so that no two windows choose the same one, and none is used again.

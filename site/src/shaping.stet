@@ -1,5 +1,6 @@
 // Dragging the ground, the nests and the box. The pointer's events come by way of gestures.stet.
 import widgets/toasts
+import ./editing
 import ./picture/handles { Refusal, handle_of }
 import ./picture/point { Point }
 import ./playback
@@ -8,6 +9,7 @@ import ./rules/design { Design, corner_bounds }
 import ./rules/ground { cliff }
 import ./rules/part { Part }
 import ./selection
+import ./steps
 import ./workshop
 
 // Dragging the stretch of ground that leads to a corner adds a new corner there.
@@ -59,7 +61,7 @@ pub fn outline_under(at: Point, reach: F64) -> Hold? {
 pub fn grab(id: Int, hold: Hold, at: Point) {
   playback.close()
   if hold is :part(held) { selection.choose(:part(held)) } else { selection.clear() }
-  @drag = Drag { pointer: id, hold, plan: workshop.settled_design, from: at }
+  @drag = Drag { pointer: id, hold, plan: steps.committed_design, from: at }
 }
 
 // A click may wander by `slack`, and mustn't cost the canyon its score.
@@ -67,7 +69,7 @@ pub fn move(at: Point, slack: F64) {
   held = @drag else return
 
   // Something else may have changed the canyon, and renumbered its parts.
-  if held.plan != workshop.settled_design or not workshop.is_editing { return }
+  if held.plan != steps.committed_design or not editing.is_on { return }
   if not held.has_moved and at.distance_to(held.from) <= slack { return }
   @drag = Drag { ..held, has_moved: true }
   change = match held.hold {
@@ -79,13 +81,13 @@ pub fn move(at: Point, slack: F64) {
     :ground_before(corner) => Change.add_corner(corner, corner_bounds.nearest_to(at.on_grid()))
   }
 
-  @refusal = workshop.preview(change).map(reason => Refusal { at, reason })
+  @refusal = editing.preview(change).map(reason => Refusal { at, reason })
 }
 
 pub fn release() {
   if @refusal is some(refused) { toasts.show(refused.reason) }
   forget()
-  workshop.settle()
+  steps.commit()
 }
 
 pub fn forget() { (@drag, @refusal) = (none, none) }

@@ -6,12 +6,13 @@ import ./rules/design { Design }
 import ./rules/levels { Level, first_crossing }
 import ./rules/progress { max_added }
 import ./saves
+import ./switching
 import ./workshop
 
 // `id` is none if there was no room for it.
 pub fn open_added(id: Text?) {
   if id is some(added) {
-    workshop.open_level(added)
+    switching.open_level(added)
   } else {
     toasts.show("You have {max_added} canyons. Delete one first.")
   }
@@ -31,7 +32,7 @@ action delete(level: Level) {
     accept: "Delete",
     is_destructive: true,
   ) {
-    if workshop.level.id == level.id { workshop.open_level(first_crossing.id) }
+    if workshop.level.id == level.id { switching.open_level(first_crossing.id) }
     saves.delete(level.id)
   }
 }

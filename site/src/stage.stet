@@ -1,5 +1,7 @@
 // The canvas, in two layers, so that the scenery is painted only when the level changes.
 import browser
+import ./building
+import ./editing
 import ./gestures
 import ./keys
 import ./layout
@@ -35,9 +37,9 @@ fn describe(built: Rig) -> Text {
 
 // The next thing that's worth knowing how to do.
 fn advice() -> Str {
-  if workshop.is_editing { return "Drag the ground, its corners, a nest or the box." }
+  if editing.is_on { return "Drag the ground, its corners, a nest or the box." }
   if workshop.built.beds.size < 2 { return "Click in the pale box to mount a trampoline." }
-  if workshop.spare_ropes > 0 and workshop.built.rope_count() == 0 {
+  if building.spare_ropes > 0 and workshop.built.rope_count() == 0 {
     return "Drag from one lettered pulley to another to tie a rope."
   }
 
@@ -64,7 +66,7 @@ pub view Stage() {
     outcome: workshop.outcome,
     selected: selection.bed,
     rope_end: gestures.rope_end,
-    editing: if workshop.is_editing {
+    editing: if editing.is_on {
       Editing { design: workshop.design, selected: selection.part, refusal: shaping.refusal }
     } else {
       none

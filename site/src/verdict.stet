@@ -3,6 +3,7 @@ import ./playback
 import ./rules/delivery { Tally, dozen }
 import ./rules/levels { levels }
 import ./sharing { CopyLink }
+import ./switching
 import ./workshop
 
 table remark(delivered: Int) -> Str {
@@ -39,7 +40,7 @@ pub view Verdict() {
     } else if workshop.level.is_made() {
       <CopyLink/>
     } else if @next is some(next) {
-      <button class="primary" on.click={workshop.open_level(next)}>"Next canyon"</button>
+      <button class="primary" on.click={switching.open_level(next)}>"Next canyon"</button>
     }
   </div>
 }

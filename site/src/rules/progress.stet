@@ -71,6 +71,11 @@ pub fn Progress.keep_score(edit self, level: Level, delivered: Int) {
   if @still_has(level) { @best[level.id] = max(@best.get(level.id) else 0, delivered) }
 }
 
+// An edit has to suit the saved rig, which is the newest, whichever window built it.
+pub fn Progress.fault_in_edit(self, level: Level, design: Design) -> Fault? {
+  design.fault_with(@rig_for(level))
+}
+
 // Saves an edit of a made canyon. Unless only its name has changed, `best` replaces its score.
 // Returns the fault if it's refused, as it is if the saved rig would no longer be allowed.
 pub fn Progress.keep_design(edit self, level: Level, design: Design, best: Int) -> Fault? {
@@ -94,7 +99,7 @@ pub fn Progress.keep_design(edit self, level: Level, design: Design, best: Int) 
 
   saved = @canyons.get(level.id) else return none
   if not saved.is_made() or not @still_has(level) { return none }
-  if design.fault_with(@rig_for(level)) is some(fault) { return fault }
+  if @fault_in_edit(level, design) is some(fault) { return fault }
   @canyons[level.id] = Added { design }
   if design.canyon() != level.canyon { @best[level.id] = best }
   none
