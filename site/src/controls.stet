@@ -97,7 +97,7 @@ view BedRow(index: Int, bed: Bed) {
       max={max_tilt}
       at={Int(bed.tilt)}
       on.slide={building.tilt(index, value)}
-      on.settle={steps.commit()}
+      on.finish={steps.commit()}
       on.cancel={steps.discard()}
     />
     <span class="tilt number">"{bed.tilt}°"</span>
@@ -138,7 +138,7 @@ view IntervalSlider() {
       step="5"
       at={Int(workshop.built.interval)}
       on.slide={building.set_interval(value)}
-      on.settle={steps.commit()}
+      on.finish={steps.commit()}
       on.cancel={steps.discard()}
     />
   </div>

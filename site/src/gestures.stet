@@ -1,57 +1,57 @@
-// Building with a mouse or a finger, on the canvas itself.
+// Building with a mouse or a finger, on the canvas itself. shaping.stet has the drags that edit the
+// canyon.
 import ./building
 import ./editing
 import ./layout
 import ./picture/point { Point }
 import ./picture/rigging { ends_of, middle_of, pulley_of }
 import ./playback
+import ./pointers { BedDrag, Grip, Hold }
 import ./rules/rig { Bed }
 import ./selection
-import ./shaping { Hold }
-import ./slider
+import ./shaping
 import ./steps
 import ./workshop
 
-// `offset` keeps a bed from jumping to the pointer when it's picked up off center.
-pub type Grip = carrying(offset: Point) | tilting | tying
+// What a press would do where the mouse is: carry something, or pull an end or a rope.
+pub type Cursor = ordinary | carry | pull
 
-data Drag { pointer: Int, bed: Int, grip: Grip, at: Point }
-
-var drag: Drag? = none
-pub var hovered: Grip? = none
-
-// On a sideways phone, a finger that lands on nothing may be about to scroll. So its press is put
-// off until it goes across or lifts.
-var put_off: PointerEvent? = none
-
-// Whatever removes or renumbers beds also clears the selection, which ends a drag's effect.
-live active = if @drag is some(drag) and selection.bed == drag.bed { some(drag) } else { none }
+pub var cursor = Cursor.ordinary
 
 // The free end of a rope that's being pulled from the selected bed.
-pub live rope_end = if @active is some(drag) and drag.grip is :tying { some(drag.at) } else { none }
+pub live rope_end = match pointers.on_picture {
+  :on_bed(_, drag) if drag.grip is :tying and has_its_bed(drag) => some(drag.at)
+  else => none
+}
+
+// Why the part of the canyon that's being dragged can't be dropped where it is.
+pub live refusal = if pointers.on_picture is :on_canyon(_, drag) { drag.refusal } else { none }
+
+// Whatever removes or renumbers beds also clears the selection, which ends a drag's effect.
+fn has_its_bed(drag: BedDrag) -> Bool { selection.bed == drag.bed }
 
 fn point_of(event: PointerEvent) -> Point { Point(event.x, event.y) * (point.width / event.width) }
 
 // How far from a part the pointer may be, in centimeters. It's more on a small screen.
 fn reach_of(event: PointerEvent) -> F64 { max(45.0, 18.0 * point.width / event.width) }
 
-fn parts_of(bed: Bed, pointer: Point) -> List<(Point, Grip)> {
+fn grips_of(bed: Bed, pointer: Point) -> List<(Point, Grip)> {
   middle = middle_of(bed)
   carrying = Grip.carrying(middle - pointer)
   pulley = if workshop.level.canyon.max_ropes > 0 { Grip.tying } else { carrying }
-  var parts: List<(Point, Grip)> = [(middle, carrying), (pulley_of(bed), pulley)]
+  var grips: List<(Point, Grip)> = [(middle, carrying), (pulley_of(bed), pulley)]
   for end in ends_of(bed) {
-    parts.extend([(end, :tilting), ((middle + end) / 2.0, carrying)])
+    grips.extend([(end, :tilting), ((middle + end) / 2.0, carrying)])
   }
 
-  parts
+  grips
 }
 
-fn part_under(event: PointerEvent) -> (Int, Grip)? {
+fn grip_under(event: PointerEvent) -> (Int, Grip)? {
   pointer = point_of(event)
   var nearest: (Int, Grip)? = none, least = reach_of(event)
   for index, bed in workshop.built.beds {
-    for (at, grip) in parts_of(bed, pointer) {
+    for (at, grip) in grips_of(bed, pointer) {
       distance = at.distance_to(pointer)
       if distance <= least { (nearest, least) = ((index, grip), distance) }
     }
@@ -65,38 +65,43 @@ fn hold_under(event: PointerEvent) -> Hold? {
   if not editing.is_on { return none }
   (at, reach) = (point_of(event), reach_of(event))
   if shaping.handle_under(at, reach) is some(hold) { return hold }
-  if part_under(event) is none { shaping.outline_under(at, reach) } else { none }
+  if grip_under(event) is none { shaping.outline_under(at, reach) } else { none }
 }
 
-pub live is_dragging = @drag is not none or shaping.pointer is not none
-
-// Whether a finger that has moved by this many pixels is dragging, and isn't about to scroll.
-pub fn goes_across(across: F64, down: F64) -> Bool { across.abs() > max(down.abs(), 8.0) }
+fn cursor_at(event: PointerEvent) -> Cursor {
+  if hold_under(event) is not none { return :carry }
+  (_, grip) = grip_under(event) else return :ordinary
+  if grip is :carrying(_) { :carry } else { :pull }
+}
 
 pub fn press(event: PointerEvent) {
-  if event.button != 0 or @is_dragging or @put_off is not none or slider.is_held() { return }
-  is_on_nothing = hold_under(event) is none and part_under(event) is none
+  if event.button != 0 or not pointers.can_press_picture() { return }
+  is_on_nothing = hold_under(event) is none and grip_under(event) is none
   if layout.is_sideways and is_on_nothing and (event.touch or event.pen) {
-    @put_off = event
+    pointers.set_on_picture(:put_off(event))
   } else {
     take_hold(event)
   }
 }
 
 fn take_hold(event: PointerEvent) {
-  @put_off = none
-  if hold_under(event) is some(hold) { return shaping.grab(event.id, hold, point_of(event)) }
-  found = part_under(event) else mount_under(event)
-  playback.close()
-  (bed, grip) = found else {
-    selection.clear()
-    return
+  at = point_of(event)
+  if hold_under(event) is some(hold) {
+    return pointers.set_on_picture(:on_canyon(event.id, shaping.grab(hold, at)))
   }
 
-  selection.choose(:bed(bed))
-  @drag = Drag { pointer: event.id, bed, grip, at: point_of(event) }
+  found = grip_under(event) else mount_under(event)
+  playback.close()
+  if found is some((bed, grip)) {
+    selection.choose(:bed(bed))
+    pointers.set_on_picture(:on_bed(event.id, BedDrag { bed, grip, at }))
+  } else {
+    selection.clear()
+    pointers.set_on_picture(:nothing)
+  }
 }
 
+// A new bed is carried by its middle.
 fn mount_under(event: PointerEvent) -> (Int, Grip)? {
   // A click on a replay only goes back to building.
   if playback.shown is not none or editing.is_on { return none }
@@ -105,30 +110,29 @@ fn mount_under(event: PointerEvent) -> (Int, Grip)? {
 }
 
 pub fn move(event: PointerEvent) {
-  if @put_off is some(first) and first.id == event.id {
-    if goes_across(event.x - first.x, event.y - first.y) { take_hold(first) }
+  if pointers.on_picture is :put_off(first) and first.id == event.id {
+    if pointers.goes_across(event.x - first.x, event.y - first.y) { take_hold(first) }
   }
 
-  if shaping.pointer == event.id { return shaping.move(point_of(event), reach_of(event) / 4.0) }
-  held = @active else {
-    @hovered = if hold_under(event) is none {
-      part_under(event).map(part => part.1)
-    } else {
-      :carrying(Point(0.0, 0.0))
+  match pointers.on_picture {
+    :on_canyon(pointer, drag) if pointer == event.id => {
+      moved = shaping.move(drag, point_of(event), reach_of(event) / 4.0)
+      pointers.set_on_picture(:on_canyon(pointer, moved))
     }
-
-    return
+    :on_bed(pointer, drag) if has_its_bed(drag) => if pointer == event.id { drag_bed(drag, event) }
+    else => @cursor = cursor_at(event)
   }
+}
 
-  if held.pointer != event.id { return }
+fn drag_bed(drag: BedDrag, event: PointerEvent) {
   at = point_of(event)
-  match held.grip {
+  match drag.grip {
     :carrying(offset) => {
       (x, y) = (at + offset).on_grid()
-      building.move(held.bed, x, y)
+      building.move(drag.bed, x, y)
     }
-    :tilting => building.tilt(held.bed, tilt_toward(at - middle_of(workshop.built.beds[held.bed])))
-    :tying => @drag = Drag { ..held, at }
+    :tilting => building.tilt(drag.bed, tilt_toward(at - middle_of(workshop.built.beds[drag.bed])))
+    :tying => pointers.set_on_picture(:on_bed(event.id, BedDrag { ..drag, at }))
   }
 }
 
@@ -139,23 +143,28 @@ fn tilt_toward(arm: Point) -> Int {
 }
 
 pub fn release(event: PointerEvent) {
-  if @put_off is some(first) and first.id == event.id { take_hold(first) }
-  if shaping.pointer == event.id { return shaping.release() }
-  if @drag?.pointer != event.id { return }
-  if @active is some(held) and held.grip is :tying and part_under(event) is some((other, _)) {
-    if other != held.bed { building.tie(held.bed, other) }
+  if pointers.on_picture is :put_off(first) and first.id == event.id { take_hold(first) }
+  match pointers.on_picture {
+    :on_canyon(pointer, drag) if pointer == event.id => shaping.release(drag)
+    :on_bed(pointer, drag) if pointer == event.id => release_bed(drag, event)
+    else => return
   }
 
-  @drag = none
+  pointers.set_on_picture(:nothing)
+}
+
+fn release_bed(drag: BedDrag, event: PointerEvent) {
+  if has_its_bed(drag) and drag.grip is :tying and grip_under(event) is some((other, _)) {
+    if other != drag.bed { building.tie(drag.bed, other) }
+  }
+
   steps.commit()
 }
 
 // Puts back whatever a drag has changed so far. Returns false if there's no drag.
 pub fn cancel() -> ignorable Bool {
-  @put_off = none
-  if not @is_dragging { return false }
-  @drag = none
-  shaping.forget()
-  steps.discard()
-  true
+  was_dragging = pointers.is_dragging
+  pointers.set_on_picture(:nothing)
+  if was_dragging { steps.discard() }
+  was_dragging
 }

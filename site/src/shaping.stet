@@ -4,23 +4,14 @@ import ./editing
 import ./picture/handles { Refusal, handle_of }
 import ./picture/point { Point }
 import ./playback
+import ./pointers { CanyonDrag, Hold }
 import ./rules/change { Change }
-import ./rules/design { Design, corner_bounds }
+import ./rules/design { corner_bounds }
 import ./rules/ground { cliff }
-import ./rules/part { Part }
+import ./rules/part
 import ./selection
 import ./steps
 import ./workshop
-
-// Dragging the stretch of ground that leads to a corner adds a new corner there.
-pub type Hold = part(Part) | ground_before(corner: Int)
-
-// The whole drag is one change to `plan`, the design that it began with.
-data Drag { pointer: Int, hold: Hold, plan: Design, from: Point, has_moved: Bool = false }
-
-var drag: Drag? = none
-pub var refusal: Refusal? = none
-pub live pointer = @drag?.pointer
 
 fn nearest(choices: [(F64, Hold)], reach: F64) -> Hold? {
   choices.filter(choice => choice.0 <= reach).min_by(choice => choice.0)?.1
@@ -58,36 +49,32 @@ pub fn outline_under(at: Point, reach: F64) -> Hold? {
   if low.x < at.x < high.x and high.y < at.y < low.y { :part(:box(:both, :both)) } else { none }
 }
 
-pub fn grab(id: Int, hold: Hold, at: Point) {
+pub fn grab(hold: Hold, at: Point) -> CanyonDrag {
   playback.close()
   if hold is :part(held) { selection.choose(:part(held)) } else { selection.clear() }
-  @drag = Drag { pointer: id, hold, plan: steps.committed_design, from: at }
+  CanyonDrag { hold, plan: steps.committed_design, from: at }
 }
 
-// A click may wander by `slack`, and mustn't cost the canyon its score.
-pub fn move(at: Point, slack: F64) {
-  held = @drag else return
-
+// Returns the drag as it now is. A click may wander by `slack`, and mustn't cost the canyon its
+// score.
+pub fn move(drag: CanyonDrag, at: Point, slack: F64) -> CanyonDrag {
   // Something else may have changed the canyon, and renumbered its parts.
-  if held.plan != steps.committed_design or not editing.is_on { return }
-  if not held.has_moved and at.distance_to(held.from) <= slack { return }
-  @drag = Drag { ..held, has_moved: true }
-  change = match held.hold {
-    :part(part_held) => {
-      (x, y) = part_held.place(held.plan)
-      place = (Point.from_cm(x, y) + at - held.from).on_grid()
-      part_held.moved_to(held.plan, part_held.bounds(held.plan).nearest_to(place))
+  if drag.plan != steps.committed_design or not editing.is_on { return drag }
+  if not drag.has_moved and at.distance_to(drag.from) <= slack { return drag }
+  change = match drag.hold {
+    :part(held) => {
+      (x, y) = held.place(drag.plan)
+      place = (Point.from_cm(x, y) + at - drag.from).on_grid()
+      held.moved_to(drag.plan, held.bounds(drag.plan).nearest_to(place))
     }
     :ground_before(corner) => Change.add_corner(corner, corner_bounds.nearest_to(at.on_grid()))
   }
 
-  @refusal = editing.preview(change).map(reason => Refusal { at, reason })
+  refusal = editing.preview(change).map(reason => Refusal { at, reason })
+  CanyonDrag { ..drag, has_moved: true, refusal }
 }
 
-pub fn release() {
-  if @refusal is some(refused) { toasts.show(refused.reason) }
-  forget()
+pub fn release(drag: CanyonDrag) {
+  if drag.refusal is some(refused) { toasts.show(refused.reason) }
   steps.commit()
 }
-
-pub fn forget() { (@drag, @refusal) = (none, none) }

@@ -1,87 +1,72 @@
 // A slider that a finger can scroll from. The browser moves a slider as a finger lands, before it
 // knows what the finger is for, so that move waits until the finger goes across or lifts.
 import browser
-import ./gestures
+import ./pointers { SliderTouch }
 
-// A touch that's `dropped` has been canceled, or is a second finger. It may still move the slider.
-type Phase = resting(asked: Int?) | sliding | dropped
-data Touch { pointer: Int, from: (F64, F64), phase: Phase }
-
-// The slider that a finger is working. It may have left the page since.
-var held: HTMLElement? = none
-
-pub fn is_held() -> Bool { @held?.is_connected == true }
-
-// Each new value comes by `slide`, and then `settle` makes them one step. A finger's values come
+// Each new value comes by `slide`, and then `finish` makes them one step. A finger's values come
 // after a `grab`, and may end with `cancel` instead.
-pub view Slider(at: Int, on.grab, on.slide: Int, on.settle, on.cancel, ...input) {
-  var touch: Touch? = none
+pub view Slider(at: Int, on.grab, on.slide: Int, on.finish, on.cancel, ...input) {
+  var field: HTMLElement? = none
 
-  fn enter(phase: Phase) {
-    if edit @touch is some(current) { current.phase = phase }
+  fn own_touch() -> SliderTouch? { pointers.touch_on(try @field) }
+
+  fn touch_of(event: browser.PointerEvent) -> SliderTouch? {
+    touch = try own_touch()
+    if touch.pointer == event.pointer_id { touch } else { none }
   }
 
-  fn press(field: HTMLElement, event: browser.PointerEvent) {
-    if @touch is some(current) and current.phase is not :dropped { return }
-    @touch = none
-    if event.pointer_type == "mouse" { return }
-    is_second = is_held() or gestures.is_dragging
-    if not is_second { @held = field }
-    phase: Phase = if is_second { :dropped } else { :resting(none) }
-    @touch = Touch { pointer: event.pointer_id, from: (event.client_x, event.client_y), phase }
-  }
-
-  fn phase_of(event: browser.PointerEvent) -> Phase? {
-    if @touch?.pointer == event.pointer_id { @touch?.phase } else { none }
-  }
-
-  fn start_sliding(asked: Int?) {
-    enter(:sliding)
+  fn start_sliding(touch: SliderTouch, asked: Int?) {
+    pointers.set_phase(touch.slider, :sliding)
     on.grab()
     if asked is some(number) { on.slide(number) }
   }
 
   fn move(event: browser.PointerEvent) {
-    some(:resting(asked)) = phase_of(event) else return
-    (x, y) = @touch?.from else return
-    if gestures.goes_across(event.client_x - x, event.client_y - y) { start_sliding(asked) }
+    touch = touch_of(event) else return
+    :resting(asked) = touch.phase else return
+    (x, y) = touch.from
+    if pointers.goes_across(event.client_x - x, event.client_y - y) { start_sliding(touch, asked) }
   }
 
   fn ask(number: Int) {
-    match @touch?.phase {
-      none | some(:sliding) => on.slide(number)
-      some(:resting(_)) => enter(:resting(number))
-      some(:dropped) => {}
+    touch = own_touch() else return on.slide(number)
+    match touch.phase {
+      :sliding => on.slide(number)
+      :resting(_) => pointers.set_phase(touch.slider, :resting(number))
+      :ignored => {}
     }
   }
 
   fn lift(event: browser.PointerEvent) {
-    if phase_of(event) is some(:resting(asked)) { start_sliding(asked) }
-    if phase_of(event) is not some(:sliding) { return }
-    (@touch, @held) = (none, none)
-    on.settle()
+    touch = touch_of(event) else return
+    if touch.phase is :ignored { return }
+    if touch.phase is :resting(asked) { start_sliding(touch, asked) }
+    pointers.end_touch(touch.slider)
+    on.finish()
   }
 
-  fn drop(event: browser.PointerEvent) {
-    phase = phase_of(event) else return
-    if phase is not :dropped { @held = none }
-    if phase is :sliding { on.cancel() }
-    enter(:dropped)
+  fn cancel(event: browser.PointerEvent) {
+    touch = touch_of(event) else return
+    if touch.phase is :sliding { on.cancel() }
+    pointers.set_phase(touch.slider, :ignored)
   }
 
-  fn forget() {
-    if @touch?.phase is some(:dropped) { @touch = none }
+  // An ignored finger may go on moving the slider until it leaves the screen, which can be long
+  // after its pointer is canceled. A key ends the wait too, so that the keyboard always works.
+  fn stop_ignoring() {
+    if own_touch() is some(touch) and touch.phase is :ignored { pointers.end_touch(touch.slider) }
   }
 
   // These aren't in the markup, where they would capture the pointer from the slider's own knob.
-  fn watch(field: HTMLElement) {
-    field.on_pointerdown(event => press(field, event))
-    field.on_pointermove(event => move(event))
-    field.on_pointerup(event => lift(event))
-    field.on_pointercancel(event => drop(event))
-    field.on_touchend(_ => forget())
-    field.on_touchcancel(_ => forget())
-    field.on_keydown(_ => forget())
+  fn watch(slider: HTMLElement) {
+    @field = slider
+    slider.on_pointerdown(event => pointers.press_slider(slider, event))
+    slider.on_pointermove(event => move(event))
+    slider.on_pointerup(event => lift(event))
+    slider.on_pointercancel(event => cancel(event))
+    slider.on_touchend(_ => stop_ignoring())
+    slider.on_touchcancel(_ => stop_ignoring())
+    slider.on_keydown(_ => stop_ignoring())
   }
 
   <input
@@ -89,7 +74,7 @@ pub view Slider(at: Int, on.grab, on.slide: Int, on.settle, on.cancel, ...input)
     value={at}
     on.mount={watch(element)}
     on.input={ask(value)}
-    on.change={if not is_held() and not gestures.is_dragging { on.settle() }}
+    on.change={if not pointers.is_busy() { on.finish() }}
     ...
   />
 }

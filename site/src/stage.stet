@@ -11,9 +11,9 @@ import ./picture/scene { Plan }
 import ./picture/scenery
 import ./picture/shapes { Pen }
 import ./playback
+import ./pointers
 import ./rules/rig { Rig, bed_name }
 import ./selection
-import ./shaping
 import ./workshop
 
 const pixels_across = 1920
@@ -49,7 +49,7 @@ fn advice() -> Str {
 // A finger that's dragging something mustn't scroll the page too. Two fingers may still zoom it.
 fn hold_page_still(picture: HTMLElement) {
   picture.on_touchmove(event => {
-    is_dragging = gestures.is_dragging and event.touches.size == 1
+    is_dragging = pointers.is_dragging and event.touches.size == 1
     if is_dragging and event.cancelable { event.prevent_default() }
   })
 }
@@ -67,7 +67,7 @@ pub view Stage() {
     selected: selection.bed,
     rope_end: gestures.rope_end,
     editing: if editing.is_on {
-      Editing { design: workshop.design, selected: selection.part, refusal: shaping.refusal }
+      Editing { design: workshop.design, selected: selection.part, refusal: gestures.refusal }
     } else {
       none
     },
@@ -120,8 +120,8 @@ pub view Stage() {
       tabindex="0"
       role="img"
       aria-label={describe(workshop.built)}
-      class.can-carry={gestures.hovered is some(:carrying(_))}
-      class.can-pull={gestures.hovered is some(:tilting | :tying)}
+      class.can-carry={gestures.cursor == :carry}
+      class.can-pull={gestures.cursor == :pull}
       on.mount={@pen = element.get_context("2d")}
       on.keydown={keys.press_on_picture(event)}
       on.pointerdown={gestures.press(event)}

@@ -24,7 +24,7 @@ pub view Transport() {
       at={playback.now.tick}
       on.grab={playback.start_winding()}
       on.slide={playback.seek(value)}
-      on.settle={playback.finish_winding()}
+      on.finish={playback.finish_winding()}
       on.cancel={playback.cancel_winding()}
     />
     <span class="clock number">
