@@ -8,12 +8,7 @@ import ./rig { Rig }
 pub data Added { design: Design, senders_rig: Rig? = none }
 pub Added is Json
 
-pub fn Added.is_made(self) -> Bool {
-  // The claims about a save go by this answer, as its code does.
-  claim result == (@senders_rig is none)
-
-  @senders_rig is none
-}
+pub fn Added.is_made(self) -> Bool { @senders_rig is none }
 
 pub fn Added.keeps_the_rules(self) -> Bool { @design.fault_with(@senders_rig else Rig()) is none }
 

@@ -50,6 +50,9 @@ spec fn changes_only(id: Str, before: Progress, after: Progress) -> Bool {
   }
 }
 
+// The claims ask this for themselves, so that a slip in `is_made` isn't also a slip in them.
+spec fn came_in_a_link(added: Added) -> Bool { added.senders_rig is not none }
+
 // Another window may have edited or deleted a canyon, since this one read it.
 fn Progress.still_has(self, level: Level) -> Bool { @level(level.id)?.canyon == level.canyon }
 
@@ -80,7 +83,7 @@ pub fn Progress.fault_in_edit(self, level: Level, design: Design) -> Fault? {
 // Returns the fault if it's refused, as it is if the saved rig would no longer be allowed.
 pub fn Progress.keep_design(edit self, level: Level, design: Design, best: Int) -> Fault? {
   claim changes_only(level.id, old self, self)
-  claim if (old @canyons).get(level.id) is some(added) and not added.is_made() {
+  claim if (old @canyons).get(level.id) is some(added) and came_in_a_link(added) {
     identical(self, old self)
   }
 
@@ -123,14 +126,14 @@ pub fn Progress.receive(edit self, new_id: Str, parcel: Parcel) -> Text? {
   claim changes_only(new_id, old self, self)
   claim if result != new_id { identical(self, old self) }
   claim every _, added in old @canyons {
-    if not added.is_made() and added.design.is_same_canyon(parcel.design) {
+    if came_in_a_link(added) and added.design.is_same_canyon(parcel.design) {
       result is not none and identical(self, old self)
     }
   }
 
   claim if result is some(id) {
     @canyons.get(id) is some(added)
-      and not added.is_made()
+      and came_in_a_link(added)
       and (added.design == parcel.design or added.design.is_same_canyon(parcel.design))
   }
 
