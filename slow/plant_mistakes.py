@@ -16,7 +16,7 @@ Mistake = namedtuple("Mistake", "description file right wrong tests title")
 MISTAKES = [
     # These five once got past the tests.
     Mistake("a new interval isn't a step to undo", "controls.stet",
-            "set_interval(value)}\n      on.settle={workshop.settle()}", "set_interval(value)}",
+            "set_interval(value)}\n      on.finish={steps.commit()}", "set_interval(value)}",
             "controls", "the sliders set"),
     Mistake("stranded eggs earn a score", "playback.stet",
             "@now.tally().delivered", "12 - @now.tally().broken",
@@ -27,29 +27,30 @@ MISTAKES = [
     Mistake("a full nest has no lid", "picture/eggs.stet",
             'if delivery.is_full(index) { line(pen, lid, "#5f3b22", 14.0) }', "",
             "stage", "gets its lid"),
-    Mistake("a planned landing is red only over 30 g", "picture/arcs.stet",
-            "> egg.limit", "> 30",
+    Mistake("a planned landing is red only over 30 g", "picture/jolts.stet",
+            "cracks(egg.limit)", "cracks(30)",
             "stage", "is red if"),
 
-    Mistake("a planned landing is red at the limit", "picture/arcs.stet",
-            "> egg.limit", ">= egg.limit",
+    Mistake("a planned landing is red at the limit", "picture/jolts.stet",
+            "cracks(egg.limit)", "cracks(egg.limit - 1)",
             "limit", "survives the limit"),
     Mistake("the log marks a landing that's at the limit", "carton.stet",
-            "story.hardest >", "story.hardest >=",
+            "playback.now.eggs[story.number - 1].state == :broken",
+            "story.hardest >= playback.now.eggs[story.number - 1].limit",
             "limit", "survives the limit"),
     Mistake("the limit on show is never over 30 g", "stage.stet",
             "{workshop.level.canyon.limit} g", "{min(workshop.level.canyon.limit, 30)} g",
             "limit", "shows its own limit"),
-    Mistake("a landing's label is 1 g short", "picture/arcs.stet",
+    Mistake("a landing's label is 1 g short", "picture/jolts.stet",
             "{landing.jolt()} g", "{landing.jolt() - 1} g",
             "labels", "a planned landing"),
-    Mistake("two landings' label gives the softer", "picture/arcs.stet",
+    Mistake("two landings' label gives the softer", "picture/jolts.stet",
             "-it.jolt()", "it.jolt()",
             "labels", "the egg that's followed"),
-    Mistake("a crack's label gives the limit", "picture/arcs.stet",
+    Mistake("a crack's label gives the limit", "picture/cracks.stet",
             "jolt: it.jolt()", "jolt: egg.limit",
             "labels", "a crack's label"),
-    Mistake("only the first crack has a label", "picture/arcs.stet",
+    Mistake("only the first crack has a label", "picture/cracks.stet",
             "gather_cracks(delivery).map(",
             "gather_cracks(delivery).filter(it => it == gather_cracks(delivery)[0]).map(",
             "limit", "tell one story"),
@@ -65,7 +66,7 @@ MISTAKES = [
     Mistake("the carton shows stranded eggs as flying", "carton.stet",
             ':queued or :stranded => "waiting"\n  :flying ', ':queued => "waiting"\n  :flying or :stranded',
             "limit", "tell one story"),
-    Mistake("a label that has moved has no line", "picture/arcs.stet",
+    Mistake("a label that has moved has no line", "picture/cracks.stet",
             ", about: circle", "",
             "labels", "a line joins"),
     Mistake("a save that's mended isn't written back", "saves.stet",
@@ -81,8 +82,8 @@ MISTAKES = [
     Mistake("an edit keeps the score", "rules/progress.stet",
             "design.canyon() != level.canyon", "design.canyon() != level.canyon and best > 0",
             "editor", "a new limit clears"),
-    Mistake("a visit to another canyon forgets the edits", "workshop.stet",
-            "if left == @settled", "if left != @settled",
+    Mistake("a visit to another canyon forgets the edits", "steps.stet",
+            "if left == @committed", "if left != @committed",
             "editor", "in one order"),
     Mistake("a link's checksum is ignored", "rules/link.stet",
             "sum == checksum(parcel, bytes[4..])", "sum == checksum(parcel, bytes[4..]) or bytes.size > 9",
@@ -101,12 +102,13 @@ MISTAKES = [
             "limit_for(number - 1)", "limit_for(number)",
             "speckles", "survives the limit"),
     Mistake("the log judges a speckled egg as a plain one", "carton.stet",
-            "eggs[story.number - 1].limit", "canyon.limit",
+            "playback.now.eggs[story.number - 1].state == :broken",
+            "story.hardest > playback.now.canyon.limit",
             "speckles", "survives the limit"),
-    Mistake("a speckled egg's planned crack isn't red", "picture/arcs.stet",
-            "> egg.limit", "> outcome.canyon.limit",
+    Mistake("a speckled egg's planned crack isn't red", "picture/jolts.stet",
+            "cracks(egg.limit)", "cracks(outcome.canyon.limit)",
             "speckles", "survives the limit"),
-    Mistake("a harmless landing's label hides a speckled egg's crack", "picture/arcs.stet",
+    Mistake("a harmless landing's label hides a speckled egg's crack", "picture/jolts.stet",
             "(not cracks,", "(cracks,",
             "speckles", "isn't hidden"),
     Mistake("a speckled egg's crack isn't heard", "sounds.stet",
@@ -119,17 +121,17 @@ MISTAKES = [
             "= delivery.canyon.is_speckled(index)", "= delivery.canyon.is_speckled(index + 1)",
             "speckles", "has spots"),
 
-    Mistake("an Undo that's refused loses its step", "workshop.stet",
+    Mistake("an Undo that's refused loses its step", "steps.stet",
             "{ @history.redo(edit step) }", "{ _ = step }",
             "windows", "keeps its step"),
-    Mistake("a drag of the box takes no notice of a newer rig", "workshop.stet",
-            "saves.rig_for(@level))", "@built)",
+    Mistake("a drag of the box takes no notice of a newer rig", "saves.stet",
+            "@progress.value.fault_in_edit(level, design)", "design.fault_with(level.start)",
             "windows", "typed or dragged"),
     Mistake("a finger moves a slider as it lands", "slider.stet",
-            "=> enter(:resting(number))", "=> start_sliding(number)",
+            "=> pointers.set_phase(touch.slider, :resting(number))", "=> start_sliding(touch, number)",
             "slider", "changes nothing"),
-    Mistake("a second finger saves a slider's drag", "gestures.stet",
-            "slider.is_held()", "(slider.is_held() and not event.touch)",
+    Mistake("a second finger saves a slider's drag", "pointers.stet",
+            "is :nothing and not is_busy()", "is :nothing",
             "slider", "whatever else is touched"),
     Mistake("a finger that winds to the end earns no score", "playback.stet",
             "wound.score = score", "wound.score = none",
@@ -139,7 +141,7 @@ MISTAKES = [
             "sideways", "still taps and drags"),
     Mistake("surfaces that are 1 cm apart wedge an egg", "rules/edge.stet",
             "units_per_cm / 10", "units_per_cm",
-            "rules/referee", "two steep surfaces"),
+            "rules/stranding", "two steep surfaces"),
     Mistake("an egg jams between beds that all but meet", "rules/edge.stet",
             "units_per_cm / 10", "units_per_cm / 10_000",
             "rules/levels", "all but meet"),
