@@ -1,6 +1,6 @@
 import test_tabs { css, open_tab }
 import ./helpers/opening { open_level }
-import ./helpers/panel { borrow_farmers_rig }
+import ./helpers/panel { borrow_farmers_rig, open_tab_of }
 
 with test_tabs
 
@@ -15,6 +15,25 @@ test "each canyon shows its own limit and its own rock" {
   tab.click("The Needle")
   expect tab.texts(css(".limit")) == ["Shells crack if slowed by over 18 g"]
   expect tab.color_at(scenery, x, y).b < 90
+}
+
+test "the README's example gets a dozen across" {
+  set_time_limit(120s)
+  tab = open_tab("/")
+  tab.click("Send the dozen")
+  tab.click("Skip to the end")
+  expect tab.texts(css(".verdict :is(h2, p)")) == ["No breakfast today.", "0 delivered, 12 broken."]
+
+  tab.click("Adjust the rig")
+  tab.click("Add a trampoline")
+  expect tab.texts(css(".tilt")) == ["24°", "0°"]
+  tab.type("Tilt of A", "36")
+  tab.click("Send the dozen")
+  tab.click("Skip to the end")
+  expect tab.texts(css(".verdict :is(h2, p)")) == ["A perfect dozen!", "12 delivered."]
+  expect open_tab_of(tab) == "First Crossing 12/12"
+  tab.click("Next canyon")
+  expect open_tab_of(tab) == "The Needle"
 }
 
 test "the help opens and closes" {
