@@ -42,8 +42,8 @@ var on_sliders: List<SliderTouch> = []
 
 pub live is_dragging = @on_picture is :on_bed(_, _) | :on_canyon(_, _)
 
-// Whether a pointer is dragging in the picture, or a finger has hold of a slider. Any other finger
-// is ignored meanwhile, since it would save a change that may yet be canceled.
+// Whether a pointer is dragging in the picture, or a finger has hold of a slider. A finger that
+// lands meanwhile is ignored, since it would save a change that may yet be canceled.
 pub fn is_busy() -> Bool {
   @is_dragging
     or @on_sliders.any(touch => touch.phase is not :ignored and touch.slider.is_connected)

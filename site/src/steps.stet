@@ -82,8 +82,7 @@ fn return_to(step: Step) -> Bool {
   true
 }
 
-// Saves the step's rig, or else its canyon with that canyon's score. If that's refused, it says
-// why.
+// Saves the step's rig, or else its canyon and score. If that's refused, it says why.
 fn write_to_save(step: Step) -> Bool {
   Setup { level, rig } = step.setup
   if level == @committed.level {

@@ -1,5 +1,4 @@
-// Two windows that share one save. Both build, then one edits, and then they add and delete
-// canyons.
+// Two windows that share one save, as they build, edit, and add and delete canyons.
 import random
 import test_tabs { BrowserTab, css, open_tab, role }
 import ./helpers/opening { edit_copy_of, open_copy_of, won_four_and_eight }
